@@ -1,0 +1,101 @@
+// A slow, plain model of the procedure language. It decides whether a whole order is allowed by
+// trying every way to divide it among a block's parts, and calls nothing of the program's.
+
+// With only three steps, different parts of a procedure often share one.
+pub type Letter = a | b | c
+
+pub table Times | least: Int | most: Int? | text: Str {
+  optional      | 0          | 1          | "optional"
+  twice         | 2          | 2          | "repeat 2"
+  one_or_two    | 1          | 2          | "repeat 1 to 2"
+  any_number    | 0          | none       | "repeat 0 or more"
+  two_or_more   | 2          | none       | "repeat 2 or more"
+}
+
+pub type Kind = in_order | one_of | any_order | interleave
+pub type Shape = letter(Letter) | block(Kind, List<Shape>) | repeat(Times, Shape)
+
+// A recipe builds a shape on a stack, which gives deeper shapes than generating one directly does.
+pub type Move = push(Letter) | join_two(Kind) | join_three(Kind) | repeat(Times)
+pub type Recipe = List<Move> where it.size <= 9
+
+pub fn shape_of(recipe: Recipe) -> Shape {
+  var stack: List<Shape> = [:letter(:a)]
+  for move in recipe {
+    match move {
+      :push(letter) => stack.push(:letter(letter))
+      :join_two(kind) => join(edit stack, kind, 2)
+      :join_three(kind) => join(edit stack, kind, 3)
+      :repeat(times) => stack[stack.size - 1] = :repeat(times, stack[stack.size - 1])
+    }
+  }
+
+  :block(:in_order, stack)
+}
+
+fn join(edit stack: List<Shape>, kind: Kind, count: Int) {
+  while stack.size < count { stack.push(:letter(Letter.all[stack.size])) }
+  parts = stack.split_off(stack.size - count)
+  stack.push(:block(kind, parts))
+}
+
+pub fn allows(shape: Shape, order: [Letter]) -> Bool {
+  match shape {
+    :letter(letter) => order == [letter]
+    :block(:one_of, parts) => parts.any(part => allows(part, order))
+    :block(kind, parts) => allows_all(kind, parts, order)
+    :repeat(times, body) => allows_rounds(body, times, 0, order)
+  }
+}
+
+fn allows_all(kind: Kind, parts: [Shape], order: [Letter]) -> Bool {
+  if parts.is_empty() { return order.is_empty() }
+
+  if kind is :interleave {
+    for mask in 0..1 << order.size {
+      var mine = List<Letter>(), others = List<Letter>()
+      for at, letter in order {
+        if ((mask >> at) & 1) == 1 { mine.push(letter) } else { others.push(letter) }
+      }
+
+      if allows(parts[0], mine) and allows_all(kind, parts[1..], others) { return true }
+    }
+
+    return false
+  }
+
+  for first in 0..(if kind is :any_order { parts.size } else { 1 }) {
+    others = parts[..first] + parts[first + 1..]
+    for cut in 0..=order.size {
+      if allows(parts[first], order[..cut]) and allows_all(kind, others, order[cut..]) {
+        return true
+      }
+    }
+  }
+
+  false
+}
+
+fn allows_rounds(body: Shape, times: Times, so_far: Int, order: [Letter]) -> Bool {
+  if order.is_empty() { return so_far >= times.least or allows(body, []) }
+  if times.most == so_far { return false }
+
+  for cut in 1..=order.size {
+    if allows(body, order[..cut]) and allows_rounds(body, times, so_far + 1, order[cut..]) {
+      return true
+    }
+  }
+
+  false
+}
+
+// Every order of at most `longest` steps, shortest first.
+pub fn all_orders(longest: Int) -> List<List<Letter>> {
+  var orders: List<List<Letter>> = [[]], at = 0
+  while orders[at].size < longest {
+    for letter in Letter.all { orders.push(orders[at] + [letter]) }
+    at += 1
+  }
+
+  orders
+}
