@@ -99,3 +99,12 @@ pub fn all_orders(longest: Int) -> List<List<Letter>> {
 
   orders
 }
+
+// The shape in the procedure language.
+pub fn source_of(shape: Shape) -> Text {
+  match shape {
+    :letter(letter) => letter.name
+    :block(kind, parts) => "{kind.name.replace("_", " ")} \{ {parts.map(source_of).join(" ")} }"
+    :repeat(times, body) => "{times.text} \{ {source_of(body)} }"
+  }
+}

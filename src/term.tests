@@ -1,22 +1,15 @@
-import ./model { Letter, Recipe, Shape }
+import ./fixtures { procedure_of }
+import ./model { Letter, Recipe }
+import ./procedure { Procedure }
 
-fn step_of(letter: Letter) -> Step { Step { id: Int(letter) } }
-
-fn term_of(shape: Shape) -> Term {
-  match shape {
-    :letter(letter) => :step(step_of(letter))
-    :block(:in_order, parts) => in_order(parts.map(term_of))
-    :block(:one_of, parts) => one_of(parts.map(term_of))
-    :block(:any_order, parts) => any_order(parts.map(term_of))
-    :block(:interleave, parts) => interleave(parts.map(term_of))
-    :repeat(times, body) => repeat(term_of(body), Rounds { least: times.least, most: times.most })
-  }
+fn after_letter(written: Procedure, rest: Term, letter: Letter) -> List<Term> {
+  rest.after(written.step_named(letter.name) else return [])
 }
 
-fn rests_after(whole: Term, order: [Letter]) -> List<Term> {
-  var rests: List<Term> = [whole]
+fn rests_after(written: Procedure, order: [Letter]) -> List<Term> {
+  var rests: List<Term> = [written.work]
   for letter in order {
-    rests = Set.of(rests.flat_map(rest => rest.after(step_of(letter)))).keys()
+    rests = Set.of(rests.flat_map(rest => after_letter(written, rest, letter))).keys()
   }
 
   rests
@@ -24,24 +17,24 @@ fn rests_after(whole: Term, order: [Letter]) -> List<Term> {
 
 test "rewriting accepts exactly the orders that the model allows" (recipe: Recipe) {
   shape = model.shape_of(recipe)
-  whole = term_of(shape)
+  written = procedure_of(model.source_of(shape))
   for order in model.all_orders(4) {
-    expect rests_after(whole, order).any(rest => rest.can_end()) == model.allows(shape, order)
+    expect rests_after(written, order).any(rest => rest.can_end()) == model.allows(shape, order)
   }
 }
 
 test "the next steps are exactly those that rewriting accepts" (recipe: Recipe) {
-  whole = term_of(model.shape_of(recipe))
+  written = procedure_of(model.source_of(model.shape_of(recipe)))
+  steps = Letter.all.filter_map(letter => written.step_named(letter.name))
   for order in model.all_orders(3) {
-    for rest in rests_after(whole, order) {
-      step = Letter.all.map(step_of)
-      expect rest.next_steps() == Set.of(step.filter(next => not rest.after(next).is_empty()))
+    for rest in rests_after(written, order) {
+      expect rest.next_steps() == Set.of(steps.filter(step => not rest.after(step).is_empty()))
       expect rest.next_steps().is_empty() == (rest is :done)
     }
   }
 }
 
 test "a step that two alternatives begin with leaves both open" {
-  [a, b, c] = Letter.all.map(letter => Term.step(step_of(letter))) else panic("three letters")
-  expect one_of([in_order([a, b]), in_order([a, c])]).after(step_of(:a)) == [b, c]
+  written = procedure_of(`one of { in order { a b } in order { a c } }`)
+  expect rests_after(written, [:a]) == [:step(Step { id: 1 }), :step(Step { id: 2 })]
 }

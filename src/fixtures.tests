@@ -1,0 +1,14 @@
+// Builds small procedures for tests.
+import ./parser
+import ./procedure { Procedure }
+
+// Declares the steps that the work uses. Each is one letter, and a capital is critical.
+pub fn procedure_of(work: Str) -> Procedure {
+  var source = "procedure \"Test\"\n"
+  for word in Set.of(work.words().map(word => copy word)) {
+    if word.size != 1 or not word[0].is_letter() { continue }
+    source.add("step {word} {if word == word.upper_ascii() { "critical" } else { "" }}\n")
+  }
+
+  parser.parse("{source}do \{ {work} }") catch e { panic("{e}") }
+}

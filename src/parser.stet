@@ -1,0 +1,193 @@
+// Reads the procedure language, which README.md describes.
+import scan { Scanner }
+import ./procedure { Declaration, Percent, Procedure }
+import ./term { Marks, Rounds, Step, Term }
+
+const default_pass_mark = 80
+const max_nesting = 100
+
+// Missed steps are listed one by one, so a few nested repeats could otherwise fill the memory.
+const max_steps = 10_000
+
+const digits = ascii_set("0123456789")
+const name_bytes = ascii_set_where(c => c is 'a'..='z' | 'A'..='Z' | '0'..='9' | '_' | '-')
+const string_ends = ascii_set("\"\r\n")
+
+const keywords: List<Text> = [
+  "procedure", "pass", "step", "marks", "critical", "do",
+  "in", "one", "any", "interleave", "optional", "repeat",
+]
+
+type Parser {
+  input: Scanner,
+  declarations: List<Declaration> = [],
+  ids: Map<Text, Size> = Map(),
+  unused: Map<Size, Size> = Map(),  // Where each name that the work hasn't used yet was declared.
+  steps_so_far: Int = 0,            // This counts the rounds that a repeat requires.
+}
+
+pub fn parse(text: Str) -> Procedure fails scan.ParseError {
+  var parser = Parser { input: scan.new(text.trim_prefix("\u{feff}"), scan.Comments { line: "#" }) }
+  parser.procedure()
+}
+
+fn Parser.procedure(edit self) -> Procedure {
+  @expect_keyword("procedure")
+  title = @string() else fail @input.error("expected the procedure's title, in quotes")
+  var pass_mark: Percent = default_pass_mark
+  if @keyword("pass") {
+    pass_mark = @number("a pass mark", 0, 100)
+    @input.expect_token("%")
+  }
+
+  while @keyword("step") { @declare_step() }
+  if not @keyword("do") { fail @input.error("expected `step` or `do`") }
+
+  work = term.in_order(@block(1))
+  @input.expect_end()
+
+  // Otherwise a critical step that the trainer forgot to place could never be missed.
+  for id, at in @unused {
+    fail @input.error_at(at, "{@declarations[id].name} is declared but never used")
+  }
+
+  Procedure { title, pass_mark, declarations: @declarations, ids: @ids, work }
+}
+
+fn Parser.declare_step(edit self) {
+  at = @next_offset()
+  name = @input.eat_word(name_bytes)
+  if name.is_empty() { fail @input.error("expected a name") }
+  if keywords.has(name) {
+    fail @input.error_at(at, "`{name}` is a keyword, so it can't be a name")
+  }
+
+  if @ids.has(name) { fail @input.error_at(at, "{name} is declared twice") }
+
+  description = @string() else ""
+  var step = Step { id: @declarations.size }
+  loop {
+    if @keyword("critical") {
+      step.is_critical = true
+    } else if @keyword("marks") {
+      step.marks = Marks(@number("marks", 1, 1000))
+    } else {
+      break
+    }
+  }
+
+  @ids[name] = step.id
+  @unused[step.id] = at
+  @declarations.push(Declaration { name, description, step })
+}
+
+fn Parser.block(edit self, depth: Int) -> List<Term> fails scan.ParseError {
+  at = @next_offset()
+  @input.expect_token("\{")
+  if depth > max_nesting {
+    fail @input.error_at(at, "blocks are nested over {max_nesting} deep")
+  }
+
+  var parts = List<Term>()
+  while not @input.eat_token("}") {
+    if @input.is_at_end() { fail @input.error_at(at, "this block is never closed") }
+    parts.push(@part(depth + 1))
+    _ = @input.eat_token(",")
+  }
+
+  if parts.is_empty() { fail @input.error_at(at, "this block is empty") }
+
+  parts
+}
+
+fn Parser.part(edit self, depth: Int) -> Term fails scan.ParseError {
+  at = @next_offset()
+  match @input.eat_word(name_bytes) {
+    "" => fail @input.error("expected a step or a block")
+    "in" => {
+      @expect_keyword("order")
+      term.in_order(@block(depth))
+    }
+    "one" => {
+      @expect_keyword("of")
+      term.one_of(@block(depth))
+    }
+    "any" => {
+      @expect_keyword("order")
+      term.any_order(@block(depth))
+    }
+    "interleave" => term.interleave(@block(depth))
+    "optional" => term.repeat(term.in_order(@block(depth)), Rounds { least: 0, most: 1 })
+    "repeat" => @repeat(at, depth)
+    name => :step(@use_step(at, name))
+  }
+}
+
+fn Parser.use_step(edit self, at: Size, name: Str) -> Step {
+  id = @ids.get(name) else fail @input.error_at(at, "{name} isn't a declared step")
+  _ = @unused.swap_remove(id)
+  @count_steps(at, 1)
+  @declarations[id].step
+}
+
+fn Parser.repeat(edit self, at: Size, depth: Int) -> Term fails scan.ParseError {
+  rounds = @rounds()
+  steps_before = @steps_so_far
+  body = term.in_order(@block(depth))
+  @count_steps(at, (@steps_so_far - steps_before) * max(rounds.least - 1, 0))
+  term.repeat(body, rounds)
+}
+
+fn Parser.rounds(edit self) -> Rounds {
+  at = @next_offset()
+  least = @number("a count", 0, max_steps)
+  if @keyword("or") {
+    @expect_keyword("more")
+    return Rounds { least, most: none }
+  }
+
+  most = if @keyword("to") { @number("a count", least, max_steps) } else { least }
+  if most == 0 {
+    fail @input.error_at(at, "a repeat has to allow at least one round")
+  }
+
+  Rounds { least, most }
+}
+
+fn Parser.count_steps(edit self, at: Size, count: Int) {
+  @steps_so_far += count
+  if @steps_so_far > max_steps {
+    fail @input.error_at(at, "the procedure has over {max_steps} steps, counting required rounds")
+  }
+}
+
+fn Parser.next_offset(edit self) -> Size {
+  _ = @input.skip_to_token()
+  @input.offset()
+}
+
+fn Parser.keyword(edit self, word: Str) -> Bool { @input.eat_keyword(word, name_bytes) }
+
+fn Parser.expect_keyword(edit self, word: Str) {
+  if not @keyword(word) { fail @input.error("expected `{word}`") }
+}
+
+fn Parser.number(edit self, what: Str, low: Size, high: Size) -> Size {
+  at = @next_offset()
+  if @input.eat_word(digits).to_int() is some(number) and low <= number <= high { return number }
+
+  fail @input.error_at(at, "expected {what} from {low} to {high}")
+}
+
+// Returns none if no quote comes next.
+fn Parser.string(edit self) -> Text? {
+  at = @next_offset()
+  if not @input.eat("\"") { return none }
+
+  text = @input.eat_until_one_of(string_ends)
+  if not @input.eat("\"") {
+    fail @input.error_at(at, "this quote isn't closed on its line")
+  }
+
+  text
+}

@@ -1,0 +1,73 @@
+const sample = """
+  # A comment may end any line.
+  procedure "Light vehicle"
+  pass 75%
+  step chock "Chock the wheels # both sides" critical marks 3
+  step check-oil  # This one has no description.
+  do \{ chock, repeat 1 to 2 \{ check-oil } }
+  """
+
+fn refusal(source: Str) -> Text {
+  _ = parse(source) catch e { return "{e.line}:{e.column}: {e.message}" }
+  "accepted"
+}
+
+// The work begins at line 2, column 1.
+fn refusal_of_work(work: Str) -> Text { refusal("procedure \"T\" step a do \{\n{work}\n}") }
+
+test "a procedure's title, pass mark, steps and work are read" {
+  written = parse(sample)
+  chock = Step { id: 0, marks: 3, is_critical: true }
+  oil = Step { id: 1 }
+  expect written.title == "Light vehicle" and written.pass_mark == 75
+  expect written.declarations == [
+    Declaration { name: "chock", description: "Chock the wheels # both sides", step: chock },
+    Declaration { name: "check-oil", description: "", step: oil },
+  ]
+  expect written.work
+    == term.in_order([:step(chock), term.repeat(:step(oil), Rounds { least: 1, most: 2 })])
+}
+
+test "a file from a Windows editor is read" {
+  expect parse("\u{feff}" + sample.replace("\n", "\r\n")) == parse(sample)
+}
+
+expect parse(`procedure "T" step a do { a }`).pass_mark == 80
+
+test "a mistake in the heading is refused, with its place" {
+  expect refusal("") == "1:1: expected `procedure`"
+  expect refusal(`procedure T`) == "1:11: expected the procedure's title, in quotes"
+  expect refusal(`procedure "T`) == "1:11: this quote isn't closed on its line"
+  expect refusal(`procedure "T" pass 101%`) == "1:20: expected a pass mark from 0 to 100"
+  expect refusal(`procedure "T" step a marks 0`) == "1:28: expected marks from 1 to 1000"
+  expect refusal(`procedure "T" step a critcal`) == "1:22: expected `step` or `do`"
+  expect refusal(`procedure "T" step a step a`) == "1:27: a is declared twice"
+  expect refusal(`procedure "T" step any`) == "1:20: `any` is a keyword, so it can't be a name"
+  expect refusal(`procedure "T" step a step b do { a }`) == "1:27: b is declared but never used"
+}
+
+test "a mistake in the work is refused, with its place" {
+  expect refusal_of_work("b") == "2:1: b isn't a declared step"
+  expect refusal_of_work("a ; a") == "2:3: expected a step or a block"
+  expect refusal_of_work(`one of { }`) == "2:8: this block is empty"
+  expect refusal_of_work(`optional { a`) == "1:25: this block is never closed"
+  expect refusal_of_work(`repeat 0 { a }`) == "2:8: a repeat has to allow at least one round"
+  expect refusal_of_work(`repeat 3 to 2 { a }`) == "2:13: expected a count from 3 to 10000"
+  expect refusal_of_work(`repeat 99999999999999999999 { a }`)
+    == "2:8: expected a count from 0 to 10000"
+}
+
+test "the limits on size and nesting are exact" {
+  expect refusal_of_work(`repeat 100 { repeat 100 { a } }`) == "accepted"
+  expect refusal_of_work(`repeat 100 { repeat 100 { a } } a`)
+    == "2:33: the procedure has over 10000 steps, counting required rounds"
+  expect refusal_of_work(`optional {`.repeat(99) + "a" + "}".repeat(99)) == "accepted"
+  expect refusal_of_work(`optional {`.repeat(100)) == "2:1000: blocks are nested over 100 deep"
+}
+
+test "a damaged procedure is read or refused, and never panics" (position: u16, new_byte: u8?) {
+  var source = copy sample.bytes
+  index = Int(position) % source.size
+  if new_byte is some(byte) { source[index] = byte } else { source.truncate(index) }
+  _ = refusal(source.utf8_lossy())
+}
