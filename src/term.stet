@@ -83,31 +83,87 @@ fn Term.add_next_steps(self, edit steps: Set<Step>) {
   }
 }
 
-// What may follow the step, for each place that it could be. It's empty if the step isn't allowed.
+// One place that a step could be: the steps that it passes over, and what may follow it.
+pub data Way { skipped: List<Step> = [], rest: Term }
+
+fn Way.leaving(self, take rest: Term) -> Way { Way { skipped: @skipped, rest } }
+
+// What may follow the step, for each place that it's allowed now.
 pub fn Term.after(self, step: Step) -> List<Term> {
-  var rests = List<Term>()
+  @ways_to(step).filter(way => way.skipped.is_empty()).map(way => way.rest)
+}
+
+// Every place ahead that the step could be. A way skips only what stands in front of the step, so
+// the other parts of an `any order` or an `interleave` stay open.
+pub fn Term.ways_to(self, step: Step) -> List<Way> {
+  var ways = List<Way>()
   match self {
     :done => {}
-    :step(due) => if due == step { rests.push(:done) }
-    :in_order(parts) => for at, part in parts.value {
-      for rest in part.after(step) { rests.push(in_order([rest] + parts.value[at + 1..])) }
-      if not part.can_end() { break }
-    }
-    :one_of(parts) => for part in parts.value { rests.append(part.after(step)) }
+    :step(due) => if due == step { ways.push(Way { rest: :done }) }
+    :in_order(parts) => ways = ways_in_order(parts.value, step)
+    :one_of(parts) => for part in parts.value { ways.append(part.ways_to(step)) }
     :any_order(parts) => for at, part in parts.value {
-      for rest in part.after(step) {
-        rests.push(in_order([rest, any_order(parts.value[..at] + parts.value[at + 1..])]))
+      for way in part.ways_to(step) {
+        others = any_order(parts.value[..at] + parts.value[at + 1..])
+        ways.push(way.leaving(in_order([way.rest, others])))
       }
     }
     :interleave(parts) => for at, part in parts.value {
-      for rest in part.after(step) {
-        rests.push(interleave(parts.value[..at] + [rest] + parts.value[at + 1..]))
+      for way in part.ways_to(step) {
+        ways.push(way.leaving(interleave(parts.value[..at] + [way.rest] + parts.value[at + 1..])))
       }
     }
-    :repeat(body, rounds) => for rest in body.after(step) {
-      rests.push(in_order([rest, repeat(body.value, rounds.after_one())]))
+    :repeat(body, rounds) => for way in body.ways_to(step) {
+      ways.push(way.leaving(in_order([way.rest, repeat(body.value, rounds.after_one())])))
     }
   }
 
-  rests
+  ways
+}
+
+fn ways_in_order(parts: [Term], step: Step) -> List<Way> {
+  var ways = List<Way>(), skipped = List<Step>(), passed = 0
+  for at, part in parts {
+    for way in part.ways_to(step) {
+      // Most parts don't hold the step, so those in front are only finished once it's found.
+      for earlier in parts[passed..at] { earlier.add_shortest_finish(edit skipped) }
+      passed = at
+      ways.push(Way {
+        skipped: skipped + way.skipped,
+        rest: in_order([way.rest] + parts[at + 1..]),
+      })
+    }
+  }
+
+  ways
+}
+
+// The fewest steps that would finish the work. Among equally short alternatives, the trainee gets
+// the benefit of the doubt.
+pub fn Term.shortest_finish(self) -> List<Step> {
+  var steps = List<Step>()
+  @add_shortest_finish(edit steps)
+  steps
+}
+
+fn Term.add_shortest_finish(self, edit steps: List<Step>) {
+  match self {
+    :done => {}
+    :step(step) => steps.push(step)
+    :in_order(parts) | :any_order(parts) | :interleave(parts) => for part in parts.value {
+      part.add_shortest_finish(edit steps)
+    }
+    :one_of(parts) => {
+      finishes = parts.map(part => part.shortest_finish())
+      steps.extend(finishes.min_by(finish => burden(finish)) else panic("a choice has parts"))
+    }
+    :repeat(body, rounds) => if rounds.least > 0 {
+      round = body.shortest_finish()
+      for _ in 0..rounds.least { steps.extend(round) }
+    }
+  }
+}
+
+fn burden(steps: [Step]) -> (Int, Int, Int) {
+  (steps.size, steps.count(step => step.is_critical), steps.sum(step => step.marks))
 }

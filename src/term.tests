@@ -38,3 +38,39 @@ test "a step that two alternatives begin with leaves both open" {
   written = procedure_of(`one of { in order { a b } in order { a c } }`)
   expect rests_after(written, [:a]) == [:step(Step { id: 1 }), :step(Step { id: 2 })]
 }
+
+fn letters_of(written: Procedure, steps: [Step]) -> List<Letter> {
+  steps.map(step => Letter.from_name(written.name_of(step)) else panic("not a letter"))
+}
+
+test "filling in the skipped steps gives an order that the model allows" (recipe: Recipe) {
+  shape = model.shape_of(recipe)
+  written = procedure_of(model.source_of(shape))
+  for declared in written.declarations {
+    ways = written.work.ways_to(declared.step)
+    expect not ways.is_empty()
+    for way in ways {
+      order = letters_of(written, way.skipped + [declared.step] + way.rest.shortest_finish())
+      if order.size <= 8 { expect model.allows(shape, order) }  // The model takes too long on more.
+    }
+  }
+}
+
+test "no allowed order is shorter than the shortest finish" (recipe: Recipe) {
+  shape = model.shape_of(recipe)
+  shortest = procedure_of(model.source_of(shape)).work.shortest_finish()
+  for order in model.all_orders(4) {
+    if order.size < shortest.size { expect not model.allows(shape, order) }
+  }
+}
+
+test "a way leaves the other interleaved parts open" {
+  written = procedure_of(`interleave { in order { a b } c }`)
+  [a, b, c] = written.declarations.map(declared => declared.step) else panic("three steps")
+  expect written.work.ways_to(b) == [Way { skipped: [a], rest: :step(c) }]
+}
+
+test "a choice that was never made is finished without a critical step, if that's no longer" {
+  written = procedure_of(`one of { A b }`)
+  expect written.work.shortest_finish().map(step => written.name_of(step)) == ["b"]
+}
