@@ -1,4 +1,5 @@
 // Builds small procedures for tests.
+import ./attempt { Attempt }
 import ./parser
 import ./procedure { Procedure }
 
@@ -11,4 +12,18 @@ pub fn procedure_of(work: Str) -> Procedure {
   }
 
   parser.parse("{source}do \{ {work} }") catch e { panic("{e}") }
+}
+
+// Follows the actions, which are separated by spaces.
+pub fn attempt_at(written: Procedure, actions: Str) -> Attempt {
+  var attempt = Attempt.new(written.work)
+  for name in actions.words() {
+    if written.step_named(name) is some(step) {
+      attempt.do_step(step)
+    } else {
+      attempt.do_unknown(name)
+    }
+  }
+
+  attempt
 }

@@ -108,3 +108,13 @@ pub fn source_of(shape: Shape) -> Text {
     :repeat(times, body) => "{times.text} \{ {source_of(body)} }"
   }
 }
+
+pub fn actions_of(order: [Letter]) -> Text { order.map(letter => letter.name).join(" ") }
+
+// The fewest steps to add to `from` or remove from it to get `to`.
+pub fn distance(from: [Letter], to: [Letter]) -> Int {
+  if from.is_empty() or to.is_empty() { return from.size + to.size }
+  if from[0] == to[0] { return distance(from[1..], to[1..]) }
+
+  1 + min(distance(from[1..], to), distance(from, to[1..]))
+}

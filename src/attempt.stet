@@ -1,0 +1,136 @@
+// Follows an attempt one action at a time. A reading is one way to interpret the actions so far.
+// Each action splits it: the action is taken at each place that it could be, skipping any steps in
+// front of it, or is set aside as a stray. Later actions decide which reading fits best.
+import ./term { Step, Term, Way }
+
+// Readings with several mistakes multiply quickly, so only this many of the best are kept.
+const kept_readings = 100
+
+// What a reading makes of one action.
+pub type Entry =
+  | taken(Step, skipped: List<Step>)
+  | stray(Step, place: Term)  // `place` is what was left to do at the time.
+  | unknown(Text)
+
+// The reading that fits a finished attempt best, with an entry for each action.
+pub data Account { entries: List<Entry>, unfinished: List<Step> }
+
+// Costs are compared field by field, so each field only breaks the ties of those above it.
+data Cost {
+  mistakes: Int = 0,  // This counts skipped steps and strays.
+  strays: Int = 0,
+  skipped_critical: Int = 0,
+  oddness: Int = 0,
+}
+
+Cost is Ordered
+
+// Readings share the entries that they have in common.
+type Trail = start | entry(Entry, earlier: Frozen<Trail>)
+
+type Reading {
+  rest: Term,
+  cost: Cost = Cost {},
+  lapses: Int = 0,  // This is like `mistakes`, but steps that were skipped together count once.
+  trail: Frozen<Trail> = Frozen.of(:start),
+}
+
+pub type Attempt { readings: List<Reading> }
+
+pub fn Attempt.new(work: Term) -> Attempt { Attempt { readings: [Reading { rest: work }] } }
+
+pub fn Attempt.do_step(edit self, step: Step) {
+  var next = List<Reading>()
+  for reading in @readings {
+    ways = reading.rest.ways_to(step)
+    for way in ways { next.push(reading.taking(step, way)) }
+    next.push(reading.setting_aside(step, ways))
+  }
+
+  @readings = narrow(merge(next))
+}
+
+// Every reading agrees about an action that the procedure doesn't name, so it changes no cost.
+pub fn Attempt.do_unknown(edit self, name: Str) {
+  for edit reading in @readings { reading.record(:unknown(name)) }
+}
+
+// Ends the attempt here.
+pub fn Attempt.account(self) -> Account {
+  best = @readings.min_by(reading => reading.cost.skipping(reading.rest.shortest_finish()))
+    else panic("there's always a reading")
+  Account { entries: best.entries(), unfinished: best.rest.shortest_finish() }
+}
+
+fn Cost.skipping(self, steps: [Step]) -> Cost {
+  Cost {
+    ..self,
+    mistakes: @mistakes + steps.size,
+    skipped_critical: @skipped_critical + steps.count(step => step.is_critical),
+  }
+}
+
+fn Reading.taking(self, step: Step, way: Way) -> Reading {
+  var next = Reading { ..self, rest: way.rest, cost: @cost.skipping(way.skipped) }
+  if not way.skipped.is_empty() { next.lapses += 1 }
+  next.record(:taken(step, way.skipped))
+  next
+}
+
+fn Reading.setting_aside(self, step: Step, ways: [Way]) -> Reading {
+  var next = self
+  next.cost.mistakes += 1
+  next.cost.strays += 1
+  next.cost.oddness += oddness_of_stray(ways)
+  next.lapses += 1
+  next.record(:stray(step, @rest))
+  next
+}
+
+// When two steps are swapped, this calls the first premature and not the second late. When a step
+// is done twice, it makes the second the stray.
+fn oddness_of_stray(ways: [Way]) -> Int {
+  if ways.is_empty() { 1 } else if ways.any(way => way.skipped.is_empty()) { 2 } else { 0 }
+}
+
+fn Reading.record(edit self, take entry: Entry) { @trail = Frozen.of(:entry(entry, @trail)) }
+
+fn Reading.entries(self) -> List<Entry> {
+  var entries = List<Entry>(), trail = @trail
+  while trail.value is :entry(entry, earlier) {
+    entries.push(entry)
+    trail = earlier
+  }
+
+  entries.reversed()
+}
+
+// Readings that have the same work left have the same future, so only the cheapest can win.
+fn merge(take readings: List<Reading>) -> List<Reading> {
+  var cheapest = Map<Term, Reading>()
+  for reading in take readings {
+    edit rival = cheapest.get_or_insert(reading.rest, reading)
+    if reading.cost < rival.cost { rival = reading }
+  }
+
+  cheapest.values()
+}
+
+// A reading that skipped a whole section is costly at first, though it may be the right one, so the
+// readings with the fewest lapses are kept beside the cheapest.
+fn narrow(take readings: List<Reading>) -> List<Reading> {
+  readings.sort_by(reading => reading.cost)
+
+  var kept = List<Reading>(), others = List<Reading>()
+  for reading in take readings {
+    if reading.cost.mistakes <= 1 or kept.size < kept_readings {
+      kept.push(reading)
+    } else {
+      others.push(reading)
+    }
+  }
+
+  others.sort_by(reading => reading.lapses)
+  others.truncate(kept_readings)
+  kept + others
+}

@@ -1,0 +1,68 @@
+import ./fixtures { attempt_at, procedure_of }
+import ./model { Recipe }
+
+// Writes the best reading with `-` before a skipped step, `+` before a stray and `?` before an
+// unknown action.
+fn reading_of(work: Str, actions: Str) -> Text {
+  written = procedure_of(work)
+  account = attempt_at(written, actions).account()
+  var words = List<Text>()
+  for entry in account.entries {
+    match entry {
+      :taken(step, skipped) => {
+        for passed in skipped { words.push("-{written.name_of(passed)}") }
+        words.push(written.name_of(step))
+      }
+      :stray(step, _) => words.push("+{written.name_of(step)}")
+      :unknown(name) => words.push("?{name}")
+    }
+  }
+
+  for step in account.unfinished { words.push("-{written.name_of(step)}") }
+  words.join(" ")
+}
+
+fn mistakes_in(account: Account) -> Int {
+  account.unfinished.size
+    + account.entries.sum(entry => if entry is :taken(_, skipped) { skipped.size } else { 1 })
+}
+
+test "the reading recovers after each kind of mistake" {
+  expect reading_of("a b c d", "a b c d") == "a b c d"
+  expect reading_of("a b c d", "a c d") == "a -b c d"
+  expect reading_of("a b c d", "d a b c") == "+d a b c -d"
+  expect reading_of("a b c d", "b c d a") == "-a b c d +a"
+  expect reading_of("a b c d", "a c b d") == "a +c b -c d"
+  expect reading_of("a b c d", "a b b c d") == "a b +b c d"
+  expect reading_of("a b c d", "a x b") == "a ?x b -c -d"
+  expect reading_of("a b c d", "") == "-a -b -c -d"
+}
+
+test "later actions decide between readings" {
+  work = `one of { in order { a b c d } in order { a e c f } }`
+  expect reading_of(work, "a c d") == "a -b c d"
+  expect reading_of(work, "a c f") == "a -e c f"
+  expect reading_of(work, "a b e c f") == "a +b e c f"
+}
+
+test "a step that's done twice doesn't begin a new round" {
+  expect reading_of(`repeat 1 or more { a b c }`, "a b b c") == "a b +b c"
+  expect reading_of(`repeat 1 or more { a b c }`, "a b a b c") == "a b -c a b c"
+}
+
+test "the reading recovers from a long skip, though many others are cheaper at first" {
+  work = `any order { a b c d e f g h i j k l } repeat 30 { m } n o p`
+  expect reading_of(work, "a b c d e f g h i j k l n o p")
+    == "a b c d e f g h i j k l {"-m ".repeat(30)}n o p"
+}
+
+test "no allowed order is nearer to the actions than the best reading is" (recipe: Recipe) {
+  shape = model.shape_of(recipe)
+  written = procedure_of(model.source_of(shape))
+  allowed = model.all_orders(4).filter(order => model.allows(shape, order))
+  for actions in model.all_orders(3) {
+    mistakes = mistakes_in(attempt_at(written, model.actions_of(actions)).account())
+    expect (mistakes == 0) == allowed.has(actions)
+    for order in allowed { expect mistakes <= model.distance(actions, order) }
+  }
+}
