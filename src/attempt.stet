@@ -15,6 +15,14 @@ pub type Entry =
 // The reading that fits a finished attempt best, with an entry for each action.
 pub data Account { entries: List<Entry>, unfinished: List<Step> }
 
+// The steps that were passed over just before the action at `at`, or after the last action.
+pub fn Account.skipped_before(self, at: Size) -> [Step] {
+  require at <= @entries.size
+
+  if at == @entries.size { return @unfinished }
+  if @entries[at] is :taken(_, skipped) { skipped } else { [] }
+}
+
 // Costs are compared field by field, so each field only breaks the ties of those above it.
 data Cost {
   mistakes: Int = 0,  // This counts skipped steps and strays.

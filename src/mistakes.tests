@@ -1,0 +1,64 @@
+import ./fixtures { attempt_at, procedure_of }
+import ./model { Recipe }
+
+// Each mistake begins with its action's position, counted from 0.
+fn mistakes_of(work: Str, actions: Str) -> List<Text> {
+  written = procedure_of(work)
+  mistakes_in(attempt_at(written, actions).account()).map(mistake => {
+    what = match mistake.fault {
+      :missed(step) => "missed {written.name_of(step)}"
+      :late(step, due_at) => "{written.name_of(step)} due at {due_at}"
+      :premature(step, ahead_of) =>
+        "{written.name_of(step)} before {ahead_of.map(each => written.name_of(each)).join(" ")}"
+      :extra(step) => "extra {written.name_of(step)}"
+      :unknown(name) => "unknown {name}"
+    }
+
+    "{mistake.at}: {what}"
+  })
+}
+
+test "each kind of mistake is named once" {
+  expect mistakes_of("a b c d", "a c d") == ["1: missed b"]
+  expect mistakes_of("a b c d", "a b") == ["2: missed c", "2: missed d"]
+  expect mistakes_of("a b c d", "d a b c") == ["0: d before a b c"]
+  expect mistakes_of("a b c d", "d a b c d") == ["0: d before a b c"]
+  expect mistakes_of("a b c d", "b c d a") == ["3: a due at 0"]
+  expect mistakes_of("a b c d", "a b c b d") == ["3: extra b"]
+  expect mistakes_of("a b c d", "a x c d") == ["1: unknown x", "2: missed b"]
+  expect mistakes_of(`one of { a b } c`, "a b c") == ["1: extra b"]
+}
+
+test "a stray accounts for only one of the rounds that lack it" {
+  work = `repeat 3 { a b c d }`
+  expect mistakes_of(work, "b c d a b c d b c d a") == ["0: missed a", "10: a due at 7"]
+}
+
+test "a part of an `any order` has to be finished before another begins" {
+  parts = `{ in order { a b c } in order { d e } }`
+  expect mistakes_of("interleave {parts}", "a b d e c") == []
+  expect mistakes_of("any order {parts}", "a b d e c") == ["4: c due at 2"]
+}
+
+test "an allowed order has no mistakes, and without one step it has only that one" (
+  recipe: Recipe,
+) {
+  shape = model.shape_of(recipe)
+  written = procedure_of(model.source_of(shape))
+  for order in model.all_orders(4) {
+    if not model.allows(shape, order) { continue }
+    expect mistakes_in(attempt_at(written, model.actions_of(order)).account()) == []
+
+    for at in 0..order.size {
+      shorter = order[..at] + order[at + 1..]
+      found = mistakes_in(attempt_at(written, model.actions_of(shorter)).account())
+      if model.allows(shape, shorter) { continue }
+
+      // Another step may fit the gap just as well, so the one that's named has to complete an
+      // order.
+      [Mistake { at: gap, fault: :missed(step) }] = found else panic("found {found}")
+      letter = model.Letter.from_name(written.name_of(step)) else panic("not a letter")
+      expect model.allows(shape, shorter[..gap] + [letter] + shorter[gap..])
+    }
+  }
+}
