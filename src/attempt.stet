@@ -23,6 +23,10 @@ pub fn Account.skipped_before(self, at: Size) -> [Step] {
   if @entries[at] is :taken(_, skipped) { skipped } else { [] }
 }
 
+pub fn Account.steps_taken(self) -> List<Step> {
+  @entries.filter_map(entry => if entry is :taken(step, _) { some(step) } else { none })
+}
+
 // Costs are compared field by field, so each field only breaks the ties of those above it.
 data Cost {
   mistakes: Int = 0,  // This counts skipped steps and strays.

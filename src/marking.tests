@@ -1,0 +1,48 @@
+import ./fixtures { attempt_at, procedure_of }
+import ./parser
+
+// The pass mark is 0, so only a critical step can fail the attempt.
+fn result_of(work: Str, actions: Str) -> Result {
+  mark(attempt_at(procedure_of(work), actions).account(), 0)
+}
+
+test "a mistake costs its own step's marks, and no others" {
+  expect result_of("a b c d", "a b c d").score == Score { earned: 4, lost: 0 }
+  for actions in ["a c d", "d a b c", "b c d a", "a b b b c d"] {
+    expect result_of("a b c d", actions).score == Score { earned: 3, lost: 1 }
+  }
+
+  expect result_of("a b", "a x x y b").score == Score { earned: 2, lost: 2 }
+  expect result_of("a b", "").score == Score { earned: 0, lost: 2 }
+  expect result_of(`optional { a }`, "").score.percent() == 100
+}
+
+test "extra rounds don't make up for a mistake" (rounds: u8) {
+  actions = "a b ".repeat(rounds % 20 + 1) + "d"
+  expect result_of(`repeat 1 or more { a b } c d`, actions).score == Score { earned: 3, lost: 1 }
+}
+
+test "a score passes at the pass mark, and isn't rounded up to it" {
+  written = parser.parse(`procedure "T" step a marks 2 step b do { a b }`)
+  account = attempt_at(written, "a").account()
+  expect mark(account, 66).is_pass
+  expect not mark(account, 67).is_pass
+}
+
+test "a critical step has to be done in its turn" {
+  work = "a B c d e"
+  for actions in ["a c d e", "a c B d e", "a c d e B", "e a B c d", "c a B c d e", "", "a"] {
+    expect not result_of(work, actions).is_pass
+  }
+
+  expect not result_of("a b c D", "D a b c").is_pass
+  expect not result_of(`repeat 2 { a B }`, "a a B").is_pass
+}
+
+test "a mistake on another step doesn't count against a critical one" {
+  for actions in ["B c d e", "B a c d e", "B c d e a", "a B e c d", "a B c d e B", "a B"] {
+    expect result_of("a B c d e", actions).is_pass
+  }
+
+  expect result_of(`one of { A b } optional { C }`, "b").is_pass
+}
