@@ -1,6 +1,7 @@
 // Follows an attempt one action at a time. A reading is one way to interpret the actions so far.
 // Each action splits it: the action is taken at each place that it could be, skipping any steps in
 // front of it, or is set aside as a stray. Later actions decide which reading fits best.
+import ./procedure { Procedure }
 import ./term { Step, Term, Way }
 
 // Readings with several mistakes multiply quickly, so only this many of the best are kept.
@@ -51,7 +52,11 @@ pub type Attempt { readings: List<Reading> }
 
 pub fn Attempt.new(work: Term) -> Attempt { Attempt { readings: [Reading { rest: work }] } }
 
-pub fn Attempt.do_step(edit self, step: Step) {
+pub fn Attempt.do_named(edit self, written: Procedure, name: Str) {
+  if written.step_named(name) is some(step) { @do_step(step) } else { @do_unknown(name) }
+}
+
+fn Attempt.do_step(edit self, step: Step) {
   var next = List<Reading>()
   for reading in @readings {
     ways = reading.rest.ways_to(step)
@@ -63,7 +68,7 @@ pub fn Attempt.do_step(edit self, step: Step) {
 }
 
 // Every reading agrees about an action that the procedure doesn't name, so it changes no cost.
-pub fn Attempt.do_unknown(edit self, name: Str) {
+fn Attempt.do_unknown(edit self, name: Str) {
   for edit reading in @readings { reading.record(:unknown(name)) }
 }
 

@@ -17,13 +17,6 @@ pub fn procedure_of(work: Str) -> Procedure {
 // Follows the actions, which are separated by spaces.
 pub fn attempt_at(written: Procedure, actions: Str) -> Attempt {
   var attempt = Attempt.new(written.work)
-  for name in actions.words() {
-    if written.step_named(name) is some(step) {
-      attempt.do_step(step)
-    } else {
-      attempt.do_unknown(name)
-    }
-  }
-
+  for name in actions.words() { attempt.do_named(written, name) }
   attempt
 }

@@ -3,12 +3,17 @@ import cli
 import io
 import scan
 import system
+import unicode
+import ./attempt { Attempt }
+import ./marking
 import ./parser
 import ./procedure { Procedure }
+import ./report
 
 // Marks a trainee's actions against a procedure.
 type Command =
-  | check(procedure: cli.File)  // look for mistakes in a procedure
+  | mark(procedure: cli.File, actions: cli.File?)  // mark an attempt, from a file or standard input
+  | check(procedure: cli.File)                     // look for mistakes in a procedure
 
 Command is cli.Cli {}
 
@@ -38,8 +43,33 @@ fn check(file: cli.File) -> u8 {
   0
 }
 
+// Each line is one action. A `#` begins a comment, and blank lines don't count.
+fn each_action(file: cli.File?, handle: fn(Str) fails Failure) {
+  io.reader_or_stdin(file?.path()).each_line(line => {
+    text = line.utf8() else fail Failure.bad_input("the actions aren't UTF-8 text")
+    name = unicode.trim(text.cut('#').0)
+    if not name.is_empty() { handle(name) }
+  }) catch io.Error(e) {
+    fail Failure.bad_input(e.unquoted())
+  }
+}
+
+fn mark(procedure_file: cli.File, actions_file: cli.File?) -> u8 {
+  written = load(procedure_file)
+  var attempt = Attempt.new(written.work), actions = List<Text>()
+  each_action(actions_file, name => {
+    attempt.do_named(written, name)
+    actions.push(name)
+  })
+
+  result = marking.mark(attempt.account(), written.pass_mark)
+  print(report.final_report(written, actions, result))
+  if result.is_pass { 0 } else { 1 }
+}
+
 fn run(command: Command) -> u8 {
   match command {
+    :mark(procedure_file, actions_file) => mark(procedure_file, actions_file)
     :check(file) => check(file)
   }
 }

@@ -1,5 +1,5 @@
 // These tests run the real main on a simulated machine.
-import server/scenarios { CommandResult, run_command, start_command }
+import server/scenarios { CommandResult, run_command, start_command, write_file }
 
 const ute = """
   procedure "Ute"
@@ -26,6 +26,66 @@ test "check sums up a procedure, or says where it's wrong" with scenarios {
     expect run_command("check x")
       == CommandResult { exit_code: 2, stderr: "assess: x: no such file or folder\n" }
     expect run_command("--help").stdout.contains("usage")
+  })
+}
+
+fn lines(each_line: [Str]) -> Text { each_line.join("\n") + "\n" }
+
+test "mark passes an allowed order, whatever its blank lines and comments" with scenarios {
+  with_tool(() => {
+    write_file("log", "# Sam, Tuesday\r\nchock\r\n\r\n  tyres  # all four\r\noil\r\nstart\r\nsign")
+    stdout = lines(["Ute", "", "No mistakes.", "", "Score: 6 of 6 (100%), pass mark 60%", "PASS"])
+    expect run_command("mark ute log") == CommandResult { stdout }
+  })
+}
+
+test "mark reports each mistake, and fails a low score" with scenarios {
+  with_tool(() => {
+    stdout = lines([
+      "Ute",
+      "",
+      `extra      chock "Chock the wheels" [critical]: action 2 wasn't called for`,
+      "unknown    smoke: action 3 isn't in the procedure",
+      `missed     oil "Check the oil": due before action 4 (start)`,
+      "late       tyres: action 6, due before action 4 (start)",
+      "",
+      "Score: 2 of 7 (28%), pass mark 60%",
+      "FAIL: below the pass mark",
+    ])
+    expect run_command("mark ute", input: "chock\nchock\nsmoke\nstart\nsign\ntyres\n")
+      == CommandResult { exit_code: 1, stdout }
+  })
+}
+
+test "mark fails a good score that jumped a critical step" with scenarios {
+  with_tool(() => {
+    stdout = lines([
+      "Ute",
+      "",
+      "premature  tyres: action 1, ahead of chock",
+      "missed     sign: due by the end",
+      "",
+      "Score: 4 of 6 (66%), pass mark 60%",
+      "FAIL: critical step missed or out of turn: chock",
+    ])
+    expect run_command("mark ute", input: "tyres\nchock\noil\nstart\n")
+      == CommandResult { exit_code: 1, stdout }
+  })
+}
+
+test "actions that can't be read get no verdict" with scenarios {
+  with_tool(() => {
+    write_file("utf16", [0xff, 0xfe, 'a', 0])
+    expect run_command("mark ute utf16")
+      == CommandResult { exit_code: 2, stderr: "assess: the actions aren't UTF-8 text\n" }
+    expect run_command("mark ute x")
+      == CommandResult { exit_code: 2, stderr: "assess: x: no such file or folder\n" }
+  })
+}
+
+test "an action can't send the terminal a command" with scenarios {
+  with_tool(() => {
+    expect not run_command("mark ute", input: "\u{1b}[2J\n").stdout.contains("\u{1b}")
   })
 }
 
