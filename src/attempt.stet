@@ -72,6 +72,22 @@ fn Attempt.do_unknown(edit self, name: Str) {
   for edit reading in @readings { reading.record(:unknown(name)) }
 }
 
+// What's left to do, in each of the readings that fit best so far.
+pub fn Attempt.open_work(self) -> List<Term> {
+  fewest = @leader().lapses
+  @readings.filter(reading => reading.lapses == fewest).map(reading => reading.rest)
+}
+
+// What the latest action looks like for now, though later ones may change that.
+pub fn Attempt.latest_entry(self) -> Entry? {
+  if @leader().trail.value is :entry(entry, _) { entry } else { none }
+}
+
+// Going by lapses lets the advice catch up at once with a trainee who skipped a whole section.
+fn Attempt.leader(self) -> read Reading {
+  @readings.min_by(reading => (reading.lapses, reading.cost)) else panic("there's always a reading")
+}
+
 // Ends the attempt here.
 pub fn Attempt.account(self) -> Account {
   best = @readings.min_by(reading => reading.cost.skipping(reading.rest.shortest_finish()))

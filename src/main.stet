@@ -12,10 +12,16 @@ import ./report
 
 // Marks a trainee's actions against a procedure.
 type Command =
-  | mark(procedure: cli.File, actions: cli.File?)  // mark an attempt, from a file or standard input
-  | check(procedure: cli.File)                     // look for mistakes in a procedure
+  | mark(procedure: cli.File, actions: cli.File?)  // mark the actions in a file or standard input
+  | follow(procedure: cli.File, actions: cli.File?, Follow)  // the same, with advice after each one
+  | check(procedure: cli.File)  // look for mistakes in a procedure
+
+data Follow {
+  remaining: Bool,  // also show what's left of the procedure
+}
 
 Command is cli.Cli {}
+Follow is cli.Cli {}
 
 // Each case holds the message for the user.
 type Failure = bad_input(Text) | output_lost(Text)
@@ -54,13 +60,24 @@ fn each_action(file: cli.File?, handle: fn(Str) fails Failure) {
   }
 }
 
-fn mark(procedure_file: cli.File, actions_file: cli.File?) -> u8 {
+fn advise(written: Procedure, actions: [Text], attempt: Attempt, follow: Follow?) {
+  if follow is some(options) {
+    print(report.progress(written, actions, attempt, options.remaining))
+  }
+}
+
+// With `follow`, this also prints advice at the start and after each action.
+fn mark(procedure_file: cli.File, actions_file: cli.File?, follow: Follow?) -> u8 {
   written = load(procedure_file)
   var attempt = Attempt.new(written.work), actions = List<Text>()
+  advise(written, actions, attempt, follow)
   each_action(actions_file, name => {
     attempt.do_named(written, name)
     actions.push(name)
+    advise(written, actions, attempt, follow)
   })
+
+  if follow is not none { print("\n") }
 
   result = marking.mark(attempt.account(), written.pass_mark)
   print(report.final_report(written, actions, result))
@@ -69,7 +86,8 @@ fn mark(procedure_file: cli.File, actions_file: cli.File?) -> u8 {
 
 fn run(command: Command) -> u8 {
   match command {
-    :mark(procedure_file, actions_file) => mark(procedure_file, actions_file)
+    :mark(procedure_file, actions_file) => mark(procedure_file, actions_file, none)
+    :follow(procedure_file, actions_file, follow) => mark(procedure_file, actions_file, follow)
     :check(file) => check(file)
   }
 }

@@ -73,6 +73,33 @@ test "mark fails a good score that jumped a critical step" with scenarios {
   })
 }
 
+test "follow advises after each action, and ends as mark does" with scenarios {
+  with_tool(() => {
+    input = "chock\ntyres\nstart\nsmoke\nchock\nsign\n"
+    advice = lines([
+      "   next: chock",
+      "1. chock: ok",
+      "   next: oil, tyres",
+      "2. tyres: ok",
+      "   next: oil",
+      "3. start: premature, ahead of oil",
+      "   next: oil, sign",
+      "4. smoke: not in the procedure",
+      "   next: oil, sign",
+      "5. chock: not called for",
+      "   next: oil, sign",
+      "6. sign: ok",
+      "   next: (finish)",
+      "",
+    ])
+    marked = run_command("mark ute", input: input)
+    expect run_command("follow ute", input: input)
+      == CommandResult { ..marked, stdout: advice + marked.stdout }
+    expect run_command("follow ute --remaining", input: "chock\noil\n").stdout
+      .contains("   left: tyres, start, sign\n")
+  })
+}
+
 test "actions that can't be read get no verdict" with scenarios {
   with_tool(() => {
     write_file("utf16", [0xff, 0xfe, 'a', 0])

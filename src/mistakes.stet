@@ -73,7 +73,7 @@ fn stray_fault(step: Step, at: Size, place: Term, due_at: Size?, was_done: Bool)
 }
 
 // What had to come before the step, by the way that's kindest to the trainee.
-fn steps_in_front(place: Term, step: Step) -> List<Step> {
+pub fn steps_in_front(place: Term, step: Step) -> List<Step> {
   ways = place.ways_to(step)
   kindest = ways.min_by(way => (way.skipped.count(each => each.is_critical), way.skipped.size))
   kindest?.skipped else []

@@ -1,12 +1,82 @@
-// Words an attempt's result for the trainer. Actions are numbered from 1.
+// Words an attempt's progress and its result. Actions are numbered from 1.
 import printf
+import ./attempt { Attempt, Entry }
 import ./marking { Result }
-import ./mistakes { Mistake }
+import ./mistakes { Mistake, steps_in_front }
 import ./procedure { Procedure }
-import ./term { Step }
+import ./term { Rounds, Step, Term }
 
 // A step that was far too early names only this many of the steps that it jumped.
 const max_steps_named = 5
+
+// The latest of `actions` as it looks for now, and what may come next.
+pub fn progress(written: Procedure, actions: [Text], attempt: Attempt, shows_work: Bool) -> Text {
+  var lines = List<Text>()
+  if attempt.latest_entry() is some(entry) {
+    lines.push("{actions.size}. {actions[actions.size - 1]}: {remark(written, entry)}")
+  }
+
+  open_work = attempt.open_work()
+  lines.push("   next: {next_moves(written, open_work).join(", ")}")
+  if shows_work {
+    for index, work in open_work {
+      lines.push("   {if index == 0 { "left" } else { "  or" }}: {source_of(written, work)}")
+    }
+  }
+
+  printable(lines)
+}
+
+fn remark(written: Procedure, entry: Entry) -> Text {
+  match entry {
+    :taken(_, []) => "ok"
+    :taken(_, skipped) => "premature, ahead of {first_names(written, skipped)}"
+    :stray(step, place) => match steps_in_front(place, step) {
+      [] => "not called for"
+      ahead_of => "premature, ahead of {first_names(written, ahead_of)}"
+    }
+    :unknown(_) => "not in the procedure"
+  }
+}
+
+fn next_moves(written: Procedure, open_work: [Term]) -> List<Text> {
+  var steps = Set<Step>()
+  for work in open_work { steps.add_all(work.next_steps()) }
+
+  var moves: List<Text> =
+    steps.keys().sorted_by(step => step.id).map(step => copy written.name_of(step))
+  if open_work.any(work => work.can_end()) { moves.push("(finish)") }
+  moves
+}
+
+// Writes the work that's left in the procedure language, as it would stand inside a block.
+fn source_of(written: Procedure, work: Term) -> Text {
+  match work {
+    :done => "(nothing)"
+    :step(step) => written.name_of(step)
+    :in_order(parts) => parts.map(part => source_of(written, part)).join(", ")
+    :one_of(parts) => "one of {block_of(written, parts.value)}"
+    :any_order(parts) => "any order {block_of(written, parts.value)}"
+    :interleave(parts) => "interleave {block_of(written, parts.value)}"
+    :repeat(body, rounds) => "{repeat_heading(rounds)} \{ {source_of(written, body.value)} }"
+  }
+}
+
+fn block_of(written: Procedure, parts: [Term]) -> Text {
+  sources = parts.map(part => {
+    source = source_of(written, part)
+    if part is :in_order(_) { "in order \{ {source} }" } else { source }
+  })
+
+  "\{ {sources.join(", ")} }"
+}
+
+fn repeat_heading(rounds: Rounds) -> Text {
+  most = rounds.most else return "repeat {rounds.least} or more"
+  if rounds.least == most { return "repeat {most}" }
+
+  if most == 1 { "optional" } else { "repeat {rounds.least} to {most}" }
+}
 
 pub fn final_report(written: Procedure, actions: [Text], result: Result) -> Text {
   var lines: List<Text> = [written.title, ""]
