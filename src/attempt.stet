@@ -2,15 +2,16 @@
 // Each action splits it: the action is taken at each place that it could be, skipping any steps in
 // front of it, or is set aside as a stray. Later actions decide which reading fits best.
 import ./procedure { Procedure }
-import ./term { Step, Term, Way }
+import ./term { Action, Event, Step, Term, Way }
 
 // Readings with several mistakes multiply quickly, so only this many of the best are kept.
 const kept_readings = 100
 
 // What a reading makes of one action.
 pub type Entry =
-  | taken(Step, skipped: List<Step>)
+  | taken(Action, skipped: List<Step>)
   | stray(Step, place: Term)  // `place` is what was left to do at the time.
+  | ignored(Event)            // Nothing that the event interrupts was under way.
   | unknown(Text)
 
 // The reading that fits a finished attempt best, with an entry for each action.
@@ -25,7 +26,7 @@ pub fn Account.skipped_before(self, at: Size) -> [Step] {
 }
 
 pub fn Account.steps_taken(self) -> List<Step> {
-  @entries.filter_map(entry => if entry is :taken(step, _) { some(step) } else { none })
+  @entries.filter_map(entry => if entry is :taken(:step(step), _) { some(step) } else { none })
 }
 
 // Costs are compared field by field, so each field only breaks the ties of those above it.
@@ -53,15 +54,37 @@ pub type Attempt { readings: List<Reading> }
 pub fn Attempt.new(work: Term) -> Attempt { Attempt { readings: [Reading { rest: work }] } }
 
 pub fn Attempt.do_named(edit self, written: Procedure, name: Str) {
-  if written.step_named(name) is some(step) { @do_step(step) } else { @do_unknown(name) }
+  match written.action_named(name) {
+    some(:step(step)) => @do_step(step)
+    some(:event(event)) => @do_event(event)
+    none => @do_unknown(name)
+  }
 }
 
 fn Attempt.do_step(edit self, step: Step) {
   var next = List<Reading>()
   for reading in @readings {
-    ways = reading.rest.ways_to(step)
-    for way in ways { next.push(reading.taking(step, way)) }
+    ways = reading.rest.ways_to(:step(step))
+    for way in ways { next.push(reading.taking(:step(step), way)) }
     next.push(reading.setting_aside(step, ways))
+  }
+
+  @readings = narrow(merge(next))
+}
+
+// Calling the block's first steps strays can be cheaper than owning up to a long response that was
+// ignored. So if a leading reading is interrupted, only another leader without strays may differ.
+fn Attempt.do_event(edit self, event: Event) {
+  fewest = @leader().lapses
+  is_binding =
+    @readings.any(reading => reading.lapses == fewest and reading.is_interrupted_by(event))
+
+  var next = List<Reading>()
+  for reading in @readings {
+    for way in reading.rest.ways_to(:event(event)) { next.push(reading.taking(:event(event), way)) }
+
+    may_differ = not is_binding or (reading.lapses == fewest and reading.cost.strays == 0)
+    if may_differ and not reading.is_interrupted_by(event) { next.push(reading.ignoring(event)) }
   }
 
   @readings = narrow(merge(next))
@@ -103,10 +126,10 @@ fn Cost.skipping(self, steps: [Step]) -> Cost {
   }
 }
 
-fn Reading.taking(self, step: Step, way: Way) -> Reading {
+fn Reading.taking(self, action: Action, way: Way) -> Reading {
   var next = Reading { ..self, rest: way.rest, cost: @cost.skipping(way.skipped) }
   if not way.skipped.is_empty() { next.lapses += 1 }
-  next.record(:taken(step, way.skipped))
+  next.record(:taken(action, way.skipped))
   next
 }
 
@@ -117,6 +140,16 @@ fn Reading.setting_aside(self, step: Step, ways: [Way]) -> Reading {
   next.cost.oddness += oddness_of_stray(ways)
   next.lapses += 1
   next.record(:stray(step, @rest))
+  next
+}
+
+fn Reading.is_interrupted_by(self, event: Event) -> Bool {
+  not @rest.after(:event(event)).is_empty()
+}
+
+fn Reading.ignoring(self, event: Event) -> Reading {
+  var next = self
+  next.record(:ignored(event))
   next
 }
 

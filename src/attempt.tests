@@ -2,18 +2,22 @@ import ./fixtures { attempt_at, procedure_of }
 import ./model { Recipe }
 
 // Writes the best reading with `-` before a skipped step, `+` before a stray and `?` before an
-// unknown action.
+// unknown action. An event that had no effect is in parentheses.
 fn reading_of(work: Str, actions: Str) -> Text {
   written = procedure_of(work)
   account = attempt_at(written, actions).account()
   var words = List<Text>()
   for entry in account.entries {
     match entry {
-      :taken(step, skipped) => {
+      :taken(action, skipped) => {
         for passed in skipped { words.push("-{written.name_of(passed)}") }
-        words.push(written.name_of(step))
+        words.push(match action {
+          :step(step) => written.name_of(step)
+          :event(event) => written.name_of_event(event)
+        })
       }
       :stray(step, _) => words.push("+{written.name_of(step)}")
+      :ignored(event) => words.push("({written.name_of_event(event)})")
       :unknown(name) => words.push("?{name}")
     }
   }
@@ -54,6 +58,25 @@ test "the reading recovers from a long skip, though many others are cheaper at f
   work = `any order { a b c d e f g h i j k l } repeat 30 { m } n o p`
   expect reading_of(work, "a b c d e f g h i j k l n o p")
     == "a b c d e f g h i j k l {"-m ".repeat(30)}n o p"
+}
+
+test "an event only interrupts a block from its first step until its last" {
+  work = `a during { b c } on alarm { h } d`
+  expect reading_of(work, "a alarm b alarm h c alarm d") == "a (alarm) b alarm h c (alarm) d"
+  expect reading_of(work, "a alarm h c d") == "a -b alarm h c d"
+}
+
+test "an ignored interruption isn't explained away, however long its response" {
+  work = `x interleave { during { a b } on alarm { h i j k l m } z }`
+  expect reading_of(work, "x a z alarm b") == "x a z alarm -h -i -j -k -l -m b"
+  expect reading_of(work, "a alarm b z") == "-x a alarm -h -i -j -k -l -m b z"
+}
+
+test "work that an interruption undid is missed if it isn't done again" {
+  expect reading_of(`during { a b c } on alarm { h } then restart`, "a b alarm h c")
+    == "a b alarm h -a -b c"
+  expect reading_of(`during { a b c } on alarm then redo { a c }`, "a b alarm c")
+    == "a b alarm -a c"
 }
 
 test "no allowed order is nearer to the actions than the best reading is" (recipe: Recipe) {

@@ -41,10 +41,10 @@ fn print(text: Str) {
 
 fn check(file: cli.File) -> u8 {
   written = load(file)
-  steps = written.declarations.size
-  critical = written.declarations.count(declared => declared.step.is_critical)
+  steps = written.work.steps()
+  critical = steps.count(step => step.is_critical)
   print(
-    "ok: {steps.with_noun("step", "steps")}, {critical} critical, pass mark {written.pass_mark}%\n"
+    "ok: {steps.size.with_noun("step", "steps")}, {critical} critical, pass mark {written.pass_mark}%\n"
   )
   0
 }

@@ -27,7 +27,8 @@ pub fn mistakes_in(account: Account) -> List<Mistake> {
   var mistakes = List<Mistake>(), skips = skips_in(account), done = Set<Step>()
   for at, entry in account.entries {
     match entry {
-      :taken(step, _) => done.add(step)
+      :taken(:step(step), _) => done.add(step)
+      :taken(:event(_), _) | :ignored(_) => {}
       :stray(step, place) => {
         due_at = take_skip(edit skips, step, at)
         mistakes.push(Mistake { at, fault: stray_fault(step, at, place, due_at, done.has(step)) })
@@ -74,7 +75,7 @@ fn stray_fault(step: Step, at: Size, place: Term, due_at: Size?, was_done: Bool)
 
 // What had to come before the step, by the way that's kindest to the trainee.
 pub fn steps_in_front(place: Term, step: Step) -> List<Step> {
-  ways = place.ways_to(step)
+  ways = place.ways_to(:step(step))
   kindest = ways.min_by(way => (way.skipped.count(each => each.is_critical), way.skipped.size))
   kindest?.skipped else []
 }

@@ -1,7 +1,8 @@
 // Reads the procedure language, which README.md describes.
 import scan { Scanner }
+import ./during { Afterward, Interruption }
 import ./procedure { Declaration, Percent, Procedure }
-import ./term { Marks, Rounds, Step, Term }
+import ./term { Action, Event, Marks, Rounds, Step, Term }
 
 const default_pass_mark = 80
 const max_nesting = 100
@@ -14,8 +15,8 @@ const name_bytes = ascii_set_where(c => c is 'a'..='z' | 'A'..='Z' | '0'..='9' |
 const string_ends = ascii_set("\"\r\n")
 
 const keywords: List<Text> = [
-  "procedure", "pass", "step", "marks", "critical", "do",
-  "in", "one", "any", "interleave", "optional", "repeat",
+  "procedure", "pass", "step", "marks", "critical", "event", "do",
+  "in", "one", "any", "interleave", "optional", "repeat", "during", "on", "then",
 ]
 
 type Parser {
@@ -40,8 +41,15 @@ fn Parser.procedure(edit self) -> Procedure {
     @input.expect_token("%")
   }
 
-  while @keyword("step") { @declare_step() }
-  if not @keyword("do") { fail @input.error("expected `step` or `do`") }
+  while not @keyword("do") {
+    if @keyword("step") {
+      @declare((edit parser, id) => :step(parser.step_options(id)))
+    } else if @keyword("event") {
+      @declare((edit _, id) => :event(Event { id }))
+    } else {
+      fail @input.error("expected `step`, `event` or `do`")
+    }
+  }
 
   work = term.in_order(@block(1))
   @input.expect_end()
@@ -54,7 +62,8 @@ fn Parser.procedure(edit self) -> Procedure {
   Procedure { title, pass_mark, declarations: @declarations, ids: @ids, work }
 }
 
-fn Parser.declare_step(edit self) {
+// `read_action` reads the rest of the declaration, given its id.
+fn Parser.declare(edit self, read_action: fn(edit Parser, Size) -> Action fails scan.ParseError) {
   at = @next_offset()
   name = @input.eat_word(name_bytes)
   if name.is_empty() { fail @input.error("expected a name") }
@@ -65,20 +74,24 @@ fn Parser.declare_step(edit self) {
   if @ids.has(name) { fail @input.error_at(at, "{name} is declared twice") }
 
   description = @string() else ""
-  var step = Step { id: @declarations.size }
+  id = @declarations.size
+  action = read_action(edit self, id)
+  @ids[name] = id
+  @unused[id] = at
+  @declarations.push(Declaration { name, description, action })
+}
+
+fn Parser.step_options(edit self, id: Size) -> Step {
+  var step = Step { id }
   loop {
     if @keyword("critical") {
       step.is_critical = true
     } else if @keyword("marks") {
       step.marks = Marks(@number("marks", 1, 1000))
     } else {
-      break
+      return step
     }
   }
-
-  @ids[name] = step.id
-  @unused[step.id] = at
-  @declarations.push(Declaration { name, description, step })
 }
 
 fn Parser.block(edit self, depth: Int) -> List<Term> fails scan.ParseError {
@@ -116,18 +129,87 @@ fn Parser.part(edit self, depth: Int) -> Term fails scan.ParseError {
       @expect_keyword("order")
       term.any_order(@block(depth))
     }
-    "interleave" => term.interleave(@block(depth))
+    "interleave" => @interleave(at, depth)
     "optional" => term.repeat(term.in_order(@block(depth)), Rounds { least: 0, most: 1 })
     "repeat" => @repeat(at, depth)
+    "during" => @during(depth)
     name => :step(@use_step(at, name))
   }
 }
 
-fn Parser.use_step(edit self, at: Size, name: Str) -> Step {
-  id = @ids.get(name) else fail @input.error_at(at, "{name} isn't a declared step")
+fn Parser.use_name(edit self, name: Str) -> Action? {
+  id = try @ids.get(name)
   _ = @unused.swap_remove(id)
+  @declarations[id].action
+}
+
+fn Parser.use_step(edit self, at: Size, name: Str) -> Step {
+  some(:step(step)) = @use_name(name) else fail @input.error_at(at, "{name} isn't a declared step")
   @count_steps(at, 1)
-  @declarations[id].step
+  step
+}
+
+fn Parser.interleave(edit self, at: Size, depth: Int) -> Term fails scan.ParseError {
+  parts = @block(depth)
+  var events = Set<Event>()
+  for part in parts {
+    for event in part.events() { @add_event(edit events, event, at) }
+  }
+
+  term.interleave(parts)
+}
+
+fn Parser.during(edit self, depth: Int) -> Term fails scan.ParseError {
+  work = term.in_order(@block(depth))
+  var interruptions = List<Interruption>(), events = Set.of(work.events())
+  while @keyword("on") {
+    at = @next_offset()
+    some(:event(event)) = @use_name(@input.eat_word(name_bytes))
+      else fail @input.error_at(at, "expected a declared event")
+    @add_event(edit events, event, at)
+    response: Term = if @input.skip_to_token() == '{' { @response(depth) } else { :done }
+    interruptions.push(Interruption { event, response, afterward: @afterward(work, depth) })
+  }
+
+  if interruptions.is_empty() { fail @input.error("expected `on`") }
+
+  during.new(work, interruptions)
+}
+
+// If two blocks were under way for one event, the trainee could pick the easier response.
+fn Parser.add_event(self, edit events: Set<Event>, event: Event, at: Size) {
+  if events.has(event) {
+    fail @input.error_at(at, "{@declarations[event.id].name} could have two responses at once")
+  }
+
+  events.add(event)
+}
+
+fn Parser.response(edit self, depth: Int) -> Term fails scan.ParseError {
+  at = @next_offset()
+  response = term.in_order(@block(depth))
+  if not response.events().is_empty() {
+    fail @input.error_at(at, "a response can't hold a `during`")
+  }
+
+  response
+}
+
+fn Parser.afterward(edit self, work: Term, depth: Int) -> Afterward fails scan.ParseError {
+  if not @keyword("then") or @keyword("resume") { return :resume }
+  if @keyword("restart") { return :restart }
+  if not @keyword("redo") { fail @input.error("expected `resume`, `redo` or `restart`") }
+
+  at = @next_offset()
+  redo = @response(depth)
+  if Set.of(redo.steps()).difference(Set.of(work.steps())).keys() is [step, ..] {
+    fail @input.error_at(
+      at,
+      "{@declarations[step.id].name} isn't in the block, so it can't be redone",
+    )
+  }
+
+  :redo(redo)
 }
 
 fn Parser.repeat(edit self, at: Size, depth: Int) -> Term fails scan.ParseError {

@@ -21,8 +21,12 @@ test "a procedure's title, pass mark, steps and work are read" {
   oil = Step { id: 1 }
   expect written.title == "Light vehicle" and written.pass_mark == 75
   expect written.declarations == [
-    Declaration { name: "chock", description: "Chock the wheels # both sides", step: chock },
-    Declaration { name: "check-oil", description: "", step: oil },
+    Declaration {
+      name: "chock",
+      description: "Chock the wheels # both sides",
+      action: :step(chock),
+    },
+    Declaration { name: "check-oil", description: "", action: :step(oil) },
   ]
   expect written.work
     == term.in_order([:step(chock), term.repeat(:step(oil), Rounds { least: 1, most: 2 })])
@@ -40,7 +44,7 @@ test "a mistake in the heading is refused, with its place" {
   expect refusal(`procedure "T`) == "1:11: this quote isn't closed on its line"
   expect refusal(`procedure "T" pass 101%`) == "1:20: expected a pass mark from 0 to 100"
   expect refusal(`procedure "T" step a marks 0`) == "1:28: expected marks from 1 to 1000"
-  expect refusal(`procedure "T" step a critcal`) == "1:22: expected `step` or `do`"
+  expect refusal(`procedure "T" step a critcal`) == "1:22: expected `step`, `event` or `do`"
   expect refusal(`procedure "T" step a step a`) == "1:27: a is declared twice"
   expect refusal(`procedure "T" step any`) == "1:20: `any` is a keyword, so it can't be a name"
   expect refusal(`procedure "T" step a step b do { a }`) == "1:27: b is declared but never used"
@@ -55,6 +59,22 @@ test "a mistake in the work is refused, with its place" {
   expect refusal_of_work(`repeat 3 to 2 { a }`) == "2:13: expected a count from 3 to 10000"
   expect refusal_of_work(`repeat 99999999999999999999 { a }`)
     == "2:8: expected a count from 0 to 10000"
+}
+
+test "an interruption that's unclear or can't be carried out is refused" {
+  for (work, message) in [
+    (`during { a }`, "expected `on`"),
+    (`during { a } on b`, "expected a declared event"),
+    (`a e`, "e isn't a declared step"),
+    (`during { a } on e then stop`, "expected `resume`, `redo` or `restart`"),
+    (`during { a } on e then redo { b }`, "b isn't in the block, so it can't be redone"),
+    (`during { a } on e { during { b } on e }`, "a response can't hold a `during`"),
+    (`during { a } on e { a } on e { b }`, "e could have two responses at once"),
+    (`during { during { a } on e } on e { b }`, "e could have two responses at once"),
+    (`interleave { during { a } on e, during { b } on e }`, "e could have two responses at once"),
+  ] {
+    expect refusal("procedure \"T\" step a step b event e do \{ {work} }").ends_with(message)
+  }
 }
 
 test "the limits on size and nesting are exact" {

@@ -1,6 +1,7 @@
 // Words an attempt's progress and its result. Actions are numbered from 1.
 import printf
 import ./attempt { Attempt, Entry }
+import ./during { During }
 import ./marking { Result }
 import ./mistakes { Mistake, steps_in_front }
 import ./procedure { Procedure }
@@ -29,6 +30,8 @@ pub fn progress(written: Procedure, actions: [Text], attempt: Attempt, shows_wor
 
 fn remark(written: Procedure, entry: Entry) -> Text {
   match entry {
+    :taken(:event(_), _) => "interruption"
+    :ignored(_) => "nothing to interrupt"
     :taken(_, []) => "ok"
     :taken(_, skipped) => "premature, ahead of {first_names(written, skipped)}"
     :stray(step, place) => match steps_in_front(place, step) {
@@ -59,7 +62,14 @@ fn source_of(written: Procedure, work: Term) -> Text {
     :any_order(parts) => "any order {block_of(written, parts.value)}"
     :interleave(parts) => "interleave {block_of(written, parts.value)}"
     :repeat(body, rounds) => "{repeat_heading(rounds)} \{ {source_of(written, body.value)} }"
+    :during(block) => source_of_during(written, block.value)
   }
+}
+
+// The responses to later events are left out, since they're as the trainer wrote them.
+fn source_of_during(written: Procedure, block: During) -> Text {
+  events = block.interruptions().map(each => "on {written.name_of_event(each.event)}")
+  "during \{ {source_of(written, block.uninterrupted())} } {events.join(" ... ")} ..."
 }
 
 fn block_of(written: Procedure, parts: [Term]) -> Text {

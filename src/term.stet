@@ -1,10 +1,15 @@
 // A term says what may still be done. A whole procedure is a term, and doing a step rewrites it
 // into the terms that may follow: one for each place in the procedure that the step could be.
+import ./during { During }
 
 pub type Marks = Int where 1 <= it <= 1000
 
-// `id` is the step's position among the procedure's declarations.
+// An `id` is a position among the procedure's declarations.
 pub data Step { id: Size, marks: Marks = 1, is_critical: Bool = false }
+pub data Event { id: Size }
+
+// A trainee does steps. Events happen to the trainee, so they can't be missed or be mistakes.
+pub type Action = step(Step) | event(Event)
 
 // `most` is none if there's no upper limit.
 pub data Rounds { least: Size, most: Size? }
@@ -20,6 +25,7 @@ pub type Term =
   | any_order(Parts)   // Each part is finished before the next begins.
   | interleave(Parts)  // The parts' steps may be mixed.
   | repeat(Frozen<Term>, Rounds)
+  | during(Frozen<During>)
 
 // These constructors drop finished parts, so that two ways of reaching the same point give equal
 // terms, and a term with nothing left in it is `done`.
@@ -50,6 +56,55 @@ fn Rounds.after_one(self) -> Rounds {
   Rounds { least: max(@least - 1, 0), most: @most.map(most => Size(most - 1)) }
 }
 
+// Every step and event that the term names.
+pub fn Term.actions(self) -> Set<Action> {
+  var actions = Set<Action>()
+  match self {
+    :done => {}
+    :step(step) => actions.add(:step(step))
+    :in_order(parts)
+      | :one_of(parts)
+      | :any_order(parts)
+      | :interleave(parts) => for part in parts.value { actions.add_all(part.actions()) }
+    :repeat(body, _) => actions = body.actions()
+    :during(block) => {
+      actions = block.uninterrupted().actions()
+      for interruption in block.interruptions() {
+        actions.add(:event(interruption.event))
+        actions.add_all(interruption.response.actions())
+      }
+    }
+  }
+
+  actions
+}
+
+pub fn Term.steps(self) -> List<Step> {
+  @actions().filter_map(action => if action is :step(step) { some(step) } else { none })
+}
+
+pub fn Term.events(self) -> List<Event> {
+  @actions().filter_map(action => if action is :event(event) { some(event) } else { none })
+}
+
+// The term with all other steps taken out.
+pub fn Term.keeping(self, steps: [Step]) -> Term {
+  match self {
+    :done => :done
+    :step(step) => if steps.has(step) { self } else { :done }
+    :in_order(parts) => in_order(parts.map(part => part.keeping(steps)))
+    :any_order(parts) => any_order(parts.map(part => part.keeping(steps)))
+    :interleave(parts) => interleave(parts.map(part => part.keeping(steps)))
+    :one_of(parts) => {
+      // An alternative with nothing left would let the trainee off the others.
+      left = parts.map(part => part.keeping(steps)).filter(part => part is not :done)
+      if left.is_empty() { :done } else { one_of(left) }
+    }
+    :repeat(body, rounds) => repeat(body.keeping(steps), rounds)
+    :during(_) => panic("the parser refuses a `during` in a `redo`")
+  }
+}
+
 // Whether the trainee may stop here.
 pub fn Term.can_end(self) -> Bool {
   match self {
@@ -58,6 +113,7 @@ pub fn Term.can_end(self) -> Bool {
     :one_of(parts) => parts.any(part => part.can_end())
     :in_order(parts) | :any_order(parts) | :interleave(parts) => parts.all(part => part.can_end())
     :repeat(body, rounds) => rounds.least == 0 or body.can_end()
+    :during(block) => block.uninterrupted().can_end()
   }
 }
 
@@ -80,52 +136,54 @@ fn Term.add_next_steps(self, edit steps: Set<Step>) {
       part.add_next_steps(edit steps)
     }
     :repeat(body, _) => body.add_next_steps(edit steps)
+    :during(block) => block.uninterrupted().add_next_steps(edit steps)
   }
 }
 
-// One place that a step could be: the steps that it passes over, and what may follow it.
+// One place that an action could be: the steps that it passes over, and what may follow it.
 pub data Way { skipped: List<Step> = [], rest: Term }
 
 fn Way.leaving(self, take rest: Term) -> Way { Way { skipped: @skipped, rest } }
 
-// What may follow the step, for each place that it's allowed now.
-pub fn Term.after(self, step: Step) -> List<Term> {
-  @ways_to(step).filter(way => way.skipped.is_empty()).map(way => way.rest)
+// What may follow the action, for each place that it's allowed now.
+pub fn Term.after(self, action: Action) -> List<Term> {
+  @ways_to(action).filter(way => way.skipped.is_empty()).map(way => way.rest)
 }
 
-// Every place ahead that the step could be. A way skips only what stands in front of the step, so
+// Every place ahead that the action could be. A way skips only what stands in front of it, so
 // the other parts of an `any order` or an `interleave` stay open.
-pub fn Term.ways_to(self, step: Step) -> List<Way> {
+pub fn Term.ways_to(self, action: Action) -> List<Way> {
   var ways = List<Way>()
   match self {
     :done => {}
-    :step(due) => if due == step { ways.push(Way { rest: :done }) }
-    :in_order(parts) => ways = ways_in_order(parts.value, step)
-    :one_of(parts) => for part in parts.value { ways.append(part.ways_to(step)) }
+    :step(due) => if action == :step(due) { ways.push(Way { rest: :done }) }
+    :in_order(parts) => ways = ways_in_order(parts.value, action)
+    :one_of(parts) => for part in parts.value { ways.append(part.ways_to(action)) }
     :any_order(parts) => for at, part in parts.value {
-      for way in part.ways_to(step) {
+      for way in part.ways_to(action) {
         others = any_order(parts.value[..at] + parts.value[at + 1..])
         ways.push(way.leaving(in_order([way.rest, others])))
       }
     }
     :interleave(parts) => for at, part in parts.value {
-      for way in part.ways_to(step) {
+      for way in part.ways_to(action) {
         ways.push(way.leaving(interleave(parts.value[..at] + [way.rest] + parts.value[at + 1..])))
       }
     }
-    :repeat(body, rounds) => for way in body.ways_to(step) {
+    :repeat(body, rounds) => for way in body.ways_to(action) {
       ways.push(way.leaving(in_order([way.rest, repeat(body.value, rounds.after_one())])))
     }
+    :during(block) => ways = block.ways_to(action)
   }
 
   ways
 }
 
-fn ways_in_order(parts: [Term], step: Step) -> List<Way> {
+fn ways_in_order(parts: [Term], action: Action) -> List<Way> {
   var ways = List<Way>(), skipped = List<Step>(), passed = 0
   for at, part in parts {
-    for way in part.ways_to(step) {
-      // Most parts don't hold the step, so those in front are only finished once it's found.
+    for way in part.ways_to(action) {
+      // Most parts don't hold the action, so those in front are only finished once it's found.
       for earlier in parts[passed..at] { earlier.add_shortest_finish(edit skipped) }
       passed = at
       ways.push(Way {
@@ -161,6 +219,7 @@ fn Term.add_shortest_finish(self, edit steps: List<Step>) {
       round = body.shortest_finish()
       for _ in 0..rounds.least { steps.extend(round) }
     }
+    :during(block) => block.uninterrupted().add_shortest_finish(edit steps)
   }
 }
 

@@ -3,7 +3,7 @@ import ./model { Letter, Recipe }
 import ./procedure { Procedure }
 
 fn after_letter(written: Procedure, rest: Term, letter: Letter) -> List<Term> {
-  rest.after(written.step_named(letter.name) else return [])
+  rest.after(written.action_named(letter.name) else return [])
 }
 
 fn rests_after(written: Procedure, order: [Letter]) -> List<Term> {
@@ -25,10 +25,11 @@ test "rewriting accepts exactly the orders that the model allows" (recipe: Recip
 
 test "the next steps are exactly those that rewriting accepts" (recipe: Recipe) {
   written = procedure_of(model.source_of(model.shape_of(recipe)))
-  steps = Letter.all.filter_map(letter => written.step_named(letter.name))
+  steps = written.work.steps()
   for order in model.all_orders(3) {
     for rest in rests_after(written, order) {
-      expect rest.next_steps() == Set.of(steps.filter(step => not rest.after(step).is_empty()))
+      expect rest.next_steps()
+        == Set.of(steps.filter(step => not rest.after(:step(step)).is_empty()))
       expect rest.next_steps().is_empty() == (rest is :done)
     }
   }
@@ -46,11 +47,11 @@ fn letters_of(written: Procedure, steps: [Step]) -> List<Letter> {
 test "filling in the skipped steps gives an order that the model allows" (recipe: Recipe) {
   shape = model.shape_of(recipe)
   written = procedure_of(model.source_of(shape))
-  for declared in written.declarations {
-    ways = written.work.ways_to(declared.step)
+  for step in written.work.steps() {
+    ways = written.work.ways_to(:step(step))
     expect not ways.is_empty()
     for way in ways {
-      order = letters_of(written, way.skipped + [declared.step] + way.rest.shortest_finish())
+      order = letters_of(written, way.skipped + [step] + way.rest.shortest_finish())
       if order.size <= 8 { expect model.allows(shape, order) }  // The model takes too long on more.
     }
   }
@@ -66,8 +67,8 @@ test "no allowed order is shorter than the shortest finish" (recipe: Recipe) {
 
 test "a way leaves the other interleaved parts open" {
   written = procedure_of(`interleave { in order { a b } c }`)
-  [a, b, c] = written.declarations.map(declared => declared.step) else panic("three steps")
-  expect written.work.ways_to(b) == [Way { skipped: [a], rest: :step(c) }]
+  [a, b, c] = written.work.steps() else panic("three steps")
+  expect written.work.ways_to(:step(b)) == [Way { skipped: [a], rest: :step(c) }]
 }
 
 test "a choice that was never made is finished without a critical step, if that's no longer" {

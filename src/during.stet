@@ -1,0 +1,130 @@
+// A block that events can interrupt. It's under way from its first step until its last. An event
+// suspends the work until its response is finished, along with any earlier steps that it undid.
+import ./term { Action, Event, Step, Term, Way }
+
+pub type Afterward =
+  | resume
+  | redo(Term)  // Only those of its steps that the block has got to are repeated.
+  | restart
+
+pub data Interruption { event: Event, response: Term, afterward: Afterward }
+
+// What the trainer wrote, which doesn't change as the work goes on.
+data Plan { work: Term, interruptions: List<Interruption>, redoable: List<Step> }
+
+data Response { event: Event, rest: Term }
+
+pub type During {
+  plan: Frozen<Plan>,
+  responses: List<Response> = [],  // The latest comes first.
+  rest: Term,
+  is_begun: Bool = false,
+  // This holds only the steps that can be redone, in the plan's order, so that the order in which
+  // they were done doesn't keep two readings apart.
+  done: List<Step> = [],
+}
+
+pub fn new(work: Term, take interruptions: List<Interruption>) -> Term {
+  var redoable = List<Step>()
+  for interruption in interruptions {
+    if interruption.afterward is :redo(redo) { redoable.extend(redo.steps()) }
+  }
+
+  :during(Frozen.of(During { plan: Frozen.of(Plan { work, interruptions, redoable }), rest: work }))
+}
+
+pub fn During.interruptions(self) -> [Interruption] { @plan.interruptions }
+
+// What's left to do if nothing else interrupts.
+pub fn During.uninterrupted(self) -> Term { term.in_order([@unanswered(), @rest]) }
+
+fn During.unanswered(self) -> Term { term.in_order(@responses.map(response => response.rest)) }
+
+pub fn During.ways_to(self, action: Action) -> List<Way> {
+  if action is :event(event)
+      and @plan.interruptions.first_where(each => each.event == event) is some(interruption) {
+    return @ways_to_interrupt(interruption)
+  }
+
+  var ways = @ways_in_responses(action)
+  for way in @rest.ways_to(action) {
+    if action is :event(_) and way.skipped.is_empty() {
+      // An inner block is still under way while this one is suspended.
+      ways.push(Way { rest: During { ..self, rest: way.rest }.as_term() })
+    } else {
+      passed = if action is :step(step) { way.skipped + [step] } else { way.skipped }
+      skipped = @unanswered().shortest_finish() + way.skipped
+      ways.push(Way { skipped, rest: @advanced(passed, way.rest).as_term() })
+    }
+  }
+
+  ways
+}
+
+fn During.ways_in_responses(self, action: Action) -> List<Way> {
+  var ways = List<Way>(), skipped = List<Step>()
+  for at, response in @responses {
+    for way in response.rest.ways_to(action) {
+      responses = [Response { ..response, rest: way.rest }] + @responses[at + 1..]
+      ways.push(Way {
+        skipped: skipped + way.skipped,
+        rest: During { ..self, responses }.as_term(),
+      })
+    }
+
+    skipped.append(response.rest.shortest_finish())
+  }
+
+  ways
+}
+
+fn During.ways_to_interrupt(self, interruption: Interruption) -> List<Way> {
+  var ways = List<Way>()
+  if @is_begun {
+    ways.push(Way { rest: @interrupted(interruption).as_term() })
+  }
+
+  if not @unanswered().can_end() { return ways }
+
+  // The trainee may have forgotten a step just before the event. That can't wait to be noticed
+  // later, since it decides whether the block had begun, and what has to be redone.
+  for step in @rest.next_steps() {
+    for rest in @rest.after(:step(step)) {
+      if rest is :done { continue }
+      ways.push(Way {
+        skipped: [step],
+        rest: @advanced([step], rest).interrupted(interruption).as_term(),
+      })
+    }
+  }
+
+  ways
+}
+
+// The block once its responses are over, and the work has got past these steps.
+fn During.advanced(self, passed: [Step], take rest: Term) -> During {
+  done = @plan.redoable.filter(step => @done.has(step) or passed.has(step))
+  During { plan: @plan, rest, is_begun: true, done }
+}
+
+// An event that comes again before its response is finished begins that response anew.
+fn During.interrupted(self, interruption: Interruption) -> During {
+  var next = self, response = interruption.response
+  match interruption.afterward {
+    :resume => {}
+    :redo(redo) => response = term.in_order([response, redo.keeping(@done)])
+    :restart => {
+      next.rest = @plan.work
+      next.done.clear()
+    }
+  }
+
+  next.responses.retain(earlier => earlier.event != interruption.event)
+  next.responses.insert(0, Response { event: interruption.event, rest: response })
+  next
+}
+
+fn During.as_term(take self) -> Term {
+  @responses.retain(response => response.rest is not :done)
+  if @rest is :done { :done } else { :during(Frozen.of(self)) }
+}
