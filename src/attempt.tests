@@ -79,6 +79,12 @@ test "work that an interruption undid is missed if it isn't done again" {
     == "a b alarm -a c"
 }
 
+test "a forgotten choice doesn't decide what has to be redone" {
+  work = `during { one of { a b } c d } on alarm then redo { a }`
+  expect reading_of(work, "c alarm d") == "-b c alarm d"
+  expect reading_of(work, "c alarm a d") == "-a c alarm a d"
+}
+
 test "no allowed order is nearer to the actions than the best reading is" (recipe: Recipe) {
   shape = model.shape_of(recipe)
   written = procedure_of(model.source_of(shape))

@@ -47,7 +47,7 @@ pub fn During.ways_to(self, action: Action) -> List<Way> {
   }
 
   var ways = @ways_in_responses(action)
-  for way in @rest.ways_to(action) {
+  for way in @ways_in_work(action) {
     if action is :event(_) and way.skipped.is_empty() {
       // An inner block is still under way while this one is suspended.
       ways.push(Way { rest: During { ..self, rest: way.rest }.as_term() })
@@ -55,6 +55,21 @@ pub fn During.ways_to(self, action: Action) -> List<Way> {
       passed = if action is :step(step) { way.skipped + [step] } else { way.skipped }
       skipped = @unanswered().shortest_finish() + way.skipped
       ways.push(Way { skipped, rest: @advanced(passed, way.rest).as_term() })
+    }
+  }
+
+  ways
+}
+
+// A way past a choice skips just one of its alternatives, but here it can matter which, since that
+// decides what has to be redone. So if a single step was forgotten, each that it could be is tried.
+fn During.ways_in_work(self, action: Action) -> List<Way> {
+  var ways = @rest.ways_to(action)
+  if @plan.redoable.is_empty() or not ways.any(way => way.skipped.size == 1) { return ways }
+
+  for step in @rest.next_steps() {
+    for rest in @rest.after(:step(step)).flat_map(between => between.after(action)) {
+      ways.push_unique(Way { skipped: [step], rest })
     }
   }
 

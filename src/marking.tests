@@ -1,4 +1,5 @@
 import ./fixtures { attempt_at, procedure_of }
+import ./model { Afterward, Recipe }
 import ./parser
 
 // The pass mark is 0, so only a critical step can fail the attempt.
@@ -45,4 +46,37 @@ test "a mistake on another step doesn't count against a critical one" {
   }
 
   expect result_of(`one of { A b } optional { C }`, "b").is_pass
+}
+
+test "the rules hold wherever an interruption comes" (recipe: Recipe, afterward: Afterward) {
+  shape = model.shape_of(recipe)
+  work = model.interruptible_source(shape, afterward)
+  orders = model.all_orders(4).filter(order => model.allows(shape, order))
+  for order in orders.last_items(4) {
+    for cut in 1..order.size {
+      actions = model.interrupted(order, cut, afterward)
+      expect result_of(work, actions.join(" ")).mistakes == []
+
+      for at, forgotten in actions {
+        if forgotten == "alarm" { continue }
+        result = result_of(work, (actions[..at] + actions[at + 1..]).join(" "))
+
+        // Leaving out an optional `a` isn't an omission, and then redoing it isn't called for.
+        was_optional =
+          forgotten == "a" and at <= cut and model.allows(shape, order[..at - 1] + order[at..])
+        if afterward is :redo and was_optional {
+          expect result.mistakes.size <= 1
+        } else {
+          expect result.mistakes is [] | [Mistake { fault: :missed(_), .. }]
+        }
+
+        expect result.is_pass == (forgotten != "I")
+      }
+
+      // Unless the block may already have been over, ignoring the alarm misses its critical step.
+      if not model.allows(shape, order[..cut]) {
+        expect not result_of(work, actions.join(" ").replace("h I j", "")).is_pass
+      }
+    }
+  }
 }

@@ -29,6 +29,11 @@ test "each kind of mistake is named once" {
   expect mistakes_of(`one of { a b } c`, "a b c") == ["1: extra b"]
 }
 
+test "redoing an optional step that was left out is an extra" {
+  expect mistakes_of(`during { optional { a } b c } on alarm then redo { a }`, "b alarm a c")
+    == ["2: extra a"]
+}
+
 test "a stray accounts for only one of the rounds that lack it" {
   work = `repeat 3 { a b c d }`
   expect mistakes_of(work, "b c d a b c d b c d a") == ["0: missed a", "10: a due at 7"]

@@ -118,3 +118,25 @@ pub fn distance(from: [Letter], to: [Letter]) -> Int {
 
   1 + min(distance(from[1..], to), distance(from, to[1..]))
 }
+
+pub table Afterward | text: Str {
+  resume            | "then resume"
+  redo              | `then redo { a }`
+  restart           | "then restart"
+}
+
+// The shape as a block that an alarm can interrupt, between two other steps. Every shape holds `a`.
+pub fn interruptible_source(shape: Shape, afterward: Afterward) -> Text {
+  "x during \{ {source_of(shape)} } on alarm \{ h I j } {afterward.text} y"
+}
+
+// A correct attempt at that procedure, with the alarm after `cut` steps of the block's order.
+pub fn interrupted(order: [Letter], cut: Size, afterward: Afterward) -> List<Text> {
+  later: List<Letter> = match afterward {
+    :resume => order[cut..]
+    :redo => if order[..cut].has(:a) { [Letter.a] + order[cut..] } else { order[cut..] }
+    :restart => order
+  }
+
+  "x {actions_of(order[..cut])} alarm h I j {actions_of(later)} y".words().map(word => copy word)
+}
