@@ -15,7 +15,7 @@ pub type Entry =
   | unknown(Text)
 
 // The reading that fits a finished attempt best, with an entry for each action.
-pub data Account { entries: List<Entry>, unfinished: List<Step> }
+pub data Account { work: Term, entries: List<Entry>, unfinished: List<Step> }
 
 // The steps that were passed over just before the action at `at`, or after the last action.
 pub fn Account.skipped_before(self, at: Size) -> [Step] {
@@ -49,9 +49,9 @@ type Reading {
   trail: Frozen<Trail> = Frozen.of(:start),
 }
 
-pub type Attempt { readings: List<Reading> }
+pub type Attempt { work: Term, readings: List<Reading> }
 
-pub fn Attempt.new(work: Term) -> Attempt { Attempt { readings: [Reading { rest: work }] } }
+pub fn Attempt.new(work: Term) -> Attempt { Attempt { work, readings: [Reading { rest: work }] } }
 
 pub fn Attempt.do_named(edit self, written: Procedure, name: Str) {
   match written.action_named(name) {
@@ -115,7 +115,7 @@ fn Attempt.leader(self) -> read Reading {
 pub fn Attempt.account(self) -> Account {
   best = @readings.min_by(reading => reading.cost.skipping(reading.rest.shortest_finish()))
     else panic("there's always a reading")
-  Account { entries: best.entries(), unfinished: best.rest.shortest_finish() }
+  Account { work: @work, entries: best.entries(), unfinished: best.rest.shortest_finish() }
 }
 
 fn Cost.skipping(self, steps: [Step]) -> Cost {

@@ -12,6 +12,13 @@ const ute = """
   do \{ chock, any order \{ oil, tyres }, start, sign }
   """
 
+const belt = `
+  procedure "Belt"
+  step a step b step open step look step shut critical
+  event call
+  do { during { a b } on call then restart optional { open look shut } }
+  `
+
 fn with_tool(scene: fn()) {
   files = [("ute", ute), ("broken", "procedure \"B\"\ndo \{ oil }")]
   scenarios.run(main, autostart: false, files: files.map(x => (x.0, x.1.bytes)), scene)
@@ -70,6 +77,32 @@ test "mark fails a good score that jumped a critical step" with scenarios {
     ])
     expect run_command("mark ute", input: "tyres\nchock\noil\nstart\n")
       == CommandResult { exit_code: 1, stdout }
+  })
+}
+
+test "the report explains interruptions and abandoned work" with scenarios {
+  with_tool(() => {
+    write_file("belt", belt)
+    stdout = lines([
+      "Belt",
+      "",
+      "missed     a: due before action 4 (b)",
+      "extra      open: action 5 wasn't called for",
+      "missed     shut [critical]: called for by action 5 (open)",
+      "",
+      "Score: 1 of 4 (25%), pass mark 80%",
+      "FAIL: critical step missed or out of turn: shut",
+    ])
+    expect run_command("mark belt", input: "call\na\ncall\nb\nopen\n")
+      == CommandResult { exit_code: 1, stdout }
+
+    advice = run_command("follow belt --remaining", input: "call\na\ncall\n").stdout
+    expect advice.contains("1. call: nothing to interrupt\n")
+    expect advice.contains(lines([
+      "3. call: interruption",
+      "   next: a",
+      `   left: during { a, b } on call ..., optional { open, look, shut }`,
+    ]))
   })
 }
 

@@ -50,6 +50,7 @@ fn critical_failures_in(account: Account, found: [Mistake]) -> List<Step> {
   for at in 0..=account.entries.size { add_critical(edit failures, account.skipped_before(at)) }
   for mistake in found {
     if mistake.fault is :premature(_, ahead_of) { add_critical(edit failures, ahead_of) }
+    if mistake.fault is :neglected(step) { failures.push_unique(step) }
   }
 
   failures

@@ -1,5 +1,5 @@
 import ./fixtures { attempt_at, procedure_of }
-import ./model { Afterward, Recipe }
+import ./model { Afterward, Letter, Recipe }
 import ./parser
 
 // The pass mark is 0, so only a critical step can fail the attempt.
@@ -46,6 +46,24 @@ test "a mistake on another step doesn't count against a critical one" {
   }
 
   expect result_of(`one of { A b } optional { C }`, "b").is_pass
+}
+
+test "whoever begins a job fails without its critical step" (
+  recipe: Recipe,
+  order: [Letter; 6],
+  at: u8,
+) {
+  others = model.source_of(model.shape_of(recipe))
+  cut = Int(at) % 7
+  actions = "{model.actions_of(order[..cut])} g {model.actions_of(order[cut..])}"
+  job = `in order { g h i J }`
+  for work in [
+    "{others} optional \{ {job} } {others}",
+    "one of \{ {job} {others} }",
+    "interleave \{ {others} repeat 0 or more \{ {job} } }",
+  ] {
+    expect not result_of(work, actions).is_pass
+  }
 }
 
 test "the rules hold wherever an interruption comes" (recipe: Recipe, afterward: Afterward) {

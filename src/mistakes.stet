@@ -1,10 +1,12 @@
 // Names an account's mistakes as a trainer would. A step that was skipped in one place and strayed
 // into another is one mistake: it was late or premature.
 import ./attempt { Account, Entry }
+import ./obligations
 import ./term { Step, Term }
 
 pub type Fault =
   | missed(Step)
+  | neglected(Step)  // The stray at `at` called for this critical step.
   | late(Step, due_at: Size)
   | premature(Step, ahead_of: List<Step>)
   | extra(Step)
@@ -15,7 +17,7 @@ pub data Mistake { at: Size, fault: Fault }
 
 pub fn Fault.step(self) -> Step? {
   match self {
-    :missed(step) | :late(step, _) | :premature(step, _) | :extra(step) => step
+    :missed(step) | :neglected(step) | :late(step, _) | :premature(step, _) | :extra(step) => step
     :unknown(_) => none
   }
 }
@@ -47,7 +49,43 @@ pub fn mistakes_in(account: Account) -> List<Mistake> {
     }
   }
 
-  (missed + mistakes).sorted_by(mistake => mistake.at)
+  (missed + mistakes + neglected_in(account)).sorted_by(mistake => mistake.at)
+}
+
+fn neglected_in(account: Account) -> List<Mistake> {
+  var mistakes = List<Mistake>(), last_seen = last_seen_in(account), done = Set<Step>()
+  for at, entry in account.entries {
+    if entry is :taken(:step(step), _) { done.add(step) }
+    :stray(step, place) = entry else continue
+
+    // Checking something a second time commits the trainee to nothing, unless it begins a new
+    // round.
+    if done.has(step) and not place.next_steps().has(step) { continue }
+
+    accompanying = obligations.accompanying(account.work, step) else panic("every step is used")
+    never_done = accompanying.filter(critical => not last_seen.has(critical))
+    not_done_since =
+      obligations.opened_by(place, step).filter(critical => (last_seen.get(critical) else at) <= at)
+    for critical in never_done.union(not_done_since) {
+      mistakes.push(Mistake { at, fault: :neglected(critical) })
+      last_seen[critical] = account.entries.size  // Later strays needn't report it again.
+    }
+  }
+
+  mistakes
+}
+
+// Where each step was last done or skipped. A skipped step has a mistake of its own already.
+fn last_seen_in(account: Account) -> Map<Step, Size> {
+  var last_seen = Map<Step, Size>()
+  for at in 0..=account.entries.size {
+    for step in account.skipped_before(at) { last_seen[step] = at }
+    if account.entries.get(at) is some(:taken(:step(step), _) | :stray(step, _)) {
+      last_seen[step] = at
+    }
+  }
+
+  last_seen
 }
 
 fn skips_in(account: Account) -> Skips {

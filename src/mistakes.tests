@@ -7,6 +7,7 @@ fn mistakes_of(work: Str, actions: Str) -> List<Text> {
   mistakes_in(attempt_at(written, actions).account()).map(mistake => {
     what = match mistake.fault {
       :missed(step) => "missed {written.name_of(step)}"
+      :neglected(step) => "neglected {written.name_of(step)}"
       :late(step, due_at) => "{written.name_of(step)} due at {due_at}"
       :premature(step, ahead_of) =>
         "{written.name_of(step)} before {ahead_of.map(each => written.name_of(each)).join(" ")}"
@@ -32,6 +33,17 @@ test "each kind of mistake is named once" {
 test "redoing an optional step that was left out is an extra" {
   expect mistakes_of(`during { optional { a } b c } on alarm then redo { a }`, "b alarm a c")
     == ["2: extra a"]
+}
+
+test "starting optional work calls for its critical steps" {
+  work = `x optional { a b c D } y`
+  expect mistakes_of(work, "x a y") == ["1: extra a", "1: neglected D"]
+  expect mistakes_of(work, "x y a") == ["2: extra a", "2: neglected D"]
+  expect mistakes_of(work, "x D a y") == ["1: D before a b c", "2: extra a", "2: neglected D"]
+  expect mistakes_of(work, "a x a b c D y") == ["0: a before x"]
+  expect mistakes_of(`repeat 1 or more { a b C }`, "a b C a") == ["3: extra a", "3: neglected C"]
+  expect mistakes_of(`repeat 1 or more { a b C }`, "a b C b") == ["3: extra b"]
+  expect mistakes_of(`one of { in order { a B } in order { a c } } d`, "a c d a") == ["3: extra a"]
 }
 
 test "a stray accounts for only one of the rounds that lack it" {

@@ -119,6 +119,8 @@ fn mistake_line(written: Procedure, actions: [Text], mistake: Mistake) -> Text {
   action = "action {mistake.at + 1}"
   match mistake.fault {
     :missed(step) => "missed     {label(written, step)}: due {moment(actions, mistake.at)}"
+    :neglected(step) =>
+      "missed     {label(written, step)}: called for by {action} ({actions[mistake.at]})"
     :late(step, due_at) =>
       "late       {label(written, step)}: {action}, due {moment(actions, due_at)}"
     :premature(step, ahead_of) =>
