@@ -46,6 +46,8 @@ type Reading {
   rest: Term,
   cost: Cost = Cost {},
   lapses: Int = 0,  // This is like `mistakes`, but steps that were skipped together count once.
+  early: Step? = none,  // The latest premature step, until the reading reaches its place.
+  has_caught_up: Bool = false,  // The latest action skipped nothing but that step.
   trail: Frozen<Trail> = Frozen.of(:start),
 }
 
@@ -98,12 +100,24 @@ fn Attempt.do_unknown(edit self, name: Str) {
 // What's left to do, in each of the readings that fit best so far.
 pub fn Attempt.open_work(self) -> List<Term> {
   fewest = @leader().lapses
-  @readings.filter(reading => reading.lapses == fewest).map(reading => reading.rest)
+  var open = Set<Term>()
+  for reading in @readings {
+    if reading.lapses > fewest { continue }
+
+    open.add(reading.rest)
+
+    // A premature step has been counted already, so the trainee may do it again or move on.
+    if reading.early is some(step) { open.extend(reading.rest.after(:step(step))) }
+  }
+
+  open.keys()
 }
 
 // What the latest action looks like for now, though later ones may change that.
 pub fn Attempt.latest_entry(self) -> Entry? {
-  if @leader().trail.value is :entry(entry, _) { entry } else { none }
+  leader = @leader()
+  :entry(entry, _) = leader.trail.value else return none
+  if leader.has_caught_up and entry is :taken(action, _) { :taken(action, []) } else { entry }
 }
 
 // Going by lapses lets the advice catch up at once with a trainee who skipped a whole section.
@@ -128,8 +142,13 @@ fn Cost.skipping(self, steps: [Step]) -> Cost {
 
 fn Reading.taking(self, action: Action, way: Way) -> Reading {
   var next = Reading { ..self, rest: way.rest, cost: @cost.skipping(way.skipped) }
-  if not way.skipped.is_empty() { next.lapses += 1 }
   next.record(:taken(action, way.skipped))
+  if @early is some(step) and (action == :step(step) or way.skipped.has(step)) {
+    next.early = none
+    next.has_caught_up = way.skipped == [step]
+  }
+
+  if not way.skipped.is_empty() and not next.has_caught_up { next.lapses += 1 }
   next
 }
 
@@ -139,6 +158,7 @@ fn Reading.setting_aside(self, step: Step, ways: [Way]) -> Reading {
   next.cost.strays += 1
   next.cost.oddness += oddness_of_stray(ways)
   next.lapses += 1
+  if not ways.is_empty() and ways.all(way => not way.skipped.is_empty()) { next.early = step }
   next.record(:stray(step, @rest))
   next
 }
@@ -159,7 +179,10 @@ fn oddness_of_stray(ways: [Way]) -> Int {
   if ways.is_empty() { 1 } else if ways.any(way => way.skipped.is_empty()) { 2 } else { 0 }
 }
 
-fn Reading.record(edit self, take entry: Entry) { @trail = Frozen.of(:entry(entry, @trail)) }
+fn Reading.record(edit self, take entry: Entry) {
+  @trail = Frozen.of(:entry(entry, @trail))
+  @has_caught_up = false
+}
 
 fn Reading.entries(self) -> List<Entry> {
   var entries = List<Entry>(), trail = @trail

@@ -19,6 +19,12 @@ test "after a skip, the trainee may go back or carry on" {
   expect advice_after("a b c d e f", "a e b")[..2] == ["3. b: ok", "next: c"]
 }
 
+test "the advice blames a swap only once" {
+  expect advice_after("a b c d e", "a c b")[..2] == ["3. b: ok", "next: c, d"]
+  expect advice_after("a b c d e", "a c b d") == ["4. d: ok", "next: e", "left: e"]
+  expect advice_after("a b c d e", "a c b c") == ["4. c: ok", "next: d", "left: d, e"]
+}
+
 test "a step that's far too early names only the first few that it jumped" {
   expect advice_after("a b c d e f g h", "h")[0]
     == "1. h: premature, ahead of a, b, c, d, e and 2 more"
