@@ -205,6 +205,9 @@ fn merge(take readings: List<Reading>) -> List<Reading> {
   cheapest.values()
 }
 
+// These readings are never dropped, so that an attempt with at most one omission is read exactly.
+fn Reading.is_nearly_right(self) -> Bool { @cost.mistakes <= 1 and @cost.strays == 0 }
+
 // A reading that skipped a whole section is costly at first, though it may be the right one, so the
 // readings with the fewest lapses are kept beside the cheapest.
 fn narrow(take readings: List<Reading>) -> List<Reading> {
@@ -212,7 +215,7 @@ fn narrow(take readings: List<Reading>) -> List<Reading> {
 
   var kept = List<Reading>(), others = List<Reading>()
   for reading in take readings {
-    if reading.cost.mistakes <= 1 or kept.size < kept_readings {
+    if reading.is_nearly_right() or kept.size < kept_readings {
       kept.push(reading)
     } else {
       others.push(reading)

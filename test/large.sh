@@ -1,0 +1,39 @@
+#!/bin/sh
+# Marks procedures and attempts that are far larger than a real inspection.
+set -eu
+
+# Marks the file `actions` against the file `procedure`, and checks the score.
+expect_score() {
+  "$PROGRAM" mark procedure actions > out || [ $? = 1 ]
+  grep -qF "Score: $1 " out || { echo "expected a score of $1, but got: $(tail -n 2 out)"; exit 1; }
+}
+
+# Writes a procedure with the steps s1 to s$1, and the work $2.
+write_procedure() {
+  { echo 'procedure "Large"'; seq -f 'step s%g' "$1"; echo "do { $2 }"; } > procedure
+}
+
+# A long sequence, with every tenth step forgotten.
+write_procedure 500 "$(seq -f 's%g' 500)"
+seq -f 's%g' 500 | grep -v '5$' > actions
+expect_score '450 of 500'
+
+# A wide choice of orders, done backwards.
+write_procedure 500 "any order { $(seq -f 's%g' 500) }"
+seq -f 's%g' 500 -1 1 > actions
+expect_score '500 of 500'
+
+# Twenty interleaved checks of three steps, each without its middle step.
+write_procedure 60 "interleave { $(seq -f 's%g' 60 | xargs -n 3 printf 'in order { %s %s %s }\n') }"
+{ seq -f 's%g' 1 3 60; seq -f 's%g' 3 3 60; } > actions
+expect_score '40 of 60'
+
+# The most steps that a procedure may require, with none of them done.
+write_procedure 1 'repeat 100 { repeat 100 { s1 } }'
+: > actions
+expect_score '0 of 1'
+
+# A very long attempt, with a mistake at its end.
+write_procedure 3 'repeat 1 or more { s1 s2 s3 }'
+awk 'BEGIN { for (i = 0; i < 100000; i++) print "s1\ns2\ns3"; print "s1\ns2" }' > actions
+expect_score '2 of 3'
