@@ -35,6 +35,7 @@ data Cost {
   strays: Int = 0,
   skipped_critical: Int = 0,
   oddness: Int = 0,
+  skipped_marks: Int = 0,
 }
 
 Cost is Ordered
@@ -137,6 +138,7 @@ fn Cost.skipping(self, steps: [Step]) -> Cost {
     ..self,
     mistakes: @mistakes + steps.size,
     skipped_critical: @skipped_critical + steps.count(step => step.is_critical),
+    skipped_marks: @skipped_marks + steps.sum(step => step.marks),
   }
 }
 

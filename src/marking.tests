@@ -98,3 +98,35 @@ test "the rules hold wherever an interruption comes" (recipe: Recipe, afterward:
     }
   }
 }
+
+const haul_truck: Str = embed "../examples/haul-truck.procedure"
+const alex: Str = embed "../examples/alex.actions"
+const sam: Str = embed "../examples/sam.actions"
+
+fn actions_in(log: Str) -> List<Text> {
+  log.lines().filter(line => not line.starts_with("#")).map(line => copy line)
+}
+
+fn haul_truck_result(actions: [Text]) -> Result {
+  written = parser.parse(haul_truck)
+  mark(attempt_at(written, actions.join(" ")).account(), written.pass_mark)
+}
+
+test "in the example, Alex passes, and Sam fails with a passing score" {
+  expect haul_truck_result(actions_in(alex)).mistakes == []
+
+  result = haul_truck_result(actions_in(sam))
+  expect result.score.percent() == 79 and not result.is_pass
+}
+
+test "in the example, forgetting any one step costs only that step" {
+  written = parser.parse(haul_truck)
+  actions = actions_in(alex)
+  for at, name in actions {
+    some(:step(step)) = written.action_named(name) else continue
+    result = haul_truck_result(actions[..at] + actions[at + 1..])
+    expect result.mistakes is [Mistake { fault: :missed(_), .. }]
+    expect result.score.lost <= step.marks
+    expect result.is_pass == not step.is_critical
+  }
+}
