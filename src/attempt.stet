@@ -25,6 +25,11 @@ pub fn Account.skipped_before(self, at: Size) -> [Step] {
   if @entries[at] is :taken(_, skipped) { skipped } else { [] }
 }
 
+// Every action was in its place, and nothing was left out.
+pub spec fn Account.is_flawless(self) -> Bool {
+  @unfinished.is_empty() and every entry in @entries { entry is :taken(_, []) | :ignored(_) }
+}
+
 pub fn Account.steps_taken(self) -> List<Step> {
   @entries.filter_map(entry => if entry is :taken(:step(step), _) { some(step) } else { none })
 }
@@ -213,10 +218,18 @@ fn Reading.is_nearly_right(self) -> Bool { @cost.mistakes <= 1 and @cost.strays 
 // A reading that skipped a whole section is costly at first, though it may be the right one, so the
 // readings with the fewest lapses are kept beside the cheapest.
 fn narrow(take readings: List<Reading>) -> List<Reading> {
+  claim every reading in old readings {
+    if reading.is_nearly_right() { result.has(reading) }
+  }
+
   readings.sort_by(reading => reading.cost)
 
   var kept = List<Reading>(), others = List<Reading>()
-  for reading in take readings {
+  for at, reading in readings {
+    invariant every earlier in readings[..at] {
+      if earlier.is_nearly_right() { kept.has(earlier) }
+    }
+
     if reading.is_nearly_right() or kept.size < kept_readings {
       kept.push(reading)
     } else {

@@ -26,6 +26,8 @@ pub fn Fault.step(self) -> Step? {
 type Skips = Map<Step, List<Size>>
 
 pub fn mistakes_in(account: Account) -> List<Mistake> {
+  claim if account.is_flawless() { result.is_empty() }
+
   var mistakes = List<Mistake>(), skips = skips_in(account), done = Set<Step>()
   for at, entry in account.entries {
     match entry {

@@ -57,14 +57,14 @@ test "a part of an `any order` has to be finished before another begins" {
   expect mistakes_of("any order {parts}", "a b d e c") == ["4: c due at 2"]
 }
 
-test "an allowed order has no mistakes, and without one step it has only that one" (
-  recipe: Recipe,
-) {
+test "only allowed orders have no mistakes, and one omission makes just one" (recipe: Recipe) {
   shape = model.shape_of(recipe)
   written = procedure_of(model.source_of(shape))
   for order in model.all_orders(4) {
-    if not model.allows(shape, order) { continue }
-    expect mistakes_in(attempt_at(written, model.actions_of(order)).account()) == []
+    is_allowed = model.allows(shape, order)
+    expect mistakes_in(attempt_at(written, model.actions_of(order)).account()).is_empty()
+      == is_allowed
+    if not is_allowed { continue }
 
     for at in 0..order.size {
       shorter = order[..at] + order[at + 1..]
