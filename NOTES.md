@@ -3,7 +3,11 @@
 ## Open questions
 - **Does a critical step count if it's done out of turn?** The spec only speaks of missing one. We
   take the safer reading: isolating a truck after reaching into it is as bad as not isolating it. So
-  a critical step that's late or premature, or that a premature step jumps over, fails the attempt.
+  the attempt fails if a critical step isn't done in its turn, even if it's done at another time, or
+  if a premature step jumps over it.
+- **Does one stray step commit a trainee to the job that it belongs to?** We say yes, since a guard
+  that came off has to go back. A step from optional work, or from an alternative that wasn't
+  otherwise taken, fails the attempt if that work's critical steps aren't done.
 
 ## Rules that must always hold
 1. If I work in any order that the procedure allows, I get full marks and pass.
@@ -12,3 +16,21 @@
 4. If I miss a critical step, I fail, whatever my score.
 5. Until I make a mistake, the next moves that I'm shown are exactly those that the procedure allows.
 6. Repeating easy work can't make up for a mistake.
+
+## Other rules
+- Between readings with equally few mistakes, an omission is preferred to an extra step, then fewer
+  missed critical steps, then a premature step to a late one, and then fewer missed marks.
+- So of two swapped steps, the one done first is premature. But if only that one is critical, the
+  other is called late, and the swap doesn't fail the attempt.
+- A choice that was never made is reported as its shortest alternative.
+- Doing a finished step once more is an extra. It costs that step's marks, but doesn't jump a critical
+  step, and calls for none unless it begins a new round.
+- Each different unknown action adds one lost mark. An attempt in which nothing was due scores 100%.
+- A block whose last step was forgotten is still under way until the trainee moves on, so an event
+  then needs its response.
+- An event during a response is answered first. If it's the same event, its response begins anew.
+- In an `interleave`, an event suspends only the part that holds its `during`.
+- A procedure is refused if two blocks could be under way for one event, or if a response or a
+  `redo` holds a `during`.
+- A procedure may have 10,000 steps, counting the rounds that repeats require, and nest 100 deep. The
+  spec gives no limits, but without these a short procedure could exhaust the memory or the stack.
