@@ -133,6 +133,135 @@ test "follow advises after each action, and ends as mark does" with scenarios {
   })
 }
 
+const haul_truck: Str = embed "../examples/haul-truck.procedure"
+
+const light_vehicle = `
+  procedure "Light vehicle"
+  step chock step isolate critical step oil step brakes critical step sign
+  step radio_in step shelter critical step radio_out
+  event siren
+  do { chock during { isolate, oil, brakes } on siren { radio_in, shelter, radio_out } sign }
+  `
+
+// Runs the command on the procedure, with actions that are separated by spaces.
+fn run_on(command: Str, source: Str, actions: Str) -> CommandResult {
+  write_file("procedure", source)
+  run_command("{command} procedure", input: actions.replace(" ", "\n"))
+}
+
+fn full_marks(title: Str, marks: Int, pass_mark: Int) -> CommandResult {
+  score = "Score: {marks} of {marks} (100%), pass mark {pass_mark}%"
+  CommandResult { stdout: lines([title, "", "No mistakes.", "", score, "PASS"]) }
+}
+
+test "sheltering before a block neither costs its first step nor excuses it" with scenarios {
+  with_tool(() => {
+    title = "Haul truck pre-start inspection"
+    start = "chock_wheels blast_siren take_shelter"
+    rest = "check_tyre check_nuts ".repeat(4)
+      + "pull_dipstick read_oil check_coolant check_hoses remove_tag sound_horn start_engine "
+      + "test_brakes test_steering test_lights sign_logbook"
+    expect run_on("mark", haul_truck, "{start} isolate {rest}") == full_marks(title, 24, 75)
+
+    stdout = lines([
+      title,
+      "",
+      `missed     isolate "Isolate and tag" [critical]: due before action 4 (check_tyre)`,
+      "",
+      "Score: 21 of 24 (87%), pass mark 75%",
+      "FAIL: critical step missed or out of turn: isolate",
+    ])
+    expect run_on("mark", haul_truck, "{start} {rest}") == CommandResult { exit_code: 1, stdout }
+  })
+}
+
+test "an event that interrupts nothing may be answered or ignored" with scenarios {
+  with_tool(() => {
+    answered = "chock isolate oil brakes siren radio_in shelter radio_out sign"
+    expect run_on("mark", light_vehicle, answered) == full_marks("Light vehicle", 8, 80)
+    expect run_on("mark", light_vehicle, "chock siren isolate oil brakes sign")
+      == full_marks("Light vehicle", 5, 80)
+  })
+}
+
+test "an optional response that's begun needs its critical step" with scenarios {
+  with_tool(() => {
+    stdout = lines([
+      "Light vehicle",
+      "",
+      "missed     shelter [critical]: due before action 8 (radio_out)",
+      "",
+      "Score: 7 of 8 (87%), pass mark 80%",
+      "FAIL: critical step missed or out of turn: shelter",
+    ])
+    expect run_on("mark", light_vehicle, "chock isolate oil brakes sign siren radio_in radio_out")
+      == CommandResult { exit_code: 1, stdout }
+  })
+}
+
+test "a response with no event is an extra" with scenarios {
+  with_tool(() => {
+    stdout = lines([
+      "Light vehicle",
+      "",
+      "extra      shelter [critical]: action 2 wasn't called for",
+      "",
+      "Score: 5 of 6 (83%), pass mark 80%",
+      "PASS",
+    ])
+    expect run_on("mark", light_vehicle, "chock shelter isolate oil brakes sign")
+      == CommandResult { stdout }
+  })
+}
+
+test "between two blocks that name an event, either's response will do" with scenarios {
+  with_tool(() => {
+    source = `
+      procedure "Two blocks"
+      step oil step coolant step brakes critical step lights step park step answer
+      event call
+      do {
+        during { oil, coolant } on call { answer }
+        during { brakes, lights } on call { park, answer } then restart
+      }
+      `
+    expect run_on("mark", source, "oil coolant call park answer brakes lights")
+      == full_marks("Two blocks", 6, 80)
+    expect run_on("mark", source, "oil coolant call answer brakes lights")
+      == full_marks("Two blocks", 5, 80)
+  })
+}
+
+test "follow offers the response to an event that interrupts nothing" with scenarios {
+  with_tool(() => {
+    advice = lines([
+      "   next: chock",
+      "1. chock: ok",
+      "   next: isolate",
+      "2. siren: nothing to interrupt",
+      "   next: isolate, radio_in",
+      "3. radio_in: ok",
+      "   next: shelter",
+      "4. shelter: ok",
+      "   next: radio_out",
+      "5. radio_out: ok",
+      "   next: isolate",
+      "6. isolate: ok",
+      "   next: oil",
+      "7. oil: ok",
+      "   next: brakes",
+      "8. brakes: ok",
+      "   next: sign",
+      "9. sign: ok",
+      "   next: (finish)",
+      "",
+    ])
+    actions = "chock siren radio_in shelter radio_out isolate oil brakes sign"
+    expect run_on("follow", light_vehicle, actions)
+      == CommandResult { stdout: advice + full_marks("Light vehicle", 8, 80).stdout }
+  })
+}
+
 test "actions that can't be read get no verdict" with scenarios {
   with_tool(() => {
     write_file("utf16", [0xff, 0xfe, 'a', 0])
