@@ -99,6 +99,54 @@ test "the rules hold wherever an interruption comes" (recipe: Recipe, afterward:
   }
 }
 
+// A few correct attempts at `model.source_with_idle_call`, with and without an alarm.
+fn some_correct_attempts(shape: model.Shape, afterward: Afterward, pick: u8) -> List<List<Text>> {
+  orders = model.all_orders(3).filter(order => model.allows(shape, order))
+  if orders.is_empty() { return [] }
+
+  order = orders[Int(pick) % orders.size]
+  model.correct_attempts(order, Int(pick) % (order.size + 1), afterward)
+}
+
+test "an event that interrupts nothing costs nothing, wherever it's answered or ignored" (
+  recipe: Recipe,
+  afterward: Afterward,
+  pick: u8,
+) {
+  shape = model.shape_of(recipe)
+  work = model.source_with_idle_call(shape, afterward)
+  for actions in some_correct_attempts(shape, afterward, pick) {
+    for at in 0..=actions.size {
+      var asides: List<Text> = ["call", "call p Q r", "call S"]
+      if at <= 1 or at >= actions.size - 1 { asides.extend(["alarm", "alarm h I j"]) }
+
+      for aside in asides {
+        result = result_of(work, model.inserting(actions, at, aside))
+        expect result.mistakes == [] and result.score.lost == 0 and result.is_pass
+      }
+    }
+  }
+}
+
+test "a missed critical step fails, whatever event comes and however it's answered" (
+  recipe: Recipe,
+  afterward: Afterward,
+  pick: u8,
+  place: u8,
+) {
+  shape = model.shape_of(recipe)
+  work = model.source_with_idle_call(shape, afterward)
+  for correct in some_correct_attempts(shape, afterward, pick) {
+    for critical in ["X", "D", "E", "I"].filter(name => correct.any(action => action == name)) {
+      actions = correct.filter(action => action != critical)
+      for aside in ["call", "call p", "call p Q r", "call S", "alarm", "alarm h j"] {
+        at = Int(place) % (actions.size + 1)
+        expect not result_of(work, model.inserting(actions, at, aside)).is_pass
+      }
+    }
+  }
+}
+
 const haul_truck: Str = embed "../examples/haul-truck.procedure"
 const alex: Str = embed "../examples/alex.actions"
 const sam: Str = embed "../examples/sam.actions"

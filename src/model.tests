@@ -140,3 +140,31 @@ pub fn interrupted(order: [Letter], cut: Size, afterward: Afterward) -> List<Tex
 
   "x {actions_of(order[..cut])} alarm h I j {actions_of(later)} y".words().map(word => copy word)
 }
+
+// The shape as a block that an alarm can interrupt. Only work that the attempts below leave out
+// names the call, so a call interrupts nothing wherever it comes.
+pub fn source_with_idle_call(shape: Shape, afterward: Afterward) -> Text {
+  unused = `optional { during { U v } on call { p Q r } during { v w } on call { S } then restart }`
+  "X during \{ D {source_of(shape)} E } on alarm \{ h I j } {afterward.text} y {unused}"
+}
+
+// A correct attempt at that procedure with no alarm, and one with an alarm after `cut` steps of the
+// order.
+pub fn correct_attempts(order: [Letter], cut: Size, afterward: Afterward) -> List<List<Text>> {
+  again: Text = match afterward {
+    :resume => ""
+    :redo => if order[..cut].has(:a) { "a" } else { "" }
+    :restart => "D {actions_of(order[..cut])}"
+  }
+
+  attempts: List<Text> = [
+    "X D {actions_of(order)} E y",
+    "X D {actions_of(order[..cut])} alarm h I j {again} {actions_of(order[cut..])} E y",
+  ]
+  attempts.map(attempt => attempt.words().map(word => copy word))
+}
+
+// The actions with some more put in before the one at `at`.
+pub fn inserting(actions: [Text], at: Size, more: Str) -> Text {
+  "{actions[..at].join(" ")} {more} {actions[at..].join(" ")}"
+}
