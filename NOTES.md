@@ -13,9 +13,12 @@
 1. If I work in any order that the procedure allows, I get full marks and pass.
 2. If I do something that the procedure doesn't allow, the report says so.
 3. If I forget one step, that's my only mistake, and the steps after it still earn their marks.
-4. If I miss a critical step, I fail, whatever my score.
+4. If I miss a critical step, I fail, whatever my score, whatever events come and however I answer
+   them.
 5. Until I make a mistake, the next moves that I'm shown are exactly those that the procedure allows.
 6. Repeating easy work can't make up for a mistake.
+7. If I work in an allowed order, and fully answer an event that interrupts nothing, I get full marks
+   and pass, wherever it comes.
 
 ## Other rules
 - Between readings with equally few mistakes, an omission is preferred to an extra step, then fewer

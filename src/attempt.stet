@@ -1,8 +1,9 @@
 // Follows an attempt one action at a time. A reading is one way to interpret the actions so far.
 // Each action splits it: the action is taken at each place that it could be, skipping any steps in
 // front of it, or is set aside as a stray. Later actions decide which reading fits best.
+import ./agenda { Agenda, Move }
 import ./procedure { Procedure }
-import ./term { Action, Event, Step, Term, Way }
+import ./term { Action, Event, Step, Term }
 
 // Readings with several mistakes multiply quickly, so only this many of the best are kept.
 const kept_readings = 100
@@ -11,7 +12,7 @@ const kept_readings = 100
 pub type Entry =
   | taken(Action, skipped: List<Step>)
   | stray(Step, place: Term)  // `place` is what was left to do at the time.
-  | ignored(Event)            // Nothing that the event interrupts was under way.
+  | ignored(Event)            // It interrupted nothing, so its response was optional.
   | unknown(Text)
 
 // The reading that fits a finished attempt best, with an entry for each action.
@@ -49,7 +50,7 @@ Cost is Ordered
 type Trail = start | entry(Entry, earlier: Frozen<Trail>)
 
 type Reading {
-  rest: Term,
+  rest: Agenda,
   cost: Cost = Cost {},
   lapses: Int = 0,  // This is like `mistakes`, but steps that were skipped together count once.
   early: Step? = none,  // The latest premature step, until the reading reaches its place.
@@ -59,7 +60,9 @@ type Reading {
 
 pub type Attempt { work: Term, readings: List<Reading> }
 
-pub fn Attempt.new(work: Term) -> Attempt { Attempt { work, readings: [Reading { rest: work }] } }
+pub fn Attempt.new(work: Term) -> Attempt {
+  Attempt { work, readings: [Reading { rest: Agenda.new(work) }] }
+}
 
 pub fn Attempt.do_named(edit self, written: Procedure, name: Str) {
   match written.action_named(name) {
@@ -72,9 +75,9 @@ pub fn Attempt.do_named(edit self, written: Procedure, name: Str) {
 fn Attempt.do_step(edit self, step: Step) {
   var next = List<Reading>()
   for reading in @readings {
-    ways = reading.rest.ways_to(:step(step))
-    for way in ways { next.push(reading.taking(:step(step), way)) }
-    next.push(reading.setting_aside(step, ways))
+    moves = reading.rest.moves_to(:step(step))
+    for move in moves { next.push(reading.taking(:step(step), move)) }
+    next.push(reading.setting_aside(step, moves))
   }
 
   @readings = narrow(merge(next))
@@ -85,14 +88,19 @@ fn Attempt.do_step(edit self, step: Step) {
 fn Attempt.do_event(edit self, event: Event) {
   fewest = @leader().lapses
   is_binding =
-    @readings.any(reading => reading.lapses == fewest and reading.is_interrupted_by(event))
+    @readings.any(reading => reading.lapses == fewest and reading.rest.is_interrupted_by(event))
+  response = @work.any_response_to(event)
 
   var next = List<Reading>()
   for reading in @readings {
-    for way in reading.rest.ways_to(:event(event)) { next.push(reading.taking(:event(event), way)) }
+    for move in reading.rest.moves_to(:event(event)) {
+      next.push(reading.taking(:event(event), move))
+    }
 
     may_differ = not is_binding or (reading.lapses == fewest and reading.cost.strays == 0)
-    if may_differ and not reading.is_interrupted_by(event) { next.push(reading.ignoring(event)) }
+    if may_differ and not reading.rest.is_interrupted_by(event) {
+      next.push(reading.offering(event, response))
+    }
   }
 
   @readings = narrow(merge(next))
@@ -110,10 +118,11 @@ pub fn Attempt.open_work(self) -> List<Term> {
   for reading in @readings {
     if reading.lapses > fewest { continue }
 
-    open.add(reading.rest)
+    rest = reading.rest.as_term()
+    open.add(rest)
 
     // A premature step has been counted already, so the trainee may do it again or move on.
-    if reading.early is some(step) { open.extend(reading.rest.after(:step(step))) }
+    if reading.early is some(step) { open.extend(rest.after(:step(step))) }
   }
 
   open.keys()
@@ -133,9 +142,9 @@ fn Attempt.leader(self) -> read Reading {
 
 // Ends the attempt here.
 pub fn Attempt.account(self) -> Account {
-  best = @readings.min_by(reading => reading.cost.skipping(reading.rest.shortest_finish()))
+  best = @readings.min_by(reading => reading.cost.skipping(reading.unfinished()))
     else panic("there's always a reading")
-  Account { work: @work, entries: best.entries(), unfinished: best.rest.shortest_finish() }
+  Account { work: @work, entries: best.entries(), unfinished: best.unfinished() }
 }
 
 fn Cost.skipping(self, steps: [Step]) -> Cost {
@@ -147,43 +156,41 @@ fn Cost.skipping(self, steps: [Step]) -> Cost {
   }
 }
 
-fn Reading.taking(self, action: Action, way: Way) -> Reading {
-  var next = Reading { ..self, rest: way.rest, cost: @cost.skipping(way.skipped) }
-  next.record(:taken(action, way.skipped))
-  if @early is some(step) and (action == :step(step) or way.skipped.has(step)) {
+fn Reading.unfinished(self) -> List<Step> { @rest.as_term().shortest_finish() }
+
+fn Reading.taking(self, action: Action, move: Move) -> Reading {
+  var next = Reading { ..self, rest: move.rest, cost: @cost.skipping(move.skipped) }
+  next.record(:taken(action, move.skipped))
+  if @early is some(step) and (action == :step(step) or move.skipped.has(step)) {
     next.early = none
-    next.has_caught_up = way.skipped == [step]
+    next.has_caught_up = move.skipped == [step]
   }
 
-  if not way.skipped.is_empty() and not next.has_caught_up { next.lapses += 1 }
+  if not move.skipped.is_empty() and not next.has_caught_up { next.lapses += 1 }
   next
 }
 
-fn Reading.setting_aside(self, step: Step, ways: [Way]) -> Reading {
+fn Reading.setting_aside(self, step: Step, moves: [Move]) -> Reading {
   var next = self
   next.cost.mistakes += 1
   next.cost.strays += 1
-  next.cost.oddness += oddness_of_stray(ways)
+  next.cost.oddness += oddness_of_stray(moves)
   next.lapses += 1
-  if not ways.is_empty() and ways.all(way => not way.skipped.is_empty()) { next.early = step }
-  next.record(:stray(step, @rest))
+  if not moves.is_empty() and moves.all(move => not move.skipped.is_empty()) { next.early = step }
+  next.record(:stray(step, @rest.as_term()))
   next
 }
 
-fn Reading.is_interrupted_by(self, event: Event) -> Bool {
-  not @rest.after(:event(event)).is_empty()
-}
-
-fn Reading.ignoring(self, event: Event) -> Reading {
-  var next = self
+fn Reading.offering(self, event: Event, response: Term) -> Reading {
+  var next = Reading { ..self, rest: @rest.offering(event, response) }
   next.record(:ignored(event))
   next
 }
 
 // When two steps are swapped, this calls the first premature and not the second late. When a step
 // is done twice, it makes the second the stray.
-fn oddness_of_stray(ways: [Way]) -> Int {
-  if ways.is_empty() { 1 } else if ways.any(way => way.skipped.is_empty()) { 2 } else { 0 }
+fn oddness_of_stray(moves: [Move]) -> Int {
+  if moves.is_empty() { 1 } else if moves.any(move => move.skipped.is_empty()) { 2 } else { 0 }
 }
 
 fn Reading.record(edit self, take entry: Entry) {
@@ -203,7 +210,7 @@ fn Reading.entries(self) -> List<Entry> {
 
 // Readings that have the same work left have the same future, so only the cheapest can win.
 fn merge(take readings: List<Reading>) -> List<Reading> {
-  var cheapest = Map<Term, Reading>()
+  var cheapest = Map<Agenda, Reading>()
   for reading in take readings {
     edit rival = cheapest.get_or_insert(reading.rest, reading)
     if reading.cost < rival.cost { rival = reading }

@@ -2,7 +2,7 @@ import ./fixtures { attempt_at, procedure_of }
 import ./model { Recipe }
 
 // Writes the best reading with `-` before a skipped step, `+` before a stray and `?` before an
-// unknown action. An event that had no effect is in parentheses.
+// unknown action. An event that interrupted nothing is in parentheses.
 fn reading_of(work: Str, actions: Str) -> Text {
   written = procedure_of(work)
   account = attempt_at(written, actions).account()
@@ -63,7 +63,15 @@ test "the reading recovers from a long skip, though many others are cheaper at f
 test "an event only interrupts a block from its first step until its last" {
   work = `a during { b c } on alarm { h } d`
   expect reading_of(work, "a alarm b alarm h c alarm d") == "a (alarm) b alarm h c (alarm) d"
-  expect reading_of(work, "a alarm h c d") == "a -b alarm h c d"
+  expect reading_of(work, "a alarm h c d") == "a (alarm) h -b c d"
+}
+
+test "a response to an event that interrupts nothing is due at once, and undoes nothing" {
+  work = `a during { b c } on alarm { h } then restart d`
+  expect reading_of(work, "a b c alarm h d alarm h") == "a b c (alarm) h d (alarm) h"
+  expect reading_of(work, "alarm a h b c d") == "(alarm) a +h b c d"
+  expect reading_of(work, "a alarm h h b c d") == "a (alarm) h +h b c d"
+  expect reading_of(work, "a b c d alarm h b") == "a b c d (alarm) h +b"
 }
 
 test "an ignored interruption isn't explained away, however long its response" {

@@ -173,6 +173,13 @@ test "in the example, forgetting any one step costs only that step" {
   for at, name in actions {
     some(:step(step)) = written.action_named(name) else continue
     result = haul_truck_result(actions[..at] + actions[at + 1..])
+
+    // Without the only cab test before it, the call interrupts nothing, and the attempt is correct.
+    if actions.get(at + 1) == "radio_call" {
+      expect result.mistakes == [] and result.is_pass
+      continue
+    }
+
     expect result.mistakes is [Mistake { fault: :missed(_), .. }]
     expect result.score.lost <= step.marks
     expect result.is_pass == not step.is_critical

@@ -87,6 +87,29 @@ pub fn Term.events(self) -> List<Event> {
   @actions().filter_map(action => if action is :event(event) { some(event) } else { none })
 }
 
+// A choice of the responses that the term's blocks give to the event. It's `done` if they give
+// none.
+pub fn Term.any_response_to(self, event: Event) -> Term {
+  match Set.of(@responses_to(event)).keys().filter(response => response is not :done) {
+    [] => :done
+    [only] => only
+    several => one_of(several)
+  }
+}
+
+fn Term.responses_to(self, event: Event) -> List<Term> {
+  match self {
+    :done | :step(_) => []
+    :in_order(parts) | :one_of(parts) | :any_order(parts) | :interleave(parts) =>
+      parts.flat_map(part => part.responses_to(event))
+    :repeat(body, _) => body.responses_to(event)
+    :during(block) => {
+      own = block.interruptions().filter(each => each.event == event).map(each => each.response)
+      own + block.uninterrupted().responses_to(event)
+    }
+  }
+}
+
 // The term with all other steps taken out.
 pub fn Term.keeping(self, steps: [Step]) -> Term {
   match self {
