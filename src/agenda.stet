@@ -2,7 +2,8 @@
 // that interrupts nothing has no block to hold its response, so that waits here as optional work.
 import ./term { Action, Event, Rounds, Step, Term }
 
-data Response { event: Event, rest: Term }
+// An interruption's response is only kept here if it has to come before an optional one.
+data Response { event: Event, rest: Term, is_interruption: Bool = false }
 
 pub type Agenda {
   responses: List<Response> = [],  // The latest comes first.
@@ -48,7 +49,19 @@ pub fn Agenda.moves_to(self, action: Action) -> List<Move> {
 
   for way in @work.ways_to(action) {
     moves.push(Move { skipped: skipped + way.skipped, rest: Agenda.new(way.rest) })
+    if action is :event(event) and not @responses.is_empty() {
+      moves.push(Move { skipped: way.skipped, rest: @suspended(event, way.rest) })
+    }
   }
 
   moves
+}
+
+// The event has interrupted the work, and is answered before the responses that were waiting. As in
+// a block, an interruption that comes again begins its response anew.
+fn Agenda.suspended(self, event: Event, interrupted: Term) -> Agenda {
+  var rest: Term = :done
+  work = interrupted.lifting_response(event, edit rest)
+  waiting = @responses.filter(earlier => not (earlier.is_interruption and earlier.event == event))
+  Agenda.of([Response { event, rest, is_interruption: true }] + waiting, work)
 }

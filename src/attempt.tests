@@ -74,6 +74,24 @@ test "a response to an event that interrupts nothing is due at once, and undoes 
   expect reading_of(work, "a b c d alarm h b") == "a b c d (alarm) h +b"
 }
 
+test "an interruption is answered before the rest of an optional response" {
+  unused = `optional { during { v w } on call { p q } }`
+  work = "during \{ a b } on alarm \{ h i } then redo \{ a } {unused}"
+  expect reading_of(work, "a call p alarm h i a q b") == "a (call) p alarm h i a q b"
+  expect reading_of(work, "a call alarm h i a p q b") == "a (call) alarm h i a p q b"
+  expect reading_of(work, "a call p alarm q b") == "a (call) p alarm -h -i -a q b"
+  expect reading_of(work, "a call p alarm h alarm h i a q b")
+    == "a (call) p alarm h alarm h i a q b"
+
+  mixed = "interleave \{ during \{ a b } on alarm \{ h } z } {unused}"
+  expect reading_of(mixed, "a call p alarm h q z b") == "a (call) p alarm h q z b"
+  expect reading_of(mixed, "a call alarm z h b") == "a (call) alarm z h b"
+
+  nested = "during \{ during \{ a b } on alarm \{ h } c } on siren then restart {unused}"
+  expect reading_of(nested, "a call p alarm h q b c") == "a (call) p alarm h q b c"
+  expect reading_of(nested, "a call p alarm h siren a b c") == "a (call) p alarm h siren -q a b c"
+}
+
 test "an ignored interruption isn't explained away, however long its response" {
   work = `x interleave { during { a b } on alarm { h i j k l m } z }`
   expect reading_of(work, "x a z alarm b") == "x a z alarm -h -i -j -k -l -m b"

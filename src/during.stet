@@ -139,6 +139,15 @@ fn During.interrupted(self, interruption: Interruption) -> During {
   next
 }
 
+pub fn During.lifting_response(self, event: Event, edit lifted: Term) -> Term {
+  var next = During { ..self, rest: @rest.lifting_response(event, edit lifted) }
+  if @responses.find_where(response => response.event == event) is some(at) {
+    lifted = next.responses.remove(at).rest
+  }
+
+  next.as_term()
+}
+
 fn During.as_term(take self) -> Term {
   @responses.retain(response => response.rest is not :done)
   if @rest is :done { :done } else { :during(Frozen.of(self)) }

@@ -128,6 +128,26 @@ test "an event that interrupts nothing costs nothing, wherever it's answered or 
   }
 }
 
+test "an interruption in the middle of an optional response excuses neither" (
+  recipe: Recipe,
+  afterward: Afterward,
+  pick: u8,
+) {
+  shape = model.shape_of(recipe)
+  work = model.source_with_idle_call(shape, afterward)
+  [_, actions] = some_correct_attempts(shape, afterward, pick) else return
+
+  // The call's response is finished once the alarm's is, with anything that it undid.
+  alarm_at = actions.find("alarm") else panic("this attempt has an alarm")
+  is_redone = afterward is :redo and actions[..alarm_at].has("a")
+  last = if is_redone { "j a" } else { "j" }
+  correct = actions.join(" ").replace("alarm h I {last}", "call p alarm h I {last} Q r")
+  expect correct.contains("call") and result_of(work, correct).mistakes == []
+  for left_out in ["Q", "Q r", "I", "h I j"] {
+    expect not result_of(work, correct.replace(left_out, "")).is_pass
+  }
+}
+
 test "a missed critical step fails, whatever event comes and however it's answered" (
   recipe: Recipe,
   afterward: Afterward,

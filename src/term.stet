@@ -110,6 +110,17 @@ fn Term.responses_to(self, event: Event) -> List<Term> {
   }
 }
 
+// The term without the response that's due to the event, which is moved to `lifted`.
+pub fn Term.lifting_response(self, event: Event, edit lifted: Term) -> Term {
+  match self {
+    :in_order(parts) => in_order(parts.map(part => part.lifting_response(event, edit lifted)))
+    :interleave(parts) => interleave(parts.map(part => part.lifting_response(event, edit lifted)))
+    :during(block) => block.lifting_response(event, edit lifted)
+    // Work that's under way has been rewritten into one of those.
+    :done | :step(_) | :one_of(_) | :any_order(_) | :repeat(_, _) => self
+  }
+}
+
 // The term with all other steps taken out.
 pub fn Term.keeping(self, steps: [Step]) -> Term {
   match self {
