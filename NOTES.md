@@ -32,6 +32,9 @@
 - A block whose last step was forgotten is still under way until the trainee moves on, so an event
   then needs its response.
 - An event during a response is answered first. If it's the same event, its response begins anew.
+- An event that interrupts nothing may be answered once for each time that it came, the latest first.
+  Beginning its response anew excuses the rest of an earlier one, unless that holds a critical step
+  that the new one lacks.
 - In an `interleave`, an event suspends only the part that holds its `during`.
 - A procedure is refused if two blocks could be under way for one event, or if a response or a
   `redo` holds a `during`.

@@ -1,6 +1,7 @@
 // All that's left to do in one reading: the work, and the responses that come before it. An event
 // that interrupts nothing has no block to hold its response, so that waits here as optional work.
-import ./term { Action, Event, Rounds, Step, Term }
+import ./obligations
+import ./term { Action, Event, Rounds, Step, Term, Way }
 
 // An interruption's response is only kept here if it has to come before an optional one.
 data Response { event: Event, rest: Term, is_interruption: Bool = false }
@@ -15,10 +16,35 @@ pub data Move { skipped: List<Step>, rest: Agenda }
 
 pub fn Agenda.new(take work: Term) -> Agenda { Agenda { work } }
 
+// Equal offers in a row become one with more rounds, so a siren that keeps sounding adds nothing.
 fn Agenda.of(take responses: List<Response>, take work: Term) -> Agenda {
-  responses.retain(response => response.rest is not :done)
-  Agenda { responses, work }
+  var kept = List<Response>()
+  for response in take responses {
+    if response.rest is :done { continue }
+
+    if edit kept.last() is some(later) and later.joined(response) is some(both) {
+      later = both
+    } else {
+      kept.push(response)
+    }
+  }
+
+  Agenda { responses: kept, work }
 }
+
+fn Response.joined(self, other: Response) -> Response? {
+  :repeat(body, Rounds { least: 0, most: some(mine) }) = @rest else return none
+  :repeat(other_body, Rounds { least: 0, most: some(theirs) }) = other.rest else return none
+  if not (@is_offer_for(other.event) and other.is_offer_for(@event) and body == other_body) {
+    return none
+  }
+
+  Response { ..self, rest: :repeat(body, Rounds { least: 0, most: mine + theirs }) }
+}
+
+fn Response.is_offer_for(self, event: Event) -> Bool { @event == event and not @is_interruption }
+
+fn optional(work: Term) -> Term { term.repeat(work, Rounds { least: 0, most: 1 }) }
 
 // What's left to do if no other event comes.
 pub fn Agenda.as_term(self) -> Term {
@@ -27,8 +53,15 @@ pub fn Agenda.as_term(self) -> Term {
 
 // The agenda after an event that interrupts nothing, and that may be given this response.
 pub fn Agenda.offering(self, event: Event, response: Term) -> Agenda {
-  offer = Response { event, rest: term.repeat(response, Rounds { least: 0, most: 1 }) }
-  Agenda.of([offer] + @responses, @work)
+  Agenda.of([Response { event, rest: optional(response) }] + @responses, @work)
+}
+
+// The agenda without those responses to the event that needn't be given.
+pub fn Agenda.declining(self, event: Event) -> Agenda {
+  Agenda.of(
+    @responses.filter(each => not (each.is_offer_for(event) and each.rest.can_end())),
+    @work,
+  )
 }
 
 pub fn Agenda.is_interrupted_by(self, event: Event) -> Bool {
@@ -39,8 +72,16 @@ pub fn Agenda.is_interrupted_by(self, event: Event) -> Bool {
 pub fn Agenda.moves_to(self, action: Action) -> List<Move> {
   var moves = List<Move>(), skipped = List<Step>()
   for at, response in @responses {
-    for way in response.rest.ways_to(action) {
-      responses = [Response { ..response, rest: way.rest }] + @responses[at + 1..]
+    // Passing over a response to reach an equal one can't give a better reading.
+    ways: List<Way> = if @responses[..at].has(response) {
+      []
+    } else {
+      response.rest.ways_to(action)
+    }
+
+    for way in ways {
+      earlier = @responses[at + 1..].map(each => each.overtaken(response.event, action, way.rest))
+      responses = [Response { ..response, rest: way.rest }] + earlier
       moves.push(Move { skipped: skipped + way.skipped, rest: Agenda.of(responses, @work) })
     }
 
@@ -55,6 +96,18 @@ pub fn Agenda.moves_to(self, action: Action) -> List<Move> {
   }
 
   moves
+}
+
+// What becomes of this response when the action is done in a later one, which leaves `rest` to do.
+// Beginning it anew lets the trainee off finishing it, unless that would lose a critical step.
+fn Response.overtaken(self, event: Event, action: Action, rest: Term) -> Response {
+  if not @is_offer_for(event) or @rest.can_end() { return self }
+
+  certain = obligations.required(rest)
+  is_covered = rest == @rest
+    or @rest.shortest_finish()
+      .all(step => not step.is_critical or certain.has(step) or action == :step(step))
+  if is_covered { Response { ..self, rest: optional(@rest) } } else { self }
 }
 
 // The event has interrupted the work, and is answered before the responses that were waiting. As in

@@ -92,7 +92,10 @@ fn Attempt.do_event(edit self, event: Event) {
   response = @work.any_response_to(event)
 
   var next = List<Reading>()
-  for reading in @readings {
+  for edit reading in @readings {
+    // A reading that has fallen behind would otherwise pile up offers, and never merge again.
+    if reading.lapses > fewest { reading.rest = reading.rest.declining(event) }
+
     for move in reading.rest.moves_to(:event(event)) {
       next.push(reading.taking(:event(event), move))
     }

@@ -167,6 +167,33 @@ test "a missed critical step fails, whatever event comes and however it's answer
   }
 }
 
+test "an event that comes again may be ignored, answered too, or begin its response anew" {
+  work = `x during { a b } on alarm { h I j } during { c d } on alarm { k }`
+  for aside in [
+    "alarm alarm h I j",
+    "alarm alarm h I j k",
+    "alarm h alarm I j",
+    "alarm h alarm h I j",
+    "alarm h alarm h I j I j",
+    "alarm h alarm h alarm h I j",
+    "alarm h I alarm k",
+  ] {
+    expect result_of(work, "x {aside} a b c d").mistakes == []
+  }
+
+  expect result_of(work, "x alarm alarm k k k a b c d").mistakes
+    is [Mistake { fault: :extra(_), .. }]
+  expect result_of(work, "x alarm h I alarm a b c d").mistakes
+    is [Mistake { fault: :missed(_), .. }]
+  for aside in ["alarm h alarm", "alarm h alarm k", "alarm h alarm h j"] {
+    expect not result_of(work, "x {aside} a b c d").is_pass
+  }
+
+  choice = `during { a b } on alarm { h one of { I J } } during { c d } on alarm { k }`
+  expect result_of(choice, "alarm h alarm h J a b c d").mistakes == []
+  expect not result_of(choice, "alarm h alarm k a b c d").is_pass
+}
+
 const haul_truck: Str = embed "../examples/haul-truck.procedure"
 const alex: Str = embed "../examples/alex.actions"
 const sam: Str = embed "../examples/sam.actions"

@@ -4,7 +4,7 @@
 import ./term { Step, Term }
 
 // The critical steps that every way to finish the work includes.
-fn required(work: Term) -> Set<Step> {
+pub fn required(work: Term) -> Set<Step> {
   match work {
     :done => Set()
     :step(step) => if step.is_critical { Set.of([step]) } else { Set() }

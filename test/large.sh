@@ -37,3 +37,11 @@ expect_score '0 of 1'
 write_procedure 3 'repeat 1 or more { s1 s2 s3 }'
 awk 'BEGIN { for (i = 0; i < 100000; i++) print "s1\ns2\ns3"; print "s1\ns2" }' > actions
 expect_score '2 of 3'
+
+# Many events that interrupt nothing: answered, ignored, all in a row, and begun anew.
+echo 'procedure "Large" step s1 step s2 step s3 step r1 step r2 critical event e
+  do { repeat 1 or more { s1 during { s2 s3 } on e { r1 r2 } } }' > procedure
+for round in 's1 e r1 r2 s2 s3' 's1 e s2 s3' 'e' 'e r1'; do
+  { yes "$round" | head -n 10000; echo 'e r1 r2 s1 s2 s3'; } | tr ' ' '\n' > actions
+  expect_score '5 of 5'
+done
