@@ -2,7 +2,7 @@
 // into another is one mistake: it was late or premature.
 import ./attempt { Account, Entry }
 import ./obligations
-import ./term { Step, Term }
+import ./term { Event, Step, Term }
 
 pub type Fault =
   | missed(Step)
@@ -54,40 +54,59 @@ pub fn mistakes_in(account: Account) -> List<Mistake> {
   (missed + mistakes + neglected_in(account)).sorted_by(mistake => mistake.at)
 }
 
+// A critical step that the stray at `at` called for, and that hasn't come up since.
+data Debt { at: Size, is_for_response: Bool, is_overdue: Bool = false }
+
 fn neglected_in(account: Account) -> List<Mistake> {
-  var mistakes = List<Mistake>(), last_seen = last_seen_in(account), done = Set<Step>()
+  var debts = Map<Step, Debt>(), seen = Set<Step>(), done = Set<Step>(), offers = Map<Event, Term>()
   for at, entry in account.entries {
-    if entry is :taken(:step(step), _) { done.add(step) }
-    :stray(step, place) = entry else continue
+    for step in account.skipped_before(at) { settle(edit debts, edit seen, step) }
+    match entry {
+      :taken(:step(step), _) => {
+        settle(edit debts, edit seen, step)
+        done.add(step)
+      }
+      :taken(:event(event), _) => mark_overdue(edit debts, account.work, event)
+      :ignored(event) => {
+        mark_overdue(edit debts, account.work, event)
+        if not offers.has(event) { offers[event] = account.work.any_response_to(event) }
+      }
+      :stray(step, place) => {
+        settle(edit debts, edit seen, step)
 
-    // Checking something a second time commits the trainee to nothing, unless it begins a new
-    // round.
-    if done.has(step) and not place.next_steps().has(step) { continue }
+        // Checking something a second time commits the trainee to nothing, unless it begins a new
+        // round.
+        if done.has(step) and not place.next_steps().has(step) { continue }
 
-    accompanying = obligations.accompanying(account.work, step) else panic("every step is used")
-    never_done = accompanying.filter(critical => not last_seen.has(critical))
-    not_done_since =
-      obligations.opened_by(place, step).filter(critical => (last_seen.get(critical) else at) <= at)
-    for critical in never_done.union(not_done_since) {
-      mistakes.push(Mistake { at, fault: :neglected(critical) })
-      last_seen[critical] = account.entries.size  // Later strays needn't report it again.
+        responses = offers.values().filter(response => response.steps().has(step))
+        never_done = obligations.accompanying(account.work, responses, step).difference(seen)
+        for critical in never_done.union(obligations.opened_by(place, step)) {
+          _ = debts.get_or_insert(critical, Debt { at, is_for_response: not responses.is_empty() })
+        }
+      }
+      :unknown(_) => {}
     }
   }
 
-  mistakes
+  for step in account.unfinished { settle(edit debts, edit seen, step) }
+  debts.map((critical, debt) => Mistake { at: debt.at, fault: :neglected(critical) })
 }
 
-// Where each step was last done or skipped. A skipped step has a mistake of its own already.
-fn last_seen_in(account: Account) -> Map<Step, Size> {
-  var last_seen = Map<Step, Size>()
-  for at in 0..=account.entries.size {
-    for step in account.skipped_before(at) { last_seen[step] = at }
-    if account.entries.get(at) is some(:taken(:step(step), _) | :stray(step, _)) {
-      last_seen[step] = at
-    }
+// The step was done or skipped. A skipped step has a mistake of its own already.
+fn settle(edit debts: Map<Step, Debt>, edit seen: Set<Step>, step: Step) {
+  seen.add(step)
+  if debts.has(step) {
+    debts.retain((critical, debt) => critical != step or debt.is_overdue)
   }
+}
 
-  last_seen
+// From now on a step of this event's response answers the event, and not an earlier one.
+fn mark_overdue(edit debts: Map<Step, Debt>, work: Term, event: Event) {
+  if not debts.any((_, debt) => debt.is_for_response) { return }
+
+  for step in work.any_response_to(event).steps() {
+    if edit debts.get(step) is some(debt) and debt.is_for_response { debt.is_overdue = true }
+  }
 }
 
 fn skips_in(account: Account) -> Skips {

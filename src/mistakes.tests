@@ -46,6 +46,30 @@ test "starting optional work calls for its critical steps" {
   expect mistakes_of(`one of { in order { a B } in order { a c } } d`, "a c d a") == ["3: extra a"]
 }
 
+test "a stray from an optional response calls for that response's critical steps" {
+  work = `x optional { during { A b } on alarm { h I j k } } y z`
+  expect mistakes_of(work, "x alarm h y z") == ["2: extra h", "2: neglected I"]
+  expect mistakes_of(work, "x alarm y z h") == ["4: extra h", "4: neglected I"]
+
+  // Answering a later event doesn't make up for it.
+  expect mistakes_of(work, "alarm h x alarm h I j k y z") == ["1: extra h", "1: neglected I"]
+  expect mistakes_of(work, "alarm h x A alarm h I j k b y z") == ["1: extra h", "1: neglected I"]
+}
+
+test "an optional response is marked like an optional block in its place" (
+  recipe: Recipe,
+  picks: [u8; 6],
+) {
+  job = "{model.source_of(model.shape_of(recipe))} h I j"
+  unused = "optional \{ during \{ U v } on alarm \{ {job} } }"
+  names: List<Text> = ["a", "b", "c", "h", "I", "j", "Y", "z"]
+  for size in 0..=picks.size {
+    actions = picks[..size].map(pick => names[Int(pick) % names.size]).join(" ")
+    expect mistakes_of("Y z {unused}", "alarm {actions}")
+      == mistakes_of("x optional \{ {job} } Y z", "x {actions}")
+  }
+}
+
 test "a stray accounts for only one of the rounds that lack it" {
   work = `repeat 3 { a b c d }`
   expect mistakes_of(work, "b c d a b c d b c d a") == ["0: missed a", "10: a due at 7"]

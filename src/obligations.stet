@@ -16,18 +16,30 @@ pub fn required(work: Term) -> Set<Step> {
   }
 }
 
-// The critical steps that every order with this step includes, or none if no order has the step.
-pub fn accompanying(work: Term, step: Step) -> Set<Step>? {
+// The critical steps that every order with this step includes. `offers` are the optional responses
+// that hold the step, and they stand apart from the blocks that name them.
+pub fn accompanying(work: Term, offers: [Term], step: Step) -> Set<Step> {
+  jobs = ([work] + offers).filter_map(job => accompanying_in(job, step, offers.is_empty()))
+  common(jobs) else panic("every step is used")
+}
+
+// This is none if no order has the step.
+fn accompanying_in(work: Term, step: Step, counts_responses: Bool) -> Set<Step>? {
   inside = match work {
     :done => none
     :step(due) => if due == step { some(Set<Step>()) } else { none }
     :in_order(parts) | :one_of(parts) | :any_order(parts) | :interleave(parts) =>
-      common(parts.filter_map(part => accompanying(part, step)))
-    :repeat(body, _) => accompanying(body.value, step)
+      common(parts.filter_map(part => accompanying_in(part, step, counts_responses)))
+    :repeat(body, _) => accompanying_in(body.value, step, counts_responses)
     :during(block) => {
       // It's an event that calls for a response, and not one of the response's own steps.
-      is_response = block.interruptions().any(each => each.response.steps().has(step))
-      if is_response { some(Set<Step>()) } else { accompanying(block.uninterrupted(), step) }
+      is_response =
+        counts_responses and block.interruptions().any(each => each.response.steps().has(step))
+      if is_response {
+        some(Set<Step>())
+      } else {
+        accompanying_in(block.uninterrupted(), step, counts_responses)
+      }
     }
   }
 
