@@ -58,6 +58,8 @@ pub fn mistakes_in(account: Account) -> List<Mistake> {
 data Debt { at: Size, is_for_response: Bool, is_overdue: Bool = false }
 
 fn neglected_in(account: Account) -> List<Mistake> {
+  claim if account.is_flawless() { result.is_empty() }
+
   var debts = Map<Step, Debt>(), seen = Set<Step>(), done = Set<Step>(), offers = Map<Event, Term>()
   for at, entry in account.entries {
     for step in account.skipped_before(at) { settle(edit debts, edit seen, step) }
