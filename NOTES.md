@@ -1,13 +1,9 @@
 # Notes
 
 ## Open questions
-- **Does a critical step count if it's done out of turn?** The spec only speaks of missing one. We
-  take the safer reading: isolating a truck after reaching into it is as bad as not isolating it. So
-  the attempt fails if a critical step isn't done in its turn, even if it's done at another time, or
-  if a premature step jumps over it.
-- **Does one stray step commit a trainee to the job that it belongs to?** We say yes, since a guard
-  that came off has to go back. A step from optional work, or from an alternative that wasn't
-  otherwise taken, fails the attempt if that work's critical steps aren't done.
+- **Is a block over when only optional work is left in it?** The actions can't show. We say that it's
+  under way until the trainee does a step after it, so an event then needs its response, and any redo
+  or restart. The other answer would let a trainee ignore a siren there.
 
 ## Rules that must always hold
 1. If I work in any order that the procedure allows, I get full marks and pass.
@@ -21,6 +17,12 @@
    and pass, wherever it comes.
 
 ## Other rules
+- The attempt fails if a critical step isn't done in its turn, even if it's done at another time, or
+  if a premature step jumps over it.
+- One stray step commits a trainee to its job. A step from optional work, or from an alternative that
+  wasn't otherwise taken, fails the attempt if that work's critical steps aren't done.
+- That includes a step from an optional response, however long after its event. Answering a later
+  event doesn't make up for it.
 - Between readings with equally few mistakes, an omission is preferred to an extra step, then fewer
   missed critical steps, then a premature step to a late one, and then fewer missed marks.
 - So of two swapped steps, the one done first is premature. But if only that one is critical, the
