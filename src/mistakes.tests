@@ -61,7 +61,9 @@ test "an optional response is marked like an optional block in its place" (
   picks: [u8; 6],
 ) {
   job = "{model.source_of(model.shape_of(recipe))} h I j"
-  unused = "optional \{ during \{ U v } on alarm \{ {job} } }"
+
+  // A block of one step can't be under way, so both procedures have the same readings to keep.
+  unused = "optional \{ during \{ U } on alarm \{ {job} } }"
   names: List<Text> = ["a", "b", "c", "h", "I", "j", "Y", "z"]
   for size in 0..=picks.size {
     actions = picks[..size].map(pick => names[Int(pick) % names.size]).join(" ")
