@@ -42,6 +42,17 @@ fn Response.joined(self, other: Response) -> Response? {
   Response { ..self, rest: :repeat(body, Rounds { least: 0, most: mine + theirs }) }
 }
 
+// The first of the offers that were joined into this one, and the others. They're answered apart,
+// or excusing the rest of one answer would put the others out of reach.
+fn Response.parted(self) -> (Term, Response) {
+  if @rest is :repeat(body, Rounds { least: 0, most: some(most) }) and most > 1 {
+    others = term.repeat(body.value, Rounds { least: 0, most: most - 1 })
+    return (optional(body.value), Response { ..self, rest: others })
+  }
+
+  (@rest, Response { ..self, rest: :done })
+}
+
 fn Response.is_offer_for(self, event: Event) -> Bool { @event == event and not @is_interruption }
 
 fn optional(work: Term) -> Term { term.repeat(work, Rounds { least: 0, most: 1 }) }
@@ -72,16 +83,13 @@ pub fn Agenda.is_interrupted_by(self, event: Event) -> Bool {
 pub fn Agenda.moves_to(self, action: Action) -> List<Move> {
   var moves = List<Move>(), skipped = List<Step>()
   for at, response in @responses {
-    // Passing over a response to reach an equal one can't give a better reading.
-    ways: List<Way> = if @responses[..at].has(response) {
-      []
-    } else {
-      response.rest.ways_to(action)
-    }
+    (first, others) = response.parted()
 
+    // Passing over a response to reach an equal one can't give a better reading.
+    ways: List<Way> = if @responses[..at].has(response) { [] } else { first.ways_to(action) }
     for way in ways {
       earlier = @responses[at + 1..].map(each => each.overtaken(response.event, action, way.rest))
-      responses = [Response { ..response, rest: way.rest }] + earlier
+      responses = [Response { ..response, rest: way.rest }, others] + earlier
       moves.push(Move { skipped: skipped + way.skipped, rest: Agenda.of(responses, @work) })
     }
 

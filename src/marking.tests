@@ -177,6 +177,7 @@ test "an event that comes again may be ignored, answered too, or begin its respo
     "alarm h alarm h I j I j",
     "alarm h alarm h alarm h I j",
     "alarm h I alarm k",
+    "alarm alarm h alarm h I j h I j",
   ] {
     expect result_of(work, "x {aside} a b c d").mistakes == []
   }
