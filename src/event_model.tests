@@ -1,0 +1,315 @@
+// A plain model of procedures with events, written from README.md and NOTES.md. It only knows
+// correct attempts: it lists every state that one could be in, and calls nothing of the program's.
+import random { Rng }
+import ./model { Afterward, Kind, Times }
+
+// A capital is a critical step.
+pub const steps: List<Text> = ["a", "b", "C", "d", "h", "I", "j", "k"]
+pub const events: List<Text> = ["alarm", "call", "siren"]
+
+const responses: List<Text> = ["", "h", "h I", "h I j", "k", "I k", "b h"]
+
+pub data Rule { event: Text, response: List<Text>, afterward: Afterward }
+
+pub type Job =
+  | step(Text)
+  | block(Kind, List<Job>)
+  | repeat(Times, rounds_done: Int, Job)
+  | during(Job, List<Rule>)
+  | under_way(Frozen<Progress>)
+
+// A `during` between its first step and its last.
+pub data Progress { work: Job, rules: List<Rule>, left: Job, did_a: Bool, owed: List<Owed> }
+
+// What's left of a response. In a list of these, the latest comes first.
+pub data Owed { event: Text, left: List<Text>, is_optional: Bool = false, is_idle: Bool = false }
+
+// `waiting` holds the responses to events that interrupted nothing, and to any that came since.
+pub data State { waiting: List<Owed> = [], job: Job }
+
+fn nothing() -> Job { :block(:in_order, []) }
+
+fn Owed.may_stop(self) -> Bool { @is_optional or @left.is_empty() }
+
+fn Job.may_stop(self) -> Bool {
+  match self {
+    :step(_) => false
+    :block(:one_of, parts) => parts.any(part => part.may_stop())
+    :block(_, parts) => parts.all(part => part.may_stop())
+    :repeat(times, rounds_done, body) => rounds_done >= times.least or body.may_stop()
+    :during(work, _) => work.may_stop()
+    :under_way(block) => block.owed.all(owed => owed.may_stop()) and block.left.may_stop()
+  }
+}
+
+fn Job.is_over(self) -> Bool {
+  match self {
+    :step(_) | :during(_, _) | :under_way(_) => false
+    :block(_, parts) => parts.all(part => part.is_over())
+    :repeat(times, rounds_done, _) => times.most == rounds_done
+  }
+}
+
+fn Job.after_step(self, name: Str) -> List<Job> {
+  match self {
+    :step(due) => if due == name { [nothing()] } else { [] }
+    :block(kind, parts) => block_after_step(kind, parts, name)
+    :repeat(times, rounds_done, body) => {
+      if @is_over() { return [] }
+
+      later: Job = :repeat(times, min(rounds_done + 1, 2), body)
+      body.after_step(name).map(left => Job.block(:in_order, [left, later]))
+    }
+    :during(work, rules) =>
+      Progress { work, rules, left: work, did_a: false, owed: [] }.after_step(name)
+    :under_way(block) => block.after_step(name)
+  }
+}
+
+fn block_after_step(kind: Kind, parts: [Job], name: Str) -> List<Job> {
+  var jobs = List<Job>()
+  for at, part in parts {
+    for left in part.after_step(name) {
+      jobs.push(match kind {
+        :one_of => left
+        :in_order => :block(kind, [left] + parts[at + 1..])
+        :any_order => :block(:in_order, [left, :block(kind, parts[..at] + parts[at + 1..])])
+        :interleave => :block(kind, parts[..at] + [left] + parts[at + 1..])
+      })
+    }
+
+    if kind is :in_order and not part.may_stop() { break }
+  }
+
+  jobs
+}
+
+fn Progress.after_step(self, name: Str) -> List<Job> {
+  var next = self
+  next.owed.retain(owed => not owed.left.is_empty())
+  if edit next.owed.first() is some(owed) {
+    if owed.left.remove(0) != name { return [] }
+    return [:under_way(Frozen.of(next))]
+  }
+
+  next.did_a = @did_a or name == "a"
+  @left.after_step(name).map(left => if left.is_over() {
+    nothing()
+  } else {
+    :under_way(Frozen.of(Progress { ..next, left }))
+  })
+}
+
+// Interrupts the block that's under way for the event, if there is one, and returns what's owed.
+// The block keeps that itself if it `is_held`.
+fn Job.interrupt(edit self, event: Str, is_held: Bool) -> Owed? {
+  if edit self is :block(_, parts) {
+    for edit part in parts {
+      if part.interrupt(event, is_held) is some(owed) { return owed }
+    }
+  }
+
+  :under_way(block) = self else return none
+  var next = block.value
+  owed = next.interrupt(event, is_held)
+  self = :under_way(Frozen.of(next))
+  owed
+}
+
+fn Progress.interrupt(edit self, event: Str, is_held: Bool) -> Owed? {
+  rule = @rules.first_where(rule => rule.event == event) else return @left.interrupt(event, is_held)
+  var owed = Owed { event, left: rule.response }
+  if rule.afterward is :redo and @did_a { owed.left.push("a") }
+  if rule.afterward is :restart {
+    @left = @work
+    @did_a = false
+  }
+
+  @owed.retain(earlier => earlier.event != event)
+  if is_held { @owed.insert(0, owed) }
+  owed
+}
+
+pub fn State.may_stop(self) -> Bool { @waiting.all(owed => owed.may_stop()) and @job.may_stop() }
+
+pub fn State.is_interrupted_by(self, event: Str) -> Bool {
+  var job = @job
+  job.interrupt(event, true) is not none
+}
+
+fn State.after_step(self, name: Str) -> List<State> {
+  var states = List<State>()
+  for at, owed in @waiting {
+    if owed.left.first() == name {
+      var waiting = [Owed { ..owed, left: owed.left[1..], is_optional: false }] + @waiting[at + 1..]
+      for edit earlier in waiting[1..] {
+        is_covered = earlier.left.all(step => not is_critical(step) or owed.left.has(step))
+        if earlier.is_idle and earlier.event == owed.event and is_covered {
+          earlier.is_optional = true
+        }
+      }
+
+      states.push(State { waiting, job: @job })
+    }
+
+    if not owed.may_stop() { return states }
+  }
+
+  states + @job.after_step(name).map(job => State { job })
+}
+
+fn State.after_event(self, event: Str, rules: [Rule], may_ignore: Bool) -> List<State> {
+  var job = @job
+  owed = job.interrupt(event, false) else {
+    offers = rules
+      .filter(rule => rule.event == event and not rule.response.is_empty())
+      .map(rule => Owed { event, left: rule.response, is_optional: may_ignore, is_idle: true })
+    if offers.is_empty() { return [self] }
+    return offers.map(offer => State { waiting: [offer] + @waiting, job })
+  }
+
+  var states = List<State>()
+  if @waiting.any(earlier => not earlier.left.is_empty()) {
+    others = @waiting.filter(earlier => earlier.is_idle or earlier.event != event)
+    states.push(State { waiting: [owed] + others, job })
+  }
+
+  if @waiting.all(earlier => earlier.may_stop()) {
+    job = @job
+    _ = job.interrupt(event, true)
+    states.push(State { job })
+  }
+
+  states
+}
+
+pub fn is_critical(step: Str) -> Bool { step == step.upper_ascii() }
+
+// Every state that a correct attempt could be in. It's empty once the attempt has gone wrong.
+pub data Trainee { rules: List<Rule>, may_ignore: Bool, states: Set<State> }
+
+// One who may not ignore an event answers it even if it interrupts nothing.
+pub fn Trainee.new(job: Job, may_ignore: Bool = true) -> Trainee {
+  Trainee { rules: rules_in(job), may_ignore, states: Set.of([State { job }]) }
+}
+
+pub fn Trainee.after(self, actions: [Text]) -> Trainee {
+  var states = @states
+  for name in actions {
+    states = Set.of(states.keys().flat_map(state => if events.has(name) {
+      state.after_event(name, @rules, @may_ignore)
+    } else {
+      state.after_step(name)
+    }))
+  }
+
+  Trainee { ..self, states }
+}
+
+pub fn Trainee.may_stop(self) -> Bool { @states.any(state => state.may_stop()) }
+
+pub fn Trainee.next_steps(self) -> List<Text> {
+  steps.filter(step => @states.any(state => not state.after_step(step).is_empty()))
+}
+
+pub fn allows(job: Job, actions: [Text]) -> Bool { Trainee.new(job).after(actions).may_stop() }
+
+fn rules_in(job: Job) -> List<Rule> {
+  match job {
+    :step(_) | :under_way(_) => []
+    :block(_, parts) => parts.flat_map(rules_in)
+    :repeat(_, _, body) => rules_in(body)
+    :during(work, rules) => rules + rules_in(work)
+  }
+}
+
+// The job in the procedure language.
+pub fn source_of(job: Job) -> Text {
+  match job {
+    :step(name) => name
+    :block(kind, parts) => "{kind.name.replace("_", " ")} \{ {parts.map(source_of).join(" ")} }"
+    :repeat(times, _, body) => "{times.text} \{ {source_of(body)} }"
+    :during(work, rules) => "during \{ {source_of(work)} } {rules.map(source_of_rule).join(" ")}"
+    :under_way(_) => panic("only an attempt begins a block")
+  }
+}
+
+fn source_of_rule(rule: Rule) -> Text {
+  response = if rule.response.is_empty() { "" } else { "\{ {rule.response.join(" ")} }" }
+  "on {rule.event} {response} {rule.afterward.text}"
+}
+
+fn pick<T: Copy>(edit rng: Rng, items: [T]) -> T { items[rng.below(items.size)] }
+
+// A procedure with at least one `during`. They may be nested, repeated, interleaved or in a row.
+pub fn draw_job(edit rng: Rng) -> Job {
+  loop {
+    job = draw_part(edit rng, rng.between(2, 4), events)
+    if not rules_in(job).is_empty() { return job }
+  }
+}
+
+// Only the `free` events may be named, since no two blocks can be under way for one event.
+fn draw_part(edit rng: Rng, depth: Int, free: [Text]) -> Job {
+  if depth == 0 or rng.below(5) == 0 { return :step(pick(edit rng, steps[..4])) }
+  if rng.below(6) == 0 {
+    return :repeat(pick(edit rng, Times.all), 0, draw_part(edit rng, depth - 1, free))
+  }
+
+  if not free.is_empty() and rng.below(2) == 0 { return draw_during(edit rng, depth, free) }
+
+  kind = pick(edit rng, [Kind.in_order, :in_order, :one_of, :any_order, :interleave])
+  if kind is :interleave {
+    cut = rng.below(free.size + 1)
+    first = draw_part(edit rng, depth - 1, free[..cut])
+    return :block(kind, [first, draw_part(edit rng, depth - 1, free[cut..])])
+  }
+
+  :block(kind, [draw_part(edit rng, depth - 1, free), draw_part(edit rng, depth - 1, free)])
+}
+
+fn draw_during(edit rng: Rng, depth: Int, free: [Text]) -> Job {
+  own = rng.sample(free, if free.size > 1 and rng.below(4) == 0 { 2 } else { 1 })
+  var parts: List<Job> = [draw_part(edit rng, depth - 1, free.filter(event => not own.has(event)))]
+
+  // A redo repeats `a`, so every block holds one.
+  parts.insert(rng.below(2), :step("a"))
+  rules = own.map(event => Rule {
+    event,
+    response: pick(edit rng, responses).words().map(word => copy word),
+    afterward: pick(edit rng, Afterward.all),
+  })
+
+  :during(:block(pick(edit rng, [Kind.in_order, :in_order, :interleave]), parts), rules)
+}
+
+// A correct attempt with up to four events, which come at any time and often close together.
+pub fn draw_attempt(edit rng: Rng, job: Job, may_ignore: Bool = true) -> List<Text> {
+  var trainee = Trainee.new(job, may_ignore), actions = List<Text>(), events_left = 4
+  loop {
+    next = trainee.next_steps()
+    if events_left > 0 and rng.below(4) == 0 {
+      events_left -= 1
+      actions.push(pick(edit rng, trainee.rules).event)
+    } else if trainee.may_stop() and (next.is_empty() or rng.below(3) == 0) {
+      return actions
+    } else {
+      actions.push(pick(edit rng, next))
+    }
+
+    trainee = trainee.after(actions.last_items(1))
+  }
+}
+
+// The actions with one left out, one added, or two swapped.
+pub fn with_slip(edit rng: Rng, actions: [Text]) -> List<Text> {
+  var changed = copy actions
+  at = rng.below(actions.size + 1)
+  match rng.below(3) {
+    0 if at < actions.size => _ = changed.remove(at)
+    1 if at + 1 < actions.size => changed.swap(at, at + 1)
+    else => changed.insert(at, pick(edit rng, steps + events))
+  }
+
+  changed
+}

@@ -1,0 +1,65 @@
+// The rules in NOTES.md, tried against the model on drawn procedures with events.
+import random
+import ./attempt { Attempt }
+import ./event_model { Job, Trainee, allows, draw_attempt, draw_job, source_of, with_slip }
+import ./fixtures { attempt_at, procedure_of }
+import ./marking { Result }
+import ./procedure { Procedure }
+import ./report
+
+// The pass mark is 0, so only a critical step can fail the attempt.
+fn result_of(written: Procedure, actions: [Text]) -> Result {
+  marking.mark(attempt_at(written, actions.join(" ")).account(), 0)
+}
+
+// A seed says little, so a rule that's broken is reported with the procedure and the actions.
+fn holds(rule: Bool, job: Job, actions: [Text]) -> Bool {
+  if not rule {
+    panic("broken by `{actions.join(" ")}` in `{source_of(job)}`")
+  }
+
+  rule
+}
+
+fn shown_moves(written: Procedure, actions: [Text], attempt: Attempt) -> Set<Text> {
+  advice = report.progress(written, actions, attempt, false)
+  moves = advice.cut_text("next: ").1 else panic("no next moves in {advice}")
+  Set.of(moves.trim().split_text(", ").map(move => copy move))
+}
+
+test "until a mistake, the next moves are exactly the model's" (seed: u64) {
+  var rng = random.new(seed)
+  job = draw_job(edit rng)
+  written = procedure_of(source_of(job))
+  for _ in 0..4 {
+    actions = draw_attempt(edit rng, job)
+    var attempt = Attempt.new(written.work), trainee = Trainee.new(job)
+    for at, name in actions {
+      attempt.do_named(written, name)
+      trainee = trainee.after([name])
+
+      var allowed = Set.of(trainee.next_steps())
+      if trainee.may_stop() { allowed.add("(finish)") }
+      expect holds(shown_moves(written, actions[..=at], attempt) == allowed, job, actions[..=at])
+    }
+  }
+}
+
+test "exactly the attempts that the model allows get full marks" (seed: u64) {
+  var rng = random.new(seed)
+  job = draw_job(edit rng)
+  written = procedure_of(source_of(job))
+  for _ in 0..2 {
+    correct = draw_attempt(edit rng, job)
+    result = result_of(written, correct)
+    expect holds(result.mistakes == [] and result.score.lost == 0 and result.is_pass, job, correct)
+
+    for _ in 0..4 {
+      actions = with_slip(edit rng, correct)
+      is_allowed = actions.all(name => written.ids.has(name)) and allows(job, actions)
+      marked = result_of(written, actions)
+      expect holds(marked.mistakes.is_empty() == is_allowed, job, actions)
+      expect holds((marked.score.percent() == 100) == is_allowed, job, actions)
+    }
+  }
+}
