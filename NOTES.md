@@ -1,6 +1,10 @@
 # Notes
 
 ## Open questions
+- **May a trainee who forgot a block's last step ignore the event that follows?** The actions are
+  those of someone who forgot that step and ignored an event outside the block, which rule 3 would
+  pass. They're also those of someone who ignored a siren with the truck still tagged, which rule 4
+  fails. We keep the safer answer: they have to give the response. If they do, rule 3 holds.
 - **Is a block over when only optional work is left in it?** The actions can't show. We say that it's
   under way until the trainee does a step after it, so an event then needs its response, and any redo
   or restart. The other answer would let a trainee ignore a siren there.
@@ -31,8 +35,10 @@
 - Doing a finished step once more is an extra. It costs that step's marks, but doesn't jump a critical
   step, and calls for none unless it begins a new round.
 - Each different unknown action adds one lost mark. An attempt in which nothing was due scores 100%.
-- A block whose last step was forgotten is still under way until the trainee moves on, so an event
-  then needs its response.
+- If a forgotten step would have ended a block, an event then still needs its response, and ignoring
+  it is a mistake of its own. A trainee who answers it and moves on has missed only that step, and
+  needs no redo or restart. But with any second step missed or out of turn, the block counts as
+  interrupted. `follow` advises as if it was.
 - An event during a response is answered first. If it's the same event, its response begins anew.
 - An event that interrupts nothing may be answered once for each time that it came, the latest first.
   Beginning its response anew excuses the rest of an earlier one, unless that holds a critical step

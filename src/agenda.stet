@@ -67,6 +67,18 @@ pub fn Agenda.offering(self, event: Event, response: Term) -> Agenda {
   Agenda.of([Response { event, rest: optional(response) }] + @responses, @work)
 }
 
+// The same, if the response has to be given. Giving it excuses an equal one that hasn't been begun.
+pub fn Agenda.demanding(self, event: Event, response: Term) -> Agenda {
+  demand = Response { event, rest: response }
+  earlier = @responses.map(each => if each == demand {
+    Response { event, rest: optional(response) }
+  } else {
+    each
+  })
+
+  Agenda.of([demand] + earlier, @work)
+}
+
 // The agenda without those responses to the event that needn't be given.
 pub fn Agenda.declining(self, event: Event) -> Agenda {
   Agenda.of(
@@ -79,6 +91,39 @@ pub fn Agenda.is_interrupted_by(self, event: Event) -> Bool {
   not @work.after(:event(event)).is_empty()
 }
 
+// Each step of the work that would have ended the event's block, as if it had been forgotten before
+// the event and any others that are waiting.
+pub fn Agenda.moves_out(self, event: Event) -> List<Move> {
+  var moves = List<Move>()
+  for step in @work.next_steps() {
+    for work in @work.after(:step(step)) {
+      move = @keeping_responses(Way { skipped: [step], rest: work })
+      if not move.rest.is_interrupted_by(event) { moves.push(move) }
+    }
+  }
+
+  moves
+}
+
+// Beginning one part of an `any order` puts off the others. These moves suppose instead that one of
+// the `redoable` steps was forgotten before it, since that decides what has to be redone.
+pub fn Agenda.moves_forgetting(self, redoable: Set<Step>, action: Action) -> List<Move> {
+  var moves = List<Move>()
+  if redoable.is_empty() or @responses.any(each => not each.rest.can_end()) { return moves }
+
+  for rest in @work.after(action) {
+    for step in @work.next_steps().intersection(redoable).difference(rest.next_steps()) {
+      if rest.ways_to(:step(step)).is_empty() { continue }
+
+      for way in @work.ways_forgetting(step, action) {
+        moves.push(Move { skipped: way.skipped, rest: Agenda.new(way.rest) })
+      }
+    }
+  }
+
+  moves
+}
+
 // Every place ahead that the action could be.
 pub fn Agenda.moves_to(self, action: Action) -> List<Move> {
   var moves = List<Move>(), skipped = List<Step>()
@@ -88,9 +133,13 @@ pub fn Agenda.moves_to(self, action: Action) -> List<Move> {
     // Passing over a response to reach an equal one can't give a better reading.
     ways: List<Way> = if @responses[..at].has(response) { [] } else { first.ways_to(action) }
     for way in ways {
-      earlier = @responses[at + 1..].map(each => each.overtaken(response.event, action, way.rest))
+      passed = if action is :step(step) { way.skipped + [step] } else { way.skipped }
+      earlier = @responses[at + 1..].map(each => each.overtaken(response.event, passed, way.rest))
       responses = [Response { ..response, rest: way.rest }, others] + earlier
       moves.push(Move { skipped: skipped + way.skipped, rest: Agenda.of(responses, @work) })
+      if skipped.is_empty() and way.skipped.is_empty() {
+        moves.append(moves_excusing(responses, @work, passed))
+      }
     }
 
     skipped.append(response.rest.shortest_finish())
@@ -99,30 +148,68 @@ pub fn Agenda.moves_to(self, action: Action) -> List<Move> {
   for way in @work.ways_to(action) {
     moves.push(Move { skipped: skipped + way.skipped, rest: Agenda.new(way.rest) })
     if action is :event(event) and not @responses.is_empty() {
-      moves.push(Move { skipped: way.skipped, rest: @suspended(event, way.rest) })
+      move = @keeping_responses(way)
+      moves.push(Move { ..move, rest: move.rest.suspended(event) })
     }
   }
 
   moves
 }
 
-// What becomes of this response when the action is done in a later one, which leaves `rest` to do.
+// What becomes of this response when a later one gets past some steps, and has `rest` left to do.
 // Beginning it anew lets the trainee off finishing it, unless that would lose a critical step.
-fn Response.overtaken(self, event: Event, action: Action, rest: Term) -> Response {
+fn Response.overtaken(self, event: Event, passed: [Step], rest: Term) -> Response {
   if not @is_offer_for(event) or @rest.can_end() { return self }
 
   certain = obligations.required(rest)
   is_covered = rest == @rest
     or @rest.shortest_finish()
-      .all(step => not step.is_critical or certain.has(step) or action == :step(step))
+      .all(step => not step.is_critical or certain.has(step) or passed.has(step))
   if is_covered { Response { ..self, rest: optional(@rest) } } else { self }
+}
+
+// The action was done in the first response. An earlier one that this didn't excuse may only be
+// held by a critical step that was forgotten.
+fn moves_excusing(responses: [Response], work: Term, passed: [Step]) -> List<Move> {
+  var moves = List<Move>()
+  latest = responses[0]
+  for at, earlier in responses {
+    if at == 0 or not earlier.is_offer_for(latest.event) or earlier.rest.can_end() { continue }
+
+    for step in earlier.rest.next_steps().keys().filter(step => step.is_critical) {
+      for rest in earlier.rest.after(:step(step)) {
+        excused = Response { ..earlier, rest }.overtaken(latest.event, passed, latest.rest)
+        if rest.can_end() or not excused.rest.can_end() { continue }
+
+        left = Agenda.of(responses[..at] + [excused] + responses[at + 1..], work)
+        moves.push(Move { skipped: [step], rest: left })
+      }
+    }
+  }
+
+  moves
+}
+
+// A way through the work that leaves the responses waiting, as if its steps had been skipped before
+// their events. That can't be so of an event that would then have interrupted something.
+fn Agenda.keeping_responses(self, way: Way) -> Move {
+  rest = Agenda { ..self, work: way.rest }
+  if way.skipped.is_empty() { return Move { skipped: [], rest } }
+
+  cut = @responses.find_where(
+    each => not each.is_interruption and rest.is_interrupted_by(each.event)
+  ) else @responses.size
+  Move {
+    skipped: @responses[cut..].flat_map(each => each.rest.shortest_finish()) + way.skipped,
+    rest: Agenda { responses: @responses[..cut], work: way.rest },
+  }
 }
 
 // The event has interrupted the work, and is answered before the responses that were waiting. As in
 // a block, an interruption that comes again begins its response anew.
-fn Agenda.suspended(self, event: Event, interrupted: Term) -> Agenda {
+fn Agenda.suspended(self, event: Event) -> Agenda {
   var rest: Term = :done
-  work = interrupted.lifting_response(event, edit rest)
+  work = @work.lifting_response(event, edit rest)
   waiting = @responses.filter(earlier => not (earlier.is_interruption and earlier.event == event))
   Agenda.of([Response { event, rest, is_interruption: true }] + waiting, work)
 }

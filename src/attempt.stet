@@ -39,6 +39,7 @@ pub fn Account.steps_taken(self) -> List<Step> {
 data Cost {
   mistakes: Int = 0,  // This counts skipped steps and strays.
   strays: Int = 0,
+  is_lenient: Bool = false,  // It has a forgotten step put an event outside its block.
   skipped_critical: Int = 0,
   oddness: Int = 0,
   skipped_marks: Int = 0,
@@ -58,10 +59,14 @@ type Reading {
   trail: Frozen<Trail> = Frozen.of(:start),
 }
 
-pub type Attempt { work: Term, readings: List<Reading> }
+pub type Attempt { work: Term, redoable: Set<Step>, readings: List<Reading> }
 
 pub fn Attempt.new(work: Term) -> Attempt {
-  Attempt { work, readings: [Reading { rest: Agenda.new(work) }] }
+  Attempt {
+    work,
+    redoable: Set.of(work.redoable()),
+    readings: [Reading { rest: Agenda.new(work) }],
+  }
 }
 
 pub fn Attempt.do_named(edit self, written: Procedure, name: Str) {
@@ -75,7 +80,11 @@ pub fn Attempt.do_named(edit self, written: Procedure, name: Str) {
 fn Attempt.do_step(edit self, step: Step) {
   var next = List<Reading>()
   for reading in @readings {
-    moves = reading.rest.moves_to(:step(step))
+    var moves = reading.rest.moves_to(:step(step))
+    if reading.cost.mistakes == 0 {
+      moves.append(reading.rest.moves_forgetting(@redoable, :step(step)))
+    }
+
     for move in moves { next.push(reading.taking(:step(step), move)) }
     next.push(reading.setting_aside(step, moves))
   }
@@ -84,25 +93,34 @@ fn Attempt.do_step(edit self, step: Step) {
 }
 
 // Calling the block's first steps strays can be cheaper than owning up to a long response that was
-// ignored. So if a leading reading is interrupted, only another leader without strays may differ.
+// ignored. So if a leading reading is interrupted, only another leader without strays may differ
+// freely. One that has just a forgotten step may differ too, but as a lenient reading.
 fn Attempt.do_event(edit self, event: Event) {
   fewest = @leader().lapses
   is_binding =
-    @readings.any(reading => reading.lapses == fewest and reading.rest.is_interrupted_by(event))
+    @readings.any(reading => reading.leads(fewest) and reading.rest.is_interrupted_by(event))
   response = @work.any_response_to(event)
 
   var next = List<Reading>()
   for edit reading in @readings {
     // A reading that has fallen behind would otherwise pile up offers, and never merge again.
-    if reading.lapses > fewest { reading.rest = reading.rest.declining(event) }
+    if reading.lapses > fewest and not reading.is_nearly_right() {
+      reading.rest = reading.rest.declining(event)
+    }
 
     for move in reading.rest.moves_to(:event(event)) {
       next.push(reading.taking(:event(event), move))
     }
 
-    may_differ = not is_binding or (reading.lapses == fewest and reading.cost.strays == 0)
-    if may_differ and not reading.rest.is_interrupted_by(event) {
+    if reading.rest.is_interrupted_by(event) {
+      if reading.cost.mistakes > 0 { continue }
+      for move in reading.rest.moves_out(event) {
+        next.push(reading.leniently(event, response, move))
+      }
+    } else if not is_binding or (reading.lapses <= fewest and reading.cost.strays == 0) {
       next.push(reading.offering(event, response))
+    } else if reading.is_nearly_right() {
+      next.push(reading.leniently(event, response, Move { skipped: [], rest: reading.rest }))
     }
   }
 
@@ -119,7 +137,7 @@ pub fn Attempt.open_work(self) -> List<Term> {
   fewest = @leader().lapses
   var open = Set<Term>()
   for reading in @readings {
-    if reading.lapses > fewest { continue }
+    if not reading.leads(fewest) { continue }
 
     rest = reading.rest.as_term()
     open.add(rest)
@@ -140,13 +158,19 @@ pub fn Attempt.latest_entry(self) -> Entry? {
 
 // Going by lapses lets the advice catch up at once with a trainee who skipped a whole section.
 fn Attempt.leader(self) -> read Reading {
-  @readings.min_by(reading => (reading.lapses, reading.cost)) else panic("there's always a reading")
+  @readings.min_by(reading => (reading.cost.is_lenient, reading.lapses, reading.cost))
+    else panic("there's always a reading")
 }
+
+fn Reading.leads(self, fewest: Int) -> Bool { @lapses == fewest and not @cost.is_lenient }
 
 // Ends the attempt here.
 pub fn Attempt.account(self) -> Account {
-  best = @readings.min_by(reading => reading.cost.skipping(reading.unfinished()))
-    else panic("there's always a reading")
+  best = @readings.min_by(reading => {
+    cost = reading.cost.skipping(reading.unfinished())
+    (cost.is_ruled_out(), cost)
+  }) else panic("there's always a reading")
+
   Account { work: @work, entries: best.entries(), unfinished: best.unfinished() }
 }
 
@@ -158,6 +182,10 @@ fn Cost.skipping(self, steps: [Step]) -> Cost {
     skipped_marks: @skipped_marks + steps.sum(step => step.marks),
   }
 }
+
+// Leniency is only for an attempt with one omission. With more mistakes it could hide a missed
+// redo, by calling the block's last step late.
+fn Cost.is_ruled_out(self) -> Bool { @is_lenient and @mistakes > 1 }
 
 fn Reading.unfinished(self) -> List<Step> { @rest.as_term().shortest_finish() }
 
@@ -190,6 +218,14 @@ fn Reading.offering(self, event: Event, response: Term) -> Reading {
   next
 }
 
+// Nothing is redone or restarted. But the actions alone put the event inside a block, so it can't
+// be ignored.
+fn Reading.leniently(self, event: Event, response: Term, move: Move) -> Reading {
+  var next = @taking(:event(event), Move { ..move, rest: move.rest.demanding(event, response) })
+  next.cost.is_lenient = true
+  next
+}
+
 // When two steps are swapped, this calls the first premature and not the second late. When a step
 // is done twice, it makes the second the stray.
 fn oddness_of_stray(moves: [Move]) -> Int {
@@ -211,11 +247,14 @@ fn Reading.entries(self) -> List<Entry> {
   entries.reversed()
 }
 
-// Readings that have the same work left have the same future, so only the cheapest can win.
+// Readings that have the same work left have the same future, so only the cheapest can win. A
+// lenient one may yet be ruled out, so it displaces no other.
 fn merge(take readings: List<Reading>) -> List<Reading> {
-  var cheapest = Map<Agenda, Reading>()
+  var cheapest = Map<(Agenda, Bool), Reading>()
   for reading in take readings {
-    edit rival = cheapest.get_or_insert(reading.rest, reading)
+    if reading.cost.is_ruled_out() { continue }
+
+    edit rival = cheapest.get_or_insert((reading.rest, reading.cost.is_lenient), reading)
     if reading.cost < rival.cost { rival = reading }
   }
 

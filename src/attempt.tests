@@ -111,6 +111,43 @@ test "a forgotten choice doesn't decide what has to be redone" {
   expect reading_of(work, "c alarm a d") == "-a c alarm a d"
 }
 
+test "a forgotten step may have put an answered event outside its block" {
+  work = `during { A B c } on alarm { H } then restart x y`
+  expect reading_of(work, "A B alarm H x y") == "A B -c alarm H x y"
+  expect reading_of(work, "A B alarm alarm H H x y") == "A B -c alarm alarm H H x y"
+
+  open_ended = `during { A optional { b } } on alarm { H } then restart x y`
+  expect reading_of(open_ended, "A alarm H y") == "A -x alarm H y"
+
+  choice = `one of { during { A b } on alarm { H } then restart in order { z A c } }`
+  expect reading_of(choice, "A alarm H c") == "-z A alarm H c"
+}
+
+test "a forgotten last step excuses neither an ignored event nor a missed restart" {
+  work = `during { A B C d } on alarm { H } then restart x y`
+  expect reading_of(work, "A B C alarm x y") == "A B C alarm -H -A -B -C -d x y"
+  expect reading_of(work, "A B C alarm H d x y") == "A B C alarm H -A -B -C d x y"
+  expect reading_of(work, "A B C alarm H A x y") == "A B C alarm H A -B -C -d x y"
+  expect reading_of(work, "A B C alarm H x") == "A B C alarm H -A -B -C -d x -y"
+
+  // If either step could have been forgotten, the block counts as interrupted.
+  expect reading_of(`during { A b } on alarm then redo { A } optional { b }`, "A alarm b")
+    == "A alarm -A b"
+}
+
+test "a forgotten part of an `any order` may be redone" {
+  work = `during { any order { a in order { b C } } d } on alarm then redo { a }`
+  expect reading_of(work, "b alarm a C d") == "-a b alarm a C d"
+}
+
+test "one step forgotten in a response that begins anew is one mistake" {
+  work = `during { a b } on alarm { h I j } during { c d } on alarm { I k }`
+  expect reading_of(work, "alarm h alarm k a b c d") == "(alarm) h (alarm) -I k a b c d"
+
+  other = `during { a b } on alarm { h I j } during { c d } on alarm { k }`
+  expect reading_of(other, "alarm h alarm k a b c d") == "(alarm) h (alarm) -I k a b c d"
+}
+
 test "no allowed order is nearer to the actions than the best reading is" (recipe: Recipe) {
   shape = model.shape_of(recipe)
   written = procedure_of(model.source_of(shape))

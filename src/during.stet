@@ -35,6 +35,8 @@ pub fn new(work: Term, take interruptions: List<Interruption>) -> Term {
 
 pub fn During.interruptions(self) -> [Interruption] { @plan.interruptions }
 
+pub fn During.redoable(self) -> List<Step> { @plan.redoable + @plan.work.redoable() }
+
 // What's left to do if nothing else interrupts.
 pub fn During.uninterrupted(self) -> Term { term.in_order([@unanswered(), @rest]) }
 
@@ -68,9 +70,7 @@ fn During.ways_in_work(self, action: Action) -> List<Way> {
   if @plan.redoable.is_empty() or not ways.any(way => way.skipped.size == 1) { return ways }
 
   for step in @rest.next_steps() {
-    for rest in @rest.after(:step(step)).flat_map(between => between.after(action)) {
-      ways.push_unique(Way { skipped: [step], rest })
-    }
+    for way in @rest.ways_forgetting(step, action) { ways.push_unique(way) }
   }
 
   ways

@@ -132,9 +132,10 @@ fn Progress.interrupt(edit self, event: Str, is_held: Bool) -> Owed? {
 
 pub fn State.may_stop(self) -> Bool { @waiting.all(owed => owed.may_stop()) and @job.may_stop() }
 
-pub fn State.is_interrupted_by(self, event: Str) -> Bool {
+// What would be owed if the event came now. It's none if that would interrupt nothing.
+pub fn State.response_to(self, event: Str) -> List<Text>? {
   var job = @job
-  job.interrupt(event, true) is not none
+  job.interrupt(event, true)?.left
 }
 
 fn State.after_step(self, name: Str) -> List<State> {

@@ -195,6 +195,11 @@ test "an event that comes again may be ignored, answered too, or begin its respo
   expect not result_of(choice, "alarm h alarm k a b c d").is_pass
 }
 
+test "a critical step of an optional response isn't blamed on the block's first step" {
+  work = `during { a b } on alarm { h I } on call { k } then redo { a }`
+  expect not result_of(work, "alarm alarm h I h call k a alarm h I b").is_pass
+}
+
 const haul_truck: Str = embed "../examples/haul-truck.procedure"
 const alex: Str = embed "../examples/alex.actions"
 const sam: Str = embed "../examples/sam.actions"
@@ -213,6 +218,18 @@ test "in the example, Alex passes, and Sam fails with a passing score" {
 
   result = haul_truck_result(actions_in(sam))
   expect result.score.percent() == 79 and not result.is_pass
+}
+
+test "in the example, whoever forgets the tag and then shelters has only missed the tag" {
+  correct = actions_in(alex).join(" ")
+  actions_with = [" blast_siren take_shelter ", " blast_siren "].map(
+    aside => correct.replace(" remove_tag ", aside)
+  )
+  sheltered = haul_truck_result(actions_with[..1])
+  expect sheltered.mistakes is [Mistake { fault: :missed(_), .. }]
+  expect sheltered.score.lost == 1 and sheltered.is_pass
+
+  expect not haul_truck_result(actions_with[1..]).is_pass
 }
 
 test "in the example, forgetting any one step costs only that step" {

@@ -4,6 +4,7 @@ import ./attempt { Attempt }
 import ./event_model { Job, Trainee, allows, draw_attempt, draw_job, source_of, with_slip }
 import ./fixtures { attempt_at, procedure_of }
 import ./marking { Result }
+import ./mistakes { Mistake }
 import ./procedure { Procedure }
 import ./report
 
@@ -60,6 +61,54 @@ test "exactly the attempts that the model allows get full marks" (seed: u64) {
       marked = result_of(written, actions)
       expect holds(marked.mistakes.is_empty() == is_allowed, job, actions)
       expect holds((marked.score.percent() == 100) == is_allowed, job, actions)
+    }
+  }
+}
+
+// Each step that could be put back somewhere to make the attempt correct.
+fn fillers(job: Job, actions: [Text]) -> Set<Text> {
+  var found = Set<Text>(), trainee = Trainee.new(job)
+  for at in 0..=actions.size {
+    found.extend(
+      trainee.next_steps().filter(step => trainee.after([step] + actions[at..]).may_stop())
+    )
+    trainee = trainee.after(actions[at..].first_items(1))
+  }
+
+  found
+}
+
+// Whether an event from `from` on came while the actions so far left its block under way.
+fn is_interrupted(job: Job, actions: [Text], from: Size) -> Bool {
+  any at in from..actions.size {
+    Trainee.new(job)
+      .after(actions[..at]).states
+      .any(state => state.response_to(actions[at]) is not none)
+  }
+}
+
+test "a forgotten step is the only mistake, wherever the events come" (seed: u64) {
+  var rng = random.new(seed)
+  job = draw_job(edit rng)
+  written = procedure_of(source_of(job))
+  for may_ignore in [false, true] {
+    correct = draw_attempt(edit rng, job, may_ignore)
+    for at, forgotten in correct {
+      actions = correct[..at] + correct[at + 1..]
+      if event_model.events.has(forgotten) or allows(job, actions) { continue }
+
+      // Ignoring an event is a mistake of its own if the omission left the event's block
+      // unfinished.
+      answers_all = Trainee.new(job, may_ignore: false).after(correct).may_stop()
+      if not answers_all and is_interrupted(job, actions, at) { continue }
+
+      result = result_of(written, actions)
+      expect holds(result.mistakes is [Mistake { fault: :missed(_), .. }], job, actions)
+
+      // Another step may fit just as well.
+      step = result.mistakes[0].fault.step() else panic("a missed step")
+      expect holds(fillers(job, actions).has(written.name_of(step)), job, actions)
+      expect holds(result.score.lost == 1 and result.is_pass == not step.is_critical, job, actions)
     }
   }
 }

@@ -110,6 +110,17 @@ fn Term.responses_to(self, event: Event) -> List<Term> {
   }
 }
 
+// The steps that an interruption could have the trainee redo.
+pub fn Term.redoable(self) -> List<Step> {
+  match self {
+    :done | :step(_) => []
+    :in_order(parts) | :one_of(parts) | :any_order(parts) | :interleave(parts) =>
+      parts.flat_map(part => part.redoable())
+    :repeat(body, _) => body.redoable()
+    :during(block) => block.redoable()
+  }
+}
+
 // The term without the response that's due to the event, which is moved to `lifted`.
 pub fn Term.lifting_response(self, event: Event, edit lifted: Term) -> Term {
   match self {
@@ -182,6 +193,12 @@ fn Way.leaving(self, take rest: Term) -> Way { Way { skipped: @skipped, rest } }
 // What may follow the action, for each place that it's allowed now.
 pub fn Term.after(self, action: Action) -> List<Term> {
   @ways_to(action).filter(way => way.skipped.is_empty()).map(way => way.rest)
+}
+
+// The ways to the action that skip just this step.
+pub fn Term.ways_forgetting(self, step: Step, action: Action) -> List<Way> {
+  rests = @after(:step(step)).flat_map(between => between.after(action))
+  rests.map(rest => Way { skipped: [step], rest })
 }
 
 // Every place ahead that the action could be. A way skips only what stands in front of it, so

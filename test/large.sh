@@ -45,3 +45,9 @@ for round in 's1 e r1 r2 s2 s3' 's1 e s2 s3' 'e' 'e r1'; do
   { yes "$round" | head -n 10000; echo 'e r1 r2 s1 s2 s3'; } | tr ' ' '\n' > actions
   expect_score '5 of 5'
 done
+
+# The same inside the block, where its last step might have been forgotten each time.
+for round in 'e r1 r2' 'e' 'e r1'; do
+  { echo 's1 s2'; yes "$round" | head -n 10000; echo 'e r1 r2 s3'; } | tr ' ' '\n' > actions
+  expect_score '5 of 5'
+done
