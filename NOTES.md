@@ -39,7 +39,9 @@
   it is a mistake of its own. A trainee who answers it and moves on has missed only that step, and
   needs no redo or restart. But with any second step missed or out of turn, the block counts as
   interrupted. `follow` advises as if it was.
-- An event during a response is answered first. If it's the same event, its response begins anew.
+- An event during a response is answered first, except that an inner block's waits for an outer
+  block's. If it's the same event, its response begins anew.
+- A restart doesn't excuse an unfinished response, even an inner block's.
 - An event that interrupts nothing may be answered once for each time that it came, the latest first.
   Beginning its response anew excuses the rest of an earlier one, unless that holds a critical step
   that the new one lacks.

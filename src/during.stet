@@ -12,7 +12,8 @@ pub data Interruption { event: Event, response: Term, afterward: Afterward }
 // What the trainer wrote, which doesn't change as the work goes on.
 data Plan { work: Term, interruptions: List<Interruption>, redoable: List<Step> }
 
-data Response { event: Event, rest: Term }
+// `event` is none for what inner blocks still owed when this one restarted.
+data Response { event: Event?, rest: Term }
 
 pub type During {
   plan: Frozen<Plan>,
@@ -39,6 +40,8 @@ pub fn During.redoable(self) -> List<Step> { @plan.redoable + @plan.work.redoabl
 
 // What's left to do if nothing else interrupts.
 pub fn During.uninterrupted(self) -> Term { term.in_order([@unanswered(), @rest]) }
+
+pub fn During.responses_due(self) -> Term { term.in_order([@unanswered(), @rest.responses_due()]) }
 
 fn During.unanswered(self) -> Term { term.in_order(@responses.map(response => response.rest)) }
 
@@ -129,6 +132,7 @@ fn During.interrupted(self, interruption: Interruption) -> During {
     :resume => {}
     :redo(redo) => response = term.in_order([response, redo.keeping(@done)])
     :restart => {
+      next.responses.push(Response { event: none, rest: @rest.responses_due() })
       next.rest = @plan.work
       next.done.clear()
     }

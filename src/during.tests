@@ -50,6 +50,13 @@ test "an inner block's event waits for the outer block's response" {
   expect not allows(work, "a b call h c")
 }
 
+test "a restart doesn't let the trainee off an inner block's response" {
+  work = `during { during { a b } on siren { h I } c } on call { k } then restart`
+  expect allows(work, "a siren h call k I a b c") and not allows(work, "a siren h call k a b c")
+  expect allows(work, "a siren call k h call k I a b c")
+  expect not allows(work, "a siren call call k a b c")
+}
+
 test "only the interrupted part of an interleave is suspended" {
   expect allows(`interleave { during { a b } on call { h } z }`, "a call z h b")
 }

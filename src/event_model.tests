@@ -19,7 +19,14 @@ pub type Job =
   | under_way(Frozen<Progress>)
 
 // A `during` between its first step and its last.
-pub data Progress { work: Job, rules: List<Rule>, left: Job, did_a: Bool, owed: List<Owed> }
+pub data Progress {
+  work: Job,
+  rules: List<Rule>,
+  left: Job,
+  did_a: Bool = false,
+  owed: List<Owed> = [],
+  owed_inside: Job = :block(:in_order, []),  // What inner blocks owed when this one restarted.
+}
 
 // What's left of a response. In a list of these, the latest comes first.
 pub data Owed { event: Text, left: List<Text>, is_optional: Bool = false, is_idle: Bool = false }
@@ -38,7 +45,7 @@ fn Job.may_stop(self) -> Bool {
     :block(_, parts) => parts.all(part => part.may_stop())
     :repeat(times, rounds_done, body) => rounds_done >= times.least or body.may_stop()
     :during(work, _) => work.may_stop()
-    :under_way(block) => block.owed.all(owed => owed.may_stop()) and block.left.may_stop()
+    :under_way(block) => block.all_owed().may_stop() and block.left.may_stop()
   }
 }
 
@@ -60,8 +67,7 @@ fn Job.after_step(self, name: Str) -> List<Job> {
       later: Job = :repeat(times, min(rounds_done + 1, 2), body)
       body.after_step(name).map(left => Job.block(:in_order, [left, later]))
     }
-    :during(work, rules) =>
-      Progress { work, rules, left: work, did_a: false, owed: [] }.after_step(name)
+    :during(work, rules) => Progress { work, rules, left: work }.after_step(name)
     :under_way(block) => block.after_step(name)
   }
 }
@@ -92,12 +98,30 @@ fn Progress.after_step(self, name: Str) -> List<Job> {
     return [:under_way(Frozen.of(next))]
   }
 
+  if not @owed_inside.is_over() {
+    return @owed_inside.after_step(name)
+      .map(owed_inside => Job.under_way(Frozen.of(Progress { ..next, owed_inside })))
+  }
+
   next.did_a = @did_a or name == "a"
   @left.after_step(name).map(left => if left.is_over() {
     nothing()
   } else {
     :under_way(Frozen.of(Progress { ..next, left }))
   })
+}
+
+fn Job.all_owed(self) -> Job {
+  match self {
+    :step(_) | :repeat(_, _, _) | :during(_, _) => nothing()
+    :block(kind, parts) => :block(kind, parts.map(part => part.all_owed()))
+    :under_way(block) => block.all_owed()
+  }
+}
+
+fn Progress.all_owed(self) -> Job {
+  own = @owed.flat_map(owed => owed.left.map(name => Job.step(name)))
+  :block(:in_order, own + [@owed_inside, @left.all_owed()])
 }
 
 // Interrupts the block that's under way for the event, if there is one, and returns what's owed.
@@ -121,6 +145,7 @@ fn Progress.interrupt(edit self, event: Str, is_held: Bool) -> Owed? {
   var owed = Owed { event, left: rule.response }
   if rule.afterward is :redo and @did_a { owed.left.push("a") }
   if rule.afterward is :restart {
+    @owed_inside = :block(:in_order, [@owed_inside, @left.all_owed()])
     @left = @work
     @did_a = false
   }

@@ -121,6 +121,16 @@ pub fn Term.redoable(self) -> List<Step> {
   }
 }
 
+// Just the responses that its blocks are waiting for.
+pub fn Term.responses_due(self) -> Term {
+  match self {
+    :in_order(parts) => in_order(parts.map(part => part.responses_due()))
+    :interleave(parts) => interleave(parts.map(part => part.responses_due()))
+    :during(block) => block.responses_due()
+    :done | :step(_) | :one_of(_) | :any_order(_) | :repeat(_, _) => :done
+  }
+}
+
 // The term without the response that's due to the event, which is moved to `lifted`.
 pub fn Term.lifting_response(self, event: Event, edit lifted: Term) -> Term {
   match self {
