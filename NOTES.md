@@ -39,6 +39,8 @@
   it is a mistake of its own. A trainee who answers it and moves on has missed only that step, and
   needs no redo or restart. But with any second step missed or out of turn, the block counts as
   interrupted. `follow` advises as if it was.
+- If the actions so far put an event inside a block, its critical response is due, even if calling
+  some of those actions mistakes would give a shorter report. Only one forgotten step can undo that.
 - An event during a response is answered first, except that an inner block's waits for an outer
   block's. If it's the same event, its response begins anew.
 - A restart doesn't excuse an unfinished response, even an inner block's.

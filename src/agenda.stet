@@ -91,6 +91,23 @@ pub fn Agenda.is_interrupted_by(self, event: Event) -> Bool {
   not @work.after(:event(event)).is_empty()
 }
 
+// For each way that the event would interrupt the work, the critical steps that it would call for.
+pub fn Agenda.demands_of(self, event: Event) -> List<Set<Step>> {
+  @work.after(:event(event)).map(work => Agenda.new(work).owed_to(event))
+}
+
+// The critical steps that are still due because the event interrupted the work.
+pub fn Agenda.owed_to(self, event: Event) -> Set<Step> {
+  var owed: Term = :done
+  if @responses.first_where(each => each.is_interruption and each.event == event) is some(lifted) {
+    owed = lifted.rest
+  } else {
+    _ = @work.lifting_response(event, edit owed)
+  }
+
+  obligations.required(owed)
+}
+
 // Each step of the work that would have ended the event's block, as if it had been forgotten before
 // the event and any others that are waiting.
 pub fn Agenda.moves_out(self, event: Event) -> List<Move> {

@@ -39,7 +39,7 @@ pub fn Account.steps_taken(self) -> List<Step> {
 data Cost {
   mistakes: Int = 0,  // This counts skipped steps and strays.
   strays: Int = 0,
-  is_lenient: Bool = false,  // It has a forgotten step put an event outside its block.
+  is_lenient: Bool = false,  // It has a forgotten step put an event outside the leaders' block.
   skipped_critical: Int = 0,
   oddness: Int = 0,
   skipped_marks: Int = 0,
@@ -93,12 +93,16 @@ fn Attempt.do_step(edit self, step: Step) {
 }
 
 // Calling the block's first steps strays can be cheaper than owning up to a long response that was
-// ignored. So if a leading reading is interrupted, only another leader without strays may differ
-// freely. One that has just a forgotten step may differ too, but as a lenient reading.
+// ignored. So if a leading reading is interrupted, only another leader without strays may ignore
+// the event, and none may trade its critical steps for an easier block's response. One that has
+// just a forgotten step may differ, but as a lenient reading.
 fn Attempt.do_event(edit self, event: Event) {
   fewest = @leader().lapses
-  is_binding =
-    @readings.any(reading => reading.leads(fewest) and reading.rest.is_interrupted_by(event))
+  demands = @readings
+    .filter(reading => reading.leads(fewest))
+    .flat_map(leader => leader.rest.demands_of(event))
+  is_binding = not demands.is_empty()
+  is_demanding = is_binding and demands.all(steps => not steps.is_empty())
   response = @work.any_response_to(event)
 
   var next = List<Reading>()
@@ -109,7 +113,13 @@ fn Attempt.do_event(edit self, event: Event) {
     }
 
     for move in reading.rest.moves_to(:event(event)) {
-      next.push(reading.taking(:event(event), move))
+      var taken = reading.taking(:event(event), move)
+      if is_demanding {
+        owed = move.rest.owed_to(event)
+        if not demands.any(steps => owed.has_all(steps)) { taken.cost.is_lenient = true }
+      }
+
+      next.push(taken)
     }
 
     if reading.rest.is_interrupted_by(event) {
@@ -185,7 +195,7 @@ fn Cost.skipping(self, steps: [Step]) -> Cost {
 
 // Leniency is only for an attempt with one omission. With more mistakes it could hide a missed
 // redo, by calling the block's last step late.
-fn Cost.is_ruled_out(self) -> Bool { @is_lenient and @mistakes > 1 }
+fn Cost.is_ruled_out(self) -> Bool { @is_lenient and (@mistakes > 1 or @strays > 0) }
 
 fn Reading.unfinished(self) -> List<Step> { @rest.as_term().shortest_finish() }
 

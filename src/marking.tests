@@ -200,6 +200,12 @@ test "a critical step of an optional response isn't blamed on the block's first 
   expect not result_of(work, "alarm alarm h I h call k a alarm h I b").is_pass
 }
 
+test "an ignored event isn't handed to a block with an easier response" {
+  work = `during { a optional { b } } on alarm during { c d } on alarm { h I j k }`
+  expect not result_of(work, "a c alarm d").is_pass
+  expect not result_of("x {work}", "a c alarm d").is_pass
+}
+
 const haul_truck: Str = embed "../examples/haul-truck.procedure"
 const alex: Str = embed "../examples/alex.actions"
 const sam: Str = embed "../examples/sam.actions"

@@ -112,3 +112,37 @@ test "a forgotten step is the only mistake, wherever the events come" (seed: u64
     }
   }
 }
+
+test "a critical response that's never given fails, whatever else goes wrong" (seed: u64) {
+  var rng = random.new(seed)
+  job = draw_job(edit rng)
+  written = procedure_of(source_of(job))
+  for _ in 0..3 {
+    correct = draw_attempt(edit rng, job)
+    for at, event in correct {
+      // However the attempt so far is read, the event interrupts it and calls for `I`.
+      trainee = Trainee.new(job).after(correct[..at])
+      is_certain =
+        trainee.states.all(state => state.response_to(event) is some(steps) and steps.has("I"))
+      if not is_certain { continue }
+
+      ignored = correct[at + 1..].filter(name => name != "I")
+      for later in [
+        ignored,
+        with_slip(edit rng, ignored),
+        ignored.filter(name => name is not "h" | "j" | "k"),
+      ] {
+        if later.has("I") { continue }
+        actions = correct[..=at] + later
+        result = result_of(written, actions)
+
+        // The same actions may be a correct attempt with another step forgotten.
+        if result.is_pass and result.mistakes.size == 1 and not fillers(job, actions).is_empty() {
+          continue
+        }
+
+        expect holds(not result.is_pass, job, actions)
+      }
+    }
+  }
+}
