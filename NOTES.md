@@ -31,6 +31,8 @@
   missed critical steps, then a premature step to a late one, and then fewer missed marks.
 - So of two swapped steps, the one done first is premature. But if only that one is critical, the
   other is called late, and the swap doesn't fail the attempt.
+- If a step is skipped both before and after it strays, it's premature when its very next turn is
+  skipped and is nearer than the earlier skip. Otherwise it's late. Repeated work adds no distance.
 - A choice that was never made is reported as its shortest alternative.
 - Doing a finished step once more is an extra. It costs that step's marks, but doesn't jump a critical
   step, and calls for none unless it begins a new round.

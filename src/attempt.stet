@@ -31,8 +31,8 @@ pub spec fn Account.is_flawless(self) -> Bool {
   @unfinished.is_empty() and every entry in @entries { entry is :taken(_, []) | :ignored(_) }
 }
 
-pub fn Account.steps_taken(self) -> List<Step> {
-  @entries.filter_map(entry => if entry is :taken(:step(step), _) { some(step) } else { none })
+pub fn steps_taken_in(entries: [Entry]) -> List<Step> {
+  entries.filter_map(entry => if entry is :taken(:step(step), _) { some(step) } else { none })
 }
 
 // Costs are compared field by field, so each field only breaks the ties of those above it.

@@ -1,6 +1,6 @@
 // Scores an attempt like a checklist. Each step that came up is on the sheet once, however often it
 // was repeated, and it earns its marks only if there was no mistake on it.
-import ./attempt { Account }
+import ./attempt { Account, steps_taken_in }
 import ./mistakes { Fault, Mistake, mistakes_in }
 import ./procedure { Percent }
 import ./term { Step }
@@ -38,7 +38,7 @@ pub fn mark(account: Account, pass_mark: Percent) -> Result {
       and result.score.earned * 100 >= pass_mark * (result.score.earned + result.score.lost))
 
   found = mistakes_in(account)
-  score = score_of(account.steps_taken(), found)
+  score = score_of(steps_taken_in(account.entries), found)
   critical_failures = critical_failures_in(account, found)
   is_pass = critical_failures.is_empty() and score.percent() >= pass_mark
   Result { mistakes: found, score, critical_failures, is_pass }

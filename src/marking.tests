@@ -23,6 +23,15 @@ test "extra rounds don't make up for a mistake" (rounds: u8) {
   expect result_of(`repeat 1 or more { a b } c d`, actions).score == Score { earned: 3, lost: 1 }
 }
 
+test "repeating easy work doesn't turn a premature step into a late one" (rounds: u8) {
+  work = `repeat 2 { x repeat 1 or more { e } A b y z }`
+  padding = "e ".repeat(rounds % 20)
+  expect not result_of(work, "x e A y z x e b {padding} A y z").is_pass
+  expect result_of(work, "x e {padding} A y z b x e {padding} A y z").is_pass
+}
+
+expect result_of(`repeat 2 { a b c D }`, "b c a D b c a D").is_pass
+
 test "a score passes at the pass mark, and isn't rounded up to it" {
   written = parser.parse(`procedure "T" step a marks 2 step b do { a b }`)
   account = attempt_at(written, "a").account()

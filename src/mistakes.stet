@@ -1,6 +1,6 @@
 // Names an account's mistakes as a trainer would. A step that was skipped in one place and strayed
 // into another is one mistake: it was late or premature.
-import ./attempt { Account, Entry }
+import ./attempt { Account, Entry, steps_taken_in }
 import ./obligations
 import ./term { Event, Step, Term }
 
@@ -34,7 +34,7 @@ pub fn mistakes_in(account: Account) -> List<Mistake> {
       :taken(:step(step), _) => done.add(step)
       :taken(:event(_), _) | :ignored(_) => {}
       :stray(step, place) => {
-        due_at = take_skip(edit skips, step, at)
+        due_at = take_skip(edit skips, account.entries, at, step, place)
         mistakes.push(Mistake { at, fault: stray_fault(step, at, place, due_at, done.has(step)) })
       }
       :unknown(name) => mistakes.push(Mistake { at, fault: :unknown(name) })
@@ -120,10 +120,23 @@ fn skips_in(account: Account) -> Skips {
   skips
 }
 
-// Removes the step's skip that's nearest to the stray at `at`, and returns where it was.
-fn take_skip(edit skips: Skips, step: Step, at: Size) -> Size? {
+// Removes the step's skip that the stray at `at` stands for, and returns where it was.
+fn take_skip(edit skips: Skips, entries: [Entry], at: Size, step: Step, place: Term) -> Size? {
   edit places = try skips.get(step)
-  places.remove(try places.find_min_by(due_at => (due_at - at).abs()))
+  if places.is_empty() { return none }
+
+  later = places.partition_point(due_at => due_at <= at)
+  is_early = later == 0
+    or (later < places.size
+      and is_nearer_ahead(step, place, entries[places[later - 1]..at], entries[at..places[later]]))
+  places.remove(if is_early { later } else { later - 1 })
+}
+
+// Whether a stray is nearer to a skip ahead of it than to one behind it, given the entries between.
+// This doesn't count actions, or repeating easy work could turn a premature step into a late one.
+fn is_nearer_ahead(step: Step, place: Term, behind: [Entry], ahead: [Entry]) -> Bool {
+  not steps_taken_in(ahead).has(step)
+    and steps_in_front(place, step).size + 1 < Set.of(steps_taken_in(behind)).size
 }
 
 fn stray_fault(step: Step, at: Size, place: Term, due_at: Size?, was_done: Bool) -> Fault {

@@ -75,6 +75,8 @@ test "an optional response is marked like an optional block in its place" (
 test "a stray accounts for only one of the rounds that lack it" {
   work = `repeat 3 { a b c d }`
   expect mistakes_of(work, "b c d a b c d b c d a") == ["0: missed a", "10: a due at 7"]
+  expect mistakes_of(`repeat 3 { x a b c d }`, "x b c d a x a b c d x b c d")
+    == ["4: a due at 1", "11: missed a"]
 }
 
 test "a part of an `any order` has to be finished before another begins" {
