@@ -1,5 +1,7 @@
 // Scores an attempt like a checklist. Each step that came up is on the sheet once, however often it
 // was repeated, and it earns its marks only if there was no mistake on it.
+part proofs/marks
+
 import ./attempt { Account, steps_taken_in }
 import ./mistakes { Fault, Mistake, mistakes_in }
 import ./procedure { Percent }
@@ -23,6 +25,42 @@ spec fn skips_critical(account: Account) -> Bool {
   }
 }
 
+// Each different step counts once, however often it's listed.
+spec fn marks_of(steps: [Step]) -> Int {
+  claim result >= 0 and (result == 0) == steps.is_empty()
+
+  last = steps.last() else return 0
+  earlier = steps[..steps.size - 1]
+  marks_of(earlier) + if earlier.has(last) { 0 } else { last.marks }
+}
+
+spec fn faulted_steps(found: [Mistake]) -> [Step] {
+  found.filter_map(mistake => match mistake.fault {
+    :missed(step) | :neglected(step) | :late(step, _) | :premature(step, _) | :extra(step) =>
+      some(step)
+    :unknown(_) => none
+  })
+}
+
+spec fn unknown_names(found: [Mistake]) -> [Text] {
+  found.filter_map(mistake => if mistake.fault is :unknown(name) { some(name) } else { none })
+}
+
+spec fn count_different(names: [Text]) -> Int {
+  claim result >= 0 and (result == 0) == names.is_empty()
+
+  last = names.last() else return 0
+  earlier = names[..names.size - 1]
+  count_different(earlier) + if earlier.has(last) { 0 } else { 1 }
+}
+
+// A step that was done in its turn earns its marks once, unless there was a mistake on it. Then it
+// loses them once. Each different unknown action loses one more.
+spec fn Score.adds_up(self, taken: [Step], found: [Mistake]) -> Bool {
+  @earned == marks_of(taken.filter(step => not faulted_steps(found).has(step)))
+    and @lost == marks_of(faulted_steps(found)) + count_different(unknown_names(found))
+}
+
 pub fn mark(account: Account, pass_mark: Percent) -> Result {
   // A skipped critical step fails the attempt, whatever the score and the pass mark.
   claim if skips_critical(account) { not result.is_pass }
@@ -31,6 +69,11 @@ pub fn mark(account: Account, pass_mark: Percent) -> Result {
   claim if account.is_flawless() {
     result.mistakes.is_empty() and result.score.lost == 0 and result.is_pass
   }
+
+  claim result.score.adds_up(steps_taken_in(account.entries), result.mistakes)
+
+  // No amount of other work hides a mistake.
+  claim (result.score.percent() == 100) == result.mistakes.is_empty()
 
   // Rounding never moves an attempt across the pass mark.
   claim result.is_pass
@@ -49,15 +92,53 @@ pub fn Score.percent(self) -> Int {
   if @lost == 0 { 100 } else { @earned * 100 / (@earned + @lost) }
 }
 
+// Repeating work can't make up for a mistake: with no new step done, and the same steps at fault or
+// more, the score is no higher.
+pub proof fn repeating_earns_nothing(
+  taken: [Step],
+  found: [Mistake],
+  score: Score,
+  retaken: [Step],
+  refound: [Mistake],
+  rescore: Score,
+) {
+  require score.adds_up(taken, found), rescore.adds_up(retaken, refound)
+  require every step in retaken { taken.has(step) }
+  require every step in faulted_steps(found) { faulted_steps(refound).has(step) }
+  require every name in unknown_names(found) { unknown_names(refound).has(name) }
+
+  claim rescore.earned <= score.earned and rescore.lost >= score.lost
+  claim rescore.earned * (score.earned + score.lost)
+    <= score.earned * (rescore.earned + rescore.lost)
+
+  fewer_marks(
+    retaken.filter(step => not faulted_steps(refound).has(step)),
+    taken.filter(step => not faulted_steps(found).has(step)),
+  )
+  fewer_marks(faulted_steps(found), faulted_steps(refound))
+  fewer_names(unknown_names(found), unknown_names(refound))
+}
+
 fn score_of(taken: [Step], found: [Mistake]) -> Score {
+  claim result.adds_up(taken, found)
+  claim (result.lost == 0) == found.is_empty()
+
   var faulted = Set<Step>(), unknown = Set<Text>()
-  for mistake in found {
+  for at, mistake in found {
+    invariant every step: Step { faulted.has(step) == faulted_steps(found[..at]).has(step) }
+    invariant every name: Text { unknown.has(name) == unknown_names(found[..at]).has(name) }
+    invariant faulted.keys().sum(step => step.marks) == marks_of(faulted_steps(found[..at]))
+    invariant unknown.size == count_different(unknown_names(found[..at]))
+    invariant (faulted.size + unknown.size == 0) == (at == 0)
+
     if mistake.fault.step() is some(step) { faulted.add(step) }
     if mistake.fault is :unknown(name) { unknown.add(name) }
   }
 
+  earning = Set.of(taken).difference(faulted).keys()
+  proof sum_of_different(earning, taken.filter(step => not faulted_steps(found).has(step)))
   Score {
-    earned: Set.of(taken).difference(faulted).keys().sum(step => step.marks),
+    earned: earning.sum(step => step.marks),
     lost: faulted.keys().sum(step => step.marks) + unknown.size * unknown_action_marks,
   }
 }
