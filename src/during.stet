@@ -10,15 +10,15 @@ pub type Afterward =
 pub data Interruption { event: Event, response: Term, afterward: Afterward }
 
 // What the trainer wrote, which doesn't change as the work goes on.
-data Plan { work: Term, interruptions: List<Interruption>, redoable: List<Step> }
+pub data Plan { work: Term, interruptions: List<Interruption>, redoable: List<Step> }
 
 // `event` is none for what inner blocks still owed when this one restarted.
-data Response { event: Event?, rest: Term }
+pub data Response { event: Event?, rest: Term }
 
 pub type During {
-  plan: Frozen<Plan>,
-  responses: List<Response> = [],  // The latest comes first.
-  rest: Term,
+  pub readonly plan: Frozen<Plan>,
+  pub readonly responses: List<Response> = [],  // The latest comes first.
+  pub readonly rest: Term,
   is_begun: Bool = false,
   // This holds only the steps that can be redone, in the plan's order, so that the order in which
   // they were done doesn't keep two readings apart.

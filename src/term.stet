@@ -1,6 +1,7 @@
 // A term says what may still be done. A whole procedure is a term, and doing a step rewrites it
 // into the terms that may follow: one for each place in the procedure that the step could be.
 import ./during { During }
+import ./proofs/grouping { is_group }
 
 pub type Marks = Int where 1 <= it <= 1000
 
@@ -13,6 +14,7 @@ pub type Action = step(Step) | event(Event)
 
 // `most` is none if there's no upper limit.
 pub data Rounds { least: Size, most: Size? }
+  where most is none or (most is some(limit) and least <= limit)
 
 // Rewriting shares the parts that it leaves alone.
 pub type Parts = Frozen<List<Term>>
@@ -27,18 +29,27 @@ pub type Term =
   | repeat(Frozen<Term>, Rounds)
   | during(Frozen<During>)
 
+// The blocks that need all of their parts.
+pub type Kind = in_order | any_order | interleave
+
 // These constructors drop finished parts, so that two ways of reaching the same point give equal
 // terms, and a term with nothing left in it is `done`.
-pub fn in_order(take parts: List<Term>) -> Term { group(parts, left => :in_order(left)) }
-pub fn any_order(take parts: List<Term>) -> Term { group(parts, left => :any_order(left)) }
-pub fn interleave(take parts: List<Term>) -> Term { group(parts, left => :interleave(left)) }
+pub fn in_order(take parts: List<Term>) -> Term { group(:in_order, parts) }
+pub fn any_order(take parts: List<Term>) -> Term { group(:any_order, parts) }
+pub fn interleave(take parts: List<Term>) -> Term { group(:interleave, parts) }
 
-fn group(take parts: List<Term>, wrap: fn(take Parts) -> Term) -> Term {
+fn group(kind: Kind, take parts: List<Term>) -> Term {
+  claim is_group(result, kind, old parts)
+
   parts.retain(part => part is not :done)
   match parts {
     [] => :done
     [only] => only
-    else => wrap(Frozen.of(parts))
+    else => match kind {
+      :in_order => :in_order(Frozen.of(parts))
+      :any_order => :any_order(Frozen.of(parts))
+      :interleave => :interleave(Frozen.of(parts))
+    }
   }
 }
 
