@@ -1,5 +1,8 @@
 // A block that events can interrupt. It's under way from its first step until its last. An event
 // suspends the work until its response is finished, along with any earlier steps that it undid.
+import ./orders { Lens }
+import ./proofs/blocks { has_left, is_uninterrupted, term_of }
+import ./proofs/rewriting { are_sound, is_complete, is_sound }
 import ./term { Action, Event, Step, Term, Way }
 
 pub type Afterward =
@@ -39,55 +42,107 @@ pub fn During.interruptions(self) -> [Interruption] { @plan.interruptions }
 pub fn During.redoable(self) -> List<Step> { @plan.redoable + @plan.work.redoable() }
 
 // What's left to do if nothing else interrupts.
-pub fn During.uninterrupted(self) -> Term { term.in_order([@unanswered(), @rest]) }
+pub fn During.uninterrupted(self) -> Term {
+  claim every lens: Lens {
+    if orders.allows(lens, result, []) { orders.allows(lens, @rest, []) }
+  }
+
+  claim if orders.allows(:exact, term_of(self), []) { orders.allows(:exact, result, []) }
+
+  work = term.in_order([@unanswered(), @rest])
+  proof rewriting.group_can_end(work, :in_order, [@unanswered(), @rest])
+  work
+}
 
 pub fn During.responses_due(self) -> Term { term.in_order([@unanswered(), @rest.responses_due()]) }
 
-fn During.unanswered(self) -> Term { term.in_order(@responses.map(response => response.rest)) }
+fn During.unanswered(self) -> Term {
+  claim if @responses.is_empty() { result is :done }
+
+  term.in_order(@responses.map(response => response.rest))
+}
 
 pub fn During.ways_to(self, action: Action) -> List<Way> {
+  claim are_sound(term_of(self), action, result) and is_complete(term_of(self), action, result)
+
   if action is :event(event)
       and @plan.interruptions.first_where(each => each.event == event) is some(interruption) {
     return @ways_to_interrupt(interruption)
   }
 
   var ways = @ways_in_responses(action)
-  for way in @ways_in_work(action) {
-    if action is :event(_) and way.skipped.is_empty() {
-      // An inner block is still under way while this one is suspended.
-      ways.push(Way { rest: During { ..self, rest: way.rest }.as_term() })
-    } else {
-      passed = if action is :step(step) { way.skipped + [step] } else { way.skipped }
-      skipped = @unanswered().shortest_finish() + way.skipped
-      ways.push(Way { skipped, rest: @advanced(passed, way.rest).as_term() })
-    }
+  inner = @ways_in_work(action)
+  spec first = ways.size
+  for at, way in inner {
+    invariant are_sound(term_of(self), action, ways) and ways.size == first + at
+    invariant action is :event(_)
+      or not @responses.is_empty()
+      or every i in 0..at { is_uninterrupted(self, inner[i], ways[first + i]) }
+
+    ways.push(@way_through(action, way))
   }
 
+  proof blocks.complete_in_work(self, action, inner, ways)
   ways
+}
+
+// The way through the block, for a way through its work.
+fn During.way_through(self, action: Action, way: Way) -> Way {
+  proved require is_sound(@rest, action, way.skipped, way.rest)
+  claim is_sound(term_of(self), action, result.skipped, result.rest)
+  claim action is :event(_) or not @responses.is_empty() or is_uninterrupted(self, way, result)
+
+  outer = if action is :event(_) and way.skipped.is_empty() {
+    // An inner block is still under way while this one is suspended.
+    Way { rest: During { ..self, rest: way.rest }.as_term() }
+  } else {
+    passed = if action is :step(step) { way.skipped + [step] } else { way.skipped }
+    skipped = @unanswered().shortest_finish() + way.skipped
+    Way { skipped, rest: @advanced(passed, way.rest).as_term() }
+  }
+
+  proof rewriting.sound_skipping_more(@rest, action, way.skipped, outer.skipped, way.rest)
+  proof blocks.sound_in_work(self, action, outer.skipped, way.rest, outer.rest)
+  outer
 }
 
 // A way past a choice skips just one of its alternatives, but here it can matter which, since that
 // decides what has to be redone. So if a single step was forgotten, each that it could be is tried.
 fn During.ways_in_work(self, action: Action) -> List<Way> {
+  claim are_sound(@rest, action, result) and is_complete(@rest, action, result)
+
   var ways = @rest.ways_to(action)
   if @plan.redoable.is_empty() or not ways.any(way => way.skipped.size == 1) { return ways }
 
+  spec direct = ways
   for step in @rest.next_steps() {
-    for way in @rest.ways_forgetting(step, action) { ways.push_unique(way) }
+    invariant are_sound(@rest, action, ways) and direct.is_prefix_of(ways)
+
+    for way in @rest.ways_forgetting(step, action) {
+      invariant are_sound(@rest, action, ways) and direct.is_prefix_of(ways)
+
+      ways.push_unique(way)
+    }
   }
 
+  proof rewriting.complete_with_more(@rest, action, direct, ways)
   ways
 }
 
 fn During.ways_in_responses(self, action: Action) -> List<Way> {
+  claim are_sound(term_of(self), action, result)
+
   var ways = List<Way>(), skipped = List<Step>()
   for at, response in @responses {
+    invariant are_sound(term_of(self), action, ways)
+
     for way in response.rest.ways_to(action) {
+      invariant are_sound(term_of(self), action, ways)
+
       responses = [Response { ..response, rest: way.rest }] + @responses[at + 1..]
-      ways.push(Way {
-        skipped: skipped + way.skipped,
-        rest: During { ..self, responses }.as_term(),
-      })
+      rest = During { ..self, responses }.as_term()
+      proof blocks.sound_in_work(self, action, skipped + way.skipped, @rest, rest)
+      ways.push(Way { skipped: skipped + way.skipped, rest })
     }
 
     skipped.append(response.rest.shortest_finish())
@@ -97,9 +152,16 @@ fn During.ways_in_responses(self, action: Action) -> List<Way> {
 }
 
 fn During.ways_to_interrupt(self, interruption: Interruption) -> List<Way> {
+  spec action = Action.event(interruption.event)
+  claim are_sound(term_of(self), action, result)
+
   var ways = List<Way>()
   if @is_begun {
-    ways.push(Way { rest: @interrupted(interruption).as_term() })
+    next = @interrupted(interruption)
+    spec left = next.rest
+    rest = next.as_term()
+    proof blocks.sound_in_work(self, action, [], left, rest)
+    ways.push(Way { rest })
   }
 
   if not @unanswered().can_end() { return ways }
@@ -107,12 +169,23 @@ fn During.ways_to_interrupt(self, interruption: Interruption) -> List<Way> {
   // The trainee may have forgotten a step just before the event. That can't wait to be noticed
   // later, since it decides whether the block had begun, and what has to be redone.
   for step in @rest.next_steps() {
-    for rest in @rest.after(:step(step)) {
-      if rest is :done { continue }
-      ways.push(Way {
-        skipped: [step],
-        rest: @advanced([step], rest).interrupted(interruption).as_term(),
-      })
+    invariant are_sound(term_of(self), action, ways)
+
+    for between in @rest.after(:step(step)) {
+      invariant are_sound(term_of(self), action, ways)
+
+      if between is :done { continue }
+
+      next = @advanced([step], between).interrupted(interruption)
+      spec left = next.rest
+      rest = next.as_term()
+      proof {
+        rewriting.sound_unchanged(between, action, [])
+        rewriting.sound_forgetting(@rest, step, between, action, between)
+        blocks.sound_in_work(self, action, [step], left, rest)
+      }
+
+      ways.push(Way { skipped: [step], rest })
     }
   }
 
@@ -127,6 +200,8 @@ fn During.advanced(self, passed: [Step], take rest: Term) -> During {
 
 // An event that comes again before its response is finished begins that response anew.
 fn During.interrupted(self, interruption: Interruption) -> During {
+  claim result.plan == @plan and (result.rest == @rest or result.rest == @plan.work)
+
   var next = self, response = interruption.response
   match interruption.afterward {
     :resume => {}
@@ -153,6 +228,11 @@ pub fn During.lifting_response(self, event: Event, edit lifted: Term) -> Term {
 }
 
 fn During.as_term(take self) -> Term {
+  claim has_left(result, old self, (old self).rest)
+  claim if (old self).responses.is_empty() and result is :during(block) {
+    block.responses.is_empty()
+  }
+
   @responses.retain(response => response.rest is not :done)
   if @rest is :done { :done } else { :during(Frozen.of(self)) }
 }

@@ -9,6 +9,11 @@ pub type Lens = exact | all_steps | critical_steps
 
 pub spec fn Lens.sees(self, step: Step) -> Bool { self is not :critical_steps or step.is_critical }
 
+// A loose lens that sees none of the steps.
+pub spec fn Lens.overlooks(self, steps: [Step]) -> Bool {
+  self is not :exact and every step in steps { not @sees(step) }
+}
+
 // Whether the work allows an order that looks like this through the lens.
 pub spec fn allows(lens: Lens, work: Term, order: [Step]) -> Bool {
   decreases (weight(work), order.size)

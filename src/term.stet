@@ -1,7 +1,11 @@
 // A term says what may still be done. A whole procedure is a term, and doing a step rewrites it
 // into the terms that may follow: one for each place in the procedure that the step could be.
 import ./during { During }
+import ./orders { Lens, allows }
 import ./proofs/grouping { is_group }
+import ./proofs/rewriting {
+  are_placed, are_sound, block_of, finishes, is_complete, is_placed, is_sound,
+}
 
 pub type Marks = Int where 1 <= it <= 1000
 
@@ -209,90 +213,259 @@ fn Term.add_next_steps(self, edit steps: Set<Step>) {
 // One place that an action could be: the steps that it passes over, and what may follow it.
 pub data Way { skipped: List<Step> = [], rest: Term }
 
-fn Way.leaving(self, take rest: Term) -> Way { Way { skipped: @skipped, rest } }
-
 // What may follow the action, for each place that it's allowed now.
 pub fn Term.after(self, action: Action) -> List<Term> {
+  claim every rest in result { is_sound(self, action, [], rest) }
+
   @ways_to(action).filter(way => way.skipped.is_empty()).map(way => way.rest)
 }
 
 // The ways to the action that skip just this step.
 pub fn Term.ways_forgetting(self, step: Step, action: Action) -> List<Way> {
-  rests = @after(:step(step)).flat_map(between => between.after(action))
-  rests.map(rest => Way { skipped: [step], rest })
-}
+  claim are_sound(self, action, result)
 
-// Every place ahead that the action could be. A way skips only what stands in front of it, so
-// the other parts of an `any order` or an `interleave` stay open.
-pub fn Term.ways_to(self, action: Action) -> List<Way> {
   var ways = List<Way>()
-  match self {
-    :done => {}
-    :step(due) => if action == :step(due) { ways.push(Way { rest: :done }) }
-    :in_order(parts) => ways = ways_in_order(parts.value, action)
-    :one_of(parts) => for part in parts.value { ways.append(part.ways_to(action)) }
-    :any_order(parts) => for at, part in parts.value {
-      for way in part.ways_to(action) {
-        others = any_order(parts.value[..at] + parts.value[at + 1..])
-        ways.push(way.leaving(in_order([way.rest, others])))
-      }
+  for between in @after(:step(step)) {
+    invariant are_sound(self, action, ways)
+
+    for rest in between.after(action) {
+      invariant are_sound(self, action, ways)
+
+      proof rewriting.sound_forgetting(self, step, between, action, rest)
+      ways.push(Way { skipped: [step], rest })
     }
-    :interleave(parts) => for at, part in parts.value {
-      for way in part.ways_to(action) {
-        ways.push(way.leaving(interleave(parts.value[..at] + [way.rest] + parts.value[at + 1..])))
-      }
-    }
-    :repeat(body, rounds) => for way in body.ways_to(action) {
-      ways.push(way.leaving(in_order([way.rest, repeat(body.value, rounds.after_one())])))
-    }
-    :during(block) => ways = block.ways_to(action)
   }
 
   ways
 }
 
-fn ways_in_order(parts: [Term], action: Action) -> List<Way> {
+// Every place ahead that the action could be. A way skips only what stands in front of it, so
+// the other parts of an `any order` or an `interleave` stay open.
+pub fn Term.ways_to(self, action: Action) -> List<Way> {
+  // No work is lost without being listed as skipped, and no allowed order is shut out.
+  claim are_sound(self, action, result) and is_complete(self, action, result)
+
+  match self {
+    :done => []
+    :step(due) => {
+      ways: List<Way> = if action == :step(due) { [Way { rest: :done }] } else { [] }
+      proof rewriting.ways_to_step(due, action, ways)
+      ways
+    }
+    :one_of(parts) => ways_in_choice(parts, action)
+    :in_order(parts) => ways_in_parts(:in_order, parts.value, action)
+    :any_order(parts) => ways_in_parts(:any_order, parts.value, action)
+    :interleave(parts) => ways_in_parts(:interleave, parts.value, action)
+    :repeat(body, rounds) => ways_in_rounds(body, rounds, action)
+    :during(block) => block.ways_to(action)
+  }
+}
+
+fn ways_in_choice(parts: Parts, action: Action) -> List<Way> {
+  claim are_sound(:one_of(parts), action, result) and is_complete(:one_of(parts), action, result)
+
+  var ways = List<Way>()
+  for at, part in parts.value {
+    invariant are_sound(:one_of(parts), action, ways)
+    invariant every earlier in parts.value[..at] { is_complete(earlier, action, ways) }
+
+    inner = part.ways_to(action)
+    proof {
+      rewriting.sound_in_choice(parts, at, action, inner)
+      rewriting.complete_with_more(part, action, inner, ways + inner)
+      prove every earlier in parts.value[..at] { is_complete(earlier, action, ways + inner) } by {
+        rewriting.complete_with_more(earlier, action, ways, ways + inner)
+      }
+    }
+
+    ways.append(inner)
+  }
+
+  proof rewriting.complete_in_choice(parts, action, ways)
+  ways
+}
+
+fn ways_in_parts(kind: Kind, parts: [Term], action: Action) -> List<Way> {
+  spec whole = block_of(kind, parts)
+  claim are_sound(whole, action, result) and is_complete(whole, action, result)
+
   var ways = List<Way>(), skipped = List<Step>(), passed = 0
+  spec var inners: [List<Way>] = []
   for at, part in parts {
-    for way in part.ways_to(action) {
-      // Most parts don't hold the action, so those in front are only finished once it's found.
-      for earlier in parts[passed..at] { earlier.add_shortest_finish(edit skipped) }
+    invariant 0 <= passed <= at
+      and finishes(skipped, parts[..passed])
+      and (passed == 0 or kind is :in_order)
+    invariant are_sound(whole, action, ways) and inners.size == at
+    invariant every i in 0..at { is_complete(parts[i], action, inners[i]) }
+    invariant every i in 0..at { are_placed(kind, parts, i, inners[i], ways) }
+
+    inner = part.ways_to(action)
+    spec inners = inners + [inner]
+    if inner.is_empty() { continue }
+
+    // Most parts don't hold the action, so those in front are only finished once it's found.
+    if kind is :in_order {
+      add_shortest_finishes(parts[passed..at], edit skipped)
       passed = at
-      ways.push(Way {
-        skipped: skipped + way.skipped,
-        rest: in_order([way.rest] + parts[at + 1..]),
-      })
+    }
+
+    prove finishes(skipped, rewriting.in_front(kind, parts, at))
+    spec before = ways
+    add_ways_through(kind, parts, at, action, skipped, inner, edit ways)
+    prove every i in 0..at { are_placed(kind, parts, i, inners[i], ways) } by {
+      rewriting.placed_with_more(kind, parts, i, inners[i], before, ways)
     }
   }
 
+  proof rewriting.complete_in_block(kind, parts, inners, action, ways)
+  ways
+}
+
+// Adds a way through the block for each of the `inner` ways through its part at `at`.
+fn add_ways_through(
+  kind: Kind,
+  parts: [Term],
+  at: Size,
+  action: Action,
+  skipped: [Step],
+  inner: [Way],
+  edit ways: List<Way>,
+) {
+  proved require at < parts.size and are_sound(parts[at], action, inner)
+  proved require finishes(skipped, rewriting.in_front(kind, parts, at))
+  proved require are_sound(block_of(kind, parts), action, ways)
+  claim are_sound(block_of(kind, parts), action, ways)
+  claim (old ways).is_prefix_of(ways) and are_placed(kind, parts, at, inner, ways)
+
+  for done, way in inner {
+    invariant are_sound(block_of(kind, parts), action, ways)
+    invariant (old ways).is_prefix_of(ways) and ways.size == (old ways).size + done
+    invariant every i in 0..done {
+      is_placed(kind, parts, at, inner[i], ways[(old ways).size + i])
+    }
+
+    rest = rewritten(kind, parts, at, way.rest)
+    proof rewriting.sound_in_block(kind, parts, at, action, skipped, way, rest)
+    ways.push(Way { skipped: skipped + way.skipped, rest })
+  }
+}
+
+// What's left of a block once its part at `at` has been rewritten into `inner`.
+fn rewritten(kind: Kind, parts: [Term], at: Size, inner: Term) -> Term {
+  require at < parts.size
+  claim rewriting.is_rewritten(kind, parts, at, inner, result)
+
+  if kind is :any_order {
+    others = any_order(parts[..at] + parts[at + 1..])
+    spec later = others
+    rest = in_order([inner, others])
+    proof rewriting.rewrite_in_front(parts, at, inner, later, rest)
+    return rest
+  }
+
+  left = if kind is :in_order {
+    [inner] + parts[at + 1..]
+  } else {
+    parts[..at] + [inner] + parts[at + 1..]
+  }
+
+  spec all_left = left
+  rest = group(kind, left)
+  proof rewriting.rewrite_in_place(kind, parts, at, inner, all_left, rest)
+  rest
+}
+
+fn ways_in_rounds(body: Frozen<Term>, rounds: Rounds, action: Action) -> List<Way> {
+  claim are_sound(:repeat(body, rounds), action, result)
+    and is_complete(:repeat(body, rounds), action, result)
+
+  inner = body.ways_to(action)
+  later = repeat(body.value, rounds.after_one())
+  var ways = List<Way>()
+  for at, way in inner {
+    invariant ways.size == at and are_sound(:repeat(body, rounds), action, ways)
+    invariant every i in 0..at { rewriting.is_in_round(inner[i], later, ways[i]) }
+
+    outer = Way { skipped: way.skipped, rest: in_order([way.rest, later]) }
+    proof rewriting.sound_in_rounds(body, rounds, later, action, way, outer)
+    ways.push(outer)
+  }
+
+  proof rewriting.complete_in_rounds(body, rounds, later, action, inner, ways)
   ways
 }
 
 // The fewest steps that would finish the work. Among equally short alternatives, the trainee gets
 // the benefit of the doubt.
 pub fn Term.shortest_finish(self) -> List<Step> {
+  claim finishes(result, [self])
+
   var steps = List<Step>()
   @add_shortest_finish(edit steps)
   steps
 }
 
 fn Term.add_shortest_finish(self, edit steps: List<Step>) {
+  claim every lens: Lens {
+    if lens.overlooks(steps) { lens.overlooks(old steps) and allows(lens, self, []) }
+  }
+
+  claim if allows(:exact, self, []) { steps == old steps }
+
   match self {
     :done => {}
     :step(step) => steps.push(step)
-    :in_order(parts) | :any_order(parts) | :interleave(parts) => for part in parts.value {
-      part.add_shortest_finish(edit steps)
+    :in_order(parts) | :any_order(parts) | :interleave(parts) => {
+      proof rewriting.block_can_end(self, parts)
+      add_shortest_finishes(parts.value, edit steps)
     }
-    :one_of(parts) => {
-      finishes = parts.map(part => part.shortest_finish())
-      steps.extend(finishes.min_by(finish => burden(finish)) else panic("a choice has parts"))
-    }
+    :one_of(parts) => steps.append(shortest_alternative(parts.value))
     :repeat(body, rounds) => if rounds.least > 0 {
       round = body.shortest_finish()
-      for _ in 0..rounds.least { steps.extend(round) }
+      for done in 0..rounds.least {
+        invariant every lens: Lens {
+          if lens.overlooks(steps) {
+            lens.overlooks(old steps) and (done == 0 or lens.overlooks(round))
+          }
+        }
+
+        invariant if round.is_empty() { steps == old steps }
+
+        steps.extend(round)
+      }
     }
     :during(block) => block.uninterrupted().add_shortest_finish(edit steps)
   }
+}
+
+fn add_shortest_finishes(parts: [Term], edit steps: List<Step>) {
+  claim every lens: Lens {
+    if lens.overlooks(steps) {
+      lens.overlooks(old steps) and every part in parts { allows(lens, part, []) }
+    }
+  }
+
+  claim if every part in parts { allows(:exact, part, []) } { steps == old steps }
+
+  for at, part in parts {
+    invariant every lens: Lens {
+      if lens.overlooks(steps) {
+        lens.overlooks(old steps) and every earlier in parts[..at] { allows(lens, earlier, []) }
+      }
+    }
+
+    invariant if every earlier in parts[..at] { allows(:exact, earlier, []) } { steps == old steps }
+
+    part.add_shortest_finish(edit steps)
+  }
+}
+
+fn shortest_alternative(parts: [Term]) -> List<Step> {
+  claim any part in parts { finishes(result, [part]) }
+  claim if any part in parts { allows(:exact, part, []) } { result.is_empty() }
+
+  each_finish = parts.map(part => part.shortest_finish())
+  each_finish.min_by(finish => burden(finish)) else panic("a choice has parts")
 }
 
 fn burden(steps: [Step]) -> (Int, Int, Int) {
