@@ -1,6 +1,10 @@
 // All that's left to do in one reading: the work, and the responses that come before it. An event
 // that interrupts nothing has no block to hold its response, so that waits here as optional work.
+part proofs/moves
+
 import ./obligations
+import ./orders { Lens, Order }
+import ./proofs/rewriting { is_sound }
 import ./term { Action, Event, Rounds, Step, Term, Way }
 
 // An interruption's response is only kept here if it has to come before an optional one.
@@ -8,16 +12,32 @@ data Response { event: Event, rest: Term, is_interruption: Bool = false }
 
 pub type Agenda {
   responses: List<Response> = [],  // The latest comes first.
-  work: Term,
+  pub readonly work: Term,
 }
 
 // One place that an action could be, like a term's `Way`.
 pub data Move { skipped: List<Step>, rest: Agenda }
 
+// The move loses none of the work but its action and the steps that it lists as skipped.
+pub spec fn Move.is_sound_from(self, before: Agenda, action: Action) -> Bool {
+  is_sound(before.work, action, @skipped, @rest.work)
+}
+
+spec fn are_sound(moves: [Move], before: Agenda, action: Action) -> Bool {
+  every move in moves { move.is_sound_from(before, action) }
+}
+
+// No response is waiting, and the work allows the order.
+pub spec fn Agenda.allows(self, order: [Step]) -> Bool {
+  @responses.is_empty() and orders.allows(:exact, @work, order)
+}
+
 pub fn Agenda.new(take work: Term) -> Agenda { Agenda { work } }
 
 // Equal offers in a row become one with more rounds, so a siren that keeps sounding adds nothing.
 fn Agenda.of(take responses: List<Response>, take work: Term) -> Agenda {
+  claim result.work == old work
+
   var kept = List<Response>()
   for response in take responses {
     if response.rest is :done { continue }
@@ -59,16 +79,30 @@ fn optional(work: Term) -> Term { term.repeat(work, Rounds { least: 0, most: 1 }
 
 // What's left to do if no other event comes.
 pub fn Agenda.as_term(self) -> Term {
-  term.in_order(@responses.map(response => response.rest) + [@work])
+  claim every lens: Lens {
+    if orders.allows(lens, result, []) { orders.allows(lens, @work, []) }
+  }
+
+  claim if @allows([]) { orders.allows(:exact, result, []) }
+
+  parts = @responses.map(response => response.rest) + [@work]
+  spec all_parts = parts
+  rest = term.in_order(parts)
+  proof rewriting.group_can_end(rest, :in_order, all_parts)
+  rest
 }
 
 // The agenda after an event that interrupts nothing, and that may be given this response.
 pub fn Agenda.offering(self, event: Event, response: Term) -> Agenda {
+  claim result.work == @work
+
   Agenda.of([Response { event, rest: optional(response) }] + @responses, @work)
 }
 
 // The same, if the response has to be given. Giving it excuses an equal one that hasn't been begun.
 pub fn Agenda.demanding(self, event: Event, response: Term) -> Agenda {
+  claim result.work == @work
+
   demand = Response { event, rest: response }
   earlier = @responses.map(each => if each == demand {
     Response { event, rest: optional(response) }
@@ -81,6 +115,8 @@ pub fn Agenda.demanding(self, event: Event, response: Term) -> Agenda {
 
 // The agenda without those responses to the event that needn't be given.
 pub fn Agenda.declining(self, event: Event) -> Agenda {
+  claim result.work == @work
+
   Agenda.of(
     @responses.filter(each => not (each.is_offer_for(event) and each.rest.can_end())),
     @work,
@@ -111,10 +147,15 @@ pub fn Agenda.owed_to(self, event: Event) -> Set<Step> {
 // Each step of the work that would have ended the event's block, as if it had been forgotten before
 // the event and any others that are waiting.
 pub fn Agenda.moves_out(self, event: Event) -> List<Move> {
+  claim are_sound(result, self, :event(event))
+
   var moves = List<Move>()
   for step in @work.next_steps() {
     for work in @work.after(:step(step)) {
+      proof rewriting.sound_unchanged(work, :event(event), [])
+      proof rewriting.sound_forgetting(@work, step, work, :event(event), work)
       move = @keeping_responses(Way { skipped: [step], rest: work })
+      proof rewriting.sound_skipping_more(@work, :event(event), [step], move.skipped, work)
       if not move.rest.is_interrupted_by(event) { moves.push(move) }
     }
   }
@@ -125,6 +166,8 @@ pub fn Agenda.moves_out(self, event: Event) -> List<Move> {
 // Beginning one part of an `any order` puts off the others. These moves suppose instead that one of
 // the `redoable` steps was forgotten before it, since that decides what has to be redone.
 pub fn Agenda.moves_forgetting(self, redoable: Set<Step>, action: Action) -> List<Move> {
+  claim are_sound(result, self, action)
+
   var moves = List<Move>()
   if redoable.is_empty() or @responses.any(each => not each.rest.can_end()) { return moves }
 
@@ -143,7 +186,53 @@ pub fn Agenda.moves_forgetting(self, redoable: Set<Step>, action: Action) -> Lis
 
 // Every place ahead that the action could be.
 pub fn Agenda.moves_to(self, action: Action) -> List<Move> {
-  var moves = List<Move>(), skipped = List<Step>()
+  claim are_sound(result, self, action)
+
+  // Each allowed order that begins with the action stays open.
+  claim if action is :step(step) {
+    every order: Order {
+      if @allows([step] + order.steps) {
+        any move in result { move.skipped.is_empty() and move.rest.allows(order.steps) }
+      }
+    }
+  }
+
+  var skipped = List<Step>()
+  var moves = @moves_in_responses(action, edit skipped)
+  prove every move in moves { move.is_sound_from(self, action) } by {
+    rewriting.sound_unchanged(@work, action, move.skipped)
+  }
+
+  ways = @work.ways_to(action)
+  for at, way in ways {
+    invariant are_sound(moves, self, action)
+    invariant not @responses.is_empty() or every earlier in ways[..at] {
+      any move in moves {
+        move.skipped == earlier.skipped and move.rest == Agenda { work: earlier.rest }
+      }
+    }
+
+    proof rewriting.sound_skipping_more(@work, action, way.skipped, skipped + way.skipped, way.rest)
+    moves.push(Move { skipped: skipped + way.skipped, rest: Agenda.new(way.rest) })
+    if action is :event(event) and not @responses.is_empty() {
+      move = @keeping_responses(way)
+      rest = move.rest.suspended(event)
+      proof rewriting.sound_skipping_more(@work, action, way.skipped, move.skipped, way.rest)
+      proof rewriting.sound_after_event(@work, event, move.skipped, way.rest, rest.work)
+      moves.push(Move { ..move, rest })
+    }
+  }
+
+  proof complete_moves(self, action, ways, moves)
+  moves
+}
+
+// This adds the steps that would finish the responses to `skipped`.
+fn Agenda.moves_in_responses(self, action: Action, edit skipped: List<Step>) -> List<Move> {
+  claim every move in result { move.rest.work == @work }
+  claim if @responses.is_empty() { skipped == old skipped }
+
+  var moves = List<Move>()
   for at, response in @responses {
     (first, others) = response.parted()
 
@@ -160,14 +249,6 @@ pub fn Agenda.moves_to(self, action: Action) -> List<Move> {
     }
 
     skipped.append(response.rest.shortest_finish())
-  }
-
-  for way in @work.ways_to(action) {
-    moves.push(Move { skipped: skipped + way.skipped, rest: Agenda.new(way.rest) })
-    if action is :event(event) and not @responses.is_empty() {
-      move = @keeping_responses(way)
-      moves.push(Move { ..move, rest: move.rest.suspended(event) })
-    }
   }
 
   moves
@@ -188,6 +269,8 @@ fn Response.overtaken(self, event: Event, passed: [Step], rest: Term) -> Respons
 // The action was done in the first response. An earlier one that this didn't excuse may only be
 // held by a critical step that was forgotten.
 fn moves_excusing(responses: [Response], work: Term, passed: [Step]) -> List<Move> {
+  claim every move in result { move.rest.work == work }
+
   var moves = List<Move>()
   latest = responses[0]
   for at, earlier in responses {
@@ -210,6 +293,8 @@ fn moves_excusing(responses: [Response], work: Term, passed: [Step]) -> List<Mov
 // A way through the work that leaves the responses waiting, as if its steps had been skipped before
 // their events. That can't be so of an event that would then have interrupted something.
 fn Agenda.keeping_responses(self, way: Way) -> Move {
+  claim result.rest.work == way.rest and every step in way.skipped { result.skipped.has(step) }
+
   rest = Agenda { ..self, work: way.rest }
   if way.skipped.is_empty() { return Move { skipped: [], rest } }
 
@@ -225,6 +310,8 @@ fn Agenda.keeping_responses(self, way: Way) -> Move {
 // The event has interrupted the work, and is answered before the responses that were waiting. As in
 // a block, an interruption that comes again begins its response anew.
 fn Agenda.suspended(self, event: Event) -> Agenda {
+  claim is_sound(@work, :event(event), [], result.work)
+
   var rest: Term = :done
   work = @work.lifting_response(event, edit rest)
   waiting = @responses.filter(earlier => not (earlier.is_interruption and earlier.event == event))

@@ -219,12 +219,17 @@ fn During.interrupted(self, interruption: Interruption) -> During {
 }
 
 pub fn During.lifting_response(self, event: Event, edit lifted: Term) -> Term {
+  claim is_sound(term_of(self), :event(event), [], result)
+
   var next = During { ..self, rest: @rest.lifting_response(event, edit lifted) }
   if @responses.find_where(response => response.event == event) is some(at) {
     lifted = next.responses.remove(at).rest
   }
 
-  next.as_term()
+  spec left = next.rest
+  rest = next.as_term()
+  proof blocks.sound_in_work(self, :event(event), [], left, rest)
+  rest
 }
 
 fn During.as_term(take self) -> Term {

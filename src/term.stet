@@ -148,13 +148,32 @@ pub fn Term.responses_due(self) -> Term {
 
 // The term without the response that's due to the event, which is moved to `lifted`.
 pub fn Term.lifting_response(self, event: Event, edit lifted: Term) -> Term {
+  claim is_sound(self, :event(event), [], result)
+
   match self {
-    :in_order(parts) => in_order(parts.map(part => part.lifting_response(event, edit lifted)))
-    :interleave(parts) => interleave(parts.map(part => part.lifting_response(event, edit lifted)))
+    :in_order(parts) => lifting_from_parts(:in_order, parts.value, event, edit lifted)
+    :interleave(parts) => lifting_from_parts(:interleave, parts.value, event, edit lifted)
     :during(block) => block.lifting_response(event, edit lifted)
     // Work that's under way has been rewritten into one of those.
     :done | :step(_) | :one_of(_) | :any_order(_) | :repeat(_, _) => self
   }
+}
+
+fn lifting_from_parts(kind: Kind, parts: [Term], event: Event, edit lifted: Term) -> Term {
+  claim is_sound(block_of(kind, parts), :event(event), [], result)
+
+  var left = List<Term>()
+  for at, part in parts {
+    invariant left.size == at
+      and every i in 0..at { is_sound(parts[i], :event(event), [], left[i]) }
+
+    left.push(part.lifting_response(event, edit lifted))
+  }
+
+  spec changed = left
+  rest = group(kind, left)
+  proof rewriting.sound_in_each(kind, parts, event, changed, rest)
+  rest
 }
 
 // The term with all other steps taken out.

@@ -1,6 +1,6 @@
 // What it means for rewriting to be right, and lemmas that carry that from parts to a whole.
 import ../orders { Lens, Order, allows, allows_all, allows_rounds, one_fewer }
-import ../term { Action, Kind, Parts, Rounds, Step, Term, Way }
+import ../term { Action, Event, Kind, Parts, Rounds, Step, Term, Way }
 import ./grouping {
   Share, add_idle_part, can_all_end, divide_with_nothing, divides, group_allows, is_group, is_share,
   join, only_part, split,
@@ -806,4 +806,77 @@ pub proof fn placed_with_more(
 ) {
   require are_placed(kind, parts, at, inner, ways), ways.is_prefix_of(more)
   claim are_placed(kind, parts, at, inner, more)
+}
+
+pub proof fn sound_after_event(
+  before: Term,
+  event: Event,
+  skipped: [Step],
+  between: Term,
+  after: Term,
+) {
+  require is_sound(before, :event(event), skipped, between),
+    is_sound(between, :event(event), [], after)
+  claim is_sound(before, :event(event), skipped, after)
+
+  prove every lens: Lens {
+    every order: Order {
+      if lens.overlooks(skipped) and allows(lens, after, order.steps) {
+        allows(lens, before, order.steps)
+      }
+    }
+  } by {
+    prove head_of(lens, :event(event)) + order.steps == order.steps
+    use_sound(between, :event(event), [], after, lens, order.steps)
+    use_sound(before, :event(event), skipped, between, lens, order.steps)
+  }
+}
+
+proof fn each_for_order(
+  lens: Lens,
+  kind: Kind,
+  parts: [Term],
+  event: Event,
+  changed: [Term],
+  order: [Step],
+) {
+  require changed.size == parts.size, lens is not :exact, allows_all(lens, kind, changed, order)
+  require every at, part in parts { is_sound(part, :event(event), [], changed[at]) }
+  decreases parts.size
+  claim allows_all(lens, kind, parts, order)
+
+  if parts.is_empty() { return }
+  split(lens, kind, changed, order)
+  prove every share: Share {
+    if is_share(lens, kind, changed, order, share) { allows_all(lens, kind, parts, order) }
+  } by {
+    prove head_of(lens, :event(event)) + share.mine == share.mine
+    use_sound(parts[share.first], :event(event), [], changed[share.first], lens, share.mine)
+    each_for_order(
+      lens,
+      kind,
+      parts.without(share.first),
+      event,
+      changed.without(share.first),
+      share.others,
+    )
+    join(lens, kind, parts, order, share)
+  }
+}
+
+pub proof fn sound_in_each(kind: Kind, parts: [Term], event: Event, changed: [Term], after: Term) {
+  require changed.size == parts.size, is_group(after, kind, changed)
+  require every at, part in parts { is_sound(part, :event(event), [], changed[at]) }
+  claim is_sound(block_of(kind, parts), :event(event), [], after)
+
+  prove every lens: Lens {
+    every order: Order {
+      if lens is not :exact and allows(lens, after, order.steps) {
+        allows(lens, block_of(kind, parts), order.steps)
+      }
+    }
+  } by {
+    group_allows(lens, after, kind, changed, order.steps)
+    each_for_order(lens, kind, parts, event, changed, order.steps)
+  }
 }
