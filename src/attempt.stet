@@ -1,8 +1,12 @@
 // Follows an attempt one action at a time. A reading is one way to interpret the actions so far.
 // Each action splits it: the action is taken at each place that it could be, skipping any steps in
 // front of it, or is set aside as a stray. Later actions decide which reading fits best.
+part proofs/readings
+
 import ./agenda { Agenda, Move }
+import ./orders { Lens, Order, includes }
 import ./procedure { Procedure }
+import ./proofs/rewriting { is_sound }
 import ./term { Action, Event, Step, Term }
 
 // Readings with several mistakes multiply quickly, so only this many of the best are kept.
@@ -14,6 +18,24 @@ pub type Entry =
   | stray(Step, place: Term)  // `place` is what was left to do at the time.
   | ignored(Event)            // It interrupted nothing, so its response was optional.
   | unknown(Text)
+
+// The action that the entry is about. It's none for a name that the procedure lacks.
+pub spec fn Entry.action(self) -> Action? {
+  match self {
+    :taken(action, _) => some(action)
+    :stray(step, _) => some(:step(step))
+    :ignored(event) => some(:event(event))
+    :unknown(_) => none
+  }
+}
+
+pub spec fn steps_in(actions: [Action?]) -> [Step] {
+  actions.filter_map(action => if action is some(:step(step)) { some(step) } else { none })
+}
+
+pub spec fn steps_skipped_in(entries: [Entry]) -> [Step] {
+  entries.flat_map(entry => if entry is :taken(_, skipped) { skipped } else { [] })
+}
 
 // The reading that fits a finished attempt best, with an entry for each action.
 pub data Account { work: Term, entries: List<Entry>, unfinished: List<Step> }
@@ -59,87 +81,148 @@ type Reading {
   trail: Frozen<Trail> = Frozen.of(:start),
 }
 
-pub type Attempt { work: Term, redoable: Set<Step>, readings: List<Reading> }
+pub type Attempt {
+  pub readonly work: Term,
+  // All that the trainee has done, with none for each name that the procedure lacks.
+  pub readonly actions: ProofOnly<List<Action?>> = proof_only([]),
+  redoable: Set<Step>,
+  readings: List<Reading>,
+}
+  claim all_account_for(@readings, @work, @actions)
 
 pub fn Attempt.new(work: Term) -> Attempt {
-  Attempt {
-    work,
-    redoable: Set.of(work.redoable()),
-    readings: [Reading { rest: Agenda.new(work) }],
-  }
+  claim result.work == work and result.actions.is_empty()
+
+  first = Reading { rest: Agenda.new(work) }
+  proof first_reading(work, first)
+  Attempt { work, redoable: Set.of(work.redoable()), readings: [first] }
 }
 
 pub fn Attempt.do_named(edit self, written: Procedure, name: Str) {
-  match written.action_named(name) {
-    some(:step(step)) => @do_step(step)
-    some(:event(event)) => @do_event(event)
-    none => @do_unknown(name)
+  claim @work == old @work and @actions == old @actions + [written.action_named(name)]
+
+  action = written.action_named(name)
+  @readings = match action {
+    some(:step(step)) => narrow(merge(@after_step(step)))
+    some(:event(event)) => narrow(merge(@after_event(event)))
+    none => @after_unknown(name)
   }
+
+  @actions = proof_only(@actions + [action])
 }
 
-fn Attempt.do_step(edit self, step: Step) {
+fn Attempt.after_step(self, step: Step) -> List<Reading> {
+  spec action = some(Action.step(step))
+  claim all_account_for(result, @work, @actions + [action])
+
   var next = List<Reading>()
   for reading in @readings {
-    var moves = reading.rest.moves_to(:step(step))
-    if reading.cost.mistakes == 0 {
-      moves.append(reading.rest.moves_forgetting(@redoable, :step(step)))
-    }
+    invariant all_account_for(next, @work, @actions + [action])
 
-    for move in moves { next.push(reading.taking(:step(step), move)) }
-    next.push(reading.setting_aside(step, moves))
+    readings = reading.after_step(step, @redoable)
+    proof next_readings(@work, @actions, reading, action, readings)
+    next.append(readings)
   }
 
-  @readings = narrow(merge(next))
+  next
+}
+
+fn Reading.after_step(self, step: Step, redoable: Set<Step>) -> List<Reading> {
+  claim every next in result { next.follows(self, :step(step)) }
+
+  var moves = @rest.moves_to(:step(step))
+  if @cost.mistakes == 0 { moves.append(@rest.moves_forgetting(redoable, :step(step))) }
+
+  var next = moves.map(move => @taking(:step(step), move))
+  next.push(@setting_aside(step, moves))
+  next
+}
+
+// How the leading readings see an event. `demands` has the critical steps that it calls for, for
+// each way that it interrupts one of them.
+data Outlook { event: Event, response: Term, fewest: Int, demands: List<Set<Step>> }
+
+fn Attempt.after_event(self, event: Event) -> List<Reading> {
+  spec action = some(Action.event(event))
+  claim all_account_for(result, @work, @actions + [action])
+
+  fewest = @leader().lapses
+  demands = @readings.flat_map(reading => if reading.leads(fewest) {
+    reading.rest.demands_of(event)
+  } else {
+    []
+  })
+
+  outlook = Outlook { event, response: @work.any_response_to(event), fewest, demands }
+
+  var next = List<Reading>()
+  for reading in @readings {
+    invariant all_account_for(next, @work, @actions + [action])
+
+    // A reading that has fallen behind would otherwise pile up offers, and never merge again.
+    readings = if reading.lapses > fewest and not reading.is_nearly_right() {
+      Reading { ..reading, rest: reading.rest.declining(event) }.after_event(outlook)
+    } else {
+      reading.after_event(outlook)
+    }
+
+    proof next_readings(@work, @actions, reading, action, readings)
+    next.append(readings)
+  }
+
+  next
 }
 
 // Calling the block's first steps strays can be cheaper than owning up to a long response that was
 // ignored. So if a leading reading is interrupted, only another leader without strays may ignore
 // the event, and none may trade its critical steps for an easier block's response. One that has
 // just a forgotten step may differ, but as a lenient reading.
-fn Attempt.do_event(edit self, event: Event) {
-  fewest = @leader().lapses
-  demands = @readings
-    .filter(reading => reading.leads(fewest))
-    .flat_map(leader => leader.rest.demands_of(event))
-  is_binding = not demands.is_empty()
-  is_demanding = is_binding and demands.all(steps => not steps.is_empty())
-  response = @work.any_response_to(event)
+fn Reading.after_event(self, outlook: Outlook) -> List<Reading> {
+  claim every next in result { next.follows(self, :event(outlook.event)) }
 
-  var next = List<Reading>()
-  for edit reading in @readings {
-    // A reading that has fallen behind would otherwise pile up offers, and never merge again.
-    if reading.lapses > fewest and not reading.is_nearly_right() {
-      reading.rest = reading.rest.declining(event)
+  event = outlook.event
+  var next = @rest.moves_to(:event(event)).map(move => {
+    var taken = @taking(:event(event), move)
+    if outlook.is_dodged_by(move.rest) { taken.cost.is_lenient = true }
+    taken
+  })
+
+  if @rest.is_interrupted_by(event) {
+    if @cost.mistakes == 0 {
+      next.append(@rest.moves_out(event).map(move => @leniently(outlook, move)))
     }
-
-    for move in reading.rest.moves_to(:event(event)) {
-      var taken = reading.taking(:event(event), move)
-      if is_demanding {
-        owed = move.rest.owed_to(event)
-        if not demands.any(steps => owed.has_all(steps)) { taken.cost.is_lenient = true }
-      }
-
-      next.push(taken)
-    }
-
-    if reading.rest.is_interrupted_by(event) {
-      if reading.cost.mistakes > 0 { continue }
-      for move in reading.rest.moves_out(event) {
-        next.push(reading.leniently(event, response, move))
-      }
-    } else if not is_binding or (reading.lapses <= fewest and reading.cost.strays == 0) {
-      next.push(reading.offering(event, response))
-    } else if reading.is_nearly_right() {
-      next.push(reading.leniently(event, response, Move { skipped: [], rest: reading.rest }))
-    }
+  } else if outlook.demands.is_empty() or (@lapses <= outlook.fewest and @cost.strays == 0) {
+    next.push(@offering(event, outlook.response))
+  } else if @is_nearly_right() {
+    next.push(@leniently(outlook, Move { skipped: [], rest: @rest }))
   }
 
-  @readings = narrow(merge(next))
+  next
+}
+
+// Whether the agenda lacks a critical step of each response that a leader owes.
+fn Outlook.is_dodged_by(self, rest: Agenda) -> Bool {
+  if @demands.is_empty() or @demands.any(steps => steps.is_empty()) { return false }
+
+  owed = rest.owed_to(@event)
+  not @demands.any(steps => owed.has_all(steps))
 }
 
 // Every reading agrees about an action that the procedure doesn't name, so it changes no cost.
-fn Attempt.do_unknown(edit self, name: Str) {
-  for edit reading in @readings { reading.record(:unknown(name)) }
+fn Attempt.after_unknown(self, name: Str) -> List<Reading> {
+  claim all_account_for(result, @work, @actions + [none])
+
+  var next = List<Reading>()
+  for reading in @readings {
+    invariant all_account_for(next, @work, @actions + [none])
+
+    var noted = reading
+    noted.record(:unknown(name))
+    proof next_reading(@work, @actions, reading, none, noted)
+    next.push(noted)
+  }
+
+  next
 }
 
 // What's left to do, in each of the readings that fit best so far.
@@ -176,12 +259,24 @@ fn Reading.leads(self, fewest: Int) -> Bool { @lapses == fewest and not @cost.is
 
 // Ends the attempt here.
 pub fn Attempt.account(self) -> Account {
+  // It has one entry for each action, in order.
+  claim result.work == @work and result.entries.map(entry => entry.action()) == @actions
+
+  // It accounts for all of the work: the trainee did an allowed order, but for the steps it lists.
+  claim every lens: Lens {
+    if lens.overlooks(steps_skipped_in(result.entries) + result.unfinished) {
+      includes(lens, @work, steps_in(@actions))
+    }
+  }
+
   best = @readings.min_by(reading => {
     cost = reading.cost.skipping(reading.unfinished())
     (cost.is_ruled_out(), cost)
   }) else panic("there's always a reading")
 
-  Account { work: @work, entries: best.entries(), unfinished: best.unfinished() }
+  unfinished = best.unfinished()
+  proof last_reading(@work, @actions, best, unfinished)
+  Account { work: @work, entries: best.entries(), unfinished }
 }
 
 fn Cost.skipping(self, steps: [Step]) -> Cost {
@@ -197,9 +292,21 @@ fn Cost.skipping(self, steps: [Step]) -> Cost {
 // redo, by calling the block's last step late.
 fn Cost.is_ruled_out(self) -> Bool { @is_lenient and (@mistakes > 1 or @strays > 0) }
 
-fn Reading.unfinished(self) -> List<Step> { @rest.as_term().shortest_finish() }
+fn Reading.unfinished(self) -> List<Step> {
+  claim every lens: Lens {
+    if lens.overlooks(result) { orders.allows(lens, @rest.work, []) }
+  }
+
+  @rest.as_term().shortest_finish()
+}
 
 fn Reading.taking(self, action: Action, move: Move) -> Reading {
+  claim if move.rest.work == @rest.work or move.is_sound_from(@rest, action) {
+    result.follows(self, action)
+  }
+
+  claim result.rest == move.rest and result.cost.mistakes == @cost.mistakes + move.skipped.size
+
   var next = Reading { ..self, rest: move.rest, cost: @cost.skipping(move.skipped) }
   next.record(:taken(action, move.skipped))
   if @early is some(step) and (action == :step(step) or move.skipped.has(step)) {
@@ -212,6 +319,8 @@ fn Reading.taking(self, action: Action, move: Move) -> Reading {
 }
 
 fn Reading.setting_aside(self, step: Step, moves: [Move]) -> Reading {
+  claim result.follows(self, :step(step))
+
   var next = self
   next.cost.mistakes += 1
   next.cost.strays += 1
@@ -223,6 +332,8 @@ fn Reading.setting_aside(self, step: Step, moves: [Move]) -> Reading {
 }
 
 fn Reading.offering(self, event: Event, response: Term) -> Reading {
+  claim result.follows(self, :event(event))
+
   var next = Reading { ..self, rest: @rest.offering(event, response) }
   next.record(:ignored(event))
   next
@@ -230,8 +341,13 @@ fn Reading.offering(self, event: Event, response: Term) -> Reading {
 
 // Nothing is redone or restarted. But the actions alone put the event inside a block, so it can't
 // be ignored.
-fn Reading.leniently(self, event: Event, response: Term, move: Move) -> Reading {
-  var next = @taking(:event(event), Move { ..move, rest: move.rest.demanding(event, response) })
+fn Reading.leniently(self, outlook: Outlook, move: Move) -> Reading {
+  claim if move.rest.work == @rest.work or move.is_sound_from(@rest, :event(outlook.event)) {
+    result.follows(self, :event(outlook.event))
+  }
+
+  rest = move.rest.demanding(outlook.event, outlook.response)
+  var next = @taking(:event(outlook.event), Move { ..move, rest })
   next.cost.is_lenient = true
   next
 }
@@ -248,8 +364,12 @@ fn Reading.record(edit self, take entry: Entry) {
 }
 
 fn Reading.entries(self) -> List<Entry> {
+  claim result == entries_in(@trail.value)
+
   var entries = List<Entry>(), trail = @trail
   while trail.value is :entry(entry, earlier) {
+    invariant entries_in(trail.value) + entries.reversed() == entries_in(@trail.value)
+
     entries.push(entry)
     trail = earlier
   }
@@ -260,8 +380,12 @@ fn Reading.entries(self) -> List<Entry> {
 // Readings that have the same work left have the same future, so only the cheapest can win. A
 // lenient one may yet be ruled out, so it displaces no other.
 fn merge(take readings: List<Reading>) -> List<Reading> {
+  claim every reading in result { (old readings).has(reading) }
+
   var cheapest = Map<(Agenda, Bool), Reading>()
   for reading in take readings {
+    invariant every _, kept in cheapest { (old readings).has(kept) }
+
     if reading.cost.is_ruled_out() { continue }
 
     edit rival = cheapest.get_or_insert((reading.rest, reading.cost.is_lenient), reading)
@@ -277,6 +401,7 @@ fn Reading.is_nearly_right(self) -> Bool { @cost.mistakes <= 1 and @cost.strays 
 // A reading that skipped a whole section is costly at first, though it may be the right one, so the
 // readings with the fewest lapses are kept beside the cheapest.
 fn narrow(take readings: List<Reading>) -> List<Reading> {
+  claim every reading in result { (old readings).has(reading) }
   claim every reading in old readings {
     if reading.is_nearly_right() { result.has(reading) }
   }
@@ -285,6 +410,8 @@ fn narrow(take readings: List<Reading>) -> List<Reading> {
 
   var kept = List<Reading>(), others = List<Reading>()
   for at, reading in readings {
+    invariant every each in kept { readings.has(each) }
+    invariant every each in others { readings.has(each) }
     invariant every earlier in readings[..at] {
       if earlier.is_nearly_right() { kept.has(earlier) }
     }

@@ -1,0 +1,215 @@
+// What every reading of an attempt keeps true, and lemmas that carry it past one more action.
+part of attempt
+
+spec fn entries_in(trail: Trail) -> [Entry] {
+  match trail {
+    :start => []
+    :entry(entry, earlier) => entries_in(earlier.value) + [entry]
+  }
+}
+
+// Whatever finishes `rest` would finish the work after the steps that were done, apart from those
+// that were skipped.
+spec fn covers(work: Term, done: [Step], skipped: [Step], rest: Term) -> Bool {
+  opaque
+  every lens: Lens {
+    every later: Order {
+      if lens.overlooks(skipped) and includes(lens, rest, later.steps) {
+        includes(lens, work, done + later.steps)
+      }
+    }
+  }
+}
+
+proof fn use_covers(
+  work: Term,
+  done: [Step],
+  skipped: [Step],
+  rest: Term,
+  lens: Lens,
+  steps: [Step],
+) {
+  require covers(work, done, skipped, rest), lens.overlooks(skipped), includes(lens, rest, steps)
+  claim includes(lens, work, done + steps)
+
+  unfold covers(work, done, skipped, rest)
+  prove includes(lens, rest, Order { steps }.steps)
+}
+
+proof fn found_order(lens: Lens, work: Term, order: Order, steps: [Step]) {
+  require orders.allows(lens, work, order.steps), orders.is_within(order.steps, steps)
+  claim includes(lens, work, steps)
+}
+
+proof fn includes_before(
+  lens: Lens,
+  before: Term,
+  action: Action,
+  skipped: [Step],
+  after: Term,
+  later: [Step],
+) {
+  require is_sound(before, action, skipped, after),
+    lens.overlooks(skipped),
+    includes(lens, after, later)
+  claim includes(lens, before, steps_in([some(action)]) + later)
+
+  steps = steps_in([some(action)]) + later
+  prove every order: Order {
+    if orders.allows(lens, after, order.steps) and orders.is_within(order.steps, later) {
+      includes(lens, before, steps)
+    }
+  } by {
+    rewriting.use_sound(before, action, skipped, after, lens, order.steps)
+    prove if action is :step(step) {
+      steps[0] == step and steps[1..] == later
+    } else {
+      steps == later
+    }
+
+    if orders.allows(lens, before, order.steps) {
+      found_order(lens, before, order, steps)
+    } else {
+      longer = rewriting.head_of(lens, action) + order.steps
+      prove longer[1..] == order.steps
+      found_order(lens, before, Order { steps: longer }, steps)
+    }
+  }
+}
+
+proof fn covers_one_more(
+  work: Term,
+  done: [Step],
+  skipped: [Step],
+  rest: Term,
+  action: Action,
+  passed: [Step],
+  after: Term,
+) {
+  require covers(work, done, skipped, rest), is_sound(rest, action, passed, after)
+  claim covers(work, done + steps_in([some(action)]), skipped + passed, after)
+
+  head = steps_in([some(action)])
+  prove every lens: Lens {
+    every later: Order {
+      if lens.overlooks(skipped + passed) and includes(lens, after, later.steps) {
+        includes(lens, work, done + head + later.steps)
+      }
+    }
+  } by {
+    prove lens.overlooks(skipped) and lens.overlooks(passed)
+    includes_before(lens, rest, action, passed, after, later.steps)
+    use_covers(work, done, skipped, rest, lens, head + later.steps)
+    prove done + head + later.steps == done + (head + later.steps)
+  }
+}
+
+// The reading has an entry for each action, has lost none of the work, and costs something unless
+// it's in order.
+spec fn Reading.accounts_for(self, work: Term, actions: [Action?]) -> Bool {
+  opaque
+  entries = entries_in(@trail.value)
+  entries.map(entry => entry.action()) == actions
+    and covers(work, steps_in(actions), steps_skipped_in(entries), @rest.work)
+    and 0 <= @cost.strays <= @cost.mistakes
+    and (@cost.mistakes > 0
+      or every entry in entries { entry is :taken(_, []) | :ignored(_) | :unknown(_) })
+}
+
+spec fn all_account_for(readings: [Reading], work: Term, actions: [Action?]) -> Bool {
+  every reading in readings { reading.accounts_for(work, actions) }
+}
+
+proof fn first_reading(work: Term, reading: Reading) {
+  require reading.trail.value is :start, reading.cost == Cost {}, reading.rest.work == work
+  claim reading.accounts_for(work, [])
+
+  prove every later: Order { steps_in([]) + later.steps == later.steps }
+  prove covers(work, steps_in([]), [], work)
+}
+
+// The reading is the one `before` it, with one more entry for the action.
+spec fn Reading.follows(self, before: Reading, action: Action?) -> Bool {
+  :entry(entry, earlier) = @trail.value else return false
+  skipped = steps_skipped_in([entry])
+  strays = if entry is :stray(_, _) { 1 } else { 0 }
+  earlier == before.trail
+    and entry.action() == action
+    and @cost.strays == before.cost.strays + strays
+    and @cost.mistakes == before.cost.mistakes + strays + skipped.size
+    and (@rest.work == before.rest.work
+      or (action is some(known) and is_sound(before.rest.work, known, skipped, @rest.work)))
+}
+
+proof fn next_reading(
+  work: Term,
+  actions: [Action?],
+  before: Reading,
+  action: Action?,
+  after: Reading,
+) {
+  require before.accounts_for(work, actions), after.follows(before, action)
+  claim after.accounts_for(work, actions + [action])
+
+  unfold before.accounts_for(work, actions)
+  unfold after.accounts_for(work, actions + [action])
+  if after.trail.value is :entry(entry, _) {
+    entries = entries_in(before.trail.value)
+    skipped = steps_skipped_in([entry])
+    prove entries_in(after.trail.value) == entries + [entry]
+    prove steps_skipped_in(entries + [entry]) == steps_skipped_in(entries) + skipped
+    prove steps_in(actions + [action]) == steps_in(actions) + steps_in([action])
+    if action is some(known) {
+      rewriting.sound_unchanged(before.rest.work, known, skipped)
+      covers_one_more(
+        work,
+        steps_in(actions),
+        steps_skipped_in(entries),
+        before.rest.work,
+        known,
+        skipped,
+        after.rest.work,
+      )
+    } else {
+      prove steps_in(actions + [action]) == steps_in(actions)
+      prove steps_skipped_in(entries + [entry]) == steps_skipped_in(entries)
+    }
+  }
+}
+
+proof fn next_readings(
+  work: Term,
+  actions: [Action?],
+  before: Reading,
+  action: Action?,
+  readings: [Reading],
+) {
+  require before.accounts_for(work, actions),
+    every reading in readings { reading.follows(before, action) }
+  claim all_account_for(readings, work, actions + [action])
+
+  prove every reading in readings { reading.accounts_for(work, actions + [action]) } by {
+    next_reading(work, actions, before, action, reading)
+  }
+}
+
+proof fn last_reading(work: Term, actions: [Action?], reading: Reading, unfinished: [Step]) {
+  require reading.accounts_for(work, actions)
+  require every lens: Lens {
+    if lens.overlooks(unfinished) { orders.allows(lens, reading.rest.work, []) }
+  }
+
+  claim entries_in(reading.trail.value).map(entry => entry.action()) == actions
+  claim every lens: Lens {
+    if lens.overlooks(steps_skipped_in(entries_in(reading.trail.value)) + unfinished) {
+      includes(lens, work, steps_in(actions))
+    }
+  } by {
+    unfold reading.accounts_for(work, actions)
+    skipped = steps_skipped_in(entries_in(reading.trail.value))
+    prove lens.overlooks(skipped) and lens.overlooks(unfinished)
+    found_order(lens, reading.rest.work, Order { steps: [] }, [])
+    use_covers(work, steps_in(actions), skipped, reading.rest.work, lens, [])
+    prove steps_in(actions) + [] == steps_in(actions)
+  }
+}
