@@ -33,6 +33,10 @@ pub spec fn steps_in(actions: [Action?]) -> [Step] {
   actions.filter_map(action => if action is some(:step(step)) { some(step) } else { none })
 }
 
+pub spec fn are_all_steps(actions: [Action?]) -> Bool {
+  every action in actions { action is some(:step(_)) }
+}
+
 pub spec fn steps_skipped_in(entries: [Entry]) -> [Step] {
   entries.flat_map(entry => if entry is :taken(_, skipped) { skipped } else { [] })
 }
@@ -58,7 +62,7 @@ pub fn steps_taken_in(entries: [Entry]) -> List<Step> {
 }
 
 // Costs are compared field by field, so each field only breaks the ties of those above it.
-data Cost {
+type Cost {
   mistakes: Int = 0,  // This counts skipped steps and strays.
   strays: Int = 0,
   is_lenient: Bool = false,  // It has a forgotten step put an event outside the leaders' block.
@@ -66,6 +70,7 @@ data Cost {
   oddness: Int = 0,
   skipped_marks: Int = 0,
 }
+  claim 0 <= @strays <= @mistakes
 
 Cost is Ordered
 
@@ -89,12 +94,20 @@ pub type Attempt {
   readings: List<Reading>,
 }
   claim all_account_for(@readings, @work, @actions)
+  claim keep_all_open(@readings, @work, @actions)
+
+// The trainee did just the steps of an order that the procedure allows, and no event came.
+pub spec fn Attempt.is_allowed_order(self) -> Bool {
+  are_all_steps(@actions) and orders.allows(:exact, @work, steps_in(@actions))
+}
 
 pub fn Attempt.new(work: Term) -> Attempt {
   claim result.work == work and result.actions.is_empty()
 
   first = Reading { rest: Agenda.new(work) }
   proof first_reading(work, first)
+  prove every later: Order { steps_in([]) + later.steps == later.steps }
+  prove keep_all_open([first], work, [])
   Attempt { work, redoable: Set.of(work.redoable()), readings: [first] }
 }
 
@@ -103,7 +116,13 @@ pub fn Attempt.do_named(edit self, written: Procedure, name: Str) {
 
   action = written.action_named(name)
   @readings = match action {
-    some(:step(step)) => narrow(merge(@after_step(step)))
+    some(:step(step)) => {
+      next = @after_step(step)
+      spec all_next = next
+      kept = narrow(merge(next))
+      proof open_after_step(@readings, @work, @actions, step, all_next, kept)
+      kept
+    }
     some(:event(event)) => narrow(merge(@after_event(event)))
     none => @after_unknown(name)
   }
@@ -114,13 +133,22 @@ pub fn Attempt.do_named(edit self, written: Procedure, name: Str) {
 fn Attempt.after_step(self, step: Step) -> List<Reading> {
   spec action = some(Action.step(step))
   claim all_account_for(result, @work, @actions + [action])
+  claim every reading in @readings { reading.stays_open(step, result) }
 
   var next = List<Reading>()
-  for reading in @readings {
+  for at, reading in @readings {
     invariant all_account_for(next, @work, @actions + [action])
+    invariant every earlier in @readings[..at] { earlier.stays_open(step, next) }
 
     readings = reading.after_step(step, @redoable)
-    proof next_readings(@work, @actions, reading, action, readings)
+    proof {
+      next_readings(@work, @actions, reading, action, readings)
+      open_among_others(reading, step, readings, next + readings)
+      prove every earlier in @readings[..at] { earlier.stays_open(step, next + readings) } by {
+        open_among_others(earlier, step, next, next + readings)
+      }
+    }
+
     next.append(readings)
   }
 
@@ -129,6 +157,7 @@ fn Attempt.after_step(self, step: Step) -> List<Reading> {
 
 fn Reading.after_step(self, step: Step, redoable: Set<Step>) -> List<Reading> {
   claim every next in result { next.follows(self, :step(step)) }
+  claim @stays_open(step, result)
 
   var moves = @rest.moves_to(:step(step))
   if @cost.mistakes == 0 { moves.append(@rest.moves_forgetting(redoable, :step(step))) }
@@ -269,6 +298,9 @@ pub fn Attempt.account(self) -> Account {
     }
   }
 
+  // An allowed order is read as one.
+  claim if @is_allowed_order() { result.is_flawless() }
+
   best = @readings.min_by(reading => {
     cost = reading.cost.skipping(reading.unfinished())
     (cost.is_ruled_out(), cost)
@@ -276,6 +308,13 @@ pub fn Attempt.account(self) -> Account {
 
   unfinished = best.unfinished()
   proof last_reading(@work, @actions, best, unfinished)
+  proof if @is_allowed_order() {
+    prove steps_in(@actions) + [] == steps_in(@actions)
+    use_open(@readings, @work, @actions, [])
+    prove best.cost.mistakes == 0 and unfinished.is_empty()
+    flawless_reading(@work, @actions, best)
+  }
+
   Account { work: @work, entries: best.entries(), unfinished }
 }
 
@@ -296,6 +335,8 @@ fn Reading.unfinished(self) -> List<Step> {
   claim every lens: Lens {
     if lens.overlooks(result) { orders.allows(lens, @rest.work, []) }
   }
+
+  claim if @rest.allows([]) { result.is_empty() }
 
   @rest.as_term().shortest_finish()
 }
@@ -381,9 +422,18 @@ fn Reading.entries(self) -> List<Entry> {
 // lenient one may yet be ruled out, so it displaces no other.
 fn merge(take readings: List<Reading>) -> List<Reading> {
   claim every reading in result { (old readings).has(reading) }
+  claim keeps_flawless(old readings, result)
 
   var cheapest = Map<(Agenda, Bool), Reading>()
-  for reading in take readings {
+  for at, reading in take readings {
+    invariant every key, kept in cheapest { key.0 == kept.rest }
+    invariant every earlier in (old readings)[..at] {
+      if earlier.cost.mistakes == 0 {
+        cheapest.get((earlier.rest, earlier.cost.is_lenient)) is some(kept)
+          and kept.cost.mistakes == 0
+      }
+    }
+
     invariant every _, kept in cheapest { (old readings).has(kept) }
 
     if reading.cost.is_ruled_out() { continue }

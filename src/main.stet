@@ -79,7 +79,7 @@ fn mark(procedure_file: cli.File, actions_file: cli.File?, follow: Follow?) -> u
 
   if follow is not none { print("\n") }
 
-  result = marking.mark(attempt.account(), written.pass_mark)
+  result = marking.assess(attempt, written.pass_mark)
   print(report.final_report(written, actions, result))
   if result.is_pass { 0 } else { 1 }
 }

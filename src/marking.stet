@@ -2,8 +2,9 @@
 // was repeated, and it earns its marks only if there was no mistake on it.
 part proofs/marks
 
-import ./attempt { Account, steps_taken_in }
+import ./attempt { Account, Attempt, steps_in, steps_taken_in }
 import ./mistakes { Fault, Mistake, mistakes_in }
+import ./orders { includes }
 import ./procedure { Percent }
 import ./term { Step }
 
@@ -59,6 +60,21 @@ spec fn count_different(names: [Text]) -> Int {
 spec fn Score.adds_up(self, taken: [Step], found: [Mistake]) -> Bool {
   @earned == marks_of(taken.filter(step => not faulted_steps(found).has(step)))
     and @lost == marks_of(faulted_steps(found)) + count_different(unknown_names(found))
+}
+
+// These rules are about the trainee's actions and the procedure, and not about any reading of them.
+pub fn assess(trainee: Attempt, pass_mark: Percent) -> Result {
+  spec steps = steps_in(trainee.actions)
+
+  // An allowed order gets full marks, and passes.
+  claim if trainee.is_allowed_order() {
+    result.mistakes.is_empty() and result.score.lost == 0 and result.is_pass
+  }
+
+  // Whoever passes did all the critical steps of some allowed order, in that order.
+  claim if result.is_pass { includes(:critical_steps, trainee.work, steps) }
+
+  mark(trainee.account(), pass_mark)
 }
 
 pub fn mark(account: Account, pass_mark: Percent) -> Result {

@@ -10,7 +10,7 @@ import ./report
 
 // The pass mark is 0, so only a critical step can fail the attempt.
 fn result_of(written: Procedure, actions: [Text]) -> Result {
-  marking.mark(attempt_at(written, actions.join(" ")).account(), 0)
+  marking.assess(attempt_at(written, actions.join(" ")), 0)
 }
 
 // A seed says little, so a rule that's broken is reported with the procedure and the actions.

@@ -111,7 +111,6 @@ spec fn Reading.accounts_for(self, work: Term, actions: [Action?]) -> Bool {
   entries = entries_in(@trail.value)
   entries.map(entry => entry.action()) == actions
     and covers(work, steps_in(actions), steps_skipped_in(entries), @rest.work)
-    and 0 <= @cost.strays <= @cost.mistakes
     and (@cost.mistakes > 0
       or every entry in entries { entry is :taken(_, []) | :ignored(_) | :unknown(_) })
 }
@@ -212,4 +211,91 @@ proof fn last_reading(work: Term, actions: [Action?], reading: Reading, unfinish
     use_covers(work, steps_in(actions), skipped, reading.rest.work, lens, [])
     prove steps_in(actions) + [] == steps_in(actions)
   }
+}
+
+// One of the readings has no mistakes, and allows the order next.
+spec fn has_open(readings: [Reading], order: [Step]) -> Bool {
+  any reading in readings { reading.cost.mistakes == 0 and reading.rest.allows(order) }
+}
+
+// Each allowed order that begins with the actions is still open.
+spec fn keep_all_open(readings: [Reading], work: Term, actions: [Action?]) -> Bool {
+  opaque
+  not are_all_steps(actions) or every later: Order {
+    if orders.allows(:exact, work, steps_in(actions) + later.steps) {
+      has_open(readings, later.steps)
+    }
+  }
+}
+
+proof fn use_open(readings: [Reading], work: Term, actions: [Action?], steps: [Step]) {
+  require keep_all_open(readings, work, actions), are_all_steps(actions)
+  require orders.allows(:exact, work, steps_in(actions) + steps)
+  claim has_open(readings, steps)
+
+  unfold keep_all_open(readings, work, actions)
+  prove orders.allows(:exact, work, steps_in(actions) + Order { steps }.steps)
+}
+
+// If the reading has no mistakes, each order that it allows with this step first is still open.
+spec fn Reading.stays_open(self, step: Step, next: [Reading]) -> Bool {
+  opaque
+  @cost.mistakes > 0 or every later: Order {
+    if @rest.allows([step] + later.steps) { has_open(next, later.steps) }
+  }
+}
+
+// Each reading with no mistakes is there among the `others`, or one just as good.
+spec fn keeps_flawless(readings: [Reading], others: [Reading]) -> Bool {
+  every reading in readings {
+    if reading.cost.mistakes == 0 {
+      any other in others { other.cost.mistakes == 0 and other.rest == reading.rest }
+    }
+  }
+}
+
+proof fn open_among_others(reading: Reading, step: Step, next: [Reading], others: [Reading]) {
+  require reading.stays_open(step, next), keeps_flawless(next, others)
+  claim reading.stays_open(step, others)
+
+  unfold reading.stays_open(step, next)
+  unfold reading.stays_open(step, others)
+}
+
+proof fn open_after_step(
+  readings: [Reading],
+  work: Term,
+  actions: [Action?],
+  step: Step,
+  next: [Reading],
+  kept: [Reading],
+) {
+  require keep_all_open(readings, work, actions), keeps_flawless(next, kept)
+  require every reading in readings { reading.stays_open(step, next) }
+  claim keep_all_open(kept, work, actions + [some(Action.step(step))])
+
+  more = actions + [some(Action.step(step))]
+  if not are_all_steps(more) { return }
+  prove are_all_steps(actions) and steps_in(more) == steps_in(actions) + [step]
+  prove every later: Order {
+    if orders.allows(:exact, work, steps_in(more) + later.steps) { has_open(kept, later.steps) }
+  } by {
+    prove steps_in(more) + later.steps == steps_in(actions) + ([step] + later.steps)
+    use_open(readings, work, actions, [step] + later.steps)
+    prove every reading in readings {
+      if reading.cost.mistakes == 0 and reading.rest.allows([step] + later.steps) {
+        has_open(next, later.steps)
+      }
+    } by {
+      unfold reading.stays_open(step, next)
+    }
+  }
+}
+
+proof fn flawless_reading(work: Term, actions: [Action?], reading: Reading) {
+  require reading.accounts_for(work, actions), reading.cost.mistakes == 0, are_all_steps(actions)
+  claim every entry in entries_in(reading.trail.value) { entry is :taken(_, []) }
+
+  unfold reading.accounts_for(work, actions)
+  prove every at, entry in entries_in(reading.trail.value) { entry.action() == actions[at] }
 }
