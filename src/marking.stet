@@ -2,8 +2,8 @@
 // was repeated, and it earns its marks only if there was no mistake on it.
 part proofs/marks
 
-import ./attempt { Account, Attempt, steps_in, steps_taken_in }
-import ./mistakes { Fault, Mistake, mistakes_in }
+import ./attempt { Account, Attempt, steps_in, steps_skipped_in, steps_taken_in }
+import ./mistakes { Fault, Mistake, blames, mistakes_in }
 import ./orders { includes }
 import ./procedure { Percent }
 import ./term { Step }
@@ -74,6 +74,11 @@ pub fn assess(trainee: Attempt, pass_mark: Percent) -> Result {
   // Whoever passes did all the critical steps of some allowed order, in that order.
   claim if result.is_pass { includes(:critical_steps, trainee.work, steps) }
 
+  // Whoever has no mistakes did every step of some allowed order, and nothing unknown.
+  claim if result.mistakes.is_empty() {
+    includes(:all_steps, trainee.work, steps) and not trainee.actions.has(none)
+  }
+
   mark(trainee.account(), pass_mark)
 }
 
@@ -89,6 +94,15 @@ pub fn mark(account: Account, pass_mark: Percent) -> Result {
   claim result.score.adds_up(steps_taken_in(account.entries), result.mistakes)
 
   // No amount of other work hides a mistake.
+  claim result.mistakes.is_empty() == account.is_flawless()
+  claim every step in steps_skipped_in(account.entries) + account.unfinished {
+    blames(result.mistakes, step)
+  }
+
+  claim every entry in account.entries {
+    if entry is :stray(step, _) { blames(result.mistakes, step) }
+  }
+
   claim (result.score.percent() == 100) == result.mistakes.is_empty()
 
   // Rounding never moves an attempt across the pass mark.

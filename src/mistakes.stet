@@ -25,11 +25,61 @@ pub fn Fault.step(self) -> Step? {
 // The skips that no stray accounts for yet: for each step, where it was due, in order.
 type Skips = Map<Step, List<Size>>
 
-pub fn mistakes_in(account: Account) -> List<Mistake> {
-  claim if account.is_flawless() { result.is_empty() }
+pub spec fn blames(mistakes: [Mistake], step: Step) -> Bool {
+  any mistake in mistakes { mistake.fault.step() == step }
+}
 
-  var mistakes = List<Mistake>(), skips = skips_in(account), done = Set<Step>()
+spec fn reports(mistakes: [Mistake], entry: Entry) -> Bool {
+  match entry {
+    :stray(step, _) => blames(mistakes, step)
+    :unknown(name) => any mistake in mistakes { mistake.fault == :unknown(name) }
+    :taken(_, _) | :ignored(_) => true
+  }
+}
+
+pub fn mistakes_in(account: Account) -> List<Mistake> {
+  claim result.is_empty() == account.is_flawless()
+
+  // Nothing that went wrong is left out.
+  claim every entry in account.entries { reports(result, entry) }
+  claim every at in 0..=account.entries.size {
+    every step in account.skipped_before(at) { blames(result, step) }
+  }
+
+  var skips = skips_in(account)
+  strays = strays_in(account, edit skips)
+  missed = missed_in(account, edit skips)
+  all = missed + strays + neglected_in(account)
+  prove every entry in account.entries { reports(all, entry) }
+  prove every at in 0..=account.entries.size {
+    every step in account.skipped_before(at) { blames(all, step) }
+  }
+
+  prove if all.is_empty() { account.skipped_before(account.entries.size).is_empty() }
+  prove if all.is_empty() {
+    every at, entry in account.entries {
+      account.skipped_before(at).is_empty() and entry is :taken(_, []) | :ignored(_)
+    }
+  }
+
+  all.sorted_by(mistake => mistake.at)
+}
+
+// The strays and unknown actions. Each stray takes the skip that it stands for.
+fn strays_in(account: Account, edit skips: Skips) -> List<Mistake> {
+  claim if account.is_flawless() { result.is_empty() }
+  claim every entry in account.entries { reports(result, entry) }
+  claim every step: Step {
+    blames(result, step) or skips.get(step) == (old skips).get(step)
+  }
+
+  var mistakes = List<Mistake>(), done = Set<Step>()
   for at, entry in account.entries {
+    invariant every earlier in account.entries[..at] { reports(mistakes, earlier) }
+    invariant every step: Step {
+      blames(mistakes, step) or skips.get(step) == (old skips).get(step)
+    }
+
     match entry {
       :taken(:step(step), _) => done.add(step)
       :taken(:event(_), _) | :ignored(_) => {}
@@ -41,9 +91,41 @@ pub fn mistakes_in(account: Account) -> List<Mistake> {
     }
   }
 
+  mistakes
+}
+
+// The step's first skip in `skips` is a real one, at `from` or later.
+spec fn is_waiting(account: Account, skips: Skips, step: Step, from: Int) -> Bool {
+  skips.get(step) is some(places)
+    and places.first() is some(at)
+    and from <= at <= account.entries.size
+    and account.skipped_before(at).has(step)
+}
+
+// The skips that are left.
+fn missed_in(account: Account, edit skips: Skips) -> List<Mistake> {
+  claim if account.is_flawless() { result.is_empty() }
+  claim every step: Step {
+    if is_waiting(account, old skips, step, 0) { blames(result, step) }
+  }
+
   var missed = List<Mistake>()
-  for at in 0..=account.entries.size {
-    for step in account.skipped_before(at) {
+  for at in 0..account.entries.size + 1 {
+    invariant every step: Step {
+      if is_waiting(account, old skips, step, 0) {
+        blames(missed, step) or is_waiting(account, skips, step, at)
+      }
+    }
+
+    skipped = account.skipped_before(at)
+    for done, step in skipped {
+      invariant every each: Step {
+        if is_waiting(account, old skips, each, 0) {
+          blames(missed, each)
+            or is_waiting(account, skips, each, if skipped[..done].has(each) { at + 1 } else { at })
+        }
+      }
+
       if edit skips.get(step) is some(places) and places.first() == at {
         _ = places.remove(0)
         missed.push(Mistake { at, fault: :missed(step) })
@@ -51,7 +133,7 @@ pub fn mistakes_in(account: Account) -> List<Mistake> {
     }
   }
 
-  (missed + mistakes + neglected_in(account)).sorted_by(mistake => mistake.at)
+  missed
 }
 
 // A critical step that the stray at `at` called for, and that hasn't come up since.
@@ -112,9 +194,34 @@ fn mark_overdue(edit debts: Map<Step, Debt>, work: Term, event: Event) {
 }
 
 fn skips_in(account: Account) -> Skips {
+  claim every at in 0..=account.entries.size {
+    every step in account.skipped_before(at) { is_waiting(account, result, step, 0) }
+  }
+
   var skips = Skips()
-  for at in 0..=account.entries.size {
-    for step in account.skipped_before(at) { skips.get_or_insert(step, []).push(at) }
+  for at in 0..account.entries.size + 1 {
+    invariant every step: Step {
+      if skips.has(step) { is_waiting(account, skips, step, 0) }
+    }
+
+    invariant every earlier in 0..at {
+      every step in account.skipped_before(earlier) { skips.has(step) }
+    }
+
+    skipped = account.skipped_before(at)
+    for done, step in skipped {
+      invariant every each: Step {
+        if skips.has(each) { is_waiting(account, skips, each, 0) }
+      }
+
+      invariant every earlier in 0..at {
+        every each in account.skipped_before(earlier) { skips.has(each) }
+      }
+
+      invariant every each in skipped[..done] { skips.has(each) }
+
+      skips.get_or_insert(step, []).push(at)
+    }
   }
 
   skips
@@ -122,6 +229,8 @@ fn skips_in(account: Account) -> Skips {
 
 // Removes the step's skip that the stray at `at` stands for, and returns where it was.
 fn take_skip(edit skips: Skips, entries: [Entry], at: Size, step: Step, place: Term) -> Size? {
+  claim every other: Step { other == step or skips.get(other) == (old skips).get(other) }
+
   edit places = try skips.get(step)
   if places.is_empty() { return none }
 
@@ -140,6 +249,8 @@ fn is_nearer_ahead(step: Step, place: Term, behind: [Entry], ahead: [Entry]) -> 
 }
 
 fn stray_fault(step: Step, at: Size, place: Term, due_at: Size?, was_done: Bool) -> Fault {
+  claim result.step() == step
+
   if due_at is some(due) and due <= at { return :late(step, due) }
   if due_at is none and was_done { return :extra(step) }
 
