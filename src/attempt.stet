@@ -58,6 +58,11 @@ pub spec fn Account.is_flawless(self) -> Bool {
 }
 
 pub fn steps_taken_in(entries: [Entry]) -> List<Step> {
+  claim every step: Step {
+    result.has(step)
+      == any entry in entries { entry is :taken(action, _) and action == :step(step) }
+  }
+
   entries.filter_map(entry => if entry is :taken(:step(step), _) { some(step) } else { none })
 }
 

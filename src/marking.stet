@@ -4,9 +4,10 @@ part proofs/marks
 
 import ./attempt { Account, Attempt, steps_in, steps_skipped_in, steps_taken_in }
 import ./mistakes { Fault, Mistake, blames, mistakes_in }
-import ./orders { includes }
+import ./orders { Lens, includes, needs }
 import ./procedure { Percent }
-import ./term { Step }
+import ./proofs/needed
+import ./term { Action, Step }
 
 // What each action that the procedure doesn't name is worth on the sheet.
 const unknown_action_marks = 1
@@ -68,7 +69,18 @@ pub fn assess(trainee: Attempt, pass_mark: Percent) -> Result {
 
   // An allowed order gets full marks, and passes.
   claim if trainee.is_allowed_order() {
-    result.mistakes.is_empty() and result.score.lost == 0 and result.is_pass
+    result.mistakes.is_empty()
+      and result.score.earned == marks_of(steps)
+      and result.score.lost == 0
+      and result.is_pass
+  }
+
+  // However often a step is done, it earns its marks once at most.
+  claim result.score.earned <= marks_of(steps)
+
+  // Whoever never does a critical step that the procedure needs fails, whatever events come.
+  claim every step: Step {
+    if step.is_critical and needs(trainee.work, step) and not steps.has(step) { not result.is_pass }
   }
 
   // Whoever passes did all the critical steps of some allowed order, in that order.
@@ -79,7 +91,20 @@ pub fn assess(trainee: Attempt, pass_mark: Percent) -> Result {
     includes(:all_steps, trainee.work, steps) and not trainee.actions.has(none)
   }
 
-  mark(trainee.account(), pass_mark)
+  account = trainee.account()
+  marked = mark(account, pass_mark)
+  proof {
+    earnings_of_actions(account, trainee.actions, marked.mistakes)
+    skips_of(account)
+    prove if marked.is_pass { includes(:critical_steps, trainee.work, steps) }
+    prove every step: Step {
+      if marked.is_pass and step.is_critical and needs(trainee.work, step) { steps.has(step) }
+    } by {
+      needed.needed_is_done(:critical_steps, trainee.work, step, steps)
+    }
+  }
+
+  marked
 }
 
 pub fn mark(account: Account, pass_mark: Percent) -> Result {

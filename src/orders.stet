@@ -95,6 +95,20 @@ pub spec fn is_within(order: [Step], steps: [Step]) -> Bool {
   (order[0] == steps[0] and is_within(order[1..], steps[1..])) or is_within(order, steps[1..])
 }
 
+// There's no way round the step: it isn't optional, and no alternative is without it.
+pub spec fn needs(work: Term, step: Step) -> Bool {
+  match work {
+    :done => false
+    :step(due) => due == step
+    :one_of(parts) => every part in parts.value { needs(part, step) }
+    :in_order(parts) | :any_order(parts) | :interleave(parts) => any part in parts.value {
+      needs(part, step)
+    }
+    :repeat(body, rounds) => rounds.least > 0 and needs(body.value, step)
+    :during(block) => needs(block.rest, step) and needs(block.plan.work, step)
+  }
+}
+
 // This only shows that the definitions above end.
 pub spec fn weight(work: Term) -> Int {
   claim result > 0

@@ -56,3 +56,27 @@ proof fn fewer_names(fewer: [Text], more: [Text]) {
     fewer_names(fewer.filter(name => name != last), more.filter(name => name != last))
   }
 }
+
+proof fn earnings_of_actions(account: Account, actions: [Action?], found: [Mistake]) {
+  require account.entries.map(entry => entry.action()) == actions
+
+  spec taken = steps_taken_in(account.entries)
+  spec earning = taken.filter(step => not faulted_steps(found).has(step))
+  claim marks_of(earning) <= marks_of(steps_in(actions))
+  claim if account.is_flawless() and found.is_empty() {
+    marks_of(earning) == marks_of(steps_in(actions))
+  }
+
+  prove every step in taken { steps_in(actions).has(step) }
+  fewer_marks(earning, steps_in(actions))
+  if account.is_flawless() and found.is_empty() {
+    prove every step in steps_in(actions) { taken.has(step) }
+    fewer_marks(steps_in(actions), earning)
+  }
+}
+
+proof fn skips_of(account: Account) {
+  spec skipped = steps_skipped_in(account.entries) + account.unfinished
+  claim skips_critical(account) or Lens.critical_steps.overlooks(skipped)
+  claim if account.is_flawless() { Lens.all_steps.overlooks(skipped) }
+}
