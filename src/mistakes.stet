@@ -244,8 +244,10 @@ fn take_skip(edit skips: Skips, entries: [Entry], at: Size, step: Step, place: T
 // Whether a stray is nearer to a skip ahead of it than to one behind it, given the entries between.
 // This doesn't count actions, or repeating easy work could turn a premature step into a late one.
 fn is_nearer_ahead(step: Step, place: Term, behind: [Entry], ahead: [Entry]) -> Bool {
-  not steps_taken_in(ahead).has(step)
-    and steps_in_front(place, step).size + 1 < Set.of(steps_taken_in(behind)).size
+  jumped = steps_in_front(place, step).size
+  jumped > 0
+    and not steps_taken_in(ahead).has(step)
+    and jumped + 1 < Set.of(steps_taken_in(behind)).size
 }
 
 fn stray_fault(step: Step, at: Size, place: Term, due_at: Size?, was_done: Bool) -> Fault {

@@ -79,6 +79,11 @@ test "a stray accounts for only one of the rounds that lack it" {
     == ["4: a due at 1", "11: missed a"]
 }
 
+test "a late step doesn't stand for a redo that a later event calls for" {
+  expect mistakes_of(`during { a b c d e } on alarm then redo { a }`, "b c d a alarm e")
+    == ["3: a due at 0", "5: missed a"]
+}
+
 test "a part of an `any order` has to be finished before another begins" {
   parts = `{ in order { a b c } in order { d e } }`
   expect mistakes_of("interleave {parts}", "a b d e c") == []
