@@ -146,3 +146,24 @@ test "a critical response that's never given fails, whatever else goes wrong" (s
     }
   }
 }
+
+test "repeating easy work neither raises the score nor turns a fail into a pass" (seed: u64) {
+  var rng = random.new(seed)
+  job = draw_job(edit rng)
+  written = procedure_of("interleave \{ {source_of(job)} repeat 1 or more \{ e } }")
+  for _ in 0..2 {
+    correct = draw_attempt(edit rng, job)
+    slipped = with_slip(edit rng, correct)
+    var actions: List<Text> = ["e"] + with_slip(edit rng, slipped)
+    before = result_of(written, actions)
+
+    // Work between an event and its optional response would be a new mistake, so none goes there.
+    until = actions.find_where(name => event_model.events.has(name)) else actions.size
+    actions.push("e")
+    for _ in 0..3 { actions.insert(rng.between(1, until), "e") }
+
+    after = result_of(written, actions)
+    expect holds(after.score.percent() <= before.score.percent(), job, actions)
+    expect holds(before.is_pass or not after.is_pass, job, actions)
+  }
+}
