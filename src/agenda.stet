@@ -1,7 +1,5 @@
 // All that's left to do in one reading: the work, and the responses that come before it. An event
 // that interrupts nothing has no block to hold its response, so that waits here as optional work.
-part proofs/moves
-
 import ./obligations
 import ./orders { Lens, Order }
 import ./proofs/rewriting { is_sound }
@@ -152,7 +150,6 @@ pub fn Agenda.moves_out(self, event: Event) -> List<Move> {
   var moves = List<Move>()
   for step in @work.next_steps() {
     for work in @work.after(:step(step)) {
-      proof rewriting.sound_unchanged(work, :event(event), [])
       proof rewriting.sound_forgetting(@work, step, work, :event(event), work)
       move = @keeping_responses(Way { skipped: [step], rest: work })
       proof rewriting.sound_skipping_more(@work, :event(event), [step], move.skipped, work)
@@ -199,13 +196,9 @@ pub fn Agenda.moves_to(self, action: Action) -> List<Move> {
 
   var skipped = List<Step>()
   var moves = @moves_in_responses(action, edit skipped)
-  prove every move in moves { move.is_sound_from(self, action) } by {
-    rewriting.sound_unchanged(@work, action, move.skipped)
-  }
 
   ways = @work.ways_to(action)
   for at, way in ways {
-    invariant are_sound(moves, self, action)
     invariant not @responses.is_empty() or every earlier in ways[..at] {
       any move in moves {
         move.skipped == earlier.skipped and move.rest == Agenda { work: earlier.rest }
@@ -217,13 +210,11 @@ pub fn Agenda.moves_to(self, action: Action) -> List<Move> {
     if action is :event(event) and not @responses.is_empty() {
       move = @keeping_responses(way)
       rest = move.rest.suspended(event)
-      proof rewriting.sound_skipping_more(@work, action, way.skipped, move.skipped, way.rest)
       proof rewriting.sound_after_event(@work, event, move.skipped, way.rest, rest.work)
       moves.push(Move { ..move, rest })
     }
   }
 
-  proof complete_moves(self, action, ways, moves)
   moves
 }
 

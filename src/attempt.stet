@@ -109,11 +109,11 @@ pub spec fn Attempt.is_allowed_order(self) -> Bool {
 pub fn Attempt.new(work: Term) -> Attempt {
   claim result.work == work and result.actions.is_empty()
 
-  first = Reading { rest: Agenda.new(work) }
-  proof first_reading(work, first)
-  prove every later: Order { steps_in([]) + later.steps == later.steps }
-  prove keep_all_open([first], work, [])
-  Attempt { work, redoable: Set.of(work.redoable()), readings: [first] }
+  Attempt {
+    work,
+    redoable: Set.of(work.redoable()),
+    readings: [Reading { rest: Agenda.new(work) }],
+  }
 }
 
 pub fn Attempt.do_named(edit self, written: Procedure, name: Str) {
@@ -141,19 +141,9 @@ fn Attempt.after_step(self, step: Step) -> List<Reading> {
   claim every reading in @readings { reading.stays_open(step, result) }
 
   var next = List<Reading>()
-  for at, reading in @readings {
-    invariant all_account_for(next, @work, @actions + [action])
-    invariant every earlier in @readings[..at] { earlier.stays_open(step, next) }
-
+  for reading in @readings {
     readings = reading.after_step(step, @redoable)
-    proof {
-      next_readings(@work, @actions, reading, action, readings)
-      open_among_others(reading, step, readings, next + readings)
-      prove every earlier in @readings[..at] { earlier.stays_open(step, next + readings) } by {
-        open_among_others(earlier, step, next, next + readings)
-      }
-    }
-
+    proof next_readings(@work, @actions, reading, action, readings)
     next.append(readings)
   }
 
@@ -172,8 +162,8 @@ fn Reading.after_step(self, step: Step, redoable: Set<Step>) -> List<Reading> {
   next
 }
 
-// How the leading readings see an event. `demands` has the critical steps that it calls for, for
-// each way that it interrupts one of them.
+// How the leading readings see an event. They have the `fewest` lapses, and `demands` has the
+// critical steps that the event calls for, for each way that it interrupts one of them.
 data Outlook { event: Event, response: Term, fewest: Int, demands: List<Set<Step>> }
 
 fn Attempt.after_event(self, event: Event) -> List<Reading> {
@@ -191,8 +181,6 @@ fn Attempt.after_event(self, event: Event) -> List<Reading> {
 
   var next = List<Reading>()
   for reading in @readings {
-    invariant all_account_for(next, @work, @actions + [action])
-
     // A reading that has fallen behind would otherwise pile up offers, and never merge again.
     readings = if reading.lapses > fewest and not reading.is_nearly_right() {
       Reading { ..reading, rest: reading.rest.declining(event) }.after_event(outlook)
@@ -248,8 +236,6 @@ fn Attempt.after_unknown(self, name: Str) -> List<Reading> {
 
   var next = List<Reading>()
   for reading in @readings {
-    invariant all_account_for(next, @work, @actions + [none])
-
     var noted = reading
     noted.record(:unknown(name))
     proof next_reading(@work, @actions, reading, none, noted)
@@ -313,12 +299,7 @@ pub fn Attempt.account(self) -> Account {
 
   unfinished = best.unfinished()
   proof last_reading(@work, @actions, best, unfinished)
-  proof if @is_allowed_order() {
-    prove steps_in(@actions) + [] == steps_in(@actions)
-    use_open(@readings, @work, @actions, [])
-    prove best.cost.mistakes == 0 and unfinished.is_empty()
-    flawless_reading(@work, @actions, best)
-  }
+  proof if @is_allowed_order() { use_open(@readings, @work, @actions, []) }
 
   Account { work: @work, entries: best.entries(), unfinished }
 }

@@ -74,7 +74,6 @@ pub fn During.ways_to(self, action: Action) -> List<Way> {
   inner = @ways_in_work(action)
   spec first = ways.size
   for at, way in inner {
-    invariant are_sound(term_of(self), action, ways) and ways.size == first + at
     invariant action is :event(_)
       or not @responses.is_empty()
       or every i in 0..at { is_uninterrupted(self, inner[i], ways[first + i]) }
@@ -82,7 +81,6 @@ pub fn During.ways_to(self, action: Action) -> List<Way> {
     ways.push(@way_through(action, way))
   }
 
-  proof blocks.complete_in_work(self, action, inner, ways)
   ways
 }
 
@@ -92,7 +90,7 @@ fn During.way_through(self, action: Action, way: Way) -> Way {
   claim is_sound(term_of(self), action, result.skipped, result.rest)
   claim action is :event(_) or not @responses.is_empty() or is_uninterrupted(self, way, result)
 
-  outer = if action is :event(_) and way.skipped.is_empty() {
+  if action is :event(_) and way.skipped.is_empty() {
     // An inner block is still under way while this one is suspended.
     Way { rest: During { ..self, rest: way.rest }.as_term() }
   } else {
@@ -100,10 +98,6 @@ fn During.way_through(self, action: Action, way: Way) -> Way {
     skipped = @unanswered().shortest_finish() + way.skipped
     Way { skipped, rest: @advanced(passed, way.rest).as_term() }
   }
-
-  proof rewriting.sound_skipping_more(@rest, action, way.skipped, outer.skipped, way.rest)
-  proof blocks.sound_in_work(self, action, outer.skipped, way.rest, outer.rest)
-  outer
 }
 
 // A way past a choice skips just one of its alternatives, but here it can matter which, since that
@@ -118,14 +112,9 @@ fn During.ways_in_work(self, action: Action) -> List<Way> {
   for step in @rest.next_steps() {
     invariant are_sound(@rest, action, ways) and direct.is_prefix_of(ways)
 
-    for way in @rest.ways_forgetting(step, action) {
-      invariant are_sound(@rest, action, ways) and direct.is_prefix_of(ways)
-
-      ways.push_unique(way)
-    }
+    for way in @rest.ways_forgetting(step, action) { ways.push_unique(way) }
   }
 
-  proof rewriting.complete_with_more(@rest, action, direct, ways)
   ways
 }
 
@@ -137,12 +126,11 @@ fn During.ways_in_responses(self, action: Action) -> List<Way> {
     invariant are_sound(term_of(self), action, ways)
 
     for way in response.rest.ways_to(action) {
-      invariant are_sound(term_of(self), action, ways)
-
       responses = [Response { ..response, rest: way.rest }] + @responses[at + 1..]
-      rest = During { ..self, responses }.as_term()
-      proof blocks.sound_in_work(self, action, skipped + way.skipped, @rest, rest)
-      ways.push(Way { skipped: skipped + way.skipped, rest })
+      ways.push(Way {
+        skipped: skipped + way.skipped,
+        rest: During { ..self, responses }.as_term(),
+      })
     }
 
     skipped.append(response.rest.shortest_finish())
@@ -157,11 +145,7 @@ fn During.ways_to_interrupt(self, interruption: Interruption) -> List<Way> {
 
   var ways = List<Way>()
   if @is_begun {
-    next = @interrupted(interruption)
-    spec left = next.rest
-    rest = next.as_term()
-    proof blocks.sound_in_work(self, action, [], left, rest)
-    ways.push(Way { rest })
+    ways.push(Way { rest: @interrupted(interruption).as_term() })
   }
 
   if not @unanswered().can_end() { return ways }
@@ -169,8 +153,6 @@ fn During.ways_to_interrupt(self, interruption: Interruption) -> List<Way> {
   // The trainee may have forgotten a step just before the event. That can't wait to be noticed
   // later, since it decides whether the block had begun, and what has to be redone.
   for step in @rest.next_steps() {
-    invariant are_sound(term_of(self), action, ways)
-
     for between in @rest.after(:step(step)) {
       invariant are_sound(term_of(self), action, ways)
 
@@ -180,7 +162,6 @@ fn During.ways_to_interrupt(self, interruption: Interruption) -> List<Way> {
       spec left = next.rest
       rest = next.as_term()
       proof {
-        rewriting.sound_unchanged(between, action, [])
         rewriting.sound_forgetting(@rest, step, between, action, between)
         blocks.sound_in_work(self, action, [step], left, rest)
       }
@@ -226,10 +207,7 @@ pub fn During.lifting_response(self, event: Event, edit lifted: Term) -> Term {
     lifted = next.responses.remove(at).rest
   }
 
-  spec left = next.rest
-  rest = next.as_term()
-  proof blocks.sound_in_work(self, :event(event), [], left, rest)
-  rest
+  next.as_term()
 }
 
 fn During.as_term(take self) -> Term {

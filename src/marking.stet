@@ -96,7 +96,6 @@ pub fn assess(trainee: Attempt, pass_mark: Percent) -> Result {
   proof {
     earnings_of_actions(account, trainee.actions, marked.mistakes)
     skips_of(account)
-    prove if marked.is_pass { includes(:critical_steps, trainee.work, steps) }
     prove every step: Step {
       if marked.is_pass and step.is_critical and needs(trainee.work, step) { steps.has(step) }
     } by {

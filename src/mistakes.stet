@@ -50,16 +50,8 @@ pub fn mistakes_in(account: Account) -> List<Mistake> {
   strays = strays_in(account, edit skips)
   missed = missed_in(account, edit skips)
   all = missed + strays + neglected_in(account)
-  prove every entry in account.entries { reports(all, entry) }
   prove every at in 0..=account.entries.size {
     every step in account.skipped_before(at) { blames(all, step) }
-  }
-
-  prove if all.is_empty() { account.skipped_before(account.entries.size).is_empty() }
-  prove if all.is_empty() {
-    every at, entry in account.entries {
-      account.skipped_before(at).is_empty() and entry is :taken(_, []) | :ignored(_)
-    }
   }
 
   all.sorted_by(mistake => mistake.at)
@@ -75,11 +67,6 @@ fn strays_in(account: Account, edit skips: Skips) -> List<Mistake> {
 
   var mistakes = List<Mistake>(), done = Set<Step>()
   for at, entry in account.entries {
-    invariant every earlier in account.entries[..at] { reports(mistakes, earlier) }
-    invariant every step: Step {
-      blames(mistakes, step) or skips.get(step) == (old skips).get(step)
-    }
-
     match entry {
       :taken(:step(step), _) => done.add(step)
       :taken(:event(_), _) | :ignored(_) => {}

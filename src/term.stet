@@ -3,9 +3,7 @@
 import ./during { During }
 import ./orders { Lens, allows }
 import ./proofs/grouping { is_group }
-import ./proofs/rewriting {
-  are_placed, are_sound, block_of, finishes, is_complete, is_placed, is_sound,
-}
+import ./proofs/rewriting { are_placed, are_sound, block_of, finishes, is_complete, is_sound }
 
 pub type Marks = Int where 1 <= it <= 1000
 
@@ -163,12 +161,7 @@ fn lifting_from_parts(kind: Kind, parts: [Term], event: Event, edit lifted: Term
   claim is_sound(block_of(kind, parts), :event(event), [], result)
 
   var left = List<Term>()
-  for at, part in parts {
-    invariant left.size == at
-      and every i in 0..at { is_sound(parts[i], :event(event), [], left[i]) }
-
-    left.push(part.lifting_response(event, edit lifted))
-  }
+  for part in parts { left.push(part.lifting_response(event, edit lifted)) }
 
   spec changed = left
   rest = group(kind, left)
@@ -248,8 +241,6 @@ pub fn Term.ways_forgetting(self, step: Step, action: Action) -> List<Way> {
     invariant are_sound(self, action, ways)
 
     for rest in between.after(action) {
-      invariant are_sound(self, action, ways)
-
       proof rewriting.sound_forgetting(self, step, between, action, rest)
       ways.push(Way { skipped: [step], rest })
     }
@@ -266,11 +257,7 @@ pub fn Term.ways_to(self, action: Action) -> List<Way> {
 
   match self {
     :done => []
-    :step(due) => {
-      ways: List<Way> = if action == :step(due) { [Way { rest: :done }] } else { [] }
-      proof rewriting.ways_to_step(due, action, ways)
-      ways
-    }
+    :step(due) => if action == :step(due) { [Way { rest: :done }] } else { [] }
     :one_of(parts) => ways_in_choice(parts, action)
     :in_order(parts) => ways_in_parts(:in_order, parts.value, action)
     :any_order(parts) => ways_in_parts(:any_order, parts.value, action)
@@ -284,23 +271,8 @@ fn ways_in_choice(parts: Parts, action: Action) -> List<Way> {
   claim are_sound(:one_of(parts), action, result) and is_complete(:one_of(parts), action, result)
 
   var ways = List<Way>()
-  for at, part in parts.value {
-    invariant are_sound(:one_of(parts), action, ways)
-    invariant every earlier in parts.value[..at] { is_complete(earlier, action, ways) }
+  for part in parts.value { ways.append(part.ways_to(action)) }
 
-    inner = part.ways_to(action)
-    proof {
-      rewriting.sound_in_choice(parts, at, action, inner)
-      rewriting.complete_with_more(part, action, inner, ways + inner)
-      prove every earlier in parts.value[..at] { is_complete(earlier, action, ways + inner) } by {
-        rewriting.complete_with_more(earlier, action, ways, ways + inner)
-      }
-    }
-
-    ways.append(inner)
-  }
-
-  proof rewriting.complete_in_choice(parts, action, ways)
   ways
 }
 
@@ -314,9 +286,6 @@ fn ways_in_parts(kind: Kind, parts: [Term], action: Action) -> List<Way> {
     invariant 0 <= passed <= at
       and finishes(skipped, parts[..passed])
       and (passed == 0 or kind is :in_order)
-    invariant are_sound(whole, action, ways) and inners.size == at
-    invariant every i in 0..at { is_complete(parts[i], action, inners[i]) }
-    invariant every i in 0..at { are_placed(kind, parts, i, inners[i], ways) }
 
     inner = part.ways_to(action)
     spec inners = inners + [inner]
@@ -328,12 +297,7 @@ fn ways_in_parts(kind: Kind, parts: [Term], action: Action) -> List<Way> {
       passed = at
     }
 
-    prove finishes(skipped, rewriting.in_front(kind, parts, at))
-    spec before = ways
     add_ways_through(kind, parts, at, action, skipped, inner, edit ways)
-    prove every i in 0..at { are_placed(kind, parts, i, inners[i], ways) } by {
-      rewriting.placed_with_more(kind, parts, i, inners[i], before, ways)
-    }
   }
 
   proof rewriting.complete_in_block(kind, parts, inners, action, ways)
@@ -356,13 +320,7 @@ fn add_ways_through(
   claim are_sound(block_of(kind, parts), action, ways)
   claim (old ways).is_prefix_of(ways) and are_placed(kind, parts, at, inner, ways)
 
-  for done, way in inner {
-    invariant are_sound(block_of(kind, parts), action, ways)
-    invariant (old ways).is_prefix_of(ways) and ways.size == (old ways).size + done
-    invariant every i in 0..done {
-      is_placed(kind, parts, at, inner[i], ways[(old ways).size + i])
-    }
-
+  for way in inner {
     rest = rewritten(kind, parts, at, way.rest)
     proof rewriting.sound_in_block(kind, parts, at, action, skipped, way, rest)
     ways.push(Way { skipped: skipped + way.skipped, rest })
@@ -382,16 +340,9 @@ fn rewritten(kind: Kind, parts: [Term], at: Size, inner: Term) -> Term {
     return rest
   }
 
-  left = if kind is :in_order {
-    [inner] + parts[at + 1..]
-  } else {
-    parts[..at] + [inner] + parts[at + 1..]
-  }
+  if kind is :in_order { return in_order([inner] + parts[at + 1..]) }
 
-  spec all_left = left
-  rest = group(kind, left)
-  proof rewriting.rewrite_in_place(kind, parts, at, inner, all_left, rest)
-  rest
+  interleave(parts[..at] + [inner] + parts[at + 1..])
 }
 
 fn ways_in_rounds(body: Frozen<Term>, rounds: Rounds, action: Action) -> List<Way> {
@@ -403,7 +354,6 @@ fn ways_in_rounds(body: Frozen<Term>, rounds: Rounds, action: Action) -> List<Wa
   var ways = List<Way>()
   for at, way in inner {
     invariant ways.size == at and are_sound(:repeat(body, rounds), action, ways)
-    invariant every i in 0..at { rewriting.is_in_round(inner[i], later, ways[i]) }
 
     outer = Way { skipped: way.skipped, rest: in_order([way.rest, later]) }
     proof rewriting.sound_in_rounds(body, rounds, later, action, way, outer)
@@ -448,8 +398,6 @@ fn Term.add_shortest_finish(self, edit steps: List<Step>) {
           }
         }
 
-        invariant if round.is_empty() { steps == old steps }
-
         steps.extend(round)
       }
     }
@@ -466,17 +414,7 @@ fn add_shortest_finishes(parts: [Term], edit steps: List<Step>) {
 
   claim if every part in parts { allows(:exact, part, []) } { steps == old steps }
 
-  for at, part in parts {
-    invariant every lens: Lens {
-      if lens.overlooks(steps) {
-        lens.overlooks(old steps) and every earlier in parts[..at] { allows(lens, earlier, []) }
-      }
-    }
-
-    invariant if every earlier in parts[..at] { allows(:exact, earlier, []) } { steps == old steps }
-
-    part.add_shortest_finish(edit steps)
-  }
+  for part in parts { part.add_shortest_finish(edit steps) }
 }
 
 fn shortest_alternative(parts: [Term]) -> List<Step> {

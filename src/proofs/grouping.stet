@@ -18,17 +18,10 @@ proof fn mix_is_listed(order: [Step], mine: [Step], others: [Step]) {
   claim mixes(order).has(Split { mine, others })
 
   if order.is_empty() { return }
-  later = mixes(order[1..])
   if mine.size > 0 and mine[0] == order[0] and is_mix(order[1..], mine[1..], others) {
     mix_is_listed(order[1..], mine[1..], others)
-    if later.find(Split { mine: mine[1..], others }) is some(at) {
-      prove mixes(order)[at] == Split { mine, others }
-    }
   } else {
     mix_is_listed(order[1..], mine, others[1..])
-    if later.find(Split { mine, others: others[1..] }) is some(at) {
-      prove mixes(order)[later.size + at] == Split { mine, others }
-    }
   }
 }
 
@@ -61,8 +54,6 @@ pub proof fn join(lens: Lens, kind: Kind, parts: [Term], order: [Step], share: S
   } else {
     prove splits(kind, order)[share.mine.size] == Split { mine: share.mine, others: share.others }
   }
-
-  prove splits(kind, order).has(Split { mine: share.mine, others: share.others })
 }
 
 proof fn witness(lens: Lens, kind: Kind, parts: [Term], order: [Step], share: Share) {
@@ -88,18 +79,9 @@ pub proof fn split(lens: Lens, kind: Kind, parts: [Term], order: [Step]) {
   }
 }
 
-proof fn mix_with_nothing(order: [Step], steps: [Step]) {
-  claim is_mix(order, [], steps) == (order == steps)
-  claim is_mix(order, steps, []) == (order == steps)
-
-  if order.size > 0 and steps.size > 0 { mix_with_nothing(order[1..], steps[1..]) }
-}
-
 pub proof fn divide_with_nothing(kind: Kind, order: [Step], steps: [Step]) {
   claim divides(kind, order, [], steps) == (order == steps)
   claim divides(kind, order, steps, []) == (order == steps)
-
-  mix_with_nothing(order, steps)
 }
 
 pub proof fn can_all_end(lens: Lens, kind: Kind, parts: [Term]) {
@@ -114,22 +96,17 @@ pub proof fn can_all_end(lens: Lens, kind: Kind, parts: [Term]) {
         every part in parts { allows(lens, part, []) }
       }
     } by {
-      prove share.mine.is_empty() and share.others.is_empty()
       can_all_end(lens, kind, parts.without(share.first))
     }
   }
 
-  if every part in parts { allows(lens, part, []) } {
-    can_all_end(lens, kind, parts.without(0))
-    join(lens, kind, parts, [], Share { first: 0, mine: [], others: [] })
-  }
+  if every part in parts { allows(lens, part, []) } { can_all_end(lens, kind, parts.without(0)) }
 }
 
 pub proof fn only_part(lens: Lens, kind: Kind, parts: [Term], order: [Step]) {
   require parts.size == 1
   claim allows_all(lens, kind, parts, order) == allows(lens, parts[0], order)
 
-  divide_with_nothing(kind, order, order)
   if allows(lens, parts[0], order) {
     join(lens, kind, parts, order, Share { first: 0, mine: order, others: [] })
   }
@@ -150,7 +127,6 @@ pub proof fn add_idle_part(lens: Lens, kind: Kind, parts: [Term], at: Int, order
   claim allows_all(lens, kind, parts, order)
 
   if at == 0 or kind is :any_order {
-    divide_with_nothing(kind, order, order)
     join(lens, kind, parts, order, Share { first: at, mine: [], others: order })
     return
   }
@@ -161,7 +137,6 @@ pub proof fn add_idle_part(lens: Lens, kind: Kind, parts: [Term], at: Int, order
       allows_all(lens, kind, parts, order)
     }
   } by {
-    prove parts.without(at).without(0) == parts.without(0).without(at - 1)
     add_idle_part(lens, kind, parts.without(0), at - 1, share.others)
     join(lens, kind, parts, order, share)
   }
@@ -183,7 +158,6 @@ proof fn drop_done_part(lens: Lens, kind: Kind, parts: [Term], at: Int, order: [
     } else {
       later_at = if share.first < at { at - 1 } else { at }
       first = if share.first < at { share.first } else { share.first - 1 }
-      prove parts.without(share.first).without(later_at) == parts.without(at).without(first)
       drop_done_part(lens, kind, parts.without(share.first), later_at, share.others)
       join(lens, kind, parts.without(at), order, Share { ..share, first })
     }
@@ -203,8 +177,6 @@ proof fn drop_done_parts(lens: Lens, kind: Kind, parts: [Term], order: [Step]) {
     if allows_all(lens, kind, parts.without(at), order) {
       add_idle_part(lens, kind, parts, at, order)
     }
-  } else {
-    prove unfinished(parts) == parts
   }
 }
 

@@ -15,7 +15,6 @@ proof fn fewer_marks(fewer: [Step], more: [Step]) {
 
   if fewer.last() is some(last) {
     marks_without(fewer, last)
-    marks_without(more, last)
     fewer_marks(fewer.filter(step => step != last), more.filter(step => step != last))
   }
 }
@@ -52,7 +51,6 @@ proof fn fewer_names(fewer: [Text], more: [Text]) {
 
   if fewer.last() is some(last) {
     names_without(fewer, last)
-    names_without(more, last)
     fewer_names(fewer.filter(name => name != last), more.filter(name => name != last))
   }
 }
@@ -67,12 +65,8 @@ proof fn earnings_of_actions(account: Account, actions: [Action?], found: [Mista
     marks_of(earning) == marks_of(steps_in(actions))
   }
 
-  prove every step in taken { steps_in(actions).has(step) }
   fewer_marks(earning, steps_in(actions))
-  if account.is_flawless() and found.is_empty() {
-    prove every step in steps_in(actions) { taken.has(step) }
-    fewer_marks(steps_in(actions), earning)
-  }
+  if account.is_flawless() and found.is_empty() { fewer_marks(steps_in(actions), earning) }
 }
 
 proof fn skips_of(account: Account) {

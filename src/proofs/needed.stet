@@ -1,8 +1,6 @@
 // A step that the work can't do without is in every order that it allows.
-import ../orders {
-  Lens, Order, allows, allows_all, allows_rounds, includes, is_within, needs, weight,
-}
-import ../term { Kind, Rounds, Step, Term }
+import ../orders { Lens, Order, allows, allows_all, includes, is_within, needs, weight }
+import ../term { Kind, Step, Term }
 import ./grouping { Share, is_mix, is_share, split }
 
 proof fn mix_has(order: [Step], mine: [Step], others: [Step], step: Step) {
@@ -24,14 +22,6 @@ spec fn always_has(lens: Lens, work: Term, step: Step) -> Bool {
   }
 }
 
-proof fn order_has(lens: Lens, work: Term, step: Step, steps: [Step]) {
-  require always_has(lens, work, step), allows(lens, work, steps)
-  claim steps.has(step)
-
-  unfold always_has(lens, work, step)
-  prove allows(lens, work, Order { steps }.steps)
-}
-
 proof fn block_has(lens: Lens, kind: Kind, parts: [Term], at: Int, step: Step, order: [Step]) {
   require 0 <= at < parts.size,
     always_has(lens, parts[at], step),
@@ -43,25 +33,12 @@ proof fn block_has(lens: Lens, kind: Kind, parts: [Term], at: Int, step: Step, o
   prove every share: Share {
     if is_share(lens, kind, parts, order, share) { order.has(step) }
   } by {
-    if share.first == at {
-      order_has(lens, parts[at], step, share.mine)
-    } else {
+    if share.first != at {
       later_at = if at < share.first { at } else { at - 1 }
       block_has(lens, kind, parts.without(share.first), later_at, step, share.others)
     }
 
     if kind is :interleave { mix_has(order, share.mine, share.others, step) }
-  }
-}
-
-proof fn rounds_have(lens: Lens, body: Term, rounds: Rounds, step: Step, order: [Step]) {
-  require rounds.least > 0, always_has(lens, body, step), allows_rounds(lens, body, rounds, order)
-  claim order.has(step)
-
-  prove every cut in 0..=order.size {
-    if allows(lens, body, order[..cut]) { order.has(step) }
-  } by {
-    order_has(lens, body, step, order[..cut])
   }
 }
 
@@ -78,7 +55,6 @@ proof fn needed_is_always_there(lens: Lens, work: Term, step: Step) {
         if allows(lens, part, order.steps) { order.steps.has(step) }
       } by {
         needed_is_always_there(lens, part, step)
-        order_has(lens, part, step, order.steps)
       }
     }
 
@@ -99,15 +75,11 @@ proof fn needed_is_always_there(lens: Lens, work: Term, step: Step) {
       }
     }
 
-    if work is :repeat(body, rounds) {
-      needed_is_always_there(lens, body.value, step)
-      rounds_have(lens, body.value, rounds, step, order.steps)
-    }
+    if work is :repeat(body, rounds) { needed_is_always_there(lens, body.value, step) }
 
     if work is :during(block) {
       inner = if allows(lens, block.rest, order.steps) { block.rest } else { block.plan.work }
       needed_is_always_there(lens, inner, step)
-      order_has(lens, inner, step, order.steps)
     }
   }
 }
@@ -132,7 +104,6 @@ pub proof fn needed_is_done(lens: Lens, work: Term, step: Step, steps: [Step]) {
   prove every order: Order {
     if allows(lens, work, order.steps) and is_within(order.steps, steps) { steps.has(step) }
   } by {
-    order_has(lens, work, step, order.steps)
     within_has(order.steps, steps, step)
   }
 }

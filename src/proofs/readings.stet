@@ -31,9 +31,6 @@ proof fn use_covers(
 ) {
   require covers(work, done, skipped, rest), lens.overlooks(skipped), includes(lens, rest, steps)
   claim includes(lens, work, done + steps)
-
-  unfold covers(work, done, skipped, rest)
-  prove includes(lens, rest, Order { steps }.steps)
 }
 
 proof fn found_order(lens: Lens, work: Term, order: Order, steps: [Step]) {
@@ -53,28 +50,6 @@ proof fn includes_before(
     lens.overlooks(skipped),
     includes(lens, after, later)
   claim includes(lens, before, steps_in([some(action)]) + later)
-
-  steps = steps_in([some(action)]) + later
-  prove every order: Order {
-    if orders.allows(lens, after, order.steps) and orders.is_within(order.steps, later) {
-      includes(lens, before, steps)
-    }
-  } by {
-    rewriting.use_sound(before, action, skipped, after, lens, order.steps)
-    prove if action is :step(step) {
-      steps[0] == step and steps[1..] == later
-    } else {
-      steps == later
-    }
-
-    if orders.allows(lens, before, order.steps) {
-      found_order(lens, before, order, steps)
-    } else {
-      longer = rewriting.head_of(lens, action) + order.steps
-      prove longer[1..] == order.steps
-      found_order(lens, before, Order { steps: longer }, steps)
-    }
-  }
 }
 
 proof fn covers_one_more(
@@ -97,10 +72,7 @@ proof fn covers_one_more(
       }
     }
   } by {
-    prove lens.overlooks(skipped) and lens.overlooks(passed)
     includes_before(lens, rest, action, passed, after, later.steps)
-    use_covers(work, done, skipped, rest, lens, head + later.steps)
-    prove done + head + later.steps == done + (head + later.steps)
   }
 }
 
@@ -117,14 +89,6 @@ spec fn Reading.accounts_for(self, work: Term, actions: [Action?]) -> Bool {
 
 spec fn all_account_for(readings: [Reading], work: Term, actions: [Action?]) -> Bool {
   every reading in readings { reading.accounts_for(work, actions) }
-}
-
-proof fn first_reading(work: Term, reading: Reading) {
-  require reading.trail.value is :start, reading.cost == Cost {}, reading.rest.work == work
-  claim reading.accounts_for(work, [])
-
-  prove every later: Order { steps_in([]) + later.steps == later.steps }
-  prove covers(work, steps_in([]), [], work)
 }
 
 // The reading is the one `before` it, with one more entry for the action.
@@ -151,15 +115,10 @@ proof fn next_reading(
   claim after.accounts_for(work, actions + [action])
 
   unfold before.accounts_for(work, actions)
-  unfold after.accounts_for(work, actions + [action])
   if after.trail.value is :entry(entry, _) {
     entries = entries_in(before.trail.value)
     skipped = steps_skipped_in([entry])
-    prove entries_in(after.trail.value) == entries + [entry]
-    prove steps_skipped_in(entries + [entry]) == steps_skipped_in(entries) + skipped
-    prove steps_in(actions + [action]) == steps_in(actions) + steps_in([action])
     if action is some(known) {
-      rewriting.sound_unchanged(before.rest.work, known, skipped)
       covers_one_more(
         work,
         steps_in(actions),
@@ -169,9 +128,6 @@ proof fn next_reading(
         skipped,
         after.rest.work,
       )
-    } else {
-      prove steps_in(actions + [action]) == steps_in(actions)
-      prove steps_skipped_in(entries + [entry]) == steps_skipped_in(entries)
     }
   }
 }
@@ -232,9 +188,6 @@ proof fn use_open(readings: [Reading], work: Term, actions: [Action?], steps: [S
   require keep_all_open(readings, work, actions), are_all_steps(actions)
   require orders.allows(:exact, work, steps_in(actions) + steps)
   claim has_open(readings, steps)
-
-  unfold keep_all_open(readings, work, actions)
-  prove orders.allows(:exact, work, steps_in(actions) + Order { steps }.steps)
 }
 
 // If the reading has no mistakes, each order that it allows with this step first is still open.
@@ -254,14 +207,6 @@ spec fn keeps_flawless(readings: [Reading], others: [Reading]) -> Bool {
   }
 }
 
-proof fn open_among_others(reading: Reading, step: Step, next: [Reading], others: [Reading]) {
-  require reading.stays_open(step, next), keeps_flawless(next, others)
-  claim reading.stays_open(step, others)
-
-  unfold reading.stays_open(step, next)
-  unfold reading.stays_open(step, others)
-}
-
 proof fn open_after_step(
   readings: [Reading],
   work: Term,
@@ -276,26 +221,9 @@ proof fn open_after_step(
 
   more = actions + [some(Action.step(step))]
   if not are_all_steps(more) { return }
-  prove are_all_steps(actions) and steps_in(more) == steps_in(actions) + [step]
   prove every later: Order {
     if orders.allows(:exact, work, steps_in(more) + later.steps) { has_open(kept, later.steps) }
   } by {
-    prove steps_in(more) + later.steps == steps_in(actions) + ([step] + later.steps)
     use_open(readings, work, actions, [step] + later.steps)
-    prove every reading in readings {
-      if reading.cost.mistakes == 0 and reading.rest.allows([step] + later.steps) {
-        has_open(next, later.steps)
-      }
-    } by {
-      unfold reading.stays_open(step, next)
-    }
   }
-}
-
-proof fn flawless_reading(work: Term, actions: [Action?], reading: Reading) {
-  require reading.accounts_for(work, actions), reading.cost.mistakes == 0, are_all_steps(actions)
-  claim every entry in entries_in(reading.trail.value) { entry is :taken(_, []) }
-
-  unfold reading.accounts_for(work, actions)
-  prove every at, entry in entries_in(reading.trail.value) { entry.action() == actions[at] }
 }

@@ -2,8 +2,8 @@
 import ../orders { Lens, Order, allows, allows_all, allows_rounds, one_fewer }
 import ../term { Action, Event, Kind, Parts, Rounds, Step, Term, Way }
 import ./grouping {
-  Share, add_idle_part, can_all_end, divide_with_nothing, divides, group_allows, is_group, is_share,
-  join, only_part, split,
+  Share, add_idle_part, can_all_end, divides, group_allows, is_group, is_share, join, only_part,
+  split,
 }
 
 // What the action adds to an order.
@@ -57,29 +57,9 @@ pub spec fn finishes(steps: [Step], parts: [Term]) -> Bool {
   }) and (steps.is_empty() or any part in parts { not allows(:exact, part, []) })
 }
 
-pub proof fn use_sound(
-  before: Term,
-  action: Action,
-  skipped: [Step],
-  after: Term,
-  lens: Lens,
-  steps: [Step],
-) {
-  require is_sound(before, action, skipped, after),
-    lens.overlooks(skipped),
-    allows(lens, after, steps)
-  claim allows(lens, before, steps) or allows(lens, before, head_of(lens, action) + steps)
-
-  unfold is_sound(before, action, skipped, after)
-  prove allows(lens, after, Order { steps }.steps)
-}
-
 pub proof fn use_complete(before: Term, step: Step, ways: [Way], steps: [Step]) {
   require is_complete(before, :step(step), ways), allows(:exact, before, [step] + steps)
   claim opens(ways, steps)
-
-  unfold is_complete(before, :step(step), ways)
-  prove allows(:exact, before, [step] + Order { steps }.steps)
 }
 
 pub spec fn block_of(kind: Kind, parts: [Term]) -> Term {
@@ -103,22 +83,12 @@ pub proof fn pair_allows(lens: Lens, work: Term, first: Term, second: Term, orde
   pair: [Term] = [first, second]
   group_allows(lens, work, :in_order, pair, order)
   if allows(lens, work, order) {
-    split(lens, :in_order, pair, order)
     prove every share: Share {
       if is_share(lens, :in_order, pair, order, share) { one_then(lens, first, second, order) }
     } by {
       only_part(lens, :in_order, pair.without(0), share.others)
       prove order[..share.mine.size] == share.mine and order[share.mine.size..] == share.others
     }
-  }
-
-  prove every cut in 0..=order.size {
-    if allows(lens, first, order[..cut]) and allows(lens, second, order[cut..]) {
-      allows(lens, work, order)
-    }
-  } by {
-    only_part(lens, :in_order, pair.without(0), order[cut..])
-    join(lens, :in_order, pair, order, Share { first: 0, mine: order[..cut], others: order[cut..] })
   }
 }
 
@@ -148,50 +118,6 @@ pub spec fn is_rewritten(kind: Kind, parts: [Term], at: Int, inner: Term, rest: 
     every order: Order {
       allows(lens, rest, order.steps) == goes_on(lens, kind, parts, at, inner, order.steps)
     }
-  }
-}
-
-proof fn use_rewritten(
-  kind: Kind,
-  parts: [Term],
-  at: Int,
-  inner: Term,
-  rest: Term,
-  lens: Lens,
-  steps: [Step],
-) {
-  require is_rewritten(kind, parts, at, inner, rest)
-  claim allows(lens, rest, steps) == goes_on(lens, kind, parts, at, inner, steps)
-
-  unfold is_rewritten(kind, parts, at, inner, rest)
-  prove allows(lens, rest, Order { steps }.steps)
-    == goes_on(lens, kind, parts, at, inner, Order { steps }.steps)
-}
-
-pub proof fn rewrite_in_place(
-  kind: Kind,
-  parts: [Term],
-  at: Int,
-  inner: Term,
-  left: [Term],
-  rest: Term,
-) {
-  require 0 <= at < parts.size, kind is not :any_order, is_group(rest, kind, left)
-  require left
-    == if kind is :in_order {
-      [inner] + parts[at + 1..]
-    } else {
-      parts[..at] + [inner] + parts[at + 1..]
-    }
-
-  claim is_rewritten(kind, parts, at, inner, rest)
-
-  prove every lens: Lens {
-    every order: Order {
-      allows(lens, rest, order.steps) == goes_on(lens, kind, parts, at, inner, order.steps)
-    }
-  } by {
-    group_allows(lens, rest, kind, left, order.steps)
   }
 }
 
@@ -266,7 +192,6 @@ proof fn sound_for_order(
       }
     } by {
       share = Share { first: at, mine: order[..cut], others: order[cut..] }
-      use_sound(parts[at], action, way.skipped, way.rest, lens, share.mine)
       if allows(lens, parts[at], share.mine) {
         join(lens, kind, parts, order, share)
       } else {
@@ -278,13 +203,9 @@ proof fn sound_for_order(
   }
 
   if kind is :in_order and at > 0 {
-    prove parts.without(0)[at..] == parts[at + 1..]
     sound_for_order(lens, kind, parts.without(0), at - 1, action, way, order)
-    prove allows(lens, in_front(kind, parts, at)[0], [])
     if allows_all(lens, kind, parts.without(0), order) {
       add_idle_part(lens, kind, parts, 0, order)
-    } else {
-      add_idle_part(lens, kind, parts, 0, head + order)
     }
 
     return
@@ -296,8 +217,6 @@ proof fn sound_for_order(
     if is_share(lens, kind, left, order, share) { holds }
   } by {
     if at == 0 {
-      prove left.without(0) == parts.without(0)
-      use_sound(parts[at], action, way.skipped, way.rest, lens, share.mine)
       if allows(lens, parts[at], share.mine) {
         join(lens, kind, parts, order, share)
       } else {
@@ -305,7 +224,6 @@ proof fn sound_for_order(
       }
     } else {
       later = parts.without(0)
-      prove left.without(0) == later[..at - 1] + [way.rest] + later[at..]
       sound_for_order(lens, kind, later, at - 1, action, way, share.others)
       if allows_all(lens, kind, later, share.others) {
         join(lens, kind, parts, order, share)
@@ -346,8 +264,6 @@ pub proof fn sound_in_block(
       }
     }
   } by {
-    prove lens.overlooks(skipped) and lens.overlooks(way.skipped)
-    use_rewritten(kind, parts, at, way.rest, rest, lens, order.steps)
     sound_for_order(lens, kind, parts, at, action, way, order.steps)
   }
 }
@@ -472,7 +388,6 @@ proof fn complete_for_order(
         and divides(kind, order, share.mine[1..], share.others) {
       mine = share.mine[1..]
       prove share.mine == [step] + mine
-      use_complete(parts[share.first], step, inner[share.first], mine)
       prove every way in inner[share.first] {
         if way.skipped.is_empty() and allows(:exact, way.rest, mine) {
           has_open(kind, parts, inner, order)
@@ -481,11 +396,7 @@ proof fn complete_for_order(
         open_first(kind, parts, inner, order, Share { ..share, mine }, way)
       }
     } else {
-      prove ([step] + order)[1..] == order
-      prove share.mine.is_empty() or kind is :interleave
-      prove share.others.size > 0 and share.others[0] == step
       others = share.others[1..]
-      prove share.others == [step] + others and divides(kind, order, share.mine, others)
       complete_for_order(kind, parts.without(share.first), inner.without(share.first), step, others)
       prove every place: Place {
         if is_open(kind, parts.without(share.first), inner.without(share.first), others, place) {
@@ -524,67 +435,6 @@ pub proof fn complete_in_block(
       if allows(:exact, block_of(kind, parts), [step] + order.steps) { opens(ways, order.steps) }
     } by {
       complete_for_order(kind, parts, inner, step, order.steps)
-      prove every place: Place {
-        if is_open(kind, parts, inner, order.steps, place) { opens(ways, order.steps) }
-      } by {
-        prove are_placed(kind, parts, place.at, inner[place.at], ways)
-        prove every outer in ways {
-          if is_placed(kind, parts, place.at, place.way, outer) { opens(ways, order.steps) }
-        } by {
-          use_rewritten(kind, parts, place.at, place.way.rest, outer.rest, :exact, order.steps)
-        }
-      }
-    }
-  }
-}
-
-pub proof fn ways_to_step(due: Step, action: Action, ways: [Way]) {
-  require if action == :step(due) { ways == [Way { rest: :done }] } else { ways.is_empty() }
-  claim are_sound(:step(due), action, ways) and is_complete(:step(due), action, ways)
-}
-
-pub proof fn sound_in_choice(parts: Parts, at: Int, action: Action, ways: [Way]) {
-  require 0 <= at < parts.value.size, are_sound(parts.value[at], action, ways)
-  claim are_sound(:one_of(parts), action, ways)
-
-  prove every way in ways {
-    every lens: Lens {
-      every order: Order {
-        if lens.overlooks(way.skipped) and allows(lens, way.rest, order.steps) {
-          allows(lens, :one_of(parts), order.steps)
-            or allows(lens, :one_of(parts), head_of(lens, action) + order.steps)
-        }
-      }
-    }
-  } by {
-    use_sound(parts.value[at], action, way.skipped, way.rest, lens, order.steps)
-  }
-}
-
-pub proof fn complete_with_more(before: Term, action: Action, ways: [Way], more: [Way]) {
-  require is_complete(before, action, ways), every way in ways { more.has(way) }
-  claim is_complete(before, action, more)
-
-  if action is :step(step) {
-    prove every order: Order {
-      if allows(:exact, before, [step] + order.steps) { opens(more, order.steps) }
-    } by {
-      use_complete(before, step, ways, order.steps)
-    }
-  }
-}
-
-pub proof fn complete_in_choice(parts: Parts, action: Action, ways: [Way]) {
-  require every part in parts.value { is_complete(part, action, ways) }
-  claim is_complete(:one_of(parts), action, ways)
-
-  if action is :step(step) {
-    prove every order: Order {
-      every part in parts.value {
-        if allows(:exact, part, [step] + order.steps) { opens(ways, order.steps) }
-      }
-    } by {
-      use_complete(part, step, ways, order.steps)
     }
   }
 }
@@ -596,11 +446,6 @@ pub spec fn is_repeat(work: Term, body: Term, rounds: Rounds) -> Bool {
   } else {
     work is :repeat(kept, kept_rounds) and kept.value == body and kept_rounds == rounds
   }
-}
-
-proof fn repeat_allows(lens: Lens, work: Term, body: Term, rounds: Rounds, order: [Step]) {
-  require is_repeat(work, body, rounds)
-  claim allows(lens, work, order) == allows_rounds(lens, body, rounds, order)
 }
 
 // A round that may be left out can be added.
@@ -664,8 +509,6 @@ pub proof fn sound_in_rounds(
           or allows_rounds(lens, body.value, rounds, head + steps)
       }
     } by {
-      repeat_allows(lens, later, body.value, one_fewer(rounds), steps[cut..])
-      use_sound(body.value, action, inner.skipped, inner.rest, lens, steps[..cut])
       round = if allows(lens, body.value, steps[..cut]) {
         steps[..cut]
       } else {
@@ -673,7 +516,6 @@ pub proof fn sound_in_rounds(
       }
 
       add_round(lens, body.value, rounds, round, steps[cut..])
-      prove round + steps[cut..] == steps or round + steps[cut..] == head + steps
     }
   }
 }
@@ -706,7 +548,6 @@ pub proof fn complete_in_rounds(
       } by {
         prove whole[..cut] == [step] + steps[..cut - 1] and whole[cut..] == steps[cut - 1..]
         use_complete(body.value, step, inner, steps[..cut - 1])
-        repeat_allows(:exact, later, body.value, one_fewer(rounds), steps[cut - 1..])
         prove every at, way in inner {
           if allows(:exact, way.rest, steps[..cut - 1]) { allows(:exact, ways[at].rest, steps) }
         } by {
@@ -715,10 +556,6 @@ pub proof fn complete_in_rounds(
       }
     }
   }
-}
-
-pub proof fn sound_unchanged(work: Term, action: Action, skipped: [Step]) {
-  claim is_sound(work, action, skipped, work)
 }
 
 pub proof fn sound_skipping_more(
@@ -730,17 +567,6 @@ pub proof fn sound_skipping_more(
 ) {
   require is_sound(before, action, skipped, after), every step in skipped { more.has(step) }
   claim is_sound(before, action, more, after)
-
-  prove every lens: Lens {
-    every order: Order {
-      if lens.overlooks(more) and allows(lens, after, order.steps) {
-        allows(lens, before, order.steps)
-          or allows(lens, before, head_of(lens, action) + order.steps)
-      }
-    }
-  } by {
-    use_sound(before, action, skipped, after, lens, order.steps)
-  }
 }
 
 // Skipping a step is like doing it.
@@ -753,26 +579,6 @@ pub proof fn sound_forgetting(
 ) {
   require is_sound(before, :step(step), [], between), is_sound(between, action, [], after)
   claim is_sound(before, action, [step], after)
-
-  prove every lens: Lens {
-    every order: Order {
-      if lens.overlooks([step]) and allows(lens, after, order.steps) {
-        allows(lens, before, order.steps)
-          or allows(lens, before, head_of(lens, action) + order.steps)
-      }
-    }
-  } by {
-    prove head_of(lens, :step(step)).is_empty()
-    use_sound(between, action, [], after, lens, order.steps)
-    steps = if allows(lens, between, order.steps) {
-      order.steps
-    } else {
-      head_of(lens, action) + order.steps
-    }
-
-    use_sound(before, :step(step), [], between, lens, steps)
-    prove head_of(lens, :step(step)) + steps == steps
-  }
 }
 
 pub proof fn group_can_end(work: Term, kind: Kind, parts: [Term]) {
@@ -796,18 +602,6 @@ pub proof fn block_can_end(work: Term, parts: Parts) {
   }
 }
 
-pub proof fn placed_with_more(
-  kind: Kind,
-  parts: [Term],
-  at: Int,
-  inner: [Way],
-  ways: [Way],
-  more: [Way],
-) {
-  require are_placed(kind, parts, at, inner, ways), ways.is_prefix_of(more)
-  claim are_placed(kind, parts, at, inner, more)
-}
-
 pub proof fn sound_after_event(
   before: Term,
   event: Event,
@@ -818,18 +612,6 @@ pub proof fn sound_after_event(
   require is_sound(before, :event(event), skipped, between),
     is_sound(between, :event(event), [], after)
   claim is_sound(before, :event(event), skipped, after)
-
-  prove every lens: Lens {
-    every order: Order {
-      if lens.overlooks(skipped) and allows(lens, after, order.steps) {
-        allows(lens, before, order.steps)
-      }
-    }
-  } by {
-    prove head_of(lens, :event(event)) + order.steps == order.steps
-    use_sound(between, :event(event), [], after, lens, order.steps)
-    use_sound(before, :event(event), skipped, between, lens, order.steps)
-  }
 }
 
 proof fn each_for_order(
@@ -850,8 +632,6 @@ proof fn each_for_order(
   prove every share: Share {
     if is_share(lens, kind, changed, order, share) { allows_all(lens, kind, parts, order) }
   } by {
-    prove head_of(lens, :event(event)) + share.mine == share.mine
-    use_sound(parts[share.first], :event(event), [], changed[share.first], lens, share.mine)
     each_for_order(
       lens,
       kind,
