@@ -39,7 +39,7 @@
 - Each different unknown action adds one lost mark. An attempt in which nothing was due scores 100%.
 - If a forgotten step would have ended a block, an event then still needs its response, and ignoring
   it is a mistake of its own. A trainee who answers it and moves on has missed only that step, and
-  needs no redo or restart. But with any second step missed or out of turn, the block counts as
+  needs no redo or restart. But with a second mistake on any step, the block counts as
   interrupted. `follow` advises as if it was.
 - If the actions so far put an event inside a block, its critical response is due, even if calling
   some of those actions mistakes would give a shorter report. Only one forgotten step can undo that.
