@@ -160,19 +160,21 @@ pub fn Agenda.moves_out(self, event: Event) -> List<Move> {
   moves
 }
 
-// Beginning one part of an `any order` puts off the others. These moves suppose instead that one of
-// the `redoable` steps was forgotten before it, since that decides what has to be redone.
-pub fn Agenda.moves_forgetting(self, redoable: Set<Step>, action: Action) -> List<Move> {
+// A forgotten part of an `any order` is usually noticed after the others. But its place can decide
+// what an event interrupts or has redone, so these moves put one of the `openers` before the
+// action.
+pub fn Agenda.moves_forgetting(self, openers: Set<Step>, action: Action) -> List<Move> {
   claim are_sound(result, self, action)
 
   var moves = List<Move>()
-  if redoable.is_empty() or @responses.any(each => not each.rest.can_end()) { return moves }
+  if openers.is_empty() or @responses.any(each => not each.rest.can_end()) { return moves }
 
-  for rest in @work.after(action) {
-    for step in @work.next_steps().intersection(redoable).difference(rest.next_steps()) {
-      if rest.ways_to(:step(step)).is_empty() { continue }
-
-      for way in @work.ways_forgetting(step, action) {
+  rests = @work.after(action)
+  for step in @work.next_steps().intersection(openers) {
+    // If the step could as well have come next, this can wait.
+    swapped = rests.flat_map(rest => rest.after(:step(step)))
+    for way in @work.ways_forgetting(step, action) {
+      if not swapped.has(way.rest) {
         moves.push(Move { skipped: way.skipped, rest: Agenda.new(way.rest) })
       }
     }

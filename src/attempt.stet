@@ -70,7 +70,7 @@ pub fn steps_taken_in(entries: [Entry]) -> List<Step> {
 type Cost {
   mistakes: Int = 0,  // This counts skipped steps and strays.
   strays: Int = 0,
-  is_lenient: Bool = false,  // It has a forgotten step put an event outside the leaders' block.
+  is_lenient: Bool = false,  // It has a forgotten step change what an event calls for.
   skipped_critical: Int = 0,
   oddness: Int = 0,
   skipped_marks: Int = 0,
@@ -95,7 +95,7 @@ pub type Attempt {
   pub readonly work: Term,
   // All that the trainee has done, with none for each name that the procedure lacks.
   pub readonly actions: ProofOnly<List<Action?>> = proof_only([]),
-  redoable: Set<Step>,
+  openers: Set<Step>,
   readings: List<Reading>,
 }
   claim all_account_for(@readings, @work, @actions)
@@ -111,7 +111,7 @@ pub fn Attempt.new(work: Term) -> Attempt {
 
   Attempt {
     work,
-    redoable: Set.of(work.redoable()),
+    openers: Set.of(work.part_openers()),
     readings: [Reading { rest: Agenda.new(work) }],
   }
 }
@@ -142,7 +142,7 @@ fn Attempt.after_step(self, step: Step) -> List<Reading> {
 
   var next = List<Reading>()
   for reading in @readings {
-    readings = reading.after_step(step, @redoable)
+    readings = reading.after_step(step, @openers)
     proof next_readings(@work, @actions, reading, action, readings)
     next.append(readings)
   }
@@ -150,15 +150,21 @@ fn Attempt.after_step(self, step: Step) -> List<Reading> {
   next
 }
 
-fn Reading.after_step(self, step: Step, redoable: Set<Step>) -> List<Reading> {
+fn Reading.after_step(self, step: Step, openers: Set<Step>) -> List<Reading> {
   claim every next in result { next.follows(self, :step(step)) }
   claim @stays_open(step, result)
 
-  var moves = @rest.moves_to(:step(step))
-  if @cost.mistakes == 0 { moves.append(@rest.moves_forgetting(redoable, :step(step))) }
-
+  moves = @rest.moves_to(:step(step))
   var next = moves.map(move => @taking(:step(step), move))
   next.push(@setting_aside(step, moves))
+  if @cost.mistakes > 0 { return next }
+
+  for move in @rest.moves_forgetting(openers, :step(step)) {
+    var taken = @taking(:step(step), move)
+    taken.cost.is_lenient = true
+    next.push(taken)
+  }
+
   next
 }
 

@@ -140,6 +140,14 @@ test "a forgotten part of an `any order` may be redone" {
   expect reading_of(work, "b alarm a C d") == "-a b alarm a C d"
 }
 
+test "a forgotten part of an `any order` may have come before one that's open-ended" {
+  last = `during { a any order { repeat 1 to 2 { b } c } } on alarm { h } then restart`
+  expect reading_of(last, "a c alarm h") == "a -b c alarm h"
+
+  redone = `during { any order { a repeat 1 to 2 { b } } c } on alarm then redo { a }`
+  expect reading_of(redone, "b alarm a b c") == "-a b alarm a b c"
+}
+
 test "one step forgotten in a response that begins anew is one mistake" {
   work = `during { a b } on alarm { h I j } during { c d } on alarm { I k }`
   expect reading_of(work, "alarm h alarm k a b c d") == "(alarm) h (alarm) -I k a b c d"

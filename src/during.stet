@@ -39,8 +39,6 @@ pub fn new(work: Term, take interruptions: List<Interruption>) -> Term {
 
 pub fn During.interruptions(self) -> [Interruption] { @plan.interruptions }
 
-pub fn During.redoable(self) -> List<Step> { @plan.redoable + @plan.work.redoable() }
-
 // What's left to do if nothing else interrupts.
 pub fn During.uninterrupted(self) -> Term {
   claim every lens: Lens {

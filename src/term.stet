@@ -123,14 +123,17 @@ fn Term.responses_to(self, event: Event) -> List<Term> {
   }
 }
 
-// The steps that an interruption could have the trainee redo.
-pub fn Term.redoable(self) -> List<Step> {
+// The steps that begin a part of an `any order` inside a `during`, unless all its parts are steps.
+pub fn Term.part_openers(self, is_in_block: Bool = false) -> List<Step> {
   match self {
     :done | :step(_) => []
-    :in_order(parts) | :one_of(parts) | :any_order(parts) | :interleave(parts) =>
-      parts.flat_map(part => part.redoable())
-    :repeat(body, _) => body.redoable()
-    :during(block) => block.redoable()
+    :in_order(parts) | :one_of(parts) | :any_order(parts) | :interleave(parts) => {
+      inner = parts.flat_map(part => part.part_openers(is_in_block))
+      has_own = is_in_block and self is :any_order(_) and parts.any(part => part is not :step(_))
+      if has_own { inner + @next_steps().keys() } else { inner }
+    }
+    :repeat(body, _) => body.part_openers(is_in_block)
+    :during(block) => block.rest.part_openers(true)
   }
 }
 
