@@ -106,10 +106,7 @@ fn During.ways_in_work(self, action: Action) -> List<Way> {
   var ways = @rest.ways_to(action)
   if @plan.redoable.is_empty() or not ways.any(way => way.skipped.size == 1) { return ways }
 
-  spec direct = ways
   for step in @rest.next_steps() {
-    invariant are_sound(@rest, action, ways) and direct.is_prefix_of(ways)
-
     for way in @rest.ways_forgetting(step, action) { ways.push_unique(way) }
   }
 

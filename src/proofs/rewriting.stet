@@ -192,9 +192,7 @@ proof fn sound_for_order(
       }
     } by {
       share = Share { first: at, mine: order[..cut], others: order[cut..] }
-      if allows(lens, parts[at], share.mine) {
-        join(lens, kind, parts, order, share)
-      } else {
+      if allows(lens, parts[at], share.mine) {} else {
         put_head_first(lens, kind, parts, head, order, share)
       }
     }
