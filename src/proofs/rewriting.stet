@@ -192,7 +192,7 @@ proof fn sound_for_order(
       }
     } by {
       share = Share { first: at, mine: order[..cut], others: order[cut..] }
-      if allows(lens, parts[at], share.mine) {} else {
+      if not allows(lens, parts[at], share.mine) {
         put_head_first(lens, kind, parts, head, order, share)
       }
     }
