@@ -215,6 +215,20 @@ test "an ignored event isn't handed to a block with an easier response" {
   expect not result_of("x {work}", "a c alarm d").is_pass
 }
 
+test "a choice of critical steps is owed by whoever begins its job" {
+  expect not result_of(`x optional { g h one of { I J } } y`, "x g y").is_pass
+}
+
+test "a choice of critical steps is owed by whoever ignores its event" {
+  work = `during { a optional { b } } on alarm during { c d } on alarm { h one of { I J } k }`
+  expect not result_of(work, "a c alarm d").is_pass
+}
+
+test "a choice of critical steps is made by a response that begins anew" {
+  work = `during { a b } on alarm { h one of { I J } } during { c d } on alarm { k J }`
+  expect result_of(work, "alarm h alarm k J a b c d").mistakes == []
+}
+
 const haul_truck: Str = embed "../examples/haul-truck.procedure"
 const alex: Str = embed "../examples/alex.actions"
 const sam: Str = embed "../examples/sam.actions"
