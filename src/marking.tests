@@ -229,6 +229,57 @@ test "a choice of critical steps is made by a response that begins anew" {
   expect result_of(work, "alarm h alarm k J a b c d").mistakes == []
 }
 
+// Whether the steps include the critical ones of some way to do the job, where b and c are
+// critical.
+fn is_safe(job: model.Shape, done: [Letter]) -> Bool { model.can_do_with(job, done + [:a]) }
+
+fn passes(work: Str, actions: Str) -> Bool {
+  result_of(model.with_critical(work), model.with_critical(actions)).is_pass
+}
+
+test "whoever begins a job passes only with the critical steps of some way to do it" (
+  recipe: Recipe,
+) {
+  job = model.shape_of(recipe)
+  for work in [
+    "x optional \{ g h i j {model.source_of(job)} } y",
+    "x one of \{ y in order \{ g h i j {model.source_of(job)} } }",
+  ] {
+    for actions in ["x g y", "x y g"] { expect passes(work, actions) == is_safe(job, []) }
+
+    for done in model.all_orders(2) {
+      if passes(work, "x g {model.actions_of(done)} y") { expect is_safe(job, done) }
+    }
+  }
+}
+
+test "whoever is interrupted passes only with the critical steps of some way to respond" (
+  recipe: Recipe,
+) {
+  shape = model.shape_of(recipe)
+  for response in [shape, :block(:one_of, [shape, :letter(:c)])] {
+    for other in ["k", "b", `one of { b c }`] {
+      first = "during \{ p optional \{ q } } on alarm \{ {other} }"
+      work = "{first} during \{ r s } on alarm \{ h i j {model.source_of(response)} }"
+      for done in model.all_orders(1) {
+        if passes(work, "p r alarm {model.actions_of(done)} s") { expect is_safe(response, done) }
+      }
+    }
+  }
+}
+
+test "a response that begins anew excuses an earlier one by any of its ways" (recipe: Recipe) {
+  response = model.shape_of(recipe)
+  first = "during \{ p q } on alarm \{ h {model.source_of(response)} }"
+  for order in model.all_orders(3).filter(order => model.allows(response, order)) {
+    answer = "k {model.actions_of(order)}"
+    expect passes(
+      "{first} during \{ r s } on alarm \{ {answer} }",
+      "alarm h alarm {answer} p q r s",
+    )
+  }
+}
+
 const haul_truck: Str = embed "../examples/haul-truck.procedure"
 const alex: Str = embed "../examples/alex.actions"
 const sam: Str = embed "../examples/sam.actions"

@@ -111,6 +111,21 @@ pub fn source_of(shape: Shape) -> Text {
 
 pub fn actions_of(order: [Letter]) -> Text { order.map(letter => letter.name).join(" ") }
 
+// The work or the actions, with b and c made critical.
+pub fn with_critical(text: Str) -> Text {
+  text.words().map(word => if word is "b" | "c" { word.upper_ascii() } else { copy word }).join(" ")
+}
+
+// Whether some allowed order has no steps but these.
+pub fn can_do_with(shape: Shape, letters: [Letter]) -> Bool {
+  match shape {
+    :letter(letter) => letters.has(letter)
+    :block(:one_of, parts) => parts.any(part => can_do_with(part, letters))
+    :block(_, parts) => parts.all(part => can_do_with(part, letters))
+    :repeat(times, body) => times.least == 0 or can_do_with(body, letters)
+  }
+}
+
 // The fewest steps to add to `from` or remove from it to get `to`.
 pub fn distance(from: [Letter], to: [Letter]) -> Int {
   if from.is_empty() or to.is_empty() { return from.size + to.size }
