@@ -24,7 +24,8 @@
 - The attempt fails if a critical step isn't done in its turn, even if it's done at another time, or
   if a premature step jumps over it.
 - One stray step commits a trainee to its job. A step from optional work, or from an alternative that
-  wasn't otherwise taken, fails the attempt if that work's critical steps aren't done.
+  wasn't otherwise taken, fails the attempt if that work's critical steps aren't done. Where there's
+  a choice of them, any alternative will do.
 - That includes a step from an optional response, however long after its event. Answering a later
   event doesn't make up for it.
 - Between readings with equally few mistakes, an omission is preferred to an extra step, then fewer
@@ -47,8 +48,8 @@
   block's. If it's the same event, its response begins anew.
 - A restart doesn't excuse an unfinished response, even an inner block's.
 - An event that interrupts nothing may be answered once for each time that it came, the latest first.
-  Beginning its response anew excuses the rest of an earlier one, unless that holds a critical step
-  that the new one lacks.
+  Beginning its response anew excuses the rest of an earlier one, unless that needs a critical step
+  that the new one can do without.
 - In an `interleave`, an event suspends only the part that holds its `during`.
 - A procedure is refused if two blocks could be under way for one event, or if a response or a
   `redo` holds a `during`.

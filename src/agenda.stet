@@ -1,5 +1,6 @@
 // All that's left to do in one reading: the work, and the responses that come before it. An event
 // that interrupts nothing has no block to hold its response, so that waits here as optional work.
+import ./need { Need }
 import ./obligations
 import ./orders { Lens, Order }
 import ./proofs/rewriting { is_sound }
@@ -126,12 +127,12 @@ pub fn Agenda.is_interrupted_by(self, event: Event) -> Bool {
 }
 
 // For each way that the event would interrupt the work, the critical steps that it would call for.
-pub fn Agenda.demands_of(self, event: Event) -> List<Set<Step>> {
+pub fn Agenda.demands_of(self, event: Event) -> List<Need> {
   @work.after(:event(event)).map(work => Agenda.new(work).owed_to(event))
 }
 
 // The critical steps that are still due because the event interrupted the work.
-pub fn Agenda.owed_to(self, event: Event) -> Set<Step> {
+pub fn Agenda.owed_to(self, event: Event) -> Need {
   var owed: Term = :done
   if @responses.first_where(each => each.is_interruption and each.event == event) is some(lifted) {
     owed = lifted.rest
@@ -252,10 +253,8 @@ fn Agenda.moves_in_responses(self, action: Action, edit skipped: List<Step>) -> 
 fn Response.overtaken(self, event: Event, passed: [Step], rest: Term) -> Response {
   if not @is_offer_for(event) or @rest.can_end() { return self }
 
-  certain = obligations.required(rest)
-  is_covered = rest == @rest
-    or @rest.shortest_finish()
-      .all(step => not step.is_critical or certain.has(step) or passed.has(step))
+  certain = need.all_of([need.of(passed), obligations.required(rest)])
+  is_covered = certain.covers(obligations.required(@rest))
   if is_covered { Response { ..self, rest: optional(@rest) } } else { self }
 }
 

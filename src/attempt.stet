@@ -4,6 +4,7 @@
 part proofs/readings
 
 import ./agenda { Agenda, Move }
+import ./need { Need }
 import ./orders { Lens, Order, includes }
 import ./procedure { Procedure }
 import ./proofs/rewriting { is_sound }
@@ -170,7 +171,7 @@ fn Reading.after_step(self, step: Step, openers: Set<Step>) -> List<Reading> {
 
 // How the leading readings see an event. They have the `fewest` lapses, and `demands` has the
 // critical steps that the event calls for, for each way that it interrupts one of them.
-data Outlook { event: Event, response: Term, fewest: Int, demands: List<Set<Step>> }
+data Outlook { event: Event, response: Term, fewest: Int, demands: List<Need> }
 
 fn Attempt.after_event(self, event: Event) -> List<Reading> {
   spec action = some(Action.event(event))
@@ -228,12 +229,12 @@ fn Reading.after_event(self, outlook: Outlook) -> List<Reading> {
   next
 }
 
-// Whether the agenda lacks a critical step of each response that a leader owes.
+// Whether the agenda could get round the critical steps of each response that a leader owes.
 fn Outlook.is_dodged_by(self, rest: Agenda) -> Bool {
-  if @demands.is_empty() or @demands.any(steps => steps.is_empty()) { return false }
+  if @demands.is_empty() or @demands.any(demand => demand.is_nothing()) { return false }
 
   owed = rest.owed_to(@event)
-  not @demands.any(steps => owed.has_all(steps))
+  not @demands.any(demand => owed.covers(demand))
 }
 
 // Every reading agrees about an action that the procedure doesn't name, so it changes no cost.

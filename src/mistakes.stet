@@ -1,6 +1,7 @@
 // Names an account's mistakes as a trainer would. A step that was skipped in one place and strayed
 // into another is one mistake: it was late or premature.
 import ./attempt { Account, Entry, steps_taken_in }
+import ./need { Need }
 import ./obligations
 import ./term { Event, Step, Term }
 
@@ -123,13 +124,14 @@ fn missed_in(account: Account, edit skips: Skips) -> List<Mistake> {
   missed
 }
 
-// A critical step that the stray at `at` called for, and that hasn't come up since.
-data Debt { at: Size, is_for_response: Bool, is_overdue: Bool = false }
+// The critical steps that the stray at `at` called for, and that haven't come up since. It's too
+// late for those that are `overdue`.
+data Debt { at: Size, owed: Need, is_for_response: Bool, overdue: Set<Step> = Set() }
 
 fn neglected_in(account: Account) -> List<Mistake> {
   claim if account.is_flawless() { result.is_empty() }
 
-  var debts = Map<Step, Debt>(), seen = Set<Step>(), done = Set<Step>(), offers = Map<Event, Term>()
+  var debts = List<Debt>(), seen = Set<Step>(), done = Set<Step>(), offers = Map<Event, Term>()
   for at, entry in account.entries {
     for step in account.skipped_before(at) { settle(edit debts, edit seen, step) }
     match entry {
@@ -150,33 +152,55 @@ fn neglected_in(account: Account) -> List<Mistake> {
         if done.has(step) and not place.next_steps().has(step) { continue }
 
         responses = offers.values().filter(response => response.steps().has(step))
-        never_done = obligations.accompanying(account.work, responses, step).difference(seen)
-        for critical in never_done.union(obligations.opened_by(place, step)) {
-          _ = debts.get_or_insert(critical, Debt { at, is_for_response: not responses.is_empty() })
-        }
+        never_done = obligations.accompanying(account.work, responses, step).after(seen)
+        owed = need.all_of([never_done, obligations.opened_by(place, step)])
+        add_debt(edit debts, Debt { at, owed, is_for_response: not responses.is_empty() })
       }
       :unknown(_) => {}
     }
   }
 
   for step in account.unfinished { settle(edit debts, edit seen, step) }
-  debts.map((critical, debt) => Mistake { at: debt.at, fault: :neglected(critical) })
+
+  var called_for = Map<Step, Size>()
+  for debt in debts {
+    for critical in debt.owed.shortest() { _ = called_for.get_or_insert(critical, debt.at) }
+  }
+
+  called_for.map((critical, at) => Mistake { at, fault: :neglected(critical) })
+}
+
+// The earliest of equal debts stands for them all, so they don't pile up in a long attempt.
+fn add_debt(edit debts: List<Debt>, take debt: Debt) {
+  is_known = debts.any(
+    earlier => earlier.owed == debt.owed
+      and earlier.is_for_response == debt.is_for_response
+      and earlier.overdue == debt.overdue
+  )
+  if not is_known and not debt.owed.is_nothing() { debts.push(debt) }
 }
 
 // The step was done or skipped. A skipped step has a mistake of its own already.
-fn settle(edit debts: Map<Step, Debt>, edit seen: Set<Step>, step: Step) {
+fn settle(edit debts: List<Debt>, edit seen: Set<Step>, step: Step) {
+  if not step.is_critical { return }
+
   seen.add(step)
-  if debts.has(step) {
-    debts.retain((critical, debt) => critical != step or debt.is_overdue)
+  var earlier = List<Debt>()
+  swap(edit earlier, edit debts)
+  for debt in take earlier {
+    var left = debt
+    if not left.overdue.has(step) { left.owed = left.owed.after(Set.of([step])) }
+    add_debt(edit debts, left)
   }
 }
 
 // From now on a step of this event's response answers the event, and not an earlier one.
-fn mark_overdue(edit debts: Map<Step, Debt>, work: Term, event: Event) {
-  if not debts.any((_, debt) => debt.is_for_response) { return }
+fn mark_overdue(edit debts: List<Debt>, work: Term, event: Event) {
+  if not debts.any(debt => debt.is_for_response) { return }
 
-  for step in work.any_response_to(event).steps() {
-    if edit debts.get(step) is some(debt) and debt.is_for_response { debt.is_overdue = true }
+  steps = work.any_response_to(event).steps()
+  for edit debt in debts {
+    if debt.is_for_response { debt.overdue.extend(steps) }
   }
 }
 
