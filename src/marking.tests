@@ -49,6 +49,11 @@ test "a critical step has to be done in its turn" {
   expect not result_of(`repeat 2 { a B }`, "a a B").is_pass
 }
 
+test "a premature step jumps the alternative that was taken, and not the shortest" {
+  expect result_of(`one of { A in order { b c } } d`, "d b c").is_pass
+  expect not result_of(`one of { a in order { B c } } d`, "d B c").is_pass
+}
+
 test "a mistake on another step doesn't count against a critical one" {
   for actions in ["B c d e", "B a c d e", "B c d e a", "a B e c d", "a B c d e B", "a B"] {
     expect result_of("a B c d e", actions).is_pass
@@ -310,6 +315,14 @@ test "in the example, whoever forgets the tag and then shelters has only missed 
   expect sheltered.score.lost == 1 and sheltered.is_pass
 
   expect not haul_truck_result(actions_with[1..]).is_pass
+}
+
+test "in the example, whoever removes the tag and then works on the fan fails" {
+  fan_job = "remove_guard check_belt refit_guard"
+  others = actions_in(alex).filter(name => not fan_job.contains(name)).join(" ")
+  result = haul_truck_result([others.replace("remove_tag", "remove_tag {fan_job}")])
+  expect result.mistakes is [Mistake { fault: :premature(_, [_, _, _]), .. }]
+  expect not result.is_pass
 }
 
 test "in the example, forgetting any one step costs only that step" {
