@@ -54,6 +54,31 @@ test "a premature step jumps the alternative that was taken, and not the shortes
   expect not result_of(`one of { a in order { B c } } d`, "d B c").is_pass
 }
 
+test "a premature step jumps exactly the work that came before its turn" (recipe: Recipe) {
+  shape = model.shape_of(recipe)
+  front = model.with_critical(model.source_of(shape))
+
+  // After only one step, that one may be the one that's out of turn.
+  orders = model.all_orders(3).filter(order => order.size > 1 and model.allows(shape, order))
+  for order in orders.last_items(6) {
+    done = model.with_critical(model.actions_of(order))
+    for (work, actions) in [
+      ("{front} z", "z {done}"),
+      ("{front} z", "z {done} z"),
+      ("repeat 2 \{ {front} z y }", "z {done} y {done} z y"),
+      ("interleave \{ in order \{ {front} z } K }", "z K {done}"),
+      ("during \{ x {front} z y } on alarm \{ H }", "x z alarm H {done} y"),
+    ] {
+      result = result_of(work, actions)
+      [Mistake { fault: :premature(_, jumped), .. }] =
+        result.mistakes else panic("`{actions}` in `{work}` has {result.mistakes}")
+      written = procedure_of(work)
+      expect jumped.map(step => written.name_of(step)).join(" ") == done
+      expect result.is_pass == order.all(letter => letter is :a)
+    }
+  }
+}
+
 test "a mistake on another step doesn't count against a critical one" {
   for actions in ["B c d e", "B a c d e", "B c d e a", "a B e c d", "a B c d e B", "a B"] {
     expect result_of("a B c d e", actions).is_pass
