@@ -22,7 +22,8 @@
 
 ## Other rules
 - The attempt fails if a critical step isn't done in its turn, even if it's done at another time, or
-  if a premature step jumps over it.
+  if a premature step jumps over it. That goes by the optional work and the alternatives that the
+  trainee went on to do before the premature step's turn.
 - One stray step commits a trainee to its job. A step from optional work, or from an alternative that
   wasn't otherwise taken, fails the attempt if that work's critical steps aren't done. Where there's
   a choice of them, any alternative will do.

@@ -65,7 +65,7 @@ test "a premature step jumps exactly the work that came before its turn" (recipe
     for (work, actions) in [
       ("{front} z", "z {done}"),
       ("{front} z", "z {done} z"),
-      ("repeat 2 \{ {front} z y }", "z {done} y {done} z y"),
+      ("repeat 2 \{ {front} z x y }", "z {done} x y {done} z x y"),
       ("interleave \{ in order \{ {front} z } K }", "z K {done}"),
       ("during \{ x {front} z y } on alarm \{ H }", "x z alarm H {done} y"),
     ] {

@@ -73,7 +73,8 @@ fn strays_in(account: Account, edit skips: Skips) -> List<Mistake> {
       :taken(:event(_), _) | :ignored(_) => {}
       :stray(step, place) => {
         due_at = take_skip(edit skips, account.entries, at, step, place)
-        mistakes.push(Mistake { at, fault: stray_fault(step, at, place, due_at, done.has(step)) })
+        fault = stray_fault(account, step, at, place, due_at, done.has(step))
+        mistakes.push(Mistake { at, fault })
       }
       :unknown(name) => mistakes.push(Mistake { at, fault: :unknown(name) })
     }
@@ -261,19 +262,73 @@ fn is_nearer_ahead(step: Step, place: Term, behind: [Entry], ahead: [Entry]) -> 
     and jumped + 1 < Set.of(steps_taken_in(behind)).size
 }
 
-fn stray_fault(step: Step, at: Size, place: Term, due_at: Size?, was_done: Bool) -> Fault {
+fn stray_fault(
+  account: Account,
+  step: Step,
+  at: Size,
+  place: Term,
+  due_at: Size?,
+  was_done: Bool,
+) -> Fault {
   claim result.step() == step
 
   if due_at is some(due) and due <= at { return :late(step, due) }
   if due_at is none and was_done { return :extra(step) }
 
-  ahead_of = steps_in_front(place, step)
+  ahead_of = steps_jumped(account, step, at, place)
   if ahead_of.is_empty() { :extra(step) } else { :premature(step, ahead_of) }
 }
 
-// What had to come before the step, by the way that's kindest to the trainee.
+// What the stray at `at` was ahead of. Later actions show which optional work and alternatives
+// those were, unless the work in front of it never came up.
+fn steps_jumped(account: Account, step: Step, at: Size, place: Term) -> List<Step> {
+  fronts = place.work_before(step)
+  if fronts.is_empty() { return [] }
+
+  wait = wait_for_turn(account, step, at)
+  kindest(fronts.filter_map(front => wait.spent_on(front))) else steps_in_front(place, step)
+}
+
+// The steps that were done or skipped after a stray, until its own turn if that came.
+data Wait { steps: List<Step>, has_turn: Bool }
+
+fn wait_for_turn(account: Account, step: Step, stray_at: Size) -> Wait {
+  var steps = List<Step>()
+  for at in stray_at + 1..=account.entries.size {
+    from = steps.size
+    steps.extend(account.skipped_before(at))
+    if account.entries.get(at) is some(:taken(:step(done), _)) { steps.push(done) }
+    if steps[from..].find(step) is some(turn) {
+      steps.truncate(from + turn)
+      return Wait { steps, has_turn: true }
+    }
+  }
+
+  Wait { steps, has_turn: false }
+}
+
+// Those of the steps that belong to the work, or none if they don't finish it. With no turn to end
+// the wait, it's over as soon as the work can be.
+fn Wait.spent_on(self, work: Term) -> List<Step>? {
+  var rests: List<Term> = [work], spent = List<Step>()
+  for step in @steps {
+    if not @has_turn and rests.any(rest => rest.can_end()) { break }
+
+    next = rests.flat_map(rest => rest.after(:step(step)))
+    if next.is_empty() { continue }
+
+    rests = Set.of(next).keys()
+    spent.push(step)
+  }
+
+  if rests.any(rest => rest.can_end()) { spent } else { none }
+}
+
+// What has to come before the step, by the way that's kindest to the trainee.
 pub fn steps_in_front(place: Term, step: Step) -> List<Step> {
-  ways = place.ways_to(:step(step))
-  kindest = ways.min_by(way => (way.skipped.count(each => each.is_critical), way.skipped.size))
-  kindest?.skipped else []
+  kindest(place.ways_to(:step(step)).map(way => way.skipped)) else []
+}
+
+fn kindest(ways: [List<Step>]) -> List<Step>? {
+  ways.min_by(steps => (steps.count(step => step.is_critical), steps.size))
 }

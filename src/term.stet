@@ -190,6 +190,26 @@ pub fn Term.keeping(self, steps: [Step]) -> Term {
   }
 }
 
+// The work that stands in front of the step, for each place ahead that it could be.
+pub fn Term.work_before(self, step: Step) -> List<Term> {
+  match self {
+    :done => []
+    :step(due) => if due == step { [:done] } else { [] }
+    :in_order(parts) => {
+      var fronts = List<Term>()
+      for at, part in parts.value {
+        for inner in part.work_before(step) { fronts.push(in_order(parts[..at] + [inner])) }
+      }
+
+      fronts
+    }
+    :one_of(parts) | :any_order(parts) | :interleave(parts) =>
+      parts.flat_map(part => part.work_before(step))
+    :repeat(body, _) => body.work_before(step)
+    :during(block) => block.uninterrupted().work_before(step)
+  }
+}
+
 // Whether the trainee may stop here.
 pub fn Term.can_end(self) -> Bool {
   match self {
