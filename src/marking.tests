@@ -350,6 +350,18 @@ test "in the example, whoever removes the tag and then works on the fan fails" {
   expect not result.is_pass
 }
 
+test "in the example, two slips don't make a siren after the tag comes off an interruption" {
+  actions = actions_in(alex)
+    .join(" ")
+    .replace("check_hoses ", "")
+    .replace(
+      "check_coolant remove_tag",
+      "check_coolant check_coolant remove_tag blast_siren take_shelter",
+    )
+  result = haul_truck_result([actions])
+  expect result.mistakes.size == 2 and result.is_pass
+}
+
 test "in the example, forgetting any one step costs only that step" {
   written = parser.parse(haul_truck)
   actions = actions_in(alex)
