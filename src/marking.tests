@@ -206,6 +206,27 @@ test "a missed critical step fails, whatever event comes and however it's answer
   }
 }
 
+test "whatever slips came first, an event interrupts a block until its last step, and not after" (
+  recipe: Recipe,
+  afterward: Afterward,
+  slips: [Letter; 5],
+) {
+  middle = model.source_of(model.shape_of(recipe))
+  work = "x during \{ g {middle} z } on alarm \{ h I j } {afterward.text} y"
+  for size in 0..=slips.size {
+    for start in ["x g", "x x g"] {
+      done = "{start} {model.actions_of(slips[..size])}"
+      expect not result_of(work, "{done} alarm z y").is_pass
+
+      quiet = result_of(work, "{done} z y")
+      for aside in ["alarm", "alarm h I j"] {
+        result = result_of(work, "{done} z {aside} y")
+        expect result.is_pass and result.score.lost == quiet.score.lost
+      }
+    }
+  }
+}
+
 test "an event that comes again may be ignored, answered too, or begin its response anew" {
   work = `x during { a b } on alarm { h I j } during { c d } on alarm { k }`
   for aside in [
