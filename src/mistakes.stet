@@ -134,6 +134,8 @@ fn neglected_in(account: Account) -> List<Mistake> {
 
   var debts = List<Debt>(), seen = Set<Step>(), done = Set<Step>(), offers = Map<Event, Term>()
   for at, entry in account.entries {
+    invariant if account.is_flawless() { debts.is_empty() }
+
     for step in account.skipped_before(at) { settle(edit debts, edit seen, step) }
     match entry {
       :taken(:step(step), _) => {
@@ -165,6 +167,8 @@ fn neglected_in(account: Account) -> List<Mistake> {
 
   var called_for = Map<Step, Size>()
   for debt in debts {
+    invariant if debts.is_empty() { called_for.is_empty() }
+
     for critical in debt.owed.shortest() { _ = called_for.get_or_insert(critical, debt.at) }
   }
 
@@ -183,6 +187,8 @@ fn add_debt(edit debts: List<Debt>, take debt: Debt) {
 
 // The step was done or skipped. A skipped step has a mistake of its own already.
 fn settle(edit debts: List<Debt>, edit seen: Set<Step>, step: Step) {
+  claim if (old debts).is_empty() { debts.is_empty() }
+
   if not step.is_critical { return }
 
   seen.add(step)
