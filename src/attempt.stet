@@ -80,14 +80,20 @@ type Cost {
 
 Cost is Ordered
 
+// How well the actions so far fit a point in the work, by the best way to get there. `lapses` is
+// like `mistakes`, but steps that were skipped together count once.
+data Fit { lapses: Int = 0, strays: Int = 0 }
+
+Fit is Ordered
+
 // Readings share the entries that they have in common.
 type Trail = start | entry(Entry, earlier: Frozen<Trail>)
 
 type Reading {
   rest: Agenda,
   cost: Cost = Cost {},
-  lapses: Int = 0,  // This is like `mistakes`, but steps that were skipped together count once.
-  early: Step? = none,  // The latest premature step, until the reading reaches its place.
+  fit: Fit = Fit {},
+  early: Step? = none,          // The latest premature step, until the reading reaches its place.
   has_caught_up: Bool = false,  // The latest action skipped nothing but that step.
   trail: Frozen<Trail> = Frozen.of(:start),
 }
@@ -169,27 +175,30 @@ fn Reading.after_step(self, step: Step, openers: Set<Step>) -> List<Reading> {
   next
 }
 
-// How the leading readings see an event. They have the `fewest` lapses, and `demands` has the
-// critical steps that the event calls for, for each way that it interrupts one of them.
-data Outlook { event: Event, response: Term, fewest: Int, demands: List<Need> }
+// How the leading readings see an event. `demands` has the critical steps that it calls for, for
+// each way that it interrupts one of them, and `fit` is the best fit of those that it interrupts.
+data Outlook { event: Event, response: Term, demands: List<Need>, fit: Fit? }
 
 fn Attempt.after_event(self, event: Event) -> List<Reading> {
   spec action = some(Action.event(event))
   claim all_account_for(result, @work, @actions + [action])
 
-  fewest = @leader().lapses
-  demands = @readings.flat_map(reading => if reading.leads(fewest) {
-    reading.rest.demands_of(event)
-  } else {
-    []
-  })
+  fewest = @leader().fit.lapses
+  var demands = List<Need>(), fits = List<Fit>()
+  for reading in @readings {
+    if not reading.leads(fewest) { continue }
 
-  outlook = Outlook { event, response: @work.any_response_to(event), fewest, demands }
+    own = reading.rest.demands_of(event)
+    if not own.is_empty() { fits.push(reading.fit) }
+    demands.append(own)
+  }
+
+  outlook = Outlook { event, response: @work.any_response_to(event), demands, fit: fits.min() }
 
   var next = List<Reading>()
   for reading in @readings {
     // A reading that has fallen behind would otherwise pile up offers, and never merge again.
-    readings = if reading.lapses > fewest and not reading.is_nearly_right() {
+    readings = if reading.fit.lapses > fewest and not reading.is_nearly_right() {
       Reading { ..reading, rest: reading.rest.declining(event) }.after_event(outlook)
     } else {
       reading.after_event(outlook)
@@ -203,9 +212,9 @@ fn Attempt.after_event(self, event: Event) -> List<Reading> {
 }
 
 // Calling the block's first steps strays can be cheaper than owning up to a long response that was
-// ignored. So if a leading reading is interrupted, only another leader without strays may ignore
-// the event, and none may trade its critical steps for an easier block's response. One that has
-// just a forgotten step may differ, but as a lenient reading.
+// ignored. So if a leading reading is interrupted, only one that fits as well may ignore the event,
+// and none may trade its critical steps for an easier block's response. One that has just a
+// forgotten step may differ, but as a lenient reading.
 fn Reading.after_event(self, outlook: Outlook) -> List<Reading> {
   claim every next in result { next.follows(self, :event(outlook.event)) }
 
@@ -220,7 +229,7 @@ fn Reading.after_event(self, outlook: Outlook) -> List<Reading> {
     if @cost.mistakes == 0 {
       next.append(@rest.moves_out(event).map(move => @leniently(outlook, move)))
     }
-  } else if outlook.demands.is_empty() or (@lapses <= outlook.fewest and @cost.strays == 0) {
+  } else if @fit <= (outlook.fit else @fit) {
     next.push(@offering(event, outlook.response))
   } else if @is_nearly_right() {
     next.push(@leniently(outlook, Move { skipped: [], rest: @rest }))
@@ -254,7 +263,7 @@ fn Attempt.after_unknown(self, name: Str) -> List<Reading> {
 
 // What's left to do, in each of the readings that fit best so far.
 pub fn Attempt.open_work(self) -> List<Term> {
-  fewest = @leader().lapses
+  fewest = @leader().fit.lapses
   var open = Set<Term>()
   for reading in @readings {
     if not reading.leads(fewest) { continue }
@@ -278,11 +287,11 @@ pub fn Attempt.latest_entry(self) -> Entry? {
 
 // Going by lapses lets the advice catch up at once with a trainee who skipped a whole section.
 fn Attempt.leader(self) -> read Reading {
-  @readings.min_by(reading => (reading.cost.is_lenient, reading.lapses, reading.cost))
+  @readings.min_by(reading => (reading.cost.is_lenient, reading.fit.lapses, reading.cost))
     else panic("there's always a reading")
 }
 
-fn Reading.leads(self, fewest: Int) -> Bool { @lapses == fewest and not @cost.is_lenient }
+fn Reading.leads(self, fewest: Int) -> Bool { @fit.lapses == fewest and not @cost.is_lenient }
 
 // Ends the attempt here.
 pub fn Attempt.account(self) -> Account {
@@ -348,7 +357,7 @@ fn Reading.taking(self, action: Action, move: Move) -> Reading {
     next.has_caught_up = move.skipped == [step]
   }
 
-  if not move.skipped.is_empty() and not next.has_caught_up { next.lapses += 1 }
+  if not move.skipped.is_empty() and not next.has_caught_up { next.fit.lapses += 1 }
   next
 }
 
@@ -359,7 +368,8 @@ fn Reading.setting_aside(self, step: Step, moves: [Move]) -> Reading {
   next.cost.mistakes += 1
   next.cost.strays += 1
   next.cost.oddness += oddness_of_stray(moves)
-  next.lapses += 1
+  next.fit.lapses += 1
+  next.fit.strays += 1
   if not moves.is_empty() and moves.all(move => not move.skipped.is_empty()) { next.early = step }
   next.record(:stray(step, @rest.as_term()))
   next
@@ -411,10 +421,11 @@ fn Reading.entries(self) -> List<Entry> {
   entries.reversed()
 }
 
-// Readings that have the same work left have the same future, so only the cheapest can win. A
-// lenient one may yet be ruled out, so it displaces no other.
+// Readings that have the same work left have the same future, so only the cheapest can win. It
+// stands for them all, so it takes their best fit. A lenient one may yet be ruled out, so it
+// displaces no other.
 fn merge(take readings: List<Reading>) -> List<Reading> {
-  claim every reading in result { (old readings).has(reading) }
+  claim every reading in result { reading.is_among(old readings) }
   claim keeps_flawless(old readings, result)
 
   var cheapest = Map<(Agenda, Bool), Reading>()
@@ -427,12 +438,14 @@ fn merge(take readings: List<Reading>) -> List<Reading> {
       }
     }
 
-    invariant every _, kept in cheapest { (old readings).has(kept) }
+    invariant every _, kept in cheapest { kept.is_among(old readings) }
 
     if reading.cost.is_ruled_out() { continue }
 
     edit rival = cheapest.get_or_insert((reading.rest, reading.cost.is_lenient), reading)
+    fit = min(rival.fit, reading.fit)
     if reading.cost < rival.cost { rival = reading }
+    rival.fit = fit
   }
 
   cheapest.values()
@@ -466,7 +479,7 @@ fn narrow(take readings: List<Reading>) -> List<Reading> {
     }
   }
 
-  others.sort_by(reading => reading.lapses)
+  others.sort_by(reading => reading.fit.lapses)
   others.truncate(kept_readings)
   kept + others
 }

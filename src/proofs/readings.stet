@@ -91,6 +91,13 @@ spec fn all_account_for(readings: [Reading], work: Term, actions: [Action?]) -> 
   every reading in readings { reading.accounts_for(work, actions) }
 }
 
+// It's one of the readings, apart from its fit.
+spec fn Reading.is_among(self, readings: [Reading]) -> Bool {
+  any other in readings {
+    @rest == other.rest and @cost == other.cost and @trail == other.trail
+  }
+}
+
 // The reading is the one `before` it, with one more entry for the action.
 spec fn Reading.follows(self, before: Reading, action: Action?) -> Bool {
   :entry(entry, earlier) = @trail.value else return false
