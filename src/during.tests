@@ -38,6 +38,12 @@ test "a redo of alternatives repeats the one that was chosen" {
     and not allows(work, "a call c")
 }
 
+test "a step that two alternatives share doesn't excuse the rest of a redo" {
+  choice = `one of { in order { x A } in order { x B } }`
+  work = "during \{ {choice} c } on call then redo \{ {choice} }"
+  expect allows(work, "x A call x A c") and not allows(work, "x A call x c")
+}
+
 test "a response can itself be interrupted" {
   work = `during { a b } on call { h i } on alarm { j }`
   expect allows(work, "a call h alarm j i b") and not allows(work, "a call h alarm i j b")
