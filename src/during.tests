@@ -1,3 +1,4 @@
+import random
 import ./fixtures { procedure_of }
 
 // Whether the procedure allows exactly this order, with every event interrupting something.
@@ -42,6 +43,30 @@ test "a step that two alternatives share doesn't excuse the rest of a redo" {
   choice = `one of { in order { x A } in order { x B } }`
   work = "during \{ {choice} c } on call then redo \{ {choice} }"
   expect allows(work, "x A call x A c") and not allows(work, "x A call x c")
+}
+
+test "a redo of a choice takes all that was done of it, or a whole alternative" (seed: u64) {
+  var rng = random.new(seed)
+  names: List<Text> = ["a", "B", "c", "D"]
+  alternatives = List.filled_by(3, _ => rng.sample(names, rng.between(1, 4)))
+  choice = alternatives.map(steps => "in order \{ {steps.join(" ")} }").join(" ")
+  work = "during \{ one of \{ {choice} } z } on call then redo \{ one of \{ {choice} } }"
+  for taken in alternatives {
+    for cut in 1..=taken.size {
+      done = taken[..cut]
+      (start, end) = ("{done.join(" ")} call", "{taken[cut..].join(" ")} z")
+      expect allows(work, "{start} {done.join(" ")} {end}")
+
+      // The trainer let a shorter alternative stand for the redo, if all of its steps were done.
+      if alternatives.any(other => other.size < cut and other.all(step => done.has(step))) {
+        continue
+      }
+
+      for left_out in done {
+        expect not allows(work, "{start} {done.filter(step => step != left_out).join(" ")} {end}")
+      }
+    }
+  }
 }
 
 test "a response can itself be interrupted" {
