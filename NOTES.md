@@ -47,6 +47,8 @@
   some of those actions mistakes would give a shorter report. Only one forgotten step can undo that.
 - An event during a response is answered first, except that an inner block's waits for an outer
   block's. If it's the same event, its response begins anew.
+- Of a choice in a `redo`, any alternative that the block has finished will do. One that it hasn't
+  finished only counts if the trainee got furthest with it, going first by critical steps.
 - A restart doesn't excuse an unfinished response, even an inner block's.
 - An event that interrupts nothing may be answered once for each time that it came, the latest first.
   Beginning its response anew excuses the rest of an earlier one, unless that needs a critical step

@@ -180,14 +180,27 @@ pub fn Term.keeping(self, steps: [Step]) -> Term {
     :in_order(parts) => in_order(parts.map(part => part.keeping(steps)))
     :any_order(parts) => any_order(parts.map(part => part.keeping(steps)))
     :interleave(parts) => interleave(parts.map(part => part.keeping(steps)))
-    :one_of(parts) => {
-      // An alternative with nothing left would let the trainee off the others.
-      left = parts.map(part => part.keeping(steps)).filter(part => part is not :done)
-      if left.is_empty() { :done } else { one_of(left) }
-    }
+    :one_of(parts) => choice_keeping(parts.value, steps)
     :repeat(body, rounds) => repeat(body.keeping(steps), rounds)
     :during(_) => panic("the parser refuses a `during` in a `redo`")
   }
+}
+
+// An alternative that's cut short would let the trainee off the others, so it only stays if it's
+// the one that they got furthest with.
+fn choice_keeping(parts: [Term], steps: [Step]) -> Term {
+  furthest = parts.map(part => part.share_of(steps)).max()
+  left = parts
+    .filter(part => part.can_end_with(steps) or part.share_of(steps) == furthest)
+    .map(part => part.keeping(steps))
+    .filter(part => part is not :done)
+  if left.is_empty() { :done } else { one_of(left) }
+}
+
+// How many of the critical steps the term names, and how many in all.
+fn Term.share_of(self, steps: [Step]) -> (Int, Int) {
+  named = @steps().filter(step => steps.has(step))
+  (named.count(step => step.is_critical), named.size)
 }
 
 // The work that stands in front of the step, for each place ahead that it could be.
@@ -210,17 +223,21 @@ pub fn Term.work_before(self, step: Step) -> List<Term> {
   }
 }
 
-// Whether the trainee may stop here.
-pub fn Term.can_end(self) -> Bool {
+// Whether the work can be finished with no steps but these.
+fn Term.can_end_with(self, steps: [Step]) -> Bool {
   match self {
     :done => true
-    :step(_) => false
-    :one_of(parts) => parts.any(part => part.can_end())
-    :in_order(parts) | :any_order(parts) | :interleave(parts) => parts.all(part => part.can_end())
-    :repeat(body, rounds) => rounds.least == 0 or body.can_end()
-    :during(block) => block.uninterrupted().can_end()
+    :step(step) => steps.has(step)
+    :one_of(parts) => parts.any(part => part.can_end_with(steps))
+    :in_order(parts) | :any_order(parts) | :interleave(parts) =>
+      parts.all(part => part.can_end_with(steps))
+    :repeat(body, rounds) => rounds.least == 0 or body.can_end_with(steps)
+    :during(block) => block.uninterrupted().can_end_with(steps)
   }
 }
+
+// Whether the trainee may stop here.
+pub fn Term.can_end(self) -> Bool { @can_end_with([]) }
 
 // The steps that may be done next, in the order that the procedure names them.
 pub fn Term.next_steps(self) -> Set<Step> {
