@@ -87,6 +87,12 @@ test "a mistake on another step doesn't count against a critical one" {
   expect result_of(`one of { A b } optional { C }`, "b").is_pass
 }
 
+test "a late step doesn't begin another round" {
+  expect result_of(`repeat 1 or more { a B c d }`, "B a c d").is_pass
+  expect result_of(`repeat 1 or more { a b c D }`, "b c a a D").is_pass
+  expect not result_of(`repeat 1 or more { a b C }`, "b C a").is_pass
+}
+
 test "whoever begins a job fails without its critical step" (
   recipe: Recipe,
   order: [Letter; 6],
