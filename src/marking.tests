@@ -93,6 +93,30 @@ test "a late step doesn't begin another round" {
   expect not result_of(`repeat 1 or more { a b C }`, "b C a").is_pass
 }
 
+test "optional work that's never begun doesn't change the verdict on a step out of turn" (
+  are_critical: [Bool; 4],
+) {
+  letters: List<Text> = ["a", "b", "c", "d"]
+  names = List.filled_by(4, at => if are_critical[at] {
+    letters[at].upper_ascii()
+  } else {
+    copy letters[at]
+  })
+
+  job = "{names.join(" ")} z"
+  for from, moved in names {
+    others = names[..from] + names[from + 1..]
+    for to in 0..names.size {
+      for times in 1..=2 {
+        actions = "{others[..to].join(" ")} {"{moved} ".repeat(times)}{others[to..].join(" ")} z"
+        for work in ["repeat 1 or more \{ {job} }", "{job} optional \{ {moved} x y K }"] {
+          expect result_of(work, actions).is_pass == result_of(job, actions).is_pass
+        }
+      }
+    }
+  }
+}
+
 test "whoever begins a job fails without its critical step" (
   recipe: Recipe,
   order: [Letter; 6],
