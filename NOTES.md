@@ -37,7 +37,7 @@
   skipped and is nearer than the earlier skip. Otherwise it's late. Repeated work adds no distance.
 - A choice that was never made is reported as its shortest alternative.
 - Doing a finished step once more is an extra. It costs that step's marks, but doesn't jump a critical
-  step, and calls for none unless it begins a new round.
+  step, and calls for none unless it begins a new round. Nor does a late step.
 - Each different unknown action adds one lost mark. An attempt in which nothing was due scores 100%.
 - If a forgotten step would have ended a block, an event then still needs its response, and ignoring
   it is a mistake of its own. A trainee who answers it and moves on has missed only that step, and

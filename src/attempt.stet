@@ -53,6 +53,15 @@ pub fn Account.skipped_before(self, at: Size) -> [Step] {
   if @entries[at] is :taken(_, skipped) { skipped } else { [] }
 }
 
+// The steps whose turn went by there: those that were skipped, and then any that was done.
+pub fn Account.passed_at(self, at: Size) -> List<Step> {
+  require at <= @entries.size
+
+  var steps = copy @skipped_before(at)
+  if @entries.get(at) is some(:taken(:step(step), _)) { steps.push(step) }
+  steps
+}
+
 // Every action was in its place, and nothing was left out.
 pub spec fn Account.is_flawless(self) -> Bool {
   @unfinished.is_empty() and every entry in @entries { entry is :taken(_, []) | :ignored(_) }

@@ -66,14 +66,14 @@ fn strays_in(account: Account, edit skips: Skips) -> List<Mistake> {
     blames(result, step) or skips.get(step) == (old skips).get(step)
   }
 
-  var mistakes = List<Mistake>(), done = Set<Step>()
+  var mistakes = List<Mistake>(), passed = Set<Step>()
   for at, entry in account.entries {
+    passed.extend(account.passed_at(at))
     match entry {
-      :taken(:step(step), _) => done.add(step)
-      :taken(:event(_), _) | :ignored(_) => {}
+      :taken(_, _) | :ignored(_) => {}
       :stray(step, place) => {
         due_at = take_skip(edit skips, account.entries, at, step, place)
-        fault = stray_fault(account, step, at, place, due_at, done.has(step))
+        fault = stray_fault(account, step, at, place, due_at, passed.has(step))
         mistakes.push(Mistake { at, fault })
       }
       :unknown(name) => mistakes.push(Mistake { at, fault: :unknown(name) })
@@ -132,16 +132,17 @@ data Debt { at: Size, owed: Need, is_for_response: Bool, overdue: Set<Step> = Se
 fn neglected_in(account: Account) -> List<Mistake> {
   claim if account.is_flawless() { result.is_empty() }
 
-  var debts = List<Debt>(), seen = Set<Step>(), done = Set<Step>(), offers = Map<Event, Term>()
+  var debts = List<Debt>(), seen = Set<Step>(), passed = Set<Step>(), offers = Map<Event, Term>()
   for at, entry in account.entries {
     invariant if account.is_flawless() { debts.is_empty() }
 
-    for step in account.skipped_before(at) { settle(edit debts, edit seen, step) }
+    for step in account.passed_at(at) {
+      settle(edit debts, edit seen, step)
+      passed.add(step)
+    }
+
     match entry {
-      :taken(:step(step), _) => {
-        settle(edit debts, edit seen, step)
-        done.add(step)
-      }
+      :taken(:step(_), _) | :unknown(_) => {}
       :taken(:event(event), _) => mark_overdue(edit debts, account.work, event)
       :ignored(event) => {
         mark_overdue(edit debts, account.work, event)
@@ -150,16 +151,15 @@ fn neglected_in(account: Account) -> List<Mistake> {
       :stray(step, place) => {
         settle(edit debts, edit seen, step)
 
-        // Checking something a second time commits the trainee to nothing, unless it begins a new
-        // round.
-        if done.has(step) and not place.next_steps().has(step) { continue }
+        // Checking something late or a second time commits the trainee to nothing, unless it begins
+        // a new round.
+        if passed.has(step) and not place.next_steps().has(step) { continue }
 
         responses = offers.values().filter(response => response.steps().has(step))
         never_done = obligations.accompanying(account.work, responses, step).after(seen)
         owed = need.all_of([never_done, obligations.opened_by(place, step)])
         add_debt(edit debts, Debt { at, owed, is_for_response: not responses.is_empty() })
       }
-      :unknown(_) => {}
     }
   }
 
@@ -274,12 +274,12 @@ fn stray_fault(
   at: Size,
   place: Term,
   due_at: Size?,
-  was_done: Bool,
+  had_turn: Bool,
 ) -> Fault {
   claim result.step() == step
 
   if due_at is some(due) and due <= at { return :late(step, due) }
-  if due_at is none and was_done { return :extra(step) }
+  if due_at is none and had_turn { return :extra(step) }
 
   ahead_of = steps_jumped(account, step, at, place)
   if ahead_of.is_empty() { :extra(step) } else { :premature(step, ahead_of) }
@@ -301,12 +301,9 @@ data Wait { steps: List<Step>, has_turn: Bool }
 fn wait_for_turn(account: Account, step: Step, stray_at: Size) -> Wait {
   var steps = List<Step>()
   for at in stray_at + 1..=account.entries.size {
-    from = steps.size
-    steps.extend(account.skipped_before(at))
-    if account.entries.get(at) is some(:taken(:step(done), _)) { steps.push(done) }
-    if steps[from..].find(step) is some(turn) {
-      steps.truncate(from + turn)
-      return Wait { steps, has_turn: true }
+    for passed in account.passed_at(at) {
+      if passed == step { return Wait { steps, has_turn: true } }
+      steps.push(passed)
     }
   }
 
