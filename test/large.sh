@@ -28,6 +28,12 @@ write_procedure 60 "interleave { $(seq -f 's%g' 60 | xargs -n 3 printf 'in order
 { seq -f 's%g' 1 3 60; seq -f 's%g' 3 3 60; } > actions
 expect_score '40 of 60'
 
+# Twelve wheels with the same five steps, each begun before the last is finished. This takes well
+# under a second, unless every way to deal the steps among the wheels is kept.
+write_procedure 5 "interleave { $(yes 'in order { s1 s2 s3 s4 s5 }' | head -n 12) }"
+awk 'BEGIN { for (i = 0; i < 17; i++) for (s = 1; s <= 5; s++) if (i >= s && i < s + 12) print "s" s }' > actions
+timeout 20 "$PROGRAM" mark procedure actions > out || { echo "twelve wheels didn't pass in time"; exit 1; }
+
 # The most steps that a procedure may require, with none of them done.
 write_procedure 1 'repeat 100 { repeat 100 { s1 } }'
 : > actions
