@@ -1,3 +1,4 @@
+import random
 import ./fixtures { attempt_at, procedure_of }
 import ./model { Recipe }
 
@@ -154,6 +155,23 @@ test "one step forgotten in a response that begins anew is one mistake" {
 
   other = `during { a b } on alarm { h I j } during { c d } on alarm { k }`
   expect reading_of(other, "alarm h alarm k a b c d") == "(alarm) h (alarm) -I k a b c d"
+}
+
+test "copies of a job leave just one interpretation, however they're placed and done" (seed: u64) {
+  var rng = random.new(seed)
+  jobs: List<Text> = [`in order { a b c }`, `in order { d e }`, "f"]
+  parts = List.filled_by(8, _ => copy jobs[rng.below(jobs.size)]).join(" ")
+  for kind in ["interleave", "any order"] {
+    written = procedure_of("{kind} \{ {parts} }")
+    var attempt = Attempt.new(written.work)
+    loop {
+      open = attempt.open_work()
+      expect open.size == 1
+
+      step = rng.choice(open[0].next_steps().keys()) else break
+      attempt.do_named(written, written.name_of(step))
+    }
+  }
 }
 
 test "no allowed order is nearer to the actions than the best reading is" (recipe: Recipe) {
