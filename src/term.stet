@@ -2,6 +2,7 @@
 // into the terms that may follow: one for each place in the procedure that the step could be.
 import ./during { During }
 import ./orders { Lens, allows }
+import ./proofs/copies
 import ./proofs/grouping { is_group }
 import ./proofs/rewriting { are_placed, are_sound, block_of, finishes, is_complete, is_sound }
 
@@ -328,6 +329,14 @@ fn ways_in_parts(kind: Kind, parts: [Term], action: Action) -> List<Way> {
       and (passed == 0 or kind is :in_order)
 
     inner = part.ways_to(action)
+
+    // Copies of a part can stand for each other, so trying each would only multiply the readings.
+    if not inner.is_empty() and kind is not :in_order and parts[..at].find(part) is some(first) {
+      proof copies.placed_in_copy(kind, parts, first, at, inners[first], ways)
+      spec inners = inners + [inners[first]]
+      continue
+    }
+
     spec inners = inners + [inner]
     if inner.is_empty() { continue }
 
