@@ -73,7 +73,8 @@ test "a premature step jumps exactly the work that came before its turn" (recipe
       [Mistake { fault: :premature(_, jumped), .. }] =
         result.mistakes else panic("`{actions}` in `{work}` has {result.mistakes}")
       written = procedure_of(work)
-      expect jumped.map(step => written.name_of(step)).join(" ") == done
+      expect jumped.map(step => written.name_of(step)).join(" ")
+        == model.with_critical(model.actions_of(Set.of(order).keys()))
       expect result.is_pass == order.all(letter => letter is :a)
     }
   }

@@ -26,6 +26,11 @@ pub fn Fault.step(self) -> Step? {
 // The skips that no stray accounts for yet: for each step, where it was due, in order.
 type Skips = Map<Step, List<Size>>
 
+// For each step that's waiting for its turn, what it jumped from each place where it strayed. The
+// first stray from a place answers for later ones, or each round of a long attempt would search all
+// of the rest.
+type Jumps = Map<Step, Map<Term, List<Step>>>
+
 pub spec fn blames(mistakes: [Mistake], step: Step) -> Bool {
   any mistake in mistakes { mistake.fault.step() == step }
 }
@@ -66,14 +71,22 @@ fn strays_in(account: Account, edit skips: Skips) -> List<Mistake> {
     blames(result, step) or skips.get(step) == (old skips).get(step)
   }
 
-  var mistakes = List<Mistake>(), passed = Set<Step>()
+  var mistakes = List<Mistake>(), passed = Set<Step>(), jumps = Jumps()
   for at, entry in account.entries {
-    passed.extend(account.passed_at(at))
+    for step in account.passed_at(at) {
+      passed.add(step)
+      _ = jumps.swap_remove(step)
+    }
+
     match entry {
       :taken(_, _) | :ignored(_) => {}
       :stray(step, place) => {
         due_at = take_skip(edit skips, account.entries, at, step, place)
-        fault = stray_fault(account, step, at, place, due_at, passed.has(step))
+        fault = stray_fault(step, at, due_at, passed.has(step), () => {
+          jumps.get_or_insert(step, Map())
+            .get_or_insert_by(place, () => steps_jumped(account, step, at, place))
+        })
+
         mistakes.push(Mistake { at, fault })
       }
       :unknown(name) => mistakes.push(Mistake { at, fault: :unknown(name) })
@@ -269,19 +282,18 @@ fn is_nearer_ahead(step: Step, place: Term, behind: [Entry], ahead: [Entry]) -> 
 }
 
 fn stray_fault(
-  account: Account,
   step: Step,
   at: Size,
-  place: Term,
   due_at: Size?,
   had_turn: Bool,
+  jumped: fn() -> List<Step>,
 ) -> Fault {
   claim result.step() == step
 
   if due_at is some(due) and due <= at { return :late(step, due) }
   if due_at is none and had_turn { return :extra(step) }
 
-  ahead_of = steps_jumped(account, step, at, place)
+  ahead_of = jumped()
   if ahead_of.is_empty() { :extra(step) } else { :premature(step, ahead_of) }
 }
 
@@ -310,10 +322,10 @@ fn wait_for_turn(account: Account, step: Step, stray_at: Size) -> Wait {
   Wait { steps, has_turn: false }
 }
 
-// Those of the steps that belong to the work, or none if they don't finish it. With no turn to end
+// The different steps that belong to the work, or none if they don't finish it. With no turn to end
 // the wait, it's over as soon as the work can be.
 fn Wait.spent_on(self, work: Term) -> List<Step>? {
-  var rests: List<Term> = [work], spent = List<Step>()
+  var rests: List<Term> = [work], spent = Set<Step>()
   for step in @steps {
     if not @has_turn and rests.any(rest => rest.can_end()) { break }
 
@@ -321,10 +333,10 @@ fn Wait.spent_on(self, work: Term) -> List<Step>? {
     if next.is_empty() { continue }
 
     rests = Set.of(next).keys()
-    spent.push(step)
+    spent.add(step)
   }
 
-  if rests.any(rest => rest.can_end()) { spent } else { none }
+  if rests.any(rest => rest.can_end()) { spent.keys() } else { none }
 }
 
 // What has to come before the step, by the way that's kindest to the trainee.

@@ -44,6 +44,11 @@ write_procedure 3 'repeat 1 or more { s1 s2 s3 }'
 awk 'BEGIN { for (i = 0; i < 100000; i++) print "s1\ns2\ns3"; print "s1\ns2" }' > actions
 expect_score '2 of 3'
 
+# The same step too early in every round, with its turn at the very end.
+write_procedure 4 'repeat 1 or more { s1 s2 } s3 s4'
+awk 'BEGIN { for (i = 0; i < 20000; i++) print "s1\ns4\ns2"; print "s3\ns4" }' > actions
+expect_score '3 of 4'
+
 # Many events that interrupt nothing: answered, ignored, all in a row, and begun anew.
 echo 'procedure "Large" step s1 step s2 step s3 step r1 step r2 critical event e
   do { repeat 1 or more { s1 during { s2 s3 } on e { r1 r2 } } }' > procedure
