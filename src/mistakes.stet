@@ -180,8 +180,6 @@ fn neglected_in(account: Account) -> List<Mistake> {
 
   var called_for = Map<Step, Size>()
   for debt in debts {
-    invariant if debts.is_empty() { called_for.is_empty() }
-
     for critical in debt.owed.shortest() { _ = called_for.get_or_insert(critical, debt.at) }
   }
 

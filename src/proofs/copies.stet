@@ -62,7 +62,6 @@ proof fn swap_first_two(lens: Lens, parts: [Term], order: [Step]) {
   claim allows_all(lens, :interleave, swapped(parts, 0, 1), order)
 
   turned = swapped(parts, 0, 1)
-  prove turned.without(0).without(0) == parts.without(0).without(0)
   split(lens, :interleave, parts, order)
   prove every first: Share {
     if is_share(lens, :interleave, parts, order, first) {
@@ -110,7 +109,6 @@ proof fn swap_parts(lens: Lens, parts: [Term], low: Int, high: Int, order: [Step
   second = swapped(parts, 0, 1)
   swap_parts(lens, second, 1, high, order)
   swap_first_two(lens, swapped(second, 1, high), order)
-  prove swapped(swapped(second, 1, high), 0, 1) == turned
 }
 
 // It doesn't matter which of two equal parts has been taken out of an `any order`.
@@ -129,13 +127,10 @@ proof fn take_other_copy(lens: Lens, parts: [Term], from: Int, to: Int, order: [
     at = if share.first < from { share.first } else { share.first + 1 }
     if at == to {
       first = place_without(from, to)
-      prove parts.without(to).without(first) == parts.without(from).without(share.first)
       join(lens, :any_order, parts.without(to), order, Share { ..share, first })
     } else {
       first = place_without(at, to)
       later = parts.without(at)
-      prove later.without(place_without(from, at)) == parts.without(from).without(share.first)
-      prove later.without(place_without(to, at)) == parts.without(to).without(first)
       take_other_copy(lens, later, place_without(from, at), place_without(to, at), share.others)
       join(lens, :any_order, parts.without(to), order, Share { ..share, first })
     }
@@ -163,7 +158,6 @@ proof fn go_on_in_copy(
   if kind is :interleave {
     left = parts[..from] + [inner] + parts[from + 1..]
     swap_parts(lens, left, min(from, to), max(from, to), order)
-    prove swapped(left, min(from, to), max(from, to)) == parts[..to] + [inner] + parts[to + 1..]
     return
   }
 
