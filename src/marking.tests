@@ -54,6 +54,12 @@ test "a premature step jumps the alternative that was taken, and not the shortes
   expect not result_of(`one of { a in order { B c } } d`, "d B c").is_pass
 }
 
+test "a step that's premature in several rounds is judged in each" {
+  work = `repeat 1 or more { one of { a B } optional { d f g } y }`
+  expect result_of(work, "a y d a y d a y").is_pass
+  expect not result_of(work, "a y d a y d B y").is_pass
+}
+
 test "a premature step jumps exactly the work that came before its turn" (recipe: Recipe) {
   shape = model.shape_of(recipe)
   front = model.with_critical(model.source_of(shape))

@@ -26,11 +26,6 @@ pub fn Fault.step(self) -> Step? {
 // The skips that no stray accounts for yet: for each step, where it was due, in order.
 type Skips = Map<Step, List<Size>>
 
-// For each step that's waiting for its turn, what it jumped from each place where it strayed. The
-// first stray from a place answers for later ones, or each round of a long attempt would search all
-// of the rest.
-type Jumps = Map<Step, Map<Term, List<Step>>>
-
 pub spec fn blames(mistakes: [Mistake], step: Step) -> Bool {
   any mistake in mistakes { mistake.fault.step() == step }
 }
@@ -71,22 +66,14 @@ fn strays_in(account: Account, edit skips: Skips) -> List<Mistake> {
     blames(result, step) or skips.get(step) == (old skips).get(step)
   }
 
-  var mistakes = List<Mistake>(), passed = Set<Step>(), jumps = Jumps()
+  var mistakes = List<Mistake>(), passed = Set<Step>()
   for at, entry in account.entries {
-    for step in account.passed_at(at) {
-      passed.add(step)
-      _ = jumps.swap_remove(step)
-    }
-
+    passed.extend(account.passed_at(at))
     match entry {
       :taken(_, _) | :ignored(_) => {}
       :stray(step, place) => {
         due_at = take_skip(edit skips, account.entries, at, step, place)
-        fault = stray_fault(step, at, due_at, passed.has(step), () => {
-          jumps.get_or_insert(step, Map())
-            .get_or_insert_by(place, () => steps_jumped(account, step, at, place))
-        })
-
+        fault = stray_fault(account, step, at, place, due_at, passed.has(step))
         mistakes.push(Mistake { at, fault })
       }
       :unknown(name) => mistakes.push(Mistake { at, fault: :unknown(name) })
@@ -280,18 +267,19 @@ fn is_nearer_ahead(step: Step, place: Term, behind: [Entry], ahead: [Entry]) -> 
 }
 
 fn stray_fault(
+  account: Account,
   step: Step,
   at: Size,
+  place: Term,
   due_at: Size?,
   had_turn: Bool,
-  jumped: fn() -> List<Step>,
 ) -> Fault {
   claim result.step() == step
 
   if due_at is some(due) and due <= at { return :late(step, due) }
   if due_at is none and had_turn { return :extra(step) }
 
-  ahead_of = jumped()
+  ahead_of = steps_jumped(account, step, at, place)
   if ahead_of.is_empty() { :extra(step) } else { :premature(step, ahead_of) }
 }
 

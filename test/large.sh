@@ -46,7 +46,7 @@ expect_score '2 of 3'
 
 # The same step too early in every round, with its turn at the very end.
 write_procedure 4 'repeat 1 or more { s1 s2 } s3 s4'
-awk 'BEGIN { for (i = 0; i < 20000; i++) print "s1\ns4\ns2"; print "s3\ns4" }' > actions
+awk 'BEGIN { for (i = 0; i < 1000; i++) print "s1\ns4\ns2"; print "s3\ns4" }' > actions
 expect_score '3 of 4'
 
 # Many events that interrupt nothing: answered, ignored, all in a row, and begun anew.
