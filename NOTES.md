@@ -1,13 +1,27 @@
 # Notes
 
 ## Open questions
+- **Should an ordinary step fail the attempt if it undoes or ignores a critical one?** Taking the fan
+  guard off again after refitting it passes, as an extra. So does checking the hoses again between
+  sheltering and isolating anew. Refitting the guard and only then removing it passes, as a late step.
+  A procedure can't say which steps are dangerous, and failing them all would fail a harmless second
+  look. For now, only a step that begins a new round calls for its critical steps again.
 - **May a trainee who forgot a block's last step ignore the event that follows?** The actions are
   those of someone who forgot that step and ignored an event outside the block, which rule 3 would
   pass. They're also those of someone who ignored a siren with the truck still tagged, which rule 4
   fails. We keep the safer answer: they have to give the response. If they do, rule 3 holds.
+  But if they've begun the next work, the block is over. So sounding the horn, ignoring the siren and
+  then removing the tag passes, with the tag late.
 - **Is a block over when only optional work is left in it?** The actions can't show. We say that it's
   under way until the trainee does a step after it, so an event then needs its response, and any redo
   or restart. The other answer would let a trainee ignore a siren there.
+- **Should a `repeat` in a `redo` stop at the rounds that were done?** After one tyre of four,
+  `redo { repeat 4 { tyre } }` calls for four, and then the other three. We only note whether a step
+  was got to. Counting would call for one, and needs a rule for rounds that were half done.
+- **In a repeat, is an optional step that's done out of turn late, or early for the next round?** In
+  `repeat 4 { jack, optional { wipe }, check, lower }`, a `wipe` after `check` is taken as early, and
+  fails if `jack` is critical. That's the safer answer. Calling it an extra would also pass a trainee
+  who worked on the next wheel before jacking it.
 
 ## Rules that must always hold
 1. If I work in any order that the procedure allows, I get full marks and pass.
@@ -37,7 +51,8 @@
   skipped and is nearer than the earlier skip. Otherwise it's late. Repeated work adds no distance.
 - A choice that was never made is reported as its shortest alternative.
 - Doing a finished step once more is an extra. It costs that step's marks, but doesn't jump a critical
-  step, and calls for none unless it begins a new round. Nor does a late step.
+  step, and calls for none unless it begins a new round.
+- A late step likewise calls for no critical step, unless it begins a new round.
 - Each different unknown action adds one lost mark. An attempt in which nothing was due scores 100%.
 - If a forgotten step would have ended a block, an event then still needs its response, and ignoring
   it is a mistake of its own. A trainee who answers it and moves on has missed only that step, and
@@ -45,6 +60,7 @@
   interrupted. `follow` advises as if it was.
 - If the actions so far put an event inside a block, its critical response is due, even if calling
   some of those actions mistakes would give a shorter report. Only one forgotten step can undo that.
+  If they fit just as well with the event outside the block, it may be ignored.
 - An event during a response is answered first, except that an inner block's waits for an outer
   block's. If it's the same event, its response begins anew.
 - Of a choice in a `redo`, any alternative that the block has finished will do. One that it hasn't
