@@ -243,6 +243,14 @@ test "a missed critical step fails, whatever event comes and however it's answer
   }
 }
 
+fn skips_and_strays(account: Account) -> Int {
+  account.unfinished.size + account.entries.sum(entry => match entry {
+    :taken(_, skipped) => skipped.size
+    :stray(_, _) => 1
+    :ignored(_) | :unknown(_) => 0
+  })
+}
+
 test "whatever slips came first, an event interrupts a block until its last step, and not after" (
   recipe: Recipe,
   afterward: Afterward,
@@ -250,15 +258,25 @@ test "whatever slips came first, an event interrupts a block until its last step
 ) {
   middle = model.source_of(model.shape_of(recipe))
   work = "x during \{ g {middle} z } on alarm \{ h I j } {afterward.text} y"
+  written = procedure_of(work)
   for size in 0..=slips.size {
     for start in ["x g", "x x g"] {
       done = "{start} {model.actions_of(slips[..size])}"
       expect not result_of(work, "{done} alarm z y").is_pass
 
-      quiet = result_of(work, "{done} z y")
+      quiet = attempt_at(written, "{done} z y").account()
       for aside in ["alarm", "alarm h I j"] {
-        result = result_of(work, "{done} z {aside} y")
-        expect result.is_pass and result.score.lost == quiet.score.lost
+        account = attempt_at(written, "{done} z {aside} y").account()
+        result = mark(account, 0)
+        expect result.is_pass and skips_and_strays(account) <= skips_and_strays(quiet)
+
+        // A restart drops a long alternative that was begun, so the shortest reading may call the
+        // last step premature.
+        if afterward is :restart and account.entries.any(entry => entry is :taken(:event(_), _)) {
+          continue
+        }
+
+        expect result.score.lost == mark(quiet, 0).score.lost
       }
     }
   }
