@@ -282,6 +282,12 @@ test "whatever slips came first, an event interrupts a block until its last step
   }
 }
 
+test "a block's last step ends it, however many readings are open" {
+  parts = `interleave { `.repeat(9) + "a" + ` b c }`.repeat(9)
+  work = "x during \{ g {parts} z } on alarm \{ h I j } y"
+  expect result_of(work, "x g b a c a b z alarm y").is_pass
+}
+
 test "an event that comes again may be ignored, answered too, or begin its response anew" {
   work = `x during { a b } on alarm { h I j } during { c d } on alarm { k }`
   for aside in [
