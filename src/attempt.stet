@@ -464,7 +464,7 @@ fn merge(take readings: List<Reading>) -> List<Reading> {
 fn Reading.is_nearly_right(self) -> Bool { @cost.mistakes <= 1 and @cost.strays == 0 }
 
 // A reading that skipped a whole section is costly at first, though it may be the right one, so the
-// readings with the fewest lapses are kept beside the cheapest.
+// readings that fit best are kept beside the cheapest.
 fn narrow(take readings: List<Reading>) -> List<Reading> {
   claim every reading in result { (old readings).has(reading) }
   claim every reading in old readings {
@@ -488,7 +488,7 @@ fn narrow(take readings: List<Reading>) -> List<Reading> {
     }
   }
 
-  others.sort_by(reading => reading.fit.lapses)
+  others.sort_by(reading => reading.fit)
   others.truncate(kept_readings)
   kept + others
 }
