@@ -61,6 +61,8 @@
 - If the actions so far put an event inside a block, its critical response is due, even if calling
   some of those actions mistakes would give a shorter report. Only one forgotten step can undo that.
   If they fit just as well with the event outside the block, it may be ignored.
+- A block's last step may be called premature if that gives the shortest report, as when much was
+  left undone and the block restarts. An event after it then needs its response.
 - An event during a response is answered first, except that an inner block's waits for an outer
   block's. If it's the same event, its response begins anew.
 - Of a choice in a `redo`, any alternative that the block has finished will do. One that it hasn't

@@ -267,8 +267,7 @@ test "whatever slips came first, an event interrupts a block until its last step
       quiet = attempt_at(written, "{done} z y").account()
       for aside in ["alarm", "alarm h I j"] {
         account = attempt_at(written, "{done} z {aside} y").account()
-        result = mark(account, 0)
-        expect result.is_pass and skips_and_strays(account) <= skips_and_strays(quiet)
+        expect skips_and_strays(account) <= skips_and_strays(quiet)
 
         // A restart drops a long alternative that was begun, so the shortest reading may call the
         // last step premature.
@@ -276,7 +275,8 @@ test "whatever slips came first, an event interrupts a block until its last step
           continue
         }
 
-        expect result.score.lost == mark(quiet, 0).score.lost
+        result = mark(account, 0)
+        expect result.is_pass and result.score.lost == mark(quiet, 0).score.lost
       }
     }
   }
