@@ -6,15 +6,6 @@
   sheltering and isolating anew. Refitting the guard and only then removing it passes, as a late step.
   A procedure can't say which steps are dangerous, and failing them all would fail a harmless second
   look. For now, only a step that begins a new round calls for its critical steps again.
-- **May a trainee who forgot a block's last step ignore the event that follows?** The actions are
-  those of someone who forgot that step and ignored an event outside the block, which rule 3 would
-  pass. They're also those of someone who ignored a siren with the truck still tagged, which rule 4
-  fails. We keep the safer answer: they have to give the response. If they do, rule 3 holds.
-  But if they've begun the next work, the block is over. So sounding the horn, ignoring the siren and
-  then removing the tag passes, with the tag late.
-- **Is a block over when only optional work is left in it?** The actions can't show. We say that it's
-  under way until the trainee does a step after it, so an event then needs its response, and any redo
-  or restart. The other answer would let a trainee ignore a siren there.
 - **Should a `repeat` in a `redo` stop at the rounds that were done?** After one tyre of four,
   `redo { repeat 4 { tyre } }` calls for four, and then the other three. We only note whether a step
   was got to. Counting would call for one, and needs a rule for rounds that were half done.
@@ -54,10 +45,14 @@
   step, and calls for none unless it begins a new round.
 - A late step likewise calls for no critical step, unless it begins a new round.
 - Each different unknown action adds one lost mark. An attempt in which nothing was due scores 100%.
+- A block with only optional work left is under way until the trainee does a step after it, so an
+  event then needs its response, and any redo or restart.
 - If a forgotten step would have ended a block, an event then still needs its response, and ignoring
   it is a mistake of its own. A trainee who answers it and moves on has missed only that step, and
   needs no redo or restart. But with a second mistake on any step, the block counts as
   interrupted. `follow` advises as if it was.
+- That's unless they've begun the next work, which ends the block. So sounding the horn, ignoring the
+  siren and then removing the tag passes, with the tag late.
 - If the actions so far put an event inside a block, its critical response is due, even if calling
   some of those actions mistakes would give a shorter report. Only one forgotten step can undo that.
   If they fit just as well with the event outside the block, it may be ignored.
