@@ -262,6 +262,30 @@ test "follow offers the response to an event that interrupts nothing" with scena
   })
 }
 
+test "a job that's done twice is extra the second time" with scenarios {
+  with_tool(() => {
+    source = `
+      procedure "Wheel check"
+      pass 60%
+      step chock marks 2 step jack critical step check step lower
+      step lights marks 2 step sign marks 2
+      do { chock, jack, check, lower, lights, sign }
+      `
+    stdout = lines([
+      "Wheel check",
+      "",
+      "extra      jack [critical]: action 5 wasn't called for",
+      "extra      check: action 6 wasn't called for",
+      "extra      lower: action 7 wasn't called for",
+      "",
+      "Score: 6 of 9 (66%), pass mark 60%",
+      "PASS",
+    ])
+    expect run_on("mark", source, "chock jack check lower jack check lower lights sign")
+      == CommandResult { stdout }
+  })
+}
+
 test "actions that can't be read get no verdict" with scenarios {
   with_tool(() => {
     write_file("utf16", [0xff, 0xfe, 'a', 0])
