@@ -1,3 +1,4 @@
+import random
 import ./fixtures { attempt_at, procedure_of }
 import ./model { Recipe }
 
@@ -82,6 +83,50 @@ test "a stray accounts for only one of the rounds that lack it" {
 test "a late step doesn't stand for a redo that a later event calls for" {
   expect mistakes_of(`during { a b c d e } on alarm then redo { a }`, "b c d a alarm e")
     == ["3: a due at 0", "5: missed a"]
+}
+
+test "when a job is done and then done again, the extras are the second time" (
+  recipe: Recipe,
+  pick: u8,
+) {
+  shape = model.shape_of(recipe)
+  orders = model.all_orders(4).filter(order => model.allows(shape, order))
+  if orders.is_empty() { return }
+
+  job = "J {model.with_critical(model.source_of(shape))} K l"
+  done = "J {model.with_critical(model.actions_of(orders[Int(pick) % orders.size]))} K l"
+  names: List<Text> = done.words().map(word => copy word)
+  extras = List.filled_by(names.size, at => "{1 + names.size + at}: extra {names[at]}")
+
+  // Later work may begin with one of the job's steps.
+  long = "p q r s t u v w"
+  for later in ["", "optional \{ J {long} {long} }", "optional \{ l {long} {long} }"] {
+    expect mistakes_of("x {job} {later} y", "x {done} {done} y") == extras
+  }
+
+  // The step before the job may have been forgotten.
+  expect mistakes_of("x f {job} y", "x {done} {done} y") == ["1: missed f"] + extras
+}
+
+test "a job that's done again may be long, or done in another order" (seed: u64) {
+  var rng = random.new(seed)
+  names: List<Text> = "a B c D e F g H i J k L m N o P".words().map(word => copy word)
+  cut = rng.between(0, 6)
+  (free, fixed) = (names[..=cut], names[cut + 1..].first_items(rng.between(0, 12)))
+  var again = copy free
+  rng.shuffle(edit again)
+
+  work = "x any order \{ {free.join(" ")} } {fixed.join(" ")} y"
+  (first, second) = (free + fixed, again + fixed)
+  actions = "{first.join(" ")} {second.join(" ")} y"
+  expect mistakes_of(work, "x {actions}")
+    == List.filled_by(second.size, at => "{1 + first.size + at}: extra {second[at]}")
+
+  // One step that's done twice after an omission is premature the first time.
+  if first.size == 1 { return }
+
+  expect mistakes_of(work, actions)
+    == ["0: missed x"] + List.filled_by(second.size, at => "{first.size + at}: extra {second[at]}")
 }
 
 test "a part of an `any order` has to be finished before another begins" {
