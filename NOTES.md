@@ -35,8 +35,12 @@
 - That includes a step from an optional response, however long after its event. Answering a later
   event doesn't make up for it.
 - Between readings with equally few mistakes, an omission is preferred to an extra step, then fewer
-  missed critical steps, then a premature step to a late one, and then fewer missed marks.
-- So of two swapped steps, the one done first is premature. But if only that one is critical, the
+  missed critical steps, then taking each step in its turn for as long as possible, then a premature
+  step to a late one, and then fewer missed marks.
+- So when steps are done in their turn and then done again, any extras are the later ones. That's so
+  even if the step before them was forgotten. But if a repeat among them has room for more rounds,
+  it's shorter to call the steps after it premature. They jump just those rounds.
+- Of two swapped steps, the one done first is premature. But if only that one is critical, the
   other is called late, and the swap doesn't fail the attempt.
 - If a step is skipped both before and after it strays, it's premature when its very next turn is
   skipped and is nearer than the earlier skip. Otherwise it's late. Repeated work adds no distance.

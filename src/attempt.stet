@@ -82,6 +82,9 @@ type Cost {
   strays: Int = 0,
   is_lenient: Bool = false,  // It has a forgotten step change what an event calls for.
   skipped_critical: Int = 0,
+  // This is lower the longer a reading took each step in its turn, and didn't set it aside. So when
+  // work is done again, the strays are the later steps. It only ranks one attempt's readings.
+  delay: Int = 0,
   oddness: Int = 0,
   skipped_marks: Int = 0,
 }
@@ -98,12 +101,16 @@ Fit is Ordered
 // Readings share the entries that they have in common.
 type Trail = start | entry(Entry, earlier: Frozen<Trail>)
 
+// A stray, and the steps that it was ahead of.
+data Gap { step: Step, ahead_of: List<Step> }
+
 type Reading {
   rest: Agenda,
   cost: Cost = Cost {},
   fit: Fit = Fit {},
   early: Step? = none,          // The latest premature step, until the reading reaches its place.
   has_caught_up: Bool = false,  // The latest action skipped nothing but that step.
+  gap: Frozen<Gap>? = none,     // The first of the shortest, among the strays since its last move.
   trail: Frozen<Trail> = Frozen.of(:start),
 }
 
@@ -163,7 +170,28 @@ fn Attempt.after_step(self, step: Step) -> List<Reading> {
     next.append(readings)
   }
 
+  rank_delays(edit next)
   next
+}
+
+// A reading that has just set a step aside is behind any that was level with it, and took the step
+// in its turn. The ranks are even, so that the next step can break a tie but not overturn an order.
+fn rank_delays(edit readings: List<Reading>) {
+  in_turn = Set.of(readings.filter_map(reading => {
+    :entry(:taken(_, []), _) = reading.trail.value else return none
+    some((reading.cost.mistakes, reading.cost.strays, reading.cost.delay))
+  }))
+
+  delays = readings.map(reading => {
+    Cost { mistakes, strays, delay, .. } = reading.cost
+    is_stray = reading.trail.value is :entry(:stray(_, _), _)
+    if is_stray and in_turn.has((mistakes - 1, strays - 1, delay)) { delay + 1 } else { delay }
+  })
+
+  ranks = Set.of(delays).keys().sorted()
+  for at, edit reading in readings {
+    reading.cost.delay = 2 * ranks.partition_point(delay => delay < delays[at])
+  }
 }
 
 fn Reading.after_step(self, step: Step, openers: Set<Step>) -> List<Reading> {
@@ -359,7 +387,8 @@ fn Reading.taking(self, action: Action, move: Move) -> Reading {
 
   claim result.rest == move.rest and result.cost.mistakes == @cost.mistakes + move.skipped.size
 
-  var next = Reading { ..self, rest: move.rest, cost: @cost.skipping(move.skipped) }
+  var next = Reading { ..self, rest: move.rest, cost: @cost.skipping(move.skipped), gap: none }
+  if @has_put_off(action, move) { next.cost.delay += 1 }
   next.record(:taken(action, move.skipped))
   if @early is some(step) and (action == :step(step) or move.skipped.has(step)) {
     next.early = none
@@ -370,16 +399,34 @@ fn Reading.taking(self, action: Action, move: Move) -> Reading {
   next
 }
 
+// Whether the move shows that a stray was in its turn after all, but for steps that were forgotten.
+// One step that's done twice there is still premature the first time.
+fn Reading.has_put_off(self, action: Action, move: Move) -> Bool {
+  :entry(:stray(latest, _), _) = @trail.value else return false
+  @gap is some(gap)
+    and move.skipped == gap.ahead_of
+    and not (action == :step(latest) and latest == gap.step)
+}
+
 fn Reading.setting_aside(self, step: Step, moves: [Move]) -> Reading {
   claim result.follows(self, :step(step))
 
   var next = self
   next.cost.mistakes += 1
   next.cost.strays += 1
-  next.cost.oddness += oddness_of_stray(moves)
   next.fit.lapses += 1
   next.fit.strays += 1
-  if not moves.is_empty() and moves.all(move => not move.skipped.is_empty()) { next.early = step }
+  match moves.min_by(move => move.skipped.size) {
+    // When two steps are swapped, this calls the first premature and not the second late.
+    none => next.cost.oddness += 1
+    some(nearest) => if not nearest.skipped.is_empty() {
+      next.early = step
+      if not (@gap is some(gap) and gap.ahead_of.size <= nearest.skipped.size) {
+        next.gap = Frozen.of(Gap { step, ahead_of: nearest.skipped })
+      }
+    }
+  }
+
   next.record(:stray(step, @rest.as_term()))
   next
 }
@@ -403,12 +450,6 @@ fn Reading.leniently(self, outlook: Outlook, move: Move) -> Reading {
   var next = @taking(:event(outlook.event), Move { ..move, rest })
   next.cost.is_lenient = true
   next
-}
-
-// When two steps are swapped, this calls the first premature and not the second late. When a step
-// is done twice, it makes the second the stray.
-fn oddness_of_stray(moves: [Move]) -> Int {
-  if moves.is_empty() { 1 } else if moves.any(move => move.skipped.is_empty()) { 2 } else { 0 }
 }
 
 fn Reading.record(edit self, take entry: Entry) {

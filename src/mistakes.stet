@@ -290,7 +290,25 @@ fn steps_jumped(account: Account, step: Step, at: Size, place: Term) -> List<Ste
   if fronts.is_empty() { return [] }
 
   wait = wait_for_turn(account, step, at)
-  kindest(fronts.filter_map(front => wait.spent_on(front))) else steps_in_front(place, step)
+  ahead_of =
+    kindest(fronts.filter_map(front => wait.spent_on(front))) else steps_in_front(place, step)
+  if not ahead_of.any(each => each.is_critical) { return ahead_of }
+
+  done = strays_in_turn(account.entries[..at], place)
+  ahead_of.filter(each => not done.has(each))
+}
+
+// Those of the latest strays that were done in their turn. A reading sets them aside if it's
+// shorter to count a later time, as when a repeat in front of them has room for more rounds.
+fn strays_in_turn(entries: [Entry], place: Term) -> List<Step> {
+  last_taken = entries.find_last_where(entry => entry is :taken(_, _)) else -1
+  steps = entries[last_taken + 1..].filter_map(entry => if entry is :stray(step, _) {
+    some(step)
+  } else {
+    none
+  })
+
+  Wait { steps, has_turn: true }.follow(place).1
 }
 
 // The steps that were done or skipped after a stray, until its own turn if that came.
@@ -308,9 +326,15 @@ fn wait_for_turn(account: Account, step: Step, stray_at: Size) -> Wait {
   Wait { steps, has_turn: false }
 }
 
-// The different steps that belong to the work, or none if they don't finish it. With no turn to end
-// the wait, it's over as soon as the work can be.
+// The different steps that belong to the work, or none if they don't finish it.
 fn Wait.spent_on(self, work: Term) -> List<Step>? {
+  (is_finished, spent) = @follow(work)
+  if is_finished { spent } else { none }
+}
+
+// Whether the steps finish the work, and the different ones that belong to it. With no turn to end
+// the wait, it's over as soon as the work can be.
+fn Wait.follow(self, work: Term) -> (Bool, List<Step>) {
   var rests: List<Term> = [work], spent = Set<Step>()
   for step in @steps {
     if not @has_turn and rests.any(rest => rest.can_end()) { break }
@@ -322,7 +346,7 @@ fn Wait.spent_on(self, work: Term) -> List<Step>? {
     spent.add(step)
   }
 
-  if rests.any(rest => rest.can_end()) { spent.keys() } else { none }
+  (rests.any(rest => rest.can_end()), spent.keys())
 }
 
 // What has to come before the step, by the way that's kindest to the trainee.

@@ -98,6 +98,14 @@ test "when a job is done and then done again, the extras are the second time" (
   names: List<Text> = done.words().map(word => copy word)
   extras = List.filled_by(names.size, at => "{1 + names.size + at}: extra {names[at]}")
 
+  // If the job has room for more work, putting some of the second time there saves strays.
+  found = mistakes_of("x {job} y", "x {done} {done} y")
+  strays = found.count(line => not (line.contains("missed") or line.contains("neglected")))
+  if strays < extras.size {
+    expect ["repeat", "optional", "one of"].any(block => job.contains(block))
+    return
+  }
+
   // Later work may begin with one of the job's steps.
   long = "p q r s t u v w"
   for later in ["", "optional \{ J {long} {long} }", "optional \{ l {long} {long} }"] {
@@ -106,6 +114,22 @@ test "when a job is done and then done again, the extras are the second time" (
 
   // The step before the job may have been forgotten.
   expect mistakes_of("x f {job} y", "x {done} {done} y") == ["1: missed f"] + extras
+}
+
+test "a step was in its turn if it was so in any interpretation" {
+  work = `J interleave { one of { B C } B C } K l`
+  expect mistakes_of(work, "J B C B K l J B C B K l").all(mistake => mistake.contains("extra"))
+}
+
+test "after an omission, a job that's done twice is extra, but one step is premature" {
+  expect mistakes_of(`x any order { a B }`, "a B B a")
+    == ["0: missed x", "2: extra B", "3: extra a"]
+  expect mistakes_of("x a b", "a a b") == ["0: a before x", "1: missed x"]
+}
+
+test "a step doesn't jump one that was just done in its turn" {
+  expect mistakes_of(`J repeat 1 or more { a } K l`, "J a K l J a K l")
+    == ["2: K before a", "3: l before a", "4: extra J"]
 }
 
 test "a job that's done again may be long, or done in another order" (seed: u64) {
