@@ -286,6 +286,23 @@ test "a job that's done twice is extra the second time" with scenarios {
   })
 }
 
+test "a redo calls for only the rounds that were done" with scenarios {
+  with_tool(() => {
+    source = `
+      procedure "Walk round"
+      step isolate critical step tyre step nuts step remove_tag step shelter critical
+      event siren
+      do {
+        during { isolate, repeat 4 { tyre, nuts }, remove_tag }
+        on siren { shelter } then redo { isolate, repeat 4 { tyre, nuts } }
+      }
+      `
+    done = "isolate tyre nuts tyre"
+    actions = "{done} siren shelter {done} nuts tyre nuts tyre nuts remove_tag"
+    expect run_on("mark", source, actions) == full_marks("Walk round", 5, 80)
+  })
+}
+
 test "actions that can't be read get no verdict" with scenarios {
   with_tool(() => {
     write_file("utf16", [0xff, 0xfe, 'a', 0])
