@@ -1,5 +1,6 @@
 import random
 import ./fixtures { procedure_of }
+import ./model { Recipe }
 
 // Whether the procedure allows exactly this order, with every event interrupting something.
 fn allows(work: Str, actions: Str) -> Bool {
@@ -66,6 +67,59 @@ test "a redo of a choice takes all that was done of it, or a whole alternative" 
         expect not allows(work, "{start} {done.filter(step => step != left_out).join(" ")} {end}")
       }
     }
+  }
+}
+
+// Work whose rounds are all required, with each step in one place.
+fn draw_rounds(edit rng: random.Rng, edit names: List<Text>, depth: Int) -> Text {
+  if depth == 0 or rng.below(4) == 0 { return names.remove(0) }
+
+  first = draw_rounds(edit rng, edit names, depth - 1)
+  kinds: List<Text> = ["in order", "any order", "interleave", "repeat 2", "repeat 3"]
+  "{kinds[rng.below(kinds.size)]} \{ {first} {draw_rounds(edit rng, edit names, depth - 1)} }"
+}
+
+test "a redo of all the work is just what was done, and then the work resumes" (seed: u64) {
+  var rng = random.new(seed)
+  var names: List<Text> = ["a", "B", "c", "D", "e", "f", "g", "h"]
+  rounds = draw_rounds(edit rng, edit names, 3)
+  work = "during \{ {rounds} z } on call then redo \{ {rounds} }"
+  written = procedure_of(rounds)
+  var order = List<Text>(), rest = written.work
+  while rng.choice(rest.next_steps().keys()) is some(step) {
+    order.push(written.name_of(step))
+    rest = rest.after(:step(step))[0]
+  }
+
+  cut = rng.between(1, order.size)
+  (done, later) = (order[..cut].join(" "), "{order[cut..].join(" ")} z")
+  expect allows(work, "{done} call {done} {later}")
+  expect allows(work, "{done} call {done} call {done} {later}")
+  for at in 0..cut {
+    fewer = (order[..at] + order[at + 1..cut]).join(" ")
+    expect not allows(work, "{done} call {fewer} {later}")
+  }
+}
+
+test "no redo requires a step more often than it was done" (done: Recipe, redone: Recipe) {
+  shape = model.shape_of(done)
+  redo = model.source_of(model.shape_of(redone))
+  work = "during \{ {model.source_of(shape)} z a b c } on call then redo \{ {redo} }"
+  written = procedure_of(work)
+  call = written.action_named("call") else panic("the work names it")
+  for order in model.all_orders(3).filter(order => model.allows(shape, order)) {
+    steps = order.filter_map(letter => written.action_named(letter.name))
+    var rests: List<Term> = [written.work]
+    for action in steps + [call] { rests = rests.flat_map(rest => rest.after(action)) }
+
+    // Some way to do the redo takes no more than was done.
+    for rest in rests { expect can_end_within(rest.responses_due(), steps) }
+  }
+}
+
+fn can_end_within(work: Term, steps: [Action]) -> Bool {
+  work.can_end() or any at in 0..steps.size {
+    work.after(steps[at]).any(rest => can_end_within(rest, steps[..at] + steps[at + 1..]))
   }
 }
 

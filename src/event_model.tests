@@ -9,7 +9,8 @@ pub const events: List<Text> = ["alarm", "call", "siren"]
 
 const responses: List<Text> = ["", "h", "h I", "h I j", "k", "I k", "b h"]
 
-pub data Rule { event: Text, response: List<Text>, afterward: Afterward }
+// A redo repeats `a`, at most `redo_turns` times.
+pub data Rule { event: Text, response: List<Text>, afterward: Afterward, redo_turns: Int }
 
 pub type Job =
   | step(Text)
@@ -23,7 +24,7 @@ pub data Progress {
   work: Job,
   rules: List<Rule>,
   left: Job,
-  did_a: Bool = false,
+  turns_of_a: Int = 0,  // In the work itself, and not in a redo.
   owed: List<Owed> = [],
   owed_inside: Job = :block(:in_order, []),  // What inner blocks owed when this one restarted.
 }
@@ -103,12 +104,18 @@ fn Progress.after_step(self, name: Str) -> List<Job> {
       .map(owed_inside => Job.under_way(Frozen.of(Progress { ..next, owed_inside })))
   }
 
-  next.did_a = @did_a or name == "a"
-  @left.after_step(name).map(left => if left.is_over() {
-    nothing()
-  } else {
-    :under_way(Frozen.of(Progress { ..next, left }))
+  @left.after_step(name).map(left => {
+    if left.is_over() { return nothing() }
+
+    is_own = name == "a" and left.all_owed().size() == @left.all_owed().size()
+    turns_of_a = @turns_of_a + if is_own { 1 } else { 0 }
+    :under_way(Frozen.of(Progress { ..next, left, turns_of_a }))
   })
+}
+
+// How many steps there are in what's owed.
+fn Job.size(self) -> Int {
+  if self is :block(_, parts) { parts.sum(part => part.size()) } else { 1 }
 }
 
 fn Job.all_owed(self) -> Job {
@@ -143,11 +150,11 @@ fn Job.interrupt(edit self, event: Str, is_held: Bool) -> Owed? {
 fn Progress.interrupt(edit self, event: Str, is_held: Bool) -> Owed? {
   rule = @rules.first_where(rule => rule.event == event) else return @left.interrupt(event, is_held)
   var owed = Owed { event, left: rule.response }
-  if rule.afterward is :redo and @did_a { owed.left.push("a") }
+  if rule.afterward is :redo { owed.left.grow_by(min(@turns_of_a, rule.redo_turns), "a") }
   if rule.afterward is :restart {
     @owed_inside = :block(:in_order, [@owed_inside, @left.all_owed()])
     @left = @work
-    @did_a = false
+    @turns_of_a = 0
   }
 
   @owed.retain(earlier => earlier.event != event)
@@ -262,7 +269,8 @@ pub fn source_of(job: Job) -> Text {
 
 fn source_of_rule(rule: Rule) -> Text {
   response = if rule.response.is_empty() { "" } else { "\{ {rule.response.join(" ")} }" }
-  "on {rule.event} {response} {rule.afterward.text}"
+  afterward = rule.afterward.text.replace("\{ a }", "\{ repeat {rule.redo_turns} \{ a } }")
+  "on {rule.event} {response} {afterward}"
 }
 
 fn pick<T: Copy>(edit rng: Rng, items: [T]) -> T { items[rng.below(items.size)] }
@@ -304,6 +312,7 @@ fn draw_during(edit rng: Rng, depth: Int, free: [Text]) -> Job {
     event,
     response: pick(edit rng, responses).words().map(word => copy word),
     afterward: pick(edit rng, Afterward.all),
+    redo_turns: rng.between(1, 3),
   })
 
   :during(:block(pick(edit rng, [Kind.in_order, :in_order, :interleave]), parts), rules)
