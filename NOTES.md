@@ -6,9 +6,6 @@
   sheltering and isolating anew. Refitting the guard and only then removing it passes, as a late step.
   A procedure can't say which steps are dangerous, and failing them all would fail a harmless second
   look. For now, only a step that begins a new round calls for its critical steps again.
-- **Should a `repeat` in a `redo` stop at the rounds that were done?** After one tyre of four,
-  `redo { repeat 4 { tyre } }` calls for four, and then the other three. We only note whether a step
-  was got to. Counting would call for one, and needs a rule for rounds that were half done.
 - **In a repeat, is an optional step that's done out of turn late, or early for the next round?** In
   `repeat 4 { jack, optional { wipe }, check, lower }`, a `wipe` after `check` is taken as early, and
   fails if `jack` is critical. That's the safer answer. Calling it an extra would also pass a trainee
@@ -64,6 +61,8 @@
   left undone and the block restarts. An event after it then needs its response.
 - An event during a response is answered first, except that an inner block's waits for an outer
   block's. If it's the same event, its response begins anew.
+- A redo's turns are counted in the block's own work, skipped ones too, but not in an earlier redo or
+  an inner block's. A restart begins the count again. An optional round in a redo uses up no turn.
 - Of a choice in a `redo`, any alternative that the block has finished will do. One that it hasn't
   finished only counts if the trainee got furthest with it, going first by critical steps.
 - A restart doesn't excuse an unfinished response, even an inner block's.

@@ -3,17 +3,21 @@
 import ./orders { Lens }
 import ./proofs/blocks { has_left, is_uninterrupted, term_of }
 import ./proofs/rewriting { are_sound, is_complete, is_sound }
+import ./redo { Turns }
 import ./term { Action, Event, Step, Term, Way }
 
 pub type Afterward =
   | resume
-  | redo(Term)  // Only those of its steps that the block has got to are repeated.
+  | redo(Term)  // Only those of its turns that the block has got to are repeated.
   | restart
 
 pub data Interruption { event: Event, response: Term, afterward: Afterward }
 
+// How many turns the step with this id has had, or could be redone for.
+pub data Tally { id: Size, turns: Int }
+
 // What the trainer wrote, which doesn't change as the work goes on.
-pub data Plan { work: Term, interruptions: List<Interruption>, redoable: List<Step> }
+pub data Plan { work: Term, interruptions: List<Interruption>, redoable: List<Tally> }
 
 // `event` is none for what inner blocks still owed when this one restarted.
 pub data Response { event: Event?, rest: Term }
@@ -23,17 +27,19 @@ pub type During {
   pub readonly responses: List<Response> = [],  // The latest comes first.
   pub readonly rest: Term,
   is_begun: Bool = false,
-  // This holds only the steps that can be redone, in the plan's order, so that the order in which
-  // they were done doesn't keep two readings apart.
-  done: List<Step> = [],
+  // This counts only the turns that can be redone, in the plan's order, so that nothing else about
+  // the past keeps two readings apart. It's empty whenever the work is at its start.
+  done: List<Tally> = [],
 }
 
 pub fn new(work: Term, take interruptions: List<Interruption>) -> Term {
-  var redoable = List<Step>()
+  var most = Turns()
   for interruption in interruptions {
-    if interruption.afterward is :redo(redo) { redoable.extend(redo.steps()) }
+    :redo(again) = interruption.afterward else continue
+    for id, turns in redo.most_turns(again) { most[id] = max(most.get(id) else 0, turns) }
   }
 
+  redoable = most.map((id, turns) => Tally { id, turns })
   :during(Frozen.of(During { plan: Frozen.of(Plan { work, interruptions, redoable }), rest: work }))
 }
 
@@ -170,9 +176,27 @@ fn During.ways_to_interrupt(self, interruption: Interruption) -> List<Way> {
 
 // The block once its responses are over, and the work has got past these steps.
 fn During.advanced(self, passed: [Step], take rest: Term) -> During {
-  done = @plan.redoable.filter(step => @done.has(step) or passed.has(step))
+  var done = if @done.is_empty() {
+    @plan.redoable.map(most => Tally { ..most, turns: 0 })
+  } else {
+    @done
+  }
+
+  for at, edit tally in done {
+    most = @plan.redoable[at].turns
+    if tally.turns == most or turns_in(passed, tally.id) == 0 { continue }
+
+    // What an inner block has had redone is no new turn of the work.
+    redone = turns_in(@rest.responses_due().shortest_finish(), tally.id)
+      - turns_in(rest.responses_due().shortest_finish(), tally.id)
+    own = turns_in(passed, tally.id) - max(redone, 0)
+    tally.turns = min(max(tally.turns + max(own, 0), 1), most)
+  }
+
   During { plan: @plan, rest, is_begun: true, done }
 }
+
+fn turns_in(steps: [Step], id: Size) -> Int { steps.count(step => step.id == id) }
 
 // An event that comes again before its response is finished begins that response anew.
 fn During.interrupted(self, interruption: Interruption) -> During {
@@ -181,7 +205,10 @@ fn During.interrupted(self, interruption: Interruption) -> During {
   var next = self, response = interruption.response
   match interruption.afterward {
     :resume => {}
-    :redo(redo) => response = term.in_order([response, redo.keeping(@done)])
+    :redo(again) => {
+      done = Map.of(@done, tally => (tally.id, tally.turns))
+      response = term.in_order([response, redo.due(again, done)])
+    }
     :restart => {
       next.responses.push(Response { event: none, rest: @rest.responses_due() })
       next.rest = @plan.work

@@ -70,6 +70,46 @@ test "a redo of a choice takes all that was done of it, or a whole alternative" 
   }
 }
 
+test "a redo keeps a step's earliest turns, and its optional rounds" {
+  listed = `during { a b a c z } on call then redo { a b a c }`
+  expect allows(listed, "a b call a b a c z") and not allows(listed, "a b call b a a c z")
+
+  ranged = `during { repeat 3 { a } z } on call then redo { repeat 2 to 3 { a } }`
+  expect allows(ranged, "a call a a a z") and allows(ranged, "a call a a a a z")
+  expect not allows(ranged, "a call a a z") and not allows(ranged, "a call a a a a a z")
+
+  open_ended = `during { a b z } on call then redo { a b repeat 0 or more { a b } }`
+  expect allows(open_ended, "a b call a b z") and allows(open_ended, "a b call a b a b a b z")
+
+  inside = `during { repeat 3 { a } z } on call then redo { optional { repeat 3 { a } } }`
+  expect allows(inside, "a call a a z") and allows(inside, "a call a a a z")
+}
+
+test "a redo counts turns that were chosen, or that parts share" {
+  for (work, done, later) in [
+    (`repeat 4 { one of { a b } }`, "b a", "a a"),
+    (`repeat 4 { one of { in order { a b } in order { c d } } }`, "c d a b a", "b c d"),
+    (`one of { a b } a c`, "b a", "c"),
+    (`any order { in order { j a c } in order { j b c } }`, "j b c", "j a c"),
+  ] {
+    redone = "during \{ {work} z } on call then redo \{ {work} }"
+    expect allows(redone, "{done} call {done} {later} z")
+    expect not allows(redone, "{done} call {done[2..]} {later} z")
+  }
+}
+
+test "rounds that are cut short don't stand for an alternative" {
+  choice = `one of { repeat 3 { a } in order { a B } }`
+  work = "during \{ {choice} z } on call then redo \{ {choice} }"
+  expect allows(work, "a B call a B z") and not allows(work, "a B call a z")
+}
+
+test "an inner block's redo adds no turn to an outer block's" {
+  inner = `during { repeat 3 { a } } on alarm then redo { a }`
+  work = "during \{ {inner} z } on call then redo \{ repeat 3 \{ a } }"
+  expect allows(work, "a alarm a call a a a z") and not allows(work, "a alarm a call a a a a z")
+}
+
 // Work whose rounds are all required, with each step in one place.
 fn draw_rounds(edit rng: random.Rng, edit names: List<Text>, depth: Int) -> Text {
   if depth == 0 or rng.below(4) == 0 { return names.remove(0) }

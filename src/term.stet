@@ -173,37 +173,6 @@ fn lifting_from_parts(kind: Kind, parts: [Term], event: Event, edit lifted: Term
   rest
 }
 
-// The term with all other steps taken out.
-pub fn Term.keeping(self, steps: [Step]) -> Term {
-  match self {
-    :done => :done
-    :step(step) => if steps.has(step) { self } else { :done }
-    :in_order(parts) => in_order(parts.map(part => part.keeping(steps)))
-    :any_order(parts) => any_order(parts.map(part => part.keeping(steps)))
-    :interleave(parts) => interleave(parts.map(part => part.keeping(steps)))
-    :one_of(parts) => choice_keeping(parts.value, steps)
-    :repeat(body, rounds) => repeat(body.keeping(steps), rounds)
-    :during(_) => panic("the parser refuses a `during` in a `redo`")
-  }
-}
-
-// An alternative that's cut short would let the trainee off the others, so it only stays if it's
-// the one that they got furthest with.
-fn choice_keeping(parts: [Term], steps: [Step]) -> Term {
-  furthest = parts.map(part => part.share_of(steps)).max()
-  left = parts
-    .filter(part => part.can_end_with(steps) or part.share_of(steps) == furthest)
-    .map(part => part.keeping(steps))
-    .filter(part => part is not :done)
-  if left.is_empty() { :done } else { one_of(left) }
-}
-
-// How many of the critical steps the term names, and how many in all.
-fn Term.share_of(self, steps: [Step]) -> (Int, Int) {
-  named = @steps().filter(step => steps.has(step))
-  (named.count(step => step.is_critical), named.size)
-}
-
 // The work that stands in front of the step, for each place ahead that it could be.
 pub fn Term.work_before(self, step: Step) -> List<Term> {
   match self {
@@ -225,7 +194,7 @@ pub fn Term.work_before(self, step: Step) -> List<Term> {
 }
 
 // Whether the work can be finished with no steps but these.
-fn Term.can_end_with(self, steps: [Step]) -> Bool {
+pub fn Term.can_end_with(self, steps: [Step]) -> Bool {
   match self {
     :done => true
     :step(step) => steps.has(step)
