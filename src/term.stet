@@ -8,8 +8,9 @@ import ./proofs/rewriting { are_placed, are_sound, block_of, finishes, is_comple
 
 pub type Marks = Int where 1 <= it <= 1000
 
-// An `id` is a position among the procedure's declarations.
-pub data Step { id: Size, marks: Marks = 1, is_critical: Bool = false }
+// An `id` is a position among the procedure's declarations. `site` is 0, except in a layout, where
+// it tells apart the places that name the step.
+pub data Step { id: Size, marks: Marks = 1, is_critical: Bool = false, site: u16 = 0 }
 pub data Event { id: Size }
 
 // A trainee does steps. Events happen to the trainee, so they can't be missed or be mistakes.

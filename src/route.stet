@@ -1,0 +1,117 @@
+// An account says which steps had their turn, and this works out at which site each one did. It
+// goes through the account again, on the procedure's layout. Where several routes fit, it takes the
+// one that's earliest in the procedure.
+import ./attempt { Account }
+import ./layout { Layout }
+import ./term { Event, Step, Term }
+
+// Copies of a job give many routes that are as good as each other, so only this many are followed.
+const kept_routes = 100
+
+// The step was done at its site by the action at `at`, or was skipped just before it.
+pub data Turn { at: Size, step: Step }
+
+pub type Route {
+  pub readonly layout: Layout,
+  turns: List<Turn> = [],
+  rests: Map<Size, Term> = Map(),  // What was left to do at each stray.
+}
+
+// Routes share the notes that they have in common.
+type Trail =
+  | start
+  | turn(Turn, earlier: Frozen<Trail>)
+  | stray(at: Size, rest: Term, earlier: Frozen<Trail>)
+
+// The trail that leads to each point in the work, with the best first.
+type Routes = Map<Term, Frozen<Trail>>
+
+// Only strays are judged by the route, so an account that has none gets an empty one.
+pub fn Route.new(account: Account) -> Route {
+  var route = Route { layout: Layout.new(account.work) }
+  if not account.entries.any(entry => entry is :stray(_, _)) { return route }
+
+  var trail = best_trail(account, route.layout)
+  loop {
+    trail = match trail.value {
+      :start => break
+      :turn(turn, earlier) => {
+        route.turns.push(turn)
+        earlier
+      }
+      :stray(at, rest, earlier) => {
+        route.rests[at] = rest
+        earlier
+      }
+    }
+  }
+
+  route.turns.reverse()
+  route
+}
+
+fn best_trail(account: Account, layout: Layout) -> Frozen<Trail> {
+  var routes = Routes(), idle = Set<Event>(), offered = Set<Step>()
+  routes[layout.work] = Frozen.of(:start)
+  for at in 0..=account.entries.size {
+    for step in account.passed_at(at) {
+      routes = after_step(routes, layout, Turn { at, step }, offered.has(step))
+    }
+
+    entry = account.entries.get(at) else break
+    match entry {
+      :taken(:step(_), _) | :unknown(_) => {}
+      :taken(:event(event), _) => routes = after_event(routes, event)
+      :ignored(event) => if idle.add(event) {
+        offered.extend(account.work.any_response_to(event).steps())
+      }
+      :stray(_, _) => for rest, edit trail in routes { trail = Frozen.of(:stray(at, rest, trail)) }
+    }
+  }
+
+  routes.value_at(routes.keys().find_where(rest => rest.can_end()) else 0)
+}
+
+// The response to an event that interrupted nothing is no part of the work, so a step that
+// `is_offered` by one needn't have a site.
+fn after_step(routes: Routes, layout: Layout, turn: Turn, is_offered: Bool) -> Routes {
+  var next = Routes()
+  for rest, trail in routes {
+    for step in rest.next_steps() {
+      if step.id != turn.step.id or next.size >= kept_routes { continue }
+
+      for later in rest.after(:step(step)) {
+        _ = next.get_or_insert(later, Frozen.of(:turn(Turn { ..turn, step }, trail)))
+      }
+    }
+
+    if next.size >= kept_routes { break }
+    if is_offered { _ = next.get_or_insert(rest, trail) }
+  }
+
+  if not next.is_empty() { return next }
+
+  // The route that fits wasn't kept, so this catches up by the shortest way.
+  ways = layout.mentions_of(turn.step)
+    .flat_map(step => routes.key_at(0).ways_to(:step(step)).map(way => (step, way)))
+  (step, way) = ways.min_by(((_, way)) => way.skipped.size) else return routes
+  next[way.rest] = Frozen.of(:turn(Turn { ..turn, step }, routes.value_at(0)))
+  next
+}
+
+fn after_event(routes: Routes, event: Event) -> Routes {
+  var next = Routes()
+  for rest, trail in routes {
+    for later in rest.after(:event(event)) { _ = next.get_or_insert(later, trail) }
+  }
+
+  if next.is_empty() { routes } else { next }
+}
+
+// What was left to do when the stray at `at` came, with its sites.
+pub fn Route.rest_at(self, at: Size) -> read Term { @rests.get(at) else panic("it's a stray") }
+
+pub fn Route.turns_before(self, at: Size) -> [Turn] { @turns[..@first_turn_at(at)] }
+pub fn Route.turns_from(self, at: Size) -> [Turn] { @turns[@first_turn_at(at)..] }
+
+fn Route.first_turn_at(self, at: Size) -> Size { @turns.partition_point(turn => turn.at < at) }
