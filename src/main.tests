@@ -262,6 +262,30 @@ test "follow offers the response to an event that interrupts nothing" with scena
   })
 }
 
+const walk_round = "chock_wheels isolate {"check_tyre check_nuts ".repeat(4)}pull_dipstick read_oil check_coolant check_hoses"
+const start_up = "remove_tag sound_horn start_engine"
+const cab_tests = "test_brakes test_steering test_lights sign_logbook"
+
+// The haul truck's report, with these mistakes and this score.
+fn haul_truck_report(mistakes: [Str], score: Str, failed_on: Str?) -> CommandResult {
+  step = failed_on else return CommandResult { stdout: haul_truck_lines(mistakes, score, "PASS") }
+  verdict = "FAIL: critical step missed or out of turn: {step}"
+  CommandResult { exit_code: 1, stdout: haul_truck_lines(mistakes, score, verdict) }
+}
+
+fn haul_truck_lines(mistakes: [Str], score: Str, verdict: Str) -> Text {
+  "Haul truck pre-start inspection\n\n{lines(mistakes)}\nScore: {score}, pass mark 75%\n{verdict}\n"
+}
+
+test "checking the hoses again before isolating anew fails" with scenarios {
+  with_tool(() => {
+    siren = "blast_siren take_shelter check_hoses isolate"
+    mistake = `premature  check_hoses "Look for hydraulic leaks": action 17, ahead of isolate`
+    expect run_on("mark", haul_truck, "{walk_round} {siren} {start_up} {cab_tests}")
+      == haul_truck_report([mistake], "22 of 24 (91%)", "isolate")
+  })
+}
+
 test "a job that's done twice is extra the second time" with scenarios {
   with_tool(() => {
     source = `
