@@ -170,6 +170,29 @@ pub fn State.response_to(self, event: Str) -> List<Text>? {
   job.interrupt(event, true)?.left
 }
 
+// Whether the step is in the work of a block that's owed a critical response to the event.
+pub fn State.forbids(self, step: Str, event: Str) -> Bool {
+  @job.forbids(step, event, @waiting.filter(owed => not owed.is_idle))
+}
+
+fn Job.forbids(self, step: Str, event: Str, waiting: [Owed]) -> Bool {
+  if self is :block(_, parts) { return parts.any(part => part.forbids(step, event, waiting)) }
+
+  :under_way(block) = self else return false
+  is_owed = block.rules.any(rule => rule.event == event)
+    and (block.owed + waiting).any(owed => owed.event == event and owed.left.has("I"))
+  (is_owed and block.work.has_step(step)) or block.left.forbids(step, event, waiting)
+}
+
+fn Job.has_step(self, step: Str) -> Bool {
+  match self {
+    :step(name) => name == step
+    :block(_, parts) => parts.any(part => part.has_step(step))
+    :repeat(_, _, body) | :during(body, _) => body.has_step(step)
+    :under_way(block) => block.work.has_step(step)
+  }
+}
+
 fn State.after_step(self, name: Str) -> List<State> {
   var states = List<State>()
   for at, owed in @waiting {

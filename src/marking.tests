@@ -243,6 +243,31 @@ test "a missed critical step fails, whatever event comes and however it's answer
   }
 }
 
+test "work that's repeated or late jumps a critical response or redo" (recipe: Recipe, pick: u8) {
+  shape = model.shape_of(recipe)
+  orders = model.all_orders(3).filter(order => model.allows(shape, order))
+  if orders.is_empty() { return }
+
+  order = model.actions_of(orders[Int(pick) % orders.size])
+  block = "during \{ D f g {model.source_of(shape)} z } on alarm \{ h I j } then redo \{ D }"
+  answer: List<Text> = ["h", "I", "j", "D"]
+  for at in 0..=answer.size {
+    // Step f is late where it was left out, and the others are repeated.
+    for (start, step) in [("D g", "f"), ("D f g", "f"), ("D f g", "g")]
+        + order.words().map(step => ("D f g", step)) {
+      actions = "x {start} {order} alarm {model.inserting(answer, at, step)} z y"
+      expect result_of("x {block} y", actions).is_pass == (at == answer.size)
+    }
+
+    // Work from before the block isn't suspended, but work after it is ahead of the response.
+    round = "x D f g {order}"
+    for (step, is_pass) in [("x", true), ("y", at == answer.size)] {
+      actions = "{round} z y {round} alarm {model.inserting(answer, at, step)} z y"
+      expect result_of("repeat 2 \{ x {block} y }", actions).is_pass == is_pass
+    }
+  }
+}
+
 fn skips_and_strays(account: Account) -> Int {
   account.unfinished.size + account.entries.sum(entry => match entry {
     :taken(_, skipped) => skipped.size

@@ -147,6 +147,31 @@ test "a critical response that's never given fails, whatever else goes wrong" (s
   }
 }
 
+test "no step of a block may be done while its critical response is due" (seed: u64) {
+  var rng = random.new(seed)
+  job = draw_job(edit rng)
+  written = procedure_of(source_of(job))
+  for _ in 0..3 {
+    correct = draw_attempt(edit rng, job)
+    for at in 1..correct.size {
+      trainee = Trainee.new(job).after(correct[..at])
+      for event in event_model.events {
+        event_at = correct[..at].find_last_where(name => name == event) else continue
+        for step in event_model.steps {
+          if not trainee.states.all(state => state.forbids(step, event)) { continue }
+          if trainee.next_steps().has(step) or correct[event_at..at].has(step) { continue }
+
+          // The same actions may be a correct attempt with a step forgotten.
+          actions = correct[..at] + [step] + correct[at..]
+          if allows(job, actions) or not fillers(job, actions).is_empty() { continue }
+
+          expect holds(not result_of(written, actions).is_pass, job, actions)
+        }
+      }
+    }
+  }
+}
+
 test "repeating easy work neither raises the score nor turns a fail into a pass" (seed: u64) {
   var rng = random.new(seed)
   job = draw_job(edit rng)
