@@ -2,8 +2,7 @@
 
 ## Open questions
 - **Should an ordinary step fail the attempt if it undoes or ignores a critical one?** Taking the fan
-  guard off again after refitting it passes, as an extra. So does checking the hoses again between
-  sheltering and isolating anew. Refitting the guard and only then removing it passes, as a late step.
+  guard off again after refitting it passes, as an extra. Refitting the guard and only then removing it passes, as a late step.
   A procedure can't say which steps are dangerous, and failing them all would fail a harmless second
   look. For now, only a step that begins a new round calls for its critical steps again.
 - **In a repeat, is an optional step that's done out of turn late, or early for the next round?** In
@@ -21,6 +20,7 @@
 6. Repeating easy work can't make up for a mistake.
 7. If I work in an allowed order, and fully answer an event that interrupts nothing, I get full marks
    and pass, wherever it comes.
+8. Having done a step before never excuses doing it while a critical response or redo is due.
 
 ## Other rules
 - The attempt fails if a critical step isn't done in its turn, even if it's done at another time, or
@@ -44,6 +44,12 @@
 - A choice that was never made is reported as its shortest alternative.
 - Doing a finished step once more is an extra. It costs that step's marks, but doesn't jump a critical
   step, and calls for none unless it begins a new round.
+- But while an interruption's response or redo has a critical step due, any step of that block's work
+  that's out of turn jumps it. So does a step that comes after the block, or in another part of its
+  `any order`. One that would have been an extra is premature, ahead of the rest of the response and
+  the redo. A late one stays late, and only the verdict names what it jumped.
+- Repeating a step that the same response or redo has had stays an extra, and so does a step that has
+  nothing critical to jump but its own redo.
 - A late step likewise calls for no critical step, unless it begins a new round.
 - Each different unknown action adds one lost mark. An attempt in which nothing was due scores 100%.
 - A block with only optional work left is under way until the trainee does a step after it, so an

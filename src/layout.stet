@@ -5,6 +5,13 @@ import ./term { Step, Term }
 
 pub data Span { first: Size, end: Size }
 
+// The work has to be a whole part of a layout.
+pub fn Span.of(work: Term) -> Span {
+  sites = work.steps().map(step => Size(step.site))
+  first = sites.min() else panic("work has steps")
+  Span { first, end: (sites.max() else first) + 1 }
+}
+
 pub fn Span.has(self, step: Step) -> Bool { @first <= step.site < @end }
 
 // `work` is the block with its sites, and `written` is without them.

@@ -212,6 +212,7 @@ fn critical_failures_in(account: Account, found: [Mistake]) -> List<Step> {
   for mistake in found {
     if mistake.fault is :premature(_, ahead_of) { add_critical(edit failures, ahead_of) }
     if mistake.fault is :neglected(step) { failures.push_unique(step) }
+    add_critical(edit failures, mistake.put_off)
   }
 
   failures

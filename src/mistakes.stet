@@ -1,8 +1,10 @@
 // Names an account's mistakes as a trainer would. A step that was skipped in one place and strayed
 // into another is one mistake: it was late or premature.
 import ./attempt { Account, Entry, steps_taken_in }
+import ./jumps
 import ./need { Need }
 import ./obligations
+import ./route { Route }
 import ./term { Event, Step, Term }
 
 pub type Fault =
@@ -14,7 +16,8 @@ pub type Fault =
   | unknown(Text)
 
 // `at` is an action's position. A missed step was due before it, so there it may be past the last.
-pub data Mistake { at: Size, fault: Fault }
+// `put_off` has steps that were done too late because of it, and that have no line of their own.
+pub data Mistake { at: Size, fault: Fault, put_off: List<Step> = [] }
 
 pub fn Fault.step(self) -> Step? {
   match self {
@@ -47,8 +50,9 @@ pub fn mistakes_in(account: Account) -> List<Mistake> {
     every step in account.skipped_before(at) { blames(result, step) }
   }
 
+  route = Route.new(account)
   var skips = skips_in(account)
-  strays = strays_in(account, edit skips)
+  strays = strays_in(account, route, edit skips)
   missed = missed_in(account, edit skips)
   all = missed + strays + neglected_in(account)
   prove every at in 0..=account.entries.size {
@@ -59,7 +63,7 @@ pub fn mistakes_in(account: Account) -> List<Mistake> {
 }
 
 // The strays and unknown actions. Each stray takes the skip that it stands for.
-fn strays_in(account: Account, edit skips: Skips) -> List<Mistake> {
+fn strays_in(account: Account, route: Route, edit skips: Skips) -> List<Mistake> {
   claim if account.is_flawless() { result.is_empty() }
   claim every entry in account.entries { reports(result, entry) }
   claim every step: Step {
@@ -74,7 +78,14 @@ fn strays_in(account: Account, edit skips: Skips) -> List<Mistake> {
       :stray(step, place) => {
         due_at = take_skip(edit skips, account.entries, at, step, place)
         fault = stray_fault(account, step, at, place, due_at, passed.has(step))
-        mistakes.push(Mistake { at, fault })
+        answers = jumps.answers_jumped(account, route, at, step)
+        mistakes.push(
+          if fault is :extra(_) and not answers.is_empty() {
+            Mistake { at, fault: :premature(step, answers) }
+          } else {
+            Mistake { at, fault, put_off: answers }
+          }
+        )
       }
       :unknown(name) => mistakes.push(Mistake { at, fault: :unknown(name) })
     }

@@ -153,6 +153,43 @@ test "a job that's done again may be long, or done in another order" (seed: u64)
     == ["0: missed x"] + List.filled_by(second.size, at => "{first.size + at}: extra {second[at]}")
 }
 
+test "a repeated step is ahead of all that an interruption still calls for" {
+  work = `during { A b C d } on alarm { h one of { i I } } then redo { A b C }`
+  expect mistakes_of(work, "A b alarm b h I A b C d") == ["3: b before h I A"]
+  expect mistakes_of(work, "A b C alarm h i A b b C d") == ["8: extra b"]
+  expect mistakes_of(work, "A b alarm h i A alarm h A i A b C d") == ["8: extra A"]
+  expect mistakes_of(work, "A b alarm h i A b alarm h b i A b C d") == ["9: b before i A"]
+
+  // It's no excuse that another event's redo has had the step.
+  both = `during { a b } on alarm { H } on call then redo { a }`
+  expect mistakes_of(both, "a alarm call a a H b") == ["4: a before H"]
+
+  // The other parts of an `interleave` aren't suspended, and nothing jumps an ordinary response.
+  expect mistakes_of(`interleave { during { a b } on alarm { H } z }`, "a z alarm z H b")
+    == ["3: extra z"]
+  expect mistakes_of(`during { a b } on alarm { h }`, "a alarm a h b") == ["2: extra a"]
+}
+
+test "a response that a restart or another event has put back is still due" {
+  nested = `during { x during { a b } on alarm { H } c } on call then restart`
+  expect mistakes_of(nested, "x a alarm call a H x a b c") == ["4: a before H"]
+
+  idle = `during { a b } on alarm { H } during { c d } on call { p q }`
+  expect mistakes_of(idle, "a call p alarm a H q b c d") == ["4: a before H"]
+
+  // An event that interrupts nothing is answered first, even with the same step.
+  same = `during { a b } on alarm { H } during { c d } on call { H }`
+  expect mistakes_of(same, "a alarm call H a H b c d") == ["4: a before H"]
+
+  // The shortest reading of these actions skips some of the work before the response is over.
+  inner =
+    `during { b a } on siren { I k } during { interleave { d a } } on siren { I k } then redo { a }`
+  expect mistakes_of(
+    "during \{ interleave \{ a in order \{ {inner} b } } } on call \{ h I j } then restart",
+    "b a d a siren I call h d siren I call h I j k a b a a d b",
+  ).has("8: d before I")
+}
+
 test "a part of an `any order` has to be finished before another begins" {
   parts = `{ in order { a b c } in order { d e } }`
   expect mistakes_of("interleave {parts}", "a b d e c") == []
@@ -175,7 +212,7 @@ test "only allowed orders have no mistakes, and one omission makes just one" (re
 
       // Another step may fit the gap just as well, so the one that's named has to complete an
       // order.
-      [Mistake { at: gap, fault: :missed(step) }] = found else panic("found {found}")
+      [Mistake { at: gap, fault: :missed(step), put_off: [] }] = found else panic("found {found}")
       letter = model.Letter.from_name(written.name_of(step)) else panic("not a letter")
       expect model.allows(shape, shorter[..gap] + [letter] + shorter[gap..])
     }

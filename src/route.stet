@@ -26,6 +26,10 @@ type Trail =
 // The trail that leads to each point in the work, with the best first.
 type Routes = Map<Term, Frozen<Trail>>
 
+// The response to an event that interrupted nothing is no part of the work, so a step that one
+// offers needn't have a site. Straight after the event, that's the likelier explanation.
+type Offer = not_offered | earlier | latest
+
 // Only strays are judged by the route, so an account that has none gets an empty one.
 pub fn Route.new(account: Account) -> Route {
   var route = Route { layout: Layout.new(account.work) }
@@ -51,19 +55,32 @@ pub fn Route.new(account: Account) -> Route {
 }
 
 fn best_trail(account: Account, layout: Layout) -> Frozen<Trail> {
-  var routes = Routes(), idle = Set<Event>(), offered = Set<Step>()
+  var routes = Routes(), idle = Set<Event>(), offered = Set<Step>(), is_latest = false
   routes[layout.work] = Frozen.of(:start)
   for at in 0..=account.entries.size {
     for step in account.passed_at(at) {
-      routes = after_step(routes, layout, Turn { at, step }, offered.has(step))
+      is_latest = is_latest and offered.has(step)
+      offer: Offer = if is_latest {
+        :latest
+      } else if offered.has(step) {
+        :earlier
+      } else {
+        :not_offered
+      }
+
+      routes = after_step(routes, layout, Turn { at, step }, offer)
     }
 
     entry = account.entries.get(at) else break
     match entry {
       :taken(:step(_), _) | :unknown(_) => {}
-      :taken(:event(event), _) => routes = after_event(routes, event)
-      :ignored(event) => if idle.add(event) {
-        offered.extend(account.work.any_response_to(event).steps())
+      :taken(:event(event), _) => {
+        routes = after_event(routes, event)
+        is_latest = false
+      }
+      :ignored(event) => {
+        if idle.add(event) { offered.extend(account.work.any_response_to(event).steps()) }
+        is_latest = true
       }
       :stray(_, _) => for rest, edit trail in routes { trail = Frozen.of(:stray(at, rest, trail)) }
     }
@@ -72,11 +89,10 @@ fn best_trail(account: Account, layout: Layout) -> Frozen<Trail> {
   routes.value_at(routes.keys().find_where(rest => rest.can_end()) else 0)
 }
 
-// The response to an event that interrupted nothing is no part of the work, so a step that
-// `is_offered` by one needn't have a site.
-fn after_step(routes: Routes, layout: Layout, turn: Turn, is_offered: Bool) -> Routes {
+fn after_step(routes: Routes, layout: Layout, turn: Turn, offer: Offer) -> Routes {
   var next = Routes()
   for rest, trail in routes {
+    if offer is :latest { _ = next.get_or_insert(rest, trail) }
     for step in rest.next_steps() {
       if step.id != turn.step.id or next.size >= kept_routes { continue }
 
@@ -86,7 +102,7 @@ fn after_step(routes: Routes, layout: Layout, turn: Turn, is_offered: Bool) -> R
     }
 
     if next.size >= kept_routes { break }
-    if is_offered { _ = next.get_or_insert(rest, trail) }
+    if offer is :earlier { _ = next.get_or_insert(rest, trail) }
   }
 
   if not next.is_empty() { return next }

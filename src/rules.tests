@@ -157,6 +157,10 @@ test "no step of a block may be done while its critical response is due" (seed: 
       trainee = Trainee.new(job).after(correct[..at])
       for event in event_model.events {
         event_at = correct[..at].find_last_where(name => name == event) else continue
+
+        // A reading may count another response's `I` as this one's.
+        if correct[event_at..at].has("I") { continue }
+
         for step in event_model.steps {
           if not trainee.states.all(state => state.forbids(step, event)) { continue }
           if trainee.next_steps().has(step) or correct[event_at..at].has(step) { continue }
