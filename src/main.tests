@@ -277,6 +277,48 @@ fn haul_truck_lines(mistakes: [Str], score: Str, verdict: Str) -> Text {
   "Haul truck pre-start inspection\n\n{lines(mistakes)}\nScore: {score}, pass mark 75%\n{verdict}\n"
 }
 
+const fan_job = "remove_guard check_belt refit_guard"
+const guard_off = `remove_guard "Remove the fan guard"`
+const guard_on = `refit_guard "Refit the fan guard" [critical]`
+
+test "leaving the fan guard off fails, though it was refitted before" with scenarios {
+  with_tool(() => {
+    again = "{walk_round} {fan_job} remove_guard {start_up} {cab_tests}"
+    expect run_on("mark", haul_truck, again) == haul_truck_report(
+      [
+        "extra      {guard_off}: action 18 wasn't called for",
+        "missed     {guard_on}: called for by action 18 (remove_guard)",
+      ],
+      "24 of 26 (92%)",
+      "refit_guard",
+    )
+
+    late = "{walk_round} check_belt refit_guard remove_guard {start_up} {cab_tests}"
+    expect run_on("mark", haul_truck, late) == haul_truck_report(
+      [
+        "late       {guard_off}: action 17, due before action 15 (check_belt)",
+        "missed     {guard_on}: called for by action 17 (remove_guard)",
+      ],
+      "24 of 26 (92%)",
+      "refit_guard",
+    )
+  })
+}
+
+test "the fan job may be done twice, but not with the engine running" with scenarios {
+  with_tool(() => {
+    extras: List<Str> = [
+      `extra      remove_guard "Remove the fan guard": action 18 wasn't called for`,
+      `extra      check_belt "Check the fan belt": action 19 wasn't called for`,
+      `extra      refit_guard "Refit the fan guard" [critical]: action 20 wasn't called for`,
+    ]
+    expect run_on("mark", haul_truck, "{walk_round} {start_up} {fan_job} {cab_tests}")
+      == haul_truck_report(extras, "23 of 26 (88%)", "refit_guard")
+    expect run_on("mark", haul_truck, "{walk_round} {fan_job} {fan_job} {start_up} {cab_tests}")
+      == haul_truck_report(extras, "23 of 26 (88%)", none)
+  })
+}
+
 test "checking the hoses again before isolating anew fails" with scenarios {
   with_tool(() => {
     siren = "blast_siren take_shelter check_hoses isolate"
