@@ -1,0 +1,1 @@
+// Critical steps that a trainee takes on by beginning an optional job.

@@ -1,0 +1,87 @@
+// Rules on what a stray jumps that go by its place in the procedure, whether or not it has had a
+// turn before.
+import ./attempt { Account }
+import ./during { During, Response }
+import ./layout { Span, without_site }
+import ./obligations
+import ./route { Route }
+import ./term { Event, Step, Term }
+
+// The responses and redos that the stray at `at` came ahead of, as the trainee went on to do them.
+// It's empty unless they have a critical step.
+pub fn answers_jumped(account: Account, route: Route, at: Size, step: Step) -> List<Step> {
+  var jumped = Set<Step>()
+  for block in suspended_in(route.rest_at(at)) {
+    span = Span.of(block.plan.work)
+    if not has_to_wait(route, step, span) { continue }
+
+    due = block.responses
+      .filter(response => not has_had(account, route, at, step, causes_of(block, response)))
+      .map(response => response.rest)
+    jumped.extend(spent_on(route, at, term.in_order(due), span).map(without_site))
+  }
+
+  others = jumped.keys().filter(other => other != step)
+  if others.any(other => other.is_critical) { others } else { [] }
+}
+
+// The steps of the answers that had their turn from `at` until the suspended work went on, and any
+// critical ones that were still due then.
+fn spent_on(route: Route, at: Size, answers: Term, work: Span) -> List<Step> {
+  sites = Set.of(answers.steps())
+  var spent = Set<Step>()
+  for turn in route.turns_from(at) {
+    if sites.has(turn.step) {
+      spent.add(turn.step)
+    } else if not route.layout.is_answer(turn.step)
+        and route.layout.position(turn.step, work) is not :beside {
+      break
+    }
+  }
+
+  spent.keys() + obligations.required(answers).after(spent).shortest().keys()
+}
+
+// The blocks that are waiting for a response, with the outer ones first.
+fn suspended_in(rest: Term) -> List<Frozen<During>> {
+  match rest {
+    :in_order(parts) | :interleave(parts) => parts.flat_map(suspended_in)
+    :during(block) => {
+      inner = suspended_in(block.rest)
+      if block.responses.is_empty() { inner } else { [block] + inner }
+    }
+    :done | :step(_) | :one_of(_) | :any_order(_) | :repeat(_, _) => []
+  }
+}
+
+// Whether the step is part of the suspended work, or would have been ahead of it the first time.
+fn has_to_wait(route: Route, step: Step, work: Span) -> Bool {
+  positions = route.layout.mentions_of(step).map(mention => route.layout.position(mention, work))
+  positions.has(:inside) or positions.all(position => position is :after | :either_side)
+}
+
+// The events that may have called for a response, and the sites that it could have had.
+data Causes { events: List<Event>, sites: List<Step> }
+
+fn causes_of(block: During, response: Response) -> Causes {
+  // What a restart left owing is for the inner blocks' events.
+  cause = block.interruptions().first_where(each => each.event == response.event)
+    else return Causes { events: block.plan.work.events(), sites: block.plan.work.steps() }
+  redone: List<Step> = if cause.afterward is :redo(redo) { redo.steps() } else { [] }
+  Causes { events: [cause.event], sites: cause.response.steps() + redone }
+}
+
+// Whether the step was done as part of the response, before `at` and since its event last came.
+fn has_had(account: Account, route: Route, at: Size, step: Step, causes: Causes) -> Bool {
+  began = account.entries[..at].find_last_where(
+    entry => entry is :taken(:event(event), _) and causes.events.has(event)
+  ) else 0
+  for turn in reverse route.turns_before(at) {
+    if turn.at <= began { break }
+
+    is_done = account.entries[turn.at] is :taken(:step(done), _) and done == step
+    if is_done and turn.step.id == step.id and causes.sites.has(turn.step) { return true }
+  }
+
+  false
+}
