@@ -1,10 +1,9 @@
 # Notes
 
 ## Open questions
-- **Should an ordinary step fail the attempt if it undoes or ignores a critical one?** Taking the fan
-  guard off again after refitting it passes, as an extra. Refitting the guard and only then removing it passes, as a late step.
-  A procedure can't say which steps are dangerous, and failing them all would fail a harmless second
-  look. For now, only a step that begins a new round calls for its critical steps again.
+- **Should a restart excuse an optional job that was begun?** In a block that restarts, a trainee may
+  remove the guard, answer an event, and then do the block again without the fan job. The procedure
+  allows that order, so rule 1 gives it full marks, though rule 9 would fail it. We keep rule 1.
 - **In a repeat, is an optional step that's done out of turn late, or early for the next round?** In
   `repeat 4 { jack, optional { wipe }, check, lower }`, a `wipe` after `check` is taken as early, and
   fails if `jack` is critical. That's the safer answer. Calling it an extra would also pass a trainee
@@ -21,6 +20,9 @@
 7. If I work in an allowed order, and fully answer an event that interrupts nothing, I get full marks
    and pass, wherever it comes.
 8. Having done a step before never excuses doing it while a critical response or redo is due.
+9. If I begin an optional job, I pass only if I then do its critical steps before I move on.
+10. Outside a repeat, doing a finished job again straight away fails no critical step, unless rule 8
+    or 9 says so.
 
 ## Other rules
 - The attempt fails if a critical step isn't done in its turn, even if it's done at another time, or
@@ -31,6 +33,15 @@
   a choice of them, any alternative will do.
 - That includes a step from an optional response, however long after its event. Answering a later
   event doesn't make up for it.
+- A step that can begin an optional job calls for the job's later critical steps, even if it's
+  repeated or late. One that's never done afterward is missed, and one that's done after work that
+  follows the job is only named in the verdict. A response's steps call for nothing in this way.
+- A `repeat` that may have no rounds is an optional job too.
+- A critical step that may come on either side of the first step isn't a later one, if it's been done.
+- Moving on from a job is doing later work, even out of turn, or the next round, or another part of
+  its `any order`. It isn't answering an event, or doing another part of an `interleave`.
+- If a step is named in several places, then repeating it repeats its last turn, unless it could only
+  begin a job just then. If it has had no turn, the kindest place counts.
 - Between readings with equally few mistakes, an omission is preferred to an extra step, then fewer
   missed critical steps, then taking each step in its turn for as long as possible, then a premature
   step to a late one, and then fewer missed marks.
@@ -38,19 +49,20 @@
   even if the step before them was forgotten. But if a repeat among them has room for more rounds,
   it's shorter to call the steps after it premature. They jump just those rounds.
 - Of two swapped steps, the one done first is premature. But if only that one is critical, the
-  other is called late, and the swap doesn't fail the attempt.
+  other is called late, and the swap doesn't fail the attempt, unless the late one begins an optional
+  job.
 - If a step is skipped both before and after it strays, it's premature when its very next turn is
   skipped and is nearer than the earlier skip. Otherwise it's late. Repeated work adds no distance.
 - A choice that was never made is reported as its shortest alternative.
 - Doing a finished step once more is an extra. It costs that step's marks, but doesn't jump a critical
-  step, and calls for none unless it begins a new round.
+  step, and calls for none unless it begins a new round or an optional job.
 - But while an interruption's response or redo has a critical step due, any step of that block's work
   that's out of turn jumps it. So does a step that comes after the block, or in another part of its
   `any order`. One that would have been an extra is premature, ahead of the rest of the response and
   the redo. A late one stays late, and only the verdict names what it jumped.
 - Repeating a step that the same response or redo has had stays an extra, and so does a step that has
   nothing critical to jump but its own redo.
-- A late step likewise calls for no critical step, unless it begins a new round.
+- A late step likewise calls for no critical step, unless it begins a new round or an optional job.
 - Each different unknown action adds one lost mark. An attempt in which nothing was due scores 100%.
 - A block with only optional work left is under way until the trainee does a step after it, so an
   event then needs its response, and any redo or restart.

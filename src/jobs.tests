@@ -77,3 +77,73 @@ test "an optional job may be done again in its place, in any round" (recipe: Rec
     }
   }
 }
+
+test "a job's critical steps are too late once later work has been done" {
+  work = `x optional { g h i J } y z`
+  for actions in ["x g y J z", "x y z g h i J", "x g h i J g y J z", "x g h i J y z g J"] {
+    expect not passes(work, actions)
+  }
+
+  for actions in ["x g J y z", "x g h i J h y z", "x g h i J y z h", "g x g h i J y z"] {
+    expect passes(work, actions)
+  }
+
+  expect not passes(`x optional { g J } y`, "x J g y")
+  expect not passes(`repeat 0 to 2 { g h J } y z`, "g h J g h J g y z")
+  expect not passes(`any order { optional { g h J } k } y`, "g h J g k J y")
+  expect passes(`interleave { optional { g h J } k } y`, "g h J g k J y")
+}
+
+test "later work is too early for a job, even where it's read as a stray" {
+  work = `x optional { g h interleave { one of { a interleave { a a a } c } b c } } y z`
+  expect not passes(work, "x g h c b a y g c b a y")
+}
+
+test "steps that may come in any order aren't later than each other" {
+  work = `x optional { any order { a b } J } y`
+  expect passes(work, "x b a J b a J y") and passes(work, "x b a a J y")
+  expect not passes(work, "x b a J a y") and not passes(work, "x y a J")
+  expect passes(`optional { repeat 2 { J } } y`, "J J J y")
+}
+
+test "an inner job has its own later work" {
+  work = `optional { optional { g J } h } y`
+  expect passes(work, "g J g J h y") and not passes(work, "g J g h J y")
+}
+
+test "a step that's in several places stands for its last turn" {
+  twice = `optional { g h i J } x y optional { g h i J } z`
+  expect not passes(twice, "g h i J g x y g h i J z")
+  expect passes(twice, "g h i J x y g J z") and not passes(twice, "x y z g J")
+
+  plain = `optional { g h J } g y z`
+  expect passes(plain, "g g y z") and passes(plain, "g h J g y g z")
+
+  around = `k optional { g h J } k y`
+  expect passes(around, "k k g h J g J k y") and not passes(around, "k g h J g k J y")
+}
+
+test "each round's job has to be finished in that round" {
+  work = `repeat 2 { x optional { g h J } y z }`
+  expect not passes(work, "x y z x g y h J y z") and not passes(work, "x y z x y g h J y z")
+  expect not passes(`repeat 2 { x optional { g h J } }`, "x g h J g x g h J")
+
+  // These belong to the round before, or are early for the next.
+  expect passes(`repeat 2 { optional { g h J } y }`, "y y g h J y")
+  expect passes(`repeat 2 { optional { g h J } y }`, "y y g h J g J y")
+  expect passes(work, "x y z g x h J y z")
+}
+
+test "an interruption isn't moving on from a job, and a restart puts the job ahead again" {
+  redone = `repeat 2 { during { D optional { g h J } y z } on alarm { k } then redo { D } }`
+  expect passes(redone, "D g h J g alarm k D J y z D y z")
+  expect not passes(redone, "D y alarm k D g J z D y z")
+
+  restarted = `during { x optional { g h J } y z } on alarm then restart`
+  expect passes(restarted, "x g h J y alarm g x g h J y z")
+}
+
+test "a response isn't an optional job" {
+  expect passes(`during { x y } on alarm { optional { g J } } z`, "x alarm g J g y z")
+  expect passes(`x during { y z } on alarm { g J }`, "x alarm g J g y z")
+}

@@ -17,6 +17,11 @@ pub fn Span.has(self, step: Step) -> Bool { @first <= step.site < @end }
 // `work` is the block with its sites, and `written` is without them.
 pub data Block { work: Term, written: Term, span: Span }
 
+// A repeat that may have no rounds is as optional as an `optional`.
+pub fn Block.is_optional(self) -> Bool { @work is :repeat(_, rounds) and rounds.least == 0 }
+
+pub fn Block.has_rounds(self) -> Bool { @work is :repeat(_, rounds) and rounds.most != 1 }
+
 // Where a site is, seen from some other part of the procedure.
 pub type Position =
   | inside

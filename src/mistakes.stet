@@ -1,6 +1,7 @@
 // Names an account's mistakes as a trainer would. A step that was skipped in one place and strayed
 // into another is one mistake: it was late or premature.
 import ./attempt { Account, Entry, steps_taken_in }
+import ./jobs { Lapse }
 import ./jumps
 import ./need { Need }
 import ./obligations
@@ -52,9 +53,12 @@ pub fn mistakes_in(account: Account) -> List<Mistake> {
 
   route = Route.new(account)
   var skips = skips_in(account)
-  strays = strays_in(account, route, edit skips)
+  var strays = strays_in(account, route, edit skips)
   missed = missed_in(account, edit skips)
-  all = missed + strays + neglected_in(account)
+  early = strays.filter(stray => stray.fault is :premature(_, _)).map(stray => stray.at)
+  lapses = jobs.lapses_in(account, route, Set.of(early))
+  add_late(edit strays, lapses)
+  all = missed + strays + neglected_in(account, lapses)
   prove every at in 0..=account.entries.size {
     every step in account.skipped_before(at) { blames(all, step) }
   }
@@ -92,6 +96,12 @@ fn strays_in(account: Account, route: Route, edit skips: Skips) -> List<Mistake>
   }
 
   mistakes
+}
+
+fn add_late(edit strays: List<Mistake>, lapses: [Lapse]) {
+  for lapse in lapses {
+    strays[strays.partition_point(stray => stray.at < lapse.at)].put_off.extend(lapse.late)
+  }
 }
 
 // The step's first skip in `skips` is a real one, at `from` or later.
@@ -140,7 +150,7 @@ fn missed_in(account: Account, edit skips: Skips) -> List<Mistake> {
 // late for those that are `overdue`.
 data Debt { at: Size, owed: Need, is_for_response: Bool, overdue: Set<Step> = Set() }
 
-fn neglected_in(account: Account) -> List<Mistake> {
+fn neglected_in(account: Account, lapses: [Lapse]) -> List<Mistake> {
   claim if account.is_flawless() { result.is_empty() }
 
   var debts = List<Debt>(), seen = Set<Step>(), passed = Set<Step>(), offers = Map<Event, Term>()
@@ -163,7 +173,7 @@ fn neglected_in(account: Account) -> List<Mistake> {
         settle(edit debts, edit seen, step)
 
         // Checking something late or a second time commits the trainee to nothing, unless it begins
-        // a new round.
+        // a new round, or an optional job, which `lapses` has.
         if passed.has(step) and not place.next_steps().has(step) { continue }
 
         responses = offers.values().filter(response => response.steps().has(step))
@@ -179,6 +189,13 @@ fn neglected_in(account: Account) -> List<Mistake> {
   var called_for = Map<Step, Size>()
   for debt in debts {
     for critical in debt.owed.shortest() { _ = called_for.get_or_insert(critical, debt.at) }
+  }
+
+  for lapse in lapses {
+    for critical in lapse.missed {
+      edit first = called_for.get_or_insert(critical, lapse.at)
+      first = min(first, lapse.at)
+    }
   }
 
   called_for.map((critical, at) => Mistake { at, fault: :neglected(critical) })

@@ -57,6 +57,12 @@ test "a stray from an optional response calls for that response's critical steps
   expect mistakes_of(work, "alarm h x A alarm h I j k b y z") == ["1: extra h", "1: neglected I"]
 }
 
+fn is_neglect(line: Str) -> Bool { line.contains("neglected") }
+
+fn is_stray(line: Str, name: Str) -> Bool {
+  line.ends_with("extra {name}") or line.contains(": {name} ")
+}
+
 test "an optional response is marked like an optional block in its place" (
   recipe: Recipe,
   picks: [u8; 6],
@@ -65,11 +71,22 @@ test "an optional response is marked like an optional block in its place" (
 
   // A block of one step can't be under way, so both procedures have the same readings to keep.
   unused = "optional \{ during \{ U } on alarm \{ {job} } }"
+  alone = procedure_of(job)
+  openers = alone.work.next_steps().map(step => copy alone.name_of(step))
   names: List<Text> = ["a", "b", "c", "h", "I", "j", "Y", "z"]
   for size in 0..=picks.size {
     actions = picks[..size].map(pick => names[Int(pick) % names.size]).join(" ")
-    expect mistakes_of("Y z {unused}", "alarm {actions}")
-      == mistakes_of("x optional \{ {job} } Y z", "x {actions}")
+    as_response = mistakes_of("Y z {unused}", "alarm {actions}")
+    var as_block = mistakes_of("x optional \{ {job} } Y z", "x {actions}")
+
+    // Only a block's first step calls for its critical step when it's done again or late.
+    if as_block.any(line => openers.any(name => is_stray(line, name))) {
+      expect as_block.any(is_neglect) or not as_response.any(is_neglect)
+      as_block.retain(line => not is_neglect(line))
+      expect as_response.filter(line => not is_neglect(line)) == as_block
+    } else {
+      expect as_response == as_block
+    }
   }
 }
 

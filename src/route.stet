@@ -128,6 +128,11 @@ fn after_event(routes: Routes, event: Event) -> Routes {
 pub fn Route.rest_at(self, at: Size) -> read Term { @rests.get(at) else panic("it's a stray") }
 
 pub fn Route.turns_before(self, at: Size) -> [Turn] { @turns[..@first_turn_at(at)] }
+
+pub fn Route.turns_at(self, at: Size) -> [Turn] {
+  @turns[@first_turn_at(at)..@first_turn_at(at + 1)]
+}
+
 pub fn Route.turns_from(self, at: Size) -> [Turn] { @turns[@first_turn_at(at)..] }
 
 fn Route.first_turn_at(self, at: Size) -> Size { @turns.partition_point(turn => turn.at < at) }
