@@ -352,6 +352,27 @@ test "a job that's done twice is extra the second time" with scenarios {
   })
 }
 
+test "an optional step that's a little late in its round is an extra" with scenarios {
+  with_tool(() => {
+    source = `
+      procedure "Four wheels"
+      pass 60%
+      step jack critical step wipe step check step lower
+      do { repeat 4 { jack, optional { wipe }, check, lower } }
+      `
+    stdout = lines([
+      "Four wheels",
+      "",
+      "extra      wipe: action 3 wasn't called for",
+      "",
+      "Score: 3 of 4 (75%), pass mark 60%",
+      "PASS",
+    ])
+    actions = "jack check wipe lower {"jack check lower ".repeat(3)}"
+    expect run_on("mark", source, actions) == CommandResult { stdout }
+  })
+}
+
 test "a redo calls for only the rounds that were done" with scenarios {
   with_tool(() => {
     source = `
