@@ -90,6 +90,36 @@ test "an optional response is marked like an optional block in its place" (
   }
 }
 
+test "an optional step that its round has passed is an extra, until the round can end" (
+  recipe: Recipe,
+  pick: u8,
+) {
+  shape = model.shape_of(recipe)
+  orders = model.all_orders(3).filter(order => model.allows(shape, order))
+  if orders.is_empty() { return }
+
+  middle = model.with_critical(model.source_of(shape))
+  round = "J optional \{ w } K {middle} L"
+  done = "J K {model.with_critical(model.actions_of(orders[Int(pick) % orders.size]))} L"
+  size = done.words().count()
+  actions: List<Text> = "{done} {done} {done} {done}".words().map(word => copy word)
+  for work in [
+    "repeat 4 \{ {round} }",
+    "repeat 1 or more \{ {round} }",
+    "repeat 2 \{ repeat 2 \{ {round} } }",
+    "repeat 2 \{ {round} } repeat 2 \{ {round} }",
+    "during \{ repeat 4 \{ {round} } } on alarm \{ H }",
+  ] {
+    for at in 0..actions.size {
+      if at % size < 2 { continue }
+      expect mistakes_of(work, model.inserting(actions, at, "w")) == ["{at}: extra w"]
+    }
+  }
+
+  expect mistakes_of("repeat 4 \{ {round} }", model.inserting(actions, size, "w"))
+    == ["{size}: w before J"]
+}
+
 test "a stray accounts for only one of the rounds that lack it" {
   work = `repeat 3 { a b c d }`
   expect mistakes_of(work, "b c d a b c d b c d a") == ["0: missed a", "10: a due at 7"]
