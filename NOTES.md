@@ -4,10 +4,13 @@
 - **Should a restart excuse an optional job that was begun?** In a block that restarts, a trainee may
   remove the guard, answer an event, and then do the block again without the fan job. The procedure
   allows that order, so rule 1 gives it full marks, though rule 9 would fail it. We keep rule 1.
-- **In a repeat, is an optional step that's done out of turn late, or early for the next round?** In
-  `repeat 4 { jack, optional { wipe }, check, lower }`, a `wipe` after `check` is taken as early, and
-  fails if `jack` is critical. That's the safer answer. Calling it an extra would also pass a trainee
-  who worked on the next wheel before jacking it.
+- **Should a job be safe to do twice if it holds a repeat with room for more rounds?** In
+  `jack, repeat 1 or more { bolt }, lower`, doing it all twice calls the first `lower` premature, and
+  fails if `bolt` is critical. Going back for just the bolts fails in that way too, so passing this
+  would let a repeated step make up for a mistake, against rule 6. We take it as outside rule 10.
+- **Should a restart's critical steps be guarded like a redo's?** Once the response is over, repeating
+  a step ahead of the restarted block's critical one is an extra. The ticket names only a response and
+  a redo.
 
 ## Rules that must always hold
 1. If I work in any order that the procedure allows, I get full marks and pass.
@@ -51,6 +54,8 @@
 - Of two swapped steps, the one done first is premature. But if only that one is critical, the
   other is called late, and the swap doesn't fail the attempt, unless the late one begins an optional
   job.
+- An optional step that its round has passed is an extra, or late, while the round has required steps
+  left. It still jumps a critical response. A step of an alternative that wasn't taken isn't optional.
 - If a step is skipped both before and after it strays, it's premature when its very next turn is
   skipped and is nearer than the earlier skip. Otherwise it's late. Repeated work adds no distance.
 - A choice that was never made is reported as its shortest alternative.

@@ -2,7 +2,7 @@
 // turn before.
 import ./attempt { Account }
 import ./during { During, Response }
-import ./layout { Span, without_site }
+import ./layout { Block, Span, without_site }
 import ./obligations
 import ./route { Route }
 import ./term { Event, Step, Term }
@@ -84,4 +84,43 @@ fn has_had(account: Account, route: Route, at: Size, step: Step, causes: Causes)
   }
 
   false
+}
+
+// Whether the stray at `at` is an optional step that a round has passed, while that round still has
+// required steps left. It then belongs to that round, and isn't early for the next.
+pub fn is_passed_in_round(route: Route, at: Size, step: Step) -> Bool {
+  layout = route.layout
+  rest = route.rest_at(at)
+  if rest.next_steps().any(site => site.id == step.id) { return false }
+
+  layout.mentions_of(step).any(site => {
+    around = layout.blocks_around(site)
+    optional = around.find_where(block => layout.blocks[block].is_optional()) else return false
+    around[optional + 1..].any(block => has_passed(layout.blocks[block], rest, step))
+  })
+}
+
+// Whether the block is in a round that can't end yet, and that has no place left for the step.
+fn has_passed(block: Block, rest: Term, step: Step) -> Bool {
+  if not block.has_rounds() { return false }
+
+  left = without_rounds(rest, Set.of(block.work.steps()))
+  left.shortest_finish().any(site => block.span.has(site))
+    and not left.steps().any(site => site.id == step.id and block.span.has(site))
+}
+
+// The work without the rounds that haven't been begun, of the repeat that has these sites.
+fn without_rounds(work: Term, sites: Set<Step>) -> Term {
+  match work {
+    :in_order(parts) => term.in_order(parts.map(part => without_rounds(part, sites)))
+    :interleave(parts) => term.interleave(parts.map(part => without_rounds(part, sites)))
+    :during(block) => without_rounds(block.uninterrupted(), sites)
+    // Work that's under way has been rewritten into one of those.
+    :done | :step(_) | :one_of(_) | :any_order(_) | :repeat(_, _) => if Set.of(work.steps())
+        .has_all(sites) {
+      :done
+    } else {
+      work
+    }
+  }
 }

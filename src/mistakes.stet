@@ -58,7 +58,7 @@ pub fn mistakes_in(account: Account) -> List<Mistake> {
   early = strays.filter(stray => stray.fault is :premature(_, _)).map(stray => stray.at)
   lapses = jobs.lapses_in(account, route, Set.of(early))
   add_late(edit strays, lapses)
-  all = missed + strays + neglected_in(account, lapses)
+  all = missed + strays + neglected_in(account, route, lapses)
   prove every at in 0..=account.entries.size {
     every step in account.skipped_before(at) { blames(all, step) }
   }
@@ -80,8 +80,9 @@ fn strays_in(account: Account, route: Route, edit skips: Skips) -> List<Mistake>
     match entry {
       :taken(_, _) | :ignored(_) => {}
       :stray(step, place) => {
-        due_at = take_skip(edit skips, account.entries, at, step, place)
-        fault = stray_fault(account, step, at, place, due_at, passed.has(step))
+        is_behind = jumps.is_passed_in_round(route, at, step)
+        due_at = take_skip(edit skips, account.entries, at, step, place, is_behind)
+        fault = stray_fault(account, step, at, place, due_at, is_behind or passed.has(step))
         answers = jumps.answers_jumped(account, route, at, step)
         mistakes.push(
           if fault is :extra(_) and not answers.is_empty() {
@@ -150,7 +151,7 @@ fn missed_in(account: Account, edit skips: Skips) -> List<Mistake> {
 // late for those that are `overdue`.
 data Debt { at: Size, owed: Need, is_for_response: Bool, overdue: Set<Step> = Set() }
 
-fn neglected_in(account: Account, lapses: [Lapse]) -> List<Mistake> {
+fn neglected_in(account: Account, route: Route, lapses: [Lapse]) -> List<Mistake> {
   claim if account.is_flawless() { result.is_empty() }
 
   var debts = List<Debt>(), seen = Set<Step>(), passed = Set<Step>(), offers = Map<Event, Term>()
@@ -178,7 +179,12 @@ fn neglected_in(account: Account, lapses: [Lapse]) -> List<Mistake> {
 
         responses = offers.values().filter(response => response.steps().has(step))
         never_done = obligations.accompanying(account.work, responses, step).after(seen)
-        owed = need.all_of([never_done, obligations.opened_by(place, step)])
+        owed = if jumps.is_passed_in_round(route, at, step) {
+          never_done
+        } else {
+          need.all_of([never_done, obligations.opened_by(place, step)])
+        }
+
         add_debt(edit debts, Debt { at, owed, is_for_response: not responses.is_empty() })
       }
     }
@@ -271,14 +277,26 @@ fn skips_in(account: Account) -> Skips {
   skips
 }
 
-// Removes the step's skip that the stray at `at` stands for, and returns where it was.
-fn take_skip(edit skips: Skips, entries: [Entry], at: Size, step: Step, place: Term) -> Size? {
+// Removes the step's skip that the stray at `at` stands for, and returns where it was. One that
+// `is_behind` can't stand for a later skip.
+fn take_skip(
+  edit skips: Skips,
+  entries: [Entry],
+  at: Size,
+  step: Step,
+  place: Term,
+  is_behind: Bool,
+) -> Size? {
   claim every other: Step { other == step or skips.get(other) == (old skips).get(other) }
 
   edit places = try skips.get(step)
   if places.is_empty() { return none }
 
   later = places.partition_point(due_at => due_at <= at)
+  if is_behind {
+    return if later == 0 { none } else { places.remove(later - 1) }
+  }
+
   is_early = later == 0
     or (later < places.size
       and is_nearer_ahead(step, place, entries[places[later - 1]..at], entries[at..places[later]]))

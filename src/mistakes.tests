@@ -120,6 +120,29 @@ test "an optional step that its round has passed is an extra, until the round ca
     == ["{size}: w before J"]
 }
 
+test "an optional step that its round has passed isn't the next round's" {
+  work = `repeat 2 { J optional { w x } k l }`
+  expect mistakes_of(work, "J k w l J x k l") == ["2: extra w", "5: missed w"]
+  expect mistakes_of(work, "J x k w l J k l") == ["3: w due at 1"]
+
+  // It still calls for its job's critical steps, and still jumps a critical response.
+  expect mistakes_of(`repeat 2 { J optional { g H } k l }`, "J k g l J k l")
+    == ["2: extra g", "2: neglected H"]
+  interrupted = `during { repeat 2 { J optional { w } k l } } on alarm { H }`
+  expect mistakes_of(interrupted, "J k alarm w H l J k l") == ["3: w before H"]
+}
+
+test "an optional step is early if its round hasn't passed it, or can end" {
+  expect mistakes_of(`repeat 2 { x J optional { w } k }`, "x w J k x J k") == ["1: w before J"]
+  expect mistakes_of(`k repeat 2 { J optional { w } k }`, "w k J k J k") == ["0: w before k J"]
+  expect mistakes_of(`repeat 2 { J optional { w } k optional { l } }`, "J k w J k")
+    == ["2: w before J"]
+
+  mixed = `repeat 2 { interleave { in order { J optional { w } k } any order { x y } } }`
+  expect mistakes_of(mixed, "J k w x y J k x y") == ["2: extra w"]
+  expect mistakes_of(mixed, "x w J k y J k x y") == ["1: w before J"]
+}
+
 test "a stray accounts for only one of the rounds that lack it" {
   work = `repeat 3 { a b c d }`
   expect mistakes_of(work, "b c d a b c d b c d a") == ["0: missed a", "10: a due at 7"]
