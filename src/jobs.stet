@@ -28,6 +28,8 @@ data Debt { at: Size, ways: List<List<Call>> }
 
 // `early` has the positions of the strays that are premature.
 pub fn lapses_in(account: Account, route: Route, early: Set<Size>) -> List<Lapse> {
+  claim if account.is_flawless() { result.is_empty() }
+
   var lapses = List<Lapse>(), debts = List<Debt>(), done_before = Set<Step>()
   for at in 0..=account.entries.size {
     entry = account.entries.get(at)

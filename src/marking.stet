@@ -27,6 +27,10 @@ spec fn skips_critical(account: Account) -> Bool {
   }
 }
 
+spec fn puts_off_critical(found: [Mistake]) -> Bool {
+  any mistake in found { mistake.put_off.any(step => step.is_critical) }
+}
+
 // Each different step counts once, however often it's listed.
 spec fn marks_of(steps: [Step]) -> Int {
   claim result >= 0 and (result == 0) == steps.is_empty()
@@ -109,6 +113,9 @@ pub fn assess(trainee: Attempt, pass_mark: Percent) -> Result {
 pub fn mark(account: Account, pass_mark: Percent) -> Result {
   // A skipped critical step fails the attempt, whatever the score and the pass mark.
   claim if skips_critical(account) { not result.is_pass }
+
+  // So does one that was found to have been put off, though it has no line and loses no marks.
+  claim if puts_off_critical(result.mistakes) { not result.is_pass }
 
   // A flawless attempt is never penalized.
   claim if account.is_flawless() {
@@ -200,7 +207,7 @@ fn score_of(taken: [Step], found: [Mistake]) -> Score {
 // A critical step that was skipped fails the attempt even if it was done at some other time, so
 // this reads the account itself, and doesn't depend on how the mistakes were named.
 fn critical_failures_in(account: Account, found: [Mistake]) -> List<Step> {
-  claim if skips_critical(account) { not result.is_empty() }
+  claim if skips_critical(account) or puts_off_critical(found) { not result.is_empty() }
   claim if account.is_flawless() and found.is_empty() { result.is_empty() }
 
   var failures = List<Step>()

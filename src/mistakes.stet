@@ -100,6 +100,9 @@ fn strays_in(account: Account, route: Route, edit skips: Skips) -> List<Mistake>
 }
 
 fn add_late(edit strays: List<Mistake>, lapses: [Lapse]) {
+  claim strays.size == (old strays).size
+  claim every at in 0..strays.size { strays[at].fault == (old strays)[at].fault }
+
   for lapse in lapses {
     strays[strays.partition_point(stray => stray.at < lapse.at)].put_off.extend(lapse.late)
   }
@@ -152,7 +155,7 @@ fn missed_in(account: Account, edit skips: Skips) -> List<Mistake> {
 data Debt { at: Size, owed: Need, is_for_response: Bool, overdue: Set<Step> = Set() }
 
 fn neglected_in(account: Account, route: Route, lapses: [Lapse]) -> List<Mistake> {
-  claim if account.is_flawless() { result.is_empty() }
+  claim if account.is_flawless() and lapses.is_empty() { result.is_empty() }
 
   var debts = List<Debt>(), seen = Set<Step>(), passed = Set<Step>(), offers = Map<Event, Term>()
   for at, entry in account.entries {
