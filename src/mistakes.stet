@@ -341,23 +341,23 @@ fn steps_jumped(account: Account, step: Step, at: Size, place: Term) -> List<Ste
   wait = wait_for_turn(account, step, at)
   ahead_of =
     kindest(fronts.filter_map(front => wait.spent_on(front))) else steps_in_front(place, step)
-  if not ahead_of.any(each => each.is_critical) { return ahead_of }
+  strays = latest_strays(account.entries[..at])
+  if not strays.any(stray => stray.is_critical and ahead_of.has(stray)) { return ahead_of }
 
-  done = strays_in_turn(account.entries[..at], place)
-  ahead_of.filter(each => not done.has(each))
+  // A reading sets aside steps that were done in their turn if it's shorter to count a later time,
+  // as when a repeat in front of them has room for more rounds. They weren't jumped.
+  (_, in_turn) = Wait { steps: strays, has_turn: true }.follow(place)
+  ahead_of.filter(each => not in_turn.has(each))
 }
 
-// Those of the latest strays that were done in their turn. A reading sets them aside if it's
-// shorter to count a later time, as when a repeat in front of them has room for more rounds.
-fn strays_in_turn(entries: [Entry], place: Term) -> List<Step> {
+// The strays since an action was last taken.
+fn latest_strays(entries: [Entry]) -> List<Step> {
   last_taken = entries.find_last_where(entry => entry is :taken(_, _)) else -1
-  steps = entries[last_taken + 1..].filter_map(entry => if entry is :stray(step, _) {
+  entries[last_taken + 1..].filter_map(entry => if entry is :stray(step, _) {
     some(step)
   } else {
     none
   })
-
-  Wait { steps, has_turn: true }.follow(place).1
 }
 
 // The steps that were done or skipped after a stray, until its own turn if that came.

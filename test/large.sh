@@ -62,3 +62,29 @@ for round in 'e r1 r2' 'e' 'e r1'; do
   { echo 's1 s2'; yes "$round" | head -n 10000; echo 'e r1 r2 s3'; } | tr ' ' '\n' > actions
   expect_score '5 of 5'
 done
+
+# Strays that go by their place: an optional job done over and over, a late optional step in every
+# round, and work repeated in every interruption.
+echo 'procedure "Large" pass 0%
+  step s1 step s2 step s3 step open step shut critical step r critical event e
+  do { during { repeat 1 or more { s1 optional { open shut } s2 s3 } } on e { r } }' > procedure
+expect_rounds() {
+  yes "$1" | head -n 5000 | tr ' ' '\n' > actions
+  expect_score "$2"
+  grep -q "^$3" out || { echo "expected $3 for $1, but got: $(tail -n 1 out)"; exit 1; }
+}
+expect_rounds 's1 open shut open shut s2 s3' '3 of 5' PASS
+expect_rounds 's1 s2 open s3' '3 of 5' 'FAIL: critical.*: shut$'
+expect_rounds 's1 e s1 r s2 s3' '3 of 4' 'FAIL: critical.*: r$'
+
+# A long job that's done twice.
+write_procedure 300 "$(seq -f 's%g' 300)"
+{ seq -f 's%g' 200; seq -f 's%g' 300; } > actions
+expect_score '100 of 300'
+[ "$(grep -c '^extra' out)" = 200 ] || { echo "the second time round wasn't all extra"; exit 1; }
+
+# A redo of 500 rounds out of 1,000.
+echo 'procedure "Large" step s1 step s2 event e
+  do { during { repeat 1000 { s1 } s2 } on e then redo { repeat 1000 { s1 } } }' > procedure
+{ yes s1 | head -n 500; echo e; yes s1 | head -n 1000; echo s2; } > actions
+expect_score '2 of 2'
