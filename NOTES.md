@@ -42,7 +42,8 @@
 - A `repeat` that may have no rounds is an optional job too.
 - A critical step that may come on either side of the first step isn't a later one, if it's been done.
 - Moving on from a job is doing later work, even out of turn, or the next round, or another part of
-  its `any order`. It isn't answering an event, or doing another part of an `interleave`.
+  its `any order`. It isn't answering an event, or doing another part of an `interleave`. A job
+  that's being redone is in its place again.
 - If a step is named in several places, then repeating it repeats its last turn, unless it could only
   begin a job just then. If it has had no turn, the kindest place counts.
 - Between readings with equally few mistakes, an omission is preferred to an extra step, then fewer

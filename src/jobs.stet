@@ -191,6 +191,11 @@ fn comes_later(layout: Layout, step: Step, site: Step, job: Span) -> Bool {
 fn last_position(route: Route, at: Size, job: Span) -> (Position, Size) {
   var begun: Size? = none
   for turn in reverse route.turns_before(at) {
+    // A redo takes the trainee back into the job, wherever the work had got to.
+    is_redone = route.layout.is_answer(turn.step)
+      and route.layout.mentions_of(turn.step).any(site => job.has(site))
+    if is_redone { return (:inside, turn.at) }
+
     match route.layout.position(turn.step, job) {
       :beside | :either_side => {}
       :inside => begun = turn.at

@@ -143,6 +143,12 @@ test "an interruption isn't moving on from a job, and a restart puts the job ahe
   expect passes(restarted, "x g h J y alarm g x g h J y z")
 }
 
+test "a job that's being redone isn't too late, but still needs its critical steps" {
+  work = `during { optional { g h J } y z } on alarm { k } then redo { g h J }`
+  expect passes(work, "g h J y alarm k g g h J z")
+  expect not passes(work, "g h J y alarm k g h J g z")
+}
+
 test "a response isn't an optional job" {
   expect passes(`during { x y } on alarm { optional { g J } } z`, "x alarm g J g y z")
   expect passes(`x during { y z } on alarm { g J }`, "x alarm g J g y z")

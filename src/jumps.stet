@@ -116,11 +116,9 @@ fn without_rounds(work: Term, sites: Set<Step>) -> Term {
     :interleave(parts) => term.interleave(parts.map(part => without_rounds(part, sites)))
     :during(block) => without_rounds(block.uninterrupted(), sites)
     // Work that's under way has been rewritten into one of those.
-    :done | :step(_) | :one_of(_) | :any_order(_) | :repeat(_, _) => if Set.of(work.steps())
-        .has_all(sites) {
-      :done
-    } else {
-      work
+    :done | :step(_) | :one_of(_) | :any_order(_) | :repeat(_, _) => {
+      has_rounds = Set.of(work.steps()).has_all(sites)
+      if has_rounds { :done } else { work }
     }
   }
 }
