@@ -62,13 +62,15 @@
 - A choice that was never made is reported as its shortest alternative.
 - Doing a finished step once more is an extra. It costs that step's marks, but doesn't jump a critical
   step, and calls for none unless it begins a new round or an optional job.
+- A late step likewise calls for no critical step, unless it begins a new round or an optional job.
 - But while an interruption's response or redo has a critical step due, any step of that block's work
   that's out of turn jumps it. So does a step that comes after the block, or in another part of its
   `any order`. One that would have been an extra is premature, ahead of the rest of the response and
   the redo. A late one stays late, and only the verdict names what it jumped.
 - Repeating a step that the same response or redo has had stays an extra, and so does a step that has
   nothing critical to jump but its own redo.
-- A late step likewise calls for no critical step, unless it begins a new round or an optional job.
+- `follow`'s remark on a step that's out of turn only goes by the work that's left. So it may say
+  "not called for" where the report says premature, or the other way round.
 - Each different unknown action adds one lost mark. An attempt in which nothing was due scores 100%.
 - A block with only optional work left is under way until the trainee does a step after it, so an
   event then needs its response, and any redo or restart.
