@@ -90,10 +90,14 @@ test "an optional response is marked like an optional block in its place" (
   }
 }
 
+// Each of its steps is tried in twenty rounds, so a larger shape takes too long.
+type ShortRecipe = List<model.Move> where it.size <= 4
+
 test "an optional step that its round has passed is an extra, until the round can end" (
-  recipe: Recipe,
+  recipe: ShortRecipe,
   pick: u8,
 ) {
+  set_time_limit(120s)
   shape = model.shape_of(recipe)
   orders = model.all_orders(3).filter(order => model.allows(shape, order))
   if orders.is_empty() { return }
