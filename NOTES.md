@@ -1,16 +1,12 @@
 # Notes
 
 ## Open questions
-- **Should a restart excuse an optional job that was begun?** In a block that restarts, a trainee may
-  remove the guard, answer an event, and then do the block again without the fan job. The procedure
-  allows that order, so rule 1 gives it full marks, though rule 9 would fail it. We keep rule 1.
-- **Should a job be safe to do twice if it holds a repeat with room for more rounds?** In
-  `jack, repeat 1 or more { bolt }, lower`, doing it all twice calls the first `lower` premature, and
-  fails if `bolt` is critical. Going back for just the bolts fails in that way too, so passing this
-  would let a repeated step make up for a mistake, against rule 6. We take it as outside rule 10.
-- **Should a restart's critical steps be guarded like a redo's?** Once the response is over, repeating
-  a step ahead of the restarted block's critical one is an extra. The ticket names only a response and
-  a redo.
+- **Should a second mistake cost the redo of the block's very last thing?** Forgetting a thing's last
+  step excuses its redo, whatever else goes wrong. But if that step would have ended the block too, we
+  keep the older rule: with a second mistake the block counts as interrupted, and the redo is owed.
+- **Is going back to a thing carrying on with it?** A trainee may forget `lower.rear`, answer a siren,
+  do the other wheels and only then lower the rear. We say that they owe its redo, as they would have
+  straight away.
 
 ## Rules that must always hold
 1. If I work in any order that the procedure allows, I get full marks and pass.
@@ -22,10 +18,15 @@
 6. Repeating easy work can't make up for a mistake.
 7. If I work in an allowed order, and fully answer an event that interrupts nothing, I get full marks
    and pass, wherever it comes.
-8. Having done a step before never excuses doing it while a critical response or redo is due.
+8. Having done a step before never excuses doing it while a critical response or redo is due, or
+   ahead of a critical step that a restart has put back.
 9. If I begin an optional job, I pass only if I then do its critical steps before I move on.
 10. Outside a repeat, doing a finished job again straight away fails no critical step, unless rule 8
     or 9 says so.
+11. Work on one thing never earns another's marks, or stands in for its critical step.
+12. Apart from `unfinished`, a procedure gives the same mistakes, score and verdict as its copies
+    written out by hand.
+13. `unfinished` never makes me redo a thing that I'd finished or hadn't begun.
 
 ## Other rules
 - The attempt fails if a critical step isn't done in its turn, even if it's done at another time, or
@@ -69,6 +70,9 @@
   the redo. A late one stays late, and only the verdict names what it jumped.
 - Repeating a step that the same response or redo has had stays an extra, and so does a step that has
   nothing critical to jump but its own redo.
+- After a restart, a step of the block that hasn't had its turn again is premature if it's ahead of one
+  of the block's critical steps. A late one stays late, and fails too. If it's ahead of nothing
+  critical it's an extra, and so is repeated work from outside the block.
 - `follow`'s remark on a step that's out of turn only goes by the work that's left. So it may say
   "not called for" where the report says premature, or the other way round.
 - Each different unknown action adds one lost mark. An attempt in which nothing was due scores 100%.
@@ -91,6 +95,13 @@
   an inner block's. A restart begins the count again. An optional round in a redo uses up no turn.
 - Of a choice in a `redo`, any alternative that the block has finished will do. One that it hasn't
   finished only counts if the trainee got furthest with it, going first by critical steps.
+- For `unfinished`, the block has got to a step that it skipped, too. An inner block's response or redo
+  neither begins a thing nor keeps it unfinished, and nor does optional work that's left.
+- In a copy for an unfinished thing, a step that isn't for that thing goes by the whole block's turns.
+- The actions before an event decide which things are unfinished, even if calling some of them
+  mistakes would give a shorter report. Only one forgotten step can undo that, if it's the only mistake.
+- But a trainee who forgets the last step of any things, and does none of the block's steps for them
+  after the event, owes no redo for them. `follow` advises as if they did.
 - A restart doesn't excuse an unfinished response, even an inner block's.
 - An event that interrupts nothing may be answered once for each time that it came, the latest first.
   Beginning its response anew excuses the rest of an earlier one, unless that needs a critical step
@@ -98,5 +109,8 @@
 - In an `interleave`, an event suspends only the part that holds its `during`.
 - A procedure is refused if two blocks could be under way for one event, or if a response or a
   `redo` holds a `during`.
-- A procedure may have 10,000 steps, counting the rounds that repeats require, and nest 100 deep. The
-  spec gives no limits, but without these a short procedure could exhaust the memory or the stack.
+- A thing may have any name, even a step's or a keyword. If a step is called `for`, it only begins a
+  block where `each` or `one` and a list's name follow it.
+- A procedure may have 10,000 steps, counting copies and the rounds that repeats require, and nest 100
+  deep as it's written. The spec gives no limits, but without these a short procedure could exhaust
+  the memory or the stack.
