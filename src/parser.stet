@@ -19,12 +19,18 @@ const keywords: List<Text> = [
   "in", "one", "any", "interleave", "optional", "repeat", "during", "on", "then",
 ]
 
+// A list of things, such as wheels. `at` is where it was declared.
+data Things { at: Size, names: Set<Text> }
+
 type Parser {
   input: Scanner,
   declarations: List<Declaration> = [],
   ids: Map<Text, Size> = Map(),
-  unused: Map<Size, Size> = Map(),  // Where each name that the work hasn't used yet was declared.
-  steps_so_far: Int = 0,            // This counts the rounds that a repeat requires.
+  lists: Map<Text, Things> = Map(),
+  list_for: Map<Text, Text> = Map(),  // The list that a step is for, by the step's plain name.
+  unused: Map<Size, Size> = Map(),    // Where each name that the work hasn't used yet was declared.
+  thing_steps: Int = 0,
+  steps_so_far: Int = 0,  // This counts the rounds that a repeat requires.
 }
 
 pub fn parse(text: Str) -> Procedure fails scan.ParseError {
@@ -43,12 +49,19 @@ fn Parser.procedure(edit self) -> Procedure {
 
   while not @keyword("do") {
     if @keyword("step") {
-      @declare((edit parser, id) => :step(parser.step_options(id)))
+      @declare_step()
     } else if @keyword("event") {
-      @declare((edit _, id) => :event(Event { id }))
+      @declare_event()
+    } else if @keyword("list") {
+      @declare_list()
     } else {
       fail @input.error("expected `step`, `event` or `do`")
     }
+  }
+
+  used_lists = Set.of(@list_for.values())
+  for name, list in @lists {
+    if not used_lists.has(name) { fail @input.error_at(list.at, "the list {name} has no step") }
   }
 
   work = term.in_order(@block(1))
@@ -62,8 +75,8 @@ fn Parser.procedure(edit self) -> Procedure {
   Procedure { title, pass_mark, declarations: @declarations, ids: @ids, work }
 }
 
-// `read_action` reads the rest of the declaration, given its id.
-fn Parser.declare(edit self, read_action: fn(edit Parser, Size) -> Action fails scan.ParseError) {
+// Steps, events and lists can't share a name.
+fn Parser.new_name(edit self) -> Text {
   at = @next_offset()
   name = @input.eat_word(name_bytes)
   if name.is_empty() { fail @input.error("expected a name") }
@@ -71,27 +84,101 @@ fn Parser.declare(edit self, read_action: fn(edit Parser, Size) -> Action fails 
     fail @input.error_at(at, "`{name}` is a keyword, so it can't be a name")
   }
 
-  if @ids.has(name) { fail @input.error_at(at, "{name} is declared twice") }
+  if @ids.has(name) or @lists.has(name) or @list_for.has(name) {
+    fail @input.error_at(at, "{name} is declared twice")
+  }
 
-  description = @string() else ""
-  id = @declarations.size
-  action = read_action(edit self, id)
-  @ids[name] = id
-  @unused[id] = at
-  @declarations.push(Declaration { name, description, action })
+  name
 }
 
-fn Parser.step_options(edit self, id: Size) -> Step {
-  var step = Step { id }
+// The action's id has to be the next one.
+fn Parser.declare(edit self, at: Size, take declaration: Declaration) {
+  id = @declarations.size
+  @ids[declaration.name] = id
+  @unused[id] = at
+  @declarations.push(declaration)
+}
+
+fn Parser.declare_event(edit self) {
+  at = @next_offset()
+  name = @new_name()
+  description = @string() else ""
+  @declare(at, Declaration { name, description, action: :event(Event { id: @declarations.size }) })
+}
+
+fn Parser.declare_step(edit self) {
+  at = @next_offset()
+  name = @new_name()
+  description = @string() else ""
+  step = @step_options(name)
+  list = @list_for.get(name)
+    else return @declare(at, Declaration { name, description, action: :step(step) })
+
+  // Each of these has to be used, so too many can be refused before they fill the memory.
+  things = @lists[list].names
+  @thing_steps += things.size
+  if @thing_steps > max_steps {
+    fail @input.error_at(at, "the procedure has over {max_steps} steps, counting those of {name}")
+  }
+
+  for thing in things.keys() {
+    action: Action = :step(Step { ..step, id: @declarations.size })
+    @declare(at, Declaration { name: "{name}.{thing}", description, action })
+  }
+}
+
+fn Parser.step_options(edit self, name: Str) -> Step {
+  var step = Step { id: @declarations.size }
   loop {
     if @keyword("critical") {
       step.is_critical = true
     } else if @keyword("marks") {
       step.marks = Marks(@number("marks", 1, 1000))
+    } else if @keyword("for") {
+      at = @next_offset()
+      list = @list_name()
+      if @list_for.has(name) {
+        fail @input.error_at(at, "{name} is for one list already, so it can't be for {list}")
+      }
+
+      @list_for[name] = list
     } else {
       return step
     }
   }
+}
+
+fn Parser.declare_list(edit self) {
+  at = @next_offset()
+  name = @new_name()
+  @input.expect_token("\{")
+  var names = Set<Text>()
+  while not @input.eat_token("}") {
+    thing_at = @next_offset()
+    thing = @input.eat_word(name_bytes)
+    if thing.is_empty() {
+      fail @input.error("expected a name or `}` in the list {name}")
+    }
+
+    if not names.add(thing) {
+      fail @input.error_at(thing_at, "the list {name} has {thing} twice")
+    }
+
+    _ = @input.eat_token(",")
+  }
+
+  if names.is_empty() { fail @input.error_at(at, "the list {name} is empty") }
+
+  @lists[name] = Things { at, names }
+}
+
+fn Parser.list_name(edit self) -> Text {
+  at = @next_offset()
+  name = @input.eat_word(name_bytes)
+  if name.is_empty() { fail @input.error("expected a list's name") }
+  if not @lists.has(name) { fail @input.error_at(at, "{name} isn't a declared list") }
+
+  name
 }
 
 fn Parser.block(edit self, depth: Int) -> List<Term> fails scan.ParseError {
@@ -143,10 +230,26 @@ fn Parser.use_name(edit self, name: Str) -> Action? {
   @declarations[id].action
 }
 
-fn Parser.use_step(edit self, at: Size, name: Str) -> Step {
+fn Parser.use_step(edit self, at: Size, word: Str) -> Step {
+  name = @step_name(at, word)
   some(:step(step)) = @use_name(name) else fail @input.error_at(at, "{name} isn't a declared step")
   @count_steps(at, 1)
   step
+}
+
+// The name of the step that begins with this word, with its thing if it's for one.
+fn Parser.step_name(edit self, at: Size, word: Str) -> Text {
+  if not @input.eat(".") {
+    list = @list_for.get(word) else return word
+    fail @input.error_at(at, "{word} doesn't say which {list}")
+  }
+
+  name = "{word}.{@input.eat_while(name_bytes)}"
+  if @list_for.get(word) is some(list) and not @ids.has(name) {
+    fail @input.error_at(at, "{name} names nothing in the list {list}")
+  }
+
+  name
 }
 
 fn Parser.interleave(edit self, at: Size, depth: Int) -> Term fails scan.ParseError {

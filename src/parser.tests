@@ -91,3 +91,55 @@ test "a damaged procedure is read or refused, and never panics" (position: u16, 
   if new_byte is some(byte) { source[index] = byte } else { source.truncate(index) }
   _ = refusal(source.utf8_lossy())
 }
+
+test "a step for a list declares a step for each thing, in the list's order" {
+  written = parse(`
+    procedure "T"
+    list side { right, in }
+    step lamp "Test it" marks 2 for side critical
+    step sign
+    do { lamp.in, sign, lamp.right }
+    `)
+  expect written.declarations.map(each => each.name) == ["lamp.right", "lamp.in", "sign"]
+  for id, declared in written.declarations[..2] {
+    expect declared.description == "Test it"
+    expect declared.action is :step(step) and step.id == id and step.marks == 2 and step.is_critical
+  }
+
+  expect written.work.steps().map(step => step.id) == [1, 2, 0]
+}
+
+// The text begins at line 2, column 1.
+fn refusal_after_list(text: Str) -> Text { refusal("procedure \"T\" list w \{ f r }\n{text}") }
+
+test "a mistake in a list or its steps is refused, with its place and name" {
+  for (text, message) in [
+    (`list s { }`, "2:6: the list s is empty"),
+    (`list s { l r l }`, "2:14: the list s has l twice"),
+    (`list s { l`, "2:11: expected a name or `}` in the list s"),
+    (`list s { l } step a for w do { a.f a.r }`, "2:6: the list s has no step"),
+    (`step a for s list s { l }`, "2:12: s isn't a declared list"),
+    (`list s { l } step a for w for s`, "2:31: a is for one list already, so it can't be for s"),
+    (`list w { l }`, "2:6: w is declared twice"),
+    (`step w`, "2:6: w is declared twice"),
+    (`event w`, "2:7: w is declared twice"),
+    (`event e list e { l }`, "2:14: e is declared twice"),
+    (`step a for w list a { l }`, "2:19: a is declared twice"),
+    (`step a for w step a`, "2:19: a is declared twice"),
+    (`step a for w do { a.f a.spare }`, "2:23: a.spare names nothing in the list w"),
+    (`step a for w step b do { b.f }`, "2:26: b.f isn't a declared step"),
+    (`step a for w do { a.f a }`, "2:23: a doesn't say which w"),
+    (`step a for w do { a.f }`, "2:6: a.r is declared but never used"),
+  ] {
+    expect refusal_after_list(text) == message
+  }
+}
+
+fn list_of(size: Int) -> Text {
+  "list long \{ {List.filled_by(size, at => "t{at}").join(" ")} }"
+}
+
+test "more steps than could be used are refused as they're declared" {
+  expect refusal_after_list("{list_of(5001)} step a for long step b for long")
+    .ends_with("the procedure has over 10000 steps, counting those of b")
+}
