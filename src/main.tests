@@ -390,6 +390,29 @@ test "a redo calls for only the rounds that were done" with scenarios {
   })
 }
 
+test "an action that doesn't say which thing is never guessed at" with scenarios {
+  with_tool(() => {
+    source = `procedure "Spare" list wheel { rear } step tyre for wheel do { tyre.rear }`
+    stdout = lines([
+      "   next: tyre.rear",
+      "1. tyre: doesn't say which wheel",
+      "   next: tyre.rear",
+      "2. tyre.spare: not in the procedure",
+      "   next: tyre.rear",
+      "",
+      "Spare",
+      "",
+      "unknown    tyre: action 1 doesn't say which wheel",
+      "unknown    tyre.spare: action 2 isn't in the procedure",
+      "missed     tyre.rear: due by the end",
+      "",
+      "Score: 0 of 3 (0%), pass mark 80%",
+      "FAIL: below the pass mark",
+    ])
+    expect run_on("follow", source, "tyre tyre.spare") == CommandResult { exit_code: 1, stdout }
+  })
+}
+
 test "actions that can't be read get no verdict" with scenarios {
   with_tool(() => {
     write_file("utf16", [0xff, 0xfe, 'a', 0])

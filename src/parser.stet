@@ -72,7 +72,7 @@ fn Parser.procedure(edit self) -> Procedure {
     fail @input.error_at(at, "{@declarations[id].name} is declared but never used")
   }
 
-  Procedure { title, pass_mark, declarations: @declarations, ids: @ids, work }
+  Procedure { title, pass_mark, declarations: @declarations, ids: @ids, list_for: @list_for, work }
 }
 
 // Steps, events and lists can't share a name.

@@ -11,6 +11,7 @@ pub data Procedure {
   pass_mark: Percent,
   declarations: List<Declaration>,  // A step's or an event's id is its position here.
   ids: Map<Text, Size>,
+  list_for: Map<Text, Text>,  // The list that a step is for, by the step's plain name.
   work: Term,
 }
 

@@ -38,8 +38,13 @@ fn remark(written: Procedure, entry: Entry) -> Text {
       [] => "not called for"
       ahead_of => "premature, ahead of {first_names(written, ahead_of)}"
     }
-    :unknown(_) => "not in the procedure"
+    :unknown(name) => vagueness(written, name) else "not in the procedure"
   }
+}
+
+// What's wrong with an action that's a step's plain name. It's none for any other.
+fn vagueness(written: Procedure, name: Str) -> Text? {
+  "doesn't say which {try written.list_for.get(name)}"
 }
 
 fn next_moves(written: Procedure, open_work: [Term]) -> List<Text> {
@@ -126,7 +131,10 @@ fn mistake_line(written: Procedure, actions: [Text], mistake: Mistake) -> Text {
     :premature(step, ahead_of) =>
       "premature  {label(written, step)}: {action}, ahead of {first_names(written, ahead_of)}"
     :extra(step) => "extra      {label(written, step)}: {action} wasn't called for"
-    :unknown(name) => "unknown    {name}: {action} isn't in the procedure"
+    :unknown(name) => {
+      problem = vagueness(written, name) else "isn't in the procedure"
+      "unknown    {name}: {action} {problem}"
+    }
   }
 }
 
