@@ -390,6 +390,69 @@ test "a redo calls for only the rounds that were done" with scenarios {
   })
 }
 
+test "follow and check count a block's copies" with scenarios {
+  with_tool(() => {
+    source = `
+      procedure "Spot check"
+      list side { left, right }
+      list wheel { front, rear, spare }
+      step mirror for side step lamp for side step pressure marks 2 for wheel step list
+      do {
+        for each side in order { any order { lamp, mirror } }
+        for one wheel { pressure }
+        list
+      }
+      `
+    advice = lines([
+      "   next: mirror.left, lamp.left",
+      "1. lamp.left: ok",
+      "   next: mirror.left",
+      "2. mirror.left: ok",
+      "   next: mirror.right, lamp.right",
+      "3. mirror.right: ok",
+      "   next: lamp.right",
+      "4. lamp.right: ok",
+      "   next: pressure.front, pressure.rear, pressure.spare",
+      "5. pressure.spare: ok",
+      "   next: list",
+      "6. list: ok",
+      "   next: (finish)",
+      "",
+    ])
+    actions = "lamp.left mirror.left mirror.right lamp.right pressure.spare list"
+    expect run_on("follow", source, actions)
+      == CommandResult { stdout: advice + full_marks("Spot check", 7, 80).stdout }
+    expect run_on("follow --remaining", source, actions).stdout
+      .contains(`left: one of { pressure.front, pressure.rear, pressure.spare }, list`)
+    expect run_on("check", source, "").stdout == "ok: 8 steps, 0 critical, pass mark 80%\n"
+  })
+}
+
+test "one tyre doesn't earn another's marks" with scenarios {
+  with_tool(() => {
+    source = `
+      procedure "Walk round"
+      list wheel { front_left, rear_left, rear_right, front_right }
+      step chock critical step tyre "Check the tyre" for wheel marks 2 step sign
+      do { chock, for each wheel { tyre }, sign }
+      `
+    stdout = lines([
+      "Walk round",
+      "",
+      `extra      tyre.front_right "Check the tyre": action 3 wasn't called for`,
+      "unknown    tyre: action 4 doesn't say which wheel",
+      "unknown    tyre.spare: action 5 isn't in the procedure",
+      `missed     tyre.rear_left "Check the tyre": due before action 7 (sign)`,
+      `missed     tyre.rear_right "Check the tyre": due before action 7 (sign)`,
+      "",
+      "Score: 4 of 12 (33%), pass mark 80%",
+      "FAIL: below the pass mark",
+    ])
+    actions = "chock tyre.front_right tyre.front_right tyre tyre.spare tyre.front_left sign"
+    expect run_on("mark", source, actions) == CommandResult { exit_code: 1, stdout }
+  })
+}
+
 test "an action that doesn't say which thing is never guessed at" with scenarios {
   with_tool(() => {
     source = `procedure "Spare" list wheel { rear } step tyre for wheel do { tyre.rear }`

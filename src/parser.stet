@@ -22,6 +22,9 @@ const keywords: List<Text> = [
 // A list of things, such as wheels. `at` is where it was declared.
 data Things { at: Size, names: Set<Text> }
 
+// The copy of a `for` block that's being read.
+data Choice { thing: Text, has_plain_step: Bool = false }
+
 type Parser {
   input: Scanner,
   declarations: List<Declaration> = [],
@@ -29,6 +32,7 @@ type Parser {
   lists: Map<Text, Things> = Map(),
   list_for: Map<Text, Text> = Map(),  // The list that a step is for, by the step's plain name.
   unused: Map<Size, Size> = Map(),    // Where each name that the work hasn't used yet was declared.
+  chosen: Map<Text, Choice> = Map(),  // By the list's name.
   thing_steps: Int = 0,
   steps_so_far: Int = 0,  // This counts the rounds that a repeat requires.
 }
@@ -216,10 +220,11 @@ fn Parser.part(edit self, depth: Int) -> Term fails scan.ParseError {
       @expect_keyword("order")
       term.any_order(@block(depth))
     }
-    "interleave" => @interleave(at, depth)
+    "interleave" => @interleave(at, @block(depth))
     "optional" => term.repeat(term.in_order(@block(depth)), Rounds { least: 0, most: 1 })
     "repeat" => @repeat(at, depth)
     "during" => @during(depth)
+    "for" if @is_for_block() => @for_block(depth)
     name => :step(@use_step(at, name))
   }
 }
@@ -241,7 +246,9 @@ fn Parser.use_step(edit self, at: Size, word: Str) -> Step {
 fn Parser.step_name(edit self, at: Size, word: Str) -> Text {
   if not @input.eat(".") {
     list = @list_for.get(word) else return word
-    fail @input.error_at(at, "{word} doesn't say which {list}")
+    edit choice = @chosen.get(list) else fail @input.error_at(at, "{word} doesn't say which {list}")
+    choice.has_plain_step = true
+    return "{word}.{choice.thing}"
   }
 
   name = "{word}.{@input.eat_while(name_bytes)}"
@@ -252,8 +259,50 @@ fn Parser.step_name(edit self, at: Size, word: Str) -> Text {
   name
 }
 
-fn Parser.interleave(edit self, at: Size, depth: Int) -> Term fails scan.ParseError {
-  parts = @block(depth)
+// `for` isn't reserved, so it may be a step. Then it takes a list's name to make it a block.
+fn Parser.is_for_block(self) -> Bool {
+  if not (@ids.has("for") or @list_for.has("for")) { return true }
+
+  var ahead = copy @input
+  ahead.eat_word(name_bytes) is "each" | "one" and @lists.has(ahead.eat_word(name_bytes))
+}
+
+fn Parser.for_block(edit self, depth: Int) -> Term fails scan.ParseError {
+  is_choice = @keyword("one")
+  if not is_choice and not @keyword("each") { fail @input.error("expected `each` or `one`") }
+
+  at = @next_offset()
+  list = @list_name()
+  if is_choice { return term.one_of(@copies(at, list, depth)) }
+  if @keyword("interleaved") { return @interleave(at, @copies(at, list, depth)) }
+  if not @keyword("in") { return term.any_order(@copies(at, list, depth)) }
+
+  @expect_keyword("order")
+  term.in_order(@copies(at, list, depth))
+}
+
+// The body is read again for each thing, so every limit and refusal counts the copies.
+fn Parser.copies(edit self, at: Size, list: Str, depth: Int) -> List<Term> fails scan.ParseError {
+  if @chosen.has(list) {
+    fail @input.error_at(at, "this block is inside another for {list}")
+  }
+
+  body = copy @input
+  var copies = List<Term>()
+  for thing in @lists[list].names.keys() {
+    @input = body
+    @chosen[list] = Choice { thing }
+    copies.push(term.in_order(@block(depth)))
+    if not @chosen[list].has_plain_step {
+      fail @input.error_at(at, "this block has no plain step for {list}")
+    }
+  }
+
+  _ = @chosen.swap_remove(list)
+  copies
+}
+
+fn Parser.interleave(self, at: Size, parts: [Term]) -> Term {
   var events = Set<Event>()
   for part in parts {
     for event in part.events() { @add_event(edit events, event, at) }

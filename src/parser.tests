@@ -1,3 +1,5 @@
+import ./model { Recipe }
+
 const sample = """
   # A comment may end any line.
   procedure "Light vehicle"
@@ -142,4 +144,97 @@ fn list_of(size: Int) -> Text {
 test "more steps than could be used are refused as they're declared" {
   expect refusal_after_list("{list_of(5001)} step a for long step b for long")
     .ends_with("the procedure has over 10000 steps, counting those of b")
+}
+
+fn work_of(work: Str) -> Term {
+  heading = `procedure "T" list w { f r } list s { l r } step a for w step b for s step c event e`
+  parse("{heading} do \{ {work} during \{ a.f a.r b.l b.r c } on e }").work
+}
+
+test "a `for` block is its copies written out" {
+  for (block, by_hand) in [
+    (`for each w { a c }`, `any order { in order { a.f c } in order { a.r c } }`),
+    (`for each w in order { a b.l }`, `in order { in order { a.f b.l } in order { a.r b.l } }`),
+    (
+      `for each w interleaved { a a.f }`,
+      `interleave { in order { a.f a.f } in order { a.r a.f } }`,
+    ),
+    (`for one s { b }`, `one of { b.l b.r }`),
+    (
+      `for one s { for each w { a b } }`,
+      `
+        one of {
+          any order { in order { a.f b.l } in order { a.r b.l } }
+          any order { in order { a.f b.r } in order { a.r b.r } }
+        }
+        `,
+    ),
+    (
+      `for each w { during { a c } on e { a } then redo { a } }`,
+      `
+        any order {
+          during { a.f c } on e { a.f } then redo { a.f }
+          during { a.r c } on e { a.r } then redo { a.r }
+        }
+        `,
+    ),
+  ] {
+    expect work_of(block) == work_of(by_hand)
+  }
+}
+
+test "a `for` block with any body is its copies written out" (recipe: Recipe) {
+  body = model.source_of(model.shape_of(recipe)).replace("b", "b.l")
+  copies = ["f", "r"].map(thing => {
+    body.words().map(word => if word == "a" { "a.{thing}" } else { copy word }).join(" ")
+  })
+
+  for (heading, kind) in [
+    ("for each w", "any order"),
+    ("for each w in order", "in order"),
+    ("for each w interleaved", "interleave"),
+    ("for one w", "one of"),
+  ] {
+    expect work_of("{heading} \{ {body} }") == work_of("{kind} \{ {copies.join(" ")} }")
+  }
+}
+
+// The work begins at line 3, column 1.
+fn refusal_of_block(work: Str) -> Text {
+  refusal_after_list("list s \{ l r } step a for w step b for s step c event e do \{\n{work} }")
+}
+
+test "a mistake in a `for` block is refused, with its place and name" {
+  for (work, message) in [
+    (`for w { a }`, "3:5: expected `each` or `one`"),
+    (`for each x { a }`, "3:10: x isn't a declared list"),
+    (`for each w { a b }`, "3:16: b doesn't say which s"),
+    (`for each w { a } a`, "3:18: a doesn't say which w"),
+    (`for each w { a for one w { a } }`, "3:24: this block is inside another for w"),
+    (`for each w { a.f c }`, "3:10: this block has no plain step for w"),
+    (`for each w { for each s { b } }`, "3:10: this block has no plain step for w"),
+    (`for each w interleaved { during { a c } on e }`, "3:10: e could have two responses at once"),
+    (
+      `during { a.f } on e then redo { for each w { a } }`,
+      "3:31: a.r isn't in the block, so it can't be redone",
+    ),
+  ] {
+    expect refusal_of_block(work) == message
+  }
+}
+
+test "the limit on steps counts the copies" {
+  heading = "{list_of(2500)} step a for w step b for long"
+  work = `for each w { for one long { a b } }`
+  expect refusal_after_list("{heading} do \{ {work} }") == "accepted"
+  expect refusal_after_list("{heading} do \{ {work} a.f }").contains("over 10000 steps")
+}
+
+test "the words for lists aren't reserved" {
+  names = "step list step for step each step unfinished step interleaved"
+  work = `for each unfinished in order { list } for one of { for interleaved }`
+  expect parse("procedure \"T\" {names} do \{ {work} }").work.shortest_finish().size == 6
+
+  odd = `procedure "T" list each { for } step for for each do { for each each { for } for.for }`
+  expect parse(odd).work.shortest_finish().size == 2
 }
