@@ -3,12 +3,12 @@
 import ./orders { Lens }
 import ./proofs/blocks { has_left, is_uninterrupted, term_of }
 import ./proofs/rewriting { are_sound, is_complete, is_sound }
-import ./redo { Turns }
-import ./term { Action, Event, Step, Term, Way }
+import ./redo { Redo, Turns }
+import ./term { Action, Event, Step, Term, Thing, Way }
 
 pub type Afterward =
   | resume
-  | redo(Term)  // Only those of its turns that the block has got to are repeated.
+  | redo(Redo)  // Only those of its turns that the block has got to are repeated.
   | restart
 
 pub data Interruption { event: Event, response: Term, afterward: Afterward }
@@ -17,7 +17,12 @@ pub data Interruption { event: Event, response: Term, afterward: Afterward }
 pub data Tally { id: Size, turns: Int }
 
 // What the trainer wrote, which doesn't change as the work goes on.
-pub data Plan { work: Term, interruptions: List<Interruption>, redoable: List<Tally> }
+pub data Plan {
+  work: Term,
+  interruptions: List<Interruption>,
+  redoable: List<Tally>,
+  things: List<Thing>,  // Those that a redo has a copy for, if they're unfinished.
+}
 
 // `event` is none for what inner blocks still owed when this one restarted.
 pub data Response { event: Event?, rest: Term }
@@ -30,17 +35,20 @@ pub type During {
   // This counts only the turns that can be redone, in the plan's order, so that nothing else about
   // the past keeps two readings apart. It's empty whenever the work is at its start.
   done: List<Tally> = [],
+  begun: List<Thing> = [],  // Those of the plan's things that the work has got to, sorted.
 }
 
 pub fn new(work: Term, take interruptions: List<Interruption>) -> Term {
-  var most = Turns()
+  var most = Turns(), things = Set<Thing>()
   for interruption in interruptions {
     :redo(again) = interruption.afterward else continue
-    for id, turns in redo.most_turns(again) { most[id] = max(most.get(id) else 0, turns) }
+    for id, turns in redo.most_turns(again.work) { most[id] = max(most.get(id) else 0, turns) }
+    things.add_all(again.things())
   }
 
   redoable = most.map((id, turns) => Tally { id, turns })
-  :during(Frozen.of(During { plan: Frozen.of(Plan { work, interruptions, redoable }), rest: work }))
+  plan = Plan { work, interruptions, redoable, things: things.keys() }
+  :during(Frozen.of(During { plan: Frozen.of(plan), rest: work }))
 }
 
 pub fn During.interruptions(self) -> [Interruption] { @plan.interruptions }
@@ -186,36 +194,57 @@ fn During.advanced(self, passed: [Step], take rest: Term) -> During {
     most = @plan.redoable[at].turns
     if tally.turns == most or turns_in(passed, tally.id) == 0 { continue }
 
-    // What an inner block has had redone is no new turn of the work.
-    redone = turns_in(@rest.responses_due().shortest_finish(), tally.id)
-      - turns_in(rest.responses_due().shortest_finish(), tally.id)
-    own = turns_in(passed, tally.id) - max(redone, 0)
-    tally.turns = min(max(tally.turns + max(own, 0), 1), most)
+    tally.turns = min(max(tally.turns + @own_turns(passed, rest, tally.id), 1), most)
   }
 
-  During { plan: @plan, rest, is_begun: true, done }
+  var begun = @begun
+  for step in passed {
+    thing = step.thing else continue
+    if not begun.has(thing) and @plan.things.has(thing) and @own_turns(passed, rest, step.id) > 0 {
+      begun.insert(begun.partition_point(other => other < thing), thing)
+    }
+  }
+
+  During { plan: @plan, rest, is_begun: true, done, begun }
+}
+
+// What an inner block has had redone is no new turn of the work.
+fn During.own_turns(self, passed: [Step], rest: Term, id: Size) -> Int {
+  redone = turns_in(@rest.responses_due().shortest_finish(), id)
+    - turns_in(rest.responses_due().shortest_finish(), id)
+  max(turns_in(passed, id) - max(redone, 0), 0)
 }
 
 fn turns_in(steps: [Step], id: Size) -> Int { steps.count(step => step.id == id) }
+
+// The things that the event's redo would have copies for, if it came now.
+pub fn During.unfinished(self, interruption: Interruption) -> Set<Thing> {
+  if @begun.is_empty() { return Set() }
+
+  :redo(again) = interruption.afterward else return Set()
+  again.things().intersection(Set.of(@begun)).intersection(@rest.things_needed())
+}
+
+// The response and any redo that the event would call for, if these things were unfinished.
+pub fn During.answer(self, interruption: Interruption, unfinished: Set<Thing>) -> Term {
+  :redo(again) = interruption.afterward else return interruption.response
+  done = Map.of(@done, tally => (tally.id, tally.turns))
+  term.in_order([interruption.response, redo.due(again.for_things(unfinished), done)])
+}
 
 // An event that comes again before its response is finished begins that response anew.
 fn During.interrupted(self, interruption: Interruption) -> During {
   claim result.plan == @plan and (result.rest == @rest or result.rest == @plan.work)
 
-  var next = self, response = interruption.response
-  match interruption.afterward {
-    :resume => {}
-    :redo(again) => {
-      done = Map.of(@done, tally => (tally.id, tally.turns))
-      response = term.in_order([response, redo.due(again, done)])
-    }
-    :restart => {
-      next.responses.push(Response { event: none, rest: @rest.responses_due() })
-      next.rest = @plan.work
-      next.done.clear()
-    }
+  var next = self
+  if interruption.afterward is :restart {
+    next.responses.push(Response { event: none, rest: @rest.responses_due() })
+    next.rest = @plan.work
+    next.done.clear()
+    next.begun.clear()
   }
 
+  response = @answer(interruption, @unfinished(interruption))
   next.responses.retain(earlier => earlier.event != interruption.event)
   next.responses.insert(0, Response { event: interruption.event, rest: response })
   next

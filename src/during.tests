@@ -185,3 +185,56 @@ test "a restart doesn't let the trainee off an inner block's response" {
 test "only the interrupted part of an interleave is suspended" {
   expect allows(`interleave { during { a b } on call { h } z }`, "a call z h b")
 }
+
+test "a redo has copies for just the things that are unfinished" {
+  wheels = `for each wheel interleaved { jack check lower }`
+  start = "jack.1 check.1 lower.1 jack.3 check.3 jack.2 call"
+  end = "check.2 lower.2 lower.3"
+  for (order, right, wrong) in [
+    ("", "jack.3 check.3 jack.2", "jack.3 jack.2 check.3"),
+    ("in order", "jack.2 jack.3 check.3", "jack.3 check.3 jack.2"),
+    ("interleaved", "jack.3 jack.2 check.3", "jack.3 check.3"),
+  ] {
+    work = "during \{ {wheels} } on call then redo \{ for each unfinished wheel {order} \{ jack check } }"
+    expect allows(work, "{start} {right} {end}") and not allows(work, "{start} {wrong} {end}")
+    expect not allows(work, "{start} jack.1 check.1 {right} {end}")
+  }
+}
+
+test "any step for a thing begins it, and optional work doesn't keep it unfinished" {
+  wheels = `for each wheel in order { a jack check optional { wipe } }`
+  work = "during \{ {wheels} z } on call then redo \{ for each unfinished wheel \{ a check } }"
+  later = "a jack.2 check.2 a jack.3 check.3 z"
+  expect allows(work, "a call jack.1 call a check.1 call wipe.1 {later}")
+  expect not allows(work, "a call a jack.1 check.1 {later}")
+  expect not allows(work, "a jack.1 call check.1 {later}")
+  expect not allows(work, "a jack.1 check.1 call a check.1 {later}")
+}
+
+test "a thing is unfinished for as long as the block's own work needs it" {
+  redo = `on call then redo { for each unfinished wheel { jack } }`
+  twice =
+    "during \{ for each wheel \{ jack } for one wheel \{ check } for each wheel \{ lower } } {redo}"
+  expect allows(
+    twice,
+    "jack.1 jack.2 call jack.1 jack.2 jack.3 check.1 lower.2 call jack.1 jack.3 lower.1 lower.3",
+  )
+
+  choice = "during \{ for each wheel \{ jack } for one wheel \{ check lower } } {redo}"
+  expect allows(choice, "jack.1 jack.2 jack.3 call check.2 call jack.2 lower.2")
+
+  inner = `during { for each wheel { jack lower } } on alarm { jack.3 } then redo { jack.1 }`
+  nested = "during \{ {inner} z } {redo}"
+  later = "jack.2 lower.2 jack.3 lower.3 z"
+  expect allows(nested, "jack.1 lower.1 alarm call jack.3 call jack.1 {later}")
+
+  restarted = "during \{ a for each wheel \{ jack lower } z } {redo} on alarm then restart"
+  expect allows(restarted, "a jack.1 alarm a call jack.1 lower.1 {later}")
+}
+
+test "copies for two lists may nest in a redo" {
+  redo = `for each unfinished wheel { jack for each unfinished side { lamp } }`
+  work = "during \{ interleave \{ for each wheel \{ jack lower } for each side \{ lamp lamp } } } on call then redo \{ {redo} }"
+  later = "jack.2 lower.2 jack.3 lower.3 lamp.r"
+  expect allows(work, "lamp.l lamp.l lamp.r call jack.1 call jack.1 lamp.r lower.1 {later}")
+}

@@ -67,7 +67,7 @@ fn causes_of(block: During, response: Response) -> Causes {
   // What a restart left owing is for the inner blocks' events.
   cause = block.interruptions().first_where(each => each.event == response.event)
     else return Causes { events: block.plan.work.events(), sites: block.plan.work.steps() }
-  redone: List<Step> = if cause.afterward is :redo(redo) { redo.steps() } else { [] }
+  redone: List<Step> = if cause.afterward is :redo(redo) { redo.work.steps() } else { [] }
   Causes { events: [cause.event], sites: cause.response.steps() + redone }
 }
 

@@ -1,6 +1,7 @@
 // A procedure with a different site on each mention of a step, so that rules can ask how one place
 // in it stands to another. Sites are numbered as they're written, so a block holds a range of them.
 import ./during { Afterward, Interruption }
+import ./redo { Redo }
 import ./term { Step, Term }
 
 pub data Span { first: Size, end: Size }
@@ -80,7 +81,7 @@ fn Layout.add_interruption(edit self, written: Interruption) -> Interruption {
   response = @add(written.response, :response)
   afterward: Afterward = match written.afterward {
     :resume => :resume
-    :redo(redo) => :redo(@add(redo, :redo))
+    :redo(again) => :redo(Redo { ..again, work: @add(again.work, :redo) })
     :restart => :restart
   }
 

@@ -2,7 +2,8 @@
 import scan { Scanner }
 import ./during { Afterward, Interruption }
 import ./procedure { Declaration, Percent, Procedure }
-import ./term { Action, Event, Marks, Rounds, Step, Term }
+import ./redo { Condition, Redo }
+import ./term { Action, Event, Marks, Rounds, Step, Term, Thing }
 
 const default_pass_mark = 80
 const max_nesting = 100
@@ -20,10 +21,13 @@ const keywords: List<Text> = [
 ]
 
 // A list of things, such as wheels. `at` is where it was declared.
-data Things { at: Size, names: Set<Text> }
+data Things { at: Size, by_name: Map<Text, Thing> }
 
 // The copy of a `for` block that's being read.
-data Choice { thing: Text, has_plain_step: Bool = false }
+data Choice { name: Text, if_unfinished: Thing?, has_plain_step: Bool = false }
+
+// What's been read of a redo.
+data RedoSoFar { mentions: Size = 0, conditions: List<Condition> = [] }
 
 type Parser {
   input: Scanner,
@@ -33,6 +37,8 @@ type Parser {
   list_for: Map<Text, Text> = Map(),  // The list that a step is for, by the step's plain name.
   unused: Map<Size, Size> = Map(),    // Where each name that the work hasn't used yet was declared.
   chosen: Map<Text, Choice> = Map(),  // By the list's name.
+  in_redo: RedoSoFar? = none,
+  things: Int = 0,
   thing_steps: Int = 0,
   steps_so_far: Int = 0,  // This counts the rounds that a repeat requires.
 }
@@ -119,15 +125,15 @@ fn Parser.declare_step(edit self) {
     else return @declare(at, Declaration { name, description, action: :step(step) })
 
   // Each of these has to be used, so too many can be refused before they fill the memory.
-  things = @lists[list].names
+  things = @lists[list].by_name
   @thing_steps += things.size
   if @thing_steps > max_steps {
     fail @input.error_at(at, "the procedure has over {max_steps} steps, counting those of {name}")
   }
 
-  for thing in things.keys() {
-    action: Action = :step(Step { ..step, id: @declarations.size })
-    @declare(at, Declaration { name: "{name}.{thing}", description, action })
+  for suffix, thing in copy things {
+    action: Action = :step(Step { ..step, id: @declarations.size, thing })
+    @declare(at, Declaration { name: "{name}.{suffix}", description, action })
   }
 }
 
@@ -156,7 +162,7 @@ fn Parser.declare_list(edit self) {
   at = @next_offset()
   name = @new_name()
   @input.expect_token("\{")
-  var names = Set<Text>()
+  var by_name = Map<Text, Thing>()
   while not @input.eat_token("}") {
     thing_at = @next_offset()
     thing = @input.eat_word(name_bytes)
@@ -164,16 +170,26 @@ fn Parser.declare_list(edit self) {
       fail @input.error("expected a name or `}` in the list {name}")
     }
 
-    if not names.add(thing) {
+    if by_name.has(thing) {
       fail @input.error_at(thing_at, "the list {name} has {thing} twice")
     }
 
+    // Every thing has to have a step.
+    if @things == max_steps {
+      fail @input.error_at(
+        at,
+        "the procedure has over {max_steps} steps, counting those for {name}",
+      )
+    }
+
+    by_name[thing] = Thing(@things)
+    @things += 1
     _ = @input.eat_token(",")
   }
 
-  if names.is_empty() { fail @input.error_at(at, "the list {name} is empty") }
+  if by_name.is_empty() { fail @input.error_at(at, "the list {name} is empty") }
 
-  @lists[name] = Things { at, names }
+  @lists[name] = Things { at, by_name }
 }
 
 fn Parser.list_name(edit self) -> Text {
@@ -239,6 +255,15 @@ fn Parser.use_step(edit self, at: Size, word: Str) -> Step {
   name = @step_name(at, word)
   some(:step(step)) = @use_name(name) else fail @input.error_at(at, "{name} isn't a declared step")
   @count_steps(at, 1)
+  if edit @in_redo is some(so_far) {
+    for _, choice in @chosen {
+      thing = choice.if_unfinished else continue
+      so_far.conditions.push(Condition { mention: so_far.mentions, thing })
+    }
+
+    so_far.mentions += 1
+  }
+
   step
 }
 
@@ -248,7 +273,7 @@ fn Parser.step_name(edit self, at: Size, word: Str) -> Text {
     list = @list_for.get(word) else return word
     edit choice = @chosen.get(list) else fail @input.error_at(at, "{word} doesn't say which {list}")
     choice.has_plain_step = true
-    return "{word}.{choice.thing}"
+    return "{word}.{choice.name}"
   }
 
   name = "{word}.{@input.eat_while(name_bytes)}"
@@ -264,7 +289,10 @@ fn Parser.is_for_block(self) -> Bool {
   if not (@ids.has("for") or @list_for.has("for")) { return true }
 
   var ahead = copy @input
-  ahead.eat_word(name_bytes) is "each" | "one" and @lists.has(ahead.eat_word(name_bytes))
+  if ahead.eat_word(name_bytes) is not "each" | "one" { return false }
+
+  word = ahead.eat_word(name_bytes)
+  @lists.has(word) or (word == "unfinished" and @lists.has(ahead.eat_word(name_bytes)))
 }
 
 fn Parser.for_block(edit self, depth: Int) -> Term fails scan.ParseError {
@@ -272,26 +300,51 @@ fn Parser.for_block(edit self, depth: Int) -> Term fails scan.ParseError {
   if not is_choice and not @keyword("each") { fail @input.error("expected `each` or `one`") }
 
   at = @next_offset()
+  is_unfinished = @unfinished()
   list = @list_name()
-  if is_choice { return term.one_of(@copies(at, list, depth)) }
-  if @keyword("interleaved") { return @interleave(at, @copies(at, list, depth)) }
-  if not @keyword("in") { return term.any_order(@copies(at, list, depth)) }
+  if is_unfinished and (is_choice or @in_redo is none) {
+    fail @input.error_at(at, "`unfinished {list}` can only follow `for each` in a redo")
+  }
+
+  kind: term.Kind? = if is_choice { none } else { @order() }
+  copies = @copies(at, list, is_unfinished, depth)
+  match kind {
+    none => term.one_of(copies)
+    some(:in_order) => term.in_order(copies)
+    some(:any_order) => term.any_order(copies)
+    some(:interleave) => @interleave(at, copies)
+  }
+}
+
+// Reads the word `unfinished`, unless it's the name of the block's list.
+fn Parser.unfinished(edit self) -> Bool {
+  var ahead = copy @input
+  if not ahead.eat_keyword("unfinished", name_bytes) { return false }
+  if @lists.has("unfinished") and not @lists.has(ahead.eat_word(name_bytes)) { return false }
+
+  @keyword("unfinished")
+}
+
+fn Parser.order(edit self) -> term.Kind {
+  if @keyword("interleaved") { return :interleave }
+  if not @keyword("in") { return :any_order }
 
   @expect_keyword("order")
-  term.in_order(@copies(at, list, depth))
+  :in_order
 }
 
 // The body is read again for each thing, so every limit and refusal counts the copies.
-fn Parser.copies(edit self, at: Size, list: Str, depth: Int) -> List<Term> fails scan.ParseError {
+fn Parser.copies(edit self, at: Size, list: Str, is_unfinished: Bool, depth: Int) -> List<Term>
+    fails scan.ParseError {
   if @chosen.has(list) {
     fail @input.error_at(at, "this block is inside another for {list}")
   }
 
   body = copy @input
   var copies = List<Term>()
-  for thing in @lists[list].names.keys() {
+  for name, thing in copy @lists[list].by_name {
     @input = body
-    @chosen[list] = Choice { thing }
+    @chosen[list] = Choice { name, if_unfinished: if is_unfinished { thing } else { none } }
     copies.push(term.in_order(@block(depth)))
     if not @chosen[list].has_plain_step {
       fail @input.error_at(at, "this block has no plain step for {list}")
@@ -353,15 +406,17 @@ fn Parser.afterward(edit self, work: Term, depth: Int) -> Afterward fails scan.P
   if not @keyword("redo") { fail @input.error("expected `resume`, `redo` or `restart`") }
 
   at = @next_offset()
-  redo = @response(depth)
-  if Set.of(redo.steps()).difference(Set.of(work.steps())).keys() is [step, ..] {
+  outer = replace(edit @in_redo, RedoSoFar {})
+  again = @response(depth)
+  so_far = replace(edit @in_redo, outer) else panic("an inner redo puts it back")
+  if Set.of(again.steps()).difference(Set.of(work.steps())).keys() is [step, ..] {
     fail @input.error_at(
       at,
       "{@declarations[step.id].name} isn't in the block, so it can't be redone",
     )
   }
 
-  :redo(redo)
+  :redo(Redo { work: again, conditions: so_far.conditions })
 }
 
 fn Parser.repeat(edit self, at: Size, depth: Int) -> Term fails scan.ParseError {

@@ -144,6 +144,8 @@ fn list_of(size: Int) -> Text {
 test "more steps than could be used are refused as they're declared" {
   expect refusal_after_list("{list_of(5001)} step a for long step b for long")
     .ends_with("the procedure has over 10000 steps, counting those of b")
+  expect refusal_after_list(list_of(9999))
+    == "2:6: the procedure has over 10000 steps, counting those for long"
 }
 
 fn work_of(work: Str) -> Term {
@@ -213,6 +215,19 @@ test "a mistake in a `for` block is refused, with its place and name" {
     (`for each w { a for one w { a } }`, "3:24: this block is inside another for w"),
     (`for each w { a.f c }`, "3:10: this block has no plain step for w"),
     (`for each w { for each s { b } }`, "3:10: this block has no plain step for w"),
+    (`for each unfinished w { a }`, "3:10: `unfinished w` can only follow `for each` in a redo"),
+    (
+      `during { a.f a.r } on e { for each unfinished w { a } }`,
+      "3:36: `unfinished w` can only follow `for each` in a redo",
+    ),
+    (
+      `during { a.f a.r } on e then redo { for one unfinished w { a } }`,
+      "3:45: `unfinished w` can only follow `for each` in a redo",
+    ),
+    (
+      `for each w { during { a } on e then redo { for each unfinished w { a } } }`,
+      "3:53: this block is inside another for w",
+    ),
     (`for each w interleaved { during { a c } on e }`, "3:10: e could have two responses at once"),
     (
       `during { a.f } on e then redo { for each w { a } }`,
@@ -237,4 +252,9 @@ test "the words for lists aren't reserved" {
 
   odd = `procedure "T" list each { for } step for for each do { for each each { for } for.for }`
   expect parse(odd).work.shortest_finish().size == 2
+
+  block = `during { for each unfinished { for } } on e then redo { for each unfinished unfinished { for } }`
+  expect refusal(
+    "procedure \"T\" list unfinished \{ x } step for for unfinished event e do \{ {block} }"
+  ) == "accepted"
 }

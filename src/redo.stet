@@ -1,6 +1,42 @@
-// Cuts a `redo` down to the work that its block had got to. A step's earliest turns stay, and the
-// later ones drop out.
-import ./term { Rounds, Step, Term }
+// Cuts a `redo` down to the things that are unfinished, and to the work that its block had got to.
+// A step's earliest turns stay, and the later ones drop out.
+import ./term { Rounds, Step, Term, Thing }
+
+// `work` has a copy for every thing, wherever the trainer wrote `for each unfinished`.
+pub data Redo { work: Term, conditions: List<Condition> = [] }
+
+// A mention of a step that's only redone if the thing is unfinished. The redo's mentions are
+// counted from 0, in the order that they're written out.
+pub data Condition { mention: Size, thing: Thing }
+
+// The things that have a copy.
+pub fn Redo.things(self) -> Set<Thing> { Set.of(@conditions.map(each => each.thing)) }
+
+// The work, with copies for just these things.
+pub fn Redo.for_things(self, unfinished: Set<Thing>) -> Term {
+  unmet = @conditions.filter(each => not unfinished.has(each.thing))
+  if unmet.is_empty() { return @work }
+
+  var mentions = 0
+  without(@work, Set.of(unmet.map(each => each.mention)), edit mentions)
+}
+
+// This adds the work's own mentions to `mentions`.
+fn without(work: Term, dropped: Set<Size>, edit mentions: Int) -> Term {
+  match work {
+    :done => :done
+    :step(_) => {
+      mentions += 1
+      if dropped.has(mentions - 1) { :done } else { work }
+    }
+    :in_order(parts) => term.in_order(parts.map(part => without(part, dropped, edit mentions)))
+    :one_of(parts) => term.one_of(parts.map(part => without(part, dropped, edit mentions)))
+    :any_order(parts) => term.any_order(parts.map(part => without(part, dropped, edit mentions)))
+    :interleave(parts) => term.interleave(parts.map(part => without(part, dropped, edit mentions)))
+    :repeat(body, rounds) => term.repeat(without(body.value, dropped, edit mentions), rounds)
+    :during(_) => panic("the parser refuses a `during` in a `redo`")
+  }
+}
 
 // A number of turns for each step's id.
 pub type Turns = Map<Size, Int>

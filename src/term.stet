@@ -8,9 +8,19 @@ import ./proofs/rewriting { are_placed, are_sound, block_of, finishes, is_comple
 
 pub type Marks = Int where 1 <= it <= 1000
 
+// One item of a list, such as the front wheel. Things are numbered across all of the lists.
+pub type Thing = u16
+
 // An `id` is a position among the procedure's declarations. `site` is 0, except in a layout, where
 // it tells apart the places that name the step.
-pub data Step { id: Size, marks: Marks = 1, is_critical: Bool = false, site: u16 = 0 }
+pub data Step {
+  id: Size,
+  marks: Marks = 1,
+  is_critical: Bool = false,
+  site: u16 = 0,
+  thing: Thing? = none,
+}
+
 pub data Event { id: Size }
 
 // A trainee does steps. Events happen to the trainee, so they can't be missed or be mistakes.
@@ -209,6 +219,26 @@ pub fn Term.can_end_with(self, steps: [Step]) -> Bool {
 
 // Whether the trainee may stop here.
 pub fn Term.can_end(self) -> Bool { @can_end_with([]) }
+
+// The things that the work can't end without a step for. A response or a redo is no part of it.
+pub fn Term.things_needed(self) -> Set<Thing> {
+  var things = Set<Thing>()
+  match self {
+    :done => {}
+    :step(step) => if step.thing is some(thing) { things.add(thing) }
+    :one_of(parts) => {
+      things = parts[0].things_needed()
+      for part in parts[1..] { things.retain_all(part.things_needed()) }
+    }
+    :in_order(parts) | :any_order(parts) | :interleave(parts) => for part in parts.value {
+      things.add_all(part.things_needed())
+    }
+    :repeat(body, rounds) => if rounds.least > 0 { things = body.things_needed() }
+    :during(block) => things = block.rest.things_needed()
+  }
+
+  things
+}
 
 // The steps that may be done next, in the order that the procedure names them.
 pub fn Term.next_steps(self) -> Set<Step> {
