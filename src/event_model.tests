@@ -7,10 +7,21 @@ import ./model { Afterward, Kind, Times }
 pub const steps: List<Text> = ["a", "b", "C", "d", "h", "I", "j", "k"]
 pub const events: List<Text> = ["alarm", "call", "siren"]
 
+const wheels: List<Text> = ["1", "2", "3"]
+
+const wheel_steps: List<Text> =
+  wheels.flat_map(wheel => ["JACK", "check", "lower"].map(step => "{step}.{wheel}"))
+
 const responses: List<Text> = ["", "h", "h I", "h I j", "k", "I k", "b h"]
 
-// A redo repeats `a`, at most `redo_turns` times.
-pub data Rule { event: Text, response: List<Text>, afterward: Afterward, redo_turns: Int }
+// A redo repeats `a`, at most `redo_turns` times, and then `wheel_redo` for each unfinished wheel.
+pub data Rule {
+  event: Text,
+  response: List<Text>,
+  afterward: Afterward,
+  redo_turns: Int,
+  wheel_redo: List<Text> = [],
+}
 
 pub type Job =
   | step(Text)
@@ -24,7 +35,8 @@ pub data Progress {
   work: Job,
   rules: List<Rule>,
   left: Job,
-  turns_of_a: Int = 0,  // In the work itself, and not in a redo.
+  turns_of_a: Int = 0,       // In the work itself, and not in a redo.
+  reached: List<Text> = [],  // The wheels' steps that the work has had, sorted.
   owed: List<Owed> = [],
   owed_inside: Job = :block(:in_order, []),  // What inner blocks owed when this one restarted.
 }
@@ -47,6 +59,19 @@ fn Job.may_stop(self) -> Bool {
     :repeat(times, rounds_done, body) => rounds_done >= times.least or body.may_stop()
     :during(work, _) => work.may_stop()
     :under_way(block) => block.all_owed().may_stop() and block.left.may_stop()
+  }
+}
+
+fn is_for(step: Str, wheel: Str) -> Bool { step.ends_with(".{wheel}") }
+
+fn Job.can_do_without(self, wheel: Str) -> Bool {
+  match self {
+    :step(name) => not is_for(name, wheel)
+    :block(:one_of, parts) => parts.any(part => part.can_do_without(wheel))
+    :block(_, parts) => parts.all(part => part.can_do_without(wheel))
+    :repeat(times, rounds_done, body) => rounds_done >= times.least or body.can_do_without(wheel)
+    :during(work, _) => work.can_do_without(wheel)
+    :under_way(block) => block.left.can_do_without(wheel)
   }
 }
 
@@ -109,7 +134,9 @@ fn Progress.after_step(self, name: Str) -> List<Job> {
 
     is_own = name == "a" and left.all_owed().size() == @left.all_owed().size()
     turns_of_a = @turns_of_a + if is_own { 1 } else { 0 }
-    :under_way(Frozen.of(Progress { ..next, left, turns_of_a }))
+    var reached = @reached
+    if wheel_steps.has(name) { reached.push_unique(name) }
+    :under_way(Frozen.of(Progress { ..next, left, turns_of_a, reached: reached.sorted() }))
   })
 }
 
@@ -151,10 +178,17 @@ fn Progress.interrupt(edit self, event: Str, is_held: Bool) -> Owed? {
   rule = @rules.first_where(rule => rule.event == event) else return @left.interrupt(event, is_held)
   var owed = Owed { event, left: rule.response }
   if rule.afterward is :redo { owed.left.grow_by(min(@turns_of_a, rule.redo_turns), "a") }
+  for wheel in wheels.filter(wheel => not @left.can_do_without(wheel)) {
+    owed.left.extend(
+      rule.wheel_redo.map(step => "{step}.{wheel}").filter(step => @reached.has(step))
+    )
+  }
+
   if rule.afterward is :restart {
     @owed_inside = :block(:in_order, [@owed_inside, @left.all_owed()])
     @left = @work
     @turns_of_a = 0
+    @reached.clear()
   }
 
   @owed.retain(earlier => earlier.event != event)
@@ -242,11 +276,12 @@ fn State.after_event(self, event: Str, rules: [Rule], may_ignore: Bool) -> List<
 pub fn is_critical(step: Str) -> Bool { step == step.upper_ascii() }
 
 // Every state that a correct attempt could be in. It's empty once the attempt has gone wrong.
-pub data Trainee { rules: List<Rule>, may_ignore: Bool, states: Set<State> }
+pub data Trainee { steps: List<Text>, rules: List<Rule>, may_ignore: Bool, states: Set<State> }
 
 // One who may not ignore an event answers it even if it interrupts nothing.
 pub fn Trainee.new(job: Job, may_ignore: Bool = true) -> Trainee {
-  Trainee { rules: rules_in(job), may_ignore, states: Set.of([State { job }]) }
+  known = steps + wheel_steps.filter(step => job.has_step(step))
+  Trainee { steps: known, rules: rules_in(job), may_ignore, states: Set.of([State { job }]) }
 }
 
 pub fn Trainee.after(self, actions: [Text]) -> Trainee {
@@ -265,7 +300,7 @@ pub fn Trainee.after(self, actions: [Text]) -> Trainee {
 pub fn Trainee.may_stop(self) -> Bool { @states.any(state => state.may_stop()) }
 
 pub fn Trainee.next_steps(self) -> List<Text> {
-  steps.filter(step => @states.any(state => not state.after_step(step).is_empty()))
+  @steps.filter(step => @states.any(state => not state.after_step(step).is_empty()))
 }
 
 pub fn allows(job: Job, actions: [Text]) -> Bool { Trainee.new(job).after(actions).may_stop() }
@@ -292,7 +327,12 @@ pub fn source_of(job: Job) -> Text {
 
 fn source_of_rule(rule: Rule) -> Text {
   response = if rule.response.is_empty() { "" } else { "\{ {rule.response.join(" ")} }" }
-  afterward = rule.afterward.text.replace("\{ a }", "\{ repeat {rule.redo_turns} \{ a } }")
+  var redo = "repeat {rule.redo_turns} \{ a }"
+  if not rule.wheel_redo.is_empty() {
+    redo.add(" for each unfinished wheel in order \{ {rule.wheel_redo.join(" ")} }")
+  }
+
+  afterward = rule.afterward.text.replace("\{ a }", "\{ {redo} }")
   "on {rule.event} {response} {afterward}"
 }
 
@@ -341,6 +381,47 @@ fn draw_during(edit rng: Rng, depth: Int, free: [Text]) -> Job {
   :during(:block(pick(edit rng, [Kind.in_order, :in_order, :interleave]), parts), rules)
 }
 
+// A block that does a drawn job on each wheel, and has the unfinished ones redone.
+pub fn draw_wheels(edit rng: Rng) -> Job {
+  kind = pick(edit rng, [Kind.in_order, :any_order, :interleave, :one_of])
+  free: List<Text> = if kind is :interleave { [] } else { ["call"] }
+  var body: List<Job> = [:step("C"), :step("b")]
+  body.insert(rng.below(3), draw_part(edit rng, 1, free))
+  copies = wheels.map(wheel => Job.block(:in_order, body).on_wheel(wheel))
+
+  var parts: List<Job> = [:block(kind, copies)]
+  parts.insert(rng.below(2), :step("a"))
+  var rules: List<Rule> = [
+    Rule {
+      event: "siren",
+      response: pick(edit rng, responses).words().map(word => copy word),
+      afterward: :redo,
+      redo_turns: 1,
+      wheel_redo: rng.sample(["JACK", "check"], rng.between(1, 2)).map(step => copy step),
+    },
+  ]
+
+  if rng.below(3) == 0 {
+    afterward = pick(edit rng, Afterward.all)
+    rules.push(Rule { event: "alarm", response: ["k"], afterward, redo_turns: 1 })
+  }
+
+  :block(:in_order, [:during(:block(:in_order, parts), rules), :step("d")])
+}
+
+// Every step of the work but `a` becomes the wheel's.
+fn Job.on_wheel(self, wheel: Str) -> Job {
+  match self {
+    :step("b") => :step("check.{wheel}")
+    :step("C") => :step("JACK.{wheel}")
+    :step("d") => :step("lower.{wheel}")
+    :step(_) | :under_way(_) => self
+    :block(kind, parts) => :block(kind, parts.map(part => part.on_wheel(wheel)))
+    :repeat(times, rounds_done, body) => :repeat(times, rounds_done, body.on_wheel(wheel))
+    :during(work, rules) => :during(work.on_wheel(wheel), rules)
+  }
+}
+
 // A correct attempt with up to four events, which come at any time and often close together.
 pub fn draw_attempt(edit rng: Rng, job: Job, may_ignore: Bool = true) -> List<Text> {
   var trainee = Trainee.new(job, may_ignore), actions = List<Text>(), events_left = 4
@@ -366,7 +447,10 @@ pub fn with_slip(edit rng: Rng, actions: [Text]) -> List<Text> {
   match rng.below(3) {
     0 if at < actions.size => _ = changed.remove(at)
     1 if at + 1 < actions.size => changed.swap(at, at + 1)
-    else => changed.insert(at, pick(edit rng, steps + events))
+    else => {
+      names = steps + events + wheel_steps.filter(step => actions.has(step))
+      changed.insert(at, pick(edit rng, names))
+    }
   }
 
   changed

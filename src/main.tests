@@ -453,6 +453,108 @@ test "one tyre doesn't earn another's marks" with scenarios {
   })
 }
 
+// `order` goes after the work's `for each wheel`.
+fn wheel_check(order: Str) -> Text {
+  """
+    procedure "Wheel check"
+    pass 70%
+    list wheel \{ front, middle, rear }
+    step isolate critical
+    step jack "Jack it up" for wheel critical
+    step check for wheel marks 2
+    step lower for wheel
+    step remove_tag
+    step shelter critical
+    event siren
+    do \{
+      during \{ isolate, for each wheel {order} \{ jack, check, lower }, remove_tag }
+      on siren \{ shelter } then redo \{ isolate, for each unfinished wheel \{ jack, check } }
+    }
+    """
+}
+
+fn wheel_report(mistakes: [Str], score: Str, failed_on: Str?) -> CommandResult {
+  report = "Wheel check\n\n{lines(mistakes)}\nScore: {score}, pass mark 70%\n"
+  step = failed_on else return CommandResult { stdout: "{report}PASS\n" }
+  CommandResult {
+    exit_code: 1,
+    stdout: "{report}FAIL: critical step missed or out of turn: {step}\n",
+  }
+}
+
+const front_wheel = "jack.front check.front lower.front"
+const rear_wheel = "jack.rear check.rear lower.rear"
+
+test "jacking one wheel doesn't stand in for jacking another" with scenarios {
+  with_tool(() => {
+    actions = "isolate {rear_wheel} jack.rear check.middle lower.middle {front_wheel} remove_tag"
+    expect run_on("mark", wheel_check(""), actions) == wheel_report(
+      [
+        `extra      jack.rear "Jack it up" [critical]: action 5 wasn't called for`,
+        `missed     jack.middle "Jack it up" [critical]: due before action 6 (check.middle)`,
+      ],
+      "12 of 14 (85%)",
+      "jack.middle",
+    )
+  })
+}
+
+test "follow advises redoing just the unfinished wheels" with scenarios {
+  with_tool(() => {
+    moves: List<(Text, Text)> = [
+      ("isolate", "jack.front, jack.middle, jack.rear"),
+      ("jack.front", "jack.middle, jack.rear, check.front"),
+      ("check.front", "jack.middle, jack.rear, lower.front"),
+      ("lower.front", "jack.middle, jack.rear"),
+      ("jack.rear", "jack.middle, check.rear"),
+      ("check.rear", "jack.middle, lower.rear"),
+      ("jack.middle", "check.middle, lower.rear"),
+      ("siren", "shelter"),
+      ("shelter", "isolate"),
+      ("isolate", "jack.middle, jack.rear"),
+      ("jack.rear", "check.rear"),
+      ("check.rear", "jack.middle"),
+      ("jack.middle", "check.middle, lower.rear"),
+      ("check.middle", "lower.middle, lower.rear"),
+      ("lower.rear", "lower.middle"),
+      ("lower.middle", "remove_tag"),
+      ("remove_tag", "(finish)"),
+    ]
+
+    var advice = "   next: isolate\n"
+    for at, (action, next) in moves {
+      remark = if action == "siren" { "interruption" } else { "ok" }
+      advice.add("{at + 1}. {action}: {remark}\n   next: {next}\n")
+    }
+
+    (source, actions) = (wheel_check("interleaved"), moves.map(move => move.0[..]).join(" "))
+    expect run_on("follow", source, actions)
+      == CommandResult { stdout: "{advice}\n{full_marks("Wheel check", 15, 70).stdout}" }
+    expect run_on("follow --remaining", source, actions).stdout
+      .contains(`shelter, isolate, any order { jack.middle, in order { jack.rear, check.rear } }`)
+  })
+}
+
+test "a wheel that was interrupted owes its redo, unless the trainee moves on" with scenarios {
+  with_tool(() => {
+    start = "isolate {front_wheel} jack.middle check.middle siren shelter isolate"
+    expect run_on("mark", wheel_check(""), "{start} lower.middle {rear_wheel} remove_tag")
+      == wheel_report(
+        [
+          `missed     jack.middle "Jack it up" [critical]: due before action 10 (lower.middle)`,
+          "missed     check.middle: due before action 10 (lower.middle)",
+        ],
+        "12 of 15 (80%)",
+        "jack.middle",
+      )
+    expect run_on("mark", wheel_check(""), "{start} {rear_wheel} remove_tag") == wheel_report(
+      ["missed     lower.middle: due before action 7 (siren)"],
+      "14 of 15 (93%)",
+      none,
+    )
+  })
+}
+
 test "an action that doesn't say which thing is never guessed at" with scenarios {
   with_tool(() => {
     source = `procedure "Spare" list wheel { rear } step tyre for wheel do { tyre.rear }`

@@ -22,6 +22,11 @@ fn holds(rule: Bool, job: Job, actions: [Text]) -> Bool {
   rule
 }
 
+// Each test runs on both kinds of procedure.
+fn draw_either(edit rng: random.Rng) -> Job {
+  if each(false, true) { event_model.draw_wheels(edit rng) } else { draw_job(edit rng) }
+}
+
 fn shown_moves(written: Procedure, actions: [Text], attempt: Attempt) -> Set<Text> {
   advice = report.progress(written, actions, attempt, false)
   moves = advice.cut_text("next: ").1 else panic("no next moves in {advice}")
@@ -30,7 +35,7 @@ fn shown_moves(written: Procedure, actions: [Text], attempt: Attempt) -> Set<Tex
 
 test "until a mistake, the next moves are exactly the model's" (seed: u64) {
   var rng = random.new(seed)
-  job = draw_job(edit rng)
+  job = draw_either(edit rng)
   written = procedure_of(source_of(job))
   for _ in 0..4 {
     actions = draw_attempt(edit rng, job)
@@ -48,7 +53,7 @@ test "until a mistake, the next moves are exactly the model's" (seed: u64) {
 
 test "exactly the attempts that the model allows get full marks" (seed: u64) {
   var rng = random.new(seed)
-  job = draw_job(edit rng)
+  job = draw_either(edit rng)
   written = procedure_of(source_of(job))
   for _ in 0..2 {
     correct = draw_attempt(edit rng, job)
@@ -89,7 +94,7 @@ fn is_interrupted(job: Job, actions: [Text], from: Size) -> Bool {
 
 test "a forgotten step is the only mistake, wherever the events come" (seed: u64) {
   var rng = random.new(seed)
-  job = draw_job(edit rng)
+  job = draw_either(edit rng)
   written = procedure_of(source_of(job))
   for may_ignore in [false, true] {
     correct = draw_attempt(edit rng, job, may_ignore)
@@ -115,7 +120,7 @@ test "a forgotten step is the only mistake, wherever the events come" (seed: u64
 
 test "a critical response that's never given fails, whatever else goes wrong" (seed: u64) {
   var rng = random.new(seed)
-  job = draw_job(edit rng)
+  job = draw_either(edit rng)
   written = procedure_of(source_of(job))
   for _ in 0..3 {
     correct = draw_attempt(edit rng, job)
@@ -149,7 +154,7 @@ test "a critical response that's never given fails, whatever else goes wrong" (s
 
 test "no step of a block may be done while its critical response is due" (seed: u64) {
   var rng = random.new(seed)
-  job = draw_job(edit rng)
+  job = draw_either(edit rng)
   written = procedure_of(source_of(job))
   for _ in 0..3 {
     correct = draw_attempt(edit rng, job)
@@ -161,7 +166,7 @@ test "no step of a block may be done while its critical response is due" (seed: 
         // A reading may count another response's `I` as this one's.
         if correct[event_at..at].has("I") { continue }
 
-        for step in event_model.steps {
+        for step in trainee.steps {
           if not trainee.states.all(state => state.forbids(step, event)) { continue }
           if trainee.next_steps().has(step) or correct[event_at..at].has(step) { continue }
 
@@ -178,7 +183,7 @@ test "no step of a block may be done while its critical response is due" (seed: 
 
 test "repeating easy work neither raises the score nor turns a fail into a pass" (seed: u64) {
   var rng = random.new(seed)
-  job = draw_job(edit rng)
+  job = draw_either(edit rng)
   written = procedure_of("interleave \{ {source_of(job)} repeat 1 or more \{ e } }")
   for _ in 0..2 {
     correct = draw_attempt(edit rng, job)
