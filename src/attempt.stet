@@ -9,6 +9,7 @@ import ./orders { Lens, Order, includes }
 import ./procedure { Procedure }
 import ./proofs/rewriting { is_sound }
 import ./term { Action, Event, Step, Term }
+import ./unfinished { Findings }
 
 // Readings with several mistakes multiply quickly, so only this many of the best are kept.
 const kept_readings = 100
@@ -214,23 +215,30 @@ fn Reading.after_step(self, step: Step, openers: Set<Step>) -> List<Reading> {
 
 // How the leading readings see an event. `demands` has the critical steps that it calls for, for
 // each way that it interrupts one of them, and `fit` is the best fit of those that it interrupts.
-data Outlook { event: Event, response: Term, demands: List<Need>, fit: Fit? }
+data Outlook { event: Event, response: Term, demands: List<Need>, fit: Fit?, things: Findings }
 
 fn Attempt.after_event(self, event: Event) -> List<Reading> {
   spec action = some(Action.event(event))
   claim all_account_for(result, @work, @actions + [action])
 
   fewest = @leader().fit.lapses
-  var demands = List<Need>(), fits = List<Fit>()
+  var demands = List<Need>(), fits = List<Fit>(), leaders = List<Term>()
   for reading in @readings {
     if not reading.leads(fewest) { continue }
 
+    leaders.push(reading.rest.work)
     own = reading.rest.demands_of(event)
     if not own.is_empty() { fits.push(reading.fit) }
     demands.append(own)
   }
 
-  outlook = Outlook { event, response: @work.any_response_to(event), demands, fit: fits.min() }
+  outlook = Outlook {
+    event,
+    response: @work.any_response_to(event),
+    demands,
+    fit: fits.min(),
+    things: Findings.new(leaders, event),
+  }
 
   var next = List<Reading>()
   for reading in @readings {
@@ -275,8 +283,10 @@ fn Reading.after_event(self, outlook: Outlook) -> List<Reading> {
   next
 }
 
-// Whether the agenda could get round the critical steps of each response that a leader owes.
+// Whether the agenda has other things unfinished than the leaders do, or could get round the
+// critical steps of each response that a leader owes.
 fn Outlook.is_dodged_by(self, rest: Agenda) -> Bool {
+  if not @things.allow(rest.work, @event) { return true }
   if @demands.is_empty() or @demands.any(demand => demand.is_nothing()) { return false }
 
   owed = rest.owed_to(@event)

@@ -53,6 +53,21 @@ pub fn new(work: Term, take interruptions: List<Interruption>) -> Term {
 
 pub fn During.interruptions(self) -> [Interruption] { @plan.interruptions }
 
+// The block that's under way for the event, and what it does about it.
+pub fn interrupted_in(rest: Term, event: Event) -> (Frozen<During>, Interruption)? {
+  match rest {
+    :in_order(parts) | :interleave(parts) =>
+      parts.filter_map(part => interrupted_in(part, event)).first()
+    :during(block) if block.is_begun => {
+      own = block.interruptions().first_where(each => each.event == event)
+        else return interrupted_in(block.rest, event)
+      (block, own)
+    }
+    // Work that's under way has been rewritten into one of those.
+    :done | :step(_) | :one_of(_) | :any_order(_) | :repeat(_, _) | :during(_) => none
+  }
+}
+
 // What's left to do if nothing else interrupts.
 pub fn During.uninterrupted(self) -> Term {
   claim every lens: Lens {

@@ -1,0 +1,104 @@
+import random { Rng }
+import ./fixtures { attempt_at, procedure_of }
+import ./marking { Result }
+
+// The pass mark is 0, so only a critical step can fail the attempt.
+fn result_of(work: Str, actions: Str) -> Result {
+  marking.assess(attempt_at(procedure_of(work), actions), 0)
+}
+
+fn mistakes_of(work: Str, actions: Str) -> List<Text> {
+  written = procedure_of(work)
+  result_of(work, actions).mistakes.map(mistake => {
+    kind = match mistake.fault {
+      :missed(_) | :neglected(_) => "missed"
+      :late(_, _) => "late"
+      :premature(_, _) => "premature"
+      :extra(_) | :unknown(_) => "extra"
+    }
+
+    "{mistake.at}: {kind} {written.name_of(mistake.fault.step() else panic("a known step"))}"
+  })
+}
+
+const orders: List<Text> = ["", "in order", "interleaved"]
+
+// Each wheel has these steps and then `lower`, and an alarm has them redone.
+fn wheels(order: Str, steps: Str) -> Text {
+  block = "during \{ a for each wheel {order} \{ {steps} lower } z }"
+  "x {block} on alarm \{ H } then redo \{ for each unfinished wheel \{ {steps} } } y"
+}
+
+fn on_wheel(steps: Str, wheel: Int) -> Text {
+  steps.words().map(step => "{step}.{wheel}").join(" ")
+}
+
+test "whoever carries on with a thing owes its redo, however long" {
+  for order in orders {
+    for steps in ["jack check wipe", "JACK check wipe"] {
+      (first, second, third) = (on_wheel(steps, 1), on_wheel(steps, 2), on_wheel(steps, 3))
+      actions = "x a {first} alarm H lower.1 {second} lower.2 {third} lower.3 z y"
+      expect mistakes_of(wheels(order, steps), actions)
+        == first.words().map(step => "7: missed {step}")
+    }
+  }
+}
+
+test "a thing's first step isn't set aside to save a redo" {
+  redo = `for each unfinished wheel { a b c jack }`
+  work = "during \{ a b c for one wheel \{ jack lower } } on alarm then redo \{ {redo} }"
+  expect mistakes_of(work, "a b c jack.1 alarm lower.1")
+    == ["5: missed a", "5: missed b", "5: missed c", "5: missed jack.1"]
+}
+
+test "going back to a finished thing after an event doesn't call for its redo" {
+  later = "JACK.2 check.2 lower.2 JACK.3 check.3 lower.3 z y"
+  for order in orders {
+    actions = "x a JACK.1 check.1 lower.1 alarm H check.1 lower.1 {later}"
+    expect mistakes_of(wheels(order, "JACK check"), actions)
+      == ["7: extra check.1", "8: extra lower.1"]
+  }
+}
+
+// A correct order of the steps for the three wheels.
+fn draw_order(edit rng: Rng, order: Str, steps: Str) -> List<Text> {
+  written = procedure_of("for each wheel {order} \{ {steps} lower }")
+  var names = List<Text>(), rest = written.work
+  while rng.choice(rest.next_steps().keys()) is some(step) {
+    names.push(written.name_of(step))
+    rest = rest.after(:step(step))[0]
+  }
+
+  names
+}
+
+test "whatever follows an event, nothing is redone for a thing that was finished or not begun" (
+  seed: u64,
+) {
+  var rng = random.new(seed)
+  order = orders[rng.below(orders.size)]
+  all = draw_order(edit rng, order, "JACK check wipe")
+  done = all[..rng.below(all.size + 1)]
+  var later = copy all[done.size..]
+  for _ in 0..rng.below(4) {
+    at = rng.below(later.size + 1)
+    later.replace_range(at, at, all[rng.below(all.size)..].first_items(rng.between(1, 4)))
+  }
+
+  work = wheels(order, "JACK check wipe")
+  actions = "x a {done.join(" ")} alarm H {later.join(" ")} z y"
+  account = attempt_at(procedure_of(work), actions).account()
+  passed = List
+    .filled_by(account.entries.size + 1, at => account.passed_at(at))
+    .flat_map(steps => steps.map(step => copy procedure_of(work).name_of(step)))
+  for wheel in 1..=3 {
+    is_unfinished = done.has("JACK.{wheel}") and not done.has("lower.{wheel}")
+    turns = passed.count(name => name == "JACK.{wheel}")
+
+    // One forgotten step may change that, as a trainee can't be told from one who had done it.
+    is_one_omission = result_of(work, actions).mistakes is [mistake] and mistake.fault is :missed(_)
+    if not is_one_omission and turns != (if is_unfinished { 2 } else { 1 }) {
+      panic("JACK.{wheel} has {turns} turns for `{actions}` in `{work}`")
+    }
+  }
+}
