@@ -184,6 +184,13 @@ pub fn Agenda.moves_forgetting(self, openers: Set<Step>, action: Action) -> List
   moves
 }
 
+// The moves to the event, once the way's steps have been forgotten.
+pub fn Agenda.moves_after(self, way: Way, event: Event) -> List<Move> {
+  start = @keeping_responses(way)
+  start.rest.moves_to(:event(event))
+    .map(move => Move { ..move, skipped: start.skipped + move.skipped })
+}
+
 // Every place ahead that the action could be.
 pub fn Agenda.moves_to(self, action: Action) -> List<Move> {
   claim are_sound(result, self, action)

@@ -140,7 +140,28 @@ pub fn Attempt.new(work: Term) -> Attempt {
   }
 }
 
-pub fn Attempt.do_named(edit self, written: Procedure, name: Str) {
+// Follows a whole attempt. At each event it's then known which things the trainee goes back to.
+pub fn Attempt.of(written: Procedure, names: [Text]) -> Attempt {
+  var last_done = Map<Step, Size>()
+  for at, name in names {
+    if written.action_named(name) is some(:step(step)) { last_done[step] = at }
+  }
+
+  var attempt = Attempt.new(written.work), to_come = some(Set.of(last_done.keys()))
+  for at, name in names {
+    attempt.do_named(written, name, to_come)
+    if written.action_named(name) is some(:step(step))
+        and last_done[step] == at
+        and edit to_come is some(steps) {
+      _ = steps.swap_remove(step)
+    }
+  }
+
+  attempt
+}
+
+// `to_come` has the steps that the trainee goes on to do, if that's known.
+pub fn Attempt.do_named(edit self, written: Procedure, name: Str, to_come: Set<Step>? = none) {
   claim @work == old @work and @actions == old @actions + [written.action_named(name)]
 
   action = written.action_named(name)
@@ -152,7 +173,7 @@ pub fn Attempt.do_named(edit self, written: Procedure, name: Str) {
       proof open_after_step(@readings, @work, @actions, step, all_next, kept)
       kept
     }
-    some(:event(event)) => narrow(merge(@after_event(event)))
+    some(:event(event)) => narrow(merge(@after_event(event, to_come)))
     none => @after_unknown(name)
   }
 
@@ -217,7 +238,7 @@ fn Reading.after_step(self, step: Step, openers: Set<Step>) -> List<Reading> {
 // each way that it interrupts one of them, and `fit` is the best fit of those that it interrupts.
 data Outlook { event: Event, response: Term, demands: List<Need>, fit: Fit?, things: Findings }
 
-fn Attempt.after_event(self, event: Event) -> List<Reading> {
+fn Attempt.after_event(self, event: Event, to_come: Set<Step>?) -> List<Reading> {
   spec action = some(Action.event(event))
   claim all_account_for(result, @work, @actions + [action])
 
@@ -232,12 +253,13 @@ fn Attempt.after_event(self, event: Event) -> List<Reading> {
     demands.append(own)
   }
 
+  things = Findings.new(leaders, event, to_come)
   outlook = Outlook {
     event,
     response: @work.any_response_to(event),
-    demands,
+    demands: demands.map(demand => demand.after(things.excused)),
     fit: fits.min(),
-    things: Findings.new(leaders, event),
+    things,
   }
 
   var next = List<Reading>()
@@ -264,7 +286,13 @@ fn Reading.after_event(self, outlook: Outlook) -> List<Reading> {
   claim every next in result { next.follows(self, :event(outlook.event)) }
 
   event = outlook.event
-  var next = @rest.moves_to(:event(event)).map(move => {
+  var moves = @rest.moves_to(:event(event))
+
+  // Those moves try each single step as forgotten, but a trainee may leave several things.
+  leaving = outlook.things.way_leaving(@rest.work)
+  if leaving.skipped.size > 1 { moves.append(@rest.moves_after(leaving, event)) }
+
+  var next = moves.map(move => {
     var taken = @taking(:event(event), move)
     if outlook.is_dodged_by(move.rest) { taken.cost.is_lenient = true }
     taken
@@ -286,7 +314,7 @@ fn Reading.after_event(self, outlook: Outlook) -> List<Reading> {
 // Whether the agenda has other things unfinished than the leaders do, or could get round the
 // critical steps of each response that a leader owes.
 fn Outlook.is_dodged_by(self, rest: Agenda) -> Bool {
-  if not @things.allow(rest.work, @event) { return true }
+  if not @things.allow(rest.work) { return true }
   if @demands.is_empty() or @demands.any(demand => demand.is_nothing()) { return false }
 
   owed = rest.owed_to(@event)

@@ -232,6 +232,9 @@ fn During.own_turns(self, passed: [Step], rest: Term, id: Size) -> Int {
 
 fn turns_in(steps: [Step], id: Size) -> Int { steps.count(step => step.id == id) }
 
+// Whether the work has got to a step for the thing, which a redo has to have a copy for.
+pub fn During.has_begun(self, thing: Thing) -> Bool { @begun.has(thing) }
+
 // The things that the event's redo would have copies for, if it came now.
 pub fn During.unfinished(self, interruption: Interruption) -> Set<Thing> {
   if @begun.is_empty() { return Set() }

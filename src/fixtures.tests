@@ -29,7 +29,5 @@ pub fn procedure_of(work: Str) -> Procedure {
 
 // Follows the actions, which are separated by spaces.
 pub fn attempt_at(written: Procedure, actions: Str) -> Attempt {
-  var attempt = Attempt.new(written.work)
-  for name in actions.words() { attempt.do_named(written, name) }
-  attempt
+  Attempt.of(written, actions.words().map(name => copy name))
 }

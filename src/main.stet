@@ -60,34 +60,42 @@ fn each_action(file: cli.File?, handle: fn(Str) fails Failure) {
   }
 }
 
-fn advise(written: Procedure, actions: [Text], attempt: Attempt, follow: Follow?) {
-  if follow is some(options) {
-    print(report.progress(written, actions, attempt, options.remaining))
-  }
-}
-
-// With `follow`, this also prints advice at the start and after each action.
-fn mark(procedure_file: cli.File, actions_file: cli.File?, follow: Follow?) -> u8 {
-  written = load(procedure_file)
-  var attempt = Attempt.new(written.work), actions = List<Text>()
-  advise(written, actions, attempt, follow)
-  each_action(actions_file, name => {
-    attempt.do_named(written, name)
-    actions.push(name)
-    advise(written, actions, attempt, follow)
-  })
-
-  if follow is not none { print("\n") }
-
+// Prints the report, and returns the exit code.
+fn finish(written: Procedure, actions: [Text], attempt: Attempt) -> u8 {
   result = marking.assess(attempt, written.pass_mark)
   print(report.final_report(written, actions, result))
   if result.is_pass { 0 } else { 1 }
 }
 
+fn mark(procedure_file: cli.File, actions_file: cli.File?) -> u8 {
+  written = load(procedure_file)
+  var actions = List<Text>()
+  each_action(actions_file, name => actions.push(name))
+  finish(written, actions, Attempt.of(written, actions))
+}
+
+// Prints advice at the start and after each action, and then what `mark` would.
+fn follow(procedure_file: cli.File, actions_file: cli.File?, options: Follow) -> u8 {
+  written = load(procedure_file)
+  var attempt = Attempt.new(written.work), actions = List<Text>()
+  print(report.progress(written, actions, attempt, options.remaining))
+  each_action(actions_file, name => {
+    attempt.do_named(written, name)
+    actions.push(name)
+    print(report.progress(written, actions, attempt, options.remaining))
+  })
+
+  print("\n")
+
+  // The advice couldn't know which things the trainee would go back to.
+  if written.work.redoes_unfinished() { attempt = Attempt.of(written, actions) }
+  finish(written, actions, attempt)
+}
+
 fn run(command: Command) -> u8 {
   match command {
-    :mark(procedure_file, actions_file) => mark(procedure_file, actions_file, none)
-    :follow(procedure_file, actions_file, follow) => mark(procedure_file, actions_file, follow)
+    :mark(procedure_file, actions_file) => mark(procedure_file, actions_file)
+    :follow(procedure_file, actions_file, options) => follow(procedure_file, actions_file, options)
     :check(file) => check(file)
   }
 }

@@ -555,6 +555,25 @@ test "a wheel that was interrupted owes its redo, unless the trainee moves on" w
   })
 }
 
+test "follow advises the redo of a wheel that's left, but reports as mark does" with scenarios {
+  with_tool(() => {
+    actions = "isolate {front_wheel} jack.middle check.middle siren shelter isolate {rear_wheel}"
+    marked = wheel_report(
+      [
+        "missed     lower.middle: due before action 7 (siren)",
+        "missed     remove_tag: due by the end",
+      ],
+      "13 of 15 (86%)",
+      none,
+    )
+    expect run_on("mark", wheel_check(""), actions) == marked
+
+    followed = run_on("follow", wheel_check(""), actions)
+    expect followed.stdout.contains("9. isolate: ok\n   next: jack.middle\n")
+    expect followed.stdout.ends_with(marked.stdout) and followed.exit_code == 0
+  })
+}
+
 test "an action that doesn't say which thing is never guessed at" with scenarios {
   with_tool(() => {
     source = `procedure "Spare" list wheel { rear } step tyre for wheel do { tyre.rear }`

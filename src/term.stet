@@ -149,6 +149,17 @@ pub fn Term.part_openers(self, is_in_block: Bool = false) -> List<Step> {
   }
 }
 
+// Whether any of its blocks has a redo for unfinished things.
+pub fn Term.redoes_unfinished(self) -> Bool {
+  match self {
+    :done | :step(_) => false
+    :in_order(parts) | :one_of(parts) | :any_order(parts) | :interleave(parts) =>
+      parts.any(part => part.redoes_unfinished())
+    :repeat(body, _) => body.redoes_unfinished()
+    :during(block) => not block.plan.things.is_empty() or block.plan.work.redoes_unfinished()
+  }
+}
+
 // Just the responses that its blocks are waiting for.
 pub fn Term.responses_due(self) -> Term {
   match self {

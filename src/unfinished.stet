@@ -1,28 +1,73 @@
 // Which things an event finds unfinished goes by the actions before it. Otherwise a reading could
 // save itself a long redo by calling a thing's last step late, or excuse work on a finished thing
-// by calling that step premature.
+// by calling that step premature. But a thing that the trainee leaves for good may have been
+// finished, with its last step forgotten.
 import ./during
-import ./term { Event, Term, Thing }
+import ./proofs/rewriting { is_sound }
+import ./term { Event, Step, Term, Thing, Way }
 
-// The things that are unfinished in all of the leading readings, and in any of them.
-pub type Findings { surely: Set<Thing>, perhaps: Set<Thing> }
+// What the leading readings make of the things when an event comes.
+pub type Findings {
+  event: Event,
+  surely: Set<Thing>,  // These are unfinished in all of them,
+  perhaps: Set<Thing>,  // and these in some.
+  left: Set<Thing> = Set(),  // These are the unfinished ones that the trainee never goes back to.
+  pub readonly excused: Set<Step> = Set(),  // The steps that are only redone for those.
+}
 
-// `leaders` has the work that's left in each leading reading.
-pub fn Findings.new(leaders: [Term], event: Event) -> Findings {
-  each_set = leaders.map(work => unfinished_in(work, event))
-  var surely = copy each_set[0], perhaps = Set<Thing>()
-  for things in each_set {
-    surely.retain_all(things)
-    perhaps.add_all(things)
+// `leaders` has the work that's left in each leading reading. `to_come` has the steps that the
+// trainee goes on to do, and is none if that isn't known yet.
+pub fn Findings.new(leaders: [Term], event: Event, to_come: Set<Step>?) -> Findings {
+  var findings = Findings { event, surely: unfinished_in(leaders[0], event), perhaps: Set() }
+  for work in leaders {
+    things = unfinished_in(work, event)
+    findings.surely.retain_all(things)
+    findings.perhaps.add_all(things)
+    if not things.is_empty() and to_come is some(steps) { findings.add_left(work, things, steps) }
   }
 
-  Findings { surely, perhaps }
+  findings
+}
+
+fn Findings.add_left(edit self, work: Term, things: Set<Thing>, to_come: Set<Step>) {
+  (block, interruption) = during.interrupted_in(work, @event) else panic("it has unfinished things")
+  resumed = block.plan.work.steps().filter(step => to_come.has(step)).filter_map(step => step.thing)
+  left = things.difference(Set.of(resumed))
+  if left.is_empty() { return }
+
+  @left.add_all(left)
+  owed = Set.of(block.answer(interruption, things.difference(left)).steps())
+  @excused.extend(block.answer(interruption, things).steps().filter(step => not owed.has(step)))
 }
 
 // Whether a reading agrees with them, if it has this work left after the event.
-pub fn Findings.allow(self, work: Term, event: Event) -> Bool {
-  things = unfinished_in(work, event)
-  @perhaps.has_all(things) and things.has_all(@surely)
+pub fn Findings.allow(self, work: Term) -> Bool {
+  (block, interruption) = during.interrupted_in(work, @event) else return @surely.is_empty()
+  things = block.unfinished(interruption)
+  @perhaps.has_all(things)
+    and @surely.difference(things).all(thing => @left.has(thing) and block.has_begun(thing))
+}
+
+// Skips the last step of each thing that the trainee leaves, if that's all it lacks. The block has
+// to go on after it.
+pub fn Findings.way_leaving(self, work: Term) -> Way {
+  var way = Way { rest: work }
+  for thing in @left {
+    if not unfinished_in(way.rest, @event).has(thing) { continue }
+
+    var last_steps = List<(Step, Term)>()
+    for step in way.rest.next_steps().filter(step => step.thing == thing) {
+      for rest in way.rest.after(:step(step)) {
+        (block, interruption) = during.interrupted_in(rest, @event) else continue
+        if not block.unfinished(interruption).has(thing) { last_steps.push((step, rest)) }
+      }
+    }
+
+    (step, rest) = last_steps.min_by(((step, _)) => (step.is_critical, step.marks)) else continue
+    way = Way { skipped: way.skipped + [step], rest }
+  }
+
+  way
 }
 
 fn unfinished_in(work: Term, event: Event) -> Set<Thing> {

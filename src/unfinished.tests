@@ -60,6 +60,44 @@ test "going back to a finished thing after an event doesn't call for its redo" {
   }
 }
 
+test "a thing that's left with two steps to go still owes its redo" {
+  later = "JACK.2 check.2 lower.2 JACK.3 check.3 lower.3 z y"
+  for order in orders {
+    expect not result_of(wheels(order, "JACK check"), "x a JACK.1 alarm H {later}").is_pass
+  }
+}
+
+test "a thing whose steps were all done isn't redone, whatever their order" {
+  later = "JACK.2 check.2 wipe.2 lower.2 JACK.3 check.3 wipe.3 lower.3 z y"
+  for order in orders {
+    for done in ["check.1 lower.1 wipe.1", "lower.1 check.1 wipe.1", "wipe.1 lower.1 check.1"] {
+      expect result_of(
+        wheels(order, "JACK check wipe"),
+        "x a JACK.1 {done} alarm H {later}",
+      ).is_pass
+    }
+  }
+}
+
+test "leaving a thing doesn't excuse the response, or the rest of the redo" {
+  block = `during { A for each wheel { JACK lower } z }`
+  work = "{block} on alarm \{ H } then redo \{ A for each unfinished wheel \{ JACK } }"
+  later = "JACK.2 lower.2 JACK.3 lower.3 z"
+  expect mistakes_of(work, "A JACK.1 alarm H {later}") == ["2: missed lower.1", "4: missed A"]
+  expect mistakes_of(work, "A JACK.1 alarm A {later}") == ["2: missed lower.1", "3: missed H"]
+}
+
+test "going back to a thing is carrying on with it, but later work on it isn't" {
+  others = "JACK.2 check.2 lower.2 JACK.3 check.3 lower.3"
+  for order in orders {
+    work = "{wheels(order, "JACK check")} wipe.1 wipe.2 wipe.3"
+    start = "a JACK.1 check.1 alarm H {others}"
+    expect not result_of(work, "x {start} lower.1 z y wipe.1 wipe.2 wipe.3").is_pass
+    expect mistakes_of(work, "{start} z y wipe.1 wipe.2 wipe.3")
+      == ["0: missed x", "3: missed lower.1"]
+  }
+}
+
 // A correct order of the steps for the three wheels.
 fn draw_order(edit rng: Rng, order: Str, steps: Str) -> List<Text> {
   written = procedure_of("for each wheel {order} \{ {steps} lower }")
@@ -100,5 +138,33 @@ test "whatever follows an event, nothing is redone for a thing that was finished
     if not is_one_omission and turns != (if is_unfinished { 2 } else { 1 }) {
       panic("JACK.{wheel} has {turns} turns for `{actions}` in `{work}`")
     }
+  }
+}
+
+test "whoever forgets any things' last steps and moves on has missed only those" (seed: u64) {
+  var rng = random.new(seed)
+  order = orders[rng.below(orders.size)]
+  forgotten = rng.sample(["x", "y", "lower.1", "lower.2", "lower.3"], rng.between(1, 5))
+  var actions: List<Text> = ["x", "a"], begun = List<Text>()
+  for name in draw_order(edit rng, order, "JACK check wipe") {
+    actions.push(name)
+    wheel = name.cut('.').1 else panic("it's for a wheel")
+    if name.starts_with("lower") {
+      begun.retain(step => not step.ends_with(wheel))
+    } else {
+      begun.push(name)
+    }
+
+    if rng.below(5) == 0 {
+      actions.extend(["alarm", "H"] + begun.sorted_by(step => step[step.size - 1]))
+    }
+  }
+
+  kept = (actions + ["z", "y"]).filter(name => not forgotten.has(name)).join(" ")
+  work = wheels(order, "JACK check wipe")
+  found = mistakes_of(work, kept).map(line => copy line.cut(' ').1 else "")
+  if Set.of(found) != Set.of(forgotten.map(name => "missed {name}"))
+      or found.size != forgotten.size {
+    panic("`{kept}` in `{work}` has {found}")
   }
 }
