@@ -299,13 +299,25 @@ fn Reading.after_event(self, outlook: Outlook) -> List<Reading> {
   })
 
   if @rest.is_interrupted_by(event) {
-    if @cost.mistakes == 0 {
-      next.append(@rest.moves_out(event).map(move => @leniently(outlook, move)))
-    }
+    if @cost.mistakes == 0 { next.append(@ending_block(outlook)) }
   } else if @fit <= (outlook.fit else @fit) {
     next.push(@offering(event, outlook.response))
   } else if @is_nearly_right() {
     next.push(@leniently(outlook, Move { skipped: [], rest: @rest }))
+  }
+
+  next
+}
+
+// The readings in which a forgotten step ended the event's block. If it was a thing's last step,
+// the trainee may only have left that thing, and so may do the rest of the redo.
+fn Reading.ending_block(self, outlook: Outlook) -> List<Reading> {
+  claim every next in result { next.follows(self, :event(outlook.event)) }
+
+  moves = @rest.moves_out(outlook.event)
+  var next = moves.map(move => @leniently(outlook, move))
+  if unfinished.answer_without_things(@rest.work, outlook.event) is some(response) {
+    next.append(moves.map(move => @leniently(Outlook { ..outlook, response }, move)))
   }
 
   next

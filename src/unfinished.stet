@@ -70,6 +70,12 @@ pub fn Findings.way_leaving(self, work: Term) -> Way {
   way
 }
 
+// What the event would call for if no thing was unfinished. It's none unless some thing is.
+pub fn answer_without_things(work: Term, event: Event) -> Term? {
+  (block, interruption) = try during.interrupted_in(work, event)
+  if block.unfinished(interruption).is_empty() { none } else { block.answer(interruption, Set()) }
+}
+
 fn unfinished_in(work: Term, event: Event) -> Set<Thing> {
   (block, interruption) = during.interrupted_in(work, event) else return Set()
   block.unfinished(interruption)

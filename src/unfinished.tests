@@ -87,6 +87,21 @@ test "leaving a thing doesn't excuse the response, or the rest of the redo" {
   expect mistakes_of(work, "A JACK.1 alarm A {later}") == ["2: missed lower.1", "3: missed H"]
 }
 
+test "the block's very last step may be forgotten, whether or not the rest of the redo is done" {
+  block = `during { A for each wheel { JACK lower } }`
+  work = "x {block} on alarm \{ H } then redo \{ A for each unfinished wheel \{ JACK } } y"
+  start = "A JACK.1 lower.1 JACK.2 lower.2 JACK.3 alarm"
+  for answer in ["H", "H A"] {
+    expect mistakes_of(work, "x {start} {answer} y") == ["7: missed lower.3"]
+    expect not result_of(work, "x {start} {answer} lower.3 y").is_pass
+
+    // As with any block's last step, a second mistake makes it count as interrupted.
+    expect not result_of(work, "{start} {answer} y").is_pass
+  }
+
+  expect not result_of(work, "x {start} A y").is_pass
+}
+
 test "going back to a thing is carrying on with it, but later work on it isn't" {
   others = "JACK.2 check.2 lower.2 JACK.3 check.3 lower.3"
   for order in orders {
