@@ -1,7 +1,7 @@
 // Rules on what a stray jumps that go by its place in the procedure, whether or not it has had a
 // turn before.
 import ./attempt { Account }
-import ./during { During, Response }
+import ./during { During, Plan, Response }
 import ./layout { Block, Span, without_site }
 import ./obligations
 import ./route { Route }
@@ -84,6 +84,35 @@ fn has_had(account: Account, route: Route, at: Size, step: Step, causes: Causes)
   }
 
   false
+}
+
+// The steps that a restart has put back, and that haven't had their turn again, with their block.
+pub type Undone { blocks: Map<Step, Frozen<Plan>> = Map() }
+
+pub fn Undone.new() -> Undone { Undone {} }
+
+// Takes in the action at `at`. It has to be given each one in order.
+pub fn Undone.follow(edit self, account: Account, route: Route, at: Size) {
+  if not @blocks.is_empty() {
+    for step in account.passed_at(at) { _ = @blocks.swap_remove(step) }
+  }
+
+  plan = route.restarted_at(at) else return
+  for site in own_sites(route, plan) { @blocks[without_site(site)] = plan }
+}
+
+// The critical steps of the restarted block that the stray at `at` is still to have its turn in.
+pub fn Undone.guards_of(self, route: Route, at: Size, step: Step) -> List<Step> {
+  plan = @blocks.get(step) else return []
+  sites = own_sites(route, plan)
+  if not route.rest_at(at).steps().any(site => site.id == step.id and sites.has(site)) { return [] }
+
+  sites.filter(site => site.is_critical and site.id != step.id).map(without_site)
+}
+
+// An inner block's response is no part of the work that's restarted.
+fn own_sites(route: Route, plan: Frozen<Plan>) -> List<Step> {
+  plan.work.steps().filter(site => not route.layout.is_answer(site))
 }
 
 // Whether the stray at `at` is an optional step that a round has passed, while that round still has

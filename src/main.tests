@@ -328,6 +328,28 @@ test "checking the hoses again before isolating anew fails" with scenarios {
   })
 }
 
+test "checking the oil again before isolating anew fails after a restart" with scenarios {
+  with_tool(() => {
+    source = `
+      procedure "Engine bay"
+      pass 60%
+      step isolate critical step oil step hoses step remove_tag step shelter critical
+      event siren
+      do { during { isolate, oil, hoses, remove_tag } on siren { shelter } then restart }
+      `
+    stdout = lines([
+      "Engine bay",
+      "",
+      "premature  oil: action 5, ahead of isolate",
+      "",
+      "Score: 4 of 5 (80%), pass mark 60%",
+      "FAIL: critical step missed or out of turn: isolate",
+    ])
+    expect run_on("mark", source, "isolate oil siren shelter oil isolate oil hoses remove_tag")
+      == CommandResult { exit_code: 1, stdout }
+  })
+}
+
 test "a job that's done twice is extra the second time" with scenarios {
   with_tool(() => {
     source = `

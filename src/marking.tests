@@ -268,6 +268,33 @@ test "work that's repeated or late jumps a critical response or redo" (recipe: R
   }
 }
 
+test "after a restart, a step out of turn gets the verdict that it would have the first time" (
+  recipe: Recipe,
+  pick: u8,
+) {
+  shape = model.shape_of(recipe)
+  orders = model.all_orders(3).filter(order => model.allows(shape, order))
+  if orders.is_empty() { return }
+
+  middle = model.with_critical(model.source_of(shape))
+  work = "x during \{ d E f {middle} G i z } on alarm \{ h } then restart y"
+  done = "d E f {model.with_critical(model.actions_of(orders[Int(pick) % orders.size]))} G i"
+  steps: List<Text> = done.words().map(word => copy word)
+  for at in 0..=steps.size {
+    for step in Set.of(steps) {
+      slipped = model.inserting(steps, at, step)
+      expect result_of(work, "x {done} alarm h {slipped} z y").is_pass
+        == result_of(work, "x {slipped} z y").is_pass
+    }
+  }
+}
+
+test "a late step fails ahead of a restarted block's critical step" {
+  work = `during { A b c d } on alarm { h } then restart`
+  result = result_of(work, "A c alarm h b A b c d")
+  expect result.mistakes is [Mistake { fault: :late(_, _), .. }] and not result.is_pass
+}
+
 fn skips_and_strays(account: Account) -> Int {
   account.unfinished.size + account.entries.sum(entry => match entry {
     :taken(_, skipped) => skipped.size

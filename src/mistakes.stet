@@ -2,7 +2,7 @@
 // into another is one mistake: it was late or premature.
 import ./attempt { Account, Entry, steps_taken_in }
 import ./jobs { Lapse }
-import ./jumps
+import ./jumps { Undone }
 import ./need { Need }
 import ./obligations
 import ./route { Route }
@@ -74,21 +74,30 @@ fn strays_in(account: Account, route: Route, edit skips: Skips) -> List<Mistake>
     blames(result, step) or skips.get(step) == (old skips).get(step)
   }
 
-  var mistakes = List<Mistake>(), passed = Set<Step>()
+  var mistakes = List<Mistake>(), passed = Set<Step>(), undone = Undone.new()
   for at, entry in account.entries {
     passed.extend(account.passed_at(at))
+    undone.follow(account, route, at)
     match entry {
       :taken(_, _) | :ignored(_) => {}
       :stray(step, place) => {
         is_behind = jumps.is_passed_in_round(route, at, step)
         due_at = take_skip(edit skips, account.entries, at, step, place, is_behind)
-        fault = stray_fault(account, step, at, place, due_at, is_behind or passed.has(step))
+
+        // A turn before a restart is no excuse for jumping a critical step after it.
+        guards = guards_jumped(account, step, at, place, undone.guards_of(route, at, step))
+        had_turn = is_behind or (passed.has(step) and guards.is_empty())
+        fault = stray_fault(account, step, at, place, due_at, had_turn)
         answers = jumps.answers_jumped(account, route, at, step)
         mistakes.push(
           if fault is :extra(_) and not answers.is_empty() {
             Mistake { at, fault: :premature(step, answers) }
           } else {
-            Mistake { at, fault, put_off: answers }
+            Mistake {
+              at,
+              fault,
+              put_off: if fault is :late(_, _) { answers + guards } else { answers },
+            }
           }
         )
       }
@@ -348,6 +357,19 @@ fn steps_jumped(account: Account, step: Step, at: Size, place: Term) -> List<Ste
   // as when a repeat in front of them has room for more rounds. They weren't jumped.
   (_, in_turn) = Wait { steps: strays, has_turn: true }.follow(place)
   ahead_of.filter(each => not in_turn.has(each))
+}
+
+// Those of the `guards` that the stray at `at` was ahead of.
+fn guards_jumped(
+  account: Account,
+  step: Step,
+  at: Size,
+  place: Term,
+  guards: [Step],
+) -> List<Step> {
+  if guards.is_empty() { return [] }
+
+  steps_jumped(account, step, at, place).filter(jumped => guards.has(jumped))
 }
 
 // The strays since an action was last taken.

@@ -264,6 +264,33 @@ test "a response that a restart or another event has put back is still due" {
   ).has("8: d before I")
 }
 
+test "repeated work is premature ahead of a restarted block's critical step" {
+  work = `x during { a B c d e } on alarm { h } on call { I } then restart y`
+  restarted = work.replace("on call", "then restart on call")
+  expect mistakes_of(restarted, "x a B c d alarm h c a B c d e y") == ["7: c before a B"]
+  expect mistakes_of(restarted, "x a B c d alarm c h a B c d e y") == ["6: c before h a B"]
+  expect mistakes_of(work, "x a B c d call c I a B c d e y") == ["6: c before I a B"]
+  expect mistakes_of(work, "x a B c d call I a B c call I c a B c d e y") == ["12: c before a B"]
+
+  // These jump nothing critical, or are from outside the block, or have had their turn again.
+  expect mistakes_of(work, "x a B c d call I a B d c d e y") == ["9: extra d"]
+  expect mistakes_of(work, "x a B c d call I B a B c d e y") == ["7: extra B"]
+  expect mistakes_of(work, "x a B c d call I x a B c d e y") == ["7: extra x"]
+  expect mistakes_of(`during { repeat 2 { J a } z } on call then restart`, "J a call J a a J a z")
+    == ["5: extra a"]
+}
+
+test "a restart only puts back the work of the block that it interrupts" {
+  both = `repeat 2 { during { A b c } on call during { d e } on call then restart }`
+  expect mistakes_of(both, "A b c d call d e b A b c d e") == ["7: extra b"]
+
+  nested = `during { A during { b c d } on call then restart e } on alarm then restart`
+  expect mistakes_of(nested, "A b c call b c alarm c A b c d e") == ["7: c before A b"]
+
+  later = `during { A optional { w } b } on call then restart x A w`
+  expect mistakes_of(later, "A w call A b x w A w") == ["6: extra w"]
+}
+
 test "a part of an `any order` has to be finished before another begins" {
   parts = `{ in order { a b c } in order { d e } }`
   expect mistakes_of("interleave {parts}", "a b d e c") == []

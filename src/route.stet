@@ -2,6 +2,7 @@
 // goes through the account again, on the procedure's layout. Where several routes fit, it takes the
 // one that's earliest in the procedure.
 import ./attempt { Account }
+import ./during { Plan }
 import ./layout { Layout }
 import ./term { Event, Step, Term }
 
@@ -14,7 +15,8 @@ pub data Turn { at: Size, step: Step }
 pub type Route {
   pub readonly layout: Layout,
   turns: List<Turn> = [],
-  rests: Map<Size, Term> = Map(),  // What was left to do at each stray.
+  restarts: Map<Size, Frozen<Plan>> = Map(),  // The block that each event restarted.
+  rests: Map<Size, Term> = Map(),             // What was left to do at each stray.
 }
 
 // Routes share the notes that they have in common.
@@ -22,6 +24,7 @@ type Trail =
   | start
   | turn(Turn, earlier: Frozen<Trail>)
   | stray(at: Size, rest: Term, earlier: Frozen<Trail>)
+  | restart(at: Size, plan: Frozen<Plan>, earlier: Frozen<Trail>)
 
 // The trail that leads to each point in the work, with the best first.
 type Routes = Map<Term, Frozen<Trail>>
@@ -45,6 +48,10 @@ pub fn Route.new(account: Account) -> Route {
       }
       :stray(at, rest, earlier) => {
         route.rests[at] = rest
+        earlier
+      }
+      :restart(at, plan, earlier) => {
+        route.restarts[at] = plan
         earlier
       }
     }
@@ -75,7 +82,7 @@ fn best_trail(account: Account, layout: Layout) -> Frozen<Trail> {
     match entry {
       :taken(:step(_), _) | :unknown(_) => {}
       :taken(:event(event), _) => {
-        routes = after_event(routes, event)
+        routes = after_event(routes, at, event)
         is_latest = false
       }
       :ignored(event) => {
@@ -115,10 +122,13 @@ fn after_step(routes: Routes, layout: Layout, turn: Turn, offer: Offer) -> Route
   next
 }
 
-fn after_event(routes: Routes, event: Event) -> Routes {
+fn after_event(routes: Routes, at: Size, event: Event) -> Routes {
   var next = Routes()
   for rest, trail in routes {
-    for later in rest.after(:event(event)) { _ = next.get_or_insert(later, trail) }
+    (block, interruption) = during.interrupted_in(rest, event) else continue
+    is_restart = interruption.afterward is :restart
+    noted = if is_restart { Frozen.of(Trail.restart(at, block.plan, trail)) } else { trail }
+    for later in rest.after(:event(event)) { _ = next.get_or_insert(later, noted) }
   }
 
   if next.is_empty() { routes } else { next }
@@ -126,6 +136,9 @@ fn after_event(routes: Routes, event: Event) -> Routes {
 
 // What was left to do when the stray at `at` came, with its sites.
 pub fn Route.rest_at(self, at: Size) -> read Term { @rests.get(at) else panic("it's a stray") }
+
+// The block that the action at `at` restarted, with its sites.
+pub fn Route.restarted_at(self, at: Size) -> Frozen<Plan>? { @restarts.get(at) }
 
 pub fn Route.turns_before(self, at: Size) -> [Turn] { @turns[..@first_turn_at(at)] }
 
