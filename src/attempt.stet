@@ -317,7 +317,8 @@ fn Reading.ending_block(self, outlook: Outlook) -> List<Reading> {
   moves = @rest.moves_out(outlook.event)
   var next = moves.map(move => @leniently(outlook, move))
   if unfinished.answer_without_things(@rest.work, outlook.event) is some(response) {
-    next.append(moves.map(move => @leniently(Outlook { ..outlook, response }, move)))
+    redoing = Outlook { ..outlook, response }
+    next.append(moves.map(move => @leniently(redoing, move)))
   }
 
   next
