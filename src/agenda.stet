@@ -76,6 +76,16 @@ fn Response.is_offer_for(self, event: Event) -> Bool { @event == event and not @
 
 fn optional(work: Term) -> Term { term.repeat(work, Rounds { least: 0, most: 1 }) }
 
+// Equal agendas have equal fingerprints.
+pub fn Agenda.fingerprint(self) -> u64 {
+  var fingerprint = @work.fingerprint()
+  for response in @responses {
+    fingerprint = term.mix(fingerprint, response.rest.fingerprint())
+  }
+
+  fingerprint
+}
+
 // What's left to do if no other event comes.
 pub fn Agenda.as_term(self) -> Term {
   claim every lens: Lens {

@@ -529,27 +529,31 @@ fn merge(take readings: List<Reading>) -> List<Reading> {
   claim every reading in result { reading.is_among(old readings) }
   claim keeps_flawless(old readings, result)
 
-  var cheapest = Map<(Agenda, Bool), Reading>()
+  var cheapest = List<Reading>(), places = Map<u64, List<Size>>()
   for at, reading in take readings {
-    invariant every key, kept in cheapest { key.0 == kept.rest }
-    invariant every earlier in (old readings)[..at] {
-      if earlier.cost.mistakes == 0 {
-        cheapest.get((earlier.rest, earlier.cost.is_lenient)) is some(kept)
-          and kept.cost.mistakes == 0
-      }
-    }
-
-    invariant every _, kept in cheapest { kept.is_among(old readings) }
+    invariant keeps_flawless((old readings)[..at], cheapest)
+    invariant every kept in cheapest { kept.is_among(old readings) }
 
     if reading.cost.is_ruled_out() { continue }
 
-    edit rival = cheapest.get_or_insert((reading.rest, reading.cost.is_lenient), reading)
+    edit alike = places.get_or_insert(reading.rest.fingerprint(), [])
+    place = alike.first_where(place => cheapest[place].is_rival_of(reading)) else {
+      alike.push(cheapest.size)
+      cheapest.push(reading)
+      continue
+    }
+
+    edit rival = cheapest[place]
     fit = min(rival.fit, reading.fit)
     if reading.cost < rival.cost { rival = reading }
     rival.fit = fit
   }
 
-  cheapest.values()
+  cheapest
+}
+
+fn Reading.is_rival_of(self, other: Reading) -> Bool {
+  @cost.is_lenient == other.cost.is_lenient and @rest == other.rest
 }
 
 // These readings are never dropped, so that an attempt with at most one omission is read exactly.

@@ -53,6 +53,16 @@ pub fn new(work: Term, take interruptions: List<Interruption>) -> Term {
 
 pub fn During.interruptions(self) -> [Interruption] { @plan.interruptions }
 
+pub fn During.fingerprint(self) -> u64 {
+  var fingerprint = @rest.fingerprint()
+  for response in @responses {
+    fingerprint = term.mix(fingerprint, response.rest.fingerprint())
+  }
+
+  for tally in @done { fingerprint = term.mix(fingerprint, u64(tally.turns)) }
+  fingerprint
+}
+
 // The block that's under way for the event, and what it does about it.
 pub fn interrupted_in(rest: Term, event: Event) -> (Frozen<During>, Interruption)? {
   match rest {

@@ -81,6 +81,33 @@ fn Rounds.after_one(self) -> Rounds {
   Rounds { least: max(@least - 1, 0), most: @most.map(most => Size(most - 1)) }
 }
 
+// Equal terms have equal fingerprints. It's much quicker than a Map's hash, which would go through
+// each block's plan every time.
+pub fn Term.fingerprint(self) -> u64 {
+  match self {
+    :done => 0
+    :step(step) => mix(1, u64(step.id))
+    :in_order(parts) => fingerprint_of(2, parts.value)
+    :one_of(parts) => fingerprint_of(3, parts.value)
+    :any_order(parts) => fingerprint_of(4, parts.value)
+    :interleave(parts) => fingerprint_of(5, parts.value)
+    :repeat(body, rounds) =>
+      mix(mix(body.fingerprint(), u64(rounds.least)), u64(rounds.most else 0))
+    :during(block) => block.fingerprint()
+  }
+}
+
+fn fingerprint_of(kind: u64, parts: [Term]) -> u64 {
+  var fingerprint = kind
+  for part in parts { fingerprint = mix(fingerprint, part.fingerprint()) }
+  fingerprint
+}
+
+pub fn mix(fingerprint: u64, more: u64) -> u64 {
+  product = (fingerprint *% 31 +% more) *% 0x9e37_79b9_7f4a_7c15
+  product ^ (product >> 32)
+}
+
 // Every step and event that the term names.
 pub fn Term.actions(self) -> Set<Action> {
   var actions = Set<Action>()

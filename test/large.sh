@@ -88,3 +88,23 @@ echo 'procedure "Large" step s1 step s2 event e
   do { during { repeat 1000 { s1 } s2 } on e then redo { repeat 1000 { s1 } } }' > procedure
 { yes s1 | head -n 500; echo e; yes s1 | head -n 1000; echo s2; } > actions
 expect_score '2 of 2'
+
+# Twelve interleaved wheels of five steps, each a step from its end when a siren comes. Two are left
+# like that, and three more steps are missed. This takes well under a second.
+echo "procedure \"Large\" pass 0% list wheel { $(seq -f 'w%g' 12) } step r critical event e
+  step s1 for wheel critical $(seq -f 'step s%g for wheel' 2 5)
+  do { during { for each wheel interleaved { s1 s2 s3 s4 s5 } } on e { r }
+       then redo { for each unfinished wheel interleaved { s1 s2 s3 s4 } } }" > procedure
+for step in 1 2 3 4; do seq -f "s$step.w%g" 12; done > before
+for step in 1 2 3 4 5; do seq -f "s$step.w%g" 3 12; done > after
+{ grep -vx 's2.w3' before; echo e; echo r; grep -vx -e 's3.w7' -e 's5.w9' after; } > actions
+expect_score '56 of 61'
+grep -qx PASS out || { echo "a wheel that was left had to be redone: $(cat out)"; exit 1; }
+timeout 10 "$PROGRAM" follow procedure actions | tail -n "$(wc -l < out)" | cmp - out
+
+# The most copies that a procedure may have, with an event in the middle of one.
+echo "procedure \"Large\" list wheel { $(seq -f 'w%g' 3333) } step s1 for wheel step s2 for wheel
+  event e do { during { for each wheel in order { s1 s2 } } on e
+               then redo { for each unfinished wheel { s1 } } }" > procedure
+printf 's1.w1\ns2.w1\ns1.w2\ne\ns1.w2\ns2.w2\n' > actions
+expect_score '4 of 6666'
