@@ -196,9 +196,20 @@ pub fn Agenda.moves_forgetting(self, openers: Set<Step>, action: Action) -> List
 
 // The moves to the event, once the way's steps have been forgotten.
 pub fn Agenda.moves_after(self, way: Way, event: Event) -> List<Move> {
+  proved require is_sound(@work, :event(event), way.skipped, way.rest)
+  claim are_sound(result, self, :event(event))
+
   start = @keeping_responses(way)
-  start.rest.moves_to(:event(event))
-    .map(move => Move { ..move, skipped: start.skipped + move.skipped })
+  proof rewriting.sound_skipping_more(@work, :event(event), way.skipped, start.skipped, way.rest)
+  var moves = List<Move>()
+  for move in start.rest.moves_to(:event(event)) {
+    proof rewriting.sound_after_event(
+      @work, event, start.skipped, way.rest, move.skipped, move.rest.work,
+    )
+    moves.push(Move { ..move, skipped: start.skipped + move.skipped })
+  }
+
+  moves
 }
 
 // Every place ahead that the action could be.
@@ -230,7 +241,7 @@ pub fn Agenda.moves_to(self, action: Action) -> List<Move> {
     if action is :event(event) and not @responses.is_empty() {
       move = @keeping_responses(way)
       rest = move.rest.suspended(event)
-      proof rewriting.sound_after_event(@work, event, move.skipped, way.rest, rest.work)
+      proof rewriting.sound_after_event(@work, event, move.skipped, way.rest, [], rest.work)
       moves.push(Move { ..move, rest })
     }
   }

@@ -142,6 +142,9 @@ pub fn Attempt.new(work: Term) -> Attempt {
 
 // Follows a whole attempt. At each event it's then known which things the trainee goes back to.
 pub fn Attempt.of(written: Procedure, names: [Text]) -> Attempt {
+  claim result.work == written.work
+  claim result.actions == names.map(name => written.action_named(name))
+
   var last_done = Map<Step, Size>()
   for at, name in names {
     if written.action_named(name) is some(:step(step)) { last_done[step] = at }

@@ -247,6 +247,9 @@ pub fn During.has_begun(self, thing: Thing) -> Bool { @begun.has(thing) }
 
 // The things that the event's redo would have copies for, if it came now.
 pub fn During.unfinished(self, interruption: Interruption) -> Set<Thing> {
+  // The work has got to each of them, and can't end without another step for it.
+  claim every thing in result { @begun.has(thing) and orders.needs_thing(@rest, thing) }
+
   if @begun.is_empty() { return Set() }
 
   :redo(again) = interruption.afterward else return Set()

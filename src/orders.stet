@@ -1,7 +1,7 @@
 // What a procedure means: the orders of steps that it allows when no event comes. This follows the
 // table in README.md, and is only for claims. It doesn't rewrite anything, so it shares nothing
 // with the code that it judges.
-import ./term { Kind, Rounds, Step, Term }
+import ./term { Kind, Rounds, Step, Term, Thing }
 
 // What a claim looks at. The two loose lenses also take a block that's under way from its start,
 // since an event may restart it. That makes no difference to a procedure as it was written.
@@ -106,6 +106,20 @@ pub spec fn needs(work: Term, step: Step) -> Bool {
     }
     :repeat(body, rounds) => rounds.least > 0 and needs(body.value, step)
     :during(block) => needs(block.rest, step) and needs(block.plan.work, step)
+  }
+}
+
+// There's no way to finish what's left without some step for the thing.
+pub spec fn needs_thing(work: Term, thing: Thing) -> Bool {
+  match work {
+    :done => false
+    :step(step) => step.thing == thing
+    :one_of(parts) => every part in parts.value { needs_thing(part, thing) }
+    :in_order(parts) | :any_order(parts) | :interleave(parts) => any part in parts.value {
+      needs_thing(part, thing)
+    }
+    :repeat(body, rounds) => rounds.least > 0 and needs_thing(body.value, thing)
+    :during(block) => needs_thing(block.rest, thing)
   }
 }
 

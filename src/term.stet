@@ -260,13 +260,21 @@ pub fn Term.can_end(self) -> Bool { @can_end_with([]) }
 
 // The things that the work can't end without a step for. A response or a redo is no part of it.
 pub fn Term.things_needed(self) -> Set<Thing> {
+  claim every thing: Thing { result.has(thing) == orders.needs_thing(self, thing) }
+
   var things = Set<Thing>()
   match self {
     :done => {}
     :step(step) => if step.thing is some(thing) { things.add(thing) }
     :one_of(parts) => {
       things = parts[0].things_needed()
-      for part in parts[1..] { things.retain_all(part.things_needed()) }
+      for at in 1..parts.size {
+        invariant every thing: Thing {
+          things.has(thing) == every part in parts[..at] { orders.needs_thing(part, thing) }
+        }
+
+        things.retain_all(parts[at].things_needed())
+      }
     }
     :in_order(parts) | :any_order(parts) | :interleave(parts) => for part in parts.value {
       things.add_all(part.things_needed())

@@ -51,23 +51,38 @@ pub fn Findings.allow(self, work: Term) -> Bool {
 // Skips the last step of each thing that the trainee leaves, if that's all it lacks. The block has
 // to go on after it.
 pub fn Findings.way_leaving(self, work: Term) -> Way {
+  claim every event: Event { is_sound(work, :event(event), result.skipped, result.rest) }
+
   var way = Way { rest: work }
   for thing in @left {
-    if not unfinished_in(way.rest, @event).has(thing) { continue }
+    invariant every event: Event { is_sound(work, :event(event), way.skipped, way.rest) }
 
-    var last_steps = List<(Step, Term)>()
-    for step in way.rest.next_steps().filter(step => step.thing == thing) {
-      for rest in way.rest.after(:step(step)) {
-        (block, interruption) = during.interrupted_in(rest, @event) else continue
-        if not block.unfinished(interruption).has(thing) { last_steps.push((step, rest)) }
-      }
+    (step, rest) = @last_step(way.rest, thing) else continue
+    prove every event: Event { is_sound(work, :event(event), way.skipped + [step], rest) } by {
+      rewriting.sound_forgetting_more(work, event, way.skipped, way.rest, step, rest)
     }
 
-    (step, rest) = last_steps.min_by(((step, _)) => (step.is_critical, step.marks)) else continue
     way = Way { skipped: way.skipped + [step], rest }
   }
 
   way
+}
+
+// The kindest step that would finish the thing now, and the work after it.
+fn Findings.last_step(self, work: Term, thing: Thing) -> (Step, Term)? {
+  claim if result is some((step, rest)) { is_sound(work, :step(step), [], rest) }
+
+  if not unfinished_in(work, @event).has(thing) { return none }
+
+  steps = work.next_steps().keys().filter(step => step.thing == thing)
+  for step in steps.sorted_by(step => (step.is_critical, step.marks)) {
+    for rest in work.after(:step(step)) {
+      (block, interruption) = during.interrupted_in(rest, @event) else continue
+      if not block.unfinished(interruption).has(thing) { return (step, rest) }
+    }
+  }
+
+  none
 }
 
 // What the event would call for if no thing was unfinished. It's none unless some thing is.

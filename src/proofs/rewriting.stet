@@ -579,6 +579,20 @@ pub proof fn sound_forgetting(
   claim is_sound(before, action, [step], after)
 }
 
+// One more step is skipped after some others, all before the event.
+pub proof fn sound_forgetting_more(
+  before: Term,
+  event: Event,
+  skipped: [Step],
+  between: Term,
+  step: Step,
+  after: Term,
+) {
+  require is_sound(before, :event(event), skipped, between),
+    is_sound(between, :step(step), [], after)
+  claim is_sound(before, :event(event), skipped + [step], after)
+}
+
 pub proof fn group_can_end(work: Term, kind: Kind, parts: [Term]) {
   require is_group(work, kind, parts)
   claim every lens: Lens {
@@ -605,11 +619,12 @@ pub proof fn sound_after_event(
   event: Event,
   skipped: [Step],
   between: Term,
+  more: [Step],
   after: Term,
 ) {
   require is_sound(before, :event(event), skipped, between),
-    is_sound(between, :event(event), [], after)
-  claim is_sound(before, :event(event), skipped, after)
+    is_sound(between, :event(event), more, after)
+  claim is_sound(before, :event(event), skipped + more, after)
 }
 
 proof fn each_for_order(
