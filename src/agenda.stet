@@ -200,7 +200,6 @@ pub fn Agenda.moves_after(self, way: Way, event: Event) -> List<Move> {
   claim are_sound(result, self, :event(event))
 
   start = @keeping_responses(way)
-  proof rewriting.sound_skipping_more(@work, :event(event), way.skipped, start.skipped, way.rest)
   var moves = List<Move>()
   for move in start.rest.moves_to(:event(event)) {
     proof rewriting.sound_after_event(
@@ -236,12 +235,10 @@ pub fn Agenda.moves_to(self, action: Action) -> List<Move> {
       }
     }
 
-    proof rewriting.sound_skipping_more(@work, action, way.skipped, skipped + way.skipped, way.rest)
     moves.push(Move { skipped: skipped + way.skipped, rest: Agenda.new(way.rest) })
     if action is :event(event) and not @responses.is_empty() {
       move = @keeping_responses(way)
       rest = move.rest.suspended(event)
-      proof rewriting.sound_after_event(@work, event, move.skipped, way.rest, [], rest.work)
       moves.push(Move { ..move, rest })
     }
   }

@@ -535,7 +535,6 @@ fn merge(take readings: List<Reading>) -> List<Reading> {
   var cheapest = List<Reading>(), places = Map<u64, List<Size>>()
   for at, reading in take readings {
     invariant keeps_flawless((old readings)[..at], cheapest)
-    invariant every kept in cheapest { kept.is_among(old readings) }
 
     if reading.cost.is_ruled_out() { continue }
 

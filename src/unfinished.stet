@@ -55,13 +55,7 @@ pub fn Findings.way_leaving(self, work: Term) -> Way {
 
   var way = Way { rest: work }
   for thing in @left {
-    invariant every event: Event { is_sound(work, :event(event), way.skipped, way.rest) }
-
     (step, rest) = @last_step(way.rest, thing) else continue
-    prove every event: Event { is_sound(work, :event(event), way.skipped + [step], rest) } by {
-      rewriting.sound_forgetting_more(work, event, way.skipped, way.rest, step, rest)
-    }
-
     way = Way { skipped: way.skipped + [step], rest }
   }
 

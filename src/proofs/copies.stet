@@ -89,7 +89,6 @@ proof fn swap_parts(lens: Lens, parts: [Term], low: Int, high: Int, order: [Step
 
   turned = swapped(parts, low, high)
   if low > 0 {
-    prove turned.without(0) == swapped(parts.without(0), low - 1, high - 1)
     split(lens, :interleave, parts, order)
     prove every share: Share {
       if is_share(lens, :interleave, parts, order, share) {
@@ -103,7 +102,6 @@ proof fn swap_parts(lens: Lens, parts: [Term], low: Int, high: Int, order: [Step
     return
   }
 
-  swap_first_two(lens, parts, order)
   if high == 1 { return }
 
   second = swapped(parts, 0, 1)

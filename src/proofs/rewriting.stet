@@ -385,7 +385,6 @@ proof fn complete_for_order(
         and share.mine[0] == step
         and divides(kind, order, share.mine[1..], share.others) {
       mine = share.mine[1..]
-      prove share.mine == [step] + mine
       prove every way in inner[share.first] {
         if way.skipped.is_empty() and allows(:exact, way.rest, mine) {
           has_open(kind, parts, inner, order)
@@ -577,20 +576,6 @@ pub proof fn sound_forgetting(
 ) {
   require is_sound(before, :step(step), [], between), is_sound(between, action, [], after)
   claim is_sound(before, action, [step], after)
-}
-
-// One more step is skipped after some others, all before the event.
-pub proof fn sound_forgetting_more(
-  before: Term,
-  event: Event,
-  skipped: [Step],
-  between: Term,
-  step: Step,
-  after: Term,
-) {
-  require is_sound(before, :event(event), skipped, between),
-    is_sound(between, :step(step), [], after)
-  claim is_sound(before, :event(event), skipped + [step], after)
 }
 
 pub proof fn group_can_end(work: Term, kind: Kind, parts: [Term]) {
