@@ -283,8 +283,8 @@ fn Attempt.after_event(self, event: Event, to_come: Set<Step>?) -> List<Reading>
 
 // Calling the block's first steps strays can be cheaper than owning up to a long response that was
 // ignored. So if a leading reading is interrupted, only one that fits as well may ignore the event,
-// and none may trade its critical steps for an easier block's response. One that has just a
-// forgotten step may differ, but as a lenient reading.
+// and none may trade its critical steps for an easier block's response, or have other things
+// unfinished. One that has just a forgotten step may differ, but as a lenient reading.
 fn Reading.after_event(self, outlook: Outlook) -> List<Reading> {
   claim every next in result { next.follows(self, :event(outlook.event)) }
 
@@ -297,7 +297,10 @@ fn Reading.after_event(self, outlook: Outlook) -> List<Reading> {
 
   var next = moves.map(move => {
     var taken = @taking(:event(event), move)
-    if outlook.is_dodged_by(move.rest) { taken.cost.is_lenient = true }
+    if outlook.is_dodged_by(move.rest) or not outlook.things.allow(@rest.work, move.rest.work) {
+      taken.cost.is_lenient = true
+    }
+
     taken
   })
 
@@ -327,10 +330,8 @@ fn Reading.ending_block(self, outlook: Outlook) -> List<Reading> {
   next
 }
 
-// Whether the agenda has other things unfinished than the leaders do, or could get round the
-// critical steps of each response that a leader owes.
+// Whether the agenda could get round the critical steps of each response that a leader owes.
 fn Outlook.is_dodged_by(self, rest: Agenda) -> Bool {
-  if not @things.allow(rest.work) { return true }
   if @demands.is_empty() or @demands.any(demand => demand.is_nothing()) { return false }
 
   owed = rest.owed_to(@event)

@@ -40,12 +40,14 @@ fn Findings.add_left(edit self, work: Term, things: Set<Thing>, to_come: Set<Ste
   @excused.extend(block.answer(interruption, things).steps().filter(step => not owed.has(step)))
 }
 
-// Whether a reading agrees with them, if it has this work left after the event.
-pub fn Findings.allow(self, work: Term) -> Bool {
-  (block, interruption) = during.interrupted_in(work, @event) else return @surely.is_empty()
+// Whether a reading agrees with them, if the event takes its work from `before` to `after`. Where
+// the leaders differ it may go with either, but not change sides by forgetting a step now.
+pub fn Findings.allow(self, before: Term, after: Term) -> Bool {
+  owed = @surely.union(@perhaps.intersection(unfinished_in(before, @event)))
+  (block, interruption) = during.interrupted_in(after, @event) else return owed.is_empty()
   things = block.unfinished(interruption)
   @perhaps.has_all(things)
-    and @surely.difference(things).all(thing => @left.has(thing) and block.has_begun(thing))
+    and owed.difference(things).all(thing => @left.has(thing) and block.has_begun(thing))
 }
 
 // Skips the last step of each thing that the trainee leaves, if that's all it lacks. The block has

@@ -44,6 +44,15 @@ test "whoever carries on with a thing owes its redo, however long" {
   }
 }
 
+test "a premature step before the event doesn't save the redo" {
+  later = "jack.2 check.2 wipe.2 lower.2 jack.3 check.3 wipe.3 lower.3 z y"
+  for order in orders {
+    actions = "x a jack.1 check.1 wipe.1 z alarm H lower.1 {later}"
+    expect mistakes_of(wheels(order, "jack check wipe"), actions)
+      == ["5: premature z", "8: missed jack.1", "8: missed check.1", "8: missed wipe.1"]
+  }
+}
+
 test "a thing's first step isn't set aside to save a redo" {
   redo = `for each unfinished wheel { a b c jack }`
   work = "during \{ a b c for one wheel \{ jack lower } } on alarm then redo \{ {redo} }"
