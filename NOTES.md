@@ -20,7 +20,8 @@
    and pass, wherever it comes.
 8. Having done a step before never excuses doing it while a critical response or redo is due, or
    ahead of a critical step that a restart has put back.
-9. If I begin an optional job, I pass only if I then do its critical steps before I move on.
+9. If I begin an optional job, I pass only if I then do its critical steps before I move on, unless a
+   restart drops it.
 10. Outside a repeat, doing a finished job again straight away fails no critical step, unless rule 8
     or 9 says so.
 11. Work on one thing never earns another's marks, or stands in for its critical step.
@@ -52,7 +53,8 @@
   step to a late one, and then fewer missed marks.
 - So when steps are done in their turn and then done again, any extras are the later ones. That's so
   even if the step before them was forgotten. But if a repeat among them has room for more rounds,
-  it's shorter to call the steps after it premature. They jump just those rounds.
+  it's shorter to call the steps after it premature. They jump just those rounds, which fails the
+  attempt if those have a critical step.
 - Of two swapped steps, the one done first is premature. But if only that one is critical, the
   other is called late, and the swap doesn't fail the attempt, unless the late one begins an optional
   job.
@@ -101,7 +103,8 @@
 - The actions before an event decide which things are unfinished, even if calling some of them
   mistakes would give a shorter report. Only one forgotten step can undo that, if it's the only mistake.
 - But a trainee who forgets the last step of any things, and does none of the block's steps for them
-  after the event, owes no redo for them. `follow` advises as if they did.
+  after the event, owes no redo for them. `follow` advises as if they did. If that step would have
+  ended the block, they may do the rest of the redo or not, but only if it's their one mistake.
 - A restart doesn't excuse an unfinished response, even an inner block's.
 - An event that interrupts nothing may be answered once for each time that it came, the latest first.
   Beginning its response anew excuses the rest of an earlier one, unless that needs a critical step

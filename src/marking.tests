@@ -496,6 +496,14 @@ test "in the example, two slips don't make a siren after the tag comes off an in
   expect result.mistakes.size == 2 and result.is_pass
 }
 
+const wheel_check: Str = embed "../examples/wheel-check.procedure"
+
+test "in the wheel example, a siren has just the interrupted wheel begun again" {
+  start = "isolate jack.rear check.rear lower.rear jack.front siren shelter isolate jack.front"
+  end = "check.front lower.front jack.middle check.middle lower.middle remove_tag"
+  expect assess(attempt_at(parser.parse(wheel_check), "{start} {end}"), 100).is_pass
+}
+
 test "in the example, forgetting any one step costs only that step" {
   written = parser.parse(haul_truck)
   actions = actions_in(alex)
