@@ -1,12 +1,14 @@
 # Notes
 
 ## Open questions
-- **Should a second mistake cost the redo of the block's very last thing?** Forgetting a thing's last
-  step excuses its redo, whatever else goes wrong. But if that step would have ended the block too, we
-  keep the older rule: with a second mistake the block counts as interrupted, and the redo is owed.
-- **Is going back to a thing carrying on with it?** A trainee may forget `lower.rear`, answer a siren,
-  do the other wheels and only then lower the rear. We say that they owe its redo, as they would have
-  straight away.
+- **Is a step a double tap if the procedure calls for it twice in a row?** The ticket says so, but then
+  `repeat 4 { tyre }` could never be done, which breaks rules 1 and 5. Forgetting the step between two
+  rounds would cost both steps, which breaks rule 3. So we count those repeats as work. The price is that
+  rule 14 can't hold there: three tyres and a double tap look just like four tyres, and get full marks.
+- **Should a double tap be forgiven if it could hide a missed critical step?** In
+  `repeat 1 or more { jack, lower }`, the log `jack jack lower` is a perfect round with a double tap, or
+  two rounds with the first `lower` forgotten. We call it a double tap, so it passes even if `lower` is
+  critical. The report lists the tap, for the assessor to check.
 
 ## Rules that must always hold
 1. If I work in any order that the procedure allows, I get full marks and pass.
@@ -28,6 +30,8 @@
 12. Apart from `unfinished`, a procedure gives the same mistakes, score and verdict as its copies
     written out by hand.
 13. `unfinished` never makes me redo a thing that I'd finished or hadn't begun.
+14. With `--ignore-double-taps`, a double tap never costs me a mark, and never earns me one, unless the
+    log can't tell it from work that the procedure calls for.
 
 ## Other rules
 - The attempt fails if a critical step isn't done in its turn, even if it's done at another time, or
@@ -112,6 +116,12 @@
 - In an `interleave`, an event suspends only the part that holds its `during`.
 - A procedure is refused if two blocks could be under way for one event, or if a response or a
   `redo` holds a `during`.
+- With `--ignore-double-taps`, a repeat that's among the next moves is work if that gives fewer mistakes
+  than taking every repeat for a double tap, and no worse a score or verdict, or if it changes neither.
+  Of the ways to do that, the one with the fewest mistakes counts, and then the fewest double taps, as
+  late as they can be. So `repeat 1 or more { tyre }` has none, and a fifth tyre of four is the tap.
+- Any other repeat is work only if that leaves one forgotten step as the attempt's only mistake.
+  `follow` calls it a double tap.
 - A thing may have any name, even a step's or a keyword. If a step is called `for`, it only begins a
   block where `each` or `one` and a list's name follow it.
 - A procedure may have 10,000 steps, counting copies and the rounds that repeats require, and nest 100
