@@ -5,6 +5,7 @@ import scan
 import system
 import unicode
 import ./attempt { Attempt }
+import ./double_taps { Marked }
 import ./marking
 import ./parser
 import ./procedure { Procedure }
@@ -12,15 +13,21 @@ import ./report
 
 // Marks a trainee's actions against a procedure.
 type Command =
-  | mark(procedure: cli.File, actions: cli.File?)  // mark the actions in a file or standard input
+  // mark the actions in a file or standard input
+  | mark(procedure: cli.File, actions: cli.File?, Mark)
   | follow(procedure: cli.File, actions: cli.File?, Follow)  // the same, with advice after each one
-  | check(procedure: cli.File)  // look for mistakes in a procedure
+  | check(procedure: cli.File)                               // look for mistakes in a procedure
+
+data Mark {
+  ignore_double_taps: Bool,  // forgive a step that's entered again straight after itself
+}
 
 data Follow {
   remaining: Bool,  // also show what's left of the procedure
 }
 
 Command is cli.Cli {}
+Mark is cli.Cli {}
 Follow is cli.Cli {}
 
 // Each case holds the message for the user.
@@ -61,17 +68,24 @@ fn each_action(file: cli.File?, handle: fn(Str) fails Failure) {
 }
 
 // Prints the report, and returns the exit code.
-fn finish(written: Procedure, actions: [Text], attempt: Attempt) -> u8 {
-  result = marking.assess(attempt, written.pass_mark)
-  print(report.final_report(written, actions, result))
-  if result.is_pass { 0 } else { 1 }
+fn finish(written: Procedure, actions: [Text], marked: Marked) -> u8 {
+  print(report.final_report(written, actions, marked))
+  if marked.result.is_pass { 0 } else { 1 }
 }
 
-fn mark(procedure_file: cli.File, actions_file: cli.File?) -> u8 {
+fn as_entered(written: Procedure, attempt: Attempt) -> Marked {
+  Marked { result: marking.assess(attempt, written.pass_mark) }
+}
+
+fn mark(procedure_file: cli.File, actions_file: cli.File?, options: Mark) -> u8 {
   written = load(procedure_file)
   var actions = List<Text>()
   each_action(actions_file, name => actions.push(name))
-  finish(written, actions, Attempt.of(written, actions))
+  if options.ignore_double_taps {
+    return finish(written, actions, double_taps.mark(written, actions))
+  }
+
+  finish(written, actions, as_entered(written, Attempt.of(written, actions)))
 }
 
 // Prints advice at the start and after each action, and then what `mark` would.
@@ -89,12 +103,12 @@ fn follow(procedure_file: cli.File, actions_file: cli.File?, options: Follow) ->
 
   // The advice couldn't know which things the trainee would go back to.
   if written.work.redoes_unfinished() { attempt = Attempt.of(written, actions) }
-  finish(written, actions, attempt)
+  finish(written, actions, as_entered(written, attempt))
 }
 
 fn run(command: Command) -> u8 {
   match command {
-    :mark(procedure_file, actions_file) => mark(procedure_file, actions_file)
+    :mark(procedure_file, actions_file, options) => mark(procedure_file, actions_file, options)
     :follow(procedure_file, actions_file, options) => follow(procedure_file, actions_file, options)
     :check(file) => check(file)
   }

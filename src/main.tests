@@ -642,3 +642,153 @@ test "a reader that goes away ends the tool with 141" with scenarios {
     expect process.wait_for_exit(1m) == 141
   })
 }
+
+const cab_check = `
+  procedure "Cab check"
+  pass 50%
+  step belt critical step mirrors step horn step start marks 2 step lights step sign
+  do { belt, mirrors, horn, start, lights, sign }
+  `
+
+const two_wheels = `
+  procedure "Wheel check"
+  pass 70%
+  list wheel { front, rear }
+  step isolate critical
+  step jack "Jack it up" for wheel critical
+  step check for wheel marks 2
+  step lower for wheel
+  step remove_tag
+  step shelter critical
+  event siren
+  do {
+    during { isolate, for each wheel { jack, check, lower }, remove_tag }
+    on siren { shelter } then redo { isolate }
+  }
+  `
+
+const forgiving = "mark --ignore-double-taps"
+
+test "double taps are listed, and aren't mistakes" with scenarios {
+  with_tool(() => {
+    write_file("procedure", two_wheels)
+    input =
+      "isolate\njack.front\njack.front\ncheck.front\n\n# in gloves\ncheck.front\ncheck.front\n"
+        + "lower.front\njack.rear\ncheck.rear\nlower.rear\nremove_tag\n"
+    stdout = lines([
+      "Wheel check",
+      "",
+      "No mistakes.",
+      "",
+      "Double taps: action 3 (jack.front), action 5 (check.front), action 6 (check.front)",
+      "Score: 10 of 10 (100%), pass mark 70%",
+      "PASS",
+    ])
+    expect run_command("mark procedure --ignore-double-taps", input: input)
+      == CommandResult { stdout }
+  })
+}
+
+test "without the option, a double tap is an extra" with scenarios {
+  with_tool(() => {
+    stdout = lines([
+      "Cab check",
+      "",
+      "extra      start: action 5 wasn't called for",
+      "",
+      "Score: 5 of 7 (71%), pass mark 50%",
+      "PASS",
+    ])
+    expect run_on("mark", cab_check, "belt mirrors horn start start lights sign")
+      == CommandResult { stdout }
+  })
+}
+
+test "a double tap keeps its number" with scenarios {
+  with_tool(() => {
+    early = lines([
+      "Cab check",
+      "",
+      "premature  start: action 4, ahead of horn",
+      "missed     lights: due before action 7 (sign)",
+      "",
+      "Double taps: action 2 (belt), action 5 (start)",
+      "Score: 4 of 7 (57%), pass mark 50%",
+      "PASS",
+    ])
+    expect run_on(forgiving, cab_check, "belt belt mirrors start start horn sign")
+      == CommandResult { stdout: early }
+
+    late = lines([
+      "Cab check",
+      "",
+      "late       mirrors: action 7, due before action 3 (horn)",
+      "missed     sign: due by the end",
+      "",
+      "Double taps: action 2 (belt), action 4 (horn), action 8 (mirrors)",
+      "Score: 5 of 7 (71%), pass mark 50%",
+      "PASS",
+    ])
+    expect run_on(forgiving, cab_check, "belt belt horn horn start lights mirrors mirrors")
+      == CommandResult { stdout: late }
+  })
+}
+
+test "an unknown action is never a double tap, and separates a run" with scenarios {
+  with_tool(() => {
+    stdout = lines([
+      "Cab check",
+      "",
+      "unknown    wave: action 3 isn't in the procedure",
+      "unknown    wave: action 4 isn't in the procedure",
+      "extra      mirrors: action 5 wasn't called for",
+      "",
+      "Score: 6 of 8 (75%), pass mark 50%",
+      "PASS",
+    ])
+    expect run_on(forgiving, cab_check, "belt mirrors wave wave mirrors horn start lights sign")
+      == CommandResult { stdout }
+  })
+}
+
+test "a double tap doesn't stand in for a critical step" with scenarios {
+  with_tool(() => {
+    actions =
+      "isolate jack.rear check.rear lower.rear check.front check.front lower.front remove_tag"
+    stdout = lines([
+      "Wheel check",
+      "",
+      `missed     jack.front "Jack it up" [critical]: due before action 5 (check.front)`,
+      "",
+      "Double taps: action 6 (check.front)",
+      "Score: 9 of 10 (90%), pass mark 70%",
+      "FAIL: critical step missed or out of turn: jack.front",
+    ])
+    expect run_on(forgiving, two_wheels, actions) == CommandResult { exit_code: 1, stdout }
+  })
+}
+
+test "an event separates a run" with scenarios {
+  with_tool(() => {
+    actions = "isolate jack.front check.front siren check.front shelter isolate isolate "
+      + "lower.front jack.rear check.rear lower.rear remove_tag"
+    stdout = lines([
+      "Wheel check",
+      "",
+      "premature  check.front: action 5, ahead of shelter, isolate",
+      "",
+      "Double taps: action 8 (isolate)",
+      "Score: 9 of 11 (81%), pass mark 70%",
+      "FAIL: critical steps missed or out of turn: shelter, isolate",
+    ])
+    expect run_on(forgiving, two_wheels, actions) == CommandResult { exit_code: 1, stdout }
+  })
+}
+
+test "neither an event nor the same step for another thing is a double tap" with scenarios {
+  with_tool(() => {
+    actions = "isolate siren siren shelter isolate jack.front jack.rear check.front lower.front "
+      + "check.rear lower.rear remove_tag"
+    expect run_on(forgiving, two_wheels, actions) == run_on("mark", two_wheels, actions)
+  })
+}

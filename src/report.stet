@@ -1,6 +1,7 @@
 // Words an attempt's progress and its result. Actions are numbered from 1.
 import printf
 import ./attempt { Attempt, Entry }
+import ./double_taps { Marked }
 import ./during { During }
 import ./marking { Result }
 import ./mistakes { Mistake, steps_in_front }
@@ -93,13 +94,19 @@ fn repeat_heading(rounds: Rounds) -> Text {
   if most == 1 { "optional" } else { "repeat {rounds.least} to {most}" }
 }
 
-pub fn final_report(written: Procedure, actions: [Text], result: Result) -> Text {
+pub fn final_report(written: Procedure, actions: [Text], marked: Marked) -> Text {
+  result = marked.result
   var lines: List<Text> = [written.title, ""]
   if result.mistakes.is_empty() { lines.push("No mistakes.") }
   for mistake in result.mistakes { lines.push(mistake_line(written, actions, mistake)) }
 
   score = result.score
   lines.push("")
+  if not marked.taps.is_empty() {
+    taps = marked.taps.map(at => "action {at + 1} ({actions[at]})")
+    lines.push("Double taps: {taps.join(", ")}")
+  }
+
   lines.push(
     "Score: {score.earned} of {score.earned + score.lost} ({score.percent()}%), pass mark {written.pass_mark}%"
   )
