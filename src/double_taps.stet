@@ -1,5 +1,6 @@
 // One tap on a tablet often goes in twice. This finds those entries in a log, and marks the attempt
-// as if they'd been deleted.
+// as if they'd been deleted. But a procedure may call for a step twice in a row, and then a repeat
+// can be work.
 import ./attempt { Attempt }
 import ./marking { Result }
 import ./mistakes { Fault, Mistake }
@@ -9,7 +10,20 @@ import ./procedure { Procedure }
 pub data Marked { result: Result, taps: List<Size> = [] }
 
 pub fn mark(written: Procedure, names: [Text]) -> Marked {
-  mark_without(written, names, repeats_in(written, names))
+  as_entered = mark_without(written, names, [])
+  repeats = repeats_in(written, names)
+  if repeats.is_empty() or as_entered.result.mistakes.is_empty() { return as_entered }
+
+  plain = mark_without(written, names, repeats)
+  if as_entered.is_nearly_right() and not plain.result.mistakes.is_empty() {
+    as_entered
+  } else {
+    plain
+  }
+}
+
+fn Marked.is_nearly_right(self) -> Bool {
+  @result.mistakes is [] | [Mistake { fault: :missed(_), .. }]
 }
 
 // Whether the action at `at` is a step that was entered again straight after itself.
