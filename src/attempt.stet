@@ -377,6 +377,13 @@ pub fn Attempt.latest_entry(self) -> Entry? {
   if leader.has_caught_up and entry is :taken(action, _) { :taken(action, []) } else { entry }
 }
 
+// How well the actions so far fit, as in `Fit` and `Cost`.
+pub fn Attempt.lapses(self) -> Int { @leader().fit.lapses }
+pub fn Attempt.mistakes(self) -> Int { @leader().cost.mistakes }
+
+// Whether the actions so far could be right, but for one forgotten step.
+pub fn Attempt.is_nearly_right(self) -> Bool { @readings.any(reading => reading.is_nearly_right()) }
+
 // Going by lapses lets the advice catch up at once with a trainee who skipped a whole section.
 fn Attempt.leader(self) -> read Reading {
   @readings.min_by(reading => (reading.cost.is_lenient, reading.fit.lapses, reading.cost))

@@ -5,6 +5,7 @@ import ./attempt { Attempt }
 import ./marking { Result }
 import ./mistakes { Fault, Mistake }
 import ./procedure { Procedure }
+import ./versions { Versions, repeated_at }
 
 // `taps` has the positions of the double taps, in order. The result's positions count them too.
 pub data Marked { result: Result, taps: List<Size> = [] }
@@ -15,29 +16,63 @@ pub fn mark(written: Procedure, names: [Text]) -> Marked {
   if repeats.is_empty() or as_entered.result.mistakes.is_empty() { return as_entered }
 
   plain = mark_without(written, names, repeats)
-  if as_entered.is_nearly_right() and not plain.result.mistakes.is_empty() {
-    as_entered
-  } else {
-    plain
+  var best = plain
+  if as_entered.is_nearly_right() { best.improve(as_entered) }
+  for version in versions_of(written, names).best_first {
+    if version.taps == repeats { continue }
+
+    marked = mark_without(written, names, version.taps)
+    if marked.is_nearly_right() or (not version.is_lenient and marked.may_replace(plain)) {
+      best.improve(marked)
+    }
   }
+
+  best
+}
+
+fn Marked.improve(edit self, other: Marked) {
+  if other.rank() < @rank() { self = other }
+}
+
+// The last field prefers later double taps, as a reading prefers later extras.
+fn Marked.rank(self) -> (Bool, Size, Size, Size, Int) {
+  (
+    not @is_nearly_right(),
+    @result.mistakes.size,
+    @result.critical_failures.size,
+    @taps.size,
+    -@taps.sum(),
+  )
 }
 
 fn Marked.is_nearly_right(self) -> Bool {
   @result.mistakes is [] | [Mistake { fault: :missed(_), .. }]
 }
 
-// Whether the action at `at` is a step that was entered again straight after itself.
-fn is_repeat(written: Procedure, names: [Text], at: Size) -> Bool {
-  at > 0 and names[at] == names[at - 1] and written.action_named(names[at]) is some(:step(_))
+// `plain` takes every repeat for a double tap. Counting some as work mustn't cost marks, and may
+// only earn them by explaining a mistake.
+fn Marked.may_replace(self, plain: Marked) -> Bool {
+  if @result.mistakes.size < plain.result.mistakes.size {
+    @result.score.percent() >= plain.result.score.percent()
+      and (@result.is_pass or not plain.result.is_pass)
+  } else {
+    @result.score == plain.result.score and @result.is_pass == plain.result.is_pass
+  }
 }
 
 fn repeats_in(written: Procedure, names: [Text]) -> List<Size> {
   var repeats = List<Size>()
   for at in 0..names.size {
-    if is_repeat(written, names, at) { repeats.push(at) }
+    if repeated_at(written, names, at) is not none { repeats.push(at) }
   }
 
   repeats
+}
+
+fn versions_of(written: Procedure, names: [Text]) -> Versions {
+  var followed = Versions.new(written.work)
+  for at in 0..names.size { followed.add(written, names[..=at]) }
+  followed
 }
 
 fn mark_without(written: Procedure, names: [Text], taps: [Size]) -> Marked {

@@ -1,0 +1,81 @@
+// Which repeats in a log are work may only show much later. So each repeat that could be work
+// splits the log into two versions, and each version is followed as an attempt of its own.
+import ./attempt { Attempt }
+import ./procedure { Procedure }
+import ./term { Step, Term }
+
+// Versions multiply if several repeats are under way at once, so only this many are kept.
+const kept_versions = 30
+
+// The log so far, without the actions at `taps`. A lenient version counts a repeat that wasn't
+// among the next moves, so it only lasts while one forgotten step explains it.
+pub data Version { attempt: Attempt, taps: List<Size> = [], is_lenient: Bool = false }
+
+pub type Versions { pub readonly best_first: List<Version> }
+
+pub fn Versions.new(work: Term) -> Versions {
+  Versions { best_first: [Version { attempt: Attempt.new(work) }] }
+}
+
+// The step that the action at `at` entered again straight after itself, if it did.
+pub fn repeated_at(written: Procedure, names: [Text], at: Size) -> Step? {
+  if at == 0 or names[at] != names[at - 1] { return none }
+
+  if written.action_named(names[at]) is some(:step(step)) { step } else { none }
+}
+
+// Follows the latest of `names`.
+pub fn Versions.add(edit self, written: Procedure, names: [Text]) {
+  at = names.size - 1
+  repeated = repeated_at(written, names, at)
+  var next = List<Version>()
+  for earlier in take replace(edit @best_first, []) {
+    var version = earlier
+    if repeated is some(step) {
+      if version.doing_again(written, step, at) is some(worked) { next.push(worked) }
+      version.taps.push(at)
+    } else {
+      version.attempt.do_named(written, names[at])
+    }
+
+    if not version.is_lenient or version.attempt.is_nearly_right() { next.push(version) }
+  }
+
+  @best_first = narrow(next)
+}
+
+// The version in which the repeat at `at` is work, if it could be. A run's double taps come last.
+fn Version.doing_again(self, written: Procedure, step: Step, at: Size) -> Version? {
+  if @taps.last() == at - 1 { return none }
+
+  is_next = @attempt.open_work().any(work => work.next_steps().has(step))
+  if not is_next and not @attempt.is_nearly_right() { return none }
+
+  var attempt = @attempt
+  attempt.do_named(written, written.name_of(step))
+  is_lenient = @is_lenient or not is_next
+  if is_lenient and not attempt.is_nearly_right() { return none }
+
+  Version { attempt, taps: @taps, is_lenient }
+}
+
+// A version is dropped if a better one has the same work left, and no more mistakes.
+fn narrow(take versions: List<Version>) -> List<Version> {
+  if versions.size == 1 { return versions }
+
+  versions.sort_by(version => (version.is_lenient, version.attempt.lapses(), version.taps.size))
+
+  var kept = List<Version>(), fewest = Map<(Bool, List<Term>), Int>()
+  for version in take versions {
+    if kept.size == kept_versions { break }
+
+    point = (version.is_lenient, version.attempt.open_work().sorted_by(work => work.fingerprint()))
+    mistakes = version.attempt.mistakes()
+    if fewest.get(point) is some(rival) and rival <= mistakes { continue }
+
+    fewest[point] = mistakes
+    kept.push(version)
+  }
+
+  kept
+}
