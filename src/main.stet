@@ -10,6 +10,7 @@ import ./marking
 import ./parser
 import ./procedure { Procedure }
 import ./report
+import ./versions { Versions }
 
 // Marks a trainee's actions against a procedure.
 type Command =
@@ -23,7 +24,8 @@ data Mark {
 }
 
 data Follow {
-  remaining: Bool,  // also show what's left of the procedure
+  ignore_double_taps: Bool,  // forgive a step that's entered again straight after itself
+  remaining: Bool,           // also show what's left of the procedure
 }
 
 Command is cli.Cli {}
@@ -91,19 +93,28 @@ fn mark(procedure_file: cli.File, actions_file: cli.File?, options: Mark) -> u8 
 // Prints advice at the start and after each action, and then what `mark` would.
 fn follow(procedure_file: cli.File, actions_file: cli.File?, options: Follow) -> u8 {
   written = load(procedure_file)
-  var attempt = Attempt.new(written.work), actions = List<Text>()
-  print(report.progress(written, actions, attempt, options.remaining))
+  var log = Versions.new(written.work, options.ignore_double_taps), actions = List<Text>()
+  print(report.progress(written, actions, log.best().attempt, options.remaining))
   each_action(actions_file, name => {
-    attempt.do_named(written, name)
     actions.push(name)
-    print(report.progress(written, actions, attempt, options.remaining))
+    log.add(written, actions)
+    best = log.best()
+    is_double_tap = best.has_tap_at(actions.size - 1)
+    print(report.progress(written, actions, best.attempt, options.remaining, is_double_tap))
   })
 
   print("\n")
 
-  // The advice couldn't know which things the trainee would go back to.
-  if written.work.redoes_unfinished() { attempt = Attempt.of(written, actions) }
-  finish(written, actions, as_entered(written, attempt))
+  // The advice couldn't know which repeats were work, or which things the trainee would go back to.
+  marked = if options.ignore_double_taps {
+    double_taps.mark(written, actions)
+  } else if written.work.redoes_unfinished() {
+    as_entered(written, Attempt.of(written, actions))
+  } else {
+    as_entered(written, log.best().attempt)
+  }
+
+  finish(written, actions, marked)
 }
 
 fn run(command: Command) -> u8 {

@@ -792,3 +792,76 @@ test "neither an event nor the same step for another thing is a double tap" with
     expect run_on(forgiving, two_wheels, actions) == run_on("mark", two_wheels, actions)
   })
 }
+
+test "follow remarks on a double tap, and shows the next moves again" with scenarios {
+  with_tool(() => {
+    stdout = lines([
+      "   next: belt",
+      "1. belt: ok",
+      "   next: mirrors",
+      "2. belt: double tap",
+      "   next: mirrors",
+      "3. mirrors: ok",
+      "   next: horn",
+      "4. horn: ok",
+      "   next: start",
+      "5. start: ok",
+      "   next: lights",
+      "6. lights: ok",
+      "   next: sign",
+      "7. sign: ok",
+      "   next: (finish)",
+      "8. sign: double tap",
+      "   next: (finish)",
+      "",
+      "Cab check",
+      "",
+      "No mistakes.",
+      "",
+      "Double taps: action 2 (belt), action 8 (sign)",
+      "Score: 7 of 7 (100%), pass mark 50%",
+      "PASS",
+    ])
+    actions = "belt belt mirrors horn start lights sign sign"
+    expect run_on("follow --ignore-double-taps", cab_check, actions) == CommandResult { stdout }
+
+    left = "   next: mirrors\n   left: mirrors, horn, start, lights, sign\n"
+    expect run_on("follow --remaining --ignore-double-taps", cab_check, "belt belt").stdout
+      .contains("1. belt: ok\n{left}2. belt: double tap\n{left}")
+    expect run_on("follow", cab_check, "belt belt").stdout.contains("2. belt: not called for\n")
+  })
+}
+
+test "follow takes a repeat that's called for as work, until there's no room" with scenarios {
+  with_tool(() => {
+    source = `procedure "Tyres" step tyre step sign do { repeat 2 { tyre } sign }`
+    expect run_on("follow --ignore-double-taps", source, "tyre tyre sign")
+      == run_on("follow", source, "tyre tyre sign")
+    expect run_on("follow --ignore-double-taps", source, "tyre tyre tyre sign").stdout
+      .contains("2. tyre: ok\n   next: sign\n3. tyre: double tap\n   next: sign\n4. sign: ok\n")
+  })
+}
+
+test "a double tap that looked like the next round costs nothing" with scenarios {
+  with_tool(() => {
+    actions = "chock_wheels isolate check_tyre check_nuts check_nuts "
+      + "check_tyre check_nuts ".repeat(3)
+      + "pull_dipstick read_oil check_coolant check_hoses remove_tag sound_horn start_engine "
+      + "test_brakes test_steering test_lights sign_logbook"
+    stdout = lines([
+      "Haul truck pre-start inspection",
+      "",
+      "No mistakes.",
+      "",
+      "Double taps: action 5 (check_nuts)",
+      "Score: 23 of 23 (100%), pass mark 75%",
+      "PASS",
+    ])
+    expect run_on(forgiving, haul_truck, actions) == CommandResult { stdout }
+
+    // The advice can't tell at first, but catches up.
+    followed = run_on("follow --ignore-double-taps", haul_truck, actions).stdout
+    expect followed.contains("5. check_nuts: ok\n") and followed.contains("11. check_nuts: ok\n")
+    expect followed.ends_with(stdout)
+  })
+}

@@ -12,10 +12,17 @@ import ./term { Rounds, Step, Term }
 const max_steps_named = 5
 
 // The latest of `actions` as it looks for now, and what may come next.
-pub fn progress(written: Procedure, actions: [Text], attempt: Attempt, shows_work: Bool) -> Text {
+pub fn progress(
+  written: Procedure,
+  actions: [Text],
+  attempt: Attempt,
+  shows_work: Bool,
+  is_double_tap: Bool = false,
+) -> Text {
   var lines = List<Text>()
   if attempt.latest_entry() is some(entry) {
-    lines.push("{actions.size}. {actions[actions.size - 1]}: {remark(written, entry)}")
+    said: Text = if is_double_tap { "double tap" } else { remark(written, entry) }
+    lines.push("{actions.size}. {actions[actions.size - 1]}: {said}")
   }
 
   open_work = attempt.open_work()

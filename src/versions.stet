@@ -11,11 +11,17 @@ const kept_versions = 30
 // among the next moves, so it only lasts while one forgotten step explains it.
 pub data Version { attempt: Attempt, taps: List<Size> = [], is_lenient: Bool = false }
 
-pub type Versions { pub readonly best_first: List<Version> }
+// Unless it looks for double taps, its only version is the log as it was entered.
+pub type Versions { pub readonly best_first: List<Version>, looks_for_taps: Bool }
 
-pub fn Versions.new(work: Term) -> Versions {
-  Versions { best_first: [Version { attempt: Attempt.new(work) }] }
+pub fn Versions.new(work: Term, looks_for_taps: Bool = true) -> Versions {
+  Versions { best_first: [Version { attempt: Attempt.new(work) }], looks_for_taps }
 }
+
+pub fn Versions.best(self) -> read Version { @best_first[0] }
+
+// Whether the latest action, which is at `at`, was left out.
+pub fn Version.has_tap_at(self, at: Size) -> Bool { @taps.last() == at }
 
 // The step that the action at `at` entered again straight after itself, if it did.
 pub fn repeated_at(written: Procedure, names: [Text], at: Size) -> Step? {
@@ -27,7 +33,7 @@ pub fn repeated_at(written: Procedure, names: [Text], at: Size) -> Step? {
 // Follows the latest of `names`.
 pub fn Versions.add(edit self, written: Procedure, names: [Text]) {
   at = names.size - 1
-  repeated = repeated_at(written, names, at)
+  repeated = if @looks_for_taps { repeated_at(written, names, at) } else { none }
   var next = List<Version>()
   for earlier in take replace(edit @best_first, []) {
     var version = earlier
@@ -46,7 +52,7 @@ pub fn Versions.add(edit self, written: Procedure, names: [Text]) {
 
 // The version in which the repeat at `at` is work, if it could be. A run's double taps come last.
 fn Version.doing_again(self, written: Procedure, step: Step, at: Size) -> Version? {
-  if @taps.last() == at - 1 { return none }
+  if @has_tap_at(at - 1) { return none }
 
   is_next = @attempt.open_work().any(work => work.next_steps().has(step))
   if not is_next and not @attempt.is_nearly_right() { return none }
