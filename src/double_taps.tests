@@ -1,4 +1,8 @@
-import ./fixtures { procedure_of }
+import random
+import ./event_model
+import ./fixtures { attempt_at, procedure_of }
+import ./model { Letter, Recipe }
+import ./report
 
 fn names_in(actions: Str) -> List<Text> { actions.words().map(word => copy word) }
 
@@ -57,4 +61,115 @@ test "a repeat that's called for is still work after other mistakes, or before t
 test "a double tap earns nothing by standing in for a later turn" {
   expect reading_of(`a b A c`, "a a c") == "a (a) c !b !A"
   expect reading_of(`A b A c d`, "A A d") == "A (A) d !b !A !c"
+}
+
+// Every log that deleting some of the repeats could leave.
+fn cleanings_of(order: [Letter]) -> List<List<Letter>> {
+  var cleanings: List<List<Letter>> = [[]]
+  for at, letter in order {
+    longer = cleanings.map(cleaning => cleaning + [letter])
+    cleanings = if at > 0 and order[at - 1] == letter { cleanings + longer } else { longer }
+  }
+
+  cleanings
+}
+
+test "a log has no mistakes exactly if deleting repeats leaves an allowed order" (recipe: Recipe) {
+  shape = model.shape_of(recipe)
+  written = procedure_of(model.source_of(shape))
+  for order in model.all_orders(4) {
+    marked = mark(written, names_in(model.actions_of(order)))
+    allowed = cleanings_of(order).filter(cleaning => model.allows(shape, cleaning))
+    expect marked.result.mistakes.is_empty() == not allowed.is_empty()
+    if allowed.map(cleaning => cleaning.size).max() is some(longest) {
+      expect marked.taps.size == order.size - longest
+    }
+  }
+}
+
+// The actions with some of their steps entered two or three times.
+fn with_taps(edit rng: random.Rng, actions: [Text]) -> List<Text> {
+  var tapped = List<Text>()
+  for name in actions {
+    is_tapped = not event_model.events.has(name) and rng.below(4) == 0
+    tapped.grow_by(if is_tapped { rng.between(2, 3) } else { 1 }, name)
+  }
+
+  tapped
+}
+
+fn draw_either(edit rng: random.Rng) -> event_model.Job {
+  if each(false, true) { event_model.draw_wheels(edit rng) } else { event_model.draw_job(edit rng) }
+}
+
+test "a correct attempt keeps its full marks, wherever the events and the taps come" (seed: u64) {
+  var rng = random.new(seed)
+  job = draw_either(edit rng)
+  written = procedure_of(event_model.source_of(job))
+  correct = event_model.draw_attempt(edit rng, job)
+  result = marking.assess(Attempt.of(written, correct), written.pass_mark)
+  expect mark(written, correct) == Marked { result }
+  expect mark(written, with_taps(edit rng, correct)).result == result
+}
+
+// What `follow` prints after each action.
+fn advice_on(written: Procedure, names: [Text], looks_for_taps: Bool) -> List<Text> {
+  var log = Versions.new(written.work, looks_for_taps), advice = List<Text>()
+  for at in 0..names.size {
+    log.add(written, names[..=at])
+    best = log.best()
+    advice.push(report.progress(written, names[..=at], best.attempt, true, best.has_tap_at(at)))
+  }
+
+  advice
+}
+
+test "a correct attempt gets the same advice, and a double tap never changes it" (seed: u64) {
+  var rng = random.new(seed)
+  job = draw_either(edit rng)
+  written = procedure_of(event_model.source_of(job))
+  correct = event_model.draw_attempt(edit rng, job)
+  expect advice_on(written, correct, true) == advice_on(written, correct, false)
+
+  slipped = event_model.with_slip(edit rng, correct)
+  advice = advice_on(written, with_taps(edit rng, slipped), true)
+  for at, said in advice {
+    (remark, moves) = said.cut('\n')
+    if remark.ends_with("double tap") { expect moves == advice[at - 1].cut('\n').1 }
+  }
+}
+
+test "if no step may follow itself, any attempt is marked as if it had no taps" (seed: u64) {
+  var rng = random.new(seed)
+  written = procedure_of(
+    `a during { B for each wheel { JACK check } optional { c D } e } on siren { h I } f`
+  )
+  var actions = names_in("a B JACK.1 check.1 JACK.2 check.2 siren h I JACK.3 check.3 c D e f")
+  for _ in 0..rng.below(6) {
+    name = actions.remove(rng.below(actions.size))
+    for _ in 0..rng.below(3) { actions.insert(rng.below(actions.size + 1), name) }
+  }
+
+  actions.dedup()
+  tapped = with_taps(edit rng, actions)
+  clean = marking.assess(attempt_at(written, actions.join(" ")), written.pass_mark)
+  Marked { result, taps } = mark(written, tapped)
+  expect taps.size == tapped.size - actions.size
+  expect Result { ..result, mistakes: clean.mistakes } == clean
+  expect result.mistakes.map(mistake => (mistake.fault.step(), tapped.get(mistake.at)))
+    == clean.mistakes.map(mistake => (mistake.fault.step(), actions.get(mistake.at)))
+}
+
+test "one forgotten step stays the only mistake, with double taps or without" (seed: u64) {
+  var rng = random.new(seed)
+  job = draw_either(edit rng)
+  written = procedure_of(event_model.source_of(job))
+  var actions = event_model.draw_attempt(edit rng, job)
+  if not actions.is_empty() { _ = actions.remove(rng.below(actions.size)) }
+  result = marking.assess(Attempt.of(written, actions), written.pass_mark)
+  if result.mistakes is not [Mistake { fault: :missed(_), .. }] { return }
+
+  for log in [actions, with_taps(edit rng, actions)] {
+    expect mark(written, log).result.mistakes is [] | [Mistake { fault: :missed(_), .. }]
+  }
 }
