@@ -117,8 +117,8 @@
 - A procedure is refused if two blocks could be under way for one event, or if a response or a
   `redo` holds a `during`.
 - With `--ignore-double-taps`, a repeat that's among the next moves is work if that gives fewer mistakes
-  than taking every repeat for a double tap, and no worse a score or verdict, or if it changes neither.
-  Of the ways to do that, the one with the fewest mistakes counts, then the fewest critical failures,
+  than taking every repeat for a double tap, and no lower a score, or if it changes neither the score
+  nor the verdict. Of the ways to do that, the one with the fewest mistakes counts, then the fewest critical failures,
   and then the fewest double taps, as late as they can be. So `repeat 1 or more { tyre }` has none, and
   a fifth tyre of four is the tap.
 - Any other repeat is work only if that leaves one forgotten step as the attempt's only mistake.

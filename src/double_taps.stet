@@ -54,7 +54,6 @@ fn Marked.is_nearly_right(self) -> Bool {
 fn Marked.may_replace(self, plain: Marked) -> Bool {
   if @result.mistakes.size < plain.result.mistakes.size {
     @result.score.percent() >= plain.result.score.percent()
-      and (@result.is_pass or not plain.result.is_pass)
   } else {
     @result.score == plain.result.score and @result.is_pass == plain.result.is_pass
   }

@@ -63,6 +63,16 @@ test "a double tap earns nothing by standing in for a later turn" {
   expect reading_of(`A b A c d`, "A A d") == "A (A) d !b !A !c"
 }
 
+test "calling real repeats double taps doesn't hide a jumped critical step" {
+  work = `any order { in order { F e } one of { repeat 3 { a } in order { b e } } `
+    + `in order { repeat 3 { a } e F d } }`
+  written = Procedure { ..procedure_of(work), pass_mark: 0 }
+  names = names_in("a a a e F d a a a e F")
+  expect mark_without(written, names, repeats_in(written, names)).result.is_pass
+  expect mark(written, names) == Marked { result: marking.assess(Attempt.of(written, names), 0) }
+  expect not mark(written, names).result.is_pass
+}
+
 // Every log that deleting some of the repeats could leave.
 fn cleanings_of(order: [Letter]) -> List<List<Letter>> {
   var cleanings: List<List<Letter>> = [[]]
