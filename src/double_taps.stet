@@ -19,7 +19,8 @@ pub fn mark(written: Procedure, names: [Text]) -> Marked {
   var best = plain
   if as_entered.is_nearly_right() { best.improve(as_entered) }
   for version in versions_of(written, names).best_first {
-    if version.taps == repeats { continue }
+    is_beaten = best.result.mistakes.is_empty() and best.taps.size < version.taps.size
+    if is_beaten or version.taps == repeats { continue }
 
     marked = mark_without(written, names, version.taps)
     if marked.is_nearly_right() or (not version.is_lenient and marked.may_replace(plain)) {

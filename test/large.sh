@@ -108,3 +108,30 @@ echo "procedure \"Large\" list wheel { $(seq -f 'w%g' 3333) } step s1 for wheel 
                then redo { for each unfinished wheel { s1 } } }" > procedure
 printf 's1.w1\ns2.w1\ns1.w2\ne\ns1.w2\ns2.w2\n' > actions
 expect_score '4 of 6666'
+
+# Marks with --ignore-double-taps, and checks the score, the number of taps, and follow's report.
+expect_taps() {
+  "$PROGRAM" mark procedure actions --ignore-double-taps > out
+  grep -qF "Score: $1 " out || { echo "expected a score of $1, but got: $(tail -n 2 out)"; exit 1; }
+  taps=$(grep '^Double taps' out | tr ',' '\n' | wc -l)
+  [ "$taps" -eq "$2" ] || { echo "expected $2 double taps, but got $taps"; exit 1; }
+  "$PROGRAM" follow procedure actions --ignore-double-taps | tail -n "$(wc -l < out)" | cmp - out
+}
+
+# A long sequence with every tenth step forgotten, and the others entered twice.
+write_procedure 200 "$(seq -f 's%g' 200)"
+seq -f 's%g' 200 | grep -v '5$' | sed p > actions
+expect_taps '180 of 200' 180
+
+# A double tap in each of many rounds, and a long run with five too many.
+write_procedure 3 'repeat 1 or more { s1 s2 s3 }'
+yes 's1 s1 s2 s3' | head -n 10000 | tr ' ' '\n' > actions
+expect_taps '3 of 3' 10000
+write_procedure 2 'repeat 300 { s1 } s2'
+{ yes s1 | head -n 305; echo s2; } > actions
+expect_taps '2 of 2' 5
+
+# Twelve repeats under way at once, which could be cleaned up in millions of ways.
+write_procedure 12 "interleave { $(seq -f 'repeat 5 { s%g }' 12) }"
+seq -f 's%g' 12 | sed 'p;p;p;p;p' > actions
+expect_taps '12 of 12' 12
