@@ -23,6 +23,16 @@ pub fn Versions.best(self) -> read Version { @best_first[0] }
 // Whether the latest action, which is at `at`, was left out.
 pub fn Version.has_tap_at(self, at: Size) -> Bool { @taps.last() == at }
 
+pub spec fn is_repeat(written: Procedure, names: [Text], at: Size) -> Bool {
+  0 < at < names.size
+    and names[at] == names[at - 1]
+    and written.action_named(names[at]) is some(:step(_))
+}
+
+pub spec fn are_repeats(written: Procedure, names: [Text], taps: [Size]) -> Bool {
+  every at in taps { is_repeat(written, names, at) }
+}
+
 // The step that the action at `at` entered again straight after itself, if it did.
 pub fn repeated_at(written: Procedure, names: [Text], at: Size) -> Step? {
   if at == 0 or names[at] != names[at - 1] { return none }
@@ -32,6 +42,12 @@ pub fn repeated_at(written: Procedure, names: [Text], at: Size) -> Step? {
 
 // Follows the latest of `names`.
 pub fn Versions.add(edit self, written: Procedure, names: [Text]) {
+  claim every version in @best_first {
+    every tap in version.taps {
+      is_repeat(written, names, tap) or any earlier in old @best_first { earlier.taps.has(tap) }
+    }
+  }
+
   at = names.size - 1
   repeated = if @looks_for_taps { repeated_at(written, names, at) } else { none }
   var next = List<Version>()
@@ -52,6 +68,8 @@ pub fn Versions.add(edit self, written: Procedure, names: [Text]) {
 
 // The version in which the repeat at `at` is work, if it could be. A run's double taps come last.
 fn Version.doing_again(self, written: Procedure, step: Step, at: Size) -> Version? {
+  claim if result is some(worked) { worked.taps == @taps }
+
   if @has_tap_at(at - 1) { return none }
 
   is_next = @attempt.open_work().any(work => work.next_steps().has(step))
@@ -67,6 +85,10 @@ fn Version.doing_again(self, written: Procedure, step: Step, at: Size) -> Versio
 
 // A version is dropped if a better one has the same work left, and no more mistakes.
 fn narrow(take versions: List<Version>) -> List<Version> {
+  claim every version in result {
+    any other in old versions { other.taps == version.taps }
+  }
+
   if versions.size == 1 { return versions }
 
   versions.sort_by(version => (version.is_lenient, version.attempt.lapses(), version.taps.size))
