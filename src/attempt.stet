@@ -542,6 +542,7 @@ fn merge(take readings: List<Reading>) -> List<Reading> {
 
   var cheapest = List<Reading>(), places = Map<u64, List<Size>>()
   for at, reading in take readings {
+    // A flawless reading is only ever displaced by another with the same work left.
     invariant keeps_flawless((old readings)[..at], cheapest)
 
     if reading.cost.is_ruled_out() { continue }

@@ -107,12 +107,7 @@ fn versions_of(written: Procedure, names: [Text]) -> Versions {
   claim every version in result.best_first { are_repeats(written, names, version.taps) }
 
   var followed = Versions.new(written.work)
-  for at in 0..names.size {
-    invariant every version in followed.best_first { are_repeats(written, names, version.taps) }
-
-    followed.add(written, names[..=at])
-  }
-
+  for at in 0..names.size { followed.add(written, names[..=at]) }
   followed
 }
 
