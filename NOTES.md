@@ -118,9 +118,9 @@
   `redo` holds a `during`.
 - With `--ignore-double-taps`, a repeat that's among the next moves is work if that gives fewer mistakes
   than taking every repeat for a double tap, and no lower a score, or if it changes neither the score
-  nor the verdict. Of the ways to do that, the one with the fewest mistakes counts, then the fewest critical failures,
-  and then the fewest double taps, as late as they can be. So `repeat 1 or more { tyre }` has none, and
-  a fifth tyre of four is the tap.
+  nor the verdict. Of the ways to do that, the one with the fewest mistakes counts, then the fewest
+  critical failures, and then the fewest double taps, as late as they can be. So
+  `repeat 1 or more { tyre }` has none, and a fifth tyre of four is the tap.
 - Any other repeat is work only if that leaves one forgotten step as the attempt's only mistake.
   `follow` calls it a double tap.
 - A thing may have any name, even a step's or a keyword. If a step is called `for`, it only begins a
