@@ -1,5 +1,112 @@
 # Reviews
 
+## 2027-01-09, second review, at 4261ba6
+Four more bugs were found, and the program is unchanged since the review below. The first three are wrong
+verdicts on a job that's begun and then mostly left undone. Actions go one to a line in a real log. Where
+only a procedure's work is given, its pass mark was 0%, so that only a critical step could fail it.
+
+### 1. A damaged tyre that's never reported passes, if a later tyre is reported
+
+    procedure "Tyres"
+    list wheel { front, middle, rear }
+    step check for wheel marks 3
+    step sound for wheel  step damaged for wheel
+    step photo  step measure  step report critical
+    do { for each wheel { check, one of { sound, in order { damaged, photo, measure, report } } } }
+
+    check.front damaged.front
+    check.middle damaged.middle photo measure report
+    check.rear sound.rear
+
+**Right answer:** FAIL on `report`. Two tyres were damaged, so two reports were due, and only one was made.
+SPEC.md says that missing a critical step always fails. NOTES.md says that one stray step from an
+alternative that wasn't otherwise taken commits the trainee to its critical steps.
+
+**What it did:** `extra damaged.front`, `missed sound.front`, 87%, PASS. The same trainee rightly fails if
+the middle wheel is done first, if the middle tyre is sound, or if they take the front one's photo too.
+
+It needs no list: `repeat 4 { look, one of { ok, in order { open, b, c, shut } } }`, with `shut` critical,
+passes `look open look open b c shut look ok look ok`. An `optional` job shows it too, if its first step is
+forgotten. With `refit` critical, `c1, optional { d1, r1, a, b, refit }, c2, optional { d2, r2, a, b, refit }`
+passes `c1 r1 c2 d2 r2 a b refit`, though it fails `c1 r1 c2`.
+
+### 2. A critical step that was done in its turn is called missed, and fails the attempt
+
+    procedure "Trailer"
+    step truck marks 20
+    step hitch critical  step lights  step chains  step tyres  step load
+    do { truck, optional { any order { hitch, lights, chains, tyres, load } } }
+
+    truck hitch lights
+
+**Right answer:** PASS. Only `chains`, `tyres` and `load` were left out, none is critical, and the score is
+over the pass mark. NOTES.md says "A critical step that may come on either side of the first step isn't a
+later one, if it's been done."
+
+**What it did:** `extra hitch … action 2 wasn't called for`, `extra lights`, `missed hitch … called for by
+action 3 (lights)`, 90%, and FAIL on `hitch`. `truck lights hitch` passes, though the order is free, and so
+does `truck hitch`. A last round of a `repeat 1 or more` shows it too.
+
+### 3. Skipping the checks in the middle of an optional job fails on the critical step that was done
+
+    procedure "Belt" pass 70%
+    step isolate marks 10  step remove_tag marks 10
+    step remove_guard  step belt  step pulley  step tension  step bearing
+    step refit_guard critical marks 3  step log_job
+    do {
+      isolate
+      optional { remove_guard, belt, pulley, tension, bearing, refit_guard, log_job }
+      remove_tag
+    }
+
+    isolate remove_guard refit_guard log_job remove_tag
+
+**Right answer:** PASS. The guard came off and went back on, in that order and before the later work, and the
+four missed checks aren't critical. With `in order` for `optional`, it says just that: 86%, PASS.
+
+**What it did:** `extra remove_guard`, `premature refit_guard: action 3, ahead of remove_guard, …`,
+`premature log_job: action 4, ahead of … refit_guard`, 80%, and FAIL on `refit_guard`. Both of those "ahead
+of"s name the action just before. A trainee who forgets `log_job` as well passes.
+
+Likewise in `repeat 1 or more { a, b, c, lock, d }`, with `lock` critical, `lock d` passes with three missed
+steps. Adding a perfect second round, as in `lock d a b c lock d`, fails on `lock`.
+
+### 4. After one swap, a second is said to be ahead of a step that had been done
+On the haul truck, do everything, but end the checks with
+`read_oil pull_dipstick sound_horn remove_tag start_engine`.
+
+**Right answer:** `sound_horn` is ahead of `remove_tag` alone, since the oil had been read two actions before.
+
+**What it did:** `premature sound_horn … action 15, ahead of read_oil, remove_tag`. The score and the verdict
+are right. In `a, b, c, d`, the log `b a d c` likewise says that `d` is ahead of `b`.
+
+### For the owner to decide
+Each of these was seen, follows from a rule in NOTES.md, and could hurt.
+
+- **A trainee can fail on a critical step that there's a way round.** In
+  `one of { in order { a, b, c, d }, tag_out }`, with `tag_out` critical, doing only `a` gives `extra a` and
+  fails on `tag_out`, from the alternative that wasn't taken. So does doing nothing. `a b` has no critical
+  failure.
+- **A further round can pass without its critical steps.** In
+  `repeat 1 or more { chock, loosen, jack, remove, refit }`, with `chock` and `jack` critical, a second wheel
+  that gets only `remove refit` is two extras, and no critical failure. With `repeat 2` it fails. So too,
+  in `repeat 1 or more { jack, b, c, d, e, lower }`, `jack b` and then a whole round needs only one `lower`.
+  The log can't tell these from repeated work, and README.md only says so of double taps and optional steps.
+
+### What was tried
+The review below mostly tried correct attempts and single slips, so this one tried several slips at once.
+
+- Tens of thousands of drawn procedures, with correct logs taken from `follow`'s next moves and then spoiled:
+  a critical omission with a second slip, runs of omissions, moved and swapped steps, easy work repeated, and an
+  ignored event with other slips. The shortest of the odd verdicts were read by hand.
+- Procedures of 25 to 90 steps with no optional work, with up to a third of the ordinary steps left out. None
+  got a critical failure, or more mistakes than omissions.
+- 23,000 procedures with lists, `unfinished`, shared steps and shared events, each with five garbled logs,
+  some with `--ignore-double-taps`. Nothing panicked, and where `follow --remaining` was run too, its report
+  was `mark`'s. One log of thousands of actions took over 15 s, with that option and shared steps.
+- 21 shapes for speed, with up to 30 parts: shared steps, nested repeats, wide redos and a `during` for each
+  wheel. Each took under a second.
+
 ## 2027-01-09, at 449f310
 Two bugs were found. Both show on examples/wheel-check.procedure. Actions are written here on one
 line, and go one to a line in a real log.
