@@ -865,3 +865,35 @@ test "a double tap that looked like the next round costs nothing" with scenarios
     expect followed.ends_with(stdout)
   })
 }
+
+const fan_belt = `
+  procedure "Belt"
+  pass 70%
+  step isolate marks 10
+  step remove_guard step belt step pulley step tension step bearing
+  step refit_guard critical marks 3
+  step log_job
+  step remove_tag marks 10
+  do {
+    isolate
+    optional { remove_guard, belt, pulley, tension, bearing, refit_guard, log_job }
+    remove_tag
+  }
+  `
+
+test "a guard that was refitted passes, though the checks before it were skipped" with scenarios {
+  with_tool(() => {
+    stdout = lines([
+      "Belt",
+      "",
+      "extra      remove_guard: action 2 wasn't called for",
+      "premature  refit_guard [critical]: action 3, ahead of belt, pulley, tension, bearing",
+      "premature  log_job: action 4, ahead of belt, pulley, tension, bearing",
+      "",
+      "Score: 20 of 25 (80%), pass mark 70%",
+      "PASS",
+    ])
+    expect run_on("mark", fan_belt, "isolate remove_guard refit_guard log_job remove_tag")
+      == CommandResult { stdout }
+  })
+}
