@@ -59,6 +59,10 @@
   even if the step before them was forgotten. But if a repeat among them has room for more rounds,
   it's shorter to call the steps after it premature. They jump just those rounds, which fails the
   attempt if those have a critical step.
+- Steps that are done one after another, in the procedure's own order, don't jump each other, and one
+  that's then ahead of nothing is an extra. Answering an event or doing another part of an `interleave`
+  may come between them, but a restart may not. A step that's due several times is jumped unless it was
+  done that often, and rule 9 still holds if its job is begun again afterward.
 - Of two swapped steps, the one done first is premature. But if only that one is critical, the
   other is called late, and the swap doesn't fail the attempt, unless the late one begins an optional
   job.
@@ -79,8 +83,9 @@
 - After a restart, a step of the block that hasn't had its turn again is premature if it's ahead of one
   of the block's critical steps. A late one stays late, and fails too. If it's ahead of nothing
   critical it's an extra, and so is repeated work from outside the block.
-- `follow`'s remark on a step that's out of turn only goes by the work that's left. So it may say
-  "not called for" where the report says premature, or the other way round.
+- `follow`'s remark on a step that's out of turn only goes by the work that's left, and the steps
+  just before it. So it may say "not called for" where the report says premature, or the other way
+  round.
 - Each different unknown action adds one lost mark. An attempt in which nothing was due scores 100%.
 - A block with only optional work left is under way until the trainee does a step after it, so an
   event then needs its response, and any redo or restart.

@@ -377,6 +377,18 @@ pub fn Attempt.latest_entry(self) -> Entry? {
   if leader.has_caught_up and entry is :taken(action, _) { :taken(action, []) } else { entry }
 }
 
+// The strays between the latest action and the last one that was taken, as they look for now.
+pub fn Attempt.earlier_strays(self) -> List<Step> {
+  :entry(_, before) = @leader().trail.value else return []
+  var strays = List<Step>(), trail = before
+  while trail.value is :entry(entry, earlier) and entry is not :taken(_, _) {
+    if entry is :stray(step, _) { strays.push(step) }
+    trail = earlier
+  }
+
+  strays.reversed()
+}
+
 // How well the actions so far fit, as in `Fit` and `Cost`.
 pub fn Attempt.lapses(self) -> Int { @leader().fit.lapses }
 pub fn Attempt.mistakes(self) -> Int { @leader().cost.mistakes }

@@ -236,6 +236,33 @@ fn overtaken_by(route: Route, stray: Stray) -> List<Step> {
   late.filter(site => site.is_critical).map(without_site)
 }
 
+// Those of the steps that a job calls for again, by being begun after the stray at `at` moved on
+// from it and before the stray's own turn. They were `done` in time, but are too late for that.
+pub fn called_for_again(
+  account: Account,
+  route: Route,
+  at: Size,
+  stray: Step,
+  done: [Step],
+) -> List<Step> {
+  critical = done.filter(step => step.is_critical)
+  var late = List<Step>()
+  for turn in route.turns_from(at) {
+    if critical.is_empty() or turn.step.id == stray.id { break }
+    if not (account.entries.get(turn.at) is some(:taken(:step(step), _))
+        and step.id == turn.step.id) {
+      continue
+    }
+
+    for (block, owed) in jobs_begun_by(route.layout, turn.step) {
+      if not follows(route.layout, stray, route.layout.blocks[block].span) { continue }
+      late.extend(critical.filter(step => owed.after(Set.of([step])) != owed))
+    }
+  }
+
+  late
+}
+
 // The first of the work's turns, for as long as they stay in the job.
 fn turns_in(layout: Layout, turns: [Turn], job: Span) -> List<Step> {
   var inside = List<Step>()

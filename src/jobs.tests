@@ -153,3 +153,9 @@ test "a response isn't an optional job" {
   expect passes(`during { x y } on alarm { optional { g J } } z`, "x alarm g J g y z")
   expect passes(`x during { y z } on alarm { g J }`, "x alarm g J g y z")
 }
+
+test "a job that's begun after later work is too late, even if its steps came before that too" {
+  work = `x optional { g h i J } y`
+  expect not passes(work, "x g J y g h i J y") and not passes(work, "g J y x g h i J y")
+  expect passes(work, "x g J y h i J y")
+}

@@ -5,6 +5,7 @@ import ./during { During, Plan, Response }
 import ./layout { Block, Span, without_site }
 import ./obligations
 import ./route { Route }
+import ./runs
 import ./term { Event, Step, Term }
 
 // The responses and redos that the stray at `at` came ahead of, as the trainee went on to do them.
@@ -21,7 +22,9 @@ pub fn answers_jumped(account: Account, route: Route, at: Size, step: Step) -> L
     jumped.extend(spent_on(route, at, term.in_order(due), span).map(without_site))
   }
 
-  others = jumped.keys().filter(other => other != step)
+  place = if account.entries[at] is :stray(_, left) { left } else { panic("it's a stray") }
+  in_front = jumped.keys().filter(other => other != step)
+  others = runs.front_of(step, place, in_front, runs.latest_strays(account.entries[..at])).jumped
   if others.any(other => other.is_critical) { others } else { [] }
 }
 

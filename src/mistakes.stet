@@ -6,6 +6,7 @@ import ./jumps { Undone }
 import ./need { Need }
 import ./obligations
 import ./route { Route }
+import ./runs { Front }
 import ./term { Event, Step, Term }
 
 pub type Fault =
@@ -85,18 +86,18 @@ fn strays_in(account: Account, route: Route, edit skips: Skips) -> List<Mistake>
         due_at = take_skip(edit skips, account.entries, at, step, place, is_behind)
 
         // A turn before a restart is no excuse for jumping a critical step after it.
-        guards = guards_jumped(account, step, at, place, undone.guards_of(route, at, step))
+        guards = guards_jumped(account, route, step, at, place, undone.guards_of(route, at, step))
         had_turn = is_behind or (passed.has(step) and guards.is_empty())
-        fault = stray_fault(account, step, at, place, due_at, had_turn)
+        mistake = stray_mistake(account, route, step, at, place, due_at, had_turn)
         answers = jumps.answers_jumped(account, route, at, step)
         mistakes.push(
-          if fault is :extra(_) and not answers.is_empty() {
-            Mistake { at, fault: :premature(step, answers) }
+          if mistake.fault is :extra(_) and not answers.is_empty() {
+            Mistake { ..mistake, fault: :premature(step, answers) }
           } else {
             Mistake {
-              at,
-              fault,
-              put_off: if fault is :late(_, _) { answers + guards } else { answers },
+              ..mistake,
+              put_off: answers
+                + if mistake.fault is :late(_, _) { guards } else { mistake.put_off },
             }
           }
         )
@@ -324,44 +325,43 @@ fn is_nearer_ahead(step: Step, place: Term, behind: [Entry], ahead: [Entry]) -> 
     and jumped + 1 < Set.of(steps_taken_in(behind)).size
 }
 
-fn stray_fault(
+fn stray_mistake(
   account: Account,
+  route: Route,
   step: Step,
   at: Size,
   place: Term,
   due_at: Size?,
   had_turn: Bool,
-) -> Fault {
-  claim result.step() == step
+) -> Mistake {
+  claim result.fault.step() == step
 
-  if due_at is some(due) and due <= at { return :late(step, due) }
-  if due_at is none and had_turn { return :extra(step) }
+  if due_at is some(due) and due <= at { return Mistake { at, fault: :late(step, due) } }
+  if due_at is none and had_turn { return Mistake { at, fault: :extra(step) } }
 
-  ahead_of = steps_jumped(account, step, at, place)
-  if ahead_of.is_empty() { :extra(step) } else { :premature(step, ahead_of) }
+  Front { jumped, done } = front_of(account, route, step, at, place)
+  Mistake {
+    at,
+    fault: if jumped.is_empty() { :extra(step) } else { :premature(step, jumped) },
+    put_off: jobs.called_for_again(account, route, at, step, done),
+  }
 }
 
-// What the stray at `at` was ahead of. Later actions show which optional work and alternatives
+// What stood in front of the stray at `at`. Later actions show which optional work and alternatives
 // those were, unless the work in front of it never came up.
-fn steps_jumped(account: Account, step: Step, at: Size, place: Term) -> List<Step> {
+fn front_of(account: Account, route: Route, step: Step, at: Size, place: Term) -> Front {
   fronts = place.work_before(step)
-  if fronts.is_empty() { return [] }
+  if fronts.is_empty() { return Front {} }
 
   wait = wait_for_turn(account, step, at)
-  ahead_of =
-    kindest(fronts.filter_map(front => wait.spent_on(front))) else steps_in_front(place, step)
-  strays = latest_strays(account.entries[..at])
-  if not strays.any(stray => stray.is_critical and ahead_of.has(stray)) { return ahead_of }
-
-  // A reading sets aside steps that were done in their turn if it's shorter to count a later time,
-  // as when a repeat in front of them has room for more rounds. They weren't jumped.
-  (_, in_turn) = Wait { steps: strays, has_turn: true }.follow(place)
-  ahead_of.filter(each => not in_turn.has(each))
+  steps = kindest(fronts.filter_map(front => wait.spent_on(front))) else steps_in_front(place, step)
+  runs.front_of(step, place, steps, runs.run_before(account, route, at, step))
 }
 
 // Those of the `guards` that the stray at `at` was ahead of.
 fn guards_jumped(
   account: Account,
+  route: Route,
   step: Step,
   at: Size,
   place: Term,
@@ -369,17 +369,7 @@ fn guards_jumped(
 ) -> List<Step> {
   if guards.is_empty() { return [] }
 
-  steps_jumped(account, step, at, place).filter(jumped => guards.has(jumped))
-}
-
-// The strays since an action was last taken.
-fn latest_strays(entries: [Entry]) -> List<Step> {
-  last_taken = entries.find_last_where(entry => entry is :taken(_, _)) else -1
-  entries[last_taken + 1..].filter_map(entry => if entry is :stray(step, _) {
-    some(step)
-  } else {
-    none
-  })
+  front_of(account, route, step, at, place).jumped.filter(jumped => guards.has(jumped))
 }
 
 // The steps that were done or skipped after a stray, until its own turn if that came.
@@ -397,15 +387,9 @@ fn wait_for_turn(account: Account, step: Step, stray_at: Size) -> Wait {
   Wait { steps, has_turn: false }
 }
 
-// The different steps that belong to the work, or none if they don't finish it.
-fn Wait.spent_on(self, work: Term) -> List<Step>? {
-  (is_finished, spent) = @follow(work)
-  if is_finished { spent } else { none }
-}
-
-// Whether the steps finish the work, and the different ones that belong to it. With no turn to end
+// The different steps that belong to the work, or none if they don't finish it. With no turn to end
 // the wait, it's over as soon as the work can be.
-fn Wait.follow(self, work: Term) -> (Bool, List<Step>) {
+fn Wait.spent_on(self, work: Term) -> List<Step>? {
   var rests: List<Term> = [work], spent = Set<Step>()
   for step in @steps {
     if not @has_turn and rests.any(rest => rest.can_end()) { break }
@@ -417,7 +401,7 @@ fn Wait.follow(self, work: Term) -> (Bool, List<Step>) {
     spent.add(step)
   }
 
-  (rests.any(rest => rest.can_end()), spent.keys())
+  if rests.any(rest => rest.can_end()) { spent.keys() } else { none }
 }
 
 // What has to come before the step, by the way that's kindest to the trainee.

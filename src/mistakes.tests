@@ -319,3 +319,19 @@ test "only allowed orders have no mistakes, and one omission makes just one" (re
     }
   }
 }
+
+test "steps that are done in the procedure's order don't jump each other" {
+  expect mistakes_of(`x optional { a b c d e } y`, "x a b y") == ["1: extra a", "2: extra b"]
+  expect mistakes_of(`repeat 1 or more { a b c K d }`, "K d a b c K d")
+    == ["0: K before a b c", "1: d before a b c"]
+  expect mistakes_of(`during { x y } on alarm { H i j K }`, "x alarm K x H i j K y")
+    == ["2: K before H i j", "3: x before H i j"]
+}
+
+test "a step that was done is still jumped, if it came too soon or is due more than once" {
+  expect mistakes_of("a b c K d", "K b d a b c K d")[2] == "2: d before a c K"
+  expect mistakes_of(`a b c repeat 2 { K } d`, "K d a b c K K d")[1] == "1: d before a b c K"
+
+  restarted = `during { x a b c K d } on alarm then restart`
+  expect mistakes_of(restarted, "x K alarm d x a b c K d")[1] == "3: d before x a b c K"
+}

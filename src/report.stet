@@ -6,6 +6,7 @@ import ./during { During }
 import ./marking { Result }
 import ./mistakes { Mistake, steps_in_front }
 import ./procedure { Procedure }
+import ./runs
 import ./term { Rounds, Step, Term }
 
 // A step that was far too early names only this many of the steps that it jumped.
@@ -21,7 +22,7 @@ pub fn progress(
 ) -> Text {
   var lines = List<Text>()
   if attempt.latest_entry() is some(entry) {
-    said: Text = if is_double_tap { "double tap" } else { remark(written, entry) }
+    said: Text = if is_double_tap { "double tap" } else { remark(written, entry, attempt) }
     lines.push("{actions.size}. {actions[actions.size - 1]}: {said}")
   }
 
@@ -36,15 +37,18 @@ pub fn progress(
   printable(lines)
 }
 
-fn remark(written: Procedure, entry: Entry) -> Text {
+fn remark(written: Procedure, entry: Entry, attempt: Attempt) -> Text {
   match entry {
     :taken(:event(_), _) => "interruption"
     :ignored(_) => "nothing to interrupt"
     :taken(_, []) => "ok"
     :taken(_, skipped) => "premature, ahead of {first_names(written, skipped)}"
-    :stray(step, place) => match steps_in_front(place, step) {
-      [] => "not called for"
-      ahead_of => "premature, ahead of {first_names(written, ahead_of)}"
+    :stray(step, place) => {
+      front = runs.front_of(step, place, steps_in_front(place, step), attempt.earlier_strays())
+      match front.jumped {
+        [] => "not called for"
+        ahead_of => "premature, ahead of {first_names(written, ahead_of)}"
+      }
     }
     :unknown(name) => vagueness(written, name) else "not in the procedure"
   }

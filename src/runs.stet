@@ -1,0 +1,92 @@
+// When most of a job is left out, it's shorter to set aside the steps that were done than to skip
+// the others. Those strays still stand in front of each other in the work that's left, but if they
+// were done in the procedure's own order, none of them has jumped an earlier one.
+import ./attempt { Account, Entry }
+import ./layout { Span }
+import ./mistakes
+import ./route { Route }
+import ./term { Step, Term }
+
+// The steps that stood in front of a stray: those that it jumped, and those that had been done.
+pub data Front { jumped: List<Step> = [], done: List<Step> = [] }
+
+// When a step first and last came in a run, and how often.
+data Times { first: Size, last: Size, count: Int }
+
+// Divides the `steps` in front of the stray at `place`, by the `run` of strays that led up to it.
+pub fn front_of(stray: Step, place: Term, steps: [Step], run: [Step]) -> Front {
+  if run.is_empty() or steps.is_empty() { return Front { jumped: steps } }
+
+  var times = Map<Size, Times>()
+  for at, step in run {
+    edit own = times.get_or_insert(step.id, Times { first: at, last: at, count: 0 })
+    own.last = at
+    own.count += 1
+  }
+
+  if not steps.any(step => times.has(step.id)) { return Front { jumped: steps } }
+
+  var in_order = Set<Size>(), due = Map<Size, Int>()
+  _ = add_in_order(place, times, -1, edit in_order)
+
+  // One round's step doesn't do for the other rounds that are due.
+  for step in mistakes.steps_in_front(place, stray) { due.increment(step.id) }
+  in_order.retain(id => times[id].count >= (due.get(id) else 0))
+
+  Front {
+    jumped: steps.filter(step => not in_order.has(step.id)),
+    done: steps.filter(step => in_order.has(step.id)),
+  }
+}
+
+// Adds the steps of the run that came after `since`, and after any that the work puts before them.
+// It returns the time that the work after this one has to come after.
+fn add_in_order(work: Term, times: Map<Size, Times>, since: Int, edit in_order: Set<Size>) -> Int {
+  var latest = since
+  match work {
+    :done => {}
+    :step(step) => if times.get(step.id) is some(own) {
+      if own.last > since { in_order.add(step.id) }
+      latest = max(since, own.first)
+    }
+    :in_order(parts) => for part in parts.value {
+      latest = add_in_order(part, times, latest, edit in_order)
+    }
+    :one_of(parts) | :any_order(parts) | :interleave(parts) => for part in parts.value {
+      latest = max(latest, add_in_order(part, times, since, edit in_order))
+    }
+    :repeat(body, _) => latest = add_in_order(body.value, times, since, edit in_order)
+    :during(block) => latest = add_in_order(block.uninterrupted(), times, since, edit in_order)
+  }
+
+  latest
+}
+
+// The strays since an action was last taken.
+pub fn latest_strays(entries: [Entry]) -> List<Step> {
+  last_taken = entries.find_last_where(entry => entry is :taken(_, _)) else -1
+  strays_in(entries[last_taken + 1..])
+}
+
+// The strays that led up to the one at `at`. Neither an event's answer nor work in another part of
+// an `interleave` ends the run, but a restart does, and a response's own steps don't outlast them.
+pub fn run_before(account: Account, route: Route, at: Size, stray: Step) -> List<Step> {
+  layout = route.layout
+  sites = layout.mentions_of(stray).map(site => Span.of(:step(site)))
+  last_turn = route.turns_before(at)
+    .last_where(turn => sites.any(site => layout.position(turn.step, site) is not :beside))
+
+  var first = at
+  while first > (last_turn?.at else 0) and route.restarted_at(first - 1) is none { first -= 1 }
+
+  entries = account.entries[first..at]
+  latest = latest_strays(entries)
+  all = strays_in(entries)
+  all[..all.size - latest.size].filter(
+    step => not layout.mentions_of(step).any(site => layout.is_answer(site))
+  ) + latest
+}
+
+fn strays_in(entries: [Entry]) -> List<Step> {
+  entries.filter_map(entry => if entry is :stray(step, _) { some(step) } else { none })
+}
