@@ -897,3 +897,33 @@ test "a guard that was refitted passes, though the checks before it were skipped
       == CommandResult { stdout }
   })
 }
+
+test "a repeat is work if it shows a missed critical step" with scenarios {
+  with_tool(() => {
+    source = `procedure "Jacks" pass 50% step jack step lower critical do { repeat 1 or more { jack, lower } }`
+    stdout = lines([
+      "Jacks",
+      "",
+      "missed     lower [critical]: due before action 2 (jack)",
+      "",
+      "Score: 1 of 2 (50%), pass mark 50%",
+      "FAIL: critical step missed or out of turn: lower",
+    ])
+    expect run_on(forgiving, source, "jack jack lower") == CommandResult { exit_code: 1, stdout }
+  })
+}
+
+test "a repeat is work if it leaves fewer steps missed" with scenarios {
+  with_tool(() => {
+    actions = "chock_wheels isolate {"check_tyre check_nuts ".repeat(2)}check_tyre check_tyre "
+      + "check_nuts pull_dipstick read_oil check_coolant {start_up} {cab_tests}"
+    expect run_on(forgiving, haul_truck, actions) == haul_truck_report(
+      [
+        `missed     check_nuts "Check its wheel nuts": due before action 8 (check_tyre)`,
+        `missed     check_hoses "Look for hydraulic leaks": due before action 13 (remove_tag)`,
+      ],
+      "19 of 23 (82%)",
+      none,
+    )
+  })
+}
