@@ -183,3 +183,53 @@ test "one forgotten step stays the only mistake, with double taps or without" (s
     expect mark(written, log).result.mistakes is [] | [Mistake { fault: :missed(_), .. }]
   }
 }
+
+// Rounds in which forgetting a step often leaves another straight after itself.
+fn draw_rounds(edit rng: random.Rng) -> (Text, List<Text>) {
+  var work = "", actions = List<Text>()
+  for bodies in [["a b", "a B", "A b", "A B", "a B c"], ["d e", "d E", "D e", "D E", "d d E"]] {
+    (body, count) = (bodies[rng.below(bodies.size)], rng.between(2, 3))
+    work.add("repeat {if rng.below(2) == 0 { "{count}" } else { "1 or more" }} \{ {body} } x ")
+    actions.append(names_in("{"{body} ".repeat(count)}x"))
+  }
+
+  (work, actions)
+}
+
+test "whoever fails for one forgotten critical step also fails with the option" (seed: u64) {
+  var rng = random.new(seed)
+  (work, correct) = draw_rounds(edit rng)
+  written = Procedure { ..procedure_of(work), pass_mark: 0 }
+  for at in 0..correct.size {
+    actions = correct[..at] + correct[at + 1..]
+    if marking.assess(Attempt.of(written, actions), 0).is_pass { continue }
+
+    expect not mark(written, actions).result.is_pass
+
+    // A double tap on a step that no round has makes no difference.
+    expect not mark(written, actions + ["x"]).result.is_pass
+  }
+}
+
+fn missed_critical(marked: Marked) -> Int {
+  marked.result.mistakes.count(mistake => mistake.fault is :missed(step) and step.is_critical)
+}
+
+test "no double tap hides a missed critical step or adds an omission" (seed: u64) {
+  var rng = random.new(seed)
+  (work, correct) = draw_rounds(edit rng)
+  var actions = correct
+  for _ in 0..rng.between(1, 3) { _ = actions.remove(rng.below(actions.size)) }
+  if rng.below(2) == 0 { actions = with_taps(edit rng, actions) }
+
+  written = procedure_of(work)
+  marked = mark(written, actions)
+  for tap in marked.taps {
+    counted = mark_without(written, actions, marked.taps.filter(other => other != tap))
+    if counted.result.mistakes.all(mistake => mistake.fault is :missed(_))
+        and (counted.result.mistakes.size < marked.result.mistakes.size
+          or missed_critical(counted) > missed_critical(marked)) {
+      panic("action {tap + 1} of `{actions.join(" ")}` is work in `{work}`")
+    }
+  }
+}
