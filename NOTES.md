@@ -5,10 +5,6 @@
   `repeat 4 { tyre }` could never be done, which breaks rules 1 and 5. Forgetting the step between two
   rounds would cost both steps, which breaks rule 3. So we count those repeats as work. The price is that
   rule 14 can't hold there: three tyres and a double tap look just like four tyres, and get full marks.
-- **Should a double tap be forgiven if it could hide a missed critical step?** In
-  `repeat 1 or more { jack, lower }`, the log `jack jack lower` is a perfect round with a double tap, or
-  two rounds with the first `lower` forgotten. We call it a double tap, so it passes even if `lower` is
-  critical. The report lists the tap, for the assessor to check.
 
 ## Rules that must always hold
 1. If I work in any order that the procedure allows, I get full marks and pass.
@@ -32,6 +28,7 @@
 13. `unfinished` never makes me redo a thing that I'd finished or hadn't begun.
 14. With `--ignore-double-taps`, a double tap never costs me a mark, and never earns me one, unless the
     log can't tell it from work that the procedure calls for.
+15. If forgetting one critical step fails me, it also does with `--ignore-double-taps`.
 
 ## Other rules
 - The attempt fails if a critical step isn't done in its turn, even if it's done at another time, or
@@ -126,8 +123,11 @@
   nor the verdict. Of the ways to do that, the one with the fewest mistakes counts, then the fewest
   critical failures, and then the fewest double taps, as late as they can be. So
   `repeat 1 or more { tyre }` has none, and a fifth tyre of four is the tap.
-- Any other repeat is work only if that leaves one forgotten step as the attempt's only mistake.
-  `follow` calls it a double tap.
+- A repeat is also work if, apart from the other double taps, counting it leaves missed steps as the only
+  mistakes, and either gives fewer mistakes or shows a missed critical step that would go unreported.
+  Each time that a step is missed counts, so `jack jack lower jack jack lower` misses `lower` twice.
+- Any other repeat is work only if that leaves one forgotten step as the attempt's only mistake, and
+  the log has a mistake either way. `follow` calls a repeat a double tap unless it's among the next moves.
 - A thing may have any name, even a step's or a keyword. If a step is called `for`, it only begins a
   block where `each` or `one` and a list's name follow it.
 - A procedure may have 10,000 steps, counting copies and the rounds that repeats require, and nest 100

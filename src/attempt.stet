@@ -393,8 +393,19 @@ pub fn Attempt.earlier_strays(self) -> List<Step> {
 pub fn Attempt.lapses(self) -> Int { @leader().fit.lapses }
 pub fn Attempt.mistakes(self) -> Int { @leader().cost.mistakes }
 
-// Whether the actions so far could be right, but for one forgotten step.
-pub fn Attempt.is_nearly_right(self) -> Bool { @readings.any(reading => reading.is_nearly_right()) }
+// The best reading that has no strays: how many ordinary steps it skips, and whether any other
+// reading is shorter.
+pub data Omissions { ordinary: Int, is_shortest: Bool }
+
+pub fn Attempt.omissions(self) -> Omissions? {
+  best = try @readings.min_by(reading => (reading.cost.strays > 0, reading.cost))
+  if best.cost.strays > 0 { return none }
+
+  Omissions {
+    ordinary: best.cost.mistakes - best.cost.skipped_critical,
+    is_shortest: @readings.all(reading => best.cost.mistakes <= reading.cost.mistakes),
+  }
+}
 
 // Going by lapses lets the advice catch up at once with a trainee who skipped a whole section.
 fn Attempt.leader(self) -> read Reading {

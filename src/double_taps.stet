@@ -47,10 +47,17 @@ pub fn mark(written: Procedure, names: [Text]) -> Marked {
   repeats = repeats_in(written, names)
   if repeats.is_empty() or as_entered.result.mistakes.is_empty() { return as_entered }
 
+  // Whoever forgets one critical step fails, however many repeats that leaves.
+  if as_entered.is_nearly_right() and not as_entered.missed_critical().is_empty() {
+    return as_entered
+  }
+
   plain = mark_without(written, names, repeats)
-  var best = plain
+  var best = copy plain, lacking = List<Marked>()
   if as_entered.is_nearly_right() { best.improve(as_entered) }
-  for version in versions_of(written, names).best_first {
+
+  // A version that lacks more steps can't win, as each mistake stands for two omissions at most.
+  for version in versions_of(written, names, 2 * plain.result.mistakes.size).best_first {
     is_beaten = best.result.mistakes.is_empty() and best.taps.size < version.taps.size
     if is_beaten or version.taps == repeats { continue }
 
@@ -58,9 +65,54 @@ pub fn mark(written: Procedure, names: [Text]) -> Marked {
     if marked.is_nearly_right() or (not version.is_lenient and marked.may_replace(plain)) {
       best.improve(marked)
     }
+
+    if marked.only_lacks_steps() { lacking.push(marked) }
   }
 
-  best
+  if as_entered.only_lacks_steps() { lacking.push(as_entered) }
+  with_hidden_work(best, lacking)
+}
+
+// A repeat is also work if that leaves missed steps as the only mistakes, as in the `lacking`
+// versions, and either gives fewer of them or shows a missed critical step.
+fn with_hidden_work(best: Marked, lacking: [Marked]) -> Marked {
+  claim result == best or lacking.has(result)
+
+  shortest = lacking
+      .filter(each => each.result.mistakes.size < best.result.mistakes.size)
+      .min_by(each => each.rank())
+    else best
+  lacking
+      .filter(each => each.shows_more_than(shortest))
+      .min_by(each => (each.ordinary_mistakes(), each.taps.size))
+    else shortest
+}
+
+// Whether it shows a missed critical step by counting more repeats as work. Unless it differs by
+// just one repeat, it has to fit as well otherwise, or a repeat that shows nothing could come along
+// too.
+fn Marked.shows_more_than(self, other: Marked) -> Bool {
+  var unreported = Map<Step, Int>()
+  for step in @missed_critical() { unreported.increment(step) }
+  for step in other.missed_critical() { unreported.get_or_insert(step, 0) -= 1 }
+
+  counts_one_more = @taps.size + 1 == other.taps.size and Set.of(other.taps).has_all(Set.of(@taps))
+  fits = @taps.size < other.taps.size and @ordinary_mistakes() <= other.ordinary_mistakes()
+  (counts_one_more or fits) and unreported.any((_, times) => times > 0)
+}
+
+fn Marked.ordinary_mistakes(self) -> Int { @result.mistakes.size - @missed_critical().size }
+
+fn Marked.only_lacks_steps(self) -> Bool {
+  @result.mistakes.all(mistake => mistake.fault is :missed(_))
+}
+
+// A step is listed each time that it was missed.
+fn Marked.missed_critical(self) -> List<Step> {
+  @result.mistakes.filter_map(mistake => match mistake.fault {
+    :missed(step) | :neglected(step) if step.is_critical => some(step)
+    else => none
+  })
 }
 
 fn Marked.improve(edit self, other: Marked) {
@@ -103,10 +155,10 @@ fn repeats_in(written: Procedure, names: [Text]) -> List<Size> {
   repeats
 }
 
-fn versions_of(written: Procedure, names: [Text]) -> Versions {
+fn versions_of(written: Procedure, names: [Text], most_lacking: Int) -> Versions {
   claim every version in result.best_first { are_repeats(written, names, version.taps) }
 
-  var followed = Versions.new(written.work)
+  var followed = Versions.new(written.work, most_lacking: most_lacking)
   for at in 0..names.size { followed.add(written, names[..=at]) }
   followed
 }

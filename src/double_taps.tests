@@ -34,10 +34,30 @@ test "a forgotten step is the only mistake, even if it leaves a step straight af
   expect reading_of(`repeat 2 { A b }`, "A A b") == "A A b !b"
 }
 
-test "a double tap in a perfect attempt isn't taken for a forgotten step" {
+test "a double tap in a perfect attempt is only taken for a forgotten step that's critical" {
   expect reading_of(`repeat 2 { a B }`, "a a B a B") == "a (a) B a B"
-  expect reading_of(`repeat 1 or more { a B }`, "a a B") == "a (a) B"
-  expect reading_of(`a optional { a B } c`, "a a c") == "a (a) c"
+  expect reading_of(`repeat 1 or more { a b }`, "a a b") == "a (a) b"
+  expect reading_of(`repeat 1 or more { a B }`, "a a B") == "a a B !B"
+  expect reading_of(`a optional { a b } c`, "a a c") == "a (a) c"
+  expect reading_of(`a optional { a B } c`, "a a c") == "a a c !B"
+}
+
+test "each repeat is judged apart from the other double taps" {
+  work = `x repeat 1 or more { a B } repeat 1 or more { c d }`
+  expect reading_of(work, "x x a a B a a B c c d") == "x (x) a a B a a B c (c) d !B !B"
+  expect reading_of(`x repeat 3 { A b } y`, "x x A A A b y y") == "x (x) A A A b y (y) !b !b"
+}
+
+test "two double taps aren't work if only both together would show a missed critical step" {
+  first = `in order { any order { C a } during { a d } on siren }`
+  second = `during { a any order { a C } } on siren { h I } then redo { a }`
+  work = "during \{ interleave \{ any order \{ {first} {second} } a } } on alarm \{ b h }"
+  expect reading_of(work, "a a C a a C a d alarm alarm b b siren h h")
+    == "a a C a a C a d alarm alarm b (b) siren h (h)"
+}
+
+test "beside another kind of mistake, a repeat that isn't among the next moves is a double tap" {
+  expect reading_of(`x repeat 1 or more { a B }`, "x a a B x") == "x a (a) B x !x"
 }
 
 test "a run's double taps are those that the procedure has no room for" {
@@ -50,7 +70,8 @@ test "later actions show which repeats were work" {
   work = `repeat 3 { any order { a B } }`
   expect reading_of(work, "a B B a B a B") == "a B (B) a B a B"
   expect reading_of(work, "a B B a a a B") == "a B B a a (a) B"
-  expect reading_of(`repeat 2 { a } b optional { b C } d`, "a a b b d") == "a a b (b) d"
+  expect reading_of(`repeat 2 { a } b optional { b c } d`, "a a b b d") == "a a b (b) d"
+  expect reading_of(`repeat 2 { a } b optional { b C } d`, "a a b b d") == "a a b b d !C"
 }
 
 test "a repeat that's called for is still work after other mistakes, or before them" {
@@ -58,9 +79,10 @@ test "a repeat that's called for is still work after other mistakes, or before t
   expect reading_of(`b c repeat 2 { any order { d E } } f`, "d E E d E f") == "d E (E) d E f !b !c"
 }
 
-test "a double tap earns nothing by standing in for a later turn" {
+test "a repeat only stands for a later turn if that leaves nothing wrong but missed steps" {
   expect reading_of(`a b A c`, "a a c") == "a (a) c !b !A"
-  expect reading_of(`A b A c d`, "A A d") == "A (A) d !b !A !c"
+  expect reading_of(`A b A c d`, "A A d") == "A A d !b !c"
+  expect reading_of(`x A b A c d`, "A A d x") == "A (A) d x !b !A !c !x"
 }
 
 test "calling real repeats double taps doesn't hide a jumped critical step" {
@@ -112,6 +134,23 @@ fn draw_either(edit rng: random.Rng) -> event_model.Job {
   if each(false, true) { event_model.draw_wheels(edit rng) } else { event_model.draw_job(edit rng) }
 }
 
+// Whether the model allows the log with its double taps left out and its missed steps put in, and
+// one of those is critical. The log then can't tell a double tap from a forgotten critical step.
+fn looks_like_work(job: event_model.Job, names: [Text], marked: Marked) -> Bool {
+  written = procedure_of(event_model.source_of(job))
+  var mended = List<Text>()
+  for at in 0..=names.size {
+    for mistake in marked.result.mistakes.filter(each => each.at == at) {
+      :missed(step) = mistake.fault else return false
+      mended.push(written.name_of(step))
+    }
+
+    if at < names.size and not marked.taps.has(at) { mended.push(names[at]) }
+  }
+
+  not marked.result.critical_failures.is_empty() and event_model.allows(job, mended)
+}
+
 test "a correct attempt keeps its full marks, wherever the events and the taps come" (seed: u64) {
   var rng = random.new(seed)
   job = draw_either(edit rng)
@@ -119,7 +158,11 @@ test "a correct attempt keeps its full marks, wherever the events and the taps c
   correct = event_model.draw_attempt(edit rng, job)
   result = marking.assess(Attempt.of(written, correct), written.pass_mark)
   expect mark(written, correct) == Marked { result }
-  expect mark(written, with_taps(edit rng, correct)).result == result
+
+  tapped = with_taps(edit rng, correct)
+  marked = mark(written, tapped)
+  expect marked.result == result
+    or (looks_like_work(job, tapped, marked) and marked.ordinary_mistakes() == 0)
 }
 
 // What `follow` prints after each action.
@@ -179,9 +222,12 @@ test "one forgotten step stays the only mistake, with double taps or without" (s
   result = marking.assess(Attempt.of(written, actions), written.pass_mark)
   if result.mistakes is not [Mistake { fault: :missed(_), .. }] { return }
 
-  for log in [actions, with_taps(edit rng, actions)] {
-    expect mark(written, log).result.mistakes is [] | [Mistake { fault: :missed(_), .. }]
-  }
+  expect mark(written, actions).result.mistakes is [] | [Mistake { fault: :missed(_), .. }]
+
+  tapped = with_taps(edit rng, actions)
+  marked = mark(written, tapped)
+  expect marked.result.mistakes is [] | [Mistake { fault: :missed(_), .. }]
+    or looks_like_work(job, tapped, marked)
 }
 
 // Rounds in which forgetting a step often leaves another straight after itself.

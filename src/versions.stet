@@ -6,16 +6,33 @@ import ./term { Step, Term }
 
 // Versions multiply if several repeats are under way at once, so only this many are kept.
 const kept_versions = 30
+const kept_fullest = 5
 
 // The log so far, without the actions at `taps`. A lenient version counts a repeat that wasn't
-// among the next moves, so it only lasts while one forgotten step explains it.
+// among the next moves, or that fits worse than a double tap. So it only lasts while forgotten
+// steps alone explain it.
 pub data Version { attempt: Attempt, taps: List<Size> = [], is_lenient: Bool = false }
 
-// Unless it looks for double taps, its only version is the log as it was entered.
-pub type Versions { pub readonly best_first: List<Version>, looks_for_taps: Bool }
+// Unless it looks for double taps, its only version is the log as it was entered. A lenient version
+// may lack `most_lacking` ordinary steps. Advice never comes from one, so it can do without them.
+pub type Versions {
+  pub readonly best_first: List<Version>,
+  looks_for_taps: Bool,
+  most_lacking: Int?,
+}
 
-pub fn Versions.new(work: Term, looks_for_taps: Bool = true) -> Versions {
-  Versions { best_first: [Version { attempt: Attempt.new(work) }], looks_for_taps }
+pub fn Versions.new(
+  work: Term,
+  looks_for_taps: Bool = true,
+  most_lacking: Int? = none,
+) -> Versions {
+  Versions { best_first: [Version { attempt: Attempt.new(work) }], looks_for_taps, most_lacking }
+}
+
+fn may_be_lenient(attempt: Attempt, most_lacking: Int?) -> Bool {
+  most_lacking is some(most)
+    and attempt.omissions() is some(omissions)
+    and omissions.ordinary <= most
 }
 
 pub fn Versions.best(self) -> read Version { @best_first[0] }
@@ -54,36 +71,45 @@ pub fn Versions.add(edit self, written: Procedure, names: [Text]) {
   for earlier in take replace(edit @best_first, []) {
     var version = earlier
     if repeated is some(step) {
-      if version.doing_again(written, step, at) is some(worked) { next.push(worked) }
+      if version.doing_again(written, step, at, @most_lacking) is some(worked) { next.push(worked) }
       version.taps.push(at)
     } else {
       version.attempt.do_named(written, names[at])
     }
 
-    if not version.is_lenient or version.attempt.is_nearly_right() { next.push(version) }
+    if not version.is_lenient or may_be_lenient(version.attempt, @most_lacking) {
+      next.push(version)
+    }
   }
 
   @best_first = narrow(next)
 }
 
 // The version in which the repeat at `at` is work, if it could be. A run's double taps come last.
-fn Version.doing_again(self, written: Procedure, step: Step, at: Size) -> Version? {
+fn Version.doing_again(
+  self,
+  written: Procedure,
+  step: Step,
+  at: Size,
+  most_lacking: Int?,
+) -> Version? {
   claim if result is some(worked) { worked.taps == @taps }
 
   if @has_tap_at(at - 1) { return none }
 
   is_next = @attempt.open_work().any(work => work.next_steps().has(step))
-  if not is_next and not @attempt.is_nearly_right() { return none }
+  if not is_next and not may_be_lenient(@attempt, most_lacking) { return none }
 
   var attempt = @attempt
   attempt.do_named(written, written.name_of(step))
   is_lenient = @is_lenient or not is_next
-  if is_lenient and not attempt.is_nearly_right() { return none }
+  if is_lenient and not may_be_lenient(attempt, most_lacking) { return none }
 
   Version { attempt, taps: @taps, is_lenient }
 }
 
-// A version is dropped if a better one has the same work left, and no more mistakes.
+// A version is dropped if a better one has the same work left, and no more mistakes. But one that
+// shows a missed critical step has more, so the fullest at each point is kept too.
 fn narrow(take versions: List<Version>) -> List<Version> {
   claim every version in result {
     any other in old versions { other.taps == version.taps }
@@ -92,18 +118,35 @@ fn narrow(take versions: List<Version>) -> List<Version> {
   if versions.size == 1 { return versions }
 
   versions.sort_by(version => (version.is_lenient, version.attempt.lapses(), version.taps.size))
+  points =
+    versions.map(version => version.attempt.open_work().sorted_by(work => work.fingerprint()))
+  fullest = fullest_at(points, versions)
 
-  var kept = List<Version>(), fewest = Map<(Bool, List<Term>), Int>()
-  for version in take versions {
-    if kept.size == kept_versions { break }
-
-    point = (version.is_lenient, version.attempt.open_work().sorted_by(work => work.fingerprint()))
+  var kept = List<Version>(), shown = List<Version>(), fewest = Map<(Bool, List<Term>), Int>()
+  for at, version in take versions {
+    point = (version.is_lenient, points[at])
     mistakes = version.attempt.mistakes()
-    if fewest.get(point) is some(rival) and rival <= mistakes { continue }
-
-    fewest[point] = mistakes
-    kept.push(version)
+    if kept.size < kept_versions and not (fewest.get(point) is some(rival) and rival <= mistakes) {
+      fewest[point] = mistakes
+      kept.push(version)
+    } else if fullest.has(at) {
+      shown.push(Version { ..version, is_lenient: true })
+    }
   }
 
-  kept
+  kept + shown
+}
+
+// For the best few points, the position of the version that lacks the fewest ordinary steps there,
+// and then counts the most repeats. One that looks likelier to end with strays displaces no other.
+fn fullest_at(points: [List<Term>], versions: [Version]) -> List<Size> {
+  var ranks = List<(Int, Size, Size, Bool)>(), seen = Set<(Bool, List<Term>)>()
+  for at, version in versions {
+    omissions = version.attempt.omissions() else continue
+    ranks.push((omissions.ordinary, version.taps.size, at, omissions.is_shortest))
+  }
+
+  ranks.sort()
+  ranks.retain(((_, _, at, is_shortest)) => seen.add((is_shortest, points[at])))
+  ranks.first_items(kept_fullest).map(((_, _, at, _)) => at)
 }

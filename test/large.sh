@@ -135,3 +135,10 @@ expect_taps '2 of 2' 5
 write_procedure 12 "interleave { $(seq -f 'repeat 5 { s%g }' 12) }"
 seq -f 's%g' 12 | sed 'p;p;p;p;p' > actions
 expect_taps '12 of 12' 12
+
+# A critical step forgotten in every other round, which leaves as many repeats, and a real tap.
+echo 'procedure "Large" step s1 step s2 critical do { repeat 1 or more { s1 s2 } }' > procedure
+yes 's1 s1 s2' | head -n 5000 | tr ' ' '\n' > actions
+echo s2 >> actions
+"$PROGRAM" mark procedure actions --ignore-double-taps > out || [ $? = 1 ]
+[ "$(grep -c '^missed *s2' out)" = 5000 ] || { echo "forgotten steps were taken for taps"; exit 1; }
