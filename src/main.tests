@@ -927,3 +927,28 @@ test "a repeat is work if it leaves fewer steps missed" with scenarios {
     )
   })
 }
+
+test "going back to a wheel after the siren owes its redo, whatever came between" with scenarios {
+  with_tool(() => {
+    start = "isolate jack.front check.front {rear_wheel} siren shelter isolate"
+    end = "lower.front jack.middle check.middle lower.middle remove_tag"
+    expect run_on("mark", wheel_check(""), "{start} {end}") == wheel_report(
+      [
+        `missed     jack.front "Jack it up" [critical]: due before action 10 (lower.front)`,
+        "missed     check.front: due before action 10 (lower.front)",
+        "late       lower.front: action 10, due before action 4 (jack.rear)",
+      ],
+      "11 of 15 (73%)",
+      "jack.front",
+    )
+
+    redone = "{start} jack.front check.front {end}"
+    marked = wheel_report(
+      ["late       lower.front: action 12, due before action 4 (jack.rear)"],
+      "14 of 15 (93%)",
+      none,
+    )
+    expect run_on("mark", wheel_check(""), redone) == marked
+    expect run_on("follow", wheel_check(""), redone).stdout.ends_with(marked.stdout)
+  })
+}
