@@ -192,3 +192,47 @@ test "whoever forgets any things' last steps and moves on has missed only those"
     panic("`{kept}` in `{work}` has {found}")
   }
 }
+
+test "whoever goes back to a thing after an event passes only with its redo" (seed: u64) {
+  var rng = random.new(seed)
+  order = orders[rng.below(2)]
+  var wheels: List<Int> = [1, 2, 3]
+  if order == "" { rng.shuffle(edit wheels) }
+
+  // One wheel is left part of the way through, and the trainee does some more of the work.
+  steps: List<Text> = ["JACK", "check", "wipe", "lower"]
+  (left, cut) = (rng.below(3), rng.between(1, 3))
+  (begun, rest) =
+    (on_wheel(steps[..cut].join(" "), wheels[left]), on_wheel(steps[cut..].join(" "), wheels[left]))
+  whole = wheels.map(wheel => on_wheel(steps.join(" "), wheel))
+  last = each("", "z")
+  later = whole[left + 1..] + (if last == "" { List<Text>() } else { ["z"] })
+  between = rng.below(later.size + 1)
+  back = rng.between(between, later.size)
+  before = "a {whole[..left].join(" ")} {begun} {later[..between].join(" ")}"
+  after = "{later[between..back].join(" ")} {rest} {later[back..].join(" ")}"
+
+  block = "during \{ a for each wheel {order} \{ {steps.join(" ")} } {last} } on alarm \{ H }"
+  round = "x {block} then redo \{ a for each unfinished wheel \{ JACK check wipe } } y"
+  perfect = "x a {whole.join(" ")} {last} y"
+  for (work, start, end) in [
+    (round, "", ""),
+    ("repeat 3 \{ {round} }", copy perfect, copy perfect),
+  ] {
+    for times in 1..=2 {
+      (skipping, redoing) = ("alarm H a ".repeat(times), "alarm H a {begun} ".repeat(times))
+      for (answer, is_pass) in [(skipping, false), (redoing, true)] {
+        actions = "{start} x {before} {answer} {after} y {end}"
+        if result_of(work, actions).is_pass != is_pass {
+          panic("`{actions}` in `{work}` has {mistakes_of(work, actions)}")
+        }
+      }
+    }
+
+    // Whoever never goes back owes no redo for a forgotten last step.
+    if cut == 3 and between > 0 and between < later.size {
+      actions = "{start} x {before} alarm H a {later[between..].join(" ")} y {end}"
+      expect mistakes_of(work, actions).size == 1 and result_of(work, actions).is_pass
+    }
+  }
+}
