@@ -5,6 +5,10 @@
   `repeat 4 { tyre }` could never be done, which breaks rules 1 and 5. Forgetting the step between two
   rounds would cost both steps, which breaks rule 3. So we count those repeats as work. The price is that
   rule 14 can't hold there: three tyres and a double tap look just like four tyres, and get full marks.
+- **Does a wheel that was left keep its block under way after the block's last step?** The rule on redos
+  says "whatever they did in between", but an event after a block interrupts nothing. We keep the block
+  under way until the trainee does a step after it. So leaving a wheel up, removing the tag, sheltering
+  and lowering the wheel owes the redo. If they'd sounded the horn before the siren, it owes none.
 
 ## Rules that must always hold
 1. If I work in any order that the procedure allows, I get full marks and pass.
@@ -29,6 +33,7 @@
 14. With `--ignore-double-taps`, a double tap never costs me a mark, and never earns me one, unless the
     log can't tell it from work that the procedure calls for.
 15. If forgetting one critical step fails me, it also does with `--ignore-double-taps`.
+16. If I carry on with an unfinished thing after an event, I pass only if I make its critical redo.
 
 ## Other rules
 - The attempt fails if a critical step isn't done in its turn, even if it's done at another time, or
@@ -111,6 +116,9 @@
 - But a trainee who forgets the last step of any things, and does none of the block's steps for them
   after the event, owes no redo for them. `follow` advises as if they did. If that step would have
   ended the block, they may do the rest of the redo or not, but only if it's their one mistake.
+- A thing that was begun and left before an event is unfinished if the trainee does any of the block's
+  steps for it afterward, other than in a later round. It's redone only as far as they had got with it.
+  A thing whose last step was done isn't left, even if an earlier one was forgotten.
 - A restart doesn't excuse an unfinished response, even an inner block's.
 - An event that interrupts nothing may be answered once for each time that it came, the latest first.
   Beginning its response anew excuses the rest of an earlier one, unless that needs a critical step

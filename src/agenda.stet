@@ -132,6 +132,8 @@ pub fn Agenda.declining(self, event: Event) -> Agenda {
   )
 }
 
+pub fn Agenda.with_work(self, take work: Term) -> Agenda { Agenda { ..self, work } }
+
 pub fn Agenda.is_interrupted_by(self, event: Event) -> Bool {
   not @work.after(:event(event)).is_empty()
 }

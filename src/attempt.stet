@@ -8,7 +8,8 @@ import ./need { Need }
 import ./orders { Lens, Order, includes }
 import ./procedure { Procedure }
 import ./proofs/rewriting { is_sound }
-import ./term { Action, Event, Step, Term }
+import ./resumed { Host, Resumed, ToCome }
+import ./term { Action, Event, Step, Term, Thing }
 import ./unfinished { Findings }
 
 // Readings with several mistakes multiply quickly, so only this many of the best are kept.
@@ -44,7 +45,12 @@ pub spec fn steps_skipped_in(entries: [Entry]) -> [Step] {
 }
 
 // The reading that fits a finished attempt best, with an entry for each action.
-pub data Account { work: Term, entries: List<Entry>, unfinished: List<Step> }
+pub data Account {
+  work: Term,
+  entries: List<Entry>,
+  unfinished: List<Step>,
+  resumed: Map<Size, Resumed> = Map(),  // By the position of the event that they came after.
+}
 
 // The steps that were passed over just before the action at `at`, or after the last action.
 pub fn Account.skipped_before(self, at: Size) -> [Step] {
@@ -121,6 +127,8 @@ pub type Attempt {
   pub readonly actions: ProofOnly<List<Action?>> = proof_only([]),
   openers: Set<Step>,
   readings: List<Reading>,
+  count: Size = 0,
+  resumed: Map<Size, Resumed> = Map(),
 }
   claim all_account_for(@readings, @work, @actions)
   claim keep_all_open(@readings, @work, @actions)
@@ -145,26 +153,28 @@ pub fn Attempt.of(written: Procedure, names: [Text]) -> Attempt {
   claim result.work == written.work
   claim result.actions == names.map(name => written.action_named(name))
 
-  var last_done = Map<Step, Size>()
-  for at, name in names {
-    if written.action_named(name) is some(:step(step)) { last_done[step] = at }
+  // Going backward gives each step's first time, and the next time after each of its actions.
+  var first = ToCome(), next = List<Size?>.filled(names.size, none)
+  for at, name in reverse names {
+    some(:step(step)) = written.action_named(name) else continue
+    next[at] = first.get(step)
+    first[step] = at
   }
 
-  var attempt = Attempt.new(written.work), to_come = some(Set.of(last_done.keys()))
+  var attempt = Attempt.new(written.work)
+  var to_come = if written.work.redoes_unfinished() { some(first) } else { none }
   for at, name in names {
     attempt.do_named(written, name, to_come)
-    if written.action_named(name) is some(:step(step))
-        and last_done[step] == at
-        and edit to_come is some(steps) {
-      _ = steps.swap_remove(step)
+    if written.action_named(name) is some(:step(step)) and edit to_come is some(times) {
+      if next[at] is some(later) { times[step] = later } else { _ = times.swap_remove(step) }
     }
   }
 
   attempt
 }
 
-// `to_come` has the steps that the trainee goes on to do, if that's known.
-pub fn Attempt.do_named(edit self, written: Procedure, name: Str, to_come: Set<Step>? = none) {
+// `to_come` is none if the later actions aren't known.
+pub fn Attempt.do_named(edit self, written: Procedure, name: Str, to_come: ToCome? = none) {
   claim @work == old @work and @actions == old @actions + [written.action_named(name)]
 
   action = written.action_named(name)
@@ -176,11 +186,19 @@ pub fn Attempt.do_named(edit self, written: Procedure, name: Str, to_come: Set<S
       proof open_after_step(@readings, @work, @actions, step, all_next, kept)
       kept
     }
-    some(:event(event)) => narrow(merge(@after_event(event, to_come)))
+    some(:event(event)) => match @resumed_after(event, to_come) {
+      none => narrow(merge(@after_event(event, [], to_come)))
+      some(found) => {
+        next = @after_event_resuming(event, found, to_come)
+        @resumed[@count] = found
+        narrow(merge(next))
+      }
+    }
     none => @after_unknown(name)
   }
 
   @actions = proof_only(@actions + [action])
+  @count += 1
 }
 
 fn Attempt.after_step(self, step: Step) -> List<Reading> {
@@ -241,7 +259,69 @@ fn Reading.after_step(self, step: Step, openers: Set<Step>) -> List<Reading> {
 // each way that it interrupts one of them, and `fit` is the best fit of those that it interrupts.
 data Outlook { event: Event, response: Term, demands: List<Need>, fit: Fit?, things: Findings }
 
-fn Attempt.after_event(self, event: Event, to_come: Set<Step>?) -> List<Reading> {
+// The things that a leading reading has the trainee leave, and that they go back to after the
+// event.
+fn Attempt.resumed_after(self, event: Event, to_come: ToCome?) -> Resumed? {
+  later = try to_come
+  fewest = @leader().fit.lapses
+  var found = Resumed {}, costs = List<Cost>()
+  for reading in @readings {
+    if reading.leads(fewest) { costs.push(reading.cost) }
+  }
+
+  for reading in @readings {
+    // A skip into the next round is one lapse too, but leaves things that the trainee never left.
+    Cost { mistakes, strays, .. } = reading.cost
+    if not reading.leads(fewest) or mistakes == 0 { continue }
+    if costs.any(cost => cost.strays <= strays and cost.mistakes < mistakes) { continue }
+
+    rest = reading.rest.work
+    host = Host.of(@work, rest, event, reading.latest_step() else continue) else continue
+    if mistakes > strays {
+      for thing in host.gone_back_to(rest, event, later) {
+        found.add_if_left(host, reading.entries(), thing)
+      }
+    }
+
+    if strays > 0 {
+      for thing, done in reading.set_aside() {
+        if host.is_gone_on_with(event, thing, done, later) { found.things.push_unique(thing) }
+      }
+    }
+  }
+
+  if found.things.is_empty() { none } else { found }
+}
+
+// Every reading owes those things' redo, unless one forgotten step explains the attempt without it.
+fn Attempt.after_event_resuming(
+  self,
+  event: Event,
+  found: Resumed,
+  to_come: ToCome?,
+) -> List<Reading> {
+  claim all_account_for(result, @work, @actions + [some(Action.event(event))])
+
+  var told = List<Reading>()
+  for reading in @readings {
+    work = found.applied_to(@work, reading.rest.work, event)
+    told.push(Reading { ..reading, rest: reading.rest.with_work(work) })
+  }
+
+  var next = Attempt { ..self, readings: told }.after_event(event, found.things, to_come)
+  for reading in @after_event(event, [], to_come) {
+    next.push(Reading { ..reading, cost: Cost { ..reading.cost, is_lenient: true } })
+  }
+
+  next
+}
+
+fn Attempt.after_event(
+  self,
+  event: Event,
+  gone_back_to: [Thing],
+  to_come: ToCome?,
+) -> List<Reading> {
   spec action = some(Action.event(event))
   claim all_account_for(result, @work, @actions + [action])
 
@@ -256,7 +336,7 @@ fn Attempt.after_event(self, event: Event, to_come: Set<Step>?) -> List<Reading>
     demands.append(own)
   }
 
-  things = Findings.new(leaders, event, to_come)
+  things = Findings.new(leaders, event, gone_back_to, to_come)
   outlook = Outlook {
     event,
     response: @work.any_response_to(event),
@@ -439,7 +519,7 @@ pub fn Attempt.account(self) -> Account {
   proof last_reading(@work, @actions, best, unfinished)
   proof if @is_allowed_order() { use_open(@readings, @work, @actions, []) }
 
-  Account { work: @work, entries: best.entries(), unfinished }
+  Account { work: @work, entries: best.entries(), unfinished, resumed: @resumed }
 }
 
 fn Cost.skipping(self, steps: [Step]) -> Cost {
@@ -540,6 +620,33 @@ fn Reading.leniently(self, outlook: Outlook, move: Move) -> Reading {
 fn Reading.record(edit self, take entry: Entry) {
   @trail = Frozen.of(:entry(entry, @trail))
   @has_caught_up = false
+}
+
+// The last step that it took, which is none if it has taken none.
+fn Reading.latest_step(self) -> Step? {
+  var trail = @trail
+  while trail.value is :entry(entry, earlier) {
+    if entry is :taken(:step(step), _) { return step }
+    trail = earlier
+  }
+
+  none
+}
+
+// The steps that it has set aside, for each thing that it has taken no step for.
+fn Reading.set_aside(self) -> Map<Thing, List<Step>> {
+  var strays = Map<Thing, List<Step>>(), taken = Set<Thing>(), trail = @trail
+  while trail.value is :entry(entry, earlier) {
+    if entry is :stray(step, _) and step.thing is some(thing) {
+      strays.get_or_insert(thing, []).push_unique(step)
+    }
+
+    if entry is :taken(:step(step), _) and step.thing is some(thing) { taken.add(thing) }
+    trail = earlier
+  }
+
+  strays.retain((thing, _) => not taken.has(thing))
+  strays
 }
 
 fn Reading.entries(self) -> List<Entry> {

@@ -3,6 +3,7 @@
 import ./attempt { Account, Entry, steps_taken_in }
 import ./jobs { Lapse }
 import ./jumps { Undone }
+import ./layout { without_site }
 import ./need { Need }
 import ./obligations
 import ./route { Route }
@@ -55,7 +56,8 @@ pub fn mistakes_in(account: Account) -> List<Mistake> {
   route = Route.new(account)
   var skips = skips_in(account)
   var strays = strays_in(account, route, edit skips)
-  missed = missed_in(account, edit skips)
+  var missed = missed_in(account, edit skips)
+  bring_redos_forward(edit missed, account, route)
   early = strays.filter(stray => stray.fault is :premature(_, _)).map(stray => stray.at)
   lapses = jobs.lapses_in(account, route, Set.of(early))
   add_late(edit strays, lapses)
@@ -115,6 +117,30 @@ fn add_late(edit strays: List<Mistake>, lapses: [Lapse]) {
 
   for lapse in lapses {
     strays[strays.partition_point(stray => stray.at < lapse.at)].put_off.extend(lapse.late)
+  }
+}
+
+// A reading only skips a redo at the next action that it takes. But one that's for a thing that was
+// left is due before the trainee goes back to it, which is a stray.
+fn bring_redos_forward(edit missed: List<Mistake>, account: Account, route: Route) {
+  claim missed.size == (old missed).size
+  claim every at in 0..missed.size { missed[at].fault == (old missed)[at].fault }
+
+  for event_at, resumed in account.resumed {
+    back = event_at
+      + (account.entries[event_at..].find_where(
+        entry => entry is :stray(step, _) and resumed.things.any(thing => step.thing == thing)
+      ) else continue)
+    later = account.entries[back..]
+    skipped_at = back + (later.find_where(entry => entry is :taken(_, _)) else later.size)
+    answers =
+      route.turns_at(skipped_at).map(turn => turn.step).filter(site => route.layout.is_answer(site))
+    for at in 0..missed.size {
+      if missed[at].at == skipped_at
+          and answers.any(site => missed[at].fault == :missed(without_site(site))) {
+        missed[at].at = back
+      }
+    }
   }
 }
 

@@ -205,7 +205,7 @@ test "whoever goes back to a thing after an event passes only with its redo" (se
   (begun, rest) =
     (on_wheel(steps[..cut].join(" "), wheels[left]), on_wheel(steps[cut..].join(" "), wheels[left]))
   whole = wheels.map(wheel => on_wheel(steps.join(" "), wheel))
-  last = each("", "z")
+  last: Str = if rng.below(2) == 0 { "" } else { "z" }
   later = whole[left + 1..] + (if last == "" { List<Text>() } else { ["z"] })
   between = rng.below(later.size + 1)
   back = rng.between(between, later.size)
@@ -215,24 +215,47 @@ test "whoever goes back to a thing after an event passes only with its redo" (se
   block = "during \{ a for each wheel {order} \{ {steps.join(" ")} } {last} } on alarm \{ H }"
   round = "x {block} then redo \{ a for each unfinished wheel \{ JACK check wipe } } y"
   perfect = "x a {whole.join(" ")} {last} y"
-  for (work, start, end) in [
-    (round, "", ""),
-    ("repeat 3 \{ {round} }", copy perfect, copy perfect),
-  ] {
-    for times in 1..=2 {
-      (skipping, redoing) = ("alarm H a ".repeat(times), "alarm H a {begun} ".repeat(times))
-      for (answer, is_pass) in [(skipping, false), (redoing, true)] {
-        actions = "{start} x {before} {answer} {after} y {end}"
-        if result_of(work, actions).is_pass != is_pass {
-          panic("`{actions}` in `{work}` has {mistakes_of(work, actions)}")
-        }
-      }
-    }
-
-    // Whoever never goes back owes no redo for a forgotten last step.
-    if cut == 3 and between > 0 and between < later.size {
-      actions = "{start} x {before} alarm H a {later[between..].join(" ")} y {end}"
-      expect mistakes_of(work, actions).size == 1 and result_of(work, actions).is_pass
+  has_rounds = rng.below(4) == 0
+  work: Text = if has_rounds { "repeat 3 \{ {round} }" } else { round }
+  other: Str = if has_rounds { perfect } else { "" }
+  times = rng.between(1, 2)
+  for (answer, is_pass) in [("alarm H a ", false), ("alarm H a {begun} ", true)] {
+    actions = "{other} x {before} {answer.repeat(times)} {after} y {other}"
+    if result_of(work, actions).is_pass != is_pass {
+      panic("`{actions}` in `{work}` has {mistakes_of(work, actions)}")
     }
   }
+
+  // Whoever never goes back owes no redo for a forgotten last step.
+  if cut == 3 and 0 < between < later.size {
+    result = result_of(work, "{other} x {before} alarm H a {later[between..].join(" ")} y {other}")
+    expect result.mistakes.size == 1 and result.is_pass
+  }
+}
+
+test "a thing that was left is only redone as far as the trainee had got with it" {
+  others = "JACK.2 check.2 wipe.2 lower.2"
+  end = "wipe.1 lower.1 JACK.3 check.3 wipe.3 lower.3 z y"
+  actions = "x a JACK.1 check.1 {others} alarm H JACK.1 check.1 {end}"
+  expect mistakes_of(wheels("", "JACK check wipe"), actions)
+    == ["12: late wipe.1", "13: late lower.1"]
+}
+
+test "a late step owes no redo if its thing was finished, or hadn't been begun" {
+  (second, third) = ("JACK.2 check.2 lower.2", "JACK.3 check.3 lower.3")
+  work = wheels("", "JACK check")
+  expect mistakes_of(work, "x a JACK.1 lower.1 {second} alarm H check.1 {third} z y")
+    == ["9: late check.1"]
+  expect mistakes_of(work, "x a JACK.1 check.1 {second} lower.1 alarm H check.1 {third} z y")
+    == ["7: late lower.1", "10: extra check.1"]
+
+  in_order = wheels("in order", "jack check")
+  actions = "x a jack.2 check.2 lower.2 jack.3 check.3 lower.3 alarm H jack.1 check.1 lower.1 z y"
+  expect mistakes_of(in_order, actions).all(line => line.contains("late"))
+}
+
+test "a thing that was begun out of order and left owes its redo too" {
+  later = "check.2 JACK.2 lower.2 check.1 JACK.1 lower.1 lower.3 check.3 z y"
+  work = wheels("", "check JACK")
+  expect not result_of(work, "x a JACK.3 check.2 alarm H {later}").is_pass
 }
