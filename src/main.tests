@@ -952,3 +952,60 @@ test "going back to a wheel after the siren owes its redo, whatever came between
     expect run_on("follow", wheel_check(""), redone).stdout.ends_with(marked.stdout)
   })
 }
+
+const tyres = `
+  procedure "Tyres"
+  list wheel { front, middle, rear }
+  step check for wheel marks 3
+  step sound for wheel step damaged for wheel
+  step photo step measure step report critical
+  do { for each wheel { check, one of { sound, in order { damaged, photo, measure, report } } } }
+  `
+
+test "one tyre's report doesn't do for another's" with scenarios {
+  with_tool(() => {
+    front = "check.front damaged.front"
+    middle = "check.middle damaged.middle photo measure report"
+    rear = "check.rear sound.rear"
+    stdout = lines([
+      "Tyres",
+      "",
+      "extra      damaged.front: action 2 wasn't called for",
+      "missed     report [critical]: called for by action 2 (damaged.front)",
+      "missed     sound.front: due before action 3 (check.middle)",
+      "",
+      "Score: 13 of 16 (81%), pass mark 80%",
+      "FAIL: critical step missed or out of turn: report",
+    ])
+    expect run_on("mark", tyres, "{front} {middle} {rear}")
+      == CommandResult { exit_code: 1, stdout }
+    expect run_on("mark", tyres, "{middle} {front} {rear}").stdout.ends_with("turn: report\n")
+  })
+}
+
+const covers = `
+  procedure "Covers"
+  pass 70%
+  step fan step stop_fan step open_fan step pump step stop_pump step open_pump
+  step inspect step clean step refit critical
+  do {
+    fan, optional { stop_fan, open_fan, inspect, clean, refit }
+    pump, optional { stop_pump, open_pump, inspect, clean, refit }
+  }
+  `
+
+test "refitting one cover doesn't do for another" with scenarios {
+  with_tool(() => {
+    stdout = lines([
+      "Covers",
+      "",
+      "premature  open_fan: action 2, ahead of stop_fan",
+      "missed     refit [critical]: called for by action 2 (open_fan)",
+      "",
+      "Score: 6 of 8 (75%), pass mark 70%",
+      "FAIL: critical step missed or out of turn: refit",
+    ])
+    expect run_on("mark", covers, "fan open_fan pump stop_pump open_pump inspect clean refit")
+      == CommandResult { exit_code: 1, stdout }
+  })
+}
