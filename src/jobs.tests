@@ -159,3 +159,61 @@ test "a job that's begun after later work is too late, even if its steps came be
   expect not passes(work, "x g J y g h i J y") and not passes(work, "g J y x g h i J y")
   expect passes(work, "x g J y h i J y")
 }
+
+// Three jobs that share their critical step K, and each one's steps. Job 1 is reached by check.1.
+// Rounds give the jobs the same names, and copies give each its own first two steps.
+fn draw_three_jobs(edit rng: Rng) -> (Text, List<List<Text>>) {
+  is_listed = rng.below(2) == 0
+  (reach, own) = if is_listed { ("check", "jack wipe") } else { ("r", "g h") }
+  job = "in order \{ {own} i j k K }"
+  body = if rng.below(2) == 0 { "optional \{ {job} }" } else { "one of \{ {job} l }" }
+  heads: List<Str> = if is_listed {
+    ["for each wheel", "for each wheel in order"]
+  } else {
+    ["repeat 3", "repeat 1 or more"]
+  }
+
+  steps = List.filled_by(3, at => {
+    named =
+      words_of("{reach} {own}").map(name => if is_listed { "{name}.{at + 1}" } else { copy name })
+    named + words_of("i j k K")
+  })
+
+  ("x {heads[rng.below(2)]} \{ {reach} {body} } y", steps)
+}
+
+test "each job that's begun needs a critical step of its own" (seed: u64) {
+  var rng = random.new(seed)
+  (work, jobs) = draw_three_jobs(edit rng)
+  var actions = List<Text>(), is_each_finished = true
+  for at, steps in jobs {
+    // In rounds, a later step that has had a turn looks like repeated work, so it begins no job.
+    opener = if at == 0 or steps[0] != "r" { rng.between(1, 2) } else { 1 }
+    match rng.below(4) {
+      0 => actions.extend(steps)
+      1 => actions.extend([steps[0], steps[opener], "K"])
+      2 => {
+        actions.extend([steps[0], steps[opener]])
+        is_each_finished = false
+      }
+      else =>
+        actions.extend(steps[..1] + (if work.contains("one of") { ["l"] } else { List<Text>() }))
+    }
+  }
+
+  if passes(work, "x {actions.join(" ")} y") != is_each_finished {
+    panic("`x {actions.join(" ")} y` has the wrong verdict in `{work}`")
+  }
+}
+
+test "a step that's only early or late for a job that gets done owes nothing more" (seed: u64) {
+  var rng = random.new(seed)
+  (work, jobs) = draw_three_jobs(edit rng)
+  at = rng.below(3)
+  var steps = jobs[at]
+  moved = steps.remove(rng.between(2, 5))
+  steps.insert(rng.below(steps.size + 1), moved)
+  actions = (jobs[..at] + [steps] + jobs[at + 1..]).flat_map(each => each).join(" ")
+  result = marking.assess(attempt_at(procedure_of(work), "x {actions} y"), 0)
+  expect not result.mistakes.any(mistake => mistake.fault is :neglected(_))
+}
