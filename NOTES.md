@@ -9,6 +9,10 @@
   says "whatever they did in between", but an event after a block interrupts nothing. We keep the block
   under way until the trainee does a step after it. So leaving a wheel up, removing the tag, sheltering
   and lowering the wheel owes the redo. If they'd sounded the horn before the siren, it owes none.
+- **Which job does a stray begin, if several name its step?** Say `photo` is in every tyre's damage job,
+  and a trainee photographs the front tyre and then reports the middle one properly. The photo may have
+  begun the front's job, or only been early for the middle's. We take the kindest place, so that passes,
+  unless the step could begin a job just then. In a `repeat`, a stray is for the nearest round ahead.
 
 ## Rules that must always hold
 1. If I work in any order that the procedure allows, I get full marks and pass.
@@ -34,6 +38,7 @@
     log can't tell it from work that the procedure calls for.
 15. If forgetting one critical step fails me, it also does with `--ignore-double-taps`.
 16. If I carry on with an unfinished thing after an event, I pass only if I make its critical redo.
+17. A critical step that I do for one job never stands in for another job's.
 
 ## Other rules
 - The attempt fails if a critical step isn't done in its turn, even if it's done at another time, or
@@ -44,8 +49,14 @@
   a choice of them, any alternative will do.
 - That includes a step from an optional response, however long after its event. Answering a later
   event doesn't make up for it.
+- A critical step that's done for another thing, round, alternative or job doesn't count for it, and nor
+  does one that's required anyway. It's then missed, and the report names the first stray that called
+  for it. A job that has a critical step several times needs it as often.
+- A step that's only early or late for a job that does get done calls for nothing more. Nor is a job's
+  critical step lost to a shorter alternative or optional job that has the same step, if the trainee
+  did nothing else for that one.
 - A step that can begin an optional job calls for the job's later critical steps, even if it's
-  repeated or late. One that's never done afterward is missed, and one that's done after work that
+  repeated or late. One that's never done for that job is missed, and one that's done after work that
   follows the job is only named in the verdict. A response's steps call for nothing in this way.
 - A `repeat` that may have no rounds is an optional job too.
 - A critical step that may come on either side of the first step isn't a later one, if it's been done.

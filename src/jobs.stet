@@ -1,71 +1,59 @@
-// A step that can begin an optional job calls for the job's later critical steps, whenever it's
-// done. They have to come after it, and before any work that follows the job. A reading only holds
-// the trainee to that for a step in its turn, so these rules are for the strays.
+// A reading only holds the trainee to a job's critical steps if it takes the job in its turn. This
+// goes through an account, and holds them to those that its strays call for. Each critical step
+// that's done counts for one visit to one job, and for the jobs around that.
 import ./attempt { Account }
-import ./layout { Layout, Position, Span, without_site }
-import ./need { Need }
-import ./obligations
+import ./calls { Call, Scene, Stray, follows, jobs_begun_by, last_position }
+import ./during { Plan }
+import ./layout { Layout, Span, without_site }
+import ./need
 import ./route { Route, Turn }
 import ./term { Step }
+import ./visits { Laps, Visit, jobs_around }
 
 // The critical steps that were never done after the stray at `at`, and those that came too late.
 pub data Lapse { at: Size, missed: List<Step> = [], late: List<Step> = [] }
 
-data Stray { at: Size, step: Step, is_early: Bool }
-
-// What a stray called for in one job.
-data Call {
-  job: Span,
-  is_in_rounds: Bool,
-  owed: Need,
-  is_reached: Bool,  // The work has got to the job, so any other work is moving on from it.
-  is_overdue: Bool,
-  late: List<Step> = [],
-}
+// `spent` has the positions of the critical strays that counted for some job.
+pub data Reckoning { lapses: List<Lapse> = [], spent: Set<Size> = Set() }
 
 // Each way has the calls for one site that the stray could stand for. Any way will do.
 data Debt { at: Size, ways: List<List<Call>> }
 
-// `early` has the positions of the strays that are premature.
-pub fn lapses_in(account: Account, route: Route, early: Set<Size>) -> List<Lapse> {
-  claim if account.is_flawless() { result.is_empty() }
+// Critical strays that no job has wanted yet, and the visits that each could be for. One that may
+// only be repeated work is brief, and lasts until the work goes on.
+data Spare { strays: List<Size>, visits: List<Visit>, is_brief: Bool }
 
-  var lapses = List<Lapse>(), debts = List<Debt>(), done_before = Set<Step>()
+type Ledger {
+  layout: Layout,
+  laps: Laps = Laps.new(),
+  debts: List<Debt> = [],
+  done: Map<Visit, Set<Step>> = Map(),     // The critical sites that each visit is through with.
+  times: Map<(Visit, Step), Int> = Map(),  // How often it has had each critical step as a stray.
+  spares: Map<Step, Spare> = Map(),
+  reckoning: Reckoning = Reckoning {},
+}
+
+// `strays` has each of the account's, by its position.
+pub fn reckon(account: Account, route: Route, strays: Map<Size, Stray>) -> Reckoning {
+  claim if strays.is_empty() { result.lapses.is_empty() }
+
+  if strays.is_empty() { return Reckoning {} }
+
+  var ledger = Ledger { layout: route.layout }
   for at in 0..=account.entries.size {
-    entry = account.entries.get(at)
-    turns = route.turns_at(at)
-    var done = account.passed_at(at)
-    if entry is some(:stray(step, _)) { done.push(step) }
-
-    each_call(edit debts, (edit call) => {
-      for step in done { call.settle(step) }
-      for turn in turns { call.pass(route.layout.position(turn.step, call.job)) }
-      if entry is some(:stray(step, _)) and follows(route.layout, step, call.job) {
-        call.is_overdue = true
-      }
-    })
-
-    if entry is some(:stray(step, _)) {
-      stray = Stray { at, step, is_early: early.has(at) }
-
-      // A premature step lists what it jumped already.
-      if not stray.is_early { lapses.push(Lapse { at, late: overtaken_by(route, stray) }) }
-
-      ways =
-        sites_meant(route, stray).map(site => calls_of(account, route, stray, site, done_before))
-      debts.push(Debt { at, ways })
-    }
-
-    done_before.extend(done.filter(step => step.is_critical))
+    for turn in route.turns_at(at) { ledger.take_turn(turn) }
+    if route.restarted_at(at) is some(plan) { ledger.restart(plan) }
+    if strays.get(at) is some(stray) { ledger.take_stray(account, route, stray) }
 
     // The earliest of equal debts stands for them all, so they don't pile up in a long attempt.
-    for debt in debts.take() {
-      if debt.is_paid() or debts.any(earlier => earlier.ways == debt.ways) { continue }
-      debts.push(debt)
+    for debt in ledger.debts.take() {
+      if debt.is_paid() or ledger.debts.any(earlier => earlier.ways == debt.ways) { continue }
+      ledger.debts.push(debt)
     }
   }
 
-  lapses + debts.map(debt => debt.lapse())
+  ledger.reckoning.lapses.extend(ledger.debts.map(debt => debt.lapse()))
+  ledger.reckoning
 }
 
 fn each_call(edit debts: List<Debt>, change: fn(edit Call)) {
@@ -76,140 +64,238 @@ fn each_call(edit debts: List<Debt>, change: fn(edit Call)) {
   }
 }
 
-// The step was done or skipped. A skipped step has a mistake of its own already.
-fn Call.settle(edit self, step: Step) {
-  if not step.is_critical { return }
+// A skipped step settles a call too, since it has a mistake of its own already.
+fn Ledger.take_turn(edit self, turn: Turn) {
+  (site, step) = (turn.step, without_site(turn.step))
+  @laps.follow(@layout, turn)
+  @spares.retain((other, spare) => other != step and not spare.is_brief)
+  if step.is_critical
+      and not @layout.is_answer(site)
+      and jobs_around(@layout, site).first() is some(job) {
+    @count_for(@laps.current(job), site, is_stray: false)
+  }
 
-  left = @owed.after(Set.of([step]))
-  if @is_overdue and left != @owed { @late.push(step) }
-  @owed = left
+  if @debts.is_empty() { return }
+
+  layout = @layout
+  mentions = Set.of(layout.mentions_of(step))
+  each_call(edit @debts, (edit call) => {
+    is_redone = call.is_timed and layout.is_redo(site)
+    if is_redone or (call.takes_any_visit and call.visit.job.has(site)) { call.settle(mentions) }
+
+    // If a step that the job is waiting for is done twice, the first time may have been for the
+    // job.
+    if call.wants(mentions) and not call.awaited.has(step) {
+      call.awaited.push(step)
+    } else {
+      call.pass(layout.position(site, call.visit.job))
+    }
+  })
 }
 
-// The work has had a turn at this position.
-fn Call.pass(edit self, position: Position) {
-  match position {
-    :inside => @is_reached = true
-    :after => @is_overdue = true
-    :either_side => if @is_reached { @is_overdue = true }
-    // With no next round, only a restart goes back to these.
-    :before | :instead => if @is_reached and @is_in_rounds { @is_overdue = true }
-    :beside => {}
+fn Ledger.restart(edit self, plan: Frozen<Plan>) {
+  @laps.restart(@layout, plan)
+  work = Span.of(plan.work)
+  each_call(edit @debts, (edit call) => {
+    if work.first <= call.visit.job.first < work.end { call.takes_any_visit = true }
+  })
+}
+
+// The critical step at the site was done on this visit, and so on the visits that it's part of. A
+// job that has the step several times takes as many strays, as no reading holds it to the others.
+fn Ledger.count_for(edit self, visit: Visit, site: Step, is_stray: Bool) {
+  sites = Set.of(@layout.mentions_of(site).filter(other => visit.job.has(other)))
+  var jobs = jobs_around(@layout, site)
+  jobs.retain(job => job.span.holds(visit.job))
+  jobs.dedup_by(job => job.span)
+  for job in jobs {
+    own = visit.within(job)
+    var is_through = true
+    if is_stray {
+      edit times = @times.get_or_insert((own, without_site(site)), 0)
+      times += 1
+      is_through = times >= job.least_turns(site)
+    }
+
+    if is_through { @done.get_or_insert(own, Set()).add_all(sites) }
+    each_call(edit @debts, (edit call) => {
+      if call.visit == own and (is_through or call.is_timed) { call.settle(sites) }
+    })
   }
+}
+
+fn Ledger.take_stray(edit self, account: Account, route: Route, stray: Stray) {
+  layout = route.layout
+  if layout.mentions_of(stray.step).any(site => not jobs_around(layout, site).is_empty()) {
+    laps = copy @laps
+    @take_from_job(Scene.new(account, route, laps, stray))
+  }
+
+  each_call(edit @debts, (edit call) => {
+    if follows(layout, stray.step, call.visit.job) { call.is_overdue = true }
+  })
+
+  // A premature step lists what it jumped already.
+  if not stray.is_early {
+    @reckoning.lapses.push(Lapse { at: stray.at, late: overtaken_by(route, stray) })
+  }
+}
+
+fn Ledger.take_from_job(edit self, scene: Scene) {
+  stray = scene.stray
+  is_wanted = stray.step.is_critical and @spend(scene)
+  if stray.step.is_critical and not is_wanted and stray.due_at is none { @keep_spare(scene) }
+  if not is_wanted and not stray.is_answer { @add_debt(scene, @ways_begun(scene)) }
+  @add_debt(scene, scene.sites_meant().map(site => scene.timed_calls_at(site)))
+}
+
+// Counts a critical stray for one visit that wants it, and says whether there was one. The surest
+// debt comes first, and then the latest.
+fn Ledger.spend(edit self, scene: Scene) -> Bool {
+  mentions = copy @layout.mentions_of(scene.stray.step)
+  next = scene.next.filter_map(site => scene.visit_at(site))
+  skipped: [Turn] = if scene.stray.due_at is some(due) { scene.route.turns_at(due) } else { [] }
+  for debt in @debts.sorted_by(debt => (debt.ways.size, -debt.at)) {
+    for call in debt.ways.flat_map(way => way) {
+      if not call.wants(Set.of(mentions)) { continue }
+
+      // Once the job has been left, it's for another if it begins that or repeats its turn.
+      begins_another = not next.is_empty() and not next.any(visit => call.visit.holds(visit))
+      if call.is_overdue and (begins_another or call.awaited.has(scene.stray.step)) { continue }
+      if skipped.any(turn => mentions.has(turn.step) and not call.visit.job.has(turn.step)) {
+        continue
+      }
+
+      // It counts for a job inside that one too, such as a round that it requires.
+      site = mentions.first_where(site => call.visit.job.has(site)) else panic("the job wants it")
+      inner = scene.visit_at(site) else panic("it's in a job")
+      is_inner = call.visit.holds(inner) and mentions.count(other => call.visit.job.has(other)) == 1
+      @count_for(if is_inner { inner } else { call.visit }, site, is_stray: true)
+      @reckoning.spent.add(scene.stray.at)
+
+      // Such a job may have critical steps of its own.
+      @add_debt(scene, [
+        scene.calls_at(site).filter(own => not own.visit.job.holds(call.visit.job)),
+      ])
+      return true
+    }
+  }
+
+  false
+}
+
+fn Ledger.keep_spare(edit self, scene: Scene) {
+  Stray { at, step, had_turn, .. } = scene.stray
+  var spare = Spare {
+    strays: [],
+    visits: scene.fresh_visits(),
+    is_brief: had_turn and scene.next.is_empty(),
+  }
+
+  if @spares.get(step) is some(earlier) and earlier.visits == spare.visits {
+    spare.strays.extend(earlier.strays.last_items(spare.visits.size))
+  }
+
+  spare.strays.push(at)
+  @spares[step] = spare
+}
+
+// The calls for each site at which the stray may have begun a job. There are none if it's only
+// repeated, or is early or late for a job that's being done, or for work with no critical steps.
+fn Ledger.ways_begun(self, scene: Scene) -> List<List<Call>> {
+  stray = scene.stray
+  if scene.next.is_empty() and (stray.had_turn or stray.due_at is not none) { return [] }
+  if scene.ahead.any(site => scene.calls_at(site).is_empty()) { return [] }
+  if not scene.next.is_empty() { return scene.next.map(site => scene.calls_at(site)) }
+
+  var ways = List<List<Call>>()
+  for site in @layout.mentions_of(stray.step) {
+    way = scene.calls_at(site)
+    if scene.ahead.is_empty() {
+      ways.push(way)
+      continue
+    }
+
+    visit = way.first()?.visit else continue
+    is_ahead = scene.ahead.has(site)
+    is_late_for_owing = @debts.any(
+      debt => debt.visits()
+        .any(other => other.job == visit.job and (other != visit or not is_ahead))
+    )
+    if is_late_for_owing { return [] }
+    if is_ahead or @done.has(visit) { ways.push(way) }
+  }
+
+  ways
+}
+
+// The debt is first paid from what its visits have had, and then from the spare strays.
+fn Ledger.add_debt(edit self, scene: Scene, take ways: List<List<Call>>) {
+  var debt = Debt { at: scene.stray.at, ways }
+  for edit way in debt.ways {
+    for edit call in way {
+      sites = @done.get(call.visit) else continue
+      call.owed = call.owed.after(sites.difference(call.not_before))
+    }
+  }
+
+  if debt.ways.is_empty() or debt.is_paid() { return }
+
+  // Whatever is done from now on is for this visit, so a debt for an earlier one is closed.
+  for earlier in @debts.take() {
+    if earlier.is_before(debt) {
+      @reckoning.lapses.push(earlier.lapse())
+    } else {
+      @debts.push(earlier)
+    }
+  }
+
+  all = debt.ways.flat_map(way => way)
+  @debts.push(debt)
+  if not scene.next.is_empty() and not scene.stray.step.is_critical { return }
+
+  for call in all {
+    for step in @spares.keys() {
+      // A timed call is for the steps that come after the stray, so it can't be one of them.
+      if not (call.is_timed and step == scene.stray.step) { @spend_spare(step, call) }
+    }
+  }
+}
+
+// Counts an earlier stray of the step for the call's visit, if it could have been for that.
+fn Ledger.spend_spare(edit self, step: Step, call: Call) {
+  sites = @layout.mentions_of(step)
+    .filter(site => call.visit.job.has(site) and not call.not_before.has(site))
+  if not call.wants(Set.of(sites)) { return }
+
+  visit = copy (@spares[step].visits.first_where(visit => call.visit.holds(visit)) else return)
+  site = sites.first_where(site => visit.job.has(site)) else return
+  at = @spares[step].strays.pop() else return
+  @reckoning.spent.add(at)
+  @count_for(visit, site, is_stray: true)
 }
 
 fn Debt.is_paid(self) -> Bool {
   @ways.any(way => way.all(call => call.owed.is_nothing() and call.late.is_empty()))
 }
 
+// Whether the other is for the same jobs, on a later visit.
+fn Debt.is_before(self, other: Debt) -> Bool {
+  (mine, theirs) = (@visits(), other.visits())
+  mine.map(visit => visit.job) == theirs.map(visit => visit.job)
+    and mine.map(visit => visit.laps.reversed()) < theirs.map(visit => visit.laps.reversed())
+}
+
+fn Debt.visits(self) -> List<Visit> { @ways.flat_map(way => way.map(call => call.visit)) }
+
 fn Debt.lapse(self) -> Lapse {
   each_lapse = @ways.map(way => Lapse {
     at: @at,
-    missed: need.all_of(way.map(call => call.owed)).shortest().keys(),
+    missed: need.all_of(way.map(call => call.owed)).shortest().map(without_site),
     late: way.flat_map(call => call.late),
   })
 
   each_lapse.min_by(lapse => (lapse.missed.size, lapse.late.size)) else panic("a step has a site")
-}
-
-// The sites that the stray could stand for. A step that's repeated or late stands for its last
-// turn, unless it could only begin a job now.
-fn sites_meant(route: Route, stray: Stray) -> List<Step> {
-  sites = route.layout.mentions_of(stray.step)
-  if sites.size == 1 { return sites }
-
-  rest = route.rest_at(stray.at)
-  next = rest.next_steps().intersection(Set.of(sites)).keys()
-  if not next.is_empty() and next.all(site => not jobs_begun_by(route.layout, site).is_empty()) {
-    return next
-  }
-
-  if stray.is_early {
-    ahead = rest.steps().filter(site => sites.has(site))
-    if not ahead.is_empty() { return ahead }
-  }
-
-  last = route.turns_before(stray.at).last_where(turn => sites.has(turn.step)) else return sites
-  [last.step]
-}
-
-// The jobs around the site that its step can begin, each with the critical steps that this calls
-// for. A response has its own rules.
-fn jobs_begun_by(layout: Layout, site: Step) -> List<(Size, Need)> {
-  if layout.is_answer(site) { return [] }
-
-  layout.blocks_around(site).filter(at => layout.blocks[at].is_optional()).filter_map(at => {
-    rests = layout.blocks[at].written.after(:step(without_site(site)))
-    owed = try need.one_of(rests.map(obligations.required))
-    if owed.is_nothing() { none } else { some((at, owed)) }
-  })
-}
-
-fn calls_of(
-  account: Account,
-  route: Route,
-  stray: Stray,
-  site: Step,
-  done_before: Set<Step>,
-) -> List<Call> {
-  layout = route.layout
-  rest = route.rest_at(stray.at)
-  jobs_begun_by(layout, site).map(((block, all_owed)) => {
-    job = layout.blocks[block].span
-    is_in_rounds =
-      layout.blocks_around(site).any(outer => outer > block and layout.blocks[outer].has_rounds())
-    (last, since) = last_position(route, stray.at, job)
-
-    // The job may be ahead again, in the next round or after a restart.
-    is_next = rest.next_steps().has(site)
-    is_ahead = (stray.is_early or not is_in_rounds) and rest.steps().has(site)
-    position: Position = if is_next { :inside } else if is_ahead { :before } else { last }
-    has_strayed_past = last is not :after
-      and account.entries[since..stray.at].any(
-        entry => entry is :stray(step, _) and follows(layout, step, job)
-      )
-
-    // If the job's steps may come in any order, those that have been done aren't later ones.
-    settled = done_before.filter(step => not is_next and not comes_later(layout, step, site, job))
-    Call {
-      job,
-      is_in_rounds,
-      owed: all_owed.after(settled),
-      is_reached: position is not :before,
-      is_overdue: position is :after or has_strayed_past,
-    }
-  })
-}
-
-// Whether the job has the step somewhere after the site.
-fn comes_later(layout: Layout, step: Step, site: Step, job: Span) -> Bool {
-  layout.mentions_of(step)
-    .any(other => job.has(other) and layout.position(other, Span.of(:step(site))) is :after)
-}
-
-// How far the work had got before `at`, seen from the job, and the action that this goes back to:
-// the last of the work in front of the job, or else the job's first.
-fn last_position(route: Route, at: Size, job: Span) -> (Position, Size) {
-  var begun: Size? = none
-  for turn in reverse route.turns_before(at) {
-    // A redo takes the trainee back into the job, wherever the work had got to.
-    is_redone = route.layout.is_answer(turn.step)
-      and route.layout.mentions_of(turn.step).any(site => job.has(site))
-    if is_redone { return (:inside, turn.at) }
-
-    match route.layout.position(turn.step, job) {
-      :beside | :either_side => {}
-      :inside => begun = turn.at
-      :after => return if begun is some(first) { (:inside, first) } else { (:after, turn.at) }
-      position => return (if begun is none { position } else { :inside }, turn.at)
-    }
-  }
-
-  (if begun is none { :before } else { :inside }, 0)
-}
-
-// Whether the step can only be work that follows the job.
-fn follows(layout: Layout, step: Step, job: Span) -> Bool {
-  layout.mentions_of(step).all(site => layout.position(site, job) is :after)
 }
 
 // The critical steps of a job that the stray moved on from, though they went on to have their
@@ -249,14 +335,13 @@ pub fn called_for_again(
   var late = List<Step>()
   for turn in route.turns_from(at) {
     if critical.is_empty() or turn.step.id == stray.id { break }
-    if not (account.entries.get(turn.at) is some(:taken(:step(step), _))
-        and step.id == turn.step.id) {
-      continue
-    }
+    if not calls.is_done(account, turn) { continue }
 
-    for (block, owed) in jobs_begun_by(route.layout, turn.step) {
-      if not follows(route.layout, stray, route.layout.blocks[block].span) { continue }
-      late.extend(critical.filter(step => owed.after(Set.of([step])) != owed))
+    for (job, owed) in jobs_begun_by(route.layout, turn.step) {
+      if not follows(route.layout, stray, job.span) { continue }
+      late.extend(
+        critical.filter(step => owed.after(Set.of(route.layout.mentions_of(step))) != owed)
+      )
     }
   }
 

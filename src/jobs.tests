@@ -217,3 +217,45 @@ test "a step that's only early or late for a job that gets done owes nothing mor
   result = marking.assess(attempt_at(procedure_of(work), "x {actions} y"), 0)
   expect not result.mistakes.any(mistake => mistake.fault is :neglected(_))
 }
+
+test "a critical step counts for one job, however the jobs are arranged" {
+  (first, second) = (`optional { g h i j K }`, `optional { p q r s K }`)
+  for work in [
+    "{first} {second}",
+    "interleave \{ {first} {second} }",
+    "any order \{ {first} {second} }",
+  ] {
+    for actions in ["g p q r s K", "p q r s K h", "h q K"] { expect not passes(work, actions) }
+    for actions in ["g K p q r s K", "h K q K"] { expect passes(work, actions) }
+  }
+
+  // Nor does the work's own step count, or another job's that's done twice, or a response's.
+  expect not passes("{first} K", "g K") and passes("{first} K", "g K K")
+  expect not passes("{first} x {second}", "h x p q r s K K")
+  expect not passes(`x during { y K } on alarm { h i j K }`, "x alarm h y K")
+}
+
+test "a job with a critical step in several turns needs them all" {
+  work = `x optional { g h i j k l m repeat 2 { K } } y`
+  expect not passes(work, "x g K y") and not passes(work, "x K y") and passes(work, "x g K K y")
+
+  // Once it has been done, one more round only needs one.
+  expect passes(`optional { repeat 2 { g K } } y`, "g K g K g K y")
+}
+
+test "a critical step isn't lost to a shorter job that the trainee never took on" {
+  expect passes(`one of { K in order { g h i j K } }`, "g K")
+  expect passes(`repeat 1 or more { one of { K in order { K g } } } y`, "K y g")
+  expect passes(`optional { g h i j K } optional { p K }`, "g K")
+  expect not passes(`optional { g h i j K } optional { p K }`, "g p K")
+  expect not passes(`one of { in order { p K } in order { g h i j K } }`, "g p K")
+}
+
+test "a critical step that one job waits for may begin a job inside it" {
+  work = `optional { g h i j one of { K in order { L p q r M } } } y`
+  expect passes(work, "g L M y") and not passes(work, "g L K y")
+}
+
+test "a step may be early for a job that's done some rounds later" {
+  expect passes(`repeat 3 { x y optional { g h J } }`, "g x y x y h J x y")
+}

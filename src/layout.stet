@@ -15,8 +15,10 @@ pub fn Span.of(work: Term) -> Span {
 
 pub fn Span.has(self, step: Step) -> Bool { @first <= step.site < @end }
 
-// `work` is the block with its sites, and `written` is without them.
-pub data Block { work: Term, written: Term, span: Span }
+pub fn Span.holds(self, other: Span) -> Bool { @first <= other.first and other.end <= @end }
+
+// `work` is the block with its sites.
+pub data Block { work: Term, span: Span }
 
 // A repeat that may have no rounds is as optional as an `optional`.
 pub fn Block.is_optional(self) -> Bool { @work is :repeat(_, rounds) and rounds.least == 0 }
@@ -73,7 +75,7 @@ fn Layout.add(edit self, written: Term, role: Role) -> Term {
   }
 
   for edit site in @sites[first..] { site.blocks.push(@blocks.size) }
-  @blocks.push(Block { work, written, span: Span { first, end: @sites.size } })
+  @blocks.push(Block { work, span: Span { first, end: @sites.size } })
   work
 }
 
@@ -96,6 +98,8 @@ pub fn Layout.mentions_of(self, step: Step) -> [Step] {
 // Whether the site is in a response or a redo.
 pub fn Layout.is_answer(self, step: Step) -> Bool { @sites[step.site].role is not :work }
 
+pub fn Layout.is_redo(self, step: Step) -> Bool { @sites[step.site].role is :redo }
+
 // The blocks that hold the site, from the innermost out, as positions in `blocks`.
 pub fn Layout.blocks_around(self, step: Step) -> [Size] { @sites[step.site].blocks }
 
@@ -103,8 +107,7 @@ pub fn Layout.position(self, step: Step, span: Span) -> Position {
   if span.has(step) { return :inside }
   if @is_answer(step) { return :beside }
 
-  shared = @blocks_around(step)
-      .first_where(at => @blocks[at].span.first <= span.first and span.end <= @blocks[at].span.end)
+  shared = @blocks_around(step).first_where(at => @blocks[at].span.holds(span))
     else panic("the outermost block holds every site")
   match @blocks[shared].work {
     :in_order(_) => if step.site < span.first { :before } else { :after }

@@ -1,7 +1,8 @@
 // Names an account's mistakes as a trainer would. A step that was skipped in one place and strayed
 // into another is one mistake: it was late or premature.
 import ./attempt { Account, Entry, steps_taken_in }
-import ./jobs { Lapse }
+import ./calls { Stray }
+import ./jobs { Lapse, Reckoning }
 import ./jumps { Undone }
 import ./layout { without_site }
 import ./need { Need }
@@ -54,14 +55,13 @@ pub fn mistakes_in(account: Account) -> List<Mistake> {
   }
 
   route = Route.new(account)
-  var skips = skips_in(account)
-  var strays = strays_in(account, route, edit skips)
+  var skips = skips_in(account), found = Map<Size, Stray>()
+  var strays = strays_in(account, route, edit skips, edit found)
   var missed = missed_in(account, edit skips)
   bring_redos_forward(edit missed, account, route)
-  early = strays.filter(stray => stray.fault is :premature(_, _)).map(stray => stray.at)
-  lapses = jobs.lapses_in(account, route, Set.of(early))
-  add_late(edit strays, lapses)
-  all = missed + strays + neglected_in(account, route, lapses)
+  reckoning = jobs.reckon(account, route, found)
+  add_late(edit strays, reckoning.lapses)
+  all = missed + strays + neglected_in(account, route, found, reckoning)
   prove every at in 0..=account.entries.size {
     every step in account.skipped_before(at) { blames(all, step) }
   }
@@ -69,20 +69,30 @@ pub fn mistakes_in(account: Account) -> List<Mistake> {
   all.sorted_by(mistake => mistake.at)
 }
 
-// The strays and unknown actions. Each stray takes the skip that it stands for.
-fn strays_in(account: Account, route: Route, edit skips: Skips) -> List<Mistake> {
-  claim if account.is_flawless() { result.is_empty() }
+// The strays and unknown actions. Each stray takes the skip that it stands for, and is put in
+// `found` too.
+fn strays_in(
+  account: Account,
+  route: Route,
+  edit skips: Skips,
+  edit found: Map<Size, Stray>,
+) -> List<Mistake> {
+  claim if account.is_flawless() { result.is_empty() and found == old found }
   claim every entry in account.entries { reports(result, entry) }
   claim every step: Step {
     blames(result, step) or skips.get(step) == (old skips).get(step)
   }
 
   var mistakes = List<Mistake>(), passed = Set<Step>(), undone = Undone.new()
+  var idle = Set<Event>(), offered = Set<Step>()
   for at, entry in account.entries {
     passed.extend(account.passed_at(at))
     undone.follow(account, route, at)
     match entry {
-      :taken(_, _) | :ignored(_) => {}
+      :taken(_, _) => {}
+      :ignored(event) => if idle.add(event) {
+        offered.extend(account.work.any_response_to(event).steps())
+      }
       :stray(step, place) => {
         is_behind = jumps.is_passed_in_round(route, at, step)
         due_at = take_skip(edit skips, account.entries, at, step, place, is_behind)
@@ -92,6 +102,16 @@ fn strays_in(account: Account, route: Route, edit skips: Skips) -> List<Mistake>
         had_turn = is_behind or (passed.has(step) and guards.is_empty())
         mistake = stray_mistake(account, route, step, at, place, due_at, had_turn)
         answers = jumps.answers_jumped(account, route, at, step)
+        found[at] = Stray {
+          at,
+          step,
+          due_at,
+          is_early: mistake.fault is :premature(_, _)
+            or (mistake.fault is :extra(_) and not answers.is_empty()),
+          had_turn: passed.has(step),
+          is_answer: offered.has(step) or place.responses_due().steps().has(step),
+        }
+
         mistakes.push(
           if mistake.fault is :extra(_) and not answers.is_empty() {
             Mistake { ..mistake, fault: :premature(step, answers) }
@@ -186,57 +206,75 @@ fn missed_in(account: Account, edit skips: Skips) -> List<Mistake> {
   missed
 }
 
-// The critical steps that the stray at `at` called for, and that haven't come up since. It's too
-// late for those that are `overdue`.
-data Debt { at: Size, owed: Need, is_for_response: Bool, overdue: Set<Step> = Set() }
+// The critical steps that a stray from a response called for, and that haven't come up since. It's
+// too late for those that are `overdue`.
+data Debt {
+  at: Size,
+  owed: Need,
+  is_for_offer: Bool,
+  is_apart: Bool,  // Only responses name the stray's step, so the work's own turns don't count.
+  overdue: Set<Step> = Set(),
+}
 
-fn neglected_in(account: Account, route: Route, lapses: [Lapse]) -> List<Mistake> {
-  claim if account.is_flawless() and lapses.is_empty() { result.is_empty() }
+// The critical steps that have come up: all of them, and those in a response since its event came.
+data Seen { all: Set<Step> = Set(), answers: Set<Step> = Set() }
 
-  var debts = List<Debt>(), seen = Set<Step>(), passed = Set<Step>(), offers = Map<Event, Term>()
-  for at, entry in account.entries {
-    invariant if account.is_flawless() { debts.is_empty() }
+// Adds what the strays from responses called for to what the other strays did.
+fn neglected_in(
+  account: Account,
+  route: Route,
+  strays: Map<Size, Stray>,
+  reckoning: Reckoning,
+) -> List<Mistake> {
+  claim if strays.is_empty() and reckoning.lapses.is_empty() { result.is_empty() }
+
+  layout = route.layout
+  var debts = List<Debt>(), seen = Seen {}, offers = Map<Event, Term>()
+  for at in 0..=account.entries.size {
+    invariant if strays.is_empty() { debts.is_empty() }
 
     for step in account.passed_at(at) {
-      settle(edit debts, edit seen, step)
-      passed.add(step)
+      is_work =
+        route.turns_at(at).any(turn => turn.step.id == step.id and not layout.is_answer(turn.step))
+      settle(edit debts, edit seen, step, is_work)
     }
 
-    match entry {
-      :taken(:step(_), _) | :unknown(_) => {}
-      :taken(:event(event), _) => mark_overdue(edit debts, account.work, event)
-      :ignored(event) => {
-        mark_overdue(edit debts, account.work, event)
-        if not offers.has(event) { offers[event] = account.work.any_response_to(event) }
-      }
-      :stray(step, place) => {
-        settle(edit debts, edit seen, step)
-
-        // Checking something late or a second time commits the trainee to nothing, unless it begins
-        // a new round, or an optional job, which `lapses` has.
-        if passed.has(step) and not place.next_steps().has(step) { continue }
-
-        responses = offers.values().filter(response => response.steps().has(step))
-        never_done = obligations.accompanying(account.work, responses, step).after(seen)
-        owed = if jumps.is_passed_in_round(route, at, step) {
-          never_done
-        } else {
-          need.all_of([never_done, obligations.opened_by(place, step)])
-        }
-
-        add_debt(edit debts, Debt { at, owed, is_for_response: not responses.is_empty() })
-      }
+    entry = account.entries.get(at) else break
+    if entry is :taken(:event(event), _) | :ignored(event) {
+      mark_overdue(edit debts, edit seen, account.work, event)
     }
+
+    if entry is :ignored(event) and not offers.has(event) {
+      offers[event] = account.work.any_response_to(event)
+    }
+
+    (:stray(step, place), some(stray)) = (entry, strays.get(at)) else continue
+    settle(edit debts, edit seen, step, reckoning.spent.has(at))
+
+    // Checking something late or a second time commits the trainee to nothing, unless it begins a
+    // new round.
+    if not stray.is_answer or (stray.had_turn and not place.next_steps().has(step)) { continue }
+
+    responses = offers.values().filter(response => response.steps().has(step))
+    is_apart = layout.mentions_of(step).all(site => layout.is_answer(site))
+    never_done = obligations.accompanying(account.work, responses, step)
+      .after(if is_apart and not responses.is_empty() { seen.answers } else { seen.all })
+    owed = if jumps.is_passed_in_round(route, at, step) {
+      never_done
+    } else {
+      need.all_of([never_done, obligations.opened_by(place, step)])
+    }
+
+    is_for_offer = not responses.is_empty()
+    add_debt(edit debts, Debt { at, owed, is_for_offer, is_apart: is_apart and is_for_offer })
   }
-
-  for step in account.unfinished { settle(edit debts, edit seen, step) }
 
   var called_for = Map<Step, Size>()
   for debt in debts {
     for critical in debt.owed.shortest() { _ = called_for.get_or_insert(critical, debt.at) }
   }
 
-  for lapse in lapses {
+  for lapse in reckoning.lapses {
     for critical in lapse.missed {
       edit first = called_for.get_or_insert(critical, lapse.at)
       first = min(first, lapse.at)
@@ -248,37 +286,41 @@ fn neglected_in(account: Account, route: Route, lapses: [Lapse]) -> List<Mistake
 
 // The earliest of equal debts stands for them all, so they don't pile up in a long attempt.
 fn add_debt(edit debts: List<Debt>, take debt: Debt) {
-  is_known = debts.any(
-    earlier => earlier.owed == debt.owed
-      and earlier.is_for_response == debt.is_for_response
-      and earlier.overdue == debt.overdue
-  )
+  is_known = debts.any(earlier => Debt { ..earlier, at: debt.at } == debt)
   if not is_known and not debt.owed.is_nothing() { debts.push(debt) }
 }
 
-// The step was done or skipped. A skipped step has a mistake of its own already.
-fn settle(edit debts: List<Debt>, edit seen: Set<Step>, step: Step) {
+// The step was done or skipped, in the work or outside it. A skipped step has a mistake of its own
+// already.
+fn settle(edit debts: List<Debt>, edit seen: Seen, step: Step, is_work: Bool) {
   claim if (old debts).is_empty() { debts.is_empty() }
 
   if not step.is_critical { return }
 
-  seen.add(step)
+  seen.all.add(step)
+  if not is_work { seen.answers.add(step) }
   var earlier = List<Debt>()
   swap(edit earlier, edit debts)
   for debt in take earlier {
     var left = debt
-    if not left.overdue.has(step) { left.owed = left.owed.after(Set.of([step])) }
+    if not left.overdue.has(step) and not (left.is_apart and is_work) {
+      left.owed = left.owed.after(Set.of([step]))
+    }
+
     add_debt(edit debts, left)
   }
 }
 
 // From now on a step of this event's response answers the event, and not an earlier one.
-fn mark_overdue(edit debts: List<Debt>, work: Term, event: Event) {
-  if not debts.any(debt => debt.is_for_response) { return }
+fn mark_overdue(edit debts: List<Debt>, edit seen: Seen, work: Term, event: Event) {
+  claim debts.size == (old debts).size
+
+  if seen.answers.is_empty() and not debts.any(debt => debt.is_for_offer) { return }
 
   steps = work.any_response_to(event).steps()
+  seen.answers.retain(step => not steps.has(step))
   for edit debt in debts {
-    if debt.is_for_response { debt.overdue.extend(steps) }
+    if debt.is_for_offer { debt.overdue.extend(steps) }
   }
 }
 

@@ -335,3 +335,11 @@ test "a step that was done is still jumped, if it came too soon or is due more t
   restarted = `during { x a b c K d } on alarm then restart`
   expect mistakes_of(restarted, "x K alarm d x a b c K d")[1] == "3: d before x a b c K"
 }
+
+test "a critical step that's only done for another job or round is missed" {
+  expect mistakes_of(`optional { g h i K } optional { p q K }`, "g p q K")
+    == ["0: extra g", "0: neglected K"]
+  expect mistakes_of(`repeat 2 { x optional { g h i j K } }`, "x h x g h i j K")
+    == ["1: h before g", "1: neglected K"]
+  expect mistakes_of(`repeat 2 { x optional { g h i j K } }`, "x h x g i j K") == ["1: h before g"]
+}

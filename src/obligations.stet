@@ -28,6 +28,12 @@ pub fn accompanying(work: Term, offers: [Term], step: Step) -> Need {
   need.one_of(jobs) else panic("every step is used")
 }
 
+// All the critical steps that it takes to do the work in an order with this step, which it has to
+// have.
+pub fn with_step(work: Term, step: Step) -> Need {
+  accompanying_in(work, step, true) else panic("the work has the step")
+}
+
 // This is none if no order has the step.
 fn accompanying_in(work: Term, step: Step, counts_responses: Bool) -> Need? {
   inside = match work {

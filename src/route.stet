@@ -9,8 +9,9 @@ import ./term { Event, Step, Term }
 // Copies of a job give many routes that are as good as each other, so only this many are followed.
 const kept_routes = 100
 
-// The step was done at its site by the action at `at`, or was skipped just before it.
-pub data Turn { at: Size, step: Step }
+// The step was done at its site by the action at `at`, or was skipped just before it. `rest` is
+// what was left to do until then.
+pub data Turn { at: Size, step: Step, rest: Term = :done }
 
 pub type Route {
   pub readonly layout: Layout,
@@ -111,7 +112,7 @@ fn after_step(routes: Routes, layout: Layout, turn: Turn, offer: Offer) -> Route
       if step.id != turn.step.id or next.size >= kept_routes { continue }
 
       for later in rest.after(:step(step)) {
-        _ = next.get_or_insert(later, Frozen.of(:turn(Turn { ..turn, step }, trail)))
+        _ = next.get_or_insert(later, Frozen.of(:turn(Turn { ..turn, step, rest }, trail)))
       }
     }
 
@@ -125,7 +126,8 @@ fn after_step(routes: Routes, layout: Layout, turn: Turn, offer: Offer) -> Route
   ways = layout.mentions_of(turn.step)
     .flat_map(step => routes.key_at(0).ways_to(:step(step)).map(way => (step, way)))
   (step, way) = ways.min_by(((_, way)) => way.skipped.size) else return routes
-  next[way.rest] = Frozen.of(:turn(Turn { ..turn, step }, routes.value_at(0)))
+  next[way.rest] =
+    Frozen.of(:turn(Turn { ..turn, step, rest: routes.key_at(0) }, routes.value_at(0)))
   next
 }
 

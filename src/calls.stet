@@ -1,0 +1,293 @@
+// A stray commits the trainee to its job, and so calls for the job's critical steps. If it can
+// begin an optional job, the later ones have to come after it, and before any work that follows the
+// job. This says which visits a stray may be for, and what it calls for on each.
+import ./attempt { Account }
+import ./jumps
+import ./layout { Layout, Position, Span, without_site }
+import ./need { Need }
+import ./obligations
+import ./route { Route, Turn }
+import ./term { Step }
+import ./visits { Job, Laps, Visit, jobs_around }
+
+pub data Stray {
+  at: Size,
+  step: Step,
+  due_at: Size?,    // Where the skip that it stands for is.
+  is_early: Bool,   // It's premature.
+  had_turn: Bool,   // It was done or skipped before.
+  is_answer: Bool,  // It may be part of a response, which has its own rules.
+}
+
+// A stray in its place on the route.
+pub type Scene {
+  account: read Account,
+  pub readonly route: read Route,
+  laps: Laps,
+  pub readonly stray: Stray,
+  pub readonly next: List<Step>,   // Its sites that are among the next moves,
+  pub readonly ahead: List<Step>,  // and those that it could be early for.
+}
+
+pub fn Scene.new(account: Account, route: Route, laps: Laps, stray: Stray) -> Scene {
+  rest = route.rest_at(stray.at)
+  sites = route.layout.mentions_of(stray.step).filter(site => not route.layout.is_answer(site))
+  next = rest.next_steps().intersection(Set.of(sites)).keys()
+  ahead = if jumps.is_passed_in_round(route, stray.at, stray.step) {
+    List<Step>()
+  } else {
+    rest.steps().filter(site => sites.has(site))
+  }
+
+  Scene { account, route, laps, stray, next, ahead }
+}
+
+// Whether the stray is for a visit that has the site ahead, and not for the last one.
+fn Scene.is_for_later(self, site: Step) -> Bool {
+  is_early = if @stray.due_at is some(due) { due > @stray.at } else { not @stray.had_turn }
+  @next.has(site) or (is_early and @ahead.has(site))
+}
+
+fn Scene.visit_to(self, job: Job, site: Step) -> Visit {
+  if not @is_for_later(site) { return @laps.current(job) }
+
+  @laps.ahead(@route.layout, job, @route.rest_at(@stray.at), site)
+}
+
+// The visit to the site's innermost job that the stray would be for.
+pub fn Scene.visit_at(self, site: Step) -> Visit? {
+  @visit_to(try jobs_around(@route.layout, site).first(), site)
+}
+
+// The visits that the stray could be for, if it isn't repeated work.
+pub fn Scene.fresh_visits(self) -> List<Visit> {
+  fresh = Scene { ..self, stray: Stray { ..@stray, had_turn: false } }
+  sites: [Step] = if @next.is_empty() { @route.layout.mentions_of(@stray.step) } else { @next }
+  sites.filter_map(site => fresh.visit_at(site))
+}
+
+// What a stray called for on one visit to a job. `owed` is in sites.
+pub data Call {
+  visit: Visit,
+  owed: Need,
+  not_before: Set<Step>,   // Doing these before the stray doesn't count.
+  is_timed: Bool = false,  // The steps are late once the trainee has moved on.
+  is_in_rounds: Bool = false,
+  is_reached: Bool = true,  // The work has got to the job, so any other work is moving on from it.
+  is_overdue: Bool = false,
+  // A restart has dropped its visit, or the stray is early for a later one.
+  takes_any_visit: Bool = false,
+  awaited: List<Step> = [],  // Those of its steps that other work has had a turn of.
+  late: List<Step> = [],
+}
+
+pub fn Call.wants(self, sites: Set<Step>) -> Bool { @owed.after(sites) != @owed }
+
+// One step was done, which counts for these of its sites.
+pub fn Call.settle(edit self, sites: Set<Step>) {
+  if not @wants(sites) { return }
+
+  if @is_timed and @is_overdue { @late.push(without_site(sites.keys()[0])) }
+  @owed = @owed.after(sites)
+}
+
+// The work has had a turn at this position.
+pub fn Call.pass(edit self, position: Position) {
+  match position {
+    :inside => @is_reached = true
+    :after => @is_overdue = true
+    :either_side => if @is_reached { @is_overdue = true }
+    // With no next round, only a restart goes back to these.
+    :before | :instead => if @is_reached and @is_in_rounds { @is_overdue = true }
+    :beside => {}
+  }
+}
+
+// The critical steps of each job around the site, from the innermost out.
+pub fn Scene.calls_at(self, site: Step) -> List<Call> {
+  layout = @route.layout
+  var calls = List<Call>(), mistaken = Set<Step>()
+  for job in jobs_around(layout, site) {
+    var owed = obligations.with_step(job.work, site)
+    if job.least_turns(site) <= 1 { owed = owed.after(Set.of(layout.mentions_of(site))) }
+    if owed.is_nothing() { continue }
+
+    not_before = if @is_for_later(site) { critical_after(layout, site, job) } else { Set() }
+    mistaken.add_all(@mistaken_for_others(job, not_before))
+    calls.push(Call {
+      visit: @visit_to(job, site),
+      owed: owed.after(mistaken),
+      not_before,
+      is_in_rounds: job.is_in_rounds,
+    })
+  }
+
+  calls
+}
+
+// The later critical steps of each optional job that the site begins.
+pub fn Scene.timed_calls_at(self, site: Step) -> List<Call> {
+  (layout, at) = (@route.layout, @stray.at)
+  jobs_begun_by(layout, site).map(((job, owed)) => {
+    (last, since) = last_position(@route, at, job.span)
+
+    // The job may be ahead again, in the next round or after a restart.
+    is_ahead = (@stray.is_early or not job.is_in_rounds) and @route.rest_at(at).steps().has(site)
+    position: Position = if @next.has(site) { :inside } else if is_ahead { :before } else { last }
+    has_strayed_past = last is not :after
+      and @account.entries[since..at].any(
+        entry => entry is :stray(step, _) and follows(layout, step, job.span)
+      )
+
+    is_overdue = position is :after or has_strayed_past
+    not_before = critical_after(layout, site, job)
+    Call {
+      visit: @visit_to(job, site),
+      owed: if is_overdue { owed } else { owed.after(@mistaken_for_others(job, not_before)) },
+      not_before,
+      is_timed: true,
+      is_in_rounds: job.is_in_rounds,
+      is_reached: position is not :before,
+      is_overdue,
+      takes_any_visit: @next.is_empty() and @stray.due_at is some(due) and due > at,
+    }
+  })
+}
+
+// The job's critical sites that come after this one.
+fn critical_after(layout: Layout, site: Step, job: Job) -> Set<Step> {
+  span = Span.of(:step(site))
+  Set.of(
+    job.work.steps().filter(other => other.is_critical and layout.position(other, span) is :after)
+  )
+}
+
+// A reading may give this job's critical step to a shorter job that has the same step: a rival
+// alternative, or optional work next to it. These are its sites here, if nothing else that was done
+// says that the trainee took on the other job.
+fn Scene.mistaken_for_others(self, job: Job, not_before: Set<Step>) -> Set<Step> {
+  (layout, at) = (@route.layout, @stray.at)
+  (before, after) = (@route.turns_before(at), @route.turns_from(at))
+  turns = @turns_near(job, before.size, away => before[before.size - 1 - away], :after)
+    + @turns_near(job, after.size, away => after[away], :before)
+  foreign = turns.filter(turn => @is_foreign(job, turn))
+
+  var sites = Set<Step>()
+  for turn in turns {
+    if not (turn.step.is_critical and job.has_step(layout, turn.step)) { continue }
+
+    other = jobs_around(layout, turn.step).first() else continue
+    can_do_without = other.is_optional or layout.position(turn.step, job.span) is :instead
+    if not can_do_without or foreign.any(each => other.span.has(each.step)) { continue }
+
+    // A stray from some third job would have as good a claim to it.
+    between = @account.entries[min(turn.at, at)..max(turn.at, at)]
+    if between.any(entry => entry is :stray(step, _) and not job.has_step(layout, step)) {
+      continue
+    }
+
+    own = layout.mentions_of(turn.step).filter(site => job.span.has(site))
+    sites.extend(own.filter(site => turn.at > at or not not_before.has(site)))
+  }
+
+  sites
+}
+
+// Whether the turn was an action that the job has no step for.
+fn Scene.is_foreign(self, job: Job, turn: Turn) -> Bool {
+  is_done(@account, turn) and not job.has_step(@route.layout, turn.step)
+}
+
+// The turns on one side of the stray, as far as the first that's foreign to the job. `turn_at` goes
+// away from the stray. A rival alternative may be beyond other work that's at `between`.
+fn Scene.turns_near(
+  self,
+  job: Job,
+  count: Size,
+  turn_at: fn(Size) -> Turn,
+  between: Position,
+) -> List<Turn> {
+  layout = @route.layout
+  var first = 0
+  while first < count and [between, :beside].has(layout.position(turn_at(first).step, job.span)) {
+    first += 1
+  }
+
+  if first == count or layout.position(turn_at(first).step, job.span) is not :instead { first = 0 }
+
+  var turns = List<Turn>()
+  for away in first..count {
+    turn = turn_at(away)
+    position = layout.position(turn.step, job.span)
+    if position is :inside { break }
+
+    turns.push(turn)
+    if position is not :beside and @is_foreign(job, turn) { break }
+  }
+
+  turns
+}
+
+// Whether the turn's step was done, and not skipped.
+pub fn is_done(account: Account, turn: Turn) -> Bool {
+  account.entries.get(turn.at) is some(:taken(:step(step), _)) and step.id == turn.step.id
+}
+
+// The sites that the stray could stand for. A step that's repeated or late stands for its last
+// turn, unless it could only begin a job now.
+pub fn Scene.sites_meant(self) -> List<Step> {
+  sites = @route.layout.mentions_of(@stray.step)
+  if sites.size == 1 { return sites }
+
+  rest = @route.rest_at(@stray.at)
+  next = rest.next_steps().intersection(Set.of(sites)).keys()
+  if not next.is_empty() and next.all(site => not jobs_begun_by(@route.layout, site).is_empty()) {
+    return next
+  }
+
+  if @stray.is_early {
+    ahead = rest.steps().filter(site => sites.has(site))
+    if not ahead.is_empty() { return ahead }
+  }
+
+  last = @route.turns_before(@stray.at).last_where(turn => sites.has(turn.step)) else return sites
+  [last.step]
+}
+
+// The optional jobs around the site that its step can begin, each with the critical steps that this
+// calls for. A response has its own rules.
+pub fn jobs_begun_by(layout: Layout, site: Step) -> List<(Job, Need)> {
+  if layout.is_answer(site) { return [] }
+
+  jobs_around(layout, site).filter(job => job.is_optional).filter_map(job => {
+    rests = layout.mentions_of(site).flat_map(mention => job.work.after(:step(mention)))
+    owed = try need.one_of(rests.map(obligations.required))
+    if owed.is_nothing() { none } else { some((job, owed)) }
+  })
+}
+
+// How far the work had got before `at`, seen from the job, and the action that this goes back to:
+// the last of the work in front of the job, or else the job's first.
+pub fn last_position(route: Route, at: Size, job: Span) -> (Position, Size) {
+  var begun: Size? = none
+  for turn in reverse route.turns_before(at) {
+    // A redo takes the trainee back into the job, wherever the work had got to.
+    is_redone = route.layout.is_answer(turn.step)
+      and route.layout.mentions_of(turn.step).any(site => job.has(site))
+    if is_redone { return (:inside, turn.at) }
+
+    match route.layout.position(turn.step, job) {
+      :beside | :either_side => {}
+      :inside => begun = turn.at
+      :after => return if begun is some(first) { (:inside, first) } else { (:after, turn.at) }
+      position => return (if begun is none { position } else { :inside }, turn.at)
+    }
+  }
+
+  (if begun is none { :before } else { :inside }, 0)
+}
+
+// Whether the step can only be work that follows the job.
+pub fn follows(layout: Layout, step: Step, job: Span) -> Bool {
+  layout.mentions_of(step).all(site => layout.position(site, job) is :after)
+}
