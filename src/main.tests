@@ -1009,3 +1009,25 @@ test "refitting one cover doesn't do for another" with scenarios {
       == CommandResult { exit_code: 1, stdout }
   })
 }
+
+test "a hitch that was checked isn't missed, whichever check came first" with scenarios {
+  with_tool(() => {
+    source = `
+      procedure "Trailer"
+      step truck marks 20 step hitch critical step lights step chains step tyres step load
+      do { truck, optional { any order { hitch, lights, chains, tyres, load } } }
+      `
+    stdout = lines([
+      "Trailer",
+      "",
+      "extra      hitch [critical]: action 2 wasn't called for",
+      "extra      lights: action 3 wasn't called for",
+      "",
+      "Score: 20 of 22 (90%), pass mark 80%",
+      "PASS",
+    ])
+    expect run_on("mark", source, "truck hitch lights") == CommandResult { stdout }
+    expect run_on("mark", source, "truck lights hitch").stdout
+      .ends_with("(90%), pass mark 80%\nPASS\n")
+  })
+}
