@@ -259,3 +259,26 @@ test "a critical step that one job waits for may begin a job inside it" {
 test "a step may be early for a job that's done some rounds later" {
   expect passes(`repeat 3 { x y optional { g h J } }`, "g x y x y h J x y")
 }
+
+test "where the order is free, a job passes exactly if its critical steps were done" (seed: u64) {
+  var rng = random.new(seed)
+  steps = words_of("K L g h i j k l m n")
+  free = "{if rng.below(2) == 0 { "any order" } else { "interleave" }} \{ {steps.join(" ")} }"
+  done = rng.sample(steps, rng.between(1, 3)) + rng.sample(steps[..2], rng.below(3))
+  var actions = Set.of(done).keys()
+  rng.shuffle(edit actions)
+  (some_steps, all_steps) = (actions.join(" "), steps.join(" "))
+  for (work, log) in [
+    ("x optional \{ {free} } y", "x {some_steps} y"),
+    ("x optional \{ p q {free} } y", "x q {some_steps} y"),
+    ("x one of \{ z {free} } y", "x {some_steps} y"),
+    ("x repeat 1 or more \{ {free} } y", "x {all_steps} {some_steps} y"),
+    ("repeat 2 \{ x optional \{ {free} } y }", "x {all_steps} y x {some_steps} y"),
+    ("x optional \{ {free} } y optional \{ {free} }", "x {some_steps} y {all_steps}"),
+    ("x during \{ y z } on alarm \{ {free} }", "x alarm {some_steps} y z"),
+  ] {
+    if passes(work, log) != (actions.has("K") and actions.has("L")) {
+      panic("`{log}` has the wrong verdict in `{work}`")
+    }
+  }
+}
