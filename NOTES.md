@@ -59,7 +59,8 @@
   repeated or late. One that's never done for that job is missed, and one that's done after work that
   follows the job is only named in the verdict. A response's steps call for nothing in this way.
 - A `repeat` that may have no rounds is an optional job too.
-- A critical step that may come on either side of the first step isn't a later one, if it's been done.
+- Where the order is free, a critical step counts for its job whether it came before or after the job's
+  other steps, in a further round or an optional response too.
 - Moving on from a job is doing later work, even out of turn, or the next round, or another part of
   its `any order`. It isn't answering an event, or doing another part of an `interleave`. A job
   that's being redone is in its place again.

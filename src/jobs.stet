@@ -252,8 +252,6 @@ fn Ledger.add_debt(edit self, scene: Scene, take ways: List<List<Call>>) {
 
   all = debt.ways.flat_map(way => way)
   @debts.push(debt)
-  if not scene.next.is_empty() and not scene.stray.step.is_critical { return }
-
   for call in all {
     for step in @spares.keys() {
       // A timed call is for the steps that come after the stray, so it can't be one of them.

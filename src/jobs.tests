@@ -282,3 +282,15 @@ test "where the order is free, a job passes exactly if its critical steps were d
     }
   }
 }
+
+test "a critical step that comes first is only for the job or the round that it's in" {
+  rounds = `repeat 1 or more { any order { K g h i j } }`
+  expect passes(rounds, "K g h i j K g") and passes(rounds, "g h i j K K g")
+  expect not passes(rounds, "K g h i j g") and not passes(rounds, "K K g h i j g")
+
+  both = `x optional { any order { K g h i j } } y optional { any order { K p q r s } }`
+  expect passes(both, "x K g y K p") and passes(both, "K x g y")
+  for actions in ["x K g y p", "x g y K p", "x g y p K", "x K y p"] {
+    expect not passes(both, actions)
+  }
+}

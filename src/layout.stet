@@ -104,8 +104,20 @@ pub fn Layout.is_redo(self, step: Step) -> Bool { @sites[step.site].role is :red
 pub fn Layout.blocks_around(self, step: Step) -> [Size] { @sites[step.site].blocks }
 
 pub fn Layout.position(self, step: Step, span: Span) -> Position {
+  if @is_answer(step) and not span.has(step) { :beside } else { @written_position(step, span) }
+}
+
+// Whether the step is written somewhere that has to come after the other, even in a response.
+pub fn Layout.comes_later(self, step: Step, other: Step) -> Bool {
+  @mentions_of(other).any(own => {
+    span = Span.of(:step(own))
+    @mentions_of(step)
+      .any(site => @is_answer(site) == @is_answer(own) and @written_position(site, span) is :after)
+  })
+}
+
+fn Layout.written_position(self, step: Step, span: Span) -> Position {
   if span.has(step) { return :inside }
-  if @is_answer(step) { return :beside }
 
   shared = @blocks_around(step).first_where(at => @blocks[at].span.holds(span))
     else panic("the outermost block holds every site")

@@ -262,7 +262,9 @@ fn neglected_in(
     owed = if jumps.is_passed_in_round(route, at, step) {
       never_done
     } else {
-      need.all_of([never_done, obligations.opened_by(place, step)])
+      just_done = runs.latest_strays(account.entries[..at])
+        .filter(other => other.is_critical and not layout.comes_later(other, step))
+      need.all_of([never_done, obligations.opened_by(place, step).after(Set.of(just_done))])
     }
 
     is_for_offer = not responses.is_empty()
