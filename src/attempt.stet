@@ -7,6 +7,7 @@ import ./agenda { Agenda, Move }
 import ./need { Need }
 import ./orders { Lens, Order, includes }
 import ./procedure { Procedure }
+import ./proofs/reopening { keeps_work }
 import ./proofs/rewriting { is_sound }
 import ./resumed { Host, Resumed, ToCome }
 import ./term { Action, Event, Step, Term, Thing }
@@ -187,7 +188,7 @@ pub fn Attempt.do_named(edit self, written: Procedure, name: Str, to_come: ToCom
       kept
     }
     some(:event(event)) => match @resumed_after(event, to_come) {
-      none => narrow(merge(@after_event(event, [], to_come)))
+      none => narrow(merge(@after_event(@readings, event, [], to_come)))
       some(found) => {
         next = @after_event_resuming(event, found, to_come)
         @resumed[@count] = found
@@ -300,34 +301,46 @@ fn Attempt.after_event_resuming(
   found: Resumed,
   to_come: ToCome?,
 ) -> List<Reading> {
-  claim all_account_for(result, @work, @actions + [some(Action.event(event))])
+  spec actions = @actions + [some(Action.event(event))]
+  claim all_account_for(result, @work, actions)
 
   var told = List<Reading>()
   for reading in @readings {
+    invariant all_account_for(told, @work, @actions)
+
     work = found.applied_to(@work, reading.rest.work, event)
-    told.push(Reading { ..reading, rest: reading.rest.with_work(work) })
+    changed = Reading { ..reading, rest: reading.rest.with_work(work) }
+    proof same_account(@work, @actions, reading, changed)
+    told.push(changed)
   }
 
-  var next = Attempt { ..self, readings: told }.after_event(event, found.things, to_come)
-  for reading in @after_event(event, [], to_come) {
-    next.push(Reading { ..reading, cost: Cost { ..reading.cost, is_lenient: true } })
+  var next = @after_event(told, event, found.things, to_come)
+  for reading in @after_event(@readings, event, [], to_come) {
+    invariant all_account_for(next, @work, actions)
+
+    lenient = Reading { ..reading, cost: Cost { ..reading.cost, is_lenient: true } }
+    proof same_account(@work, actions, reading, lenient)
+    next.push(lenient)
   }
 
   next
 }
 
+// `before` has the attempt's readings, which may have been told about things that are gone back to.
 fn Attempt.after_event(
   self,
+  before: [Reading],
   event: Event,
   gone_back_to: [Thing],
   to_come: ToCome?,
 ) -> List<Reading> {
+  proved require all_account_for(before, @work, @actions)
   spec action = some(Action.event(event))
   claim all_account_for(result, @work, @actions + [action])
 
   fewest = @leader().fit.lapses
   var demands = List<Need>(), fits = List<Fit>(), leaders = List<Term>()
-  for reading in @readings {
+  for reading in before {
     if not reading.leads(fewest) { continue }
 
     leaders.push(reading.rest.work)
@@ -346,7 +359,7 @@ fn Attempt.after_event(
   }
 
   var next = List<Reading>()
-  for reading in @readings {
+  for reading in before {
     // A reading that has fallen behind would otherwise pile up offers, and never merge again.
     readings = if reading.fit.lapses > fewest and not reading.is_nearly_right() {
       Reading { ..reading, rest: reading.rest.declining(event) }.after_event(outlook)

@@ -29,6 +29,14 @@ spec fn lacks_critical_step(written: Procedure, names: [Text]) -> Bool {
   }
 }
 
+spec fn without_option(written: Procedure, names: [Text]) -> Result {
+  marking.assess(Attempt.of(written, names), written.pass_mark)
+}
+
+spec fn only_misses_critical_step(result: Result) -> Bool {
+  result.mistakes is [Mistake { fault: :missed(step), .. }] and step.is_critical
+}
+
 spec fn Marked.is_perfect(self) -> Bool {
   @result.mistakes.is_empty() and @result.score.lost == 0 and @result.is_pass
 }
@@ -42,6 +50,10 @@ pub fn mark(written: Procedure, names: [Text]) -> Marked {
 
   // No double tap stands in for a critical step that was never done.
   claim if lacks_critical_step(written, names) { not result.result.is_pass }
+
+  // Whoever fails for forgetting just one critical step fails with the option too.
+  spec usual = without_option(written, names)
+  claim if only_misses_critical_step(usual) and not usual.is_pass { not result.result.is_pass }
 
   as_entered = mark_without(written, names, [])
   repeats = repeats_in(written, names)
@@ -167,6 +179,10 @@ fn mark_without(written: Procedure, names: [Text], taps: [Size]) -> Marked {
   claim result.taps == taps
   claim if taps.is_empty() and is_allowed_order(written, names) { result.is_perfect() }
   claim if lacks_critical_step(written, names) { not result.result.is_pass }
+  spec usual = without_option(written, names)
+  claim if taps.is_empty() and only_misses_critical_step(usual) {
+    only_misses_critical_step(result.result) and result.result.is_pass == usual.is_pass
+  }
 
   left_out = Set.of(taps)
   var kept = List<Text>(), positions = List<Size>()

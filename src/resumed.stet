@@ -3,6 +3,7 @@
 // show it.
 import ./attempt { Entry }
 import ./during { During, Tally }
+import ./proofs/reopening
 import ./term { Event, Step, Term, Thing }
 
 // When the trainee next does each step, for those that they go on to do.
@@ -149,9 +150,17 @@ fn steps_left(work: Term, entries: [Entry], thing: Thing) -> List<Step> {
 // The work that's left, with the event's block told about the things, and under way again if it
 // had ended.
 pub fn Resumed.applied_to(self, written: Term, rest: Term, event: Event) -> Term {
+  claim reopening.keeps_work(rest, result)
+
   if @ended is some(at) and during.interrupted_in(rest, event) is none {
-    return term.in_order([blocks_for(written, event)[at].reopened(self), rest])
+    block = blocks_for(written, event)[at].reopened(self)
+    spec front = block
+    work = term.in_order([block, rest])
+    proof reopening.work_in_front_keeps_work(front, rest, work)
+    return work
   }
 
-  rest.resuming(event, self)
+  work = rest.resuming(event, self)
+  proof reopening.sound_keeps_work(rest, event, work)
+  work
 }
