@@ -306,8 +306,6 @@ fn Attempt.after_event_resuming(
 
   var told = List<Reading>()
   for reading in @readings {
-    invariant all_account_for(told, @work, @actions)
-
     work = found.applied_to(@work, reading.rest.work, event)
     changed = Reading { ..reading, rest: reading.rest.with_work(work) }
     proof same_account(@work, @actions, reading, changed)
@@ -316,11 +314,7 @@ fn Attempt.after_event_resuming(
 
   var next = @after_event(told, event, found.things, to_come)
   for reading in @after_event(@readings, event, [], to_come) {
-    invariant all_account_for(next, @work, actions)
-
-    lenient = Reading { ..reading, cost: Cost { ..reading.cost, is_lenient: true } }
-    proof same_account(@work, actions, reading, lenient)
-    next.push(lenient)
+    next.push(Reading { ..reading, cost: Cost { ..reading.cost, is_lenient: true } })
   }
 
   next

@@ -161,6 +161,8 @@ pub fn Resumed.applied_to(self, written: Term, rest: Term, event: Event) -> Term
   }
 
   work = rest.resuming(event, self)
+
+  // Telling a block about the things changes none of its work.
   proof reopening.sound_keeps_work(rest, event, work)
   work
 }

@@ -160,10 +160,6 @@ proof fn same_account(work: Term, actions: [Action?], before: Reading, after: Re
   require after.trail == before.trail, after.cost.mistakes == before.cost.mistakes
   require after.rest.work == before.rest.work or keeps_work(before.rest.work, after.rest.work)
   claim after.accounts_for(work, actions)
-
-  unfold before.accounts_for(work, actions)
-  skipped = steps_skipped_in(entries_in(before.trail.value))
-  prove covers(work, steps_in(actions), skipped, after.rest.work)
 }
 
 proof fn last_reading(work: Term, actions: [Action?], reading: Reading, unfinished: [Step]) {

@@ -28,17 +28,11 @@ proof fn end_is_within(front: [Step], back: [Step], steps: [Step]) {
 
   if front.is_empty() or steps.is_empty() { return }
 
-  prove (front + back)[1..] == front[1..] + back
   if is_within(front + back, steps[1..]) {
     end_is_within(front, back, steps[1..])
   } else {
     end_is_within(front[1..], back, steps[1..])
   }
-}
-
-proof fn found(lens: Lens, work: Term, order: Order, steps: [Step]) {
-  require allows(lens, work, order.steps), is_within(order.steps, steps)
-  claim includes(lens, work, steps)
 }
 
 proof fn back_is_included(lens: Lens, front: Term, back: Term, order: [Step], steps: [Step]) {
@@ -49,10 +43,7 @@ proof fn back_is_included(lens: Lens, front: Term, back: Term, order: [Step], st
   prove every share: Share {
     if is_share(lens, :in_order, [front, back], order, share) { includes(lens, back, steps) }
   } by {
-    prove [front, back].without(0) == [back]
-    grouping.only_part(lens, :in_order, [back], share.others)
     end_is_within(share.mine, share.others, steps)
-    found(lens, back, Order { steps: share.others }, steps)
   }
 }
 
