@@ -1,4 +1,6 @@
 # Reviews
+Each review says what the program did at that commit. Since then, the second review's bugs 1 to 3, the
+first's bug 1 and its two points on the verdicts of `--ignore-double-taps` have been dealt with.
 
 ## 2027-01-09, second review, at 4261ba6
 Four more bugs were found, and the program is unchanged since the review below. The first three are wrong
