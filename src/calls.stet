@@ -49,7 +49,7 @@ fn Scene.is_for_later(self, site: Step) -> Bool {
 }
 
 fn Scene.visit_to(self, job: Job, site: Step) -> Visit {
-  if not @is_for_later(site) { return @laps.current(job) }
+  if not @is_for_later(site) { return @laps.current(@route.layout, job) }
 
   @laps.ahead(@route.layout, job, @route.rest_at(@stray.at), site)
 }

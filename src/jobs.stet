@@ -72,7 +72,7 @@ fn Ledger.take_turn(edit self, turn: Turn) {
   if step.is_critical
       and not @layout.is_answer(site)
       and jobs_around(@layout, site).first() is some(job) {
-    @count_for(@laps.current(job), site, is_stray: false)
+    @count_for(@laps.current(@layout, job), site, is_stray: false)
   }
 
   if @debts.is_empty() { return }

@@ -260,6 +260,17 @@ test "a step may be early for a job that's done some rounds later" {
   expect passes(`repeat 3 { x y optional { g h J } }`, "g x y x y h J x y")
 }
 
+test "a step may be early for a repeat's first round, after a restart or in an outer round" {
+  (work, whole) = ("d e repeat 0 or more \{ g K } f", "d e g K f")
+  for (around, between) in [
+    ("repeat 2 \{ {work} z }", "z"),
+    ("during \{ {work} z } on alarm \{ h } then restart", "alarm h"),
+  ] {
+    expect passes(around, "{whole} {between} d g e g K f z")
+    expect not passes(around, "{whole} {between} d g e f z")
+  }
+}
+
 test "where the order is free, a job passes exactly if its critical steps were done" (seed: u64) {
   var rng = random.new(seed)
   steps = words_of("K L g h i j k l m n")

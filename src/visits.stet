@@ -34,7 +34,7 @@ fn least_turns_in(work: Term, id: Size) -> Int {
   }
 }
 
-// `laps` says how many rounds each of the job's loops had begun, or how often it had restarted.
+// `laps` says which round each of the job's loops is on, or how often it has restarted.
 pub data Visit { job: Span, laps: List<Int> }
 
 // The jobs that hold the site, from the innermost out. A response has its own rules.
@@ -82,7 +82,7 @@ pub fn Visit.holds(self, other: Visit) -> Bool {
   @job.holds(other.job) and other.laps.last_items(@laps.size) == @laps
 }
 
-// The laps so far, by block.
+// The laps so far, by block. A block starts counting again in each lap of one around it.
 pub type Laps { counts: Map<Size, Int> = Map() }
 
 pub fn Laps.new() -> Laps { Laps {} }
@@ -91,29 +91,39 @@ pub fn Laps.new() -> Laps { Laps {} }
 pub fn Laps.follow(edit self, layout: Layout, turn: Turn) {
   if layout.is_answer(turn.step) { return }
 
-  for at in layout.blocks_around(turn.step) {
-    if begins_round(layout, at, turn.rest, turn.step) { @counts.increment(at) }
+  for at in reverse layout.blocks_around(turn.step) {
+    if begins_round(layout, at, turn.rest, turn.step) { @begin_lap(layout, at) }
   }
 }
 
 pub fn Laps.restart(edit self, layout: Layout, plan: Frozen<Plan>) {
   at = layout.blocks.find_where(block => block.work is :during(own) and own.plan == plan)
     else panic("the route's blocks are the layout's")
+  @begin_lap(layout, at)
+}
+
+fn Laps.begin_lap(edit self, layout: Layout, at: Size) {
+  span = layout.blocks[at].span
+  @counts.retain((other, _) => other >= at or not span.holds(layout.blocks[other].span))
   @counts.increment(at)
 }
 
-// The visit that the work is on, or was on last.
-pub fn Laps.current(self, job: Job) -> Visit {
-  Visit { job: job.span, laps: job.loops.map(at => @counts.get(at) else 0) }
+// The visit that the work is on, or was on last. A repeat that hasn't begun is on its first round.
+pub fn Laps.current(self, layout: Layout, job: Job) -> Visit {
+  Visit { job: job.span, laps: job.loops.map(at => @counts.get(at) else first_lap(layout, at)) }
+}
+
+fn first_lap(layout: Layout, at: Size) -> Int {
+  if layout.blocks[at].has_rounds() { 1 } else { 0 }
 }
 
 // The first visit that has the site ahead, when `rest` is left to do.
 pub fn Laps.ahead(self, layout: Layout, job: Job, rest: Term, site: Step) -> Visit {
-  var visit = @current(job)
-  for at, block in job.loops {
-    if begins_round(layout, block, rest, site) { visit.laps[at] += 1 }
-  }
-
+  var visit = @current(layout, job)
+  outermost =
+    job.loops.find_last_where(at => begins_round(layout, at, rest, site)) else return visit
+  for inner in 0..outermost { visit.laps[inner] = first_lap(layout, job.loops[inner]) }
+  visit.laps[outermost] = (@counts.get(job.loops[outermost]) else 0) + 1
   visit
 }
 
