@@ -23,6 +23,9 @@ data Debt { at: Size, ways: List<List<Call>> }
 // only be repeated work is brief, and lasts until the work goes on.
 data Spare { strays: List<Size>, visits: List<Visit>, is_brief: Bool }
 
+// How a critical step was done. A spare came before the strays that it now counts for.
+type Source = turn | stray | spare
+
 type Ledger {
   layout: Layout,
   laps: Laps = Laps.new(),
@@ -72,7 +75,7 @@ fn Ledger.take_turn(edit self, turn: Turn) {
   if step.is_critical
       and not @layout.is_answer(site)
       and jobs_around(@layout, site).first() is some(job) {
-    @count_for(@laps.current(@layout, job), site, is_stray: false)
+    @count_for(@laps.current(@layout, job), site, :turn)
   }
 
   if @debts.is_empty() { return }
@@ -103,7 +106,7 @@ fn Ledger.restart(edit self, plan: Frozen<Plan>) {
 
 // The critical step at the site was done on this visit, and so on the visits that it's part of. A
 // job that has the step several times takes as many strays, as no reading holds it to the others.
-fn Ledger.count_for(edit self, visit: Visit, site: Step, is_stray: Bool) {
+fn Ledger.count_for(edit self, visit: Visit, site: Step, source: Source) {
   sites = Set.of(@layout.mentions_of(site).filter(other => visit.job.has(other)))
   var jobs = jobs_around(@layout, site)
   jobs.retain(job => job.span.holds(visit.job))
@@ -111,7 +114,7 @@ fn Ledger.count_for(edit self, visit: Visit, site: Step, is_stray: Bool) {
   for job in jobs {
     own = visit.within(job)
     var is_through = true
-    if is_stray {
+    if source is not :turn {
       edit times = @times.get_or_insert((own, without_site(site)), 0)
       times += 1
       is_through = times >= job.least_turns(site)
@@ -119,7 +122,9 @@ fn Ledger.count_for(edit self, visit: Visit, site: Step, is_stray: Bool) {
 
     if is_through { @done.get_or_insert(own, Set()).add_all(sites) }
     each_call(edit @debts, (edit call) => {
-      if call.visit == own and (is_through or call.is_timed) { call.settle(sites) }
+      if call.visit == own and (is_through or call.is_timed) {
+        call.settle(if source is :spare { sites.difference(call.not_before) } else { sites })
+      }
     })
   }
 }
@@ -170,7 +175,7 @@ fn Ledger.spend(edit self, scene: Scene) -> Bool {
       site = mentions.first_where(site => call.visit.job.has(site)) else panic("the job wants it")
       inner = scene.visit_at(site) else panic("it's in a job")
       is_inner = call.visit.holds(inner) and mentions.count(other => call.visit.job.has(other)) == 1
-      @count_for(if is_inner { inner } else { call.visit }, site, is_stray: true)
+      @count_for(if is_inner { inner } else { call.visit }, site, :stray)
       @reckoning.spent.add(scene.stray.at)
 
       // Such a job may have critical steps of its own.
@@ -270,7 +275,7 @@ fn Ledger.spend_spare(edit self, step: Step, call: Call) {
   site = sites.first_where(site => visit.job.has(site)) else return
   at = @spares[step].strays.pop() else return
   @reckoning.spent.add(at)
-  @count_for(visit, site, is_stray: true)
+  @count_for(visit, site, :spare)
 }
 
 fn Debt.is_paid(self) -> Bool {

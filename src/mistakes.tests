@@ -57,6 +57,12 @@ test "a stray from an optional response calls for that response's critical steps
   expect mistakes_of(work, "alarm h x A alarm h I j k b y z") == ["1: extra h", "1: neglected I"]
 }
 
+test "a critical step that came before a job's first step is missed, whatever follows" {
+  for actions in ["x I a y z", "x I a y j z"] {
+    expect mistakes_of(`x optional { a b c d e I j } y z`, actions).has("2: neglected I")
+  }
+}
+
 fn is_neglect(line: Str) -> Bool { line.contains("neglected") }
 
 fn is_stray(line: Str, name: Str) -> Bool {
