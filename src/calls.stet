@@ -114,6 +114,7 @@ pub fn Scene.calls_at(self, site: Step) -> List<Call> {
 
     not_before = if @is_for_later(site) { critical_after(layout, site, job) } else { Set() }
     mistaken.add_all(@mistaken_for_others(job, not_before))
+    mistaken.add_all(@mistaken_for_last_round(job, site))
     calls.push(Call {
       visit: @visit_to(job, site),
       owed: owed.after(mistaken),
@@ -141,9 +142,10 @@ pub fn Scene.timed_calls_at(self, site: Step) -> List<Call> {
 
     is_overdue = position is :after or has_strayed_past
     not_before = critical_after(layout, site, job)
+    mistaken = @mistaken_for_others(job, not_before).union(@mistaken_for_last_round(job, site))
     Call {
       visit: @visit_to(job, site),
-      owed: if is_overdue { owed } else { owed.after(@mistaken_for_others(job, not_before)) },
+      owed: if is_overdue { owed } else { owed.after(mistaken) },
       not_before,
       is_timed: true,
       is_in_rounds: job.is_in_rounds,
@@ -191,6 +193,24 @@ fn Scene.mistaken_for_others(self, job: Job, not_before: Set<Step>) -> Set<Step>
   }
 
   sites
+}
+
+// A stray may be for a further round, when the last one needs nothing more. A reading can still
+// give the last one the steps that follow, as more of a repeat at its end. These are their critical
+// sites.
+fn Scene.mistaken_for_last_round(self, job: Job, site: Step) -> Set<Step> {
+  (layout, rest) = (@route.layout, @route.rest_at(@stray.at))
+  if @visit_to(job, site) == @laps.current(layout, job) { return Set() }
+  if not rest.next_steps().any(next => job.is_begun_again(layout, rest, next)) { return Set() }
+
+  var times = Map<Step, Int>()
+  for turn in @route.turns_from(@stray.at) {
+    if layout.position(turn.step, job.span) is :beside { continue }
+    if not job.span.has(turn.step) or job.is_begun_again(layout, turn.rest, turn.step) { break }
+    if turn.step.is_critical { times.increment(turn.step) }
+  }
+
+  Set.of(times.keys().filter(step => times[step] >= job.least_turns(step)))
 }
 
 // Whether the turn was an action that the job has no step for.

@@ -251,6 +251,14 @@ test "a critical step isn't lost to a shorter job that the trainee never took on
   expect not passes(`one of { in order { p K } in order { g h i j K } }`, "g p K")
 }
 
+test "a further round's critical step isn't lost to a repeat at the end of the round before" {
+  for rounds in ["0 or more", "1 or more"] {
+    work = "repeat {rounds} \{ g h i j repeat 1 or more \{ p K } } y"
+    expect passes(work, "g h i j p K g p K y") and passes(work, "g h i j p K g p K g p K y")
+    expect not passes(work, "g h i j p K p K g y") and not passes(work, "g h i j p K g p K g y")
+  }
+}
+
 test "a critical step that one job waits for may begin a job inside it" {
   work = `optional { g h i j one of { K in order { L p q r M } } } y`
   expect passes(work, "g L M y") and not passes(work, "g L K y")

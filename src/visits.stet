@@ -18,6 +18,11 @@ pub fn Job.has_step(self, layout: Layout, step: Step) -> Bool {
   layout.mentions_of(step).any(site => @span.has(site))
 }
 
+// Whether getting to the site takes a new visit to the job, when `rest` is left to do.
+pub fn Job.is_begun_again(self, layout: Layout, rest: Term, site: Step) -> Bool {
+  @span.has(site) and @loops.any(at => begins_round(layout, at, rest, site))
+}
+
 // The fewest turns of the step that the job can be done with.
 pub fn Job.least_turns(self, step: Step) -> Int { least_turns_in(@work, step.id) }
 
