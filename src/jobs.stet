@@ -246,12 +246,15 @@ fn Ledger.add_debt(edit self, scene: Scene, take ways: List<List<Call>>) {
 
   if debt.ways.is_empty() or debt.is_paid() { return }
 
-  // Whatever is done from now on is for this visit, so a debt for an earlier one is closed.
+  // Whatever is done from now on is for this visit, so a debt for an earlier one is closed, unless
+  // this one will do for it.
   for earlier in @debts.take() {
-    if earlier.is_before(debt) {
-      @reckoning.lapses.push(earlier.lapse())
-    } else {
+    if not earlier.is_before(debt) {
       @debts.push(earlier)
+    } else if earlier.ways.any(way => way.any(call => call.takes_any_visit)) {
+      @debts.push(earlier.moved_to(debt.visits()))
+    } else {
+      @reckoning.lapses.push(earlier.lapse())
     }
   }
 
@@ -290,6 +293,19 @@ fn Debt.is_before(self, other: Debt) -> Bool {
 }
 
 fn Debt.visits(self) -> List<Visit> { @ways.flat_map(way => way.map(call => call.visit)) }
+
+// `visits` has one for each call, in order.
+fn Debt.moved_to(self, visits: [Visit]) -> Debt {
+  var moved = copy self, at = 0
+  for edit way in moved.ways {
+    for edit call in way {
+      if call.takes_any_visit { call.visit = visits[at] }
+      at += 1
+    }
+  }
+
+  moved
+}
 
 fn Debt.lapse(self) -> Lapse {
   each_lapse = @ways.map(way => Lapse {

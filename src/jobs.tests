@@ -279,6 +279,11 @@ test "a step may be early for a repeat's first round, after a restart or in an o
   }
 }
 
+test "a job that a restart cut short is made good afterward, even if strays begin it both times" {
+  work = `during { optional { optional { g i j } d e K } z } on alarm { h } then restart`
+  expect passes(work, "g d alarm h g d e K z") and not passes(work, "g d alarm h g z")
+}
+
 test "where the order is free, a job passes exactly if its critical steps were done" (seed: u64) {
   var rng = random.new(seed)
   steps = words_of("K L g h i j k l m n")
