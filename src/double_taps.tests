@@ -1,10 +1,9 @@
 import random
 import ./event_model
 import ./fixtures { attempt_at, procedure_of }
+import ./logs { names_in }
 import ./model { Letter, Recipe }
 import ./report
-
-fn names_in(actions: Str) -> List<Text> { actions.words().map(word => copy word) }
 
 // The actions with the double taps in brackets, and then the steps that have a mistake.
 fn reading_of(work: Str, actions: Str) -> Text {

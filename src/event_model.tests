@@ -1,6 +1,7 @@
 // A plain model of procedures with events, written from README.md and NOTES.md. It only knows
 // correct attempts: it lists every state that one could be in, and calls nothing of the program's.
 import random { Rng }
+import ./logs { names_in }
 import ./model { Afterward, Kind, Times }
 
 // A capital is a critical step.
@@ -373,7 +374,7 @@ fn draw_during(edit rng: Rng, depth: Int, free: [Text]) -> Job {
   parts.insert(rng.below(2), :step("a"))
   rules = own.map(event => Rule {
     event,
-    response: pick(edit rng, responses).words().map(word => copy word),
+    response: names_in(pick(edit rng, responses)),
     afterward: pick(edit rng, Afterward.all),
     redo_turns: rng.between(1, 3),
   })
@@ -394,7 +395,7 @@ pub fn draw_wheels(edit rng: Rng) -> Job {
   var rules: List<Rule> = [
     Rule {
       event: "siren",
-      response: pick(edit rng, responses).words().map(word => copy word),
+      response: names_in(pick(edit rng, responses)),
       afterward: :redo,
       redo_turns: 1,
       wheel_redo: rng.sample(["JACK", "check"], rng.between(1, 2)).map(step => copy step),

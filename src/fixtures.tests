@@ -1,5 +1,6 @@
 // Builds small procedures for tests.
 import ./attempt { Attempt }
+import ./logs { names_in }
 import ./parser
 import ./procedure { Procedure }
 
@@ -29,5 +30,5 @@ pub fn procedure_of(work: Str) -> Procedure {
 
 // Follows the actions, which are separated by spaces.
 pub fn attempt_at(written: Procedure, actions: Str) -> Attempt {
-  Attempt.of(written, actions.words().map(name => copy name))
+  Attempt.of(written, names_in(actions))
 }

@@ -1,5 +1,6 @@
 import random { Rng }
 import ./fixtures { attempt_at, procedure_of }
+import ./logs { names_in }
 import ./marking
 import ./model { Letter, Recipe, Shape }
 
@@ -8,8 +9,6 @@ fn passes(work: Str, actions: Str) -> Bool {
   written = procedure_of(model.with_critical(work))
   marking.assess(attempt_at(written, model.with_critical(actions)), 0).is_pass
 }
-
-fn words_of(text: Str) -> List<Text> { text.words().map(word => copy word) }
 
 // Repeats, moves or drops a few steps in a row.
 fn slip(edit rng: Rng, edit actions: List<Text>) {
@@ -50,7 +49,7 @@ test "whoever begins an optional job passes only with its critical steps, before
     ("repeat 3 \{ x {optional} y z }", 3),
   ] {
     for _ in 0..6 {
-      var actions = words_of(List.filled_by(count, _ => copy rounds[rng.below(2)]).join(" "))
+      var actions = names_in(List.filled_by(count, _ => copy rounds[rng.below(2)]).join(" "))
       if rng.below(2) == 0 { actions.insert(rng.below(actions.size + 1), "g") }
       for _ in 0..rng.below(3) { slip(edit rng, edit actions) }
 
@@ -175,8 +174,8 @@ fn draw_three_jobs(edit rng: Rng) -> (Text, List<List<Text>>) {
 
   steps = List.filled_by(3, at => {
     named =
-      words_of("{reach} {own}").map(name => if is_listed { "{name}.{at + 1}" } else { copy name })
-    named + words_of("i j k K")
+      names_in("{reach} {own}").map(name => if is_listed { "{name}.{at + 1}" } else { copy name })
+    named + names_in("i j k K")
   })
 
   ("x {heads[rng.below(2)]} \{ {reach} {body} } y", steps)
@@ -286,7 +285,7 @@ test "a job that a restart cut short is made good afterward, even if strays begi
 
 test "where the order is free, a job passes exactly if its critical steps were done" (seed: u64) {
   var rng = random.new(seed)
-  steps = words_of("K L g h i j k l m n")
+  steps = names_in("K L g h i j k l m n")
   free = "{if rng.below(2) == 0 { "any order" } else { "interleave" }} \{ {steps.join(" ")} }"
   done = rng.sample(steps, rng.between(1, 3)) + rng.sample(steps[..2], rng.below(3))
   var actions = Set.of(done).keys()

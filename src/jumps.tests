@@ -1,5 +1,6 @@
 import random { Rng }
 import ./fixtures { attempt_at, procedure_of }
+import ./logs { names_in }
 import ./marking
 import ./report
 
@@ -34,7 +35,7 @@ test "whoever only leaves out ordinary steps passes, and jumps nothing that they
     ("during \{ x optional \{ {job} } y } on alarm \{ Z }", " alarm Z "),
   ] {
     written = procedure_of(work)
-    actions: List<Text> = "x {done.join(between)} y".words().map(word => copy word)
+    actions = names_in("x {done.join(between)} y")
     result = marking.assess(attempt_at(written, actions.join(" ")), 0)
     if not result.is_pass { panic("`{actions.join(" ")}` fails `{work}`") }
 

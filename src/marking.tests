@@ -1,4 +1,5 @@
 import ./fixtures { attempt_at, procedure_of }
+import ./logs { inserting, names_in }
 import ./model { Afterward, Letter, Recipe }
 import ./parser
 
@@ -197,7 +198,7 @@ test "an event that interrupts nothing costs nothing, wherever it's answered or 
       if at <= 1 or at >= actions.size - 1 { asides.extend(["alarm", "alarm h I j"]) }
 
       for aside in asides {
-        result = result_of(work, model.inserting(actions, at, aside))
+        result = result_of(work, inserting(actions, at, aside))
         expect result.mistakes == [] and result.score.lost == 0 and result.is_pass
       }
     }
@@ -237,7 +238,7 @@ test "a missed critical step fails, whatever event comes and however it's answer
       actions = correct.filter(action => action != critical)
       for aside in ["call", "call p", "call p Q r", "call S", "alarm", "alarm h j"] {
         at = Int(place) % (actions.size + 1)
-        expect not result_of(work, model.inserting(actions, at, aside)).is_pass
+        expect not result_of(work, inserting(actions, at, aside)).is_pass
       }
     }
   }
@@ -255,14 +256,14 @@ test "work that's repeated or late jumps a critical response or redo" (recipe: R
     // Step f is late where it was left out, and the others are repeated.
     for (start, step) in [("D g", "f"), ("D f g", "f"), ("D f g", "g")]
         + order.words().map(step => ("D f g", step)) {
-      actions = "x {start} {order} alarm {model.inserting(answer, at, step)} z y"
+      actions = "x {start} {order} alarm {inserting(answer, at, step)} z y"
       expect result_of("x {block} y", actions).is_pass == (at == answer.size)
     }
 
     // Work from before the block isn't suspended, but work after it is ahead of the response.
     round = "x D f g {order}"
     for (step, is_pass) in [("x", true), ("y", at == answer.size)] {
-      actions = "{round} z y {round} alarm {model.inserting(answer, at, step)} z y"
+      actions = "{round} z y {round} alarm {inserting(answer, at, step)} z y"
       expect result_of("repeat 2 \{ x {block} y }", actions).is_pass == is_pass
     }
   }
@@ -279,10 +280,10 @@ test "after a restart, a step out of turn gets the verdict that it would have th
   middle = model.with_critical(model.source_of(shape))
   work = "x during \{ d E f {middle} G i z } on alarm \{ h } then restart y"
   done = "d E f {model.with_critical(model.actions_of(orders[Int(pick) % orders.size]))} G i"
-  steps: List<Text> = done.words().map(word => copy word)
+  steps = names_in(done)
   for at in 0..=steps.size {
     for step in Set.of(steps) {
-      slipped = model.inserting(steps, at, step)
+      slipped = inserting(steps, at, step)
       expect result_of(work, "x {done} alarm h {slipped} z y").is_pass
         == result_of(work, "x {slipped} z y").is_pass
     }

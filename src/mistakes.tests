@@ -1,5 +1,6 @@
 import random
 import ./fixtures { attempt_at, procedure_of }
+import ./logs { inserting, names_in }
 import ./model { Recipe }
 
 // Each mistake begins with its action's position, counted from 0.
@@ -112,7 +113,7 @@ test "an optional step that its round has passed is an extra, until the round ca
   round = "J optional \{ w } K {middle} L"
   done = "J K {model.with_critical(model.actions_of(orders[Int(pick) % orders.size]))} L"
   size = done.words().count()
-  actions: List<Text> = "{done} {done} {done} {done}".words().map(word => copy word)
+  actions = names_in("{done} {done} {done} {done}")
   for work in [
     "repeat 4 \{ {round} }",
     "repeat 1 or more \{ {round} }",
@@ -122,11 +123,11 @@ test "an optional step that its round has passed is an extra, until the round ca
   ] {
     for at in 0..actions.size {
       if at % size < 2 { continue }
-      expect mistakes_of(work, model.inserting(actions, at, "w")) == ["{at}: extra w"]
+      expect mistakes_of(work, inserting(actions, at, "w")) == ["{at}: extra w"]
     }
   }
 
-  expect mistakes_of("repeat 4 \{ {round} }", model.inserting(actions, size, "w"))
+  expect mistakes_of("repeat 4 \{ {round} }", inserting(actions, size, "w"))
     == ["{size}: w before J"]
 }
 
@@ -175,7 +176,7 @@ test "when a job is done and then done again, the extras are the second time" (
 
   job = "J {model.with_critical(model.source_of(shape))} K l"
   done = "J {model.with_critical(model.actions_of(orders[Int(pick) % orders.size]))} K l"
-  names: List<Text> = done.words().map(word => copy word)
+  names = names_in(done)
   extras = List.filled_by(names.size, at => "{1 + names.size + at}: extra {names[at]}")
 
   // If the job has room for more work, putting some of the second time there saves strays.
@@ -214,7 +215,7 @@ test "a step doesn't jump one that was just done in its turn" {
 
 test "a job that's done again may be long, or done in another order" (seed: u64) {
   var rng = random.new(seed)
-  names: List<Text> = "a B c D e F g H i J k L m N o P".words().map(word => copy word)
+  names = names_in("a B c D e F g H i J k L m N o P")
   cut = rng.between(0, 6)
   (free, fixed) = (names[..=cut], names[cut + 1..].first_items(rng.between(0, 12)))
   var again = copy free

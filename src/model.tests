@@ -1,5 +1,6 @@
 // A slow, plain model of the procedure language. It decides whether a whole order is allowed by
 // trying every way to divide it among a block's parts, and calls nothing of the program's.
+import ./logs { names_in }
 
 // With only three steps, different parts of a procedure often share one.
 pub type Letter = a | b | c
@@ -153,7 +154,7 @@ pub fn interrupted(order: [Letter], cut: Size, afterward: Afterward) -> List<Tex
     :restart => order
   }
 
-  "x {actions_of(order[..cut])} alarm h I j {actions_of(later)} y".words().map(word => copy word)
+  names_in("x {actions_of(order[..cut])} alarm h I j {actions_of(later)} y")
 }
 
 // The shape as a block that an alarm can interrupt. Only work that the attempts below leave out
@@ -176,10 +177,5 @@ pub fn correct_attempts(order: [Letter], cut: Size, afterward: Afterward) -> Lis
     "X D {actions_of(order)} E y",
     "X D {actions_of(order[..cut])} alarm h I j {again} {actions_of(order[cut..])} E y",
   ]
-  attempts.map(attempt => attempt.words().map(word => copy word))
-}
-
-// The actions with some more put in before the one at `at`.
-pub fn inserting(actions: [Text], at: Size, more: Str) -> Text {
-  "{actions[..at].join(" ")} {more} {actions[at..].join(" ")}"
+  attempts.map(attempt => names_in(attempt))
 }

@@ -1,9 +1,10 @@
 import ./fixtures { attempt_at, procedure_of }
+import ./logs { names_in }
 import ./model { Letter, Recipe }
 
 fn advice_after(work: Str, actions: Str) -> List<Text> {
   written = procedure_of(work)
-  done: List<Text> = actions.words().map(word => copy word)
+  done = names_in(actions)
   progress(written, done, attempt_at(written, actions), true).lines().map(line => copy line.trim())
 }
 

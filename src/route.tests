@@ -1,6 +1,7 @@
 import random
 import ./event_model { draw_attempt, draw_job, source_of, with_slip }
 import ./fixtures { attempt_at, procedure_of }
+import ./logs { names_in }
 
 fn sites_of(work: Str, actions: Str) -> List<Int> {
   Route.new(attempt_at(procedure_of(work), actions).account()).turns
@@ -21,7 +22,7 @@ test "a response and a redo have their own sites, unless the event interrupted n
 }
 
 test "the route catches up if the one that fits wasn't kept" {
-  names: List<Text> = "a b c d e f g h i j".words().map(word => copy word)
+  names = names_in("a b c d e f g h i j")
   parts = names.map(name => "one of \{ n {name} }").join(" ")
   sites = sites_of("x any order \{ {parts} } y z", "x x n n n n n a b c d e y z")
   expect sites.last_items(2) == [21, 22]
