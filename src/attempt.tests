@@ -27,7 +27,8 @@ fn reading_of(work: Str, actions: Str) -> Text {
   words.join(" ")
 }
 
-fn mistakes_in(account: Account) -> Int {
+// Every action that wasn't taken counts, and so does every step that was skipped.
+fn count_mistakes(account: Account) -> Int {
   account.unfinished.size
     + account.entries.sum(entry => if entry is :taken(_, skipped) { skipped.size } else { 1 })
 }
@@ -179,7 +180,7 @@ test "no allowed order is nearer to the actions than the best reading is" (recip
   written = procedure_of(model.source_of(shape))
   allowed = model.all_orders(4).filter(order => model.allows(shape, order))
   for actions in model.all_orders(3) {
-    mistakes = mistakes_in(attempt_at(written, model.actions_of(actions)).account())
+    mistakes = count_mistakes(attempt_at(written, model.actions_of(actions)).account())
     expect (mistakes == 0) == allowed.has(actions)
     for order in allowed { expect mistakes <= model.distance(actions, order) }
   }

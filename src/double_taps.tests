@@ -1,12 +1,12 @@
 import random
-import ./event_model
-import ./fixtures { attempt_at, procedure_of }
+import ./event_model { draw_either }
+import ./fixtures { assess_log, procedure_of }
 import ./logs { names_in }
 import ./model { Letter, Recipe }
 import ./report
 
 // The actions with the double taps in brackets, and then the steps that have a mistake.
-fn reading_of(work: Str, actions: Str) -> Text {
+fn taps_in(work: Str, actions: Str) -> Text {
   written = procedure_of(work)
   marked = mark(written, names_in(actions))
   var words = names_in(actions)
@@ -19,69 +19,68 @@ fn reading_of(work: Str, actions: Str) -> Text {
 }
 
 test "an allowed order has no double taps" {
-  expect reading_of(`repeat 4 { a } b`, "a a a a b") == "a a a a b"
-  expect reading_of(`repeat 1 or more { a }`, "a a a") == "a a a"
-  expect reading_of(`repeat 2 { any order { a B } }`, "a B B a") == "a B B a"
-  expect reading_of(`during { a b } on alarm { A } then redo { a }`, "a alarm A a b")
+  expect taps_in(`repeat 4 { a } b`, "a a a a b") == "a a a a b"
+  expect taps_in(`repeat 1 or more { a }`, "a a a") == "a a a"
+  expect taps_in(`repeat 2 { any order { a B } }`, "a B B a") == "a B B a"
+  expect taps_in(`during { a b } on alarm { A } then redo { a }`, "a alarm A a b")
     == "a alarm A a b"
-  expect reading_of(`during { a b } on alarm { a } then restart`, "a alarm a a b")
-    == "a alarm a a b"
+  expect taps_in(`during { a b } on alarm { a } then restart`, "a alarm a a b") == "a alarm a a b"
 }
 
 test "a forgotten step is the only mistake, even if it leaves a step straight after itself" {
-  expect reading_of(`repeat 4 { A }`, "A A A") == "A A A !A"
-  expect reading_of(`repeat 2 { A b }`, "A A b") == "A A b !b"
+  expect taps_in(`repeat 4 { A }`, "A A A") == "A A A !A"
+  expect taps_in(`repeat 2 { A b }`, "A A b") == "A A b !b"
 }
 
 test "a double tap in a perfect attempt is only taken for a forgotten step that's critical" {
-  expect reading_of(`repeat 2 { a B }`, "a a B a B") == "a (a) B a B"
-  expect reading_of(`repeat 1 or more { a b }`, "a a b") == "a (a) b"
-  expect reading_of(`repeat 1 or more { a B }`, "a a B") == "a a B !B"
-  expect reading_of(`a optional { a b } c`, "a a c") == "a (a) c"
-  expect reading_of(`a optional { a B } c`, "a a c") == "a a c !B"
+  expect taps_in(`repeat 2 { a B }`, "a a B a B") == "a (a) B a B"
+  expect taps_in(`repeat 1 or more { a b }`, "a a b") == "a (a) b"
+  expect taps_in(`repeat 1 or more { a B }`, "a a B") == "a a B !B"
+  expect taps_in(`a optional { a b } c`, "a a c") == "a (a) c"
+  expect taps_in(`a optional { a B } c`, "a a c") == "a a c !B"
 }
 
 test "each repeat is judged apart from the other double taps" {
   work = `x repeat 1 or more { a B } repeat 1 or more { c d }`
-  expect reading_of(work, "x x a a B a a B c c d") == "x (x) a a B a a B c (c) d !B !B"
-  expect reading_of(`x repeat 3 { A b } y`, "x x A A A b y y") == "x (x) A A A b y (y) !b !b"
+  expect taps_in(work, "x x a a B a a B c c d") == "x (x) a a B a a B c (c) d !B !B"
+  expect taps_in(`x repeat 3 { A b } y`, "x x A A A b y y") == "x (x) A A A b y (y) !b !b"
 }
 
 test "two double taps aren't work if only both together would show a missed critical step" {
   first = `in order { any order { C a } during { a d } on siren }`
   second = `during { a any order { a C } } on siren { h I } then redo { a }`
   work = "during \{ interleave \{ any order \{ {first} {second} } a } } on alarm \{ b h }"
-  expect reading_of(work, "a a C a a C a d alarm alarm b b siren h h")
+  expect taps_in(work, "a a C a a C a d alarm alarm b b siren h h")
     == "a a C a a C a d alarm alarm b (b) siren h (h)"
 }
 
 test "beside another kind of mistake, a repeat that isn't among the next moves is a double tap" {
-  expect reading_of(`x repeat 1 or more { a B }`, "x a a B x") == "x a (a) B x !x"
+  expect taps_in(`x repeat 1 or more { a B }`, "x a a B x") == "x a (a) B x !x"
 }
 
 test "a run's double taps are those that the procedure has no room for" {
-  expect reading_of(`repeat 4 { a } b`, "a a a a a a b b") == "a a a a (a) (a) b (b)"
-  expect reading_of(`repeat 1 to 3 { a } b`, "a a b b") == "a a b (b)"
-  expect reading_of(`repeat 2 { A b }`, "A A b b") == "A A b (b) !b"
+  expect taps_in(`repeat 4 { a } b`, "a a a a a a b b") == "a a a a (a) (a) b (b)"
+  expect taps_in(`repeat 1 to 3 { a } b`, "a a b b") == "a a b (b)"
+  expect taps_in(`repeat 2 { A b }`, "A A b b") == "A A b (b) !b"
 }
 
 test "later actions show which repeats were work" {
   work = `repeat 3 { any order { a B } }`
-  expect reading_of(work, "a B B a B a B") == "a B (B) a B a B"
-  expect reading_of(work, "a B B a a a B") == "a B B a a (a) B"
-  expect reading_of(`repeat 2 { a } b optional { b c } d`, "a a b b d") == "a a b (b) d"
-  expect reading_of(`repeat 2 { a } b optional { b C } d`, "a a b b d") == "a a b b d !C"
+  expect taps_in(work, "a B B a B a B") == "a B (B) a B a B"
+  expect taps_in(work, "a B B a a a B") == "a B B a a (a) B"
+  expect taps_in(`repeat 2 { a } b optional { b c } d`, "a a b b d") == "a a b (b) d"
+  expect taps_in(`repeat 2 { a } b optional { b C } d`, "a a b b d") == "a a b b d !C"
 }
 
 test "a repeat that's called for is still work after other mistakes, or before them" {
-  expect reading_of(`b c repeat 3 { A } d e f`, "A A A f") == "A A A f !b !c !d !e"
-  expect reading_of(`b c repeat 2 { any order { d E } } f`, "d E E d E f") == "d E (E) d E f !b !c"
+  expect taps_in(`b c repeat 3 { A } d e f`, "A A A f") == "A A A f !b !c !d !e"
+  expect taps_in(`b c repeat 2 { any order { d E } } f`, "d E E d E f") == "d E (E) d E f !b !c"
 }
 
 test "a repeat only stands for a later turn if that leaves nothing wrong but missed steps" {
-  expect reading_of(`a b A c`, "a a c") == "a (a) c !b !A"
-  expect reading_of(`A b A c d`, "A A d") == "A A d !b !c"
-  expect reading_of(`x A b A c d`, "A A d x") == "A (A) d x !b !A !c !x"
+  expect taps_in(`a b A c`, "a a c") == "a (a) c !b !A"
+  expect taps_in(`A b A c d`, "A A d") == "A A d !b !c"
+  expect taps_in(`x A b A c d`, "A A d x") == "A (A) d x !b !A !c !x"
 }
 
 test "calling real repeats double taps doesn't hide a jumped critical step" {
@@ -90,7 +89,7 @@ test "calling real repeats double taps doesn't hide a jumped critical step" {
   written = Procedure { ..procedure_of(work), pass_mark: 0 }
   names = names_in("a a a e F d a a a e F")
   expect mark_without(written, names, repeats_in(written, names)).result.is_pass
-  expect mark(written, names) == Marked { result: marking.assess(Attempt.of(written, names), 0) }
+  expect mark(written, names) == Marked { result: assess_log(written, names) }
   expect not mark(written, names).result.is_pass
 }
 
@@ -129,10 +128,6 @@ fn with_taps(edit rng: random.Rng, actions: [Text]) -> List<Text> {
   tapped
 }
 
-fn draw_either(edit rng: random.Rng) -> event_model.Job {
-  if each(false, true) { event_model.draw_wheels(edit rng) } else { event_model.draw_job(edit rng) }
-}
-
 // Whether the model allows the log with its double taps left out and its missed steps put in, and
 // one of those is critical. The log then can't tell a double tap from a forgotten critical step.
 fn looks_like_work(job: event_model.Job, names: [Text], marked: Marked) -> Bool {
@@ -155,7 +150,7 @@ test "a correct attempt keeps its full marks, wherever the events and the taps c
   job = draw_either(edit rng)
   written = procedure_of(event_model.source_of(job))
   correct = event_model.draw_attempt(edit rng, job)
-  result = marking.assess(Attempt.of(written, correct), written.pass_mark)
+  result = assess_log(written, correct, written.pass_mark)
   expect mark(written, correct) == Marked { result }
 
   tapped = with_taps(edit rng, correct)
@@ -204,7 +199,7 @@ test "if no step may follow itself, any attempt is marked as if it had no taps" 
 
   actions.dedup()
   tapped = with_taps(edit rng, actions)
-  clean = marking.assess(attempt_at(written, actions.join(" ")), written.pass_mark)
+  clean = assess_log(written, actions, written.pass_mark)
   Marked { result, taps } = mark(written, tapped)
   expect taps.size == tapped.size - actions.size
   expect Result { ..result, mistakes: clean.mistakes } == clean
@@ -218,7 +213,7 @@ test "one forgotten step stays the only mistake, with double taps or without" (s
   written = procedure_of(event_model.source_of(job))
   var actions = event_model.draw_attempt(edit rng, job)
   if not actions.is_empty() { _ = actions.remove(rng.below(actions.size)) }
-  result = marking.assess(Attempt.of(written, actions), written.pass_mark)
+  result = assess_log(written, actions, written.pass_mark)
   if result.mistakes is not [Mistake { fault: :missed(_), .. }] { return }
 
   expect mark(written, actions).result.mistakes is [] | [Mistake { fault: :missed(_), .. }]
@@ -247,7 +242,7 @@ test "whoever fails for one forgotten critical step also fails with the option" 
   written = Procedure { ..procedure_of(work), pass_mark: 0 }
   for at in 0..correct.size {
     actions = correct[..at] + correct[at + 1..]
-    if marking.assess(Attempt.of(written, actions), 0).is_pass { continue }
+    if assess_log(written, actions).is_pass { continue }
 
     expect not mark(written, actions).result.is_pass
 

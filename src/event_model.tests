@@ -410,6 +410,11 @@ pub fn draw_wheels(edit rng: Rng) -> Job {
   :block(:in_order, [:during(:block(:in_order, parts), rules), :step("d")])
 }
 
+// A test that calls this runs on both kinds of procedure.
+pub fn draw_either(edit rng: Rng) -> Job {
+  if each(false, true) { draw_wheels(edit rng) } else { draw_job(edit rng) }
+}
+
 // Every step of the work but `a` becomes the wheel's.
 fn Job.on_wheel(self, wheel: Str) -> Job {
   match self {

@@ -1,14 +1,7 @@
 import random { Rng }
-import ./fixtures { attempt_at, procedure_of }
+import ./fixtures { passes, result_of }
 import ./logs { names_in }
-import ./marking
 import ./model { Letter, Recipe, Shape }
-
-// The pass mark is 0, so only a critical step can fail the attempt. Steps b and c are critical.
-fn passes(work: Str, actions: Str) -> Bool {
-  written = procedure_of(model.with_critical(work))
-  marking.assess(attempt_at(written, model.with_critical(actions)), 0).is_pass
-}
 
 // Repeats, moves or drops a few steps in a row.
 fn slip(edit rng: Rng, edit actions: List<Text>) {
@@ -213,7 +206,7 @@ test "a step that's only early or late for a job that gets done owes nothing mor
   moved = steps.remove(rng.between(2, 5))
   steps.insert(rng.below(steps.size + 1), moved)
   actions = (jobs[..at] + [steps] + jobs[at + 1..]).flat_map(each => each).join(" ")
-  result = marking.assess(attempt_at(procedure_of(work), "x {actions} y"), 0)
+  result = result_of(work, "x {actions} y")
   expect not result.mistakes.any(mistake => mistake.fault is :neglected(_))
 }
 

@@ -1,7 +1,6 @@
 import random { Rng }
-import ./fixtures { attempt_at, procedure_of }
+import ./fixtures { assess_log, attempt_at, procedure_of }
 import ./logs { names_in }
-import ./marking
 import ./report
 
 // A job of different steps, as its parts in order. The steps of one part may come in any order.
@@ -36,7 +35,7 @@ test "whoever only leaves out ordinary steps passes, and jumps nothing that they
   ] {
     written = procedure_of(work)
     actions = names_in("x {done.join(between)} y")
-    result = marking.assess(attempt_at(written, actions.join(" ")), 0)
+    result = assess_log(written, actions)
     if not result.is_pass { panic("`{actions.join(" ")}` fails `{work}`") }
 
     for mistake in result.mistakes {

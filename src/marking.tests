@@ -1,12 +1,7 @@
-import ./fixtures { attempt_at, procedure_of }
+import ./fixtures { assess_log, attempt_at, passes, procedure_of, result_of }
 import ./logs { inserting, names_in }
 import ./model { Afterward, Letter, Recipe }
 import ./parser
-
-// The pass mark is 0, so only a critical step can fail the attempt.
-fn result_of(work: Str, actions: Str) -> Result {
-  mark(attempt_at(procedure_of(work), actions).account(), 0)
-}
 
 test "a mistake costs its own step's marks, and no others" {
   expect result_of("a b c d", "a b c d").score == Score { earned: 4, lost: 0 }
@@ -398,10 +393,6 @@ test "a choice of critical steps is made by a response that begins anew" {
 // critical.
 fn is_safe(job: model.Shape, done: [Letter]) -> Bool { model.can_do_with(job, done + [:a]) }
 
-fn passes(work: Str, actions: Str) -> Bool {
-  result_of(model.with_critical(work), model.with_critical(actions)).is_pass
-}
-
 test "whoever begins a job passes only with the critical steps of some way to do it" (
   recipe: Recipe,
 ) {
@@ -455,7 +446,7 @@ fn actions_in(log: Str) -> List<Text> {
 
 fn haul_truck_result(actions: [Text]) -> Result {
   written = parser.parse(haul_truck)
-  mark(attempt_at(written, actions.join(" ")).account(), written.pass_mark)
+  assess_log(written, names_in(actions.join(" ")), written.pass_mark)
 }
 
 test "in the example, Alex passes, and Sam fails with a passing score" {

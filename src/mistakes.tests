@@ -1,25 +1,7 @@
 import random
-import ./fixtures { attempt_at, procedure_of }
+import ./fixtures { attempt_at, mistakes_of, procedure_of }
 import ./logs { inserting, names_in }
 import ./model { Recipe }
-
-// Each mistake begins with its action's position, counted from 0.
-fn mistakes_of(work: Str, actions: Str) -> List<Text> {
-  written = procedure_of(work)
-  mistakes_in(attempt_at(written, actions).account()).map(mistake => {
-    what = match mistake.fault {
-      :missed(step) => "missed {written.name_of(step)}"
-      :neglected(step) => "neglected {written.name_of(step)}"
-      :late(step, due_at) => "{written.name_of(step)} due at {due_at}"
-      :premature(step, ahead_of) =>
-        "{written.name_of(step)} before {ahead_of.map(each => written.name_of(each)).join(" ")}"
-      :extra(step) => "extra {written.name_of(step)}"
-      :unknown(name) => "unknown {name}"
-    }
-
-    "{mistake.at}: {what}"
-  })
-}
 
 test "each kind of mistake is named once" {
   expect mistakes_of("a b c d", "a c d") == ["1: missed b"]

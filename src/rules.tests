@@ -1,17 +1,11 @@
 // The rules in NOTES.md, tried against the model on drawn procedures with events.
 import random
 import ./attempt { Attempt }
-import ./event_model { Job, Trainee, allows, draw_attempt, draw_job, source_of, with_slip }
-import ./fixtures { attempt_at, procedure_of }
-import ./marking { Result }
+import ./event_model { Job, Trainee, allows, draw_attempt, draw_either, source_of, with_slip }
+import ./fixtures { assess_log, procedure_of }
 import ./mistakes { Mistake }
 import ./procedure { Procedure }
 import ./report
-
-// The pass mark is 0, so only a critical step can fail the attempt.
-fn result_of(written: Procedure, actions: [Text]) -> Result {
-  marking.assess(attempt_at(written, actions.join(" ")), 0)
-}
 
 // A seed says little, so a rule that's broken is reported with the procedure and the actions.
 fn holds(rule: Bool, job: Job, actions: [Text]) -> Bool {
@@ -20,11 +14,6 @@ fn holds(rule: Bool, job: Job, actions: [Text]) -> Bool {
   }
 
   rule
-}
-
-// Each test runs on both kinds of procedure.
-fn draw_either(edit rng: random.Rng) -> Job {
-  if each(false, true) { event_model.draw_wheels(edit rng) } else { draw_job(edit rng) }
 }
 
 fn shown_moves(written: Procedure, actions: [Text], attempt: Attempt) -> Set<Text> {
@@ -57,13 +46,13 @@ test "exactly the attempts that the model allows get full marks" (seed: u64) {
   written = procedure_of(source_of(job))
   for _ in 0..2 {
     correct = draw_attempt(edit rng, job)
-    result = result_of(written, correct)
+    result = assess_log(written, correct)
     expect holds(result.mistakes == [] and result.score.lost == 0 and result.is_pass, job, correct)
 
     for _ in 0..4 {
       actions = with_slip(edit rng, correct)
       is_allowed = actions.all(name => written.ids.has(name)) and allows(job, actions)
-      marked = result_of(written, actions)
+      marked = assess_log(written, actions)
       expect holds(marked.mistakes.is_empty() == is_allowed, job, actions)
       expect holds((marked.score.percent() == 100) == is_allowed, job, actions)
     }
@@ -107,7 +96,7 @@ test "a forgotten step is the only mistake, wherever the events come" (seed: u64
       answers_all = Trainee.new(job, may_ignore: false).after(correct).may_stop()
       if not answers_all and is_interrupted(job, actions, at) { continue }
 
-      result = result_of(written, actions)
+      result = assess_log(written, actions)
       expect holds(result.mistakes is [Mistake { fault: :missed(_), .. }], job, actions)
 
       // Another step may fit just as well.
@@ -139,7 +128,7 @@ test "a critical response that's never given fails, whatever else goes wrong" (s
       ] {
         if later.has("I") { continue }
         actions = correct[..=at] + later
-        result = result_of(written, actions)
+        result = assess_log(written, actions)
 
         // The same actions may be a correct attempt with another step forgotten.
         if result.is_pass and result.mistakes.size == 1 and not fillers(job, actions).is_empty() {
@@ -174,7 +163,7 @@ test "no step of a block may be done while its critical response is due" (seed: 
           actions = correct[..at] + [step] + correct[at..]
           if allows(job, actions) or not fillers(job, actions).is_empty() { continue }
 
-          expect holds(not result_of(written, actions).is_pass, job, actions)
+          expect holds(not assess_log(written, actions).is_pass, job, actions)
         }
       }
     }
@@ -189,14 +178,14 @@ test "repeating easy work neither raises the score nor turns a fail into a pass"
     correct = draw_attempt(edit rng, job)
     slipped = with_slip(edit rng, correct)
     var actions: List<Text> = ["e"] + with_slip(edit rng, slipped)
-    before = result_of(written, actions)
+    before = assess_log(written, actions)
 
     // Work between an event and its optional response would be a new mistake, so none goes there.
     until = actions.find_where(name => event_model.events.has(name)) else actions.size
     actions.push("e")
     for _ in 0..3 { actions.insert(rng.between(1, until), "e") }
 
-    after = result_of(written, actions)
+    after = assess_log(written, actions)
     expect holds(after.score.percent() <= before.score.percent(), job, actions)
     expect holds(before.is_pass or not after.is_pass, job, actions)
   }

@@ -1,25 +1,5 @@
 import random { Rng }
-import ./fixtures { attempt_at, procedure_of }
-import ./marking { Result }
-
-// The pass mark is 0, so only a critical step can fail the attempt.
-fn result_of(work: Str, actions: Str) -> Result {
-  marking.assess(attempt_at(procedure_of(work), actions), 0)
-}
-
-fn mistakes_of(work: Str, actions: Str) -> List<Text> {
-  written = procedure_of(work)
-  result_of(work, actions).mistakes.map(mistake => {
-    kind = match mistake.fault {
-      :missed(_) | :neglected(_) => "missed"
-      :late(_, _) => "late"
-      :premature(_, _) => "premature"
-      :extra(_) | :unknown(_) => "extra"
-    }
-
-    "{mistake.at}: {kind} {written.name_of(mistake.fault.step() else panic("a known step"))}"
-  })
-}
+import ./fixtures { attempt_at, mistakes_of, procedure_of, result_of }
 
 const orders: List<Text> = ["", "in order", "interleaved"]
 
@@ -48,8 +28,12 @@ test "a premature step before the event doesn't save the redo" {
   later = "jack.2 check.2 wipe.2 lower.2 jack.3 check.3 wipe.3 lower.3 z y"
   for order in orders {
     actions = "x a jack.1 check.1 wipe.1 z alarm H lower.1 {later}"
-    expect mistakes_of(wheels(order, "jack check wipe"), actions)
-      == ["5: premature z", "8: missed jack.1", "8: missed check.1", "8: missed wipe.1"]
+    expect mistakes_of(wheels(order, "jack check wipe"), actions) == [
+      "5: z before lower.1 jack.2 check.2 wipe.2 lower.2 jack.3 check.3 wipe.3 lower.3",
+      "8: missed jack.1",
+      "8: missed check.1",
+      "8: missed wipe.1",
+    ]
   }
 }
 
@@ -238,20 +222,20 @@ test "a thing that was left is only redone as far as the trainee had got with it
   end = "wipe.1 lower.1 JACK.3 check.3 wipe.3 lower.3 z y"
   actions = "x a JACK.1 check.1 {others} alarm H JACK.1 check.1 {end}"
   expect mistakes_of(wheels("", "JACK check wipe"), actions)
-    == ["12: late wipe.1", "13: late lower.1"]
+    == ["12: wipe.1 due at 4", "13: lower.1 due at 4"]
 }
 
 test "a late step owes no redo if its thing was finished, or hadn't been begun" {
   (second, third) = ("JACK.2 check.2 lower.2", "JACK.3 check.3 lower.3")
   work = wheels("", "JACK check")
   expect mistakes_of(work, "x a JACK.1 lower.1 {second} alarm H check.1 {third} z y")
-    == ["9: late check.1"]
+    == ["9: check.1 due at 3"]
   expect mistakes_of(work, "x a JACK.1 check.1 {second} lower.1 alarm H check.1 {third} z y")
-    == ["7: late lower.1", "10: extra check.1"]
+    == ["7: lower.1 due at 4", "10: extra check.1"]
 
   in_order = wheels("in order", "jack check")
   actions = "x a jack.2 check.2 lower.2 jack.3 check.3 lower.3 alarm H jack.1 check.1 lower.1 z y"
-  expect mistakes_of(in_order, actions).all(line => line.contains("late"))
+  expect mistakes_of(in_order, actions).all(line => line.contains(" due at "))
 }
 
 test "a thing that was begun out of order and left owes its redo too" {
