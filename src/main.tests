@@ -134,6 +134,7 @@ test "follow advises after each action, and ends as mark does" with scenarios {
 }
 
 const haul_truck: Str = embed "../examples/haul-truck.procedure"
+const truck_sheet = Sheet { title: "Haul truck pre-start inspection", pass_mark: 75 }
 
 const light_vehicle = `
   procedure "Light vehicle"
@@ -149,22 +150,32 @@ fn run_on(command: Str, source: Str, actions: Str) -> CommandResult {
   run_command("{command} procedure", input: actions.replace(" ", "\n"))
 }
 
-fn full_marks(title: Str, marks: Int, pass_mark: Int) -> CommandResult {
-  score = "Score: {marks} of {marks} (100%), pass mark {pass_mark}%"
-  CommandResult { stdout: lines([title, "", "No mistakes.", "", score, "PASS"]) }
+// What a report takes from its procedure.
+data Sheet { title: Text, pass_mark: Int = 80 }
+
+// What `mark` gives for a score that reaches the pass mark. `failed_on` is a critical step.
+fn report_of(sheet: Sheet, mistakes: [Str], score: Str, failed_on: Str? = none) -> CommandResult {
+  body = "{sheet.title}\n\n{lines(mistakes)}\nScore: {score}, pass mark {sheet.pass_mark}%\n"
+  step = failed_on else return CommandResult { stdout: "{body}PASS\n" }
+  CommandResult {
+    exit_code: 1,
+    stdout: "{body}FAIL: critical step missed or out of turn: {step}\n",
+  }
+}
+
+fn full_marks(sheet: Sheet, marks: Int) -> CommandResult {
+  report_of(sheet, ["No mistakes."], "{marks} of {marks} (100%)")
 }
 
 test "sheltering before a block neither costs its first step nor excuses it" with scenarios {
   with_tool(() => {
-    title = "Haul truck pre-start inspection"
     start = "chock_wheels blast_siren take_shelter"
     rest = "check_tyre check_nuts ".repeat(4)
-      + "pull_dipstick read_oil check_coolant check_hoses remove_tag sound_horn start_engine "
-      + "test_brakes test_steering test_lights sign_logbook"
-    expect run_on("mark", haul_truck, "{start} isolate {rest}") == full_marks(title, 24, 75)
+      + "pull_dipstick read_oil check_coolant check_hoses {start_up} {cab_tests}"
+    expect run_on("mark", haul_truck, "{start} isolate {rest}") == full_marks(truck_sheet, 24)
 
     stdout = lines([
-      title,
+      "Haul truck pre-start inspection",
       "",
       `missed     isolate "Isolate and tag" [critical]: due before action 4 (check_tyre)`,
       "",
@@ -178,9 +189,10 @@ test "sheltering before a block neither costs its first step nor excuses it" wit
 test "an event that interrupts nothing may be answered or ignored" with scenarios {
   with_tool(() => {
     answered = "chock isolate oil brakes siren radio_in shelter radio_out sign"
-    expect run_on("mark", light_vehicle, answered) == full_marks("Light vehicle", 8, 80)
+    expect run_on("mark", light_vehicle, answered)
+      == full_marks(Sheet { title: "Light vehicle" }, 8)
     expect run_on("mark", light_vehicle, "chock siren isolate oil brakes sign")
-      == full_marks("Light vehicle", 5, 80)
+      == full_marks(Sheet { title: "Light vehicle" }, 5)
   })
 }
 
@@ -226,9 +238,9 @@ test "between two blocks that name an event, either's response will do" with sce
       }
       `
     expect run_on("mark", source, "oil coolant call park answer brakes lights")
-      == full_marks("Two blocks", 6, 80)
+      == full_marks(Sheet { title: "Two blocks" }, 6)
     expect run_on("mark", source, "oil coolant call answer brakes lights")
-      == full_marks("Two blocks", 5, 80)
+      == full_marks(Sheet { title: "Two blocks" }, 5)
   })
 }
 
@@ -258,24 +270,13 @@ test "follow offers the response to an event that interrupts nothing" with scena
     ])
     actions = "chock siren radio_in shelter radio_out isolate oil brakes sign"
     expect run_on("follow", light_vehicle, actions)
-      == CommandResult { stdout: advice + full_marks("Light vehicle", 8, 80).stdout }
+      == CommandResult { stdout: advice + full_marks(Sheet { title: "Light vehicle" }, 8).stdout }
   })
 }
 
 const walk_round = "chock_wheels isolate {"check_tyre check_nuts ".repeat(4)}pull_dipstick read_oil check_coolant check_hoses"
 const start_up = "remove_tag sound_horn start_engine"
 const cab_tests = "test_brakes test_steering test_lights sign_logbook"
-
-// The haul truck's report, with these mistakes and this score.
-fn haul_truck_report(mistakes: [Str], score: Str, failed_on: Str?) -> CommandResult {
-  step = failed_on else return CommandResult { stdout: haul_truck_lines(mistakes, score, "PASS") }
-  verdict = "FAIL: critical step missed or out of turn: {step}"
-  CommandResult { exit_code: 1, stdout: haul_truck_lines(mistakes, score, verdict) }
-}
-
-fn haul_truck_lines(mistakes: [Str], score: Str, verdict: Str) -> Text {
-  "Haul truck pre-start inspection\n\n{lines(mistakes)}\nScore: {score}, pass mark 75%\n{verdict}\n"
-}
 
 const fan_job = "remove_guard check_belt refit_guard"
 const guard_off = `remove_guard "Remove the fan guard"`
@@ -284,7 +285,8 @@ const guard_on = `refit_guard "Refit the fan guard" [critical]`
 test "leaving the fan guard off fails, though it was refitted before" with scenarios {
   with_tool(() => {
     again = "{walk_round} {fan_job} remove_guard {start_up} {cab_tests}"
-    expect run_on("mark", haul_truck, again) == haul_truck_report(
+    expect run_on("mark", haul_truck, again) == report_of(
+      truck_sheet,
       [
         "extra      {guard_off}: action 18 wasn't called for",
         "missed     {guard_on}: called for by action 18 (remove_guard)",
@@ -294,7 +296,8 @@ test "leaving the fan guard off fails, though it was refitted before" with scena
     )
 
     late = "{walk_round} check_belt refit_guard remove_guard {start_up} {cab_tests}"
-    expect run_on("mark", haul_truck, late) == haul_truck_report(
+    expect run_on("mark", haul_truck, late) == report_of(
+      truck_sheet,
       [
         "late       {guard_off}: action 17, due before action 15 (check_belt)",
         "missed     {guard_on}: called for by action 17 (remove_guard)",
@@ -313,9 +316,9 @@ test "the fan job may be done twice, but not with the engine running" with scena
       `extra      refit_guard "Refit the fan guard" [critical]: action 20 wasn't called for`,
     ]
     expect run_on("mark", haul_truck, "{walk_round} {start_up} {fan_job} {cab_tests}")
-      == haul_truck_report(extras, "23 of 26 (88%)", "refit_guard")
+      == report_of(truck_sheet, extras, "23 of 26 (88%)", "refit_guard")
     expect run_on("mark", haul_truck, "{walk_round} {fan_job} {fan_job} {start_up} {cab_tests}")
-      == haul_truck_report(extras, "23 of 26 (88%)", none)
+      == report_of(truck_sheet, extras, "23 of 26 (88%)")
   })
 }
 
@@ -324,7 +327,7 @@ test "checking the hoses again before isolating anew fails" with scenarios {
     siren = "blast_siren take_shelter check_hoses isolate"
     mistake = `premature  check_hoses "Look for hydraulic leaks": action 17, ahead of isolate`
     expect run_on("mark", haul_truck, "{walk_round} {siren} {start_up} {cab_tests}")
-      == haul_truck_report([mistake], "22 of 24 (91%)", "isolate")
+      == report_of(truck_sheet, [mistake], "22 of 24 (91%)", "isolate")
   })
 }
 
@@ -408,7 +411,7 @@ test "a redo calls for only the rounds that were done" with scenarios {
       `
     done = "isolate tyre nuts tyre"
     actions = "{done} siren shelter {done} nuts tyre nuts tyre nuts remove_tag"
-    expect run_on("mark", source, actions) == full_marks("Walk round", 5, 80)
+    expect run_on("mark", source, actions) == full_marks(Sheet { title: "Walk round" }, 5)
   })
 }
 
@@ -443,7 +446,7 @@ test "follow and check count a block's copies" with scenarios {
     ])
     actions = "lamp.left mirror.left mirror.right lamp.right pressure.spare list"
     expect run_on("follow", source, actions)
-      == CommandResult { stdout: advice + full_marks("Spot check", 7, 80).stdout }
+      == CommandResult { stdout: advice + full_marks(Sheet { title: "Spot check" }, 7).stdout }
     expect run_on("follow --remaining", source, actions).stdout
       .contains(`left: one of { pressure.front, pressure.rear, pressure.spare }, list`)
     expect run_on("check", source, "").stdout == "ok: 8 steps, 0 critical, pass mark 80%\n"
@@ -475,12 +478,18 @@ test "one tyre doesn't earn another's marks" with scenarios {
   })
 }
 
+const wheel_sheet = Sheet { title: "Wheel check", pass_mark: 70 }
+
 // `order` goes after the work's `for each wheel`.
-fn wheel_check(order: Str) -> Text {
+fn wheel_check(
+  order: Str = "",
+  wheels: Str = "front, middle, rear",
+  redo: Str = `isolate, for each unfinished wheel { jack, check }`,
+) -> Text {
   """
     procedure "Wheel check"
     pass 70%
-    list wheel \{ front, middle, rear }
+    list wheel \{ {wheels} }
     step isolate critical
     step jack "Jack it up" for wheel critical
     step check for wheel marks 2
@@ -490,18 +499,9 @@ fn wheel_check(order: Str) -> Text {
     event siren
     do \{
       during \{ isolate, for each wheel {order} \{ jack, check, lower }, remove_tag }
-      on siren \{ shelter } then redo \{ isolate, for each unfinished wheel \{ jack, check } }
+      on siren \{ shelter } then redo \{ {redo} }
     }
     """
-}
-
-fn wheel_report(mistakes: [Str], score: Str, failed_on: Str?) -> CommandResult {
-  report = "Wheel check\n\n{lines(mistakes)}\nScore: {score}, pass mark 70%\n"
-  step = failed_on else return CommandResult { stdout: "{report}PASS\n" }
-  CommandResult {
-    exit_code: 1,
-    stdout: "{report}FAIL: critical step missed or out of turn: {step}\n",
-  }
 }
 
 const front_wheel = "jack.front check.front lower.front"
@@ -510,7 +510,8 @@ const rear_wheel = "jack.rear check.rear lower.rear"
 test "jacking one wheel doesn't stand in for jacking another" with scenarios {
   with_tool(() => {
     actions = "isolate {rear_wheel} jack.rear check.middle lower.middle {front_wheel} remove_tag"
-    expect run_on("mark", wheel_check(""), actions) == wheel_report(
+    expect run_on("mark", wheel_check(), actions) == report_of(
+      wheel_sheet,
       [
         `extra      jack.rear "Jack it up" [critical]: action 5 wasn't called for`,
         `missed     jack.middle "Jack it up" [critical]: due before action 6 (check.middle)`,
@@ -551,7 +552,7 @@ test "follow advises redoing just the unfinished wheels" with scenarios {
 
     (source, actions) = (wheel_check("interleaved"), moves.map(move => move.0[..]).join(" "))
     expect run_on("follow", source, actions)
-      == CommandResult { stdout: "{advice}\n{full_marks("Wheel check", 15, 70).stdout}" }
+      == CommandResult { stdout: "{advice}\n{full_marks(wheel_sheet, 15).stdout}" }
     expect run_on("follow --remaining", source, actions).stdout
       .contains(`shelter, isolate, any order { jack.middle, in order { jack.rear, check.rear } }`)
   })
@@ -560,8 +561,9 @@ test "follow advises redoing just the unfinished wheels" with scenarios {
 test "a wheel that was interrupted owes its redo, unless the trainee moves on" with scenarios {
   with_tool(() => {
     start = "isolate {front_wheel} jack.middle check.middle siren shelter isolate"
-    expect run_on("mark", wheel_check(""), "{start} lower.middle {rear_wheel} remove_tag")
-      == wheel_report(
+    expect run_on("mark", wheel_check(), "{start} lower.middle {rear_wheel} remove_tag")
+      == report_of(
+        wheel_sheet,
         [
           `missed     jack.middle "Jack it up" [critical]: due before action 10 (lower.middle)`,
           "missed     check.middle: due before action 10 (lower.middle)",
@@ -569,10 +571,10 @@ test "a wheel that was interrupted owes its redo, unless the trainee moves on" w
         "12 of 15 (80%)",
         "jack.middle",
       )
-    expect run_on("mark", wheel_check(""), "{start} {rear_wheel} remove_tag") == wheel_report(
+    expect run_on("mark", wheel_check(), "{start} {rear_wheel} remove_tag") == report_of(
+      wheel_sheet,
       ["missed     lower.middle: due before action 7 (siren)"],
       "14 of 15 (93%)",
-      none,
     )
   })
 }
@@ -580,17 +582,17 @@ test "a wheel that was interrupted owes its redo, unless the trainee moves on" w
 test "follow advises the redo of a wheel that's left, but reports as mark does" with scenarios {
   with_tool(() => {
     actions = "isolate {front_wheel} jack.middle check.middle siren shelter isolate {rear_wheel}"
-    marked = wheel_report(
+    marked = report_of(
+      wheel_sheet,
       [
         "missed     lower.middle: due before action 7 (siren)",
         "missed     remove_tag: due by the end",
       ],
       "13 of 15 (86%)",
-      none,
     )
-    expect run_on("mark", wheel_check(""), actions) == marked
+    expect run_on("mark", wheel_check(), actions) == marked
 
-    followed = run_on("follow", wheel_check(""), actions)
+    followed = run_on("follow", wheel_check(), actions)
     expect followed.stdout.contains("9. isolate: ok\n   next: jack.middle\n")
     expect followed.stdout.ends_with(marked.stdout) and followed.exit_code == 0
   })
@@ -650,22 +652,7 @@ const cab_check = `
   do { belt, mirrors, horn, start, lights, sign }
   `
 
-const two_wheels = `
-  procedure "Wheel check"
-  pass 70%
-  list wheel { front, rear }
-  step isolate critical
-  step jack "Jack it up" for wheel critical
-  step check for wheel marks 2
-  step lower for wheel
-  step remove_tag
-  step shelter critical
-  event siren
-  do {
-    during { isolate, for each wheel { jack, check, lower }, remove_tag }
-    on siren { shelter } then redo { isolate }
-  }
-  `
+const two_wheels = wheel_check(wheels: "front, rear", redo: "isolate")
 
 const forgiving = "mark --ignore-double-taps"
 
@@ -846,8 +833,7 @@ test "a double tap that looked like the next round costs nothing" with scenarios
   with_tool(() => {
     actions = "chock_wheels isolate check_tyre check_nuts check_nuts "
       + "check_tyre check_nuts ".repeat(3)
-      + "pull_dipstick read_oil check_coolant check_hoses remove_tag sound_horn start_engine "
-      + "test_brakes test_steering test_lights sign_logbook"
+      + "pull_dipstick read_oil check_coolant check_hoses {start_up} {cab_tests}"
     stdout = lines([
       "Haul truck pre-start inspection",
       "",
@@ -917,13 +903,13 @@ test "a repeat is work if it leaves fewer steps missed" with scenarios {
   with_tool(() => {
     actions = "chock_wheels isolate {"check_tyre check_nuts ".repeat(2)}check_tyre check_tyre "
       + "check_nuts pull_dipstick read_oil check_coolant {start_up} {cab_tests}"
-    expect run_on(forgiving, haul_truck, actions) == haul_truck_report(
+    expect run_on(forgiving, haul_truck, actions) == report_of(
+      truck_sheet,
       [
         `missed     check_nuts "Check its wheel nuts": due before action 8 (check_tyre)`,
         `missed     check_hoses "Look for hydraulic leaks": due before action 13 (remove_tag)`,
       ],
       "19 of 23 (82%)",
-      none,
     )
   })
 }
@@ -932,7 +918,8 @@ test "going back to a wheel after the siren owes its redo, whatever came between
   with_tool(() => {
     start = "isolate jack.front check.front {rear_wheel} siren shelter isolate"
     end = "lower.front jack.middle check.middle lower.middle remove_tag"
-    expect run_on("mark", wheel_check(""), "{start} {end}") == wheel_report(
+    expect run_on("mark", wheel_check(), "{start} {end}") == report_of(
+      wheel_sheet,
       [
         `missed     jack.front "Jack it up" [critical]: due before action 10 (lower.front)`,
         "missed     check.front: due before action 10 (lower.front)",
@@ -943,13 +930,13 @@ test "going back to a wheel after the siren owes its redo, whatever came between
     )
 
     redone = "{start} jack.front check.front {end}"
-    marked = wheel_report(
+    marked = report_of(
+      wheel_sheet,
       ["late       lower.front: action 12, due before action 4 (jack.rear)"],
       "14 of 15 (93%)",
-      none,
     )
-    expect run_on("mark", wheel_check(""), redone) == marked
-    expect run_on("follow", wheel_check(""), redone).stdout.ends_with(marked.stdout)
+    expect run_on("mark", wheel_check(), redone) == marked
+    expect run_on("follow", wheel_check(), redone).stdout.ends_with(marked.stdout)
   })
 }
 
