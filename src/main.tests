@@ -2,6 +2,7 @@
 // command/, by subject.
 import server/scenarios { CommandResult, run_command, start_command, write_file }
 import ./command/reports { lines }
+import ./command/samples { haul_truck }
 
 const ute = """
   procedure "Ute"
@@ -103,6 +104,69 @@ test "follow advises after each action, and ends as mark does" with scenarios {
       == CommandResult { ..marked, stdout: advice + marked.stdout }
     expect run_command("follow ute --remaining", input: "chock\noil\n").stdout
       .contains("   left: tyres, start, sign\n")
+  })
+}
+
+test "after a premature step, follow shows the work both with it and without it" with scenarios {
+  with_tool(() => {
+    source = `
+      procedure "Cab"
+      pass 50%
+      step belt step seat step mirrors step wipers step radio step horn step start step sign
+      do { belt, seat, mirrors, wipers, radio, horn, start, sign }
+      `
+    stdout = lines([
+      "   next: belt",
+      "   left: belt, seat, mirrors, wipers, radio, horn, start, sign",
+      "1. start: premature, ahead of belt, seat, mirrors, wipers, radio and 1 more",
+      "   next: belt, sign",
+      "   left: belt, seat, mirrors, wipers, radio, horn, start, sign",
+      "     or: sign",
+      "2. belt: ok",
+      "   next: seat",
+      "   left: seat, mirrors, wipers, radio, horn, start, sign",
+      "3. seat: ok",
+      "   next: mirrors",
+      "   left: mirrors, wipers, radio, horn, start, sign",
+      "4. mirrors: ok",
+      "   next: wipers",
+      "   left: wipers, radio, horn, start, sign",
+      "5. wipers: ok",
+      "   next: radio",
+      "   left: radio, horn, start, sign",
+      "6. radio: ok",
+      "   next: horn",
+      "   left: horn, start, sign",
+      "7. horn: ok",
+      "   next: start, sign",
+      "   left: start, sign",
+      "     or: sign",
+      "",
+      "Cab",
+      "",
+      "premature  start: action 1, ahead of belt, seat, mirrors, wipers, radio and 1 more",
+      "missed     sign: due by the end",
+      "",
+      "Score: 6 of 8 (75%), pass mark 50%",
+      "PASS",
+    ])
+    expect run_on("follow --remaining", source, "start belt seat mirrors wipers radio horn")
+      == CommandResult { stdout }
+  })
+}
+
+const readme: Str = embed "../README.md"
+const sam: Str = embed "../examples/sam.actions"
+
+test "the example in README.md runs as it's shown" with scenarios {
+  with_tool(() => {
+    write_file("examples/haul-truck.procedure", haul_truck)
+    write_file("examples/sam.actions", sam)
+    command = "mark examples/haul-truck.procedure examples/sam.actions"
+    marked = run_command(command)
+    shown = readme.replace("\n    ", "\n")
+    expect shown.contains("out/assess {command}\n") and shown.contains(":\n\n{marked.stdout}\n")
+    expect marked.exit_code == 1
   })
 }
 

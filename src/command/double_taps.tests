@@ -240,3 +240,26 @@ test "a repeat is work if it leaves fewer steps missed" with scenarios {
     )
   })
 }
+
+test "one repeat may be work, and another in the same log a double tap" with scenarios {
+  with_tool(() => {
+    source = `
+      procedure "Walk round"
+      pass 60%
+      step chock critical step tyre step nuts step hoses step horn step sign
+      do { chock, repeat 3 { tyre, nuts }, hoses, horn, sign }
+      `
+    stdout = lines([
+      "Walk round",
+      "",
+      "missed     nuts: due before action 5 (tyre)",
+      "missed     hoses: due before action 7 (horn)",
+      "",
+      "Double taps: action 8 (horn)",
+      "Score: 4 of 6 (66%), pass mark 60%",
+      "PASS",
+    ])
+    expect run_on(forgiving, source, "chock tyre nuts tyre tyre nuts horn horn sign")
+      == CommandResult { stdout }
+  })
+}

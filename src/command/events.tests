@@ -199,3 +199,26 @@ test "a redo calls for only the rounds that were done" with scenarios {
     expect run_on("mark", source, actions) == full_marks(Sheet { title: "Walk round" }, 5)
   })
 }
+
+test "a response that was barely begun isn't made up by answering a later event" with scenarios {
+  with_tool(() => {
+    source = `
+      procedure "Radio"
+      pass 60%
+      step chock marks 4 step oil marks 4 step brakes marks 4
+      step radio_in step shelter critical step wait step radio_out
+      event siren
+      do { chock, during { oil, brakes } on siren { radio_in, shelter, wait, radio_out } }
+      `
+    actions = "siren radio_in chock oil siren radio_in shelter wait radio_out brakes"
+    expect run_on("mark", source, actions) == report_of(
+      Sheet { title: "Radio", pass_mark: 60 },
+      [
+        "extra      radio_in: action 2 wasn't called for",
+        "missed     shelter [critical]: called for by action 2 (radio_in)",
+      ],
+      "14 of 16 (87%)",
+      "shelter",
+    )
+  })
+}

@@ -1,7 +1,7 @@
 // The command on jobs that are begun and left, done twice, or done out of turn.
 import server/scenarios { CommandResult }
 import ../main { run_on, with_tool }
-import ./reports { lines, report_of }
+import ./reports { Sheet, lines, report_of }
 import ./samples { cab_tests, haul_truck, start_up, truck_sheet, walk_round }
 
 const fan_job = "remove_guard check_belt refit_guard"
@@ -155,6 +155,20 @@ test "one tyre's report doesn't do for another's" with scenarios {
   })
 }
 
+test "a photo that may only be early for the next tyre calls for no report" with scenarios {
+  with_tool(() => {
+    middle = "check.middle damaged.middle photo measure report"
+    expect run_on("mark", tyres, "check.front photo {middle} check.rear sound.rear") == report_of(
+      Sheet { title: "Tyres" },
+      [
+        "premature  photo: action 2, ahead of sound.front, check.middle, damaged.middle",
+        "missed     sound.front: due before action 3 (check.middle)",
+      ],
+      "13 of 15 (86%)",
+    )
+  })
+}
+
 const covers = `
   procedure "Covers"
   pass 70%
@@ -201,5 +215,26 @@ test "a hitch that was checked isn't missed, whichever check came first" with sc
     expect run_on("mark", source, "truck hitch lights") == CommandResult { stdout }
     expect run_on("mark", source, "truck lights hitch").stdout
       .ends_with("(90%), pass mark 80%\nPASS\n")
+  })
+}
+
+test "one bolt doesn't do for a job that has two" with scenarios {
+  with_tool(() => {
+    source = `
+      procedure "Sump"
+      step chock marks 10 step open step drain step clean step inspect step seal
+      step bolt critical step sign marks 2
+      do { chock, optional { open, drain, clean, inspect, seal, repeat 2 { bolt } }, sign }
+      `
+    expect run_on("mark", source, "chock open bolt sign") == report_of(
+      Sheet { title: "Sump" },
+      [
+        "extra      open: action 2 wasn't called for",
+        "missed     bolt [critical]: called for by action 2 (open)",
+        "premature  bolt [critical]: action 3, ahead of drain, clean, inspect, seal",
+      ],
+      "12 of 14 (85%)",
+      "bolt",
+    )
   })
 }

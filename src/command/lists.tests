@@ -206,3 +206,65 @@ test "going back to a wheel after the siren owes its redo, whatever came between
     expect run_on("follow", wheel_check(), redone).stdout.ends_with(marked.stdout)
   })
 }
+
+const front_and_rear = wheel_check(wheels: "front, rear").replace(` "Jack it up"`, "")
+
+test "check counts neither a redo nor a list among the steps" with scenarios {
+  with_tool(() => {
+    expect run_on("check", front_and_rear, "")
+      == CommandResult { stdout: "ok: 9 steps, 4 critical, pass mark 70%\n" }
+  })
+}
+
+test "a wheel that was left keeps its block under way after the last step" with scenarios {
+  with_tool(() => {
+    start = "isolate jack.front check.front {rear_wheel} remove_tag"
+    expect run_on("mark", front_and_rear, "{start} siren shelter isolate lower.front") == report_of(
+      wheel_sheet,
+      [
+        "missed     jack.front [critical]: due before action 11 (lower.front)",
+        "missed     check.front: due before action 11 (lower.front)",
+        "late       lower.front: action 11, due before action 4 (jack.rear)",
+      ],
+      "7 of 11 (63%)",
+      "jack.front",
+    )
+  })
+}
+
+test "follow's remark may blame a redo that the report excuses" with scenarios {
+  with_tool(() => {
+    advice = lines([
+      "   next: isolate",
+      "1. isolate: ok",
+      "   next: jack.front, jack.rear",
+      "2. jack.rear: ok",
+      "   next: check.rear",
+      "3. check.rear: ok",
+      "   next: lower.rear",
+      "4. lower.rear: ok",
+      "   next: jack.front",
+      "5. jack.front: ok",
+      "   next: check.front",
+      "6. check.front: ok",
+      "   next: lower.front",
+      "7. siren: interruption",
+      "   next: shelter",
+      "8. shelter: ok",
+      "   next: isolate",
+      "9. isolate: ok",
+      "   next: jack.front",
+      "10. remove_tag: premature, ahead of jack.front, check.front, lower.front",
+      "   next: jack.front, (finish)",
+      "",
+    ])
+    marked = report_of(
+      wheel_sheet,
+      ["missed     lower.front: due before action 7 (siren)"],
+      "10 of 11 (90%)",
+    )
+    actions = "isolate {rear_wheel} jack.front check.front siren shelter isolate remove_tag"
+    expect run_on("follow", front_and_rear, actions)
+      == CommandResult { stdout: advice + marked.stdout }
+  })
+}
