@@ -8,7 +8,7 @@ import ./need { Need }
 import ./obligations
 import ./route { Route, Turn }
 import ./term { Step }
-import ./visits { Job, Laps, Visit, jobs_around }
+import ./visits { Job, Laps, Visit, jobs_around, jobs_begun_by }
 
 pub data Stray {
   at: Size,
@@ -130,14 +130,14 @@ pub fn Scene.calls_at(self, site: Step) -> List<Call> {
 pub fn Scene.timed_calls_at(self, site: Step) -> List<Call> {
   (layout, at) = (@route.layout, @stray.at)
   jobs_begun_by(layout, site).map(((job, owed)) => {
-    (last, since) = last_position(@route, at, job.span)
+    (last, since) = @route.last_position(at, job.span)
 
     // The job may be ahead again, in the next round or after a restart.
     is_ahead = (@stray.is_early or not job.is_in_rounds) and @route.rest_at(at).steps().has(site)
     position: Position = if @next.has(site) { :inside } else if is_ahead { :before } else { last }
     has_strayed_past = last is not :after
       and @account.entries[since..at].any(
-        entry => entry is :stray(step, _) and follows(layout, step, job.span)
+        entry => entry is :stray(step, _) and layout.follows(step, job.span)
       )
 
     is_overdue = position is :after or has_strayed_past
@@ -215,7 +215,7 @@ fn Scene.mistaken_for_last_round(self, job: Job, site: Step) -> Set<Step> {
 
 // Whether the turn was an action that the job has no step for.
 fn Scene.is_foreign(self, job: Job, turn: Turn) -> Bool {
-  is_done(@account, turn) and not job.has_step(@route.layout, turn.step)
+  turn.is_done(@account) and not job.has_step(@route.layout, turn.step)
 }
 
 // The turns on one side of the stray, as far as the first that's foreign to the job. `turn_at` goes
@@ -248,11 +248,6 @@ fn Scene.turns_near(
   turns
 }
 
-// Whether the turn's step was done, and not skipped.
-pub fn is_done(account: Account, turn: Turn) -> Bool {
-  account.entries.get(turn.at) is some(:taken(:step(step), _)) and step.id == turn.step.id
-}
-
 // The sites that the stray could stand for. A step that's repeated or late stands for its last
 // turn, unless it could only begin a job now.
 pub fn Scene.sites_meant(self) -> List<Step> {
@@ -272,42 +267,4 @@ pub fn Scene.sites_meant(self) -> List<Step> {
 
   last = @route.turns_before(@stray.at).last_where(turn => sites.has(turn.step)) else return sites
   [last.step]
-}
-
-// The optional jobs around the site that its step can begin, each with the critical steps that this
-// calls for. A response has its own rules.
-pub fn jobs_begun_by(layout: Layout, site: Step) -> List<(Job, Need)> {
-  if layout.is_answer(site) { return [] }
-
-  jobs_around(layout, site).filter(job => job.is_optional).filter_map(job => {
-    rests = layout.mentions_of(site).flat_map(mention => job.work.after(:step(mention)))
-    owed = try need.one_of(rests.map(obligations.required))
-    if owed.is_nothing() { none } else { some((job, owed)) }
-  })
-}
-
-// How far the work had got before `at`, seen from the job, and the action that this goes back to:
-// the last of the work in front of the job, or else the job's first.
-pub fn last_position(route: Route, at: Size, job: Span) -> (Position, Size) {
-  var begun: Size? = none
-  for turn in reverse route.turns_before(at) {
-    // A redo takes the trainee back into the job, wherever the work had got to.
-    is_redone = route.layout.is_answer(turn.step)
-      and route.layout.mentions_of(turn.step).any(site => job.has(site))
-    if is_redone { return (:inside, turn.at) }
-
-    match route.layout.position(turn.step, job) {
-      :beside | :either_side => {}
-      :inside => begun = turn.at
-      :after => return if begun is some(first) { (:inside, first) } else { (:after, turn.at) }
-      position => return (if begun is none { position } else { :inside }, turn.at)
-    }
-  }
-
-  (if begun is none { :before } else { :inside }, 0)
-}
-
-// Whether the step can only be work that follows the job.
-pub fn follows(layout: Layout, step: Step, job: Span) -> Bool {
-  layout.mentions_of(step).all(site => layout.position(site, job) is :after)
 }

@@ -2,10 +2,11 @@
 // goes through an account, and holds them to those that its strays call for. Each critical step
 // that's done counts for one visit to one job, and for the jobs around that.
 import ./attempt { Account }
-import ./calls { Call, Scene, Stray, follows, jobs_begun_by, last_position }
+import ./calls { Call, Scene, Stray }
 import ./during { Plan }
 import ./layout { Layout, Span, without_site }
 import ./need
+import ./overtaking
 import ./route { Route, Turn }
 import ./term { Step }
 import ./visits { Laps, Visit, jobs_around }
@@ -137,12 +138,15 @@ fn Ledger.take_stray(edit self, account: Account, route: Route, stray: Stray) {
   }
 
   each_call(edit @debts, (edit call) => {
-    if follows(layout, stray.step, call.visit.job) { call.is_overdue = true }
+    if layout.follows(stray.step, call.visit.job) { call.is_overdue = true }
   })
 
   // A premature step lists what it jumped already.
   if not stray.is_early {
-    @reckoning.lapses.push(Lapse { at: stray.at, late: overtaken_by(route, stray) })
+    @reckoning.lapses.push(Lapse {
+      at: stray.at,
+      late: overtaking.overtaken_by(route, stray.at, stray.step),
+    })
   }
 }
 
@@ -315,68 +319,4 @@ fn Debt.lapse(self) -> Lapse {
   })
 
   each_lapse.min_by(lapse => (lapse.missed.size, lapse.late.size)) else panic("a step has a site")
-}
-
-// The critical steps of a job that the stray moved on from, though they went on to have their
-// turn. Either the job was under way, or the stray passed it by just before it was begun.
-fn overtaken_by(route: Route, stray: Stray) -> List<Step> {
-  layout = route.layout
-  rest = route.rest_at(stray.at)
-  var late = List<Step>()
-  for block in layout.blocks {
-    job = block.span
-    if not (block.is_optional() and follows(layout, stray.step, job)) { continue }
-
-    turns = turns_in(layout, route.turns_from(stray.at), job)
-    if turns.is_empty() { continue }
-
-    if rest.shortest_finish().any(site => job.has(site)) {
-      late.extend(turns)
-    } else if rest.next_steps().any(site => site.id == stray.step.id)
-        and last_position(route, stray.at, job).0 is :before {
-      late.extend(turns[1..])
-    }
-  }
-
-  late.filter(site => site.is_critical).map(without_site)
-}
-
-// Those of the steps that a job calls for again, by being begun after the stray at `at` moved on
-// from it and before the stray's own turn. They were `done` in time, but are too late for that.
-pub fn called_for_again(
-  account: Account,
-  route: Route,
-  at: Size,
-  stray: Step,
-  done: [Step],
-) -> List<Step> {
-  critical = done.filter(step => step.is_critical)
-  var late = List<Step>()
-  for turn in route.turns_from(at) {
-    if critical.is_empty() or turn.step.id == stray.id { break }
-    if not calls.is_done(account, turn) { continue }
-
-    for (job, owed) in jobs_begun_by(route.layout, turn.step) {
-      if not follows(route.layout, stray, job.span) { continue }
-      late.extend(
-        critical.filter(step => owed.after(Set.of(route.layout.mentions_of(step))) != owed)
-      )
-    }
-  }
-
-  late
-}
-
-// The first of the work's turns, for as long as they stay in the job.
-fn turns_in(layout: Layout, turns: [Turn], job: Span) -> List<Step> {
-  var inside = List<Step>()
-  for turn in turns {
-    match layout.position(turn.step, job) {
-      :inside => if not layout.is_answer(turn.step) { inside.push(turn.step) }
-      :beside => {}
-      :before | :after | :either_side | :instead => break
-    }
-  }
-
-  inside
 }

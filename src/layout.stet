@@ -107,6 +107,11 @@ pub fn Layout.position(self, step: Step, span: Span) -> Position {
   if @is_answer(step) and not span.has(step) { :beside } else { @written_position(step, span) }
 }
 
+// Whether the step can only be work that follows the span.
+pub fn Layout.follows(self, step: Step, span: Span) -> Bool {
+  @mentions_of(step).all(site => @position(site, span) is :after)
+}
+
 // Whether the step is written somewhere that has to come after the other, even in a response.
 pub fn Layout.comes_later(self, step: Step, other: Step) -> Bool {
   @mentions_of(other).any(own => {

@@ -7,6 +7,7 @@ import ./jumps { Undone }
 import ./layout { without_site }
 import ./need { Need }
 import ./obligations
+import ./overtaking
 import ./route { Route }
 import ./runs { Front }
 import ./term { Event, Step, Term }
@@ -413,7 +414,7 @@ fn stray_mistake(
   Mistake {
     at,
     fault: if jumped.is_empty() { :extra(step) } else { :premature(step, jumped) },
-    put_off: jobs.called_for_again(account, route, at, step, done),
+    put_off: overtaking.called_for_again(account, route, at, step, done),
   }
 }
 

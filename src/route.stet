@@ -3,7 +3,7 @@
 // one that's earliest in the procedure.
 import ./attempt { Account }
 import ./during { Plan }
-import ./layout { Layout }
+import ./layout { Layout, Position, Span }
 import ./term { Event, Step, Term }
 
 // Copies of a job give many routes that are as good as each other, so only this many are followed.
@@ -12,6 +12,11 @@ const kept_routes = 100
 // The step was done at its site by the action at `at`, or was skipped just before it. `rest` is
 // what was left to do until then.
 pub data Turn { at: Size, step: Step, rest: Term = :done }
+
+// Whether the turn's step was done, and not skipped.
+pub fn Turn.is_done(self, account: Account) -> Bool {
+  account.entries.get(@at) is some(:taken(:step(step), _)) and step.id == @step.id
+}
 
 pub type Route {
   pub readonly layout: Layout,
@@ -158,3 +163,24 @@ pub fn Route.turns_at(self, at: Size) -> [Turn] {
 pub fn Route.turns_from(self, at: Size) -> [Turn] { @turns[@first_turn_at(at)..] }
 
 fn Route.first_turn_at(self, at: Size) -> Size { @turns.partition_point(turn => turn.at < at) }
+
+// How far the work had got before `at`, seen from the job, and the action that this goes back to:
+// the last of the work in front of the job, or else the job's first.
+pub fn Route.last_position(self, at: Size, job: Span) -> (Position, Size) {
+  var begun: Size? = none
+  for turn in reverse @turns_before(at) {
+    // A redo takes the trainee back into the job, wherever the work had got to.
+    is_redone =
+      @layout.is_answer(turn.step) and @layout.mentions_of(turn.step).any(site => job.has(site))
+    if is_redone { return (:inside, turn.at) }
+
+    match @layout.position(turn.step, job) {
+      :beside | :either_side => {}
+      :inside => begun = turn.at
+      :after => return if begun is some(first) { (:inside, first) } else { (:after, turn.at) }
+      position => return (if begun is none { position } else { :inside }, turn.at)
+    }
+  }
+
+  (if begun is none { :before } else { :inside }, 0)
+}

@@ -3,6 +3,8 @@
 // critical step only counts for the visit that it was done on.
 import ./during { Plan }
 import ./layout { Layout, Span }
+import ./need { Need }
+import ./obligations
 import ./route { Turn }
 import ./term { Step, Term }
 
@@ -75,6 +77,18 @@ fn job_of(layout: Layout, around: [Size], own: Size, work: Term, span: Span) -> 
 
   is_in_rounds = loops.any(at => at > own and layout.blocks[at].has_rounds())
   Job { work, span, loops, is_optional: layout.blocks[own].is_optional(), is_in_rounds }
+}
+
+// The optional jobs around the site that its step can begin, each with the critical steps that this
+// calls for. A response has its own rules.
+pub fn jobs_begun_by(layout: Layout, site: Step) -> List<(Job, Need)> {
+  if layout.is_answer(site) { return [] }
+
+  jobs_around(layout, site).filter(job => job.is_optional).filter_map(job => {
+    rests = layout.mentions_of(site).flat_map(mention => job.work.after(:step(mention)))
+    owed = try need.one_of(rests.map(obligations.required))
+    if owed.is_nothing() { none } else { some((job, owed)) }
+  })
 }
 
 // The visit to a job around this visit's, or to the same one, that this visit is part of.
