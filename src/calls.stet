@@ -66,19 +66,46 @@ pub fn Scene.fresh_visits(self) -> List<Visit> {
   sites.filter_map(site => fresh.visit_at(site))
 }
 
+// How far the work has got with a job.
+pub type Stage =
+  | ahead      // It hasn't come to the job yet.
+  | passed_by  // It has moved on without coming to the job.
+  | reached    // It has come to the job, so any other work is moving on.
+  | left       // It has come to the job, and moved on.
+
+pub fn Stage.has_moved_on(self) -> Bool { self is :passed_by | :left }
+
+// The stage once work has been done at a position. With no next round, only a restart goes back to
+// the work before a job or to its rivals, so that's only moving on if the job `is_in_rounds`.
+table stage_after(stage: Stage, position: Position, is_in_rounds: Bool) -> Stage {
+  :ahead     | :inside                | _    => :reached
+  :ahead     | :after                 | _    => :passed_by
+  :passed_by | :inside                | _    => :left
+  :reached   | :after or :either_side | _    => :left
+  :reached   | :before or :instead    | true => :left
+  _          | _                      | _    => stage
+}
+
+// A timed call's steps have to come before the trainee moves on. `late` has those that didn't.
+pub type Timing = untimed | timed(late: List<Step>)
+
 // What a stray called for on one visit to a job. `owed` is in sites.
 pub data Call {
   visit: Visit,
+  is_in_rounds: Bool,  // This is the job's.
   owed: Need,
-  not_before: Set<Step>,   // Doing these before the stray doesn't count.
-  is_timed: Bool = false,  // The steps are late once the trainee has moved on.
-  is_in_rounds: Bool = false,
-  is_reached: Bool = true,  // The work has got to the job, so any other work is moving on from it.
-  is_overdue: Bool = false,
-  // A restart has dropped its visit, or the stray is early for a later one.
+  not_before: Set<Step>,  // Doing these before the stray doesn't count.
+  timing: Timing = :untimed,
+  stage: Stage = :reached,
+  // Any visit to the job will do if a restart has dropped this one, or the stray is early for it.
   takes_any_visit: Bool = false,
   awaited: List<Step> = [],  // Those of its steps that other work has had a turn of.
-  late: List<Step> = [],
+}
+
+pub fn Call.is_timed(self) -> Bool { @timing is :timed(_) }
+
+pub fn Call.late(self) -> List<Step> {
+  if @timing is :timed(late) { late } else { [] }
 }
 
 pub fn Call.wants(self, sites: Set<Step>) -> Bool { @owed.after(sites) != @owed }
@@ -87,20 +114,16 @@ pub fn Call.wants(self, sites: Set<Step>) -> Bool { @owed.after(sites) != @owed 
 pub fn Call.settle(edit self, sites: Set<Step>) {
   if not @wants(sites) { return }
 
-  if @is_timed and @is_overdue { @late.push(without_site(sites.keys()[0])) }
+  if @stage.has_moved_on() and edit @timing is :timed(late) {
+    late.push(without_site(sites.keys()[0]))
+  }
+
   @owed = @owed.after(sites)
 }
 
-// The work has had a turn at this position.
+// Work has been done at this position.
 pub fn Call.pass(edit self, position: Position) {
-  match position {
-    :inside => @is_reached = true
-    :after => @is_overdue = true
-    :either_side => if @is_reached { @is_overdue = true }
-    // With no next round, only a restart goes back to these.
-    :before | :instead => if @is_reached and @is_in_rounds { @is_overdue = true }
-    :beside => {}
-  }
+  @stage = stage_after(@stage, position, @is_in_rounds)
 }
 
 // The critical steps of each job around the site, from the innermost out.
@@ -113,14 +136,8 @@ pub fn Scene.calls_at(self, site: Step) -> List<Call> {
     if owed.is_nothing() { continue }
 
     not_before = if @is_for_later(site) { critical_after(layout, site, job) } else { Set() }
-    mistaken.add_all(@mistaken_for_others(job, not_before))
-    mistaken.add_all(@mistaken_for_last_round(job, site))
-    calls.push(Call {
-      visit: @visit_to(job, site),
-      owed: owed.after(mistaken),
-      not_before,
-      is_in_rounds: job.is_in_rounds,
-    })
+    mistaken.add_all(@mistaken_sites(job, site, not_before))
+    calls.push(@call_on(job, site, owed.after(mistaken), not_before))
   }
 
   calls
@@ -128,32 +145,45 @@ pub fn Scene.calls_at(self, site: Step) -> List<Call> {
 
 // The later critical steps of each optional job that the site begins.
 pub fn Scene.timed_calls_at(self, site: Step) -> List<Call> {
-  (layout, at) = (@route.layout, @stray.at)
-  jobs_begun_by(layout, site).map(((job, owed)) => {
-    (last, since) = @route.last_position(at, job.span)
+  jobs_begun_by(@route.layout, site).map(((job, later)) => {
+    (stage, not_before) = (@stage_of(job, site), critical_after(@route.layout, site, job))
+    owed = if stage.has_moved_on() {
+      later
+    } else {
+      later.after(@mistaken_sites(job, site, not_before))
+    }
 
-    // The job may be ahead again, in the next round or after a restart.
-    is_ahead = (@stray.is_early or not job.is_in_rounds) and @route.rest_at(at).steps().has(site)
-    position: Position = if @next.has(site) { :inside } else if is_ahead { :before } else { last }
-    has_strayed_past = last is not :after
-      and @account.entries[since..at].any(
-        entry => entry is :stray(step, _) and layout.follows(step, job.span)
-      )
-
-    is_overdue = position is :after or has_strayed_past
-    not_before = critical_after(layout, site, job)
-    mistaken = @mistaken_for_others(job, not_before).union(@mistaken_for_last_round(job, site))
     Call {
-      visit: @visit_to(job, site),
-      owed: if is_overdue { owed } else { owed.after(mistaken) },
-      not_before,
-      is_timed: true,
-      is_in_rounds: job.is_in_rounds,
-      is_reached: position is not :before,
-      is_overdue,
-      takes_any_visit: @next.is_empty() and @stray.due_at is some(due) and due > at,
+      ..@call_on(job, site, owed, not_before),
+      timing: :timed([]),
+      stage,
+      takes_any_visit: @next.is_empty() and @stray.due_at is some(due) and due > @stray.at,
     }
   })
+}
+
+fn Scene.call_on(self, job: Job, site: Step, take owed: Need, take not_before: Set<Step>) -> Call {
+  Call { visit: @visit_to(job, site), is_in_rounds: job.is_in_rounds, owed, not_before }
+}
+
+// How far the work had got with the job, when the stray began it at the site.
+fn Scene.stage_of(self, job: Job, site: Step) -> Stage {
+  at = @stray.at
+  (last, since) = @route.last_position(at, job.span)
+
+  // The job may be ahead again, in the next round or after a restart.
+  is_ahead = (@stray.is_early or not job.is_in_rounds) and @route.rest_at(at).steps().has(site)
+  position: Position = if @next.has(site) { :inside } else if is_ahead { :before } else { last }
+  has_strayed_past = last is not :after
+    and @account.entries[since..at].any(
+      entry => entry is :stray(step, _) and @route.layout.follows(step, job.span)
+    )
+
+  match position {
+    :before => if has_strayed_past { :passed_by } else { :ahead }
+    :after => :left
+    :inside | :either_side | :instead | :beside => if has_strayed_past { :left } else { :reached }
+  }
 }
 
 // The job's critical sites that come after this one.
@@ -162,6 +192,11 @@ fn critical_after(layout: Layout, site: Step, job: Job) -> Set<Step> {
   Set.of(
     job.work.steps().filter(other => other.is_critical and layout.position(other, span) is :after)
   )
+}
+
+// The job's critical sites that were done for it, though the reading gives them to other work.
+fn Scene.mistaken_sites(self, job: Job, site: Step, not_before: Set<Step>) -> Set<Step> {
+  @mistaken_for_others(job, not_before).union(@mistaken_for_last_round(job, site))
 }
 
 // A reading may give this job's critical step to a shorter job that has the same step: a rival

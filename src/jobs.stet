@@ -84,7 +84,7 @@ fn Ledger.take_turn(edit self, turn: Turn) {
   layout = @layout
   mentions = Set.of(layout.mentions_of(step))
   each_call(edit @debts, (edit call) => {
-    is_redone = call.is_timed and layout.is_redo(site)
+    is_redone = call.is_timed() and layout.is_redo(site)
     if is_redone or (call.takes_any_visit and call.visit.job.has(site)) { call.settle(mentions) }
 
     // If a step that the job is waiting for is done twice, the first time may have been for the
@@ -123,7 +123,7 @@ fn Ledger.count_for(edit self, visit: Visit, site: Step, source: Source) {
 
     if is_through { @done.get_or_insert(own, Set()).add_all(sites) }
     each_call(edit @debts, (edit call) => {
-      if call.visit == own and (is_through or call.is_timed) {
+      if call.visit == own and (is_through or call.is_timed()) {
         call.settle(if source is :spare { sites.difference(call.not_before) } else { sites })
       }
     })
@@ -138,7 +138,7 @@ fn Ledger.take_stray(edit self, account: Account, route: Route, stray: Stray) {
   }
 
   each_call(edit @debts, (edit call) => {
-    if layout.follows(stray.step, call.visit.job) { call.is_overdue = true }
+    if layout.follows(stray.step, call.visit.job) { call.pass(:after) }
   })
 
   // A premature step lists what it jumped already.
@@ -170,7 +170,10 @@ fn Ledger.spend(edit self, scene: Scene) -> Bool {
 
       // Once the job has been left, it's for another if it begins that or repeats its turn.
       begins_another = not next.is_empty() and not next.any(visit => call.visit.holds(visit))
-      if call.is_overdue and (begins_another or call.awaited.has(scene.stray.step)) { continue }
+      if call.stage.has_moved_on() and (begins_another or call.awaited.has(scene.stray.step)) {
+        continue
+      }
+
       if skipped.any(turn => mentions.has(turn.step) and not call.visit.job.has(turn.step)) {
         continue
       }
@@ -267,7 +270,7 @@ fn Ledger.add_debt(edit self, scene: Scene, take ways: List<List<Call>>) {
   for call in all {
     for step in @spares.keys() {
       // A timed call is for the steps that come after the stray, so it can't be one of them.
-      if not (call.is_timed and step == scene.stray.step) { @spend_spare(step, call) }
+      if not (call.is_timed() and step == scene.stray.step) { @spend_spare(step, call) }
     }
   }
 }
@@ -286,7 +289,7 @@ fn Ledger.spend_spare(edit self, step: Step, call: Call) {
 }
 
 fn Debt.is_paid(self) -> Bool {
-  @ways.any(way => way.all(call => call.owed.is_nothing() and call.late.is_empty()))
+  @ways.any(way => way.all(call => call.owed.is_nothing() and call.late().is_empty()))
 }
 
 // Whether the other is for the same jobs, on a later visit.
@@ -315,7 +318,7 @@ fn Debt.lapse(self) -> Lapse {
   each_lapse = @ways.map(way => Lapse {
     at: @at,
     missed: need.all_of(way.map(call => call.owed)).shortest().map(without_site),
-    late: way.flat_map(call => call.late),
+    late: way.flat_map(call => call.late()),
   })
 
   each_lapse.min_by(lapse => (lapse.missed.size, lapse.late.size)) else panic("a step has a site")
