@@ -2,6 +2,7 @@
 // begin an optional job, the later ones have to come after it, and before any work that follows the
 // job. This says which visits a stray may be for, and what it calls for on each.
 import ./attempt { Account }
+import ./debts { Owing }
 import ./jumps
 import ./layout { Layout, Position, Span, without_site }
 import ./need { Need }
@@ -16,7 +17,7 @@ pub data Stray {
   due_at: Size?,    // Where the skip that it stands for is.
   is_early: Bool,   // It's premature.
   had_turn: Bool,   // It was done or skipped before.
-  is_answer: Bool,  // It may be part of a response, which has its own rules.
+  is_answer: Bool,  // It may be part of a response, whose rules are in responses.stet.
 }
 
 // A stray in its place on the route.
@@ -104,8 +105,11 @@ pub data Call {
 
 pub fn Call.is_timed(self) -> Bool { @timing is :timed(_) }
 
-pub fn Call.late(self) -> List<Step> {
-  if @timing is :timed(late) { late } else { [] }
+pub Call is Owing {
+  fn unpaid(self) -> read Need { @owed }
+  fn paid_late(self) -> List<Step> {
+    if @timing is :timed(late) { late } else { [] }
+  }
 }
 
 pub fn Call.wants(self, sites: Set<Step>) -> Bool { @owed.after(sites) != @owed }

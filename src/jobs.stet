@@ -3,22 +3,16 @@
 // that's done counts for one visit to one job, and for the jobs around that.
 import ./attempt { Account }
 import ./calls { Call, Scene, Stray }
+import ./debts { Debt, Shortfall, drop_settled, each_call }
 import ./during { Plan }
 import ./layout { Layout, Span, without_site }
-import ./need
 import ./overtaking
 import ./route { Route, Turn }
 import ./term { Step }
 import ./visits { Laps, Visit, jobs_around }
 
-// The critical steps that were never done after the stray at `at`, and those that came too late.
-pub data Lapse { at: Size, missed: List<Step> = [], late: List<Step> = [] }
-
 // `spent` has the positions of the critical strays that counted for some job.
-pub data Reckoning { lapses: List<Lapse> = [], spent: Set<Size> = Set() }
-
-// Each way has the calls for one site that the stray could stand for. Any way will do.
-data Debt { at: Size, ways: List<List<Call>> }
+pub data Reckoning { shortfalls: List<Shortfall> = [], spent: Set<Size> = Set() }
 
 // Critical strays that no job has wanted yet, and the visits that each could be for. One that may
 // only be repeated work is brief, and lasts until the work goes on.
@@ -30,7 +24,7 @@ type Source = turn | stray | spare
 type Ledger {
   layout: Layout,
   laps: Laps = Laps.new(),
-  debts: List<Debt> = [],
+  debts: List<Debt<Call>> = [],
   done: Map<Visit, Set<Step>> = Map(),     // The critical sites that each visit is through with.
   times: Map<(Visit, Step), Int> = Map(),  // How often it has had each critical step as a stray.
   spares: Map<Step, Spare> = Map(),
@@ -39,7 +33,7 @@ type Ledger {
 
 // `strays` has each of the account's, by its position.
 pub fn reckon(account: Account, route: Route, strays: Map<Size, Stray>) -> Reckoning {
-  claim if strays.is_empty() { result.lapses.is_empty() }
+  claim if strays.is_empty() { result.shortfalls.is_empty() }
 
   if strays.is_empty() { return Reckoning {} }
 
@@ -48,24 +42,11 @@ pub fn reckon(account: Account, route: Route, strays: Map<Size, Stray>) -> Recko
     for turn in route.turns_at(at) { ledger.take_turn(turn) }
     if route.restarted_at(at) is some(plan) { ledger.restart(plan) }
     if strays.get(at) is some(stray) { ledger.take_stray(account, route, stray) }
-
-    // The earliest of equal debts stands for them all, so they don't pile up in a long attempt.
-    for debt in ledger.debts.take() {
-      if debt.is_paid() or ledger.debts.any(earlier => earlier.ways == debt.ways) { continue }
-      ledger.debts.push(debt)
-    }
+    drop_settled(edit ledger.debts)
   }
 
-  ledger.reckoning.lapses.extend(ledger.debts.map(debt => debt.lapse()))
+  ledger.reckoning.shortfalls.extend(ledger.debts.map(debt => debt.shortfall()))
   ledger.reckoning
-}
-
-fn each_call(edit debts: List<Debt>, change: fn(edit Call)) {
-  for edit debt in debts {
-    for edit way in debt.ways {
-      for edit call in way { change(edit call) }
-    }
-  }
 }
 
 // A skipped step settles a call too, since it has a mistake of its own already.
@@ -143,7 +124,7 @@ fn Ledger.take_stray(edit self, account: Account, route: Route, stray: Stray) {
 
   // A premature step lists what it jumped already.
   if not stray.is_early {
-    @reckoning.lapses.push(Lapse {
+    @reckoning.shortfalls.push(Shortfall {
       at: stray.at,
       late: overtaking.overtaken_by(route, stray.at, stray.step),
     })
@@ -154,8 +135,8 @@ fn Ledger.take_from_job(edit self, scene: Scene) {
   stray = scene.stray
   is_wanted = stray.step.is_critical and @spend(scene)
   if stray.step.is_critical and not is_wanted and stray.due_at is none { @keep_spare(scene) }
-  if not is_wanted and not stray.is_answer { @add_debt(scene, @ways_begun(scene)) }
-  @add_debt(scene, scene.sites_meant().map(site => scene.timed_calls_at(site)))
+  if not is_wanted and not stray.is_answer { @charge(scene, @ways_begun(scene)) }
+  @charge(scene, scene.sites_meant().map(site => scene.timed_calls_at(site)))
 }
 
 // Counts a critical stray for one visit that wants it, and says whether there was one. The surest
@@ -186,9 +167,7 @@ fn Ledger.spend(edit self, scene: Scene) -> Bool {
       @reckoning.spent.add(scene.stray.at)
 
       // Such a job may have critical steps of its own.
-      @add_debt(scene, [
-        scene.calls_at(site).filter(own => not own.visit.job.holds(call.visit.job)),
-      ])
+      @charge(scene, [scene.calls_at(site).filter(own => not own.visit.job.holds(call.visit.job))])
       return true
     }
   }
@@ -231,7 +210,7 @@ fn Ledger.ways_begun(self, scene: Scene) -> List<List<Call>> {
     visit = way.first()?.visit else continue
     is_ahead = scene.ahead.has(site)
     is_late_for_owing = @debts.any(
-      debt => debt.visits()
+      debt => visits_of(debt)
         .any(other => other.job == visit.job and (other != visit or not is_ahead))
     )
     if is_late_for_owing { return [] }
@@ -241,8 +220,9 @@ fn Ledger.ways_begun(self, scene: Scene) -> List<List<Call>> {
   ways
 }
 
-// The debt is first paid from what its visits have had, and then from the spare strays.
-fn Ledger.add_debt(edit self, scene: Scene, take ways: List<List<Call>>) {
+// Charges the stray with a debt. It's first paid from what its visits have had, and then from the
+// spare strays.
+fn Ledger.charge(edit self, scene: Scene, take ways: List<List<Call>>) {
   var debt = Debt { at: scene.stray.at, ways }
   for edit way in debt.ways {
     for edit call in way {
@@ -256,12 +236,12 @@ fn Ledger.add_debt(edit self, scene: Scene, take ways: List<List<Call>>) {
   // Whatever is done from now on is for this visit, so a debt for an earlier one is closed, unless
   // this one will do for it.
   for earlier in @debts.take() {
-    if not earlier.is_before(debt) {
+    if not is_before(earlier, debt) {
       @debts.push(earlier)
     } else if earlier.ways.any(way => way.any(call => call.takes_any_visit)) {
-      @debts.push(earlier.moved_to(debt.visits()))
+      @debts.push(moved_to(earlier, visits_of(debt)))
     } else {
-      @reckoning.lapses.push(earlier.lapse())
+      @reckoning.shortfalls.push(earlier.shortfall())
     }
   }
 
@@ -288,22 +268,20 @@ fn Ledger.spend_spare(edit self, step: Step, call: Call) {
   @count_for(visit, site, :spare)
 }
 
-fn Debt.is_paid(self) -> Bool {
-  @ways.any(way => way.all(call => call.owed.is_nothing() and call.late().is_empty()))
-}
-
-// Whether the other is for the same jobs, on a later visit.
-fn Debt.is_before(self, other: Debt) -> Bool {
-  (mine, theirs) = (@visits(), other.visits())
+// Whether the other debt is for the same jobs, on a later visit.
+fn is_before(debt: Debt<Call>, other: Debt<Call>) -> Bool {
+  (mine, theirs) = (visits_of(debt), visits_of(other))
   mine.map(visit => visit.job) == theirs.map(visit => visit.job)
     and mine.map(visit => visit.laps.reversed()) < theirs.map(visit => visit.laps.reversed())
 }
 
-fn Debt.visits(self) -> List<Visit> { @ways.flat_map(way => way.map(call => call.visit)) }
+fn visits_of(debt: Debt<Call>) -> List<Visit> {
+  debt.ways.flat_map(way => way.map(call => call.visit))
+}
 
 // `visits` has one for each call, in order.
-fn Debt.moved_to(self, visits: [Visit]) -> Debt {
-  var moved = copy self, at = 0
+fn moved_to(debt: Debt<Call>, visits: [Visit]) -> Debt<Call> {
+  var moved = copy debt, at = 0
   for edit way in moved.ways {
     for edit call in way {
       if call.takes_any_visit { call.visit = visits[at] }
@@ -312,14 +290,4 @@ fn Debt.moved_to(self, visits: [Visit]) -> Debt {
   }
 
   moved
-}
-
-fn Debt.lapse(self) -> Lapse {
-  each_lapse = @ways.map(way => Lapse {
-    at: @at,
-    missed: need.all_of(way.map(call => call.owed)).shortest().map(without_site),
-    late: way.flat_map(call => call.late()),
-  })
-
-  each_lapse.min_by(lapse => (lapse.missed.size, lapse.late.size)) else panic("a step has a site")
 }

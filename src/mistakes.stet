@@ -2,12 +2,12 @@
 // into another is one mistake: it was late or premature.
 import ./attempt { Account, Entry, steps_taken_in }
 import ./calls { Stray }
-import ./jobs { Lapse, Reckoning }
+import ./debts { Shortfall }
+import ./jobs
 import ./jumps { Undone }
 import ./layout { without_site }
-import ./need { Need }
-import ./obligations
 import ./overtaking
+import ./responses
 import ./route { Route }
 import ./runs { Front }
 import ./term { Event, Step, Term }
@@ -61,8 +61,9 @@ pub fn mistakes_in(account: Account) -> List<Mistake> {
   var missed = missed_in(account, edit skips)
   bring_redos_forward(edit missed, account, route)
   reckoning = jobs.reckon(account, route, found)
-  add_late(edit strays, reckoning.lapses)
-  all = missed + strays + neglected_in(account, route, found, reckoning)
+  shortfalls = responses.reckon(account, route, found, reckoning.spent) + reckoning.shortfalls
+  add_late(edit strays, shortfalls)
+  all = missed + strays + neglected_in(shortfalls)
   prove every at in 0..=account.entries.size {
     every step in account.skipped_before(at) { blames(all, step) }
   }
@@ -132,12 +133,12 @@ fn strays_in(
   mistakes
 }
 
-fn add_late(edit strays: List<Mistake>, lapses: [Lapse]) {
+fn add_late(edit strays: List<Mistake>, shortfalls: [Shortfall]) {
   claim strays.size == (old strays).size
   claim every at in 0..strays.size { strays[at].fault == (old strays)[at].fault }
 
-  for lapse in lapses {
-    strays[strays.partition_point(stray => stray.at < lapse.at)].put_off.extend(lapse.late)
+  for each in shortfalls {
+    strays[strays.partition_point(stray => stray.at < each.at)].put_off.extend(each.late)
   }
 }
 
@@ -207,124 +208,19 @@ fn missed_in(account: Account, edit skips: Skips) -> List<Mistake> {
   missed
 }
 
-// The critical steps that a stray from a response called for, and that haven't come up since. It's
-// too late for those that are `overdue`.
-data Debt {
-  at: Size,
-  owed: Need,
-  is_for_offer: Bool,
-  is_apart: Bool,  // Only responses name the stray's step, so the work's own turns don't count.
-  overdue: Set<Step> = Set(),
-}
-
-// The critical steps that have come up: all of them, and those in a response since its event came.
-data Seen { all: Set<Step> = Set(), answers: Set<Step> = Set() }
-
-// Adds what the strays from responses called for to what the other strays did.
-fn neglected_in(
-  account: Account,
-  route: Route,
-  strays: Map<Size, Stray>,
-  reckoning: Reckoning,
-) -> List<Mistake> {
-  claim if strays.is_empty() and reckoning.lapses.is_empty() { result.is_empty() }
-
-  layout = route.layout
-  var debts = List<Debt>(), seen = Seen {}, offers = Map<Event, Term>()
-  for at in 0..=account.entries.size {
-    invariant if strays.is_empty() { debts.is_empty() }
-
-    for step in account.passed_at(at) {
-      is_work =
-        route.turns_at(at).any(turn => turn.step.id == step.id and not layout.is_answer(turn.step))
-      settle(edit debts, edit seen, step, is_work)
-    }
-
-    entry = account.entries.get(at) else break
-    if entry is :taken(:event(event), _) | :ignored(event) {
-      mark_overdue(edit debts, edit seen, account.work, event)
-    }
-
-    if entry is :ignored(event) and not offers.has(event) {
-      offers[event] = account.work.any_response_to(event)
-    }
-
-    (:stray(step, place), some(stray)) = (entry, strays.get(at)) else continue
-    settle(edit debts, edit seen, step, reckoning.spent.has(at))
-
-    // Checking something late or a second time commits the trainee to nothing, unless it begins a
-    // new round.
-    if not stray.is_answer or (stray.had_turn and not place.next_steps().has(step)) { continue }
-
-    responses = offers.values().filter(response => response.steps().has(step))
-    is_apart = layout.mentions_of(step).all(site => layout.is_answer(site))
-    never_done = obligations.accompanying(account.work, responses, step)
-      .after(if is_apart and not responses.is_empty() { seen.answers } else { seen.all })
-    owed = if jumps.is_passed_in_round(route, at, step) {
-      never_done
-    } else {
-      just_done = runs.latest_strays(account.entries[..at])
-        .filter(other => other.is_critical and not layout.comes_later(other, step))
-      need.all_of([never_done, obligations.opened_by(place, step).after(Set.of(just_done))])
-    }
-
-    is_for_offer = not responses.is_empty()
-    add_debt(edit debts, Debt { at, owed, is_for_offer, is_apart: is_apart and is_for_offer })
-  }
+// Each critical step that's missed is blamed on the first stray that called for it.
+fn neglected_in(shortfalls: [Shortfall]) -> List<Mistake> {
+  claim if shortfalls.is_empty() { result.is_empty() }
 
   var called_for = Map<Step, Size>()
-  for debt in debts {
-    for critical in debt.owed.shortest() { _ = called_for.get_or_insert(critical, debt.at) }
-  }
-
-  for lapse in reckoning.lapses {
-    for critical in lapse.missed {
-      edit first = called_for.get_or_insert(critical, lapse.at)
-      first = min(first, lapse.at)
+  for shortfall in shortfalls {
+    for critical in shortfall.missed {
+      edit first = called_for.get_or_insert(critical, shortfall.at)
+      first = min(first, shortfall.at)
     }
   }
 
   called_for.map((critical, at) => Mistake { at, fault: :neglected(critical) })
-}
-
-// The earliest of equal debts stands for them all, so they don't pile up in a long attempt.
-fn add_debt(edit debts: List<Debt>, take debt: Debt) {
-  is_known = debts.any(earlier => Debt { ..earlier, at: debt.at } == debt)
-  if not is_known and not debt.owed.is_nothing() { debts.push(debt) }
-}
-
-// The step was done or skipped, in the work or outside it. A skipped step has a mistake of its own
-// already.
-fn settle(edit debts: List<Debt>, edit seen: Seen, step: Step, is_work: Bool) {
-  claim if (old debts).is_empty() { debts.is_empty() }
-
-  if not step.is_critical { return }
-
-  seen.all.add(step)
-  if not is_work { seen.answers.add(step) }
-  var earlier = List<Debt>()
-  swap(edit earlier, edit debts)
-  for debt in take earlier {
-    var left = debt
-    if not left.overdue.has(step) and not (left.is_apart and is_work) {
-      left.owed = left.owed.after(Set.of([step]))
-    }
-
-    add_debt(edit debts, left)
-  }
-}
-
-// From now on a step of this event's response answers the event, and not an earlier one.
-fn mark_overdue(edit debts: List<Debt>, edit seen: Seen, work: Term, event: Event) {
-  claim debts.size == (old debts).size
-
-  if seen.answers.is_empty() and not debts.any(debt => debt.is_for_offer) { return }
-
-  steps = work.any_response_to(event).steps()
-  seen.answers.retain(step => not steps.has(step))
-  for edit debt in debts {
-    if debt.is_for_offer { debt.overdue.extend(steps) }
-  }
 }
 
 fn skips_in(account: Account) -> Skips {

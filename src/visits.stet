@@ -44,7 +44,8 @@ fn least_turns_in(work: Term, id: Size) -> Int {
 // `laps` says which round each of the job's loops is on, or how often it has restarted.
 pub data Visit { job: Span, laps: List<Int> }
 
-// The jobs that hold the site, from the innermost out. A response has its own rules.
+// The jobs that hold the site, from the innermost out. A response is no job, and nor is any block
+// in it, since responses.stet has the rules for those.
 pub fn jobs_around(layout: Layout, site: Step) -> List<Job> {
   around = layout.blocks_around(site)
   var jobs = List<Job>()
@@ -80,7 +81,7 @@ fn job_of(layout: Layout, around: [Size], own: Size, work: Term, span: Span) -> 
 }
 
 // The optional jobs around the site that its step can begin, each with the critical steps that this
-// calls for. A response has its own rules.
+// calls for. A site in a response or a redo begins none.
 pub fn jobs_begun_by(layout: Layout, site: Step) -> List<(Job, Need)> {
   if layout.is_answer(site) { return [] }
 
