@@ -2,6 +2,7 @@
 // turn before.
 import ./attempt { Account }
 import ./during { During, Plan, Response }
+import ./fronts
 import ./layout { Block, Span, without_site }
 import ./obligations
 import ./route { Route }
@@ -24,7 +25,7 @@ pub fn answers_jumped(account: Account, route: Route, at: Size, step: Step) -> L
 
   place = if account.entries[at] is :stray(_, left) { left } else { panic("it's a stray") }
   in_front = jumped.keys().filter(other => other != step)
-  others = runs.front_of(step, place, in_front, runs.latest_strays(account.entries[..at])).jumped
+  others = fronts.divide(step, place, in_front, runs.latest_strays(account.entries[..at])).jumped
   if others.any(other => other.is_critical) { others } else { [] }
 }
 

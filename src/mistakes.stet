@@ -3,13 +3,13 @@
 import ./attempt { Account, Entry, steps_taken_in }
 import ./calls { Stray }
 import ./debts { Shortfall }
+import ./fronts { Front, front_of, steps_in_front }
 import ./jobs
 import ./jumps { Undone }
 import ./layout { without_site }
 import ./overtaking
 import ./responses
 import ./route { Route }
-import ./runs { Front }
 import ./term { Event, Step, Term }
 
 pub type Fault =
@@ -314,17 +314,6 @@ fn stray_mistake(
   }
 }
 
-// What stood in front of the stray at `at`. Later actions show which optional work and alternatives
-// those were, unless the work in front of it never came up.
-fn front_of(account: Account, route: Route, step: Step, at: Size, place: Term) -> Front {
-  fronts = place.work_before(step)
-  if fronts.is_empty() { return Front {} }
-
-  wait = wait_for_turn(account, step, at)
-  steps = kindest(fronts.filter_map(front => wait.spent_on(front))) else steps_in_front(place, step)
-  runs.front_of(step, place, steps, runs.run_before(account, route, at, step))
-}
-
 // Those of the `guards` that the stray at `at` was ahead of.
 fn guards_jumped(
   account: Account,
@@ -337,45 +326,4 @@ fn guards_jumped(
   if guards.is_empty() { return [] }
 
   front_of(account, route, step, at, place).jumped.filter(jumped => guards.has(jumped))
-}
-
-// The steps that were done or skipped after a stray, until its own turn if that came.
-data Wait { steps: List<Step>, has_turn: Bool }
-
-fn wait_for_turn(account: Account, step: Step, stray_at: Size) -> Wait {
-  var steps = List<Step>()
-  for at in stray_at + 1..=account.entries.size {
-    for passed in account.passed_at(at) {
-      if passed == step { return Wait { steps, has_turn: true } }
-      steps.push(passed)
-    }
-  }
-
-  Wait { steps, has_turn: false }
-}
-
-// The different steps that belong to the work, or none if they don't finish it. With no turn to end
-// the wait, it's over as soon as the work can be.
-fn Wait.spent_on(self, work: Term) -> List<Step>? {
-  var rests: List<Term> = [work], spent = Set<Step>()
-  for step in @steps {
-    if not @has_turn and rests.any(rest => rest.can_end()) { break }
-
-    next = rests.flat_map(rest => rest.after(:step(step)))
-    if next.is_empty() { continue }
-
-    rests = Set.of(next).keys()
-    spent.add(step)
-  }
-
-  if rests.any(rest => rest.can_end()) { spent.keys() } else { none }
-}
-
-// What has to come before the step, by the way that's kindest to the trainee.
-pub fn steps_in_front(place: Term, step: Step) -> List<Step> {
-  kindest(place.ways_to(:step(step)).map(way => way.skipped)) else []
-}
-
-fn kindest(ways: [List<Step>]) -> List<Step>? {
-  ways.min_by(steps => (steps.count(step => step.is_critical), steps.size))
 }

@@ -3,10 +3,10 @@ import printf
 import ./attempt { Attempt, Entry }
 import ./double_taps { Marked }
 import ./during { During }
+import ./fronts { steps_in_front }
 import ./marking { Result }
-import ./mistakes { Mistake, steps_in_front }
+import ./mistakes { Mistake }
 import ./procedure { Procedure }
-import ./runs
 import ./term { Rounds, Step, Term }
 
 // A step that was far too early names only this many of the steps that it jumped.
@@ -44,7 +44,7 @@ fn remark(written: Procedure, entry: Entry, attempt: Attempt) -> Text {
     :taken(_, []) => "ok"
     :taken(_, skipped) => "premature, ahead of {first_names(written, skipped)}"
     :stray(step, place) => {
-      front = runs.front_of(step, place, steps_in_front(place, step), attempt.earlier_strays())
+      front = fronts.divide(step, place, steps_in_front(place, step), attempt.earlier_strays())
       match front.jumped {
         [] => "not called for"
         ahead_of => "premature, ahead of {first_names(written, ahead_of)}"

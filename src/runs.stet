@@ -3,19 +3,15 @@
 // were done in the procedure's own order, none of them has jumped an earlier one.
 import ./attempt { Account, Entry }
 import ./layout { Span }
-import ./mistakes
 import ./route { Route }
 import ./term { Step, Term }
-
-// The steps that stood in front of a stray: those that it jumped, and those that had been done.
-pub data Front { jumped: List<Step> = [], done: List<Step> = [] }
 
 // When a step first and last came in a run, and how often.
 data Times { first: Size, last: Size, count: Int }
 
-// Divides the `steps` in front of the stray at `place`, by the `run` of strays that led up to it.
-pub fn front_of(stray: Step, place: Term, steps: [Step], run: [Step]) -> Front {
-  if run.is_empty() or steps.is_empty() { return Front { jumped: steps } }
+// The ids of those `steps` that the run did in the order of the work at `place`, and how often.
+pub fn done_in_order(run: [Step], place: Term, steps: [Step]) -> Map<Size, Int> {
+  if run.is_empty() or steps.is_empty() { return Map() }
 
   var times = Map<Size, Times>()
   for at, step in run {
@@ -24,19 +20,12 @@ pub fn front_of(stray: Step, place: Term, steps: [Step], run: [Step]) -> Front {
     own.count += 1
   }
 
-  if not steps.any(step => times.has(step.id)) { return Front { jumped: steps } }
+  wanted = steps.filter(step => times.has(step.id))
+  if wanted.is_empty() { return Map() }
 
-  var in_order = Set<Size>(), due = Map<Size, Int>()
+  var in_order = Set<Size>()
   _ = add_in_order(place, times, -1, edit in_order)
-
-  // One round's step doesn't do for the other rounds that are due.
-  for step in mistakes.steps_in_front(place, stray) { due.increment(step.id) }
-  in_order.retain(id => times[id].count >= (due.get(id) else 0))
-
-  Front {
-    jumped: steps.filter(step => not in_order.has(step.id)),
-    done: steps.filter(step => in_order.has(step.id)),
-  }
+  Map.of(wanted.filter(step => in_order.has(step.id)), step => (step.id, times[step.id].count))
 }
 
 // Adds the steps of the run that came after `since`, and after any that the work puts before them.
@@ -65,7 +54,7 @@ fn add_in_order(work: Term, times: Map<Size, Times>, since: Int, edit in_order: 
 // The strays since an action was last taken.
 pub fn latest_strays(entries: [Entry]) -> List<Step> {
   last_taken = entries.find_last_where(entry => entry is :taken(_, _)) else -1
-  strays_in(entries[last_taken + 1..])
+  stray_steps(entries[last_taken + 1..])
 }
 
 // The strays that led up to the one at `at`. Neither an event's answer nor work in another part of
@@ -81,12 +70,12 @@ pub fn run_before(account: Account, route: Route, at: Size, stray: Step) -> List
 
   entries = account.entries[first..at]
   latest = latest_strays(entries)
-  all = strays_in(entries)
+  all = stray_steps(entries)
   all[..all.size - latest.size].filter(
     step => not layout.mentions_of(step).any(site => layout.is_answer(site))
   ) + latest
 }
 
-fn strays_in(entries: [Entry]) -> List<Step> {
+fn stray_steps(entries: [Entry]) -> List<Step> {
   entries.filter_map(entry => if entry is :stray(step, _) { some(step) } else { none })
 }
