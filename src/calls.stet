@@ -8,17 +8,9 @@ import ./layout { Layout, Position, Span, without_site }
 import ./need { Need }
 import ./obligations
 import ./route { Route, Turn }
+import ./strays { Stray }
 import ./term { Step }
 import ./visits { Job, Laps, Visit, jobs_around, jobs_begun_by }
-
-pub data Stray {
-  at: Size,
-  step: Step,
-  due_at: Size?,    // Where the skip that it stands for is.
-  is_early: Bool,   // It's premature.
-  had_turn: Bool,   // It was done or skipped before.
-  is_answer: Bool,  // It may be part of a response, whose rules are in responses.stet.
-}
 
 // A stray in its place on the route.
 pub type Scene {
@@ -176,7 +168,8 @@ fn Scene.stage_of(self, job: Job, site: Step) -> Stage {
   (last, since) = @route.last_position(at, job.span)
 
   // The job may be ahead again, in the next round or after a restart.
-  is_ahead = (@stray.is_early or not job.is_in_rounds) and @route.rest_at(at).steps().has(site)
+  is_ahead =
+    (@stray.is_premature() or not job.is_in_rounds) and @route.rest_at(at).steps().has(site)
   position: Position = if @next.has(site) { :inside } else if is_ahead { :before } else { last }
   has_strayed_past = last is not :after
     and @account.entries[since..at].any(
@@ -299,7 +292,7 @@ pub fn Scene.sites_meant(self) -> List<Step> {
     return next
   }
 
-  if @stray.is_early {
+  if @stray.is_premature() {
     ahead = rest.steps().filter(site => sites.has(site))
     if not ahead.is_empty() { return ahead }
   }

@@ -15,7 +15,7 @@ pub trait Owing {
 pub data Debt<C: Owing + Equal + Copy> { at: Size, ways: List<List<C>> }
 
 // The critical steps that were never done for the stray at `at`, and those that came too late.
-pub data Shortfall { at: Size, missed: List<Step> = [], late: List<Step> = [] }
+pub data Shortfall { at: Size, missed: List<Step>, late: List<Step> }
 
 pub fn Debt.is_paid(self) -> Bool {
   @ways.any(way => way.all(call => call.unpaid().is_nothing() and call.paid_late().is_empty()))

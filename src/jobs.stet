@@ -2,12 +2,12 @@
 // goes through an account, and holds them to those that its strays call for. Each critical step
 // that's done counts for one visit to one job, and for the jobs around that.
 import ./attempt { Account }
-import ./calls { Call, Scene, Stray }
+import ./calls { Call, Scene }
 import ./debts { Debt, Shortfall, drop_settled, each_call }
 import ./during { Plan }
 import ./layout { Layout, Span, without_site }
-import ./overtaking
 import ./route { Route, Turn }
+import ./strays { Stray }
 import ./term { Step }
 import ./visits { Laps, Visit, jobs_around }
 
@@ -121,14 +121,6 @@ fn Ledger.take_stray(edit self, account: Account, route: Route, stray: Stray) {
   each_call(edit @debts, (edit call) => {
     if layout.follows(stray.step, call.visit.job) { call.pass(:after) }
   })
-
-  // A premature step lists what it jumped already.
-  if not stray.is_early {
-    @reckoning.shortfalls.push(Shortfall {
-      at: stray.at,
-      late: overtaking.overtaken_by(route, stray.at, stray.step),
-    })
-  }
 }
 
 fn Ledger.take_from_job(edit self, scene: Scene) {

@@ -2,13 +2,13 @@
 // jobs.stet. But a response has no place in the work, so the steps are never too late for the work
 // that follows. They're only too late once the event comes again.
 import ./attempt { Account }
-import ./calls { Stray }
 import ./debts { Debt, Owing, Shortfall, add_debt, drop_settled, each_call }
 import ./jumps
 import ./need { Need }
 import ./obligations
 import ./route { Route }
 import ./runs
+import ./strays { Stray }
 import ./term { Event, Step, Term }
 
 // Which response a stray is from. An event that interrupts nothing only offers its response.
