@@ -11,27 +11,11 @@ import ./proofs/reopening { keeps_work }
 import ./proofs/rewriting { is_sound }
 import ./resumed { Host, Resumed, ToCome }
 import ./term { Action, Event, Step, Term, Thing }
+import ./trail { Entry, Trail, entries_in, entries_of, latest_step_of }
 import ./unfinished { Findings }
 
 // Readings with several mistakes multiply quickly, so only this many of the best are kept.
 const kept_readings = 100
-
-// What a reading makes of one action.
-pub type Entry =
-  | taken(Action, skipped: List<Step>)
-  | stray(Step, place: Term)  // `place` is what was left to do at the time.
-  | ignored(Event)            // It interrupted nothing, so its response was optional.
-  | unknown(Text)
-
-// The action that the entry is about. It's none for a name that the procedure lacks.
-pub spec fn Entry.action(self) -> Action? {
-  match self {
-    :taken(action, _) => some(action)
-    :stray(step, _) => some(:step(step))
-    :ignored(event) => some(:event(event))
-    :unknown(_) => none
-  }
-}
 
 pub spec fn steps_in(actions: [Action?]) -> [Step] {
   actions.filter_map(action => if action is some(:step(step)) { some(step) } else { none })
@@ -105,9 +89,6 @@ Cost is Ordered
 data Fit { lapses: Int = 0, strays: Int = 0 }
 
 Fit is Ordered
-
-// Readings share the entries that they have in common.
-type Trail = start | entry(Entry, earlier: Frozen<Trail>)
 
 // A stray, and the steps that it was ahead of.
 data Gap { step: Step, ahead_of: List<Step> }
@@ -277,10 +258,10 @@ fn Attempt.resumed_after(self, event: Event, to_come: ToCome?) -> Resumed? {
     if costs.any(cost => cost.strays <= strays and cost.mistakes < mistakes) { continue }
 
     rest = reading.rest.work
-    host = Host.of(@work, rest, event, reading.latest_step() else continue) else continue
+    host = Host.of(@work, rest, event, latest_step_of(reading.trail) else continue) else continue
     if mistakes > strays {
       for thing in host.gone_back_to(rest, event, later) {
-        found.add_if_left(host, reading.entries(), thing)
+        found.add_if_left(host, entries_of(reading.trail), thing)
       }
     }
 
@@ -526,7 +507,7 @@ pub fn Attempt.account(self) -> Account {
   proof last_reading(@work, @actions, best, unfinished)
   proof if @is_allowed_order() { use_open(@readings, @work, @actions, []) }
 
-  Account { work: @work, entries: best.entries(), unfinished, resumed: @resumed }
+  Account { work: @work, entries: entries_of(best.trail), unfinished, resumed: @resumed }
 }
 
 fn Cost.skipping(self, steps: [Step]) -> Cost {
@@ -629,17 +610,6 @@ fn Reading.record(edit self, take entry: Entry) {
   @has_caught_up = false
 }
 
-// The last step that it took, which is none if it has taken none.
-fn Reading.latest_step(self) -> Step? {
-  var trail = @trail
-  while trail.value is :entry(entry, earlier) {
-    if entry is :taken(:step(step), _) { return step }
-    trail = earlier
-  }
-
-  none
-}
-
 // The steps that it has set aside, for each thing that it has taken no step for.
 fn Reading.set_aside(self) -> Map<Thing, List<Step>> {
   var strays = Map<Thing, List<Step>>(), taken = Set<Thing>(), trail = @trail
@@ -654,20 +624,6 @@ fn Reading.set_aside(self) -> Map<Thing, List<Step>> {
 
   strays.retain((thing, _) => not taken.has(thing))
   strays
-}
-
-fn Reading.entries(self) -> List<Entry> {
-  claim result == entries_in(@trail.value)
-
-  var entries = List<Entry>(), trail = @trail
-  while trail.value is :entry(entry, earlier) {
-    invariant entries_in(trail.value) + entries.reversed() == entries_in(@trail.value)
-
-    entries.push(entry)
-    trail = earlier
-  }
-
-  entries.reversed()
 }
 
 // Readings that have the same work left have the same future, so only the cheapest can win. It

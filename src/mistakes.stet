@@ -1,6 +1,6 @@
 // Names an account's mistakes as a trainer would. A step that was skipped in one place and strayed
 // into another is one mistake: it was late or premature.
-import ./attempt { Account, Entry }
+import ./attempt { Account }
 import ./debts { Shortfall }
 import ./jobs
 import ./layout { without_site }
@@ -9,6 +9,7 @@ import ./route { Route }
 import ./skips { Skips, is_waiting, skips_in }
 import ./strays { Stray, has_each_stray, strays_in }
 import ./term { Step }
+import ./trail { Entry }
 
 pub type Fault =
   | missed(Step)

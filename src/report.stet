@@ -1,6 +1,6 @@
 // Words an attempt's progress and its result. Actions are numbered from 1.
 import printf
-import ./attempt { Attempt, Entry }
+import ./attempt { Attempt }
 import ./double_taps { Marked }
 import ./during { During }
 import ./fronts { steps_in_front }
@@ -8,6 +8,7 @@ import ./marking { Result }
 import ./mistakes { Mistake }
 import ./procedure { Procedure }
 import ./term { Rounds, Step, Term }
+import ./trail { Entry }
 
 // A step that was far too early names only this many of the steps that it jumped.
 const max_steps_named = 5

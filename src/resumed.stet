@@ -1,10 +1,10 @@
 // A trainee may leave a thing unfinished and move on, so that a reading skips its last steps. If
 // they go back to it after an event, it was unfinished then, though the work that's left doesn't
 // show it.
-import ./attempt { Entry }
 import ./during { During, Tally }
 import ./proofs/reopening
 import ./term { Event, Step, Term, Thing }
+import ./trail { Entry }
 
 // When the trainee next does each step, for those that they go on to do.
 pub type ToCome = Map<Step, Size>

@@ -1,10 +1,11 @@
 // When most of a job is left out, it's shorter to set aside the steps that were done than to skip
 // the others. Those strays still stand in front of each other in the work that's left, but if they
 // were done in the procedure's own order, none of them has jumped an earlier one.
-import ./attempt { Account, Entry }
+import ./attempt { Account }
 import ./layout { Span }
 import ./route { Route }
 import ./term { Step, Term }
+import ./trail { Entry }
 
 // When a step first and last came in a run, and how often.
 data Times { first: Size, last: Size, count: Int }

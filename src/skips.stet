@@ -1,7 +1,8 @@
 // Pairs a stray with a place where its step was skipped, so that the two make one mistake.
-import ./attempt { Account, Entry, steps_taken_in }
+import ./attempt { Account, steps_taken_in }
 import ./fronts { steps_in_front }
 import ./term { Step, Term }
+import ./trail { Entry }
 
 // The skips that no stray accounts for yet: for each step, where it was due, in order.
 pub type Skips = Map<Step, List<Size>>

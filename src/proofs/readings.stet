@@ -1,13 +1,6 @@
 // What every reading of an attempt keeps true, and lemmas that carry it past one more action.
 part of attempt
 
-spec fn entries_in(trail: Trail) -> [Entry] {
-  match trail {
-    :start => []
-    :entry(entry, earlier) => entries_in(earlier.value) + [entry]
-  }
-}
-
 // Whatever finishes `rest` would finish the work after the steps that were done, apart from those
 // that were skipped.
 spec fn covers(work: Term, done: [Step], skipped: [Step], rest: Term) -> Bool {
