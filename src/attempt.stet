@@ -9,10 +9,9 @@ import ./orders { Lens, Order, includes }
 import ./procedure { Procedure }
 import ./proofs/reopening { keeps_work }
 import ./proofs/rewriting { is_sound }
-import ./resumed { Host, Resumed, ToCome }
 import ./term { Action, Event, Step, Term, Thing }
-import ./trail { Entry, Trail, entries_in, entries_of, latest_step_of }
-import ./unfinished { Findings }
+import ./trail { Entry, Trail, entries_in, entries_of }
+import ./unfinished { Findings, Leader, Revisits, ToCome }
 
 // Readings with several mistakes multiply quickly, so only this many of the best are kept.
 const kept_readings = 100
@@ -34,7 +33,7 @@ pub data Account {
   work: Term,
   entries: List<Entry>,
   unfinished: List<Step>,
-  resumed: Map<Size, Resumed> = Map(),  // By the position of the event that they came after.
+  revisits: Map<Size, Revisits> = Map(),  // By the position of the event that they came after.
 }
 
 // The steps that were passed over just before the action at `at`, or after the last action.
@@ -110,7 +109,7 @@ pub type Attempt {
   openers: Set<Step>,
   readings: List<Reading>,
   count: Size = 0,
-  resumed: Map<Size, Resumed> = Map(),
+  revisits: Map<Size, Revisits> = Map(),
 }
   claim all_account_for(@readings, @work, @actions)
   claim keep_all_open(@readings, @work, @actions)
@@ -135,21 +134,10 @@ pub fn Attempt.of(written: Procedure, names: [Text]) -> Attempt {
   claim result.work == written.work
   claim result.actions == names.map(name => written.action_named(name))
 
-  // Going backward gives each step's first time, and the next time after each of its actions.
-  var first = ToCome(), next = List<Size?>.filled(names.size, none)
-  for at, name in reverse names {
-    some(:step(step)) = written.action_named(name) else continue
-    next[at] = first.get(step)
-    first[step] = at
-  }
-
-  var attempt = Attempt.new(written.work)
-  var to_come = if written.work.redoes_unfinished() { some(first) } else { none }
+  var attempt = Attempt.new(written.work), to_come = ToCome.of(written, names)
   for at, name in names {
     attempt.do_named(written, name, to_come)
-    if written.action_named(name) is some(:step(step)) and edit to_come is some(times) {
-      if next[at] is some(later) { times[step] = later } else { _ = times.swap_remove(step) }
-    }
+    if edit to_come is some(later) { later.pass(written.action_named(name), at) }
   }
 
   attempt
@@ -168,11 +156,11 @@ pub fn Attempt.do_named(edit self, written: Procedure, name: Str, to_come: ToCom
       proof open_after_step(@readings, @work, @actions, step, all_next, kept)
       kept
     }
-    some(:event(event)) => match @resumed_after(event, to_come) {
+    some(:event(event)) => match @revisits_after(event, to_come) {
       none => narrow(merge(@after_event(@readings, event, [], to_come)))
       some(found) => {
-        next = @after_event_resuming(event, found, to_come)
-        @resumed[@count] = found
+        next = @after_event_with_revisits(event, found, to_come)
+        @revisits[@count] = found
         narrow(merge(next))
       }
     }
@@ -243,43 +231,24 @@ data Outlook { event: Event, response: Term, demands: List<Need>, fit: Fit?, thi
 
 // The things that a leading reading has the trainee leave, and that they go back to after the
 // event.
-fn Attempt.resumed_after(self, event: Event, to_come: ToCome?) -> Resumed? {
+fn Attempt.revisits_after(self, event: Event, to_come: ToCome?) -> Revisits? {
   later = try to_come
   fewest = @leader().fit.lapses
-  var found = Resumed {}, costs = List<Cost>()
-  for reading in @readings {
-    if reading.leads(fewest) { costs.push(reading.cost) }
-  }
+  leaders = @readings.filter_map(reading => {
+    if not reading.leads(fewest) { return none }
 
-  for reading in @readings {
-    // A skip into the next round is one lapse too, but leaves things that the trainee never left.
     Cost { mistakes, strays, .. } = reading.cost
-    if not reading.leads(fewest) or mistakes == 0 { continue }
-    if costs.any(cost => cost.strays <= strays and cost.mistakes < mistakes) { continue }
+    some(Leader { rest: reading.rest.work, trail: reading.trail, mistakes, strays })
+  })
 
-    rest = reading.rest.work
-    host = Host.of(@work, rest, event, latest_step_of(reading.trail) else continue) else continue
-    if mistakes > strays {
-      for thing in host.gone_back_to(rest, event, later) {
-        found.add_if_left(host, entries_of(reading.trail), thing)
-      }
-    }
-
-    if strays > 0 {
-      for thing, done in reading.set_aside() {
-        if host.is_gone_on_with(event, thing, done, later) { found.things.push_unique(thing) }
-      }
-    }
-  }
-
-  if found.things.is_empty() { none } else { found }
+  Revisits.of(@work, leaders, event, later)
 }
 
 // Every reading owes those things' redo, unless one forgotten step explains the attempt without it.
-fn Attempt.after_event_resuming(
+fn Attempt.after_event_with_revisits(
   self,
   event: Event,
-  found: Resumed,
+  found: Revisits,
   to_come: ToCome?,
 ) -> List<Reading> {
   spec actions = @actions + [some(Action.event(event))]
@@ -306,7 +275,7 @@ fn Attempt.after_event(
   self,
   before: [Reading],
   event: Event,
-  gone_back_to: [Thing],
+  revisited: [Thing],
   to_come: ToCome?,
 ) -> List<Reading> {
   proved require all_account_for(before, @work, @actions)
@@ -324,7 +293,7 @@ fn Attempt.after_event(
     demands.append(own)
   }
 
-  things = Findings.new(leaders, event, gone_back_to, to_come)
+  things = Findings.new(leaders, event, revisited, to_come)
   outlook = Outlook {
     event,
     response: @work.any_response_to(event),
@@ -359,9 +328,9 @@ fn Reading.after_event(self, outlook: Outlook) -> List<Reading> {
   event = outlook.event
   var moves = @rest.moves_to(:event(event))
 
-  // Those moves try each single step as forgotten, but a trainee may leave several things.
-  leaving = outlook.things.way_leaving(@rest.work)
-  if leaving.skipped.size > 1 { moves.append(@rest.moves_after(leaving, event)) }
+  // Those moves try each single step as forgotten, but a trainee may abandon several things.
+  abandoning = outlook.things.way_abandoning(@rest.work)
+  if abandoning.skipped.size > 1 { moves.append(@rest.moves_after(abandoning, event)) }
 
   var next = moves.map(move => {
     var taken = @taking(:event(event), move)
@@ -384,7 +353,7 @@ fn Reading.after_event(self, outlook: Outlook) -> List<Reading> {
 }
 
 // The readings in which a forgotten step ended the event's block. If it was a thing's last step,
-// the trainee may only have left that thing, and so may do the rest of the redo.
+// the trainee may only have abandoned that thing, and so may do the rest of the redo.
 fn Reading.ending_block(self, outlook: Outlook) -> List<Reading> {
   claim every next in result { next.follows(self, :event(outlook.event)) }
 
@@ -507,7 +476,7 @@ pub fn Attempt.account(self) -> Account {
   proof last_reading(@work, @actions, best, unfinished)
   proof if @is_allowed_order() { use_open(@readings, @work, @actions, []) }
 
-  Account { work: @work, entries: entries_of(best.trail), unfinished, resumed: @resumed }
+  Account { work: @work, entries: entries_of(best.trail), unfinished, revisits: @revisits }
 }
 
 fn Cost.skipping(self, steps: [Step]) -> Cost {
@@ -608,22 +577,6 @@ fn Reading.leniently(self, outlook: Outlook, move: Move) -> Reading {
 fn Reading.record(edit self, take entry: Entry) {
   @trail = Frozen.of(:entry(entry, @trail))
   @has_caught_up = false
-}
-
-// The steps that it has set aside, for each thing that it has taken no step for.
-fn Reading.set_aside(self) -> Map<Thing, List<Step>> {
-  var strays = Map<Thing, List<Step>>(), taken = Set<Thing>(), trail = @trail
-  while trail.value is :entry(entry, earlier) {
-    if entry is :stray(step, _) and step.thing is some(thing) {
-      strays.get_or_insert(thing, []).push_unique(step)
-    }
-
-    if entry is :taken(:step(step), _) and step.thing is some(thing) { taken.add(thing) }
-    trail = earlier
-  }
-
-  strays.retain((thing, _) => not taken.has(thing))
-  strays
 }
 
 // Readings that have the same work left have the same future, so only the cheapest can win. It

@@ -4,8 +4,8 @@ import ./orders { Lens }
 import ./proofs/blocks { has_left, is_uninterrupted, term_of }
 import ./proofs/rewriting { are_sound, is_complete, is_sound }
 import ./redo { Redo, Turns }
-import ./resumed { Resumed }
 import ./term { Action, Event, Step, Term, Thing, Way }
+import ./unfinished { Revisits }
 
 pub type Afterward =
   | resume
@@ -36,8 +36,9 @@ pub type During {
   // This counts only the turns that can be redone, in the plan's order, so that nothing else about
   // the past keeps two readings apart. It's empty whenever the work is at its start.
   done: List<Tally> = [],
-  begun: List<Thing> = [],           // Those of the plan's things that the work has got to, sorted.
-  resumed: Frozen<Resumed>? = none,  // This is only set just before an event, which uses it up.
+  // Those of the plan's things that the work has got to, sorted.
+  pub readonly begun: List<Thing> = [],
+  revisits: Frozen<Revisits>? = none,  // This is only set just before an event, which uses it up.
 }
 
 pub fn new(work: Term, take interruptions: List<Interruption>) -> Term {
@@ -232,7 +233,7 @@ fn During.advanced(self, passed: [Step], take rest: Term) -> During {
     }
   }
 
-  During { plan: @plan, rest, is_begun: true, done, begun, resumed: @resumed }
+  During { plan: @plan, rest, is_begun: true, done, begun, revisits: @revisits }
 }
 
 // What an inner block has had redone is no new turn of the work.
@@ -244,31 +245,17 @@ fn During.own_turns(self, passed: [Step], rest: Term, id: Size) -> Int {
 
 fn turns_in(steps: [Step], id: Size) -> Int { steps.count(step => step.id == id) }
 
-// Whether the work has got to a step for the thing, which a redo has to have a copy for.
-pub fn During.has_begun(self, thing: Thing) -> Bool { @begun.has(thing) }
-
 // The things that the block's redo for the event has a copy for.
 pub fn During.things_redone(self, event: Event) -> Set<Thing> {
   own = @interruptions().first_where(each => each.event == event) else return Set()
   if own.afterward is :redo(again) { again.things() } else { Set() }
 }
 
-// The things that the event's redo would have copies for, if it came now.
-pub fn During.unfinished(self, interruption: Interruption) -> Set<Thing> {
-  // The work has got to each of them, and can't end without another step for it.
-  claim every thing in result { @begun.has(thing) and orders.needs_thing(@rest, thing) }
-
-  if @begun.is_empty() { return Set() }
-
-  :redo(again) = interruption.afterward else return Set()
-  again.things().intersection(Set.of(@begun)).intersection(@rest.things_needed())
-}
-
 // The response and any redo that the event would call for, if these things were unfinished.
-pub fn During.answer(self, interruption: Interruption, unfinished: Set<Thing>) -> Term {
+pub fn During.answer(self, interruption: Interruption, open: Set<Thing>) -> Term {
   :redo(again) = interruption.afterward else return interruption.response
-  var done = Map.of(@done, tally => (tally.id, tally.turns)), things = copy unfinished
-  if @resumed is some(more) {
+  var done = Map.of(@done, tally => (tally.id, tally.turns)), things = copy open
+  if @revisits is some(more) {
     things.extend(more.things)
     for most in more.most_turns {
       if edit done.get(most.id) is some(turns) { turns = min(turns, most.turns) }
@@ -279,28 +266,28 @@ pub fn During.answer(self, interruption: Interruption, unfinished: Set<Thing>) -
 }
 
 // The block that the event interrupts, which is this one or inside it, is told about the things.
-pub fn During.resuming(self, event: Event, things: Resumed) -> Term {
+pub fn During.revisiting(self, event: Event, things: Revisits) -> Term {
   claim is_sound(term_of(self), :event(event), [], result)
 
   if @is_begun and @interruptions().any(each => each.event == event) {
-    During { ..self, resumed: Frozen.of(things) }.as_term()
+    During { ..self, revisits: Frozen.of(things) }.as_term()
   } else if interrupted_in(@rest, event) is none {
     :during(Frozen.of(self))
   } else {
-    During { ..self, rest: @rest.resuming(event, things) }.as_term()
+    During { ..self, rest: @rest.revisiting(event, things) }.as_term()
   }
 }
 
 // The block under way again after its last step, for an event that finds the things unfinished. Its
 // work is an empty sequence, since a block with none at all has ended.
-pub fn During.reopened(self, things: Resumed) -> Term {
+pub fn During.reopened(self, things: Revisits) -> Term {
   During {
     plan: @plan,
     rest: :in_order(Frozen.of([])),
     is_begun: true,
     done: @plan.redoable,
     begun: things.things.sorted(),
-    resumed: Frozen.of(things),
+    revisits: Frozen.of(things),
   }.as_term()
 }
 
@@ -316,8 +303,8 @@ fn During.interrupted(self, interruption: Interruption) -> During {
     next.begun.clear()
   }
 
-  response = @answer(interruption, @unfinished(interruption))
-  next.resumed = none
+  response = @answer(interruption, unfinished.still_open(self, interruption))
+  next.revisits = none
   next.responses.retain(earlier => earlier.event != interruption.event)
   next.responses.insert(0, Response { event: interruption.event, rest: response })
   next

@@ -146,10 +146,10 @@ fn missed_in(account: Account, route: Route, edit skips: Skips) -> List<Mistake>
 // position, by where each step of the redo was skipped.
 fn redos_due_sooner(account: Account, route: Route) -> Map<(Size, Step), Size> {
   var sooner = Map<(Size, Step), Size>()
-  for event_at, resumed in account.resumed {
+  for event_at, revisits in account.revisits {
     back = event_at
       + (account.entries[event_at..].find_where(
-        entry => entry is :stray(step, _) and resumed.things.any(thing => step.thing == thing)
+        entry => entry is :stray(step, _) and revisits.things.any(thing => step.thing == thing)
       ) else continue)
     later = account.entries[back..]
     skipped_at = back + (later.find_where(entry => entry is :taken(_, _)) else later.size)

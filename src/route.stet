@@ -88,7 +88,7 @@ fn best_trail(account: Account, layout: Layout) -> Frozen<Trail> {
     match entry {
       :taken(:step(_), _) | :unknown(_) => {}
       :taken(:event(event), _) => {
-        if account.resumed.get(at) is some(things) {
+        if account.revisits.get(at) is some(things) {
           routes = Map.of(
             routes.entry_list(),
             each => (things.applied_to(layout.work, each.key, event), each.value),

@@ -5,7 +5,7 @@ import ./orders { Lens, allows }
 import ./proofs/copies
 import ./proofs/grouping { is_group }
 import ./proofs/rewriting { are_placed, are_sound, block_of, finishes, is_complete, is_sound }
-import ./resumed { Resumed }
+import ./unfinished { Revisits }
 
 pub type Marks = Int where 1 <= it <= 1000
 
@@ -224,23 +224,23 @@ fn lifting_from_parts(kind: Kind, parts: [Term], event: Event, edit lifted: Term
 }
 
 // The same work, with the block that the event interrupts told about the things.
-pub fn Term.resuming(self, event: Event, things: Resumed) -> Term {
+pub fn Term.revisiting(self, event: Event, things: Revisits) -> Term {
   claim is_sound(self, :event(event), [], result)
 
   match self {
-    :in_order(parts) => resuming_in_parts(:in_order, parts.value, event, things)
-    :interleave(parts) => resuming_in_parts(:interleave, parts.value, event, things)
-    :during(block) => block.resuming(event, things)
+    :in_order(parts) => revisiting_in_parts(:in_order, parts.value, event, things)
+    :interleave(parts) => revisiting_in_parts(:interleave, parts.value, event, things)
+    :during(block) => block.revisiting(event, things)
     // Work that's under way has been rewritten into one of those.
     :done | :step(_) | :one_of(_) | :any_order(_) | :repeat(_, _) => self
   }
 }
 
-fn resuming_in_parts(kind: Kind, parts: [Term], event: Event, things: Resumed) -> Term {
+fn revisiting_in_parts(kind: Kind, parts: [Term], event: Event, things: Revisits) -> Term {
   claim is_sound(block_of(kind, parts), :event(event), [], result)
 
   var told = List<Term>()
-  for part in parts { told.push(part.resuming(event, things)) }
+  for part in parts { told.push(part.revisiting(event, things)) }
 
   spec changed = told
   rest = group(kind, told)

@@ -1,7 +1,7 @@
 import random { Rng }
 import ./fixtures { attempt_at, mistakes_of, procedure_of, result_of }
 
-const orders: List<Text> = ["", "in order", "interleaved"]
+const list_orders: List<Text> = ["", "in order", "interleaved"]
 
 // Each wheel has these steps and then `lower`, and an alarm has them redone.
 fn wheels(order: Str, steps: Str) -> Text {
@@ -14,7 +14,7 @@ fn on_wheel(steps: Str, wheel: Int) -> Text {
 }
 
 test "whoever carries on with a thing owes its redo, however long" {
-  for order in orders {
+  for order in list_orders {
     for steps in ["jack check wipe", "JACK check wipe"] {
       (first, second, third) = (on_wheel(steps, 1), on_wheel(steps, 2), on_wheel(steps, 3))
       actions = "x a {first} alarm H lower.1 {second} lower.2 {third} lower.3 z y"
@@ -26,7 +26,7 @@ test "whoever carries on with a thing owes its redo, however long" {
 
 test "a premature step before the event doesn't save the redo" {
   later = "jack.2 check.2 wipe.2 lower.2 jack.3 check.3 wipe.3 lower.3 z y"
-  for order in orders {
+  for order in list_orders {
     actions = "x a jack.1 check.1 wipe.1 z alarm H lower.1 {later}"
     expect mistakes_of(wheels(order, "jack check wipe"), actions) == [
       "5: z before lower.1 jack.2 check.2 wipe.2 lower.2 jack.3 check.3 wipe.3 lower.3",
@@ -46,7 +46,7 @@ test "a thing's first step isn't set aside to save a redo" {
 
 test "going back to a finished thing after an event doesn't call for its redo" {
   later = "JACK.2 check.2 lower.2 JACK.3 check.3 lower.3 z y"
-  for order in orders {
+  for order in list_orders {
     actions = "x a JACK.1 check.1 lower.1 alarm H check.1 lower.1 {later}"
     expect mistakes_of(wheels(order, "JACK check"), actions)
       == ["7: extra check.1", "8: extra lower.1"]
@@ -55,14 +55,14 @@ test "going back to a finished thing after an event doesn't call for its redo" {
 
 test "a thing that's left with two steps to go still owes its redo" {
   later = "JACK.2 check.2 lower.2 JACK.3 check.3 lower.3 z y"
-  for order in orders {
+  for order in list_orders {
     expect not result_of(wheels(order, "JACK check"), "x a JACK.1 alarm H {later}").is_pass
   }
 }
 
 test "a thing whose steps were all done isn't redone, whatever their order" {
   later = "JACK.2 check.2 wipe.2 lower.2 JACK.3 check.3 wipe.3 lower.3 z y"
-  for order in orders {
+  for order in list_orders {
     for done in ["check.1 lower.1 wipe.1", "lower.1 check.1 wipe.1", "wipe.1 lower.1 check.1"] {
       expect result_of(
         wheels(order, "JACK check wipe"),
@@ -97,7 +97,7 @@ test "the block's very last step may be forgotten, whether or not the rest of th
 
 test "going back to a thing is carrying on with it, but later work on it isn't" {
   others = "JACK.2 check.2 lower.2 JACK.3 check.3 lower.3"
-  for order in orders {
+  for order in list_orders {
     work = "{wheels(order, "JACK check")} wipe.1 wipe.2 wipe.3"
     start = "a JACK.1 check.1 alarm H {others}"
     expect not result_of(work, "x {start} lower.1 z y wipe.1 wipe.2 wipe.3").is_pass
@@ -122,7 +122,7 @@ test "whatever follows an event, nothing is redone for a thing that was finished
   seed: u64,
 ) {
   var rng = random.new(seed)
-  order = orders[rng.below(orders.size)]
+  order = list_orders[rng.below(list_orders.size)]
   all = draw_order(edit rng, order, "JACK check wipe")
   done = all[..rng.below(all.size + 1)]
   var later = copy all[done.size..]
@@ -151,7 +151,7 @@ test "whatever follows an event, nothing is redone for a thing that was finished
 
 test "whoever forgets any things' last steps and moves on has missed only those" (seed: u64) {
   var rng = random.new(seed)
-  order = orders[rng.below(orders.size)]
+  order = list_orders[rng.below(list_orders.size)]
   forgotten = rng.sample(["x", "y", "lower.1", "lower.2", "lower.3"], rng.between(1, 5))
   var actions: List<Text> = ["x", "a"], begun = List<Text>()
   for name in draw_order(edit rng, order, "JACK check wipe") {
@@ -179,7 +179,7 @@ test "whoever forgets any things' last steps and moves on has missed only those"
 
 test "whoever goes back to a thing after an event passes only with its redo" (seed: u64) {
   var rng = random.new(seed)
-  order = orders[rng.below(2)]
+  order = list_orders[rng.below(2)]
   var wheels: List<Int> = [1, 2, 3]
   if order == "" { rng.shuffle(edit wheels) }
 
