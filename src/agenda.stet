@@ -145,14 +145,11 @@ pub fn Agenda.demands_of(self, event: Event) -> List<Need> {
 
 // The critical steps that are still due because the event interrupted the work.
 pub fn Agenda.owed_to(self, event: Event) -> Need {
-  var owed: Term = :done
   if @responses.first_where(each => each.is_interruption and each.event == event) is some(lifted) {
-    owed = lifted.rest
-  } else {
-    _ = @work.lifting_response(event, edit owed)
+    return obligations.required(lifted.rest)
   }
 
-  obligations.required(owed)
+  obligations.required(@work.response_due(event) else :done)
 }
 
 // Each step of the work that would have ended the event's block, as if it had been forgotten before
@@ -331,8 +328,8 @@ fn Agenda.keeping_responses(self, way: Way) -> Move {
 fn Agenda.suspended(self, event: Event) -> Agenda {
   claim is_sound(@work, :event(event), [], result.work)
 
-  var rest: Term = :done
-  work = @work.lifting_response(event, edit rest)
+  rest = @work.response_due(event) else :done
+  work = @work.changed(event, :drop_response)
   waiting = @responses.filter(earlier => not (earlier.is_interruption and earlier.event == event))
   Agenda.of([Response { event, rest, is_interruption: true }] + waiting, work)
 }

@@ -96,6 +96,10 @@ pub fn During.uninterrupted(self) -> Term {
 
 pub fn During.responses_due(self) -> Term { term.in_order([@unanswered(), @rest.responses_due()]) }
 
+pub fn During.response_due(self, event: Event) -> Term? {
+  @responses.first_where(response => response.event == event)?.rest else @rest.response_due(event)
+}
+
 fn During.unanswered(self) -> Term {
   claim if @responses.is_empty() { result is :done }
 
@@ -265,16 +269,28 @@ pub fn During.answer(self, interruption: Interruption, open: Set<Thing>) -> Term
   term.in_order([interruption.response, redo.due(again.for_things(things), done)])
 }
 
-// The block that the event interrupts, which is this one or inside it, is told about the things.
-pub fn During.revisiting(self, event: Event, things: Revisits) -> Term {
+// A change to the block that's under way for an event, which leaves its work as it was.
+pub type BlockChange =
+  | drop_response                    // The agenda takes over its response to the event.
+  | note_revisits(Frozen<Revisits>)  // The event is about to find these things unfinished.
+
+// The event's block may be this one, or be inside it.
+pub fn During.changed(self, event: Event, change: BlockChange) -> Term {
   claim is_sound(term_of(self), :event(event), [], result)
 
-  if @is_begun and @interruptions().any(each => each.event == event) {
-    During { ..self, revisits: Frozen.of(things) }.as_term()
-  } else if interrupted_in(@rest, event) is none {
-    :during(Frozen.of(self))
-  } else {
-    During { ..self, rest: @rest.revisiting(event, things) }.as_term()
+  match change {
+    :drop_response => {
+      var next = During { ..self, rest: @rest.changed(event, change) }
+      next.responses.retain(response => response.event != event)
+      next.as_term()
+    }
+    :note_revisits(revisits) => if @is_begun and @interruptions().any(each => each.event == event) {
+      During { ..self, revisits }.as_term()
+    } else if interrupted_in(@rest, event) is none {
+      :during(Frozen.of(self))
+    } else {
+      During { ..self, rest: @rest.changed(event, change) }.as_term()
+    }
   }
 }
 
@@ -308,17 +324,6 @@ fn During.interrupted(self, interruption: Interruption) -> During {
   next.responses.retain(earlier => earlier.event != interruption.event)
   next.responses.insert(0, Response { event: interruption.event, rest: response })
   next
-}
-
-pub fn During.lifting_response(self, event: Event, edit lifted: Term) -> Term {
-  claim is_sound(term_of(self), :event(event), [], result)
-
-  var next = During { ..self, rest: @rest.lifting_response(event, edit lifted) }
-  if @responses.find_where(response => response.event == event) is some(at) {
-    lifted = next.responses.remove(at).rest
-  }
-
-  next.as_term()
 }
 
 fn During.as_term(take self) -> Term {

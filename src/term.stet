@@ -1,11 +1,10 @@
 // A term says what may still be done. A whole procedure is a term, and doing a step rewrites it
 // into the terms that may follow: one for each place in the procedure that the step could be.
-import ./during { During }
+import ./during { BlockChange, During }
 import ./orders { Lens, allows }
 import ./proofs/copies
 import ./proofs/grouping { is_group }
 import ./proofs/rewriting { are_placed, are_sound, block_of, finishes, is_complete, is_sound }
-import ./unfinished { Revisits }
 
 pub type Marks = Int where 1 <= it <= 1000
 
@@ -198,53 +197,38 @@ pub fn Term.responses_due(self) -> Term {
   }
 }
 
-// The term without the response that's due to the event, which is moved to `lifted`.
-pub fn Term.lifting_response(self, event: Event, edit lifted: Term) -> Term {
+// What's left of the response that one of its blocks is waiting for, because of the event.
+pub fn Term.response_due(self, event: Event) -> Term? {
+  match self {
+    :in_order(parts) | :interleave(parts) =>
+      parts.filter_map(part => part.response_due(event)).last()
+    :during(block) => block.response_due(event)
+    :done | :step(_) | :one_of(_) | :any_order(_) | :repeat(_, _) => none
+  }
+}
+
+// The same work, with the change made to the block that's under way for the event.
+pub fn Term.changed(self, event: Event, change: BlockChange) -> Term {
   claim is_sound(self, :event(event), [], result)
 
   match self {
-    :in_order(parts) => lifting_from_parts(:in_order, parts.value, event, edit lifted)
-    :interleave(parts) => lifting_from_parts(:interleave, parts.value, event, edit lifted)
-    :during(block) => block.lifting_response(event, edit lifted)
+    :in_order(parts) => changed_parts(:in_order, parts.value, event, change)
+    :interleave(parts) => changed_parts(:interleave, parts.value, event, change)
+    :during(block) => block.changed(event, change)
     // Work that's under way has been rewritten into one of those.
     :done | :step(_) | :one_of(_) | :any_order(_) | :repeat(_, _) => self
   }
 }
 
-fn lifting_from_parts(kind: Kind, parts: [Term], event: Event, edit lifted: Term) -> Term {
+fn changed_parts(kind: Kind, parts: [Term], event: Event, change: BlockChange) -> Term {
   claim is_sound(block_of(kind, parts), :event(event), [], result)
 
-  var left = List<Term>()
-  for part in parts { left.push(part.lifting_response(event, edit lifted)) }
+  var next = List<Term>()
+  for part in parts { next.push(part.changed(event, change)) }
 
-  spec changed = left
-  rest = group(kind, left)
-  proof rewriting.sound_in_each(kind, parts, event, changed, rest)
-  rest
-}
-
-// The same work, with the block that the event interrupts told about the things.
-pub fn Term.revisiting(self, event: Event, things: Revisits) -> Term {
-  claim is_sound(self, :event(event), [], result)
-
-  match self {
-    :in_order(parts) => revisiting_in_parts(:in_order, parts.value, event, things)
-    :interleave(parts) => revisiting_in_parts(:interleave, parts.value, event, things)
-    :during(block) => block.revisiting(event, things)
-    // Work that's under way has been rewritten into one of those.
-    :done | :step(_) | :one_of(_) | :any_order(_) | :repeat(_, _) => self
-  }
-}
-
-fn revisiting_in_parts(kind: Kind, parts: [Term], event: Event, things: Revisits) -> Term {
-  claim is_sound(block_of(kind, parts), :event(event), [], result)
-
-  var told = List<Term>()
-  for part in parts { told.push(part.revisiting(event, things)) }
-
-  spec changed = told
-  rest = group(kind, told)
-  proof rewriting.sound_in_each(kind, parts, event, changed, rest)
+  spec each_changed = next
+  rest = group(kind, next)
+  proof rewriting.sound_in_each(kind, parts, event, each_changed, rest)
   rest
 }
 

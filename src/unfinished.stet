@@ -353,7 +353,7 @@ pub fn Revisits.applied_to(self, written: Term, rest: Term, event: Event) -> Ter
     return work
   }
 
-  work = rest.revisiting(event, self)
+  work = rest.changed(event, :note_revisits(Frozen.of(self)))
 
   // Telling a block about the things changes none of its work.
   proof reopening.sound_keeps_work(rest, event, work)
