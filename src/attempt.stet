@@ -1,7 +1,7 @@
 // Follows an attempt one action at a time. A reading is one way to interpret the actions so far.
 // Each action splits it: the action is taken at each place that it could be, skipping any steps in
 // front of it, or is set aside as a stray. Later actions decide which reading fits best.
-part proofs/readings
+part events, proofs/readings
 
 import ./agenda { Agenda, Move }
 import ./need { Need }
@@ -83,9 +83,9 @@ type Cost {
 
 Cost is Ordered
 
-// How well the actions so far fit a point in the work, by the best way to get there. `lapses` is
+// How well the actions so far fit a point in the work, by the best way to get there. `slips` is
 // like `mistakes`, but steps that were skipped together count once.
-data Fit { lapses: Int = 0, strays: Int = 0 }
+data Fit { slips: Int = 0, strays: Int = 0 }
 
 Fit is Ordered
 
@@ -225,156 +225,6 @@ fn Reading.after_step(self, step: Step, openers: Set<Step>) -> List<Reading> {
   next
 }
 
-// How the leading readings see an event. `demands` has the critical steps that it calls for, for
-// each way that it interrupts one of them, and `fit` is the best fit of those that it interrupts.
-data Outlook { event: Event, response: Term, demands: List<Need>, fit: Fit?, things: Findings }
-
-// The things that a leading reading has the trainee leave, and that they go back to after the
-// event.
-fn Attempt.revisits_after(self, event: Event, to_come: ToCome?) -> Revisits? {
-  later = try to_come
-  fewest = @leader().fit.lapses
-  leaders = @readings.filter_map(reading => {
-    if not reading.leads(fewest) { return none }
-
-    Cost { mistakes, strays, .. } = reading.cost
-    some(Leader { rest: reading.rest.work, trail: reading.trail, mistakes, strays })
-  })
-
-  Revisits.of(@work, leaders, event, later)
-}
-
-// Every reading owes those things' redo, unless one forgotten step explains the attempt without it.
-fn Attempt.after_event_with_revisits(
-  self,
-  event: Event,
-  found: Revisits,
-  to_come: ToCome?,
-) -> List<Reading> {
-  spec actions = @actions + [some(Action.event(event))]
-  claim all_account_for(result, @work, actions)
-
-  var told = List<Reading>()
-  for reading in @readings {
-    work = found.applied_to(@work, reading.rest.work, event)
-    changed = Reading { ..reading, rest: reading.rest.with_work(work) }
-    proof same_account(@work, @actions, reading, changed)
-    told.push(changed)
-  }
-
-  var next = @after_event(told, event, found.things, to_come)
-  for reading in @after_event(@readings, event, [], to_come) {
-    next.push(Reading { ..reading, cost: Cost { ..reading.cost, is_lenient: true } })
-  }
-
-  next
-}
-
-// `before` has the attempt's readings, which may have been told about things that are gone back to.
-fn Attempt.after_event(
-  self,
-  before: [Reading],
-  event: Event,
-  revisited: [Thing],
-  to_come: ToCome?,
-) -> List<Reading> {
-  proved require all_account_for(before, @work, @actions)
-  spec action = some(Action.event(event))
-  claim all_account_for(result, @work, @actions + [action])
-
-  fewest = @leader().fit.lapses
-  var demands = List<Need>(), fits = List<Fit>(), leaders = List<Term>()
-  for reading in before {
-    if not reading.leads(fewest) { continue }
-
-    leaders.push(reading.rest.work)
-    own = reading.rest.demands_of(event)
-    if not own.is_empty() { fits.push(reading.fit) }
-    demands.append(own)
-  }
-
-  things = Findings.new(leaders, event, revisited, to_come)
-  outlook = Outlook {
-    event,
-    response: @work.any_response_to(event),
-    demands: demands.map(demand => demand.after(things.excused)),
-    fit: fits.min(),
-    things,
-  }
-
-  var next = List<Reading>()
-  for reading in before {
-    // A reading that has fallen behind would otherwise pile up offers, and never merge again.
-    readings = if reading.fit.lapses > fewest and not reading.is_nearly_right() {
-      Reading { ..reading, rest: reading.rest.declining(event) }.after_event(outlook)
-    } else {
-      reading.after_event(outlook)
-    }
-
-    proof next_readings(@work, @actions, reading, action, readings)
-    next.append(readings)
-  }
-
-  next
-}
-
-// Calling the block's first steps strays can be cheaper than owning up to a long response that was
-// ignored. So if a leading reading is interrupted, only one that fits as well may ignore the event,
-// and none may trade its critical steps for an easier block's response, or have other things
-// unfinished. One that has just a forgotten step may differ, but as a lenient reading.
-fn Reading.after_event(self, outlook: Outlook) -> List<Reading> {
-  claim every next in result { next.follows(self, :event(outlook.event)) }
-
-  event = outlook.event
-  var moves = @rest.moves_to(:event(event))
-
-  // Those moves try each single step as forgotten, but a trainee may abandon several things.
-  abandoning = outlook.things.way_abandoning(@rest.work)
-  if abandoning.skipped.size > 1 { moves.append(@rest.moves_after(abandoning, event)) }
-
-  var next = moves.map(move => {
-    var taken = @taking(:event(event), move)
-    if outlook.is_dodged_by(move.rest) or not outlook.things.allow(@rest.work, move.rest.work) {
-      taken.cost.is_lenient = true
-    }
-
-    taken
-  })
-
-  if @rest.is_interrupted_by(event) {
-    if @cost.mistakes == 0 { next.append(@ending_block(outlook)) }
-  } else if @fit <= (outlook.fit else @fit) {
-    next.push(@offering(event, outlook.response))
-  } else if @is_nearly_right() {
-    next.push(@leniently(outlook, Move { skipped: [], rest: @rest }))
-  }
-
-  next
-}
-
-// The readings in which a forgotten step ended the event's block. If it was a thing's last step,
-// the trainee may only have abandoned that thing, and so may do the rest of the redo.
-fn Reading.ending_block(self, outlook: Outlook) -> List<Reading> {
-  claim every next in result { next.follows(self, :event(outlook.event)) }
-
-  moves = @rest.moves_out(outlook.event)
-  var next = moves.map(move => @leniently(outlook, move))
-  if unfinished.answer_without_things(@rest.work, outlook.event) is some(response) {
-    redoing = Outlook { ..outlook, response }
-    next.append(moves.map(move => @leniently(redoing, move)))
-  }
-
-  next
-}
-
-// Whether the agenda could get round the critical steps of each response that a leader owes.
-fn Outlook.is_dodged_by(self, rest: Agenda) -> Bool {
-  if @demands.is_empty() or @demands.any(demand => demand.is_nothing()) { return false }
-
-  owed = rest.owed_to(@event)
-  not @demands.any(demand => owed.covers(demand))
-}
-
 // Every reading agrees about an action that the procedure doesn't name, so it changes no cost.
 fn Attempt.after_unknown(self, name: Str) -> List<Reading> {
   claim all_account_for(result, @work, @actions + [none])
@@ -392,7 +242,7 @@ fn Attempt.after_unknown(self, name: Str) -> List<Reading> {
 
 // What's left to do, in each of the readings that fit best so far.
 pub fn Attempt.open_work(self) -> List<Term> {
-  fewest = @leader().fit.lapses
+  fewest = @leader().fit.slips
   var open = Set<Term>()
   for reading in @readings {
     if not reading.leads(fewest) { continue }
@@ -427,7 +277,7 @@ pub fn Attempt.earlier_strays(self) -> List<Step> {
 }
 
 // How well the actions so far fit, as in `Fit` and `Cost`.
-pub fn Attempt.lapses(self) -> Int { @leader().fit.lapses }
+pub fn Attempt.slips(self) -> Int { @leader().fit.slips }
 pub fn Attempt.mistakes(self) -> Int { @leader().cost.mistakes }
 
 // The best reading that has no strays: how many ordinary steps it skips, and whether any other
@@ -444,13 +294,13 @@ pub fn Attempt.omissions(self) -> Omissions? {
   }
 }
 
-// Going by lapses lets the advice catch up at once with a trainee who skipped a whole section.
+// Going by slips lets the advice catch up at once with a trainee who skipped a whole section.
 fn Attempt.leader(self) -> read Reading {
-  @readings.min_by(reading => (reading.cost.is_lenient, reading.fit.lapses, reading.cost))
+  @readings.min_by(reading => (reading.cost.is_lenient, reading.fit.slips, reading.cost))
     else panic("there's always a reading")
 }
 
-fn Reading.leads(self, fewest: Int) -> Bool { @fit.lapses == fewest and not @cost.is_lenient }
+fn Reading.leads(self, fewest: Int) -> Bool { @fit.slips == fewest and not @cost.is_lenient }
 
 // Ends the attempt here.
 pub fn Attempt.account(self) -> Account {
@@ -517,7 +367,7 @@ fn Reading.taking(self, action: Action, move: Move) -> Reading {
     next.has_caught_up = move.skipped == [step]
   }
 
-  if not move.skipped.is_empty() and not next.has_caught_up { next.fit.lapses += 1 }
+  if not move.skipped.is_empty() and not next.has_caught_up { next.fit.slips += 1 }
   next
 }
 
@@ -536,7 +386,7 @@ fn Reading.setting_aside(self, step: Step, moves: [Move]) -> Reading {
   var next = self
   next.cost.mistakes += 1
   next.cost.strays += 1
-  next.fit.lapses += 1
+  next.fit.slips += 1
   next.fit.strays += 1
   match moves.min_by(move => move.skipped.size) {
     // When two steps are swapped, this calls the first premature and not the second late.
@@ -550,27 +400,6 @@ fn Reading.setting_aside(self, step: Step, moves: [Move]) -> Reading {
   }
 
   next.record(:stray(step, @rest.as_term()))
-  next
-}
-
-fn Reading.offering(self, event: Event, response: Term) -> Reading {
-  claim result.follows(self, :event(event))
-
-  var next = Reading { ..self, rest: @rest.offering(event, response) }
-  next.record(:ignored(event))
-  next
-}
-
-// Nothing is redone or restarted. But the actions alone put the event inside a block, so it can't
-// be ignored.
-fn Reading.leniently(self, outlook: Outlook, move: Move) -> Reading {
-  claim if move.rest.work == @rest.work or move.is_sound_from(@rest, :event(outlook.event)) {
-    result.follows(self, :event(outlook.event))
-  }
-
-  rest = move.rest.demanding(outlook.event, outlook.response)
-  var next = @taking(:event(outlook.event), Move { ..move, rest })
-  next.cost.is_lenient = true
   next
 }
 

@@ -117,7 +117,7 @@ fn narrow(take versions: List<Version>) -> List<Version> {
 
   if versions.size == 1 { return versions }
 
-  versions.sort_by(version => (version.is_lenient, version.attempt.lapses(), version.taps.size))
+  versions.sort_by(version => (version.is_lenient, version.attempt.slips(), version.taps.size))
   points =
     versions.map(version => version.attempt.open_work().sorted_by(work => work.fingerprint()))
   fullest = fullest_at(points, versions)
