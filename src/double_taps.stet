@@ -74,7 +74,7 @@ pub fn mark(written: Procedure, names: [Text]) -> Marked {
     if is_beaten or version.taps == repeats { continue }
 
     marked = mark_without(written, names, version.taps)
-    if marked.is_nearly_right() or (not version.is_lenient and marked.may_replace(plain)) {
+    if marked.is_nearly_right() or (not version.assumes_omissions and marked.may_replace(plain)) {
       best.improve(marked)
     }
 

@@ -1,6 +1,6 @@
 // Which repeats in a log are work may only show much later. So each repeat that could be work
 // splits the log into two versions, and each version is followed as an attempt of its own.
-import ./attempt { Attempt }
+import ./attempt { Attempt, Omissions }
 import ./procedure { Procedure }
 import ./term { Step, Term }
 
@@ -8,13 +8,14 @@ import ./term { Step, Term }
 const kept_versions = 30
 const kept_fullest = 5
 
-// The log so far, without the actions at `taps`. A lenient version counts a repeat that wasn't
-// among the next moves, or that fits worse than a double tap. So it only lasts while forgotten
-// steps alone explain it.
-pub data Version { attempt: Attempt, taps: List<Size> = [], is_lenient: Bool = false }
+// The log so far, without the actions at `taps`. A version `assumes_omissions` if it counts a
+// repeat that wasn't among the next moves, or that fits worse than a double tap. So it only lasts
+// while forgotten steps alone explain it.
+pub data Version { attempt: Attempt, taps: List<Size> = [], assumes_omissions: Bool = false }
 
-// Unless it looks for double taps, its only version is the log as it was entered. A lenient version
-// may lack `most_lacking` ordinary steps. Advice never comes from one, so it can do without them.
+// Unless it looks for double taps, its only version is the log as it was entered. One that assumes
+// omissions may lack `most_lacking` ordinary steps. Advice never comes from one of those, so it can
+// do without them.
 pub type Versions {
   pub readonly best_first: List<Version>,
   looks_for_taps: Bool,
@@ -29,7 +30,8 @@ pub fn Versions.new(
   Versions { best_first: [Version { attempt: Attempt.new(work) }], looks_for_taps, most_lacking }
 }
 
-fn may_be_lenient(attempt: Attempt, most_lacking: Int?) -> Bool {
+// Whether forgotten steps alone explain the attempt, with few enough ordinary ones.
+fn omissions_explain(attempt: Attempt, most_lacking: Int?) -> Bool {
   most_lacking is some(most)
     and attempt.omissions() is some(omissions)
     and omissions.ordinary <= most
@@ -77,7 +79,7 @@ pub fn Versions.add(edit self, written: Procedure, names: [Text]) {
       version.attempt.do_named(written, names[at])
     }
 
-    if not version.is_lenient or may_be_lenient(version.attempt, @most_lacking) {
+    if not version.assumes_omissions or omissions_explain(version.attempt, @most_lacking) {
       next.push(version)
     }
   }
@@ -98,14 +100,14 @@ fn Version.doing_again(
   if @has_tap_at(at - 1) { return none }
 
   is_next = @attempt.open_work().any(work => work.next_steps().has(step))
-  if not is_next and not may_be_lenient(@attempt, most_lacking) { return none }
+  if not is_next and not omissions_explain(@attempt, most_lacking) { return none }
 
   var attempt = @attempt
   attempt.do_named(written, written.name_of(step))
-  is_lenient = @is_lenient or not is_next
-  if is_lenient and not may_be_lenient(attempt, most_lacking) { return none }
+  assumes_omissions = @assumes_omissions or not is_next
+  if assumes_omissions and not omissions_explain(attempt, most_lacking) { return none }
 
-  Version { attempt, taps: @taps, is_lenient }
+  Version { attempt, taps: @taps, assumes_omissions }
 }
 
 // A version is dropped if a better one has the same work left, and no more mistakes. But one that
@@ -117,36 +119,44 @@ fn narrow(take versions: List<Version>) -> List<Version> {
 
   if versions.size == 1 { return versions }
 
-  versions.sort_by(version => (version.is_lenient, version.attempt.slips(), version.taps.size))
+  versions.sort_by(
+    version => (version.assumes_omissions, version.attempt.slips(), version.taps.size)
+  )
   points =
     versions.map(version => version.attempt.open_work().sorted_by(work => work.fingerprint()))
   fullest = fullest_at(points, versions)
 
   var kept = List<Version>(), shown = List<Version>(), fewest = Map<(Bool, List<Term>), Int>()
   for at, version in take versions {
-    point = (version.is_lenient, points[at])
+    point = (version.assumes_omissions, points[at])
     mistakes = version.attempt.mistakes()
     if kept.size < kept_versions and not (fewest.get(point) is some(rival) and rival <= mistakes) {
       fewest[point] = mistakes
       kept.push(version)
     } else if fullest.has(at) {
-      shown.push(Version { ..version, is_lenient: true })
+      shown.push(Version { ..version, assumes_omissions: true })
     }
   }
 
   kept + shown
 }
 
-// For the best few points, the position of the version that lacks the fewest ordinary steps there,
-// and then counts the most repeats. One that looks likelier to end with strays displaces no other.
+// How fully the version at `at` accounts for the log. The fullest lacks the fewest ordinary steps,
+// and then counts the most repeats.
+data Fullness { lacking: Int, taps: Size, at: Size, is_shortest: Bool }
+
+Fullness is Ordered
+
+// For the best few points, the position of the fullest version there. One that looks likelier to
+// end with strays displaces no other.
 fn fullest_at(points: [List<Term>], versions: [Version]) -> List<Size> {
-  var ranks = List<(Int, Size, Size, Bool)>(), seen = Set<(Bool, List<Term>)>()
+  var ranks = List<Fullness>(), seen = Set<(Bool, List<Term>)>()
   for at, version in versions {
-    omissions = version.attempt.omissions() else continue
-    ranks.push((omissions.ordinary, version.taps.size, at, omissions.is_shortest))
+    Omissions { ordinary, is_shortest } = version.attempt.omissions() else continue
+    ranks.push(Fullness { lacking: ordinary, taps: version.taps.size, at, is_shortest })
   }
 
   ranks.sort()
-  ranks.retain(((_, _, at, is_shortest)) => seen.add((is_shortest, points[at])))
-  ranks.first_items(kept_fullest).map(((_, _, at, _)) => at)
+  ranks.retain(rank => seen.add((rank.is_shortest, points[rank.at])))
+  ranks.first_items(kept_fullest).map(rank => rank.at)
 }
