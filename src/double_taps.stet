@@ -1,6 +1,6 @@
 // One tap on a tablet often goes in twice. This finds those entries in a log, and marks the attempt
 // as if they'd been deleted. But a procedure may call for a step twice in a row, and then a repeat
-// can be work.
+// can be work. README.md has the four rules that decide, and each has a function here.
 import ./attempt { Attempt, are_all_steps, steps_in }
 import ./marking { Result }
 import ./mistakes { Fault, Mistake }
@@ -41,6 +41,16 @@ spec fn Marked.is_perfect(self) -> Bool {
   @result.mistakes.is_empty() and @result.score.lost == 0 and @result.is_pass
 }
 
+// What every way to clean up the log keeps true.
+spec fn is_cleaning_of(written: Procedure, names: [Text], marked: Marked) -> Bool {
+  are_repeats(written, names, marked.taps)
+    and not (lacks_critical_step(written, names) and marked.result.is_pass)
+}
+
+spec fn is_among(marked: Marked, cleanings: [Cleaning]) -> Bool {
+  any cleaning in cleanings { cleaning.marked == marked }
+}
+
 pub fn mark(written: Procedure, names: [Text]) -> Marked {
   // Only a step that came straight after itself is left out.
   claim are_repeats(written, names, result.taps)
@@ -57,47 +67,88 @@ pub fn mark(written: Procedure, names: [Text]) -> Marked {
 
   as_entered = mark_without(written, names, [])
   repeats = repeats_in(written, names)
-  if repeats.is_empty() or as_entered.result.mistakes.is_empty() { return as_entered }
-
-  // Whoever forgets one critical step fails, however many repeats that leaves.
-  if as_entered.is_nearly_right() and not as_entered.missed_critical().is_empty() {
-    return as_entered
-  }
+  if repeats.is_empty() or as_entered.stands() { return as_entered }
 
   plain = mark_without(written, names, repeats)
-  var best = copy plain, lacking = List<Marked>()
-  if as_entered.is_nearly_right() { best.improve(as_entered) }
+  cleanings = cleanings_to_try(written, names, as_entered, plain)
+  called_for = with_work_called_for(cleanings, plain)
+  shortest = with_fewer_omissions(cleanings, called_for)
+  with_critical_omissions(cleanings, shortest)
+}
+
+// Rule 1. Whoever forgets one critical step fails, however many repeats that leaves.
+fn Marked.stands(self) -> Bool {
+  @result.mistakes.is_empty() or (@is_nearly_right() and not @missed_critical().is_empty())
+}
+
+// One way to take double taps out of the log. It `is_called_for` if each repeat that it keeps was
+// among the next moves, and fitted as well as a double tap.
+data Cleaning { marked: Marked, is_called_for: Bool }
+
+// `as_entered` takes no repeat for a double tap, and `plain` takes them all. This adds the likely
+// ways in between.
+fn cleanings_to_try(
+  written: Procedure,
+  names: [Text],
+  as_entered: Marked,
+  plain: Marked,
+) -> List<Cleaning> {
+  proved require is_cleaning_of(written, names, as_entered)
+    and is_cleaning_of(written, names, plain)
+  claim every cleaning in result { is_cleaning_of(written, names, cleaning.marked) }
+
+  var cleanings: List<Cleaning> = [
+    Cleaning { marked: plain, is_called_for: true },
+    Cleaning { marked: as_entered, is_called_for: false },
+  ]
 
   // A version that lacks more steps can't win, as each mistake stands for two omissions at most.
   for version in versions_of(written, names, 2 * plain.result.mistakes.size).best_first {
-    is_beaten = best.result.mistakes.is_empty() and best.taps.size < version.taps.size
-    if is_beaten or version.taps == repeats { continue }
+    // Nor can one with more double taps than a perfect one, so it isn't worth marking.
+    is_beaten = cleanings.any(
+      other => other.marked.result.mistakes.is_empty()
+        and other.marked.taps.size < version.taps.size
+    )
+    if is_beaten or version.taps == plain.taps { continue }
 
     marked = mark_without(written, names, version.taps)
-    if marked.is_nearly_right() or (not version.assumes_omissions and marked.may_replace(plain)) {
-      best.improve(marked)
-    }
-
-    if marked.only_lacks_steps() { lacking.push(marked) }
+    cleanings.push(Cleaning { marked, is_called_for: not version.assumes_omissions })
   }
 
-  if as_entered.only_lacks_steps() { lacking.push(as_entered) }
-  with_hidden_work(best, lacking)
+  cleanings
 }
 
-// A repeat is also work if that leaves missed steps as the only mistakes, as in the `lacking`
-// versions, and either gives fewer of them or shows a missed critical step.
-fn with_hidden_work(best: Marked, lacking: [Marked]) -> Marked {
-  claim result == best or lacking.has(result)
+// Rule 2. A repeat that's called for is work if that's fair, and any repeat is if it leaves one
+// forgotten step at most.
+fn with_work_called_for(cleanings: [Cleaning], plain: Marked) -> Marked {
+  claim is_among(result, cleanings)
 
-  shortest = lacking
-      .filter(each => each.result.mistakes.size < best.result.mistakes.size)
-      .min_by(each => each.rank())
-    else best
-  lacking
-      .filter(each => each.shows_more_than(shortest))
-      .min_by(each => (each.ordinary_mistakes(), each.taps.size))
-    else shortest
+  allowed = cleanings.filter(
+    each => each.marked.is_nearly_right()
+      or (each.is_called_for and each.marked.is_fair_beside(plain))
+  )
+  allowed.min_by(each => each.marked.rank())?.marked else panic("`plain` is fair beside itself")
+}
+
+// Rule 3. More repeats are work if that gives fewer mistakes, and they're all missed steps.
+fn with_fewer_omissions(cleanings: [Cleaning], best: Marked) -> Marked {
+  claim result == best or is_among(result, cleanings)
+
+  shorter = cleanings.filter(
+    each => each.marked.only_lacks_steps()
+      and each.marked.result.mistakes.size < best.result.mistakes.size
+  )
+  shorter.min_by(each => each.marked.rank())?.marked else best
+}
+
+// Rule 4. More are work if that shows a missed critical step, and the mistakes are all missed
+// steps.
+fn with_critical_omissions(cleanings: [Cleaning], best: Marked) -> Marked {
+  claim result == best or is_among(result, cleanings)
+
+  fuller =
+    cleanings.filter(each => each.marked.only_lacks_steps() and each.marked.shows_more_than(best))
+  fuller.min_by(each => (each.marked.ordinary_mistakes(), each.marked.taps.size))?.marked else best
 }
 
 // Whether it shows a missed critical step by counting more repeats as work. Unless it differs by
@@ -127,19 +178,25 @@ fn Marked.missed_critical(self) -> List<Step> {
   })
 }
 
-fn Marked.improve(edit self, other: Marked) {
-  if other.rank() < @rank() { self = other }
+// The lowest is best, and each field only breaks the ties of those above it.
+data Rank {
+  is_further_off: Bool,  // More is wrong than one forgotten step.
+  mistakes: Size,
+  critical_failures: Size,
+  taps: Size,
+  earliness: Int,  // Later double taps are preferred, as a reading prefers later extras.
 }
 
-// The last field prefers later double taps, as a reading prefers later extras.
-fn Marked.rank(self) -> (Bool, Size, Size, Size, Int) {
-  (
-    not @is_nearly_right(),
-    @result.mistakes.size,
-    @result.critical_failures.size,
-    @taps.size,
-    -@taps.sum(),
-  )
+Rank is Ordered
+
+fn Marked.rank(self) -> Rank {
+  Rank {
+    is_further_off: not @is_nearly_right(),
+    mistakes: @result.mistakes.size,
+    critical_failures: @result.critical_failures.size,
+    taps: @taps.size,
+    earliness: -@taps.sum(),
+  }
 }
 
 fn Marked.is_nearly_right(self) -> Bool {
@@ -148,7 +205,7 @@ fn Marked.is_nearly_right(self) -> Bool {
 
 // `plain` takes every repeat for a double tap. Counting some as work mustn't cost marks, and may
 // only earn them by explaining a mistake.
-fn Marked.may_replace(self, plain: Marked) -> Bool {
+fn Marked.is_fair_beside(self, plain: Marked) -> Bool {
   if @result.mistakes.size < plain.result.mistakes.size {
     @result.score.percent() >= plain.result.score.percent()
   } else {
