@@ -69,25 +69,30 @@ fn each_action(file: cli.File?, handle: fn(Str) fails Failure) {
   }
 }
 
-// Prints the report, and returns the exit code.
-fn finish(written: Procedure, actions: [Text], marked: Marked) -> u8 {
+// Marks the whole log, prints the report, and returns the exit code. `followed` is the attempt at
+// the log as it was entered, if that has been made already.
+fn finish(
+  written: Procedure,
+  actions: [Text],
+  ignores_taps: Bool,
+  followed: Attempt? = none,
+) -> u8 {
+  marked = if ignores_taps {
+    double_taps.mark(written, actions)
+  } else {
+    attempt = followed else Attempt.of(written, actions)
+    Marked { result: marking.assess(attempt, written.pass_mark) }
+  }
+
   print(report.final_report(written, actions, marked))
   if marked.result.is_pass { 0 } else { 1 }
-}
-
-fn as_entered(written: Procedure, attempt: Attempt) -> Marked {
-  Marked { result: marking.assess(attempt, written.pass_mark) }
 }
 
 fn mark(procedure_file: cli.File, actions_file: cli.File?, options: Mark) -> u8 {
   written = load(procedure_file)
   var actions = List<Text>()
   each_action(actions_file, name => actions.push(name))
-  if options.ignore_double_taps {
-    return finish(written, actions, double_taps.mark(written, actions))
-  }
-
-  finish(written, actions, as_entered(written, Attempt.of(written, actions)))
+  finish(written, actions, options.ignore_double_taps)
 }
 
 // Prints advice at the start and after each action, and then what `mark` would.
@@ -106,15 +111,10 @@ fn follow(procedure_file: cli.File, actions_file: cli.File?, options: Follow) ->
   print("\n")
 
   // The advice couldn't know which repeats were work, or which things the trainee would go back to.
-  marked = if options.ignore_double_taps {
-    double_taps.mark(written, actions)
-  } else if written.work.redoes_unfinished() {
-    as_entered(written, Attempt.of(written, actions))
-  } else {
-    as_entered(written, log.best().attempt)
-  }
-
-  finish(written, actions, marked)
+  // If neither matters, its attempt saves following the log again.
+  needs_hindsight = options.ignore_double_taps or written.work.redoes_unfinished()
+  followed = if needs_hindsight { none } else { some(log.best().attempt) }
+  finish(written, actions, options.ignore_double_taps, followed)
 }
 
 fn run(command: Command) -> u8 {
