@@ -96,6 +96,8 @@ fn Tracker.take_event(edit self, work: Term, event: Event) {
   each_call(edit @debts, (edit call) => {
     if call.origin is not :interruption { call.overdue.extend(steps) }
   })
+
+  drop_settled(edit @debts)
 }
 
 // `place` is what was left to do when the stray came.
